@@ -1,0 +1,86 @@
+// The supplied table of how loud each machine is at each household, in each wind.
+import csv
+import ./energy { Decibels }
+import ./mode { ByMode }
+import ./wind { Wind }
+
+// A row with no wind is for every wind that has no row of its own. A machine with no slow level
+// can only be stopped.
+data Row is csv.Csv {
+  machine: Text,
+  household: Text,
+  wind: Wind?,
+  full_db: Decibels,
+  slow_db: Decibels?,
+}
+
+// What a household hears of a machine, for each of `Wind.all`.
+type ByWind = [ByMode; 9]
+
+// It's indexed by household and then by machine, in the order of the lists that `parse` was given.
+pub type Contributions { levels: List<List<ByWind>> }
+
+pub data BadTable { reason: Text }
+
+pub fn parse(text: Str, households: [Text], machines: [Text]) -> Contributions {
+  rows = csv.decode<Row>(text, ',', csv.RecordOptions { trim_cells: true }) catch e {
+    fail BadTable { reason: "{e}" }
+  }
+
+  var levels = List.filled(households.size, List.filled(machines.size, [ByMode {}; 9]))
+  for (machine, household), group in rows.group_by(row => (row.machine, row.household)) {
+    household_index = households.find(household)
+      else fail BadTable { reason: "the site has no household called {household}" }
+    machine_index = machines.find(machine)
+      else fail BadTable { reason: "the site has no machine called {machine}" }
+    levels[household_index][machine_index] = by_wind(group) catch e {
+      fail BadTable { reason: "{machine} at {household} {e.reason}" }
+    }
+  }
+
+  // A machine that was left out by mistake would be taken for a silent one.
+  for machine in machines {
+    if not rows.any(row => row.machine == machine) {
+      fail BadTable { reason: "{machine} has no row" }
+    }
+  }
+
+  Contributions { levels }
+}
+
+// Reads the rows for one machine at one household.
+fn by_wind(rows: [Row]) -> ByWind {
+  if rows.any(row => rows.count(other => other.wind == row.wind) > 1) {
+    fail BadTable { reason: "has two rows for the same wind" }
+  }
+
+  var levels = [ByMode {}; 9]
+  for wind in Wind.all {
+    row = rows.first_where(each => each.wind == wind)
+      else rows.first_where(each => each.wind is none)
+      else fail BadTable { reason: "has no row for the wind {wind.name}" }
+    full = energy.from_decibels(row.full_db)
+    slow = energy.from_decibels(row.slow_db else row.full_db)
+    if slow > full { fail BadTable { reason: "is louder when it's slow" } }
+    levels[Int(wind)] = ByMode { full, slow }
+  }
+
+  levels
+}
+
+// Returns each machine's energy per second at this household, in the worst of these winds.
+pub fn Contributions.at(self, household: Size, winds: [Wind]) -> List<ByMode> {
+  require not winds.is_empty()
+
+  @levels[household].map(levels => loudest(levels, winds))
+}
+
+fn loudest(levels: ByWind, winds: [Wind]) -> ByMode {
+  var worst = ByMode {}
+  for wind in winds {
+    level = levels[Int(wind)]
+    worst = ByMode { full: max(worst.full, level.full), slow: max(worst.slow, level.slow) }
+  }
+
+  worst
+}

@@ -1,0 +1,87 @@
+// What one household has heard in one quarter hour, second by second.
+import json { Json }
+import ./energy { Energy, Loudness }
+
+pub const period_seconds = 900
+
+// What a second should sound like: the table's figure for the machines, and everything else.
+pub data Forecast { machines: Energy, background: Loudness }
+
+pub data Second { forecast: Forecast, heard: Loudness? = none }
+
+// There's an entry for each second of the period that has passed.
+pub type Tally { pub readonly seconds: List<Second> = [] } where seconds.size <= period_seconds
+
+pub Tally is Json
+
+// Lets time pass, until this many of the period's seconds are over.
+pub fn Tally.advance(edit self, elapsed: Int, forecast: Forecast) {
+  require 0 <= elapsed <= period_seconds
+  claim @seconds.size == max(elapsed, (old @seconds).size)
+  claim every at, second in old @seconds { @seconds[at] == second }
+
+  if elapsed > @seconds.size {
+    @seconds.grow_by(elapsed - @seconds.size, Second { forecast })
+  }
+}
+
+// A second that's reported twice counts once, at the louder of its two readings.
+pub fn Tally.hear(edit self, offset: Size, loudness: Loudness) {
+  require offset < @seconds.size
+  claim @seconds.size == (old @seconds).size
+  claim @seconds[offset].heard == max(loudness, (old @seconds)[offset].heard else loudness)
+  claim every at, second in old @seconds { at == offset or @seconds[at] == second }
+
+  @seconds[offset].heard = max(loudness, @seconds[offset].heard else loudness)
+}
+
+pub fn Tally.seconds_left(self) -> Size { period_seconds - @seconds.size }
+
+pub data Usage {
+  measured_seconds: Size,
+  missing_seconds: Size,
+  measured: Energy,
+  estimated: Energy,  // for the missing seconds
+}
+
+pub fn Usage.total(self) -> Energy { @measured + @estimated }
+
+// A missing second counts as the louder of its forecast and the average of the measured ones.
+pub fn Tally.usage(self) -> Usage {
+  claim result.measured == @seconds.sum(second => second.heard else 0)
+  claim result.missing_seconds == @seconds.count(second => second.heard is none)
+  claim result.measured_seconds + result.missing_seconds == @seconds.size
+
+  // **Never silence.** The missing seconds have at least the energy that was forecast for them.
+  claim result.estimated >= @seconds.sum(second => forecast_if_missing(second))
+  claim result.estimated >= result.missing_seconds
+
+  // A gap never pulls the average below that of the seconds that were measured.
+  claim result.estimated * result.measured_seconds >= result.measured * result.missing_seconds
+
+  measured = @seconds.sum(second => second.heard else 0)
+  missing_seconds = @seconds.count(second => second.heard is none)
+  measured_seconds = @seconds.size - missing_seconds
+  average = if measured_seconds == 0 { 0 } else { measured.ceil_div(measured_seconds) }
+
+  var estimated = 0
+  for at, second in @seconds {
+    invariant estimated >= average * @seconds[..at].count(each => each.heard is none)
+
+    if second.heard is none {
+      estimated += max(second.forecast.machines + second.forecast.background, average)
+    }
+  }
+
+  proof gaps_keep_the_average(measured, measured_seconds, estimated, missing_seconds, average)
+  Usage { measured_seconds, missing_seconds, measured, estimated }
+}
+
+proof fn gaps_keep_the_average(measured: Int, heard: Int, estimated: Int, missed: Int, level: Int) {
+  require heard >= 0, missed >= 0, level * heard >= measured, estimated >= level * missed
+  claim estimated * heard >= measured * missed
+}
+
+spec fn forecast_if_missing(second: Second) -> Int {
+  if second.heard is none { second.forecast.machines + second.forecast.background } else { 0 }
+}

@@ -1,0 +1,37 @@
+fn tally_of(elapsed: Int, machines: Energy) -> Tally {
+  var tally = Tally {}
+  tally.advance(elapsed, Forecast { machines, background: 10 })
+  tally
+}
+
+test "a missing second counts as its forecast" {
+  var tally = tally_of(3, 500)
+  tally.hear(1, 100)
+  expect tally.usage()
+    == Usage { measured_seconds: 1, missing_seconds: 2, measured: 100, estimated: 1020 }
+  expect tally.seconds_left() == 897
+}
+
+test "a missing second counts as the measured average, if that's louder" {
+  var tally = tally_of(3, 500)
+  tally.hear(0, 1000)
+  tally.hear(1, 3001)
+  expect tally.usage().estimated == 2001
+}
+
+test "with no readings and no machines, there's still the background" {
+  expect tally_of(900, 0).usage().total() == 9000
+}
+
+test "a second that's reported again counts once, at its loudest" {
+  var tally = tally_of(1, 0)
+  for loudness in [200, 300, 100, 300] { tally.hear(0, loudness) }
+  expect tally.usage().total() == 300
+}
+
+test "a clock that steps back loses nothing" {
+  var tally = tally_of(5, 0)
+  tally.hear(4, 700)
+  tally.advance(2, Forecast { machines: 0, background: 1 })
+  expect tally.usage().measured == 700
+}

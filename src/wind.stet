@@ -1,0 +1,41 @@
+// The wind, which decides how much of each machine's noise reaches a household.
+import json { Json }
+
+// A compass point is where the wind comes from.
+pub type Wind = calm | n | ne | e | se | s | sw | w | nw
+
+pub Wind is Json
+
+pub type Degrees = F64 where 0.0 <= it <= 360.0
+pub type MetersPerSecond = F64 where it >= 0.0
+
+const calm_below = 0.5
+const compass: [Wind; 8] = [:n, :ne, :e, :se, :s, :sw, :w, :nw]
+
+pub fn classify(from: Degrees, speed: MetersPerSecond) -> Wind {
+  if speed < calm_below { return :calm }
+  point = (from / 45.0).round().to_int(0, 8) else panic("a circle has eight points")
+  compass[point % 8]
+}
+
+pub data Observation is Json { at: Moment, wind: Wind }
+
+// Planning for all the recent winds keeps a lull from releasing a machine.
+const memory = 2m
+
+// A station's clock may be a little ahead of the keeper's.
+const clock_tolerance = 30s
+
+pub type RecentWinds { observations: List<Observation> = [] }
+
+pub RecentWinds is Json
+
+pub fn RecentWinds.update(edit self, latest: Observation?, now: Moment) {
+  if latest is some(observation) { @observations.push_unique(observation) }
+  @observations.retain(each => now - memory <= each.at <= now + clock_tolerance)
+}
+
+// Returns the winds to plan for. With no recent observation, it could be any of them.
+pub fn RecentWinds.possible(self) -> List<Wind> {
+  Wind.all.filter(wind => @observations.is_empty() or @observations.any(each => each.wind == wind))
+}
