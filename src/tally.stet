@@ -14,6 +14,8 @@ pub type Tally { pub readonly seconds: List<Second> = [] } where seconds.size <=
 
 pub Tally is Json
 
+pub fn Tally.new() -> Tally { Tally {} }
+
 // Lets time pass, until this many of the period's seconds are over.
 pub fn Tally.advance(edit self, elapsed: Int, forecast: Forecast) {
   require 0 <= elapsed <= period_seconds
