@@ -1,0 +1,180 @@
+// Chooses which machines may run harder again.
+import ./mode { ByMode, Mode, louder }
+import ./outlook { Outlook, exceeds, level_in, one_machine_changes, rate_of }
+
+// `is_measured` is whether the household's meter is working.
+pub data Household { outlook: Outlook, is_measured: Bool }
+
+// `counted` is the loudest that the machine may be running. `has_rested` is whether its last
+// request is old enough to be changed.
+pub data Machine { asked: Mode, counted: Mode, has_rested: Bool, production: ByMode }
+
+// Returns what to ask of each machine. A mode that differs from `asked` is a release.
+pub fn choose_requests(households: [Household], machines: [Machine]) -> List<Mode> {
+  require every household in households { household.outlook.levels.size == machines.size }
+  claim only_releases(machines, result)
+
+  // **Safe release.** With all of the releases made, each household that hears a released machine
+  // is within its ceiling, in this period and in a whole period at the same rate.
+  claim every household in households {
+    if hears_a_release(household, machines, result) {
+      has_room(household, rate_of(household.outlook, running(machines, result)))
+    }
+  }
+
+  // No machine is kept waiting that could be released.
+  claim none_can_go(households, machines, result)
+
+  var requests = machines.map(machine => machine.asked)
+  while best_release(households, machines, requests) is some(next) {
+    invariant only_releases(machines, requests)
+    invariant every household in households {
+      if hears_a_release(household, machines, requests) {
+        has_room(household, rate_of(household.outlook, running(machines, requests)))
+      }
+    }
+
+    spec before = running(machines, requests)
+    requests[next.machine] = next.to
+    prove every household in households {
+      if hears_a_release(household, machines, requests) {
+        has_room(household, rate_of(household.outlook, running(machines, requests)))
+      }
+    } by {
+      one_machine_changes(household.outlook, before, running(machines, requests), next.machine)
+    }
+  }
+
+  requests
+}
+
+data Release { machine: Size, to: Mode, worth: F64 }
+
+// Returns the safe release that regains the most production for the noise that it adds.
+fn best_release(households: [Household], machines: [Machine], requests: [Mode]) -> Release? {
+  require requests.size == machines.size
+  require every household in households { household.outlook.levels.size == machines.size }
+  claim if result is some(next) {
+    can_go(households, machines, requests, next.machine, next.to)
+  } else {
+    none_can_go(households, machines, requests)
+  }
+
+  modes = List.filled_by(machines.size, i => louder(requests[i], machines[i].counted))
+  prove modes == running(machines, requests)
+  rates = households.map(household => household.outlook.rate(modes))
+  var best: Release? = none
+  for index, machine in machines {
+    invariant if best is some(next) {
+      can_go(households, machines, requests, next.machine, next.to)
+    } else {
+      every i in 0..index {
+        not can_go(households, machines, requests, i, :slow)
+          and not can_go(households, machines, requests, i, :full)
+      }
+    }
+
+    (asked, from) = (requests[index], modes[index])
+    to: Mode = if machine.may_rise(asked, :full) and fits(households, rates, index, from, :full) {
+      :full
+    } else if machine.may_rise(asked, :slow) and fits(households, rates, index, from, :slow) {
+      :slow
+    } else {
+      continue
+    }
+
+    worth = worth_of(households, machine.production, index, from, to)
+    if best is some(other) and other.worth >= worth { continue }
+    best = Release { machine: index, to, worth }
+  }
+
+  best
+}
+
+// A machine that ignored a stop isn't "released" to a mode that it would have to slow down for.
+fn Machine.may_rise(self, asked: Mode, to: Mode) -> Bool {
+  @has_rested and asked.is_quieter_than(to) and not to.is_quieter_than(@counted)
+}
+
+fn fits(households: [Household], rates: [Int], machine: Size, from: Mode, to: Mode) -> Bool {
+  require rates.size == households.size
+  claim result
+    == every at, household in households { leaves_room(household, rates[at], machine, from, to) }
+
+  for at, Household { outlook, is_measured } in households {
+    if outlook.levels[machine].full == 0 { continue }
+
+    // Near the end of a period almost anything fits in it, so the rate has to be one that can last.
+    rate = rates[at] + outlook.change(machine, from, to)
+    if not is_measured or outlook.is_over(rate) or rate > outlook.ceiling { return false }
+  }
+
+  true
+}
+
+fn worth_of(
+  households: [Household],
+  production: ByMode,
+  machine: Size,
+  from: Mode,
+  to: Mode,
+) -> F64 {
+  noise = households.sum(household => household.outlook.change(machine, from, to))
+  if noise == 0 { return F64.infinity() }
+  F64(production.at(to) - production.at(from)) / F64(noise)
+}
+
+// ## Terms for claims
+
+spec fn running(machines: [Machine], requests: [Mode]) -> [Mode] {
+  range_list(0, min(machines.size, requests.size)).map(i => {
+    if requests[i].rank > machines[i].counted.rank { requests[i] } else { machines[i].counted }
+  })
+}
+
+spec fn only_releases(machines: [Machine], requests: [Mode]) -> Bool {
+  requests.size == machines.size and every i, machine in machines {
+    requests[i] == machine.asked or (machine.has_rested and requests[i].rank > machine.asked.rank)
+  }
+}
+
+spec fn hears_a_release(household: Household, machines: [Machine], requests: [Mode]) -> Bool {
+  any i in 0..min(machines.size, requests.size) {
+    requests[i] != machines[i].asked and level_in(household.outlook, i, :full) > 0
+  }
+}
+
+spec fn has_room(household: Household, rate: Int) -> Bool {
+  household.is_measured
+    and not exceeds(household.outlook, rate)
+    and rate <= household.outlook.ceiling
+}
+
+spec fn leaves_room(household: Household, rate: Int, machine: Int, from: Mode, to: Mode) -> Bool {
+  rise = level_in(household.outlook, machine, to) - level_in(household.outlook, machine, from)
+  level_in(household.outlook, machine, :full) == 0 or has_room(household, rate + rise)
+}
+
+spec fn can_go(
+  households: [Household],
+  machines: [Machine],
+  requests: [Mode],
+  i: Int,
+  to: Mode,
+) -> Bool {
+  modes = running(machines, requests)
+  0 <= i < min(machines.size, requests.size)
+    and machines[i].has_rested
+    and requests[i].rank < to.rank
+    and machines[i].counted.rank <= to.rank
+    and every household in households {
+      leaves_room(household, rate_of(household.outlook, modes), i, modes[i], to)
+    }
+}
+
+spec fn none_can_go(households: [Household], machines: [Machine], requests: [Mode]) -> Bool {
+  every i in 0..machines.size {
+    not can_go(households, machines, requests, i, :slow)
+      and not can_go(households, machines, requests, i, :full)
+  }
+}
