@@ -1,0 +1,56 @@
+const start = Moment.from_seconds(1_800_000_000)
+
+fn asked_to_stop() -> Standing {
+  var standing = Standing()
+  standing.stand_down(:stopped, start)
+  standing
+}
+
+fn Standing.see(edit self, running: Mode, elapsed: Duration) -> Compliance? {
+  @check(Report { mode: running, asked: @asked }, 30s, start + elapsed)
+}
+
+test "a machine is counted on for its grace period, and no longer" {
+  var standing = asked_to_stop()
+  expect standing.see(:full, 29s) is none
+  expect standing.counted() == :stopped and standing.loudest(start + 29s) == :full
+
+  expect standing.see(:slow, 30s) == :ignored
+  expect standing.counted() == :slow
+  expect standing.see(:slow, 35s) is none
+  expect standing.see(:stopped, 40s) == :complied
+}
+
+test "a machine that complies and then starts again gets no second grace period" {
+  var standing = asked_to_stop()
+  expect standing.see(:stopped, 5s) == :complied
+  expect standing.see(:full, 10s) == :ignored
+}
+
+test "a machine that's no longer reported counts as at full speed" {
+  var standing = asked_to_stop()
+  _ = standing.see(:stopped, 5s)
+  expect standing.check(none, 30s, start + 15s) is none
+  expect standing.check(none, 30s, start + 20s) == :unconfirmed
+  expect standing.counted() == :full
+}
+
+test "setting the clock back doesn't lengthen a grace period" {
+  var standing = asked_to_stop()
+  expect standing.see(:full, -1h) == :ignored
+}
+
+test "a hold that only the fleet system knows of is taken over" {
+  var standing = Standing()
+  _ = standing.check(Report { mode: :stopped, asked: :stopped }, 30s, start)
+  expect standing.asked == :stopped
+  expect not standing.has_rested(start + 119s) and standing.has_rested(start + 2m)
+}
+
+test "a released machine's room is kept for five minutes" {
+  var standing = asked_to_stop()
+  _ = standing.see(:stopped, 5s)
+  standing.release(:full, start + 2m)
+  expect standing.see(:stopped, 125s) is none
+  expect standing.loudest(start + 419s) == :full and standing.loudest(start + 420s) == :stopped
+}
