@@ -50,7 +50,16 @@ test "a hold that only the fleet system knows of is taken over" {
 test "a released machine's room is kept for five minutes" {
   var standing = asked_to_stop()
   _ = standing.see(:stopped, 5s)
-  standing.release(:full, start + 2m)
-  expect standing.see(:stopped, 125s) is none
+  standing.offer_release(:full)
+  expect standing.check(Report { mode: :stopped, asked: :full }, 30s, start + 2m) is none
+  expect standing.asked == :full
   expect standing.loudest(start + 419s) == :full and standing.loudest(start + 420s) == :stopped
+}
+
+test "a release that didn't arrive leaves the machine held, even if it arrives later" {
+  var standing = asked_to_stop()
+  standing.offer_release(:full)
+  _ = standing.see(:stopped, 2m)
+  expect standing.check(Report { mode: :full, asked: :full }, 30s, start + 125s) == :undelivered
+  expect standing.asked == :stopped
 }
