@@ -15,6 +15,13 @@ pub fn from_decibels(level: Decibels) -> Loudness {
   Loudness(energy)
 }
 
+// Takes this many decibels off, down to the quietest Loudness.
+pub fn lowered(loudness: Loudness, by: Decibels) -> Loudness {
+  claim result <= loudness
+
+  (F64(loudness) / F64(10).pow(by / 10.0)).round().to_int_clamped(1, loudness)
+}
+
 // Returns the steady level that has this much energy in this many seconds.
 pub fn average_decibels(total: Energy, seconds: Int) -> F64 {
   require total > 0, seconds > 0

@@ -1,0 +1,95 @@
+// The site file, which lists the households and the machines.
+import json { Json }
+import system
+import ./contributions { Contributions }
+import ./energy { Decibels, Loudness }
+import ./mode { ByMode }
+
+// A name goes into the liaison's record as it is.
+type Name = Text where is_name(it), "must be one line of text, with no space at either end"
+
+fn is_name(text: Str) -> Bool {
+  not text.is_empty() and text == text.trim() and not text.chars.any(c => c.is_unsafe_to_print())
+}
+
+// A machine's name is part of an address at the fleet system too.
+type MachineName = Name where is_path_segment(it), "can't be . or .., or have a slash"
+
+fn is_path_segment(text: Str) -> Bool {
+  text != "." and text != ".." and not text.contains("/") and not text.contains("\\")
+}
+
+type GraceSeconds = Int where 1 <= it <= 900
+
+pub data SiteFile {
+  weather_station: system.Setting,
+  households: List<HouseholdEntry>,
+  machines: List<MachineEntry>,
+  margin_db: Decibels = 0.5,
+  comply_seconds: GraceSeconds = 30,
+}
+  where not households.is_empty(), "there has to be a household",
+    Set.of(households.map(each => each.name)).size == households.size,
+    "two households have the same name",
+    Set.of(machines.map(each => each.name)).size == machines.size, "two machines have the same name"
+
+pub SiteFile is Json
+
+pub data HouseholdEntry {
+  name: Name,
+  meter: system.Setting,
+  limit_db: Decibels,
+  background_db: Decibels,
+} where background_db < limit_db, "background_db has to be below limit_db"
+
+pub data MachineEntry { name: MachineName, production: Size, slow_production: Size = 0 }
+  where slow_production <= production, "slow_production can't be above production"
+
+// Machines are stood down above `target`, and released only within `release_mark`. The first gap
+// leaves them time to respond, and the second keeps them from being released and held in turn.
+pub type Household {
+  pub readonly name: Text,
+  pub readonly limit: Loudness,
+  pub readonly target: Loudness,
+  pub readonly release_mark: Loudness,
+  pub readonly background: Loudness,
+}
+  claim @release_mark <= @target <= @limit
+
+const release_margin_db = 0.5
+
+pub data Machine { name: Text, production: ByMode }
+
+pub data Site {
+  households: List<Household>,
+  machines: List<Machine>,
+  contributions: Contributions,
+  grace: Duration,
+}
+
+pub fn Site.new(file: SiteFile, table_text: Str) -> Site {
+  households = file.households.map(entry => household(entry, file.margin_db))
+  machines = file.machines.map(entry => Machine {
+    name: entry.name,
+    production: ByMode { full: entry.production, slow: entry.slow_production },
+  })
+
+  levels = contributions.parse(
+    table_text,
+    households.map(each => each.name),
+    machines.map(each => each.name),
+  )
+  Site { households, machines, contributions: levels, grace: 1s * file.comply_seconds }
+}
+
+fn household(entry: HouseholdEntry, margin: Decibels) -> Household {
+  limit = energy.from_decibels(entry.limit_db)
+  target = energy.lowered(limit, margin)
+  Household {
+    name: entry.name,
+    limit,
+    target,
+    release_mark: energy.lowered(target, release_margin_db),
+    background: energy.from_decibels(entry.background_db),
+  }
+}
