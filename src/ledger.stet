@@ -21,7 +21,9 @@ pub Period is Json
 
 pub fn Period.end(self) -> Moment { @start + period_length }
 
-pub fn Period.tally(self, household: Str) -> Tally { @tallies.get(household) else Tally() }
+const not_begun = Tally()
+
+pub fn Period.tally(self, household: Str) -> read Tally { @tallies.get(household) else not_begun }
 
 fn Period.hear(edit self, household: Str, reading: Reading) {
   claim @start == old @start
@@ -51,6 +53,8 @@ pub type Ledger { pub readonly periods: List<Period> = [] }
   }
 
 pub Ledger is Json
+
+pub fn Ledger.new() -> Ledger { Ledger {} }
 
 // **One period for each reading.** No two of the periods cover the same moment.
 pub proof fn periods_never_overlap(ledger: Ledger, i: Size, j: Size, at: Moment) {

@@ -1,10 +1,10 @@
 // The ways that a machine can run.
 import json { Json }
 
-pub table Mode | rank: Int | words: Str {
-  stopped      | 0         | "stopped"
-  slow         | 1         | "running slowly"
-  full         | 2         | "at full speed"
+pub table Mode | rank: Int | words: Str       | verb: Str {
+  stopped      | 0         | "stopped"        | "stop"
+  slow         | 1         | "running slowly" | "run slowly"
+  full         | 2         | "at full speed"  | "run at full speed"
 }
 
 pub Mode is Json

@@ -30,12 +30,16 @@ pub type RecentWinds { observations: List<Observation> = [] }
 
 pub RecentWinds is Json
 
+pub fn RecentWinds.new() -> RecentWinds { RecentWinds {} }
+
 pub fn RecentWinds.update(edit self, latest: Observation?, now: Moment) {
   if latest is some(observation) { @observations.push_unique(observation) }
   @observations.retain(each => now - memory <= each.at <= now + clock_tolerance)
 }
 
+pub fn RecentWinds.is_known(self) -> Bool { not @observations.is_empty() }
+
 // Returns the winds to plan for. With no recent observation, it could be any of them.
 pub fn RecentWinds.possible(self) -> List<Wind> {
-  Wind.all.filter(wind => @observations.is_empty() or @observations.any(each => each.wind == wind))
+  Wind.all.filter(wind => not @is_known() or @observations.any(each => each.wind == wind))
 }

@@ -1,0 +1,38 @@
+// What the keeper did and noticed, in the words that the operator and the liaison read.
+import json { Json }
+import ./mode { Mode }
+import ./standing { Compliance }
+
+pub data Event { at: Moment, what: Happening }
+
+pub type Happening =
+  | stood_down(machine: Text, to: Mode, households: List<Text>)
+  | released(machine: Text, to: Mode)
+  | checked(machine: Text, asked: Mode, running: Mode, compliance: Compliance)
+  | meter_lost(household: Text)
+  | meter_back(household: Text)
+  | wind_lost
+  | wind_back
+
+pub Event is Json
+
+pub fn Happening.describe(self) -> Text {
+  match self {
+    :stood_down(machine, to, households) =>
+      "{machine} was asked to {to.verb}, for {households.join(", ")}."
+    :released(machine, to) => "{machine} was released, and may {to.verb}."
+    :checked(machine, asked, running, compliance) => match compliance {
+      :waiting => "{machine} already had a request to {asked.verb}."
+      :complied => "{machine} complied, and is {running.words}."
+      :ignored =>
+        "{machine} has NOT complied with the request to {asked.verb}. It's {running.words}."
+      :undelivered =>
+        "{machine} is {running.words}. The fleet system has NOT taken the request to {asked.verb}."
+      :unconfirmed => "{machine} could NOT be checked, so it's counted as at full speed."
+    }
+    :meter_lost(household) => "The meter at {household} has stopped giving readings."
+    :meter_back(household) => "The meter at {household} is giving readings again."
+    :wind_lost => "The wind isn't known, so the worst one is assumed."
+    :wind_back => "The wind is known again."
+  }
+}

@@ -1,0 +1,232 @@
+// Everything that the keeper knows, and what it makes of each poll. Nothing here uses a port.
+import ./events { Event, Happening }
+import ./ledger { Ledger, Reading, Span }
+import ./mode { Mode }
+import ./outlook { Outlook }
+import ./release
+import ./site { Household, Site }
+import ./stand_down
+import ./standing { Report, Standing }
+import ./tally { Forecast }
+import ./wind { Observation, RecentWinds }
+
+// The noise that the table doesn't explain is averaged over this long.
+const background_window = 1m
+
+// A meter is lost when it has no reading this recent.
+const meter_life = 30s
+
+// What the devices said. One that didn't answer is simply missing.
+pub data Poll {
+  readings: Map<Text, List<Reading>> = Map(),  // by household
+  wind: Observation? = none,
+  reports: Map<Text, Report> = Map(),  // by machine
+}
+
+pub data Request { machine: Text, mode: Mode }
+
+// Households and machines go by name, so that the site file may change between runs.
+pub type Keeper {
+  pub readonly ledger: Ledger = Ledger(),
+  pub readonly events: List<Event> = [],
+  winds: RecentWinds = RecentWinds(),
+  standings: Map<Text, Standing> = Map(),
+  forecasts: Map<Text, Forecast> = Map(),
+  lost_meters: Set<Text> = Set(),
+  is_wind_lost: Bool = false,
+}
+
+pub fn Keeper.new() -> Keeper { Keeper {} }
+
+pub fn Keeper.open_period(edit self, now: Moment) { @ledger.open(now) }
+
+pub fn Keeper.standing(self, machine: Str) -> Standing { @standings.get(machine) else Standing() }
+
+// Takes in a poll, and returns the requests to send to the fleet system.
+pub fn Keeper.step(edit self, mine: Site, poll: Poll, now: Moment) -> List<Request> {
+  @open_period(now)
+  @observe_wind(poll.wind, now)
+  for machine in mine.machines {
+    @check_machine(machine.name, poll.reports.get(machine.name), mine.grace, now)
+  }
+
+  for index, household in mine.households {
+    @listen(mine, index, poll.readings.get(household.name) else [], now)
+  }
+
+  @stand_machines_down(mine, now)
+  releases = @choose_releases(mine, now)
+
+  var requests = List<Request>()
+  for index, machine in mine.machines {
+    edit held = @standings.get_or_insert(machine.name, Standing())
+    if releases[index] != held.asked {
+      held.offer_release(releases[index])
+      requests.push(Request { machine: machine.name, mode: releases[index] })
+    } else if held.asked is not :full and poll.reports.get(machine.name)?.asked != held.asked {
+      // A hold is sent in every round until the fleet system shows that it has it.
+      requests.push(Request { machine: machine.name, mode: held.asked })
+    }
+  }
+
+  requests
+}
+
+fn Keeper.note(edit self, take what: Happening, now: Moment) {
+  @events.push(Event { at: now, what })
+}
+
+// ## Taking in a poll
+
+fn Keeper.observe_wind(edit self, latest: Observation?, now: Moment) {
+  @winds.update(latest, now)
+  is_lost = not @winds.is_known()
+  if is_lost != @is_wind_lost {
+    @note(if is_lost { :wind_lost } else { :wind_back }, now)
+  }
+
+  @is_wind_lost = is_lost
+}
+
+fn Keeper.check_machine(edit self, name: Str, report: Report?, grace: Duration, now: Moment) {
+  var machine = @standing(name)
+  was_asked = machine.asked
+  change = machine.check(report, grace, now)
+  if was_asked.is_quieter_than(machine.asked) { @note(:released(name, machine.asked), now) }
+
+  // Full speed is no request, so there's nothing to comply with.
+  if change is some(compliance) and machine.asked is not :full {
+    @note(:checked(name, machine.asked, machine.running(), compliance), now)
+  }
+
+  @standings[name] = machine
+}
+
+fn Keeper.listen(edit self, mine: Site, index: Size, readings: [Reading], now: Moment) {
+  household = mine.households[index]
+  name = household.name
+  machines = @machine_noise(mine, index)
+  previous = @forecasts.get(name) else Forecast { machines, background: household.background }
+
+  // A machine may have changed at any time since the last poll, so the louder figure counts.
+  @ledger.advance(name, now, Forecast { ..previous, machines: max(machines, previous.machines) })
+  for reading in readings { @ledger.hear(name, reading) }
+
+  unexplained =
+    @recent_average(name, now, second => (second.heard else 0) - second.forecast.machines)
+  background = max(unexplained else previous.background, household.background)
+  @forecasts[name] = Forecast { machines, background }
+
+  if @ledger.measured_in(name, Span { from: now - meter_life, to: now }).is_empty() {
+    if @lost_meters.add(name) { @note(:meter_lost(name), now) }
+  } else if @lost_meters.swap_remove(name) {
+    @note(:meter_back(name), now)
+  }
+}
+
+// The table's figure for a household, with the machines as they were last seen.
+fn Keeper.machine_noise(self, mine: Site, index: Size) -> Int {
+  var noise = 0
+  for machine, level in mine.contributions.at(index, @winds.possible()) {
+    noise += level.at(@standing(mine.machines[machine].name).running())
+  }
+
+  noise
+}
+
+// Averages `energy` over the measured seconds of the last minute, if there are any.
+fn Keeper.recent_average(
+  self,
+  household: Str,
+  now: Moment,
+  energy: fn(tally.Second) -> Int,
+) -> Int? {
+  seconds = @ledger.measured_in(household, Span { from: now - background_window, to: now })
+  if seconds.is_empty() {
+    none
+  } else {
+    seconds.sum(second => energy(second)).ceil_div(seconds.size)
+  }
+}
+
+// ## Deciding
+
+fn Keeper.forecast(self, household: Household) -> Forecast {
+  @forecasts.get(household.name) else panic("every household has been listened to")
+}
+
+// Call this only after a step at `now`.
+pub fn Keeper.outlook(self, mine: Site, index: Size, now: Moment) -> Outlook {
+  household = mine.households[index]
+  so_far = @ledger.current(now).tally(household.name)
+  Outlook {
+    spent: so_far.usage().total(),
+    seconds_left: so_far.seconds_left(),
+    background: @forecast(household).background,
+    levels: mine.contributions.at(index, @winds.possible()),
+    ceiling: household.target,
+  }
+}
+
+fn Keeper.stand_machines_down(edit self, mine: Site, now: Moment) {
+  outlooks = List.filled_by(mine.households.size, index => @outlook(mine, index, now))
+  machines = mine.machines.map(machine => {
+    held = @standing(machine.name)
+    stand_down.Machine {
+      asked: held.asked,
+      counted: held.counted(),
+      production: machine.production,
+    }
+  })
+
+  before = machines.map(machine => machine.counted)
+  is_over = outlooks.map(each => each.is_over(each.rate(before)))
+
+  for index, to in stand_down.choose_modes(outlooks, machines) {
+    if to == before[index] { continue }
+    var helped = List<Text>()
+    for at, household in mine.households {
+      if is_over[at] and outlooks[at].change(index, before[index], to) < 0 {
+        helped.push(household.name)
+      }
+    }
+
+    name = mine.machines[index].name
+    @standings.get_or_insert(name, Standing()).stand_down(to, now)
+    @note(:stood_down(name, to, helped), now)
+  }
+}
+
+fn Keeper.choose_releases(self, mine: Site, now: Moment) -> List<Mode> {
+  households = List.filled_by(mine.households.size, index => release.Household {
+    outlook: @cautious_outlook(mine, index, now),
+    is_measured: not @lost_meters.has(mine.households[index].name),
+  })
+
+  machines = mine.machines.map(machine => {
+    held = @standing(machine.name)
+    release.Machine {
+      asked: held.asked,
+      counted: held.loudest(now),
+      has_rested: held.has_rested(now),
+      production: machine.production,
+    }
+  })
+
+  release.choose_requests(households, machines)
+}
+
+// The outlook that a release has to fit. It's never quieter than the meter's last minute, so the
+// table can't make room that the meter hasn't shown.
+fn Keeper.cautious_outlook(self, mine: Site, index: Size, now: Moment) -> Outlook {
+  claim result.ceiling <= mine.households[index].limit
+
+  household = mine.households[index]
+  Forecast { machines, background } = @forecast(household)
+  heard = @recent_average(household.name, now, second => second.heard else 0)
+  Outlook {
+    ..@outlook(mine, index, now),
+    background: if heard is some(level) { max(background, level - machines) } else { background },
+    ceiling: household.release_mark,
+  }
+}

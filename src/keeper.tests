@@ -1,0 +1,184 @@
+// These run the keeper against a simulated mine, a second at a time, and judge it by what the
+// households really heard.
+import ./samples
+import ./wind { Wind }
+
+const start = Moment.from_seconds(1_800_000_000)  // This is on a quarter hour.
+
+type Night {
+  mine: Site = samples.small_mine(),
+  keeper: Keeper = Keeper(),
+  fleet: Map<Text, Report> = Map(),
+  wind: Wind = :calm,
+  refusing: Text = "",      // a machine that ignores its requests
+  table_error: F64 = 0.0,   // how many decibels louder the machines are than the table says
+  other_noise: F64 = 24.0,  // in decibels, at Ridge
+  is_meter_up: Bool = true,
+  is_station_up: Bool = true,
+  at_ridge: List<F64> = [],  // the true energy of each second
+}
+
+fn energy_of(decibels: F64) -> F64 { F64(10).pow(decibels / 10.0) }
+
+fn Night.report(self, machine: Str) -> Report {
+  @fleet.get(machine) else Report { mode: :full, asked: :full }
+}
+
+fn Night.noise_of(self, machine: Str, full: F64, slow: F64) -> F64 {
+  match @report(machine).mode {
+    :full => energy_of(full + @table_error)
+    :slow => energy_of(slow + @table_error)
+    :stopped => 0.0
+  }
+}
+
+fn Night.run(edit self, length: Duration) {
+  for _ in 0..length / 5s {
+    machines = if @wind is :w {
+      @noise_of("dozer", 37.0, 29.0) + @noise_of("truck", 30.0, 27.0)
+    } else {
+      @noise_of("dozer", 30.0, 22.0) + @noise_of("truck", 26.0, 23.0)
+    }
+
+    var poll = Poll {}
+    for _ in 0..5 {
+      (at, level) = (start + 1s * @at_ridge.size, machines + energy_of(@other_noise))
+      @at_ridge.push(level)
+      poll.readings.get_or_insert("Creek", []).push(Reading { at, loudness: 2246 })
+      if @is_meter_up {
+        loudness = level.round().to_int() else panic("it's a small number")
+        poll.readings.get_or_insert("Ridge", []).push(Reading { at, loudness })
+      }
+    }
+
+    now = start + 1s * @at_ridge.size
+    if @is_station_up { poll.wind = Observation { at: now, wind: @wind } }
+
+    // A machine responds one poll after it's asked.
+    for name in ["dozer", "truck", "crusher"] {
+      asked = @report(name).asked
+      @fleet[name] = Report { mode: if name == @refusing { :full } else { asked }, asked }
+    }
+
+    poll.reports = @fleet
+    for request in @keeper.step(@mine, poll, now) {
+      @fleet[request.machine] = Report { ..@report(request.machine), asked: request.mode }
+    }
+  }
+}
+
+fn Night.story(self) -> List<Text> {
+  @keeper.events.map(event => "{(event.at - start).seconds()} {event.what.describe()}")
+}
+
+fn Night.kept_the_promise(self) -> Bool {
+  for period in @at_ridge.chunks(900) {
+    var total = 0.0
+    for level in period { total += level }
+    if total > energy_of(35.0) * 900.0 { return false }
+  }
+
+  true
+}
+
+test "a calm night needs nothing" {
+  var night = Night {}
+  night.run(20m)
+  expect night.story().is_empty()
+}
+
+test "a west wind slows the dozer, which is released two minutes after the wind drops" {
+  var night = Night { wind: :w }
+  night.run(20m)
+  night.wind = :calm
+  night.run(10m)
+  expect night.story() == [
+    "5 dozer was asked to run slowly, for Ridge.",
+    "10 dozer complied, and is running slowly.",
+    "1330 dozer was released, and may run at full speed.",
+  ]
+  expect night.kept_the_promise()
+}
+
+test "when the dozer ignores its requests, that's noted and the truck is stopped" {
+  var night = Night { wind: :w, refusing: "dozer" }
+  night.run(5m)
+  expect night.story() == [
+    "5 dozer was asked to run slowly, for Ridge.",
+    "35 dozer has NOT complied with the request to run slowly. It's at full speed.",
+    "35 dozer was asked to stop, for Ridge.",
+    "65 dozer has NOT complied with the request to stop. It's at full speed.",
+    "65 truck was asked to stop, for Ridge.",
+    "70 truck complied, and is stopped.",
+  ]
+}
+
+test "with a dead meter the table still protects the household, and nothing is released" {
+  var night = Night { wind: :w, is_meter_up: false }
+  night.run(15m)
+  night.wind = :calm
+  night.run(15m)
+  expect night.report("dozer").asked == :slow and night.kept_the_promise()
+
+  night.is_meter_up = true
+  night.run(10s)
+  expect night.story().last_items(2) == [
+    "1805 The meter at Ridge is giving readings again.",
+    "1810 dozer was released, and may run at full speed.",
+  ]
+}
+
+test "with no wind reading, the worst wind is assumed" {
+  var night = Night { is_station_up: false }
+  night.run(5s)
+  expect night.story() == [
+    "5 The wind isn't known, so the worst one is assumed.",
+    "5 dozer was asked to run slowly, for Ridge.",
+  ]
+}
+
+test "noise that isn't in the table uses up the allowance too" {
+  var night = Night { other_noise: 33.0 }
+  night.run(30m)
+  expect night.kept_the_promise() and night.report("dozer").asked != :full
+  expect night.report("crusher").asked == :full
+}
+
+test "once the allowance is gone, the machines wait for the next period" {
+  var night = Night { other_noise: 60.0 }
+  night.run(5s)
+  night.other_noise = 24.0
+  night.run(890s)
+  expect night.report("dozer").asked == :stopped and night.report("truck").asked == :stopped
+
+  night.run(5s)
+  expect night.report("dozer").asked == :full and night.report("truck").asked == :full
+}
+
+type Minutes = Int where 1 <= it <= 8
+
+type Spell =
+  | calm(Minutes)
+  | west(Minutes)
+  | west_with_no_meter(Minutes)
+  | west_with_no_station(Minutes)
+
+type Spells = List<Spell> where it.size <= 6
+type TableError = Int where -3 <= it <= 2
+
+test "the promise is kept through any weather and outages" (spells: Spells, error: TableError) {
+  // With no meter, nothing can correct a table that understates the noise.
+  is_ever_deaf = spells.any(spell => spell is :west_with_no_meter(_))
+  var night = Night { table_error: F64(if is_ever_deaf { min(error, 0) } else { error }) }
+  for spell in spells {
+    night.wind = if spell is :calm(_) { :calm } else { :w }
+    night.is_meter_up = spell is not :west_with_no_meter(_)
+    night.is_station_up = spell is not :west_with_no_station(_)
+    match spell {
+      :calm(n) | :west(n) | :west_with_no_meter(n) | :west_with_no_station(n) => night.run(1m * n)
+    }
+  }
+
+  expect night.kept_the_promise()
+  expect night.report("crusher").asked == :full
+}
