@@ -116,11 +116,20 @@ fn Keeper.listen(edit self, mine: Site, index: Size, readings: [Reading], now: M
     @recent_average(name, now, second => (second.heard else 0) - second.forecast.machines)
   background = max(unexplained else previous.background, household.background)
   @forecasts[name] = Forecast { machines, background }
+  @check_meter(name, now)
+}
 
-  if @ledger.measured_in(name, Span { from: now - meter_life, to: now }).is_empty() {
-    if @lost_meters.add(name) { @note(:meter_lost(name), now) }
-  } else if @lost_meters.swap_remove(name) {
-    @note(:meter_back(name), now)
+fn Keeper.is_measured(self, household: Str, now: Moment) -> Bool {
+  not @ledger.measured_in(household, Span { from: now - meter_life, to: now }).is_empty()
+}
+
+fn Keeper.check_meter(edit self, household: Str, now: Moment) {
+  // A keeper that starts as a period begins has had no seconds to ask for yet.
+  has_had_time = @ledger.periods.any(period => period.has(now - meter_life))
+  if @is_measured(household, now) {
+    if @lost_meters.swap_remove(household) { @note(:meter_back(household), now) }
+  } else if has_had_time and @lost_meters.add(household) {
+    @note(:meter_lost(household), now)
   }
 }
 
@@ -200,7 +209,7 @@ fn Keeper.stand_machines_down(edit self, mine: Site, now: Moment) {
 fn Keeper.choose_releases(self, mine: Site, now: Moment) -> List<Mode> {
   households = List.filled_by(mine.households.size, index => release.Household {
     outlook: @cautious_outlook(mine, index, now),
-    is_measured: not @lost_meters.has(mine.households[index].name),
+    is_measured: @is_measured(mine.households[index].name, now),
   })
 
   machines = mine.machines.map(machine => {

@@ -21,6 +21,8 @@ pub Period is Json
 
 pub fn Period.end(self) -> Moment { @start + period_length }
 
+pub fn Period.has(self, at: Moment) -> Bool { @start <= at < @end() }
+
 const not_begun = Tally()
 
 pub fn Period.tally(self, household: Str) -> read Tally { @tallies.get(household) else not_begun }
@@ -72,8 +74,7 @@ pub fn Ledger.open(edit self, now: Moment) {
 }
 
 pub fn Ledger.current(self, now: Moment) -> read Period {
-  @periods.first_where(period => period.start <= now < period.end())
-    else panic("the current period has been opened")
+  @periods.first_where(period => period.has(now)) else panic("the current period has been opened")
 }
 
 // Gives this forecast to each second that has passed since the last call.
