@@ -1,5 +1,6 @@
 // What the keeper did and noticed, in the words that the operator and the liaison read.
 import json { Json }
+import zone { Zone }
 import ./mode { Mode }
 import ./standing { Compliance }
 
@@ -15,6 +16,10 @@ pub type Happening =
   | wind_back
 
 pub Event is Json
+
+pub fn Event.line(self, local: Zone) -> Text {
+  "{local.format("%H:%M:%S", @at)} {@what.describe()}"
+}
 
 pub fn Happening.describe(self) -> Text {
   match self {

@@ -3,6 +3,7 @@ import ./events { Event, Happening }
 import ./ledger { Ledger, Reading, Span }
 import ./mode { Mode }
 import ./outlook { Outlook }
+import ./record { Finished }
 import ./release
 import ./site { Household, Site }
 import ./stand_down
@@ -34,6 +35,7 @@ pub type Keeper {
   forecasts: Map<Text, Forecast> = Map(),
   lost_meters: Set<Text> = Set(),
   is_wind_lost: Bool = false,
+  finished_until: Moment? = none,
 }
 
 pub fn Keeper.new() -> Keeper { Keeper {} }
@@ -70,6 +72,28 @@ pub fn Keeper.step(edit self, mine: Site, poll: Poll, now: Moment) -> List<Reque
   }
 
   requests
+}
+
+// Closes the earliest period that ended by this time, and hands it over with its events.
+pub fn Keeper.finish_period(edit self, mine: Site, ended_by: Moment) -> Finished? {
+  period = try @ledger.close_earliest(ended_by)
+  end = period.end()
+  own_events = @events.filter(event => event.at < end)
+  @events.retain(event => event.at >= end)
+  Finished {
+    period,
+    events: own_events,
+    held: @held(mine),
+    previous_end: replace(edit @finished_until, end),
+  }
+}
+
+// Describes each machine that has been asked to slow or stop.
+pub fn Keeper.held(self, mine: Site) -> List<Text> {
+  mine.machines.filter_map(machine => {
+    asked = @standing(machine.name).asked
+    if asked is :full { none } else { "{machine.name} (asked to {asked.verb})" }
+  })
 }
 
 fn Keeper.note(edit self, take what: Happening, now: Moment) {

@@ -6,7 +6,7 @@ import ./tally { Forecast, Second, Tally, period_seconds }
 pub const period_length = 1s * period_seconds
 
 // A period stays open this long after it ends, for readings that come late.
-const late_allowance = 1m
+pub const late_allowance = 1m
 
 // A meter's level for the second that `at` is in.
 pub data Reading { at: Moment, loudness: Loudness }
@@ -115,9 +115,9 @@ pub fn Ledger.measured_in(self, household: Str, span: Span) -> List<Second> {
   measured
 }
 
-// Returns the earliest period that's ready for the record.
-pub fn Ledger.next_finished(self, now: Moment) -> Period? {
-  @periods.filter(period => now >= period.end() + late_allowance).min_by(period => period.start)
+// Removes and returns the earliest period that ended by this time.
+pub fn Ledger.close_earliest(edit self, ended_by: Moment) -> Period? {
+  earliest = try @periods.find_min_by(period => period.start)
+  if @periods[earliest].end() > ended_by { return none }
+  @periods.remove(earliest)
 }
-
-pub fn Ledger.close(edit self, start: Moment) { @periods.retain(period => period.start != start) }

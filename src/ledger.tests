@@ -59,12 +59,10 @@ test "a meter is asked for each period from its first missing second" {
   expect ledger.measured_in("Ridge", Span { from: start + 3s, to: start + 902s }).size == 3
 }
 
-test "a period waits a minute for late readings" {
+test "a period closes once it has ended, and only once" {
   var ledger = ledger_after(959s)
-  expect ledger.next_finished(start + 959s) is none
-  expect ledger.next_finished(start + 960s)?.start == start
-
-  ledger.close(start)
-  expect ledger.next_finished(start + 960s) is none
+  expect ledger.close_earliest(start + 959s - late_allowance) is none
+  expect ledger.close_earliest(start + 960s - late_allowance)?.start == start
+  expect ledger.close_earliest(start + 960s) is none
   expect ledger.current(start + 960s).start == start + 15m
 }

@@ -1,4 +1,4 @@
-// noise-keeper --site FILE --table FILE
+// noise-keeper --site FILE --table FILE --out FOLDER
 //
 // Keeps a mine within the noise limits that it has promised its neighbors, until it's stopped.
 import cli
@@ -22,9 +22,12 @@ fn main() -> u8 {
     }
   }
 
+  folder = options.out.path()
+  io.make_folders(folder) catch e { return report(1, "{e}") }
+
   // The worker logs a device's failure once, where the client would log it at every call.
   with Http = client.new_pool(quiet: true) {
-    _ = sockets.until_signal([:int, :term, :hup], 10s, () => worker.run(given))
+    _ = sockets.until_signal([:int, :term, :hup], 10s, () => worker.run(given, folder))
   }
 
   0

@@ -4,7 +4,7 @@ import json
 import time
 import server/scenarios {
   Behavior, FakeResponse, HostProcess, PeerRequest, Peers, becomes_true, checkpoint, peer_address,
-  run_command, set_peer, set_peer_behavior, start_command, wait, write_file,
+  read_file, run_command, set_peer, set_peer_behavior, start_command, wait, write_file,
 }
 import ./samples
 
@@ -93,7 +93,7 @@ fn second_in(request: PeerRequest, name: Str) -> Int {
 
 // ## Running the keeper
 
-const arguments = "--site site.json --table table.csv"
+const arguments = "--site site.json --table table.csv --out records"
 
 fn site_json() -> Text {
   template = `
@@ -132,6 +132,13 @@ fn stop(keeper: HostProcess) {
 }
 
 fn dozer_is(mode: Str) -> Bool { (Peers.asked.get("dozer") else "full") == mode }
+
+fn the_record() -> Text { read_file("records/night-of-2027-03-01.txt") else "" }
+
+// A longer wait would move the clock in jumps, and skip rounds.
+fn wait_minutes(count: Int) {
+  for _ in 0..count { wait(1m) }
+}
 
 // ## Tests
 
@@ -219,5 +226,30 @@ test "a mistake in the site file is refused before anything is called" {
     run = run_command(arguments)
     expect run.exit_code == 2 and run.stderr.contains(message)
     expect since.outgoing_calls("GET").is_empty()
+  })
+}
+
+test "a quarter hour is recorded a minute after it ends, with the readings that came late" {
+  with_mine(() => {
+    keeper = start_command(arguments)
+    wait_minutes(14)
+    set_peer("creek", :down)
+    wait(110s)
+    expect the_record() == ""
+
+    set_peer("creek", :ok)
+    wait(15s)
+    stop(keeper)
+    expect the_record() == """
+      2027-03-01 22:00 to 22:15 (UTC+1300)
+        Ridge: within the limit. Average 33.1 dB, limit 35.0 dB, 65% of the allowance.
+        Creek: within the limit. Average 33.5 dB, limit 38.0 dB, 36% of the allowance.
+        22:00:00 dozer was asked to run slowly, for Ridge.
+        22:00:05 dozer complied, and is running slowly.
+        22:14:25 The meter at Creek has stopped giving readings.
+        Still held: dozer (asked to run slowly).
+
+
+      """
   })
 }

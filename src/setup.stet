@@ -14,9 +14,12 @@ import ./contributions
 pub data Options {
   site: cli.File,           // the households and machines, as JSON
   contributions: cli.File,  // how loud each machine is at each household, as CSV
+  out: cli.File,            // the folder for the liaison's record
 }
 
-pub Options is cli.Cli { site as "--site FILE", contributions as "--table FILE" }
+pub Options is cli.Cli {
+  site as "--site FILE", contributions as "--table FILE", out as "--out FOLDER"
+}
 
 // There's a meter for each of the mine's households.
 pub data Setup { mine: Site, meters: List<Meter>, station: Station, fleet: Fleet, local: Zone }

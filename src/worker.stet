@@ -3,7 +3,8 @@
 import tasks
 import ./devices { Meter }
 import ./keeper { Keeper, Poll, Request }
-import ./ledger { Reading, Span }
+import ./ledger { Reading, Span, late_allowance }
+import ./record { Entry }
 import ./setup { Setup }
 import ./troubles { Troubles }
 import ./wind
@@ -11,11 +12,16 @@ import ./standing
 
 const round_length = 5s
 
-type Worker { keeper: Keeper, troubles: Troubles = Troubles() }
+type Worker {
+  keeper: Keeper,
+  unwritten: List<Entry> = [],
+  folder: Path,
+  troubles: Troubles = Troubles(),
+}
 
 // Works until the task is canceled.
-pub fn run(given: Setup) {
-  var worker = Worker { keeper: Keeper() }
+pub fn run(given: Setup, folder: Path) {
+  var worker = Worker { keeper: Keeper(), folder }
   loop {
     began = Clock.monotonic()
     worker.round(given)
@@ -35,9 +41,24 @@ fn Worker.round(edit self, given: Setup) {
   now = whole_second()
   requests = @keeper.step(given.mine, poll, now)
   @send(given, requests)
-  for event in @keeper.events[already_printed..] {
-    Console.print("{given.local.format("%H:%M:%S", event.at)} {event.what.describe()}")
+  for event in @keeper.events[already_printed..] { Console.print(event.line(given.local)) }
+
+  while @keeper.finish_period(given.mine, now - late_allowance) is some(finished) {
+    @unwritten.push(Entry(finished, given.mine.households, given.local))
   }
+
+  @troubles.note("the record", @problem_writing())
+}
+
+// An entry that can't be written is kept for the next round, and the households are still
+// protected.
+fn Worker.problem_writing(edit self) -> Text? {
+  while @unwritten.first() is some(entry) {
+    record.write(@folder, entry) catch e { return "{e}" }
+    _ = @unwritten.remove(0)
+  }
+
+  none
 }
 
 // What a call gave, and why it failed if it did.

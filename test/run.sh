@@ -5,6 +5,6 @@ set -eu
 "$PROGRAM" --help | grep -q usage
 
 code=0
-"$PROGRAM" --site missing.json --table missing.csv 2> err || code=$?
+"$PROGRAM" --site missing.json --table missing.csv --out records 2> err || code=$?
 [ "$code" = 2 ]
 grep -q missing.json err
