@@ -14,6 +14,8 @@ pub type Happening =
   | meter_back(household: Text)
   | wind_lost
   | wind_back
+  | started
+  | stopped
 
 pub Event is Json
 
@@ -39,5 +41,7 @@ pub fn Happening.describe(self) -> Text {
     :meter_back(household) => "The meter at {household} is giving readings again."
     :wind_lost => "The wind isn't known, so the worst one is assumed."
     :wind_back => "The wind is known again."
+    :started => "The keeper started."
+    :stopped => "The keeper was stopped."
   }
 }

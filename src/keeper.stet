@@ -1,4 +1,5 @@
 // Everything that the keeper knows, and what it makes of each poll. Nothing here uses a port.
+import json { Json }
 import ./events { Event, Happening }
 import ./ledger { Ledger, Reading, Span }
 import ./mode { Mode }
@@ -30,6 +31,7 @@ pub data Request { machine: Text, mode: Mode }
 pub type Keeper {
   pub readonly ledger: Ledger = Ledger(),
   pub readonly events: List<Event> = [],
+  pub readonly watched_until: Moment = Moment.epoch(),  // the time of the last step
   winds: RecentWinds = RecentWinds(),
   standings: Map<Text, Standing> = Map(),
   forecasts: Map<Text, Forecast> = Map(),
@@ -37,6 +39,8 @@ pub type Keeper {
   is_wind_lost: Bool = false,
   finished_until: Moment? = none,
 }
+
+pub Keeper is Json
 
 pub fn Keeper.new() -> Keeper { Keeper {} }
 
@@ -47,6 +51,7 @@ pub fn Keeper.standing(self, machine: Str) -> Standing { @standings.get(machine)
 // Takes in a poll, and returns the requests to send to the fleet system.
 pub fn Keeper.step(edit self, mine: Site, poll: Poll, now: Moment) -> List<Request> {
   @open_period(now)
+  @watched_until = now
   @observe_wind(poll.wind, now)
   for machine in mine.machines {
     @check_machine(machine.name, poll.reports.get(machine.name), mine.grace, now)
@@ -96,7 +101,7 @@ pub fn Keeper.held(self, mine: Site) -> List<Text> {
   })
 }
 
-fn Keeper.note(edit self, take what: Happening, now: Moment) {
+pub fn Keeper.note(edit self, take what: Happening, now: Moment) {
   @events.push(Event { at: now, what })
 }
 

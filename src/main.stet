@@ -4,13 +4,36 @@
 import cli
 import client
 import io
+import json
 import sockets
 import system
-import ./setup { BadSetup, Options }
+import ./setup { BadSetup, Options, Setup }
+import ./state
 import ./worker
 
 fn report(exit_code: u8, message: Str) -> u8 {
   io.report(exit_code, "noise-keeper: {system.unquoted_line(message)}")
+}
+
+fn keep_watch(given: Setup, folder: Path) -> u8 {
+  io.make_folders(folder)
+  _lock = io.lock("{folder}/", 0s) catch io.Error { reason: :busy, .. } {
+    return report(1, "another keeper is using {folder.display()}")
+  }
+
+  saved = state.load(folder) catch json.Error(e) {
+    return report(1, "{folder.display()}/state.json is damaged: {e}")
+  }
+
+  // The worker logs a device's failure once, where the client would log it at every call.
+  with Http = client.new_pool(quiet: true) {
+    (exit_code, _) = sockets.until_signal([:int, :term, :hup], 10s, () => {
+      worker.run(given, saved, folder) catch e { return report(1, "the last save failed: {e}") }
+      0
+    })
+
+    exit_code
+  }
 }
 
 fn main() -> u8 {
@@ -22,13 +45,5 @@ fn main() -> u8 {
     }
   }
 
-  folder = options.out.path()
-  io.make_folders(folder) catch e { return report(1, "{e}") }
-
-  // The worker logs a device's failure once, where the client would log it at every call.
-  with Http = client.new_pool(quiet: true) {
-    _ = sockets.until_signal([:int, :term, :hup], 10s, () => worker.run(given, folder))
-  }
-
-  0
+  keep_watch(given, options.out.path()) catch e { report(1, "{e}") }
 }

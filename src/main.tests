@@ -1,10 +1,12 @@
 // These tests run the real main against a fake mine, on a simulated network, disk and clock. Each
 // begins on 2027-03-01 just after 09:00 UTC, which is 22:00 at the mine.
 import json
+import tasks
 import time
 import server/scenarios {
-  Behavior, FakeResponse, HostProcess, PeerRequest, Peers, becomes_true, checkpoint, peer_address,
-  read_file, run_command, set_peer, set_peer_behavior, start_command, wait, write_file,
+  Behavior, FakeResponse, HostProcess, PeerRequest, Peers, becomes_true, checkpoint, move_clock,
+  peer_address, power_loss, read_file, run_command, set_disk_fault, set_peer, set_peer_behavior,
+  start_command, wait, write_file,
 }
 import ./samples
 
@@ -155,9 +157,11 @@ test "the dozer is slowed in a west wind, and released when it drops" {
     wait(10s)
     stop(keeper)
     expect keeper.stdout().lines() == [
+      "22:00:00 The keeper started.",
       "22:00:00 dozer was asked to run slowly, for Ridge.",
       "22:00:05 dozer complied, and is running slowly.",
       "22:02:20 dozer was released, and may run at full speed.",
+      "22:02:25 The keeper was stopped.",
     ]
     expect keeper.stderr() == ""
     expect since.places_reached("placeholder-token") == [:peer("fleet")]
@@ -244,6 +248,7 @@ test "a quarter hour is recorded a minute after it ends, with the readings that 
       2027-03-01 22:00 to 22:15 (UTC+1300)
         Ridge: within the limit. Average 33.1 dB, limit 35.0 dB, 65% of the allowance.
         Creek: within the limit. Average 33.5 dB, limit 38.0 dB, 36% of the allowance.
+        22:00:00 The keeper started.
         22:00:00 dozer was asked to run slowly, for Ridge.
         22:00:05 dozer complied, and is running slowly.
         22:14:25 The meter at Creek has stopped giving readings.
@@ -251,5 +256,115 @@ test "a quarter hour is recorded a minute after it ends, with the readings that 
 
 
       """
+  })
+}
+
+test "a restart forgets neither the allowance that's gone nor the holds" {
+  with_mine(() => {
+    Peers.is_windy = false
+    Peers.ridge[Clock.now().seconds()] = 70.0
+    first = start_command(arguments)
+    expect becomes_true(10s, () => dozer_is("stopped"))
+    wait(3m)
+    power_loss()
+
+    Peers.ridge.clear()  // The meter has forgotten it too.
+    second = start_command(arguments)
+    wait(3m)
+    stop(second)
+    expect first.stdout().contains("dozer was asked to stop")
+    expect dozer_is("stopped")
+    expect second.stdout().ends_with("Still held: dozer (asked to stop), truck (asked to stop).\n")
+  })
+}
+
+test "the period that a run ends in is recorded by the next run, which owns up to the gap" {
+  with_mine(() => {
+    first = start_command(arguments)
+    wait(10s)
+    stop(first)
+
+    move_clock(1h)
+    second = start_command(arguments)
+    wait(10s)
+    expect the_record().starts_with("2027-03-01 22:00 to 22:15")
+    expect the_record().contains("The keeper was stopped.")
+
+    move_clock(15m)
+    wait(10s)
+    stop(second)
+    expect the_record().contains("""
+      2027-03-01 23:00 to 23:15 (UTC+1300)
+        Nothing was watched between 2027-03-01 22:15 and this quarter hour.
+      """)
+  })
+}
+
+// Runs the keeper for a few seconds, whatever becomes of it.
+fn run_briefly() {
+  keeper = start_command(arguments)
+  wait(6s)
+  if keeper.exit_code() is none { keeper.signal(:term) }
+  _ = keeper.wait_for_exit(1m)
+}
+
+test "whatever fails as a period is recorded, the record has it once" {
+  set_time_limit(120s)
+  with_mine(() => {
+    // The meters give no readings, which keeps each of the many runs quick.
+    for peer in ["ridge", "creek"] {
+      set_peer_behavior(peer, Behavior { body: `{"readings":[]}` })
+    }
+
+    run_briefly()
+    move_clock(16m)
+    simulate(() => run_briefly())
+    run_briefly()
+    expect the_record().count("22:00 to 22:15") == 1
+    expect the_record().count("dozer was asked to run slowly") == 1
+  })
+}
+
+test "with a full disk the households are still protected, and the record catches up" {
+  with_mine(() => {
+    keeper = start_command(arguments)
+    Peers.is_windy = false
+    wait(10s)
+    set_disk_fault(:full)
+    Peers.is_windy = true
+    expect becomes_true(6s, () => dozer_is("slow"))
+
+    move_clock(16m)
+    wait(10s)
+    expect the_record() == "" and keeper.stderr().count("trouble with the records") == 1
+
+    set_disk_fault(:ok)
+    wait(6s)
+    expect the_record().contains("dozer was asked to run slowly")
+
+    set_disk_fault(:full)
+    keeper.signal(:term)
+    expect keeper.wait_for_exit(10s) == 1
+  })
+}
+
+test "of two keepers that start together, one runs" {
+  with_mine(() => {
+    keepers = tasks.map_index(2, _ => start_command(arguments))
+    wait(2s)
+    [refused] = keepers.filter(keeper => keeper.exit_code() == 1) else panic("one is refused")
+    expect refused.stderr().contains("another keeper is using")
+    for keeper in keepers {
+      if keeper.exit_code() is none { stop(keeper) }
+    }
+  })
+}
+
+test "a damaged state is refused, and left as it is" {
+  with_mine(() => {
+    write_file("records/state.json", "\{")
+    run = run_command(arguments)
+    expect run.exit_code == 1 and run.stderr.contains("records/state.json is damaged")
+    expect read_file("records/state.json") == "\{"
   })
 }

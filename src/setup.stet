@@ -14,7 +14,7 @@ import ./contributions
 pub data Options {
   site: cli.File,           // the households and machines, as JSON
   contributions: cli.File,  // how loud each machine is at each household, as CSV
-  out: cli.File,            // the folder for the liaison's record
+  out: cli.File,            // the folder for the liaison's record, and the keeper's state
 }
 
 pub Options is cli.Cli {

@@ -2,34 +2,40 @@
 // this task changes the keeper, so the calls share nothing.
 import tasks
 import ./devices { Meter }
-import ./keeper { Keeper, Poll, Request }
+import ./events { Event, Happening }
+import ./keeper { Poll, Request }
 import ./ledger { Reading, Span, late_allowance }
-import ./record { Entry }
 import ./setup { Setup }
+import ./state { State }
 import ./troubles { Troubles }
 import ./wind
 import ./standing
 
 const round_length = 5s
 
-type Worker {
-  keeper: Keeper,
-  unwritten: List<Entry> = [],
-  folder: Path,
-  troubles: Troubles = Troubles(),
-}
+type Worker { state: State, folder: Path, troubles: Troubles = Troubles() }
 
-// Works until the task is canceled.
-pub fn run(given: Setup, folder: Path) {
-  var worker = Worker { keeper: Keeper(), folder }
+// Works until the task is canceled, and fails only if the state can't be saved then. No machine is
+// released at the end, since nothing would be watching over its neighbors.
+pub fn run(given: Setup, take saved: State, folder: Path) {
+  var worker = Worker { state: saved, folder }
+  worker.announce(given, :started)
   loop {
     began = Clock.monotonic()
     worker.round(given)
     if tasks.sleep(round_length - (Clock.monotonic() - began)) is not :woke { break }
   }
+
+  as_cleanup(() => worker.shut_down(given))
 }
 
 fn whole_second() -> Moment { Clock.now().round_down(1s) }
+
+fn Worker.announce(edit self, given: Setup, what: Happening) {
+  event = Event { at: whole_second(), what }
+  @state.keeper.note(event.what, event.at)
+  Console.print(event.line(given.local))
+}
 
 fn Worker.round(edit self, given: Setup) {
   poll = @poll(given)
@@ -37,28 +43,31 @@ fn Worker.round(edit self, given: Setup) {
   // A poll that was cut short would look like an outage.
   if tasks.is_canceled() { return }
 
-  already_printed = @keeper.events.size
+  earlier_events = @state.keeper.events.size
   now = whole_second()
-  requests = @keeper.step(given.mine, poll, now)
+  requests = @state.keeper.step(given.mine, poll, now)
+  lines = @state.keeper.events[earlier_events..].map(event => event.line(given.local))
+  @state.finish_periods(given.mine, given.local, now - late_allowance)
+
+  // The households are still protected while the disk is failing.
+  @troubles.note("the records", @problem_storing())
   @send(given, requests)
-  for event in @keeper.events[already_printed..] { Console.print(event.line(given.local)) }
-
-  while @keeper.finish_period(given.mine, now - late_allowance) is some(finished) {
-    @unwritten.push(Entry(finished, given.mine.households, given.local))
-  }
-
-  @troubles.note("the record", @problem_writing())
+  for line in lines { Console.print(line) }
 }
 
-// An entry that can't be written is kept for the next round, and the households are still
-// protected.
-fn Worker.problem_writing(edit self) -> Text? {
-  while @unwritten.first() is some(entry) {
-    record.write(@folder, entry) catch e { return "{e}" }
-    _ = @unwritten.remove(0)
-  }
-
+fn Worker.problem_storing(edit self) -> Text? {
+  @state.store(@folder) catch e { return "{e}" }
   none
+}
+
+// A period that has ended isn't left waiting for late readings, since the next run may be hours
+// off.
+fn Worker.shut_down(edit self, given: Setup) {
+  @announce(given, :stopped)
+  @state.finish_periods(given.mine, given.local, @state.keeper.watched_until)
+  held = @state.keeper.held(given.mine)
+  if not held.is_empty() { Console.print("Still held: {held.join(", ")}.") }
+  @state.store(@folder)
 }
 
 // What a call gave, and why it failed if it did.
@@ -66,9 +75,9 @@ data Answer<T> { value: T, problem: Text? = none }
 
 fn Worker.poll(edit self, given: Setup) -> Poll {
   now = whole_second()
-  @keeper.open_period(now)
+  @state.keeper.open_period(now)
   households = given.mine.households
-  gaps = households.map(household => @keeper.ledger.gaps(household.name, now))
+  gaps = households.map(household => @state.keeper.ledger.gaps(household.name, now))
   (levels, weather, fleet) = tasks.all(
     () => tasks.map_index(households.size, index => ask_meter(given.meters[index], gaps[index])),
     () => ask_station(given),

@@ -1,0 +1,40 @@
+// What's saved in each round, so that a restart forgets no noise, no hold and no entry.
+import io
+import json { Json }
+import zone { Zone }
+import ./keeper { Keeper }
+import ./record { Entry }
+import ./site { Site }
+
+// An entry waits in `unwritten` until it's in the record. It's saved here first, so after a crash
+// the very same text is offered again, and the record can tell that it has it.
+pub data State { keeper: Keeper, unwritten: List<Entry> = [] }
+
+pub State is Json { is_saved = true }
+
+pub fn load(folder: Path) -> State {
+  saved = io.read("{folder}/state.json") catch io.Error { reason: :missing, .. } {
+    return State { keeper: Keeper() }
+  }
+
+  json.decode_saved<State>(saved)
+}
+
+pub fn State.finish_periods(edit self, mine: Site, local: Zone, ended_by: Moment) {
+  while @keeper.finish_period(mine, ended_by) is some(finished) {
+    @unwritten.push(Entry(finished, mine.households, local))
+  }
+}
+
+fn State.save(self, folder: Path) { io.save("{folder}/state.json", json.encode(self)) }
+
+// Saves the state, and then writes the entries that are waiting.
+pub fn State.store(edit self, folder: Path) {
+  claim before record.write(_, _) { io.save returned _ }
+
+  @save(folder)
+  if @unwritten.is_empty() { return }
+  for entry in @unwritten { record.write(folder, entry) }
+  @unwritten.clear()
+  @save(folder)
+}
