@@ -159,7 +159,13 @@ test "the dozer is slowed in a west wind, and released when it drops" {
     expect keeper.stdout().lines() == [
       "22:00:00 The keeper started.",
       "22:00:00 dozer was asked to run slowly, for Ridge.",
+      "22:00:00 Ridge: 0% of the allowance used, heading for 33.1 dB, limit 35.0 dB.",
+      "22:00:00 Creek: 0% of the allowance used, heading for 33.5 dB, limit 38.0 dB.",
       "22:00:05 dozer complied, and is running slowly.",
+      "22:01:00 Ridge: 3% of the allowance used, heading for 33.0 dB, limit 35.0 dB.",
+      "22:01:00 Creek: 3% of the allowance used, heading for 33.5 dB, limit 38.0 dB.",
+      "22:02:00 Ridge: 4% of the allowance used, heading for 32.8 dB, limit 35.0 dB.",
+      "22:02:00 Creek: 5% of the allowance used, heading for 33.5 dB, limit 38.0 dB.",
       "22:02:20 dozer was released, and may run at full speed.",
       "22:02:25 The keeper was stopped.",
     ]
@@ -366,5 +372,18 @@ test "a damaged state is refused, and left as it is" {
     run = run_command(arguments)
     expect run.exit_code == 1 and run.stderr.contains("records/state.json is damaged")
     expect read_file("records/state.json") == "\{"
+  })
+}
+
+test "the keeper carries on when nobody reads its output" {
+  with_mine(() => {
+    Peers.is_windy = false
+    keeper = start_command(arguments)
+    keeper.close_output()
+    wait(10s)
+    Peers.is_windy = true
+    expect becomes_true(6s, () => dozer_is("slow"))
+    stop(keeper)
+    expect keeper.stderr().count("trouble with the output") == 1
   })
 }

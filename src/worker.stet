@@ -1,5 +1,6 @@
 // The loop. Each round polls every device at once, decides, and sends every request at once. Only
 // this task changes the keeper, so the calls share nothing.
+import io
 import tasks
 import ./devices { Meter }
 import ./events { Event, Happening }
@@ -7,13 +8,19 @@ import ./keeper { Poll, Request }
 import ./ledger { Reading, Span, late_allowance }
 import ./setup { Setup }
 import ./state { State }
+import ./status
 import ./troubles { Troubles }
 import ./wind
 import ./standing
 
 const round_length = 5s
 
-type Worker { state: State, folder: Path, troubles: Troubles = Troubles() }
+type Worker {
+  state: State,
+  folder: Path,
+  troubles: Troubles = Troubles(),
+  status_minute: Moment? = none,  // when the status was last printed
+}
 
 // Works until the task is canceled, and fails only if the state can't be saved then. No machine is
 // released at the end, since nothing would be watching over its neighbors.
@@ -34,7 +41,7 @@ fn whole_second() -> Moment { Clock.now().round_down(1s) }
 fn Worker.announce(edit self, given: Setup, what: Happening) {
   event = Event { at: whole_second(), what }
   @state.keeper.note(event.what, event.at)
-  Console.print(event.line(given.local))
+  @print([event.line(given.local)])
 }
 
 fn Worker.round(edit self, given: Setup) {
@@ -46,13 +53,26 @@ fn Worker.round(edit self, given: Setup) {
   earlier_events = @state.keeper.events.size
   now = whole_second()
   requests = @state.keeper.step(given.mine, poll, now)
-  lines = @state.keeper.events[earlier_events..].map(event => event.line(given.local))
+  var lines = @state.keeper.events[earlier_events..].map(event => event.line(given.local))
+  minute = now.round_down(1m)
+  if replace(edit @status_minute, minute) != minute {
+    lines += status.lines(@state.keeper, given.mine, given.local, now)
+  }
+
   @state.finish_periods(given.mine, given.local, now - late_allowance)
 
   // The households are still protected while the disk is failing.
   @troubles.note("the records", @problem_storing())
   @send(given, requests)
-  for line in lines { Console.print(line) }
+  if not lines.is_empty() { @print(lines) }
+}
+
+// A reader that has stalled or gone mustn't stop the keeper. The record has the events anyway.
+fn Worker.print(edit self, lines: [Text]) { @troubles.note("the output", problem_printing(lines)) }
+
+fn problem_printing(lines: [Text]) -> Text? {
+  tasks.uncanceled(1s, () => io.write_stdout(lines.join("\n") + "\n")) catch e { return "{e}" }
+  none
 }
 
 fn Worker.problem_storing(edit self) -> Text? {
@@ -66,7 +86,7 @@ fn Worker.shut_down(edit self, given: Setup) {
   @announce(given, :stopped)
   @state.finish_periods(given.mine, given.local, @state.keeper.watched_until)
   held = @state.keeper.held(given.mine)
-  if not held.is_empty() { Console.print("Still held: {held.join(", ")}.") }
+  if not held.is_empty() { @print(["Still held: {held.join(", ")}."]) }
   @state.store(@folder)
 }
 
