@@ -89,6 +89,7 @@ pub fn Keeper.finish_period(edit self, mine: Site, ended_by: Moment) -> Finished
     period,
     events: own_events,
     held: @held(mine),
+    held_at: @watched_until,
     previous_end: replace(edit @finished_until, end),
   }
 }
@@ -102,6 +103,7 @@ pub fn Keeper.held(self, mine: Site) -> List<Text> {
 }
 
 pub fn Keeper.note(edit self, take what: Happening, now: Moment) {
+  @open_period(now)  // The event goes into that period's entry.
   @events.push(Event { at: now, what })
 }
 

@@ -258,7 +258,7 @@ test "a quarter hour is recorded a minute after it ends, with the readings that 
         22:00:00 dozer was asked to run slowly, for Ridge.
         22:00:05 dozer complied, and is running slowly.
         22:14:25 The meter at Creek has stopped giving readings.
-        Still held: dozer (asked to run slowly).
+        Held at 2027-03-01 22:16: dozer (asked to run slowly).
 
 
       """

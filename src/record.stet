@@ -54,7 +54,8 @@ fn summary(household: Household, usage: Usage) -> Text {
 pub data Finished {
   period: Period,
   events: List<Event>,
-  held: List<Text>,       // the machines that were held when it ended, or just after
+  held: List<Text>,
+  held_at: Moment,        // after a stop, this can be long after the period
   previous_end: Moment?,  // where the entry before it ended
 }
 
@@ -82,7 +83,11 @@ pub fn Entry.new(finished: Finished, households: [Household], local: Zone) -> En
   }
 
   for event in finished.events { lines.push(event.line(local)) }
-  if not finished.held.is_empty() { lines.push("Still held: {finished.held.join(", ")}.") }
+  if not finished.held.is_empty() {
+    lines.push(
+      "Held at {local.format("%Y-%m-%d %H:%M", finished.held_at)}: {finished.held.join(", ")}."
+    )
+  }
 
   // A night runs from noon to noon, so that midnight doesn't split it.
   evening = local.to_local(period.start).plus(-12h) else panic("the year is after 0")

@@ -39,6 +39,7 @@ fn entry_at(start: Moment, previous_end: Moment?) -> Entry {
     period: open.periods[0],
     events: [Event { at: start + 65s, what: :stood_down("dozer", :stopped, ["Ridge", "Creek"]) }],
     held: ["dozer"],
+    held_at: start + 16m,
     previous_end,
   }
 
@@ -53,7 +54,7 @@ test "an entry says what was measured, what was estimated and what was done" {
       Ridge: estimated to be within the limit. Average 33.0 dB, limit 35.0 dB, 64% of the allowance, with 100 of 900 seconds estimated.
       Creek: NOT MEASURED. The meter gave no readings.
       00:01:05 dozer was asked to stop, for Ridge, Creek.
-      Still held: dozer.
+      Held at 2027-01-16 00:16: dozer.
 
 
     """
