@@ -45,6 +45,14 @@ pub fn parse(text: Str, households: [Text], machines: [Text]) -> Contributions {
     }
   }
 
+  // This keeps every projection within an Int.
+  for index, household in households {
+    together = levels[index].sum(each => i128(loudest(each, Wind.all).full))
+    if together > energy.from_decibels(140.0) {
+      fail BadTable { reason: "the machines add up to more than 140 dB at {household}" }
+    }
+  }
+
   Contributions { levels }
 }
 

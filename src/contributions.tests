@@ -31,6 +31,7 @@ test refusal {
   "{sample}\ndozer,Ridge,w,30,20" => "dozer at Ridge has two rows for the same wind"
   "{sample}\ndozer,Creek,w,30,20" => "dozer at Creek has no row for the wind calm"
   "{sample}\ndozer,Creek,,30,31"  => "dozer at Creek is louder when it's slow"
+  "{sample}\ndozer,Creek,,140,"   => "the machines add up to more than 140 dB at Creek"
 }
 
 test "a level or a wind that can't be read is refused" {
