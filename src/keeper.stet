@@ -125,6 +125,10 @@ fn Keeper.check_machine(edit self, name: Str, report: Report?, grace: Duration, 
   change = machine.check(report, grace, now)
   if was_asked.is_quieter_than(machine.asked) { @note(:released(name, machine.asked), now) }
 
+  if machine.asked.is_quieter_than(was_asked) {
+    @note(:checked(name, machine.asked, machine.running(), :waiting), now)
+  }
+
   // Full speed is no request, so there's nothing to comply with.
   if change is some(compliance) and machine.asked is not :full {
     @note(:checked(name, machine.asked, machine.running(), compliance), now)

@@ -155,6 +155,17 @@ test "once the allowance is gone, the machines wait for the next period" {
   expect night.report("dozer").asked == :full and night.report("truck").asked == :full
 }
 
+test "a hold from before the keeper started is noted, and released when there's room" {
+  var night = Night {}
+  night.fleet["truck"] = Report { mode: :stopped, asked: :stopped }
+  night.run(3m)
+  expect night.story() == [
+    "5 truck already had a request to stop.",
+    "5 truck complied, and is stopped.",
+    "130 truck was released, and may run at full speed.",
+  ]
+}
+
 type Minutes = Int where 1 <= it <= 8
 
 type Spell =

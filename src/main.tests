@@ -387,3 +387,18 @@ test "the keeper carries on when nobody reads its output" {
     expect keeper.stderr().count("trouble with the output") == 1
   })
 }
+
+test "while the fleet system hangs, no machine is counted on, and the requests go when it's back" {
+  with_mine(() => {
+    keeper = start_command(arguments)
+    wait(12s)
+    set_peer("fleet", :stall)
+    wait(90s)
+    expect keeper.stdout().contains("dozer could NOT be checked")
+
+    set_peer("fleet", :ok)
+    expect becomes_true(15s, () => dozer_is("stopped"))
+    expect becomes_true(3m, () => dozer_is("slow"))
+    stop(keeper)
+  })
+}

@@ -146,9 +146,13 @@ fn ask_fleet(given: Setup) -> Answer<Map<Text, standing.Report>> {
   Answer { value: reports, problem: "it has no clear report of {unlisted.join(", ")}" }
 }
 
-// The next poll shows whether a request arrived, so a failure here is only logged.
+// The next poll shows whether a request arrived, so a failure here is only logged. A shutdown waits
+// for these calls, since the record already says that they were made.
 fn Worker.send(edit self, given: Setup, requests: [Request]) {
-  problems = tasks.map(requests, request => problem_sending(given, request))
+  problems = tasks.uncanceled(round_length, () => {
+    tasks.map(requests, request => problem_sending(given, request))
+  })
+
   for index, problem in problems {
     @troubles.note("the request to {requests[index].machine}", problem)
   }
