@@ -30,6 +30,15 @@ pub fn Period.tally(self, household: Str) -> read Tally { @tallies.get(household
 fn Period.hear(edit self, household: Str, reading: Reading) {
   claim @start == old @start
 
+  // A reading for a second that has passed is in that second, at its level or a louder one.
+  claim if @tallies.get(household) is some(after) and covers(@start, reading.at) {
+    every offset, second in after.seconds {
+      if (reading.at.micros() - @start.micros()) / 1_000_000 == offset {
+        (second.heard else 0) >= reading.loudness
+      }
+    }
+  }
+
   // A reading touches no period but its own, and no household but its own.
   claim if not covers(@start, reading.at) { identical(self, old self) }
   claim every other: Text {

@@ -402,3 +402,19 @@ test "while the fleet system hangs, no machine is counted on, and the requests g
     stop(keeper)
   })
 }
+
+test "when the clock is set back, the quarter hours that come again are still recorded" {
+  with_mine(() => {
+    keeper = start_command(arguments)
+    for jump in [16m, -15m, 15m] {
+      wait(10s)
+      move_clock(jump)
+    }
+
+    wait(10s)
+    stop(keeper)
+    expect the_record().count("22:00 to 22:15") == 2
+    expect the_record().count("The clock was set back") == 1
+    expect dozer_is("slow")
+  })
+}

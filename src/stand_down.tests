@@ -33,6 +33,11 @@ test "a cheap stop is dropped when a larger one is needed anyway" {
     == [:full, :stopped]
 }
 
+test "a cheap stop is eased to a slow when a larger one leaves room for that" {
+  expect choose_modes([hearing(5, [(10, 5), (100, 100)])], [working(2), working(1000)])
+    == [:slow, :stopped]
+}
+
 test "relief for a household that's within its ceiling counts for nothing" {
   outlooks = [hearing(100, [(60, 60), (50, 50)]), hearing(9000, [(0, 0), (8000, 8000)])]
   expect choose_modes(outlooks, [working(10), working(10)]) == [:stopped, :full]
