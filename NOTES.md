@@ -14,3 +14,32 @@
 5. A machine is released only when every household that hears it stays within its limit.
 6. A machine that doesn't do as it's asked isn't counted on, and the record says so.
 7. The liaison's record has each quarter hour that the keeper watched exactly once, even after a crash.
+
+## Other rules
+**Measuring**
+- Quarter hours follow the clock, and include their first instant but not their last.
+- A second that's reported twice counts at the louder reading. One that's 0 dB or less, above 140 dB or unreadable is missing.
+- A missing second counts as the table's figure plus the background, or as the period's measured average if that's louder.
+- The background is what the meter heard in the last minute beyond the table's figure, and never less than `background_db`.
+- Missing seconds are asked for again until a minute after their period ends. A reading that comes later isn't counted.
+- A wind below 0.5 m/s is calm. Each machine counts at its loudest in the winds of the last two minutes, or in any wind if there were none.
+- A device has four seconds to answer. A meter with no reading for 30 seconds is lost.
+
+**Standing down and releasing**
+- A projection is the energy so far, plus the table's figure and the background for the rest of the period. So a table that overstates the noise costs production, whatever the meter says.
+- Relief is the energy spared, added over the households that are above their targets (`limit_db` less `margin_db`).
+- Once a household's allowance is gone, all that it hears is stopped until the next period.
+- A machine that ignores a request to slow may be asked to stop, and others make up for one that ignores that.
+- A machine that the fleet system hasn't reported for 15 seconds counts as at full speed. So an outage there can lead to more requests, which are sent when it's back.
+- A request stands for at least two minutes.
+- A release has to fit half a decibel below the target, both in this period and in a whole period at the same rate. Nothing that a household hears is released while its meter is lost.
+- A released machine's room is kept for five minutes. After that, one that's parked counts as parked until it moves.
+- A machine that's taken out of the site file while it's held stays held.
+
+**The record**
+- A night's file runs from noon to noon, and is named for the date on which it begins.
+- A period with missing seconds is "estimated" to be within or over, unless its measured seconds alone are over. With no readings it's "NOT MEASURED".
+- The period in which the keeper is stopped is recorded by its next run. Periods in which it never ran get one line that says so.
+- If the clock is set back, a quarter hour that comes again is recorded again, with a line that says why.
+- While the disk fails, the keeper goes on protecting the households, and writes the waiting entries when it can.
+- A damaged state.json stops the keeper from starting. Without that file it starts afresh, and takes over the fleet system's holds.
