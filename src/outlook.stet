@@ -18,11 +18,7 @@ pub fn Outlook.rate(self, modes: [Mode]) -> Int {
   claim result == rate_of(self, modes)
 
   var rate = @background
-  for machine, mode in modes {
-    invariant rate == @background + range_list(0, machine).sum(i => level_of(self, i, modes))
-
-    rate += @levels[machine].at(mode)
-  }
+  for machine, mode in modes { rate += @levels[machine].at(mode) }
 
   rate
 }

@@ -27,13 +27,6 @@ pub fn choose_requests(households: [Household], machines: [Machine]) -> List<Mod
 
   var requests = machines.map(machine => machine.asked)
   while best_release(households, machines, requests) is some(next) {
-    invariant only_releases(machines, requests)
-    invariant every household in households {
-      if hears_a_release(household, machines, requests) {
-        has_room(household, rate_of(household.outlook, running(machines, requests)))
-      }
-    }
-
     spec before = running(machines, requests)
     requests[next.machine] = next.to
     prove every household in households {

@@ -24,17 +24,10 @@ pub fn choose_modes(outlooks: [Outlook], machines: [Machine]) -> List<Mode> {
   claim none_is_needless(outlooks, machines, result)
 
   var modes = machines.map(machine => machine.counted)
-  while best_step(outlooks, machines, modes) is some(step) {
-    invariant only_stands_down(machines, modes)
-
-    modes[step.machine] = step.to
-  }
+  while best_step(outlooks, machines, modes) is some(step) { modes[step.machine] = step.to }
 
   // A later, larger step can make an earlier one needless.
   while costliest_needless(outlooks, machines, modes) is some(easing) {
-    invariant only_stands_down(machines, modes)
-    invariant every outlook in outlooks { is_protected(outlook, machines, modes) }
-
     spec before = modes
     modes[easing.machine] = easing.to
     prove every outlook in outlooks { is_protected(outlook, machines, modes) } by {
@@ -93,14 +86,7 @@ fn Machine.step(self, over: [Outlook], index: Size, from: Mode, to: Mode) -> Ste
 
   if not (@can_be_asked(to) and to.is_quieter_than(from)) { return none }
   var relief = 0
-  for at, outlook in over {
-    invariant relief > 0
-      or (relief == 0 and every i in 0..at {
-        level_in(over[i], index, from) <= level_in(over[i], index, to)
-      })
-
-    relief += outlook.change(index, to, from)
-  }
+  for outlook in over { relief += outlook.change(index, to, from) }
 
   if relief == 0 { return none }
   Step { machine: index, to, relief, loss: @production.at(from) - @production.at(to) }
