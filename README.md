@@ -7,7 +7,9 @@ Build it with `stet build`. Then start the pretend mine, and run the keeper unti
     python3 demo/mine.py &
     FLEET_URL=http://127.0.0.1:8350/fleet tmp/main --site demo/site.json --table demo/table.csv --out tmp/records
 
-It prints each event, and each household's allowance once a minute. A minute after each quarter hour, it adds an entry to `night-of-DATE.txt` in the `--out` folder:
+The pretend wind has been blowing for a while, so late in a quarter hour Ridge Farm's allowance is already gone, and its machines wait for the next one.
+
+The keeper prints each event, and each household's allowance once a minute. A minute after each quarter hour, it adds an entry to `night-of-DATE.txt` in the `--out` folder:
 
     2027-03-01 22:00 to 22:15 (UTC+1300)
       Ridge: within the limit. Average 33.1 dB, limit 35.0 dB, 65% of the allowance.
@@ -51,8 +53,8 @@ A mode is `full`, `slow` or `stopped`. `mode` is what the machine is doing, and 
 - Open periods never overlap. A period takes only the readings that fall in it, and a repeated second counts once.
 - After a stand-down is planned, a household is left over its target only if every machine that it hears is counted as stopped or has already been asked to stop. No single new request could be dropped or eased without leaving a household that hears the difference over its target.
 - Of the steps that are considered, the one with the most relief per unit of lost production is taken.
-- With all of a round's releases made, every household that hears a released machine has a working meter and a projection within its limit. No rested machine that would fit is kept waiting.
-- A machine whose time to comply is up counts as it was last seen, or as at full speed if it isn't reported.
+- With all of a round's releases made, every household that hears a released machine has a working meter and a projection within its limit. No machine that meets the conditions for a release is kept waiting.
+- A machine whose time to comply is up counts as it was last seen, and not as it was asked. That an old report stops counting is only tested.
 - The verdict "within the limit" needs all 900 seconds measured, and "OVER" is given whenever the measured seconds alone break the limit.
 
 **Only tested**
