@@ -88,14 +88,14 @@ fn Mine.levels(edit self, request: PeerRequest) -> Text {
   json.object().raw_list("readings", readings).finish()
 }
 
-fn second_in(request: PeerRequest, name: Str) -> Int {
+pub fn second_in(request: PeerRequest, name: Str) -> Int {
   moment = time.parse(request.query.get(name) else "") else panic("the query has both times")
   moment.seconds()
 }
 
 // ## Running the keeper
 
-const arguments = "--site site.json --table table.csv --out records"
+pub const arguments = "--site site.json --table table.csv --out records"
 
 fn site_json() -> Text {
   template = `
@@ -118,17 +118,19 @@ fn site_json() -> Text {
     .replace("CREEK", peer_address("creek"))
 }
 
-fn with_mine(scene: fn()) {
+pub fn with_site(site: [u8], table_text: [u8], scene: fn()) {
   variables: [Str] = [
     "FLEET_URL={peer_address("fleet")}",
     "FLEET_TOKEN=placeholder-token",
     "TZ=NZDT-13",
   ]
-  files: [(Str, [u8])] = [("site.json", site_json()), ("table.csv", samples.table_text)]
+  files: [(Str, [u8])] = [("site.json", site), ("table.csv", table_text)]
   scenarios.run(main, autostart: false, settings: variables, files: files, scene)
 }
 
-fn stop(keeper: HostProcess) {
+fn with_mine(scene: fn()) { with_site(site_json(), samples.table_text, scene) }
+
+pub fn stop(keeper: HostProcess) {
   keeper.signal(:term)
   expect keeper.wait_for_exit(10s) == 0
 }

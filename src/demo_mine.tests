@@ -1,0 +1,91 @@
+// The demo's mine, on a night that follows a script. Times are from 22:00, when the keeper starts.
+import ./mode { Mode }
+import ./standing { Report }
+
+pub const site_text: [u8] = embed "../demo/site.json"
+pub const table_text: [u8] = embed "../demo/table.csv"
+pub const machines: List<Text> = ["Dozer 1", "Truck 7", "Crusher"]
+
+// Each includes its start, but not its end.
+pub type Spells = List<(Duration, Duration)>
+
+pub data Script {
+  west: Spells = [],  // it's calm otherwise
+  no_reports: Spells = [],
+  no_requests: Spells = [],
+  time_to_obey: Duration = 3s,
+  is_dozer_deaf: Bool = false,
+  dozer_resumes_at: Duration? = none,  // when it goes back to full speed by itself
+}
+
+pub fn Script.with_outage(self, from: Duration, until: Duration) -> Script {
+  Script {
+    ..self,
+    no_reports: @no_reports + [(from, until)],
+    no_requests: @no_requests + [(from, until)],
+  }
+}
+
+fn is_during(spells: Spells, at: Duration) -> Bool {
+  spells.any(((from, until)) => from <= at < until)
+}
+
+pub data Taken { at: Duration, machine: Text, mode: Mode }
+
+// `taken` has each request that the fleet system took, even one that it had already.
+pub data DemoMine { script: Script = Script {}, taken: List<Taken> = [] }
+
+pub fn DemoMine.is_west(self, at: Duration) -> Bool { is_during(@script.west, at) }
+
+// Returns whether the fleet system took the request.
+pub fn DemoMine.request(edit self, machine: Str, mode: Mode, at: Duration) -> Bool {
+  if is_during(@script.no_requests, at) { return false }
+  @taken.push(Taken { at, machine, mode })
+  true
+}
+
+// The request that the fleet system had at this time, as it first took it.
+pub fn DemoMine.request_at(self, machine: Str, at: Duration) -> Taken {
+  var latest = Taken { at: 0s, machine, mode: :full }
+  for each in @taken {
+    if each.machine == machine and each.at <= at and each.mode != latest.mode { latest = each }
+  }
+
+  latest
+}
+
+pub fn DemoMine.running(self, machine: Str, at: Duration) -> Mode {
+  obeyed = @request_at(machine, at - @script.time_to_obey)
+  has_resumed = @script.dozer_resumes_at is some(resumed) and obeyed.at < resumed <= at
+  if machine == "Dozer 1" and (@script.is_dozer_deaf or has_resumed) { :full } else { obeyed.mode }
+}
+
+pub fn DemoMine.reports(self, at: Duration) -> Map<Text, Report>? {
+  if is_during(@script.no_reports, at) { return none }
+  Map.of(machines, name => {
+    (name, Report { mode: @running(name, at), asked: @request_at(name, at).mode })
+  })
+}
+
+fn energy_of(decibels: F64) -> F64 { F64(10).pow(decibels / 10.0) }
+
+fn DemoMine.noise(self, machine: Str, at: Duration, full: F64, slow: F64) -> F64 {
+  match @running(machine, at) {
+    :full => energy_of(full)
+    :slow => energy_of(slow)
+    :stopped => 0.0
+  }
+}
+
+// A meter hears just the table's figures and the background. Meter 0 is at Ridge Farm.
+pub fn DemoMine.decibels(self, meter: Int, at: Duration) -> F64 {
+  noise = if meter == 1 {
+    @noise("Dozer 1", at, 22.0, 16.0) + @noise("Crusher", at, 33.0, 33.0)
+  } else if @is_west(at) {
+    @noise("Dozer 1", at, 37.0, 29.0) + @noise("Truck 7", at, 30.0, 27.0)
+  } else {
+    @noise("Dozer 1", at, 30.0, 22.0) + @noise("Truck 7", at, 26.0, 23.0)
+  }
+
+  10.0 * (noise + energy_of(24.0)).log10()
+}

@@ -1,0 +1,118 @@
+// These run the real main at the demo's mine, while its fleet system fails in various ways.
+import json
+import server/scenarios {
+  FakeResponse, HostProcess, PeerRequest, Peers, peer_address, read_file, start_command, wait,
+}
+import ./demo_mine { DemoMine, Script }
+import ./main
+import ./mode { Mode }
+
+with scenarios
+
+// This is 22:00 at the mine, where a scenario's clock begins.
+const start = Moment.from_seconds(1_803_891_600)
+
+shared type Devices { mine: DemoMine = DemoMine {} }
+
+Devices is Peers {
+  fn respond(edit self, request: PeerRequest) -> FakeResponse {
+    now = request.at.round_down(1s) - start
+    match request.route {
+      ["GET", "meters", meter, "levels"] => {
+        var readings = List<Text>()
+        for second in main.second_in(request, "from")..main.second_in(request, "to") {
+          at = Moment.from_seconds(second)
+          level = @mine.decibels(meter.to_int() else panic("meters are numbered"), at - start)
+          readings.push(json.object().put("at", at).put("db", level).finish())
+        }
+
+        FakeResponse { body: json.object().raw_list("readings", readings).finish() }
+      }
+      ["GET", "station", "wind"] => {
+        speed = if @mine.is_west(now) { 3 } else { 0 }
+        body = json.object().put("at", request.at).put("from_degrees", 270)
+        FakeResponse { body: body.put("meters_per_second", speed).finish() }
+      }
+      ["GET", "machines"] => {
+        reports = @mine.reports(now) else return FakeResponse { status: 503 }
+        statuses = reports.map((name, report) => {
+          status = json.object().put("name", name).put("mode", report.mode.name)
+          status.put("asked", report.asked.name).finish()
+        })
+
+        FakeResponse { body: json.object().raw_list("machines", statuses).finish() }
+      }
+      ["PUT", "machines", name, "request"] => {
+        mode = Mode.from_name(request.text_at("mode")) else panic("the keeper sends a mode")
+        FakeResponse { status: if @mine.request(name, mode, now) { 204 } else { 503 } }
+      }
+      else => FakeResponse { status: 404 }
+    }
+  }
+}
+
+with Peers = Devices {}
+
+fn with_script(script: Script, scene: fn()) {
+  Peers.mine = DemoMine { script }
+  site = demo_mine.site_text.replace("http://127.0.0.1:8350", peer_address("devices"))
+  main.with_site(site, demo_mine.table_text, scene)
+}
+
+fn start_keeper() -> HostProcess { start_command(main.arguments) }
+
+fn wait_until(time: Duration) {
+  while Clock.now() < start + time { wait(min(start + time - Clock.now(), 1m)) }
+}
+
+// Runs the keeper from now until this time, and returns what it printed about the machines.
+fn events_until(time: Duration) -> List<Text> {
+  keeper = start_keeper()
+  wait_until(time)
+  main.stop(keeper)
+  lines = keeper.stdout().lines().map(line => copy line)
+  lines.filter(line => line.contains("Dozer") or line.contains("Truck"))
+}
+
+fn taken() -> List<Text> {
+  Peers.mine.taken.map(each => {
+    (minute, second) = (each.at / 1m, each.at.seconds() % 60)
+    "22:{minute.zero_pad(2)}:{second.zero_pad(2)} {each.machine} {each.mode.name}"
+  })
+}
+
+const all_night: demo_mine.Spells = [(0s, 1h)]
+
+// The wind rises while the fleet system is out.
+fn rising_wind() -> Script { Script { west: [(130s, 1h)] }.with_outage(2m, 3m) }
+
+// ## Time to comply
+
+test "a machine whose request was held up by an outage has its whole time to comply" {
+  with_script(Script { ..rising_wind(), time_to_obey: 20s }, () => {
+    events = events_until(4m)
+    expect not events.any(line => line.contains("NOT complied"))
+    expect not taken().any(line => line.contains("Truck 7"))
+  })
+}
+
+test "a request that's refused for a minute is blamed on the fleet system, and not the machine" {
+  with_script(Script { west: all_night, no_requests: [(0s, 1m)], time_to_obey: 20s }, () => {
+    expect events_until(2m) == [
+      "22:00:00 Dozer 1 was asked to run slowly, for Ridge Farm.",
+      "22:00:30 Dozer 1 is at full speed. The fleet system has NOT taken the request to run slowly.",
+      "22:00:30 Dozer 1 was asked to stop, for Ridge Farm.",
+      "22:01:00 Dozer 1 is at full speed. The fleet system has NOT taken the request to stop.",
+      "22:01:00 Truck 7 was asked to stop, for Ridge Farm.",
+      "22:01:20 Dozer 1 complied, and is stopped.",
+      "22:01:20 Truck 7 complied, and is stopped.",
+      "Still held: Dozer 1 (asked to stop), Truck 7 (asked to stop).",
+    ]
+  })
+}
+
+test "a machine that obeys during an outage isn't blamed on the report from before it" {
+  with_script(Script { west: all_night, time_to_obey: 25s }.with_outage(25s, 40s), () => {
+    expect not events_until(1m).any(line => line.contains("NOT complied"))
+  })
+}
