@@ -74,11 +74,12 @@ fn events_until(time: Duration) -> List<Text> {
   lines.filter(line => line.contains("Dozer") or line.contains("Truck"))
 }
 
+fn clock(at: Duration) -> Text {
+  "22:{(at / 1m).zero_pad(2)}:{(at.seconds() % 60).zero_pad(2)}"
+}
+
 fn taken() -> List<Text> {
-  Peers.mine.taken.map(each => {
-    (minute, second) = (each.at / 1m, each.at.seconds() % 60)
-    "22:{minute.zero_pad(2)}:{second.zero_pad(2)} {each.machine} {each.mode.name}"
-  })
+  Peers.mine.taken.map(each => "{clock(each.at)} {each.machine} {each.mode.name}")
 }
 
 const all_night: demo_mine.Spells = [(0s, 1h)]
@@ -114,5 +115,58 @@ test "a request that's refused for a minute is blamed on the fleet system, and n
 test "a machine that obeys during an outage isn't blamed on the report from before it" {
   with_script(Script { west: all_night, time_to_obey: 25s }.with_outage(25s, 40s), () => {
     expect not events_until(1m).any(line => line.contains("NOT complied"))
+  })
+}
+
+// ## Any night
+
+type FleetState = up | out | refusing | not_reporting
+type Rounds = Int where 1 <= it <= 10
+data Spell { fleet: FleetState, is_west: Bool, rounds: Rounds }
+type Spells = List<Spell> where it.size <= 5
+type InTime = Int where 1 <= it <= 30
+
+// Returns the script, and when it ends. The last 40 seconds have a west wind and no failures.
+fn script_of(spells: [Spell], seconds_to_obey: InTime) -> (Script, Duration) {
+  var script = Script { time_to_obey: 1s * seconds_to_obey }, from = 0s
+  for spell in spells {
+    until = from + 5s * spell.rounds
+    if spell.is_west { script.west.push((from, until)) }
+    if spell.fleet is :out | :not_reporting { script.no_reports.push((from, until)) }
+    if spell.fleet is :out | :refusing { script.no_requests.push((from, until)) }
+    from = until
+  }
+
+  script.west.push((from, 1h))
+  (script, from + 40s)
+}
+
+test "a machine is blamed when it's seen to have let its time run out, and never otherwise" (
+  spells: Spells,
+  seconds_to_obey: InTime,
+  is_dozer_deaf: Bool,
+) {
+  set_time_limit(120s)
+  (script, end) = script_of(spells, seconds_to_obey)
+  with_script(Script { ..script, is_dozer_deaf }, () => {
+    events = events_until(end)
+    mine = Peers.mine
+    for machine in demo_mine.machines {
+      var blamed_for: Duration? = none  // when the fleet system took that request
+      for round in 0..end / 5s {
+        now = 5s * round
+        request = mine.request_at(machine, now - 1s)
+        is_at_fault = request.at + 30s <= now
+          and mine.reports(now) is not none
+          and request.mode.is_quieter_than(mine.running(machine, now))
+        blame = "{clock(now)} {machine} has NOT complied with the request to "
+        if events.first_where(line => line.starts_with(blame)) is some(line) {
+          expect is_at_fault and line.starts_with(blame + request.mode.verb)
+          blamed_for = request.at
+        }
+
+        if is_at_fault { expect blamed_for == request.at }
+      }
+    }
   })
 }
