@@ -14,6 +14,7 @@
 5. A machine is released only when every household that hears it stays within its limit.
 6. A machine that doesn't do as it's asked isn't counted on, and the record says so.
 7. The liaison's record has each quarter hour that the keeper watched exactly once, even after a crash.
+8. The record never says that a machine has NOT complied before the fleet system has had the request for the whole time to comply.
 
 ## Other rules
 **Measuring**
@@ -29,6 +30,10 @@
 - A projection is the energy so far, plus the table's figure and the background for the rest of the period. So a table that overstates the noise costs production, whatever the meter says.
 - Relief is the energy spared, added over the households that are above their targets (`limit_db` less `margin_db`).
 - Once a household's allowance is gone, all that it hears is stopped until the next period.
+- A machine's time to comply runs from when the fleet system takes the request, however late that is, and it's counted on for that time. That's from the fleet system's answer, or from the first report that shows the request if the answer was lost.
+- If the fleet system reports for that long without taking a request, the record says that it was NOT taken, and others make up for it.
+- A machine is blamed only on a report from after its time was up. Until there is one, it "could NOT be checked".
+- A machine that complies and then starts again is no longer counted on from that moment, and the record says so. So is one whose time is running when the clock is set back. Neither has "NOT complied" until it has had its time.
 - A machine that ignores a request to slow may be asked to stop, and others make up for one that ignores that.
 - A machine that the fleet system hasn't reported for 15 seconds counts as at full speed. So an outage there can lead to more requests, which are sent when it's back.
 - A request stands for at least two minutes.

@@ -35,7 +35,8 @@ pub fn Happening.describe(self) -> Text {
         "{machine} has NOT complied with the request to {asked.verb}. It's {running.words}."
       :undelivered =>
         "{machine} is {running.words}. The fleet system has NOT taken the request to {asked.verb}."
-      :unconfirmed => "{machine} could NOT be checked, so it's counted as at full speed."
+      :unconfirmed => "{machine} could NOT be checked, so it's counted as {running.words}."
+      :doubted => "{machine} is {running.words}, so it's no longer counted on to {asked.verb}."
     }
     :meter_lost(household) => "The meter at {household} has stopped giving readings."
     :meter_back(household) => "The meter at {household} is giving readings again."

@@ -79,6 +79,11 @@ pub fn Keeper.step(edit self, mine: Site, poll: Poll, now: Moment) -> List<Reque
   requests
 }
 
+// Call this when the fleet system answers that it has taken a request.
+pub fn Keeper.acknowledge(edit self, request: Request, at: Moment) {
+  @standings.get_or_insert(request.machine, Standing()).acknowledge(request.mode, at)
+}
+
 // Closes the earliest period that ended by this time, and hands it over with its events.
 pub fn Keeper.finish_period(edit self, mine: Site, ended_by: Moment) -> Finished? {
   period = try @ledger.close_earliest(ended_by)
@@ -129,8 +134,9 @@ fn Keeper.check_machine(edit self, name: Str, report: Report?, grace: Duration, 
     @note(:checked(name, machine.asked, machine.running(), :waiting), now)
   }
 
-  // Full speed is no request, so there's nothing to comply with.
-  if change is some(compliance) and machine.asked is not :full {
+  // Full speed is no request, so there's nothing to comply with. One that's taken late is waited
+  // for again, which isn't news.
+  if change is some(compliance) and compliance is not :waiting and machine.asked is not :full {
     @note(:checked(name, machine.asked, machine.running(), compliance), now)
   }
 

@@ -63,6 +63,7 @@ fn Night.run(edit self, length: Duration) {
     poll.reports = @fleet
     for request in @keeper.step(@mine, poll, now) {
       @fleet[request.machine] = Report { ..@report(request.machine), asked: request.mode }
+      @keeper.acknowledge(request, now)
     }
   }
 }

@@ -11,6 +11,10 @@ pub type Compliance =
   | ignored
   | undelivered  // the fleet system doesn't have the request
   | unconfirmed  // the fleet system doesn't say what it's doing
+  | doubted      // its grace period was cut short, but it's too soon to blame it
+
+// The last request that the fleet system is known to have taken. It had it by `at`.
+data Taken { mode: Mode = :full, at: Moment = Moment.epoch(), has_grace: Bool = true }
 
 // A report is believed for this long, so that one lost poll changes nothing.
 const report_life = 15s
@@ -26,6 +30,7 @@ pub type Standing {
   pub readonly compliance: Compliance = :complied,
   pub readonly seen: Report? = none,
   offered: Mode? = none,  // a release that the fleet system hasn't confirmed
+  taken: Taken = Taken {},
   asked_at: Moment = Moment.epoch(),
   seen_at: Moment = Moment.epoch(),
 }
@@ -45,12 +50,36 @@ pub fn Standing.stand_down(edit self, to: Mode, now: Moment) {
 // afresh, and is never sent again on an old projection.
 pub fn Standing.offer_release(edit self, to: Mode) { @offered = to }
 
+// The request that the fleet system has, if any release that was offered has arrived.
+fn Standing.sure_hold(self) -> Mode { louder(@taken.mode, @offered else @taken.mode) }
+
+// The fleet system has answered that it took this request. That dates a new hold, which the next
+// report may still deny.
+pub fn Standing.acknowledge(edit self, mode: Mode, at: Moment) {
+  if mode.is_quieter_than(@sure_hold()) { (@taken, @offered) = (Taken { mode, at }, none) }
+}
+
 // Takes in one poll's report, and returns the machine's compliance if that has changed.
 pub fn Standing.check(edit self, report: Report?, grace: Duration, now: Moment) -> Compliance? {
   // A machine has complied only if it was seen to, and only the keeper can ease a request.
   claim if @compliance is :complied { (@seen?.mode else :full).rank <= @asked.rank }
-  claim if @compliance is :waiting { now - grace < @asked_at }
+  claim if @compliance is :waiting {
+    now - grace < if @taken.mode == @asked { @taken.at } else { @asked_at }
+  }
+
   claim @asked.rank <= (old @asked).rank or (old @offered) == @asked
+
+  // **No blame before its time.** A machine is blamed only on a report that came after the fleet
+  // system had had the request for the whole grace period.
+  claim if @compliance is :ignored {
+    @seen is some(last)
+      and last.mode.rank > @asked.rank
+      and @taken.mode == @asked
+      and @taken.at + grace <= @seen_at <= now
+  }
+
+  // A request that a report is the first to show has the whole of that period ahead of it.
+  claim if report is some(latest) and latest.asked != (old @taken).mode { @taken.at == now }
 
   if report is some(latest) {
     (@seen, @seen_at) = (latest, now)
@@ -58,22 +87,39 @@ pub fn Standing.check(edit self, report: Report?, grace: Duration, now: Moment) 
 
     // The fleet system has a hold that the keeper has lost track of, as after a crash.
     if latest.asked.is_quieter_than(@asked) { @stand_down(latest.asked, now) }
+    if latest.asked != @taken.mode { @taken = Taken { mode: latest.asked, at: now } }
   } else if not is_recent(@seen_at, report_life, now) {
     @seen = none
   }
 
+  // The clock has been set back, so there's no telling how long the machine has had.
+  if now < @taken.at { (@taken.at, @taken.has_grace) = (now, false) }
+
   before = @compliance
-  @compliance = if not @asked.is_quieter_than(@running()) {
-    :complied
-  } else if before is :waiting and is_recent(@asked_at, grace, now) {
-    :waiting
-  } else if @seen is some(last) {
-    if last.asked == @asked { :ignored } else { :undelivered }
-  } else {
-    :unconfirmed
-  }
+  @compliance = @judge(grace, now)
+  if @compliance is :complied and @taken.mode == @asked { @taken.has_grace = false }
 
   if @compliance == before { none } else { @compliance }
+}
+
+fn Standing.judge(self, grace: Duration, now: Moment) -> Compliance {
+  if not @asked.is_quieter_than(@running()) { return :complied }
+  if @is_in_grace(grace, now) { return :waiting }
+  if @seen is none { return :unconfirmed }
+  if @taken.mode != @asked { return :undelivered }
+  if is_recent(@taken.at, grace, now) { return :doubted }
+
+  // It may have obeyed since a report that came before its time was up.
+  if @seen_at < @taken.at + grace { :unconfirmed } else { :ignored }
+}
+
+// The fleet system has a grace period to take a request, and then the machine has one to obey it.
+fn Standing.is_in_grace(self, grace: Duration, now: Moment) -> Bool {
+  if @taken.mode == @asked {
+    @taken.has_grace and is_recent(@taken.at, grace, now)
+  } else {
+    @compliance is :waiting and is_recent(@asked_at, grace, now)
+  }
 }
 
 // A machine that isn't reported is taken to be at full speed.

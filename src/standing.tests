@@ -3,6 +3,7 @@ const start = Moment.from_seconds(1_800_000_000)
 fn asked_to_stop() -> Standing {
   var standing = Standing()
   standing.stand_down(:stopped, start)
+  standing.acknowledge(:stopped, start)
   standing
 }
 
@@ -24,7 +25,27 @@ test "a machine is counted on for its grace period, and no longer" {
 test "a machine that complies and then starts again gets no second grace period" {
   var standing = asked_to_stop()
   expect standing.see(:stopped, 5s) == :complied
-  expect standing.see(:full, 10s) == :ignored
+  expect standing.see(:full, 10s) == :doubted and standing.counted() == :full
+  expect standing.see(:full, 29s) is none
+  expect standing.see(:full, 30s) == :ignored
+}
+
+test "a grace period runs from the fleet system's answer, or else from the report that shows it" {
+  (answered, time_up) = each<(Duration?, Duration)>((3s, 33s), (none, 35s))
+  var standing = Standing()
+  standing.stand_down(:stopped, start)
+  if answered is some(delay) { standing.acknowledge(:stopped, start + delay) }
+  expect standing.see(:full, 5s) is none and standing.see(:full, time_up - 1s) is none
+  expect standing.see(:full, time_up) == :ignored
+}
+
+test "a fleet system that says yes to a request, and never shows it, is reported once" {
+  var standing = asked_to_stop()
+  for round in 1..=12 {
+    change = standing.check(Report { mode: :full, asked: :full }, 30s, start + 5s * round)
+    expect change == if round == 6 { :undelivered } else { none }
+    standing.acknowledge(:stopped, start + 5s * round)
+  }
 }
 
 test "a machine that's no longer reported counts as at full speed" {
@@ -37,7 +58,8 @@ test "a machine that's no longer reported counts as at full speed" {
 
 test "setting the clock back doesn't lengthen a grace period" {
   var standing = asked_to_stop()
-  expect standing.see(:full, -1h) == :ignored
+  expect standing.see(:full, -1h) == :doubted and standing.counted() == :full
+  expect standing.see(:full, -1h + 30s) == :ignored
 }
 
 test "a hold that only the fleet system knows of is taken over" {

@@ -149,16 +149,18 @@ fn ask_fleet(given: Setup) -> Answer<Map<Text, standing.Report>> {
 // The next poll shows whether a request arrived, so a failure here is only logged. A shutdown waits
 // for these calls, since the record already says that they were made.
 fn Worker.send(edit self, given: Setup, requests: [Request]) {
-  problems = tasks.uncanceled(round_length, () => {
-    tasks.map(requests, request => problem_sending(given, request))
+  answers = tasks.uncanceled(round_length, () => {
+    tasks.map(requests, request => tell_fleet(given, request))
   })
 
-  for index, problem in problems {
-    @troubles.note("the request to {requests[index].machine}", problem)
+  for index, answer in answers {
+    @troubles.note("the request to {requests[index].machine}", answer.problem)
+    if answer.value is some(at) { @state.keeper.acknowledge(requests[index], at) }
   }
 }
 
-fn problem_sending(given: Setup, request: Request) -> Text? {
-  given.fleet.send(request) catch e { return e.operator_message() }
-  none
+// The answer's value is when the fleet system said that it took the request.
+fn tell_fleet(given: Setup, request: Request) -> Answer<Moment?> {
+  given.fleet.send(request) catch e { return Answer { value: none, problem: e.operator_message() } }
+  Answer { value: whole_second() }
 }
