@@ -1,10 +1,7 @@
 # Notes
 
 ## Open questions about the spec
-- **When is it night?** The spec gives no hours, so the limits apply in every quarter hour for as long as the keeper runs.
-- **Does the limit cover noise that isn't the mine's?** A meter can't tell, so all that it hears counts.
-- **What do the devices speak?** The spec doesn't say, so they speak JSON over HTTP, as README.md describes.
-- **Is it the fewest machines, or the best ratio?** The two can differ. The ratio sets the order, and then each request that the others have made needless is dropped. There's no search for the smallest possible set.
+None.
 
 ## Rules that must always hold
 1. My average is taken over sound energy, so a short loud spell isn't hidden by a long quiet one.
@@ -18,6 +15,8 @@
 
 ## Other rules
 **Measuring**
+- The limits apply in every quarter hour for as long as the keeper runs.
+- All that a meter hears counts, and not just the mine.
 - Quarter hours follow the clock, and include their first instant but not their last.
 - A second that's reported twice counts at the louder reading. One that's 0 dB or less, above 140 dB or unreadable is missing.
 - A missing second counts as the table's figure plus the background, or as the period's measured average if that's louder.
@@ -29,6 +28,7 @@
 **Standing down and releasing**
 - A projection is the energy so far, plus the table's figure and the background for the rest of the period. So a table that overstates the noise costs production, whatever the meter says.
 - Relief is the energy spared, added over the households that are above their targets (`limit_db` less `margin_db`).
+- "Fewest" means the best ratio first, and then each request that the others have made needless is dropped. There's no search for the smallest possible set.
 - Once a household's allowance is gone, all that it hears is stopped until the next period.
 - A machine's time to comply runs from when the fleet system takes the request, however late that is, and it's counted on for that time. That's from the fleet system's answer, or from the first report that shows the request if the answer was lost.
 - If the fleet system reports for that long without taking a request, the record says that it was NOT taken, and others make up for it.
