@@ -137,7 +137,7 @@ pub fn stop(keeper: HostProcess) {
 
 fn dozer_is(mode: Str) -> Bool { (Peers.asked.get("dozer") else "full") == mode }
 
-fn the_record() -> Text { read_file("records/night-of-2027-03-01.txt") else "" }
+pub fn the_record() -> Text { read_file("records/night-of-2027-03-01.txt") else "" }
 
 // A longer wait would move the clock in jumps, and skip rounds.
 fn wait_minutes(count: Int) {

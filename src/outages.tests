@@ -1,7 +1,7 @@
 // These run the real main at the demo's mine, while its fleet system fails in various ways.
 import json
 import server/scenarios {
-  FakeResponse, HostProcess, PeerRequest, Peers, peer_address, read_file, start_command, wait,
+  FakeResponse, HostProcess, PeerRequest, Peers, peer_address, start_command, wait,
 }
 import ./demo_mine { DemoMine, Script }
 import ./main
@@ -91,9 +91,19 @@ fn rising_wind() -> Script { Script { west: [(130s, 1h)] }.with_outage(2m, 3m) }
 
 test "a machine whose request was held up by an outage has its whole time to comply" {
   with_script(Script { ..rising_wind(), time_to_obey: 20s }, () => {
-    events = events_until(4m)
-    expect not events.any(line => line.contains("NOT complied"))
-    expect not taken().any(line => line.contains("Truck 7"))
+    expect not events_until(15m).any(line => line.contains("NOT complied"))
+    expect taken() == ["22:03:00 Dozer 1 slow"]
+  })
+}
+
+test "a machine that ignores a request that was held up is blamed when its time is up" {
+  with_script(Script { ..rising_wind(), is_dozer_deaf: true }, () => {
+    expect events_until(5m).filter(line => line.contains("NOT complied")) == [
+      "22:03:30 Dozer 1 has NOT complied with the request to run slowly. It's at full speed.",
+      "22:04:00 Dozer 1 has NOT complied with the request to stop. It's at full speed.",
+    ]
+    expect taken()
+      == ["22:03:00 Dozer 1 slow", "22:03:30 Dozer 1 stopped", "22:04:00 Truck 7 stopped"]
   })
 }
 
@@ -115,6 +125,50 @@ test "a request that's refused for a minute is blamed on the fleet system, and n
 test "a machine that obeys during an outage isn't blamed on the report from before it" {
   with_script(Script { west: all_night, time_to_obey: 25s }.with_outage(25s, 40s), () => {
     expect not events_until(1m).any(line => line.contains("NOT complied"))
+  })
+}
+
+// ## Requests that were planned in an outage
+
+// The dozer has been running slowly for five minutes when the fleet system goes out.
+fn steady_wind() -> Script { Script { west: all_night }.with_outage(5m, 325s) }
+
+test "a stop that was planned in an outage is withdrawn when the dozer is seen to be slow" {
+  with_script(steady_wind(), () => {
+    _ = events_until(16m + 5s)
+    expect taken() == ["22:00:00 Dozer 1 slow"]
+    expect main.the_record().contains(
+      "22:05:25 The request to Dozer 1 to stop was withdrawn. It never reached the fleet system.\n"
+    )
+    expect not main.the_record().contains("released")
+  })
+}
+
+test "it's withdrawn even if the keeper was killed during the outage" {
+  with_script(steady_wind(), () => {
+    first = start_keeper()
+    wait_until(315s)
+    first.signal(:kill)
+    wait_until(330s)
+    _ = events_until(15m)
+    expect first.stdout().contains("Dozer 1 was asked to stop")
+    expect taken() == ["22:00:00 Dozer 1 slow"]
+  })
+}
+
+test "a stop that's still called for is sent in the first round after the outage" {
+  with_script(Script { ..steady_wind(), dozer_resumes_at: 305s }, () => {
+    expect not events_until(6m).any(line => line.contains("withdrawn"))
+    expect taken() == ["22:00:00 Dozer 1 slow", "22:05:25 Dozer 1 stopped"]
+  })
+}
+
+test "requests for a wind that came and went during an outage are neither sent nor released" {
+  with_script(Script { west: [(130s, 150s)] }.with_outage(2m, 6m), () => {
+    _ = events_until(16m + 5s)
+    expect taken().is_empty()
+    expect main.the_record().count("was withdrawn") == 2
+    expect not main.the_record().contains("released") and not main.the_record().contains("Held")
   })
 }
 
