@@ -67,25 +67,33 @@ pub fn DemoMine.reports(self, at: Duration) -> Map<Text, Report>? {
   })
 }
 
-fn energy_of(decibels: F64) -> F64 { F64(10).pow(decibels / 10.0) }
+pub fn energy_of(decibels: F64) -> F64 { F64(10).pow(decibels / 10.0) }
 
-fn DemoMine.noise(self, machine: Str, at: Duration, full: F64, slow: F64) -> F64 {
-  match @running(machine, at) {
+fn noise(mode: Mode, full: F64, slow: F64) -> F64 {
+  match mode {
     :full => energy_of(full)
     :slow => energy_of(slow)
     :stopped => 0.0
   }
 }
 
+// The energy of one second at Ridge Farm.
+pub fn at_ridge(is_west: Bool, dozer: Mode, truck: Mode) -> F64 {
+  if is_west {
+    noise(dozer, 37.0, 29.0) + noise(truck, 30.0, 27.0) + energy_of(24.0)
+  } else {
+    noise(dozer, 30.0, 22.0) + noise(truck, 26.0, 23.0) + energy_of(24.0)
+  }
+}
+
 // A meter hears just the table's figures and the background. Meter 0 is at Ridge Farm.
 pub fn DemoMine.decibels(self, meter: Int, at: Duration) -> F64 {
-  noise = if meter == 1 {
-    @noise("Dozer 1", at, 22.0, 16.0) + @noise("Crusher", at, 33.0, 33.0)
-  } else if @is_west(at) {
-    @noise("Dozer 1", at, 37.0, 29.0) + @noise("Truck 7", at, 30.0, 27.0)
+  dozer = @running("Dozer 1", at)
+  heard = if meter == 0 {
+    at_ridge(@is_west(at), dozer, @running("Truck 7", at))
   } else {
-    @noise("Dozer 1", at, 30.0, 22.0) + @noise("Truck 7", at, 26.0, 23.0)
+    noise(dozer, 22.0, 16.0) + noise(@running("Crusher", at), 33.0, 33.0) + energy_of(24.0)
   }
 
-  10.0 * (noise + energy_of(24.0)).log10()
+  10.0 * heard.log10()
 }

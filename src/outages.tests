@@ -3,7 +3,7 @@ import json
 import server/scenarios {
   FakeResponse, HostProcess, PeerRequest, Peers, peer_address, start_command, wait,
 }
-import ./demo_mine { DemoMine, Script }
+import ./demo_mine { DemoMine, Script, energy_of }
 import ./main
 import ./mode { Mode }
 
@@ -221,6 +221,67 @@ test "a machine is blamed when it's seen to have let its time run out, and never
 
         if is_at_fault { expect blamed_for == request.at }
       }
+    }
+  })
+}
+
+// Ridge Farm's target, with a hundredth of a decibel either way for the keeper's rounding.
+const clearly_within = 34.49
+const clearly_over = 34.51
+
+// Where Ridge Farm's first quarter hour is heading, from what it has really heard, if the machines
+// run in these modes from now on. A wind counts for two minutes.
+fn heading(mine: DemoMine, now: Duration, dozer: Mode, truck: Mode) -> F64 {
+  var total = 0.0
+  for second in 0..now.seconds() { total += energy_of(mine.decibels(0, 1s * second)) }
+
+  is_west = mine.script.west.any(((from, until)) => from <= now and until > now - 2m)
+  total += demo_mine.at_ridge(is_west, dozer, truck) * F64(900 - now.seconds())
+  10.0 * (total / 900.0).log10()
+}
+
+test "through any outages, the fleet system takes the requests that are needed, and no others" (
+  spells: Spells,
+  seconds_to_obey: InTime,
+) {
+  set_time_limit(120s)
+  outages =
+    spells.map(spell => Spell { ..spell, fleet: if spell.fleet is :up { :up } else { :out } })
+  (script, end) = script_of(outages, seconds_to_obey)
+  with_script(script, () => {
+    events = events_until(end)
+    mine = Peers.mine
+    for round in 0..end / 5s {
+      now = 5s * round
+      (dozer, truck) = (mine.request_at("Dozer 1", now).mode, mine.request_at("Truck 7", now).mode)
+
+      // Nothing that's needed waits past a round in which the fleet system reports.
+      if mine.reports(now) is not none and (dozer, truck) != (:stopped, :stopped) {
+        expect heading(mine, now, dozer, truck) < clearly_over
+      }
+
+      for (machine, mode) in [("Dozer 1", dozer), ("Truck 7", truck)] {
+        before = mine.request_at(machine, now - 1s)
+        if mode.is_quieter_than(before.mode) {
+          // A milder request wouldn't have done.
+          milder: Mode = if mode is :stopped { :slow } else { :full }
+          eased = if machine == "Dozer 1" { (milder, truck) } else { (dozer, milder) }
+          expect heading(mine, now, eased.0, eased.1) > clearly_within
+        } else if mode != before.mode {
+          // A hold is lifted only when it has stood, and there's room.
+          expect before.at + 2m <= now and heading(mine, now, dozer, truck) < clearly_within
+        }
+      }
+    }
+
+    // Only a hold that the fleet system had is said to be released.
+    for machine in demo_mine.machines {
+      lifted = mine.taken.count(each => {
+        each.machine == machine
+          and mine.request_at(machine, each.at - 1s).mode.rank < each.mode.rank
+      })
+
+      expect events.count(line => line.contains("{machine} was released")) <= lifted
     }
   })
 }
