@@ -12,6 +12,8 @@ None.
 6. A machine that doesn't do as it's asked isn't counted on, and the record says so.
 7. The liaison's record has each quarter hour that the keeper watched exactly once, even after a crash.
 8. The record never says that a machine has NOT complied before the fleet system has had the request for the whole time to comply.
+9. No machine is sent a request that was planned during an outage, if the reports that follow show it to be needless.
+10. An outage never lifts a hold that the fleet system has, or delays a needed request past the first round in which it's back.
 
 ## Other rules
 **Measuring**
@@ -35,8 +37,9 @@ None.
 - A machine is blamed only on a report from after its time was up. Until there is one, it "could NOT be checked".
 - A machine that complies and then starts again is no longer counted on from that moment, and the record says so. So is one whose time is running when the clock is set back. Neither has "NOT complied" until it has had its time.
 - A machine that ignores a request to slow may be asked to stop, and others make up for one that ignores that.
-- A machine that the fleet system hasn't reported for 15 seconds counts as at full speed. So an outage there can lead to more requests, which are sent when it's back.
-- A request stands for at least two minutes.
+- A machine that the fleet system hasn't reported for 15 seconds counts as at full speed.
+- When it's reported again, a request that the fleet system doesn't have is decided afresh, as though it had never been made. So is one that was planned in a round with no report, however short the gap. If it's dropped or changed, the record says that it was withdrawn, and that isn't a release.
+- A request stands for at least two minutes, unless it's withdrawn.
 - A release has to fit half a decibel below the target, both in this period and in a whole period at the same rate. Nothing that a household hears is released while its meter is lost.
 - A released machine's room is kept for five minutes. After that, one that's parked counts as parked until it moves.
 - A machine that's taken out of the site file while it's held stays held.

@@ -16,6 +16,7 @@ pub type Happening =
   | wind_back
   | started
   | stopped
+  | withdrawn(machine: Text, asked: Mode)
 
 pub Event is Json
 
@@ -28,6 +29,8 @@ pub fn Happening.describe(self) -> Text {
     :stood_down(machine, to, households) =>
       "{machine} was asked to {to.verb}, for {households.join(", ")}."
     :released(machine, to) => "{machine} was released, and may {to.verb}."
+    :withdrawn(machine, asked) =>
+      "The request to {machine} to {asked.verb} was withdrawn. It never reached the fleet system."
     :checked(machine, asked, running, compliance) => match compliance {
       :waiting => "{machine} already had a request to {asked.verb}."
       :complied => "{machine} complied, and is {running.words}."

@@ -53,6 +53,7 @@ pub fn Keeper.step(edit self, mine: Site, poll: Poll, now: Moment) -> List<Reque
   @open_period(now)
   @watched_until = now
   @observe_wind(poll.wind, now)
+  taken_back = @take_back_requests(mine, poll.reports, now)
   for machine in mine.machines {
     @check_machine(machine.name, poll.reports.get(machine.name), mine.grace, now)
   }
@@ -61,7 +62,7 @@ pub fn Keeper.step(edit self, mine: Site, poll: Poll, now: Moment) -> List<Reque
     @listen(mine, index, poll.readings.get(household.name) else [], now)
   }
 
-  @stand_machines_down(mine, now)
+  @stand_machines_down(mine, taken_back, now)
   releases = @choose_releases(mine, now)
 
   var requests = List<Request>()
@@ -122,6 +123,23 @@ fn Keeper.observe_wind(edit self, latest: Observation?, now: Moment) {
   }
 
   @is_wind_lost = is_lost
+}
+
+// Returns the requests that are to be decided afresh in this round, by machine.
+fn Keeper.take_back_requests(
+  edit self,
+  mine: Site,
+  reports: Map<Text, Report>,
+  now: Moment,
+) -> Map<Text, Mode> {
+  var taken_back = Map<Text, Mode>()
+  for machine in mine.machines {
+    report = reports.get(machine.name) else continue
+    edit held = @standings.get(machine.name) else continue
+    if held.take_back(report, now) is some(undone) { taken_back[machine.name] = undone }
+  }
+
+  taken_back
 }
 
 fn Keeper.check_machine(edit self, name: Str, report: Report?, grace: Duration, now: Moment) {
@@ -218,7 +236,7 @@ pub fn Keeper.outlook(self, mine: Site, index: Size, now: Moment) -> Outlook {
   }
 }
 
-fn Keeper.stand_machines_down(edit self, mine: Site, now: Moment) {
+fn Keeper.stand_machines_down(edit self, mine: Site, taken_back: Map<Text, Mode>, now: Moment) {
   outlooks = List.filled_by(mine.households.size, index => @outlook(mine, index, now))
   machines = mine.machines.map(machine => {
     held = @standing(machine.name)
@@ -233,7 +251,13 @@ fn Keeper.stand_machines_down(edit self, mine: Site, now: Moment) {
   is_over = outlooks.map(each => each.is_over(each.rate(before)))
 
   for index, to in stand_down.choose_modes(outlooks, machines) {
-    if to == before[index] { continue }
+    name = mine.machines[index].name
+    is_request = to != before[index]
+    if taken_back.get(name) is some(undone) and not (is_request and to == undone) {
+      @note(:withdrawn(name, undone), now)
+    }
+
+    if not is_request { continue }
     var helped = List<Text>()
     for at, household in mine.households {
       if is_over[at] and outlooks[at].change(index, before[index], to) < 0 {
@@ -241,7 +265,6 @@ fn Keeper.stand_machines_down(edit self, mine: Site, now: Moment) {
       }
     }
 
-    name = mine.machines[index].name
     @standings.get_or_insert(name, Standing()).stand_down(to, now)
     @note(:stood_down(name, to, helped), now)
   }

@@ -390,7 +390,7 @@ test "the keeper carries on when nobody reads its output" {
   })
 }
 
-test "while the fleet system hangs, no machine is counted on, and the requests go when it's back" {
+test "while the fleet system hangs, no machine is counted on, and the dozer stays slow when it's back" {
   with_mine(() => {
     keeper = start_command(arguments)
     wait(12s)
@@ -399,8 +399,8 @@ test "while the fleet system hangs, no machine is counted on, and the requests g
     expect keeper.stdout().contains("dozer could NOT be checked")
 
     set_peer("fleet", :ok)
-    expect becomes_true(15s, () => dozer_is("stopped"))
-    expect becomes_true(3m, () => dozer_is("slow"))
+    expect not becomes_true(3m, () => not dozer_is("slow") or Peers.asked.has("truck"))
+    expect keeper.stdout().count("to stop was withdrawn") == 2
     stop(keeper)
   })
 }

@@ -5,7 +5,7 @@ import server/scenarios {
 }
 import ./demo_mine { DemoMine, Script, energy_of }
 import ./main
-import ./mode { Mode }
+import ./mode { Mode, quieter }
 
 with scenarios
 
@@ -172,10 +172,22 @@ test "requests for a wind that came and went during an outage are neither sent n
   })
 }
 
+test "a release that arrived as an outage began is recorded, and the stop after it is withdrawn" {
+  script = Script { west: [(0s, 5s), (150s, 1h)] }.with_outage(130s, 3m)
+  with_script(script, () => {
+    expect events_until(185s).filter(line => line.starts_with("22:03:00")) == [
+      "22:03:00 Dozer 1 was released, and may run at full speed.",
+      "22:03:00 The request to Dozer 1 to stop was withdrawn. It never reached the fleet system.",
+      "22:03:00 Dozer 1 was asked to run slowly, for Ridge Farm.",
+    ]
+    expect taken() == ["22:00:00 Dozer 1 slow", "22:02:05 Dozer 1 full", "22:03:00 Dozer 1 slow"]
+  })
+}
+
 // ## Any night
 
 type FleetState = up | out | refusing | not_reporting
-type Rounds = Int where 1 <= it <= 10
+type Rounds = Int where 1 <= it <= 30  // So a night ends within its first quarter hour.
 data Spell { fleet: FleetState, is_west: Bool, rounds: Rounds }
 type Spells = List<Spell> where it.size <= 5
 type InTime = Int where 1 <= it <= 30
@@ -255,9 +267,12 @@ test "through any outages, the fleet system takes the requests that are needed, 
       now = 5s * round
       (dozer, truck) = (mine.request_at("Dozer 1", now).mode, mine.request_at("Truck 7", now).mode)
 
-      // Nothing that's needed waits past a round in which the fleet system reports.
-      if mine.reports(now) is not none and (dozer, truck) != (:stopped, :stopped) {
-        expect heading(mine, now, dozer, truck) < clearly_over
+      // Nothing that's needed waits past a round in which the fleet system reports. A released
+      // machine needs no request until it speeds up.
+      dozer_now = quieter(dozer, mine.running("Dozer 1", now))
+      truck_now = quieter(truck, mine.running("Truck 7", now))
+      if mine.reports(now) is not none and (dozer_now, truck_now) != (:stopped, :stopped) {
+        expect heading(mine, now, dozer_now, truck_now) < clearly_over
       }
 
       for (machine, mode) in [("Dozer 1", dozer), ("Truck 7", truck)] {

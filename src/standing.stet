@@ -43,7 +43,7 @@ pub fn Standing.new() -> Standing { Standing {} }
 fn is_recent(at: Moment, limit: Duration, now: Moment) -> Bool { now - limit < at <= now }
 
 pub fn Standing.stand_down(edit self, to: Mode, now: Moment) {
-  (@asked, @asked_at, @compliance, @offered) = (to, now, :waiting, none)
+  (@asked, @asked_at, @compliance) = (to, now, :waiting)
 }
 
 // The machine is still held until a report shows the release. So a release that was lost is decided
@@ -59,6 +59,32 @@ pub fn Standing.acknowledge(edit self, mode: Mode, at: Moment) {
   if mode.is_quieter_than(@sure_hold()) { (@taken, @offered) = (Taken { mode, at }, none) }
 }
 
+// Call this with each report, before `check`. If the machine has gone unreported, and the fleet
+// system doesn't have its request, this undoes the request and returns it, to be decided afresh.
+pub fn Standing.take_back(edit self, report: Report, now: Moment) -> Mode? {
+  // **Nothing stale.** A request that was planned with no report, or that has outlived the last
+  // one, is kept only if the fleet system has it, or shows the keeper's release of it.
+  claim if (old @asked_at) > (old @seen_at) or now - (old @seen_at) >= 15s {
+    @asked.rank >= report.asked.rank or (old @offered) == report.asked
+  }
+
+  // **No hold is lifted.** What the fleet system has is never taken back.
+  claim if result is some(undone) {
+    undone == old @asked and undone.rank < report.asked.rank and @asked.rank <= report.asked.rank
+  } else {
+    identical(self, old self)
+  }
+
+  was_unreported = @asked_at > @seen_at or not is_recent(@seen_at, report_life, now)
+  if not (was_unreported and @asked.is_quieter_than(report.asked)) { return none }
+
+  // A release that arrived is left for `check`, along with the hold that it eased.
+  earlier = if @offered == report.asked { quieter(@taken.mode, report.asked) } else { report.asked }
+  if earlier == @asked { return none }
+  @asked_at = if @taken.mode == earlier { @taken.at } else { now }
+  replace(edit @asked, earlier)
+}
+
 // Takes in one poll's report, and returns the machine's compliance if that has changed.
 pub fn Standing.check(edit self, report: Report?, grace: Duration, now: Moment) -> Compliance? {
   // A machine has complied only if it was seen to, and only the keeper can ease a request.
@@ -68,6 +94,7 @@ pub fn Standing.check(edit self, report: Report?, grace: Duration, now: Moment) 
   }
 
   claim @asked.rank <= (old @asked).rank or (old @offered) == @asked
+  claim if report is some(latest) { @asked.rank <= latest.asked.rank }
 
   // **No blame before its time.** A machine is blamed only on a report that came after the fleet
   // system had had the request for the whole grace period.

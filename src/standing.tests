@@ -85,3 +85,36 @@ test "a release that didn't arrive leaves the machine held, even if it arrives l
   expect standing.check(Report { mode: :full, asked: :full }, 30s, start + 125s) == :undelivered
   expect standing.asked == :stopped
 }
+
+// A machine that was seen to slow, and was asked to stop after 20 seconds with no report.
+fn stopped_unseen() -> Standing {
+  var standing = Standing()
+  standing.stand_down(:slow, start)
+  standing.acknowledge(:slow, start)
+  _ = standing.see(:slow, 5s)
+  _ = standing.check(none, 30s, start + 25s)
+  standing.stand_down(:stopped, start + 25s)
+  standing
+}
+
+test "taking a request back leaves the hold before it as old as it was" {
+  var standing = stopped_unseen()
+  expect standing.take_back(Report { mode: :slow, asked: :slow }, start + 1m) == :stopped
+  expect standing.asked == :slow
+  expect not standing.has_rested(start + 119s) and standing.has_rested(start + 2m)
+}
+
+test "a request that arrived in an outage isn't taken back, even if its answer was lost" {
+  var standing = stopped_unseen()
+  expect standing.take_back(Report { mode: :slow, asked: :stopped }, start + 1m) is none
+  expect standing.see(:slow, 1m) is none and standing.counted() == :stopped
+}
+
+test "one lost poll takes back a request that was planned in it, but not one that was refused" {
+  (planned, undone) = each<(Duration, Mode?)>((0s, none), (10s, :stopped))
+  report = Report { mode: :full, asked: :full }
+  var standing = Standing()
+  _ = standing.check(report, 30s, start + 5s)
+  standing.stand_down(:stopped, start + planned)
+  expect standing.take_back(report, start + 15s) == undone
+}
