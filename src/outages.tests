@@ -184,6 +184,48 @@ test "a release that arrived as an outage began is recorded, and the stop after 
   })
 }
 
+// ## Requests in a round with no report
+
+// The fleet system comes back between a round's poll and its requests.
+fn Script.with_outage_ending_mid_round(self, from: Duration, until: Duration) -> Script {
+  Script { ..@with_outage(from, until), no_reports: @no_reports + [(from, until + 5s)] }
+}
+
+test "a needless stop isn't taken by a fleet system that comes back in the middle of a round" {
+  with_script(Script { west: all_night }.with_outage_ending_mid_round(5m, 320s), () => {
+    _ = events_until(6m)
+    expect taken() == ["22:00:00 Dozer 1 slow"]
+  })
+}
+
+test "one that comes back like that in a risen wind takes the mildest request that will do" {
+  with_script(Script { west: [(130s, 1h)] }.with_outage_ending_mid_round(2m, 3m), () => {
+    _ = events_until(5m)
+    expect taken() == ["22:03:00 Dozer 1 slow"]
+  })
+}
+
+test "it isn't sent the release of a request that it never had" {
+  with_script(Script { west: [(130s, 150s)] }.with_outage_ending_mid_round(2m, 6m), () => {
+    _ = events_until(7m)
+    expect taken().is_empty()
+  })
+}
+
+test "a fleet system that takes requests and never reports still protects the household" {
+  with_script(
+    Script { west: [(130s, 1h)], no_reports: all_night, is_dozer_deaf: each(false, true) },
+    () => {
+      _ = events_until(16m + 5s)
+      if Peers.mine.script.is_dozer_deaf {
+        expect Peers.mine.running("Truck 7", 4m) == :stopped
+      } else {
+        expect main.the_record().contains("Ridge Farm: within the limit.")
+      }
+    },
+  )
+}
+
 // ## Any night
 
 type FleetState = up | out | refusing | not_reporting
