@@ -299,8 +299,13 @@ test "through any outages, the fleet system takes the requests that are needed, 
   seconds_to_obey: InTime,
 ) {
   set_time_limit(120s)
-  outages =
-    spells.map(spell => Spell { ..spell, fleet: if spell.fleet is :up { :up } else { :out } })
+
+  // Others make up for a request that's refused, whether or not it's taken later.
+  outages = spells.map(spell => Spell {
+    ..spell,
+    fleet: if spell.fleet is :refusing { :out } else { spell.fleet },
+  })
+
   (script, end) = script_of(outages, seconds_to_obey)
   with_script(script, () => {
     events = events_until(end)
