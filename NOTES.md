@@ -39,6 +39,7 @@ None.
 - A machine that ignores a request to slow may be asked to stop, and others make up for one that ignores that.
 - A machine that the fleet system hasn't reported for 15 seconds counts as at full speed.
 - When it's reported again, a request that the fleet system doesn't have is decided afresh, as though it had never been made. So is one that was planned in a round with no report, however short the gap. If it's dropped or changed, the record says that it was withdrawn, and that isn't a release.
+- In a round with no reports at all, a new hold is sent only where a household is heading over at its meter's last five readings, or its meter is lost, and then the mildest that will do. It's never milder than one that may have arrived. That keeps rule 4 if the fleet system takes requests without reporting.
 - A request stands for at least two minutes, unless it's withdrawn.
 - A release has to fit half a decibel below the target, both in this period and in a whole period at the same rate. Nothing that a household hears is released while its meter is lost.
 - A released machine's room is kept for five minutes. After that, one that's parked counts as parked until it moves.

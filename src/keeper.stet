@@ -18,6 +18,9 @@ const background_window = 1m
 // A meter is lost when it has no reading this recent.
 const meter_life = 30s
 
+// A meter's present level is the average of this many of its latest readings, which is one round's.
+const present_readings = 5
+
 // What the devices said. One that didn't answer is simply missing.
 pub data Poll {
   readings: Map<Text, List<Reading>> = Map(),  // by household
@@ -65,16 +68,21 @@ pub fn Keeper.step(edit self, mine: Site, poll: Poll, now: Moment) -> List<Reque
   @stand_machines_down(mine, taken_back, now)
   releases = @choose_releases(mine, now)
 
+  needed: List<Mode>? = if poll.reports.is_empty() { @needed_unseen(mine, now) } else { none }
+
   var requests = List<Request>()
   for index, machine in mine.machines {
     edit held = @standings.get_or_insert(machine.name, Standing())
-    if releases[index] != held.asked {
-      held.offer_release(releases[index])
-      requests.push(Request { machine: machine.name, mode: releases[index] })
-    } else if held.asked is not :full and poll.reports.get(machine.name)?.asked != held.asked {
-      // A hold is sent in every round until the fleet system shows that it has it.
-      requests.push(Request { machine: machine.name, mode: held.asked })
+    var mode = releases[index]
+    if mode != held.asked {
+      held.offer_release(mode)
+    } else if mode is :full or poll.reports.get(machine.name)?.asked == mode {
+      continue  // A hold is sent in every round until the fleet system shows that it has it.
     }
+
+    if needed is some(modes) { mode = held.request_unseen(mode, modes[index]) else continue }
+    held.note_sending(mode)
+    requests.push(Request { machine: machine.name, mode })
   }
 
   requests
@@ -268,6 +276,42 @@ fn Keeper.stand_machines_down(edit self, mine: Site, taken_back: Map<Text, Mode>
     @standings.get_or_insert(name, Standing()).stand_down(to, now)
     @note(:stood_down(name, to, helped), now)
   }
+}
+
+// With no reports, the plan has every machine at full speed, and a fleet system that came back in
+// mid-round would take all of it. But it may also be taking requests without reporting. So this
+// finds what the meters call for, beyond the holds that it's known to have.
+fn Keeper.needed_unseen(self, mine: Site, now: Moment) -> List<Mode> {
+  since = now - 1s * present_readings
+  obeying =
+    mine.machines.map(machine => @standing(machine.name).loudest_if_obeying(mine.grace, since))
+  var outlooks = List<Outlook>()
+  for index, household in mine.households {
+    outlook = @outlook(mine, index, now)
+    level = @present_level(household, now)
+    if not outlook.is_over(level) { continue }
+    unexplained = max(level - outlook.rate(obeying), 0)
+    outlooks.push(Outlook { ..outlook, background: outlook.background + unexplained })
+  }
+
+  machines = mine.machines.map(machine => {
+    hold = @standing(machine.name).sure_hold()
+    stand_down.Machine { asked: hold, counted: hold, production: machine.production }
+  })
+
+  stand_down.choose_modes(outlooks, machines)
+}
+
+// A lost meter is taken to hear its forecast.
+fn Keeper.present_level(self, household: Household, now: Moment) -> Int {
+  measured = @ledger.measured_in(household.name, Span { from: now - meter_life, to: now })
+  latest = measured.last_items(present_readings)
+  if latest.is_empty() {
+    Forecast { machines, background } = @forecast(household)
+    return machines + background
+  }
+
+  latest.sum(second => second.heard else 0).ceil_div(latest.size)
 }
 
 fn Keeper.choose_releases(self, mine: Site, now: Moment) -> List<Mode> {

@@ -31,13 +31,15 @@ pub type Standing {
   pub readonly seen: Report? = none,
   offered: Mode? = none,  // a release that the fleet system hasn't confirmed
   taken: Taken = Taken {},
+  strictest: Mode = :stopped,  // the most that the fleet system may have, if every call arrived
   asked_at: Moment = Moment.epoch(),
   seen_at: Moment = Moment.epoch(),
 }
 
 pub Standing is Json
 
-pub fn Standing.new() -> Standing { Standing {} }
+// `strictest` has its cautious default only for a saved state that doesn't give it.
+pub fn Standing.new() -> Standing { Standing { strictest: :full } }
 
 // A time in the future, which is left by setting the clock back, isn't recent.
 fn is_recent(at: Moment, limit: Duration, now: Moment) -> Bool { now - limit < at <= now }
@@ -51,12 +53,49 @@ pub fn Standing.stand_down(edit self, to: Mode, now: Moment) {
 pub fn Standing.offer_release(edit self, to: Mode) { @offered = to }
 
 // The request that the fleet system has, if any release that was offered has arrived.
-fn Standing.sure_hold(self) -> Mode { louder(@taken.mode, @offered else @taken.mode) }
+pub fn Standing.sure_hold(self) -> Mode { louder(@taken.mode, @offered else @taken.mode) }
+
+// The loudest that an obedient machine can have run at this time.
+pub fn Standing.loudest_if_obeying(self, grace: Duration, at: Moment) -> Mode {
+  if at < @taken.at + grace { :full } else { @sure_hold() }
+}
+
+// Returns what to send in place of `planned` in a round with no reports, where the meters call for
+// `needed`.
+pub fn Standing.request_unseen(self, planned: Mode, needed: Mode) -> Mode? {
+  require not planned.is_quieter_than(@asked)
+
+  // A new hold goes only if the meters call for one, and never eases one that may have arrived.
+  claim if planned == @asked and planned != @sure_hold() {
+    (result is not none) == (max(planned.rank, needed.rank) < @sure_hold().rank)
+  }
+
+  claim if planned == @asked and result is some(sent) {
+    sent == planned or planned.rank < sent.rank <= min(needed.rank, @strictest.rank)
+  }
+
+  is_release = planned != @asked
+  if is_release {
+    return if @taken.mode.is_quieter_than(planned) { planned } else { none }
+  }
+
+  if planned == @sure_hold() { return planned }  // The fleet system may have lost it.
+  if not louder(planned, needed).is_quieter_than(@sure_hold()) { return none }
+  louder(planned, quieter(needed, @strictest))
+}
+
+// A call may arrive even if it seems to fail.
+pub fn Standing.note_sending(edit self, mode: Mode) { @strictest = quieter(@strictest, mode) }
 
 // The fleet system has answered that it took this request. That dates a new hold, which the next
 // report may still deny.
 pub fn Standing.acknowledge(edit self, mode: Mode, at: Moment) {
-  if mode.is_quieter_than(@sure_hold()) { (@taken, @offered) = (Taken { mode, at }, none) }
+  @strictest = mode
+  if not mode.is_quieter_than(@sure_hold()) { return }
+  (@taken, @offered) = (Taken { mode, at }, none)
+
+  // A hold that was planned unseen may have been kept back, so it stands from now.
+  if @asked_at > @seen_at { @asked_at = at }
 }
 
 // Call this with each report, before `check`. If the machine has gone unreported, and the fleet
@@ -109,7 +148,7 @@ pub fn Standing.check(edit self, report: Report?, grace: Duration, now: Moment) 
   claim if report is some(latest) and latest.asked != (old @taken).mode { @taken.at == now }
 
   if report is some(latest) {
-    (@seen, @seen_at) = (latest, now)
+    (@seen, @seen_at, @strictest) = (latest, now, latest.asked)
     if @offered.take() == latest.asked { (@asked, @asked_at) = (latest.asked, now) }
 
     // The fleet system has a hold that the keeper has lost track of, as after a crash.

@@ -118,3 +118,26 @@ test "one lost poll takes back a request that was planned in it, but not one tha
   standing.stand_down(:stopped, start + planned)
   expect standing.take_back(report, start + 15s) == undone
 }
+
+test "with no reports, a milder request is sent only if the stop can't have arrived" {
+  var standing = Standing()
+  standing.stand_down(:stopped, start)
+  expect standing.request_unseen(:stopped, :full) is none
+  expect standing.request_unseen(:stopped, :slow) == :slow
+
+  standing.note_sending(:stopped)
+  expect standing.request_unseen(:stopped, :slow) == :stopped
+}
+
+test "with no reports, a hold that the fleet system took is still repeated" {
+  expect asked_to_stop().request_unseen(:stopped, :stopped) == :stopped
+}
+
+test "a standing that was saved before requests were dated keeps its hold" {
+  var standing = json.decode<Standing>(`{"asked":"stopped","compliance":"complied"}`)
+  expect standing.request_unseen(:stopped, :slow) == :stopped
+
+  report = Report { mode: :stopped, asked: :stopped }
+  expect standing.take_back(report, start) is none and standing.check(report, 30s, start) is none
+  expect standing.asked == :stopped and standing.has_rested(start)
+}
