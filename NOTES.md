@@ -1,7 +1,8 @@
 # Notes
 
 ## Open questions about the spec
-None.
+- **What if the fleet system takes requests but doesn't report?** Rules 4 and 9 clash there, since no report can judge a request. Rule 4 wins while a household's own meter shows it heading over, or is lost.
+- **What if the fleet system comes back having lost a hold that it had?** It's decided afresh like any request that it doesn't have, so the record may say that it "never reached the fleet system", though it once did.
 
 ## Rules that must always hold
 1. My average is taken over sound energy, so a short loud spell isn't hidden by a long quiet one.
@@ -33,13 +34,13 @@ None.
 - "Fewest" means the best ratio first, and then each request that the others have made needless is dropped. There's no search for the smallest possible set.
 - Once a household's allowance is gone, all that it hears is stopped until the next period.
 - A machine's time to comply runs from when the fleet system takes the request, however late that is, and it's counted on for that time. That's from the fleet system's answer, or from the first report that shows the request if the answer was lost.
-- If the fleet system reports for that long without taking a request, the record says that it was NOT taken, and others make up for it.
+- If the fleet system goes on reporting for the time to comply without taking a request, the record says that it was NOT taken, and others make up for it.
 - A machine is blamed only on a report from after its time was up. Until there is one, it "could NOT be checked".
 - A machine that complies and then starts again is no longer counted on from that moment, and the record says so. So is one whose time is running when the clock is set back. Neither has "NOT complied" until it has had its time.
 - A machine that ignores a request to slow may be asked to stop, and others make up for one that ignores that.
 - A machine that the fleet system hasn't reported for 15 seconds counts as at full speed.
 - When it's reported again, a request that the fleet system doesn't have is decided afresh, as though it had never been made. So is one that was planned in a round with no report, however short the gap. If it's dropped or changed, the record says that it was withdrawn, and that isn't a release.
-- In a round with no reports at all, a new hold is sent only where a household is heading over at its meter's last five readings, or its meter is lost, and then the mildest that will do. It's never milder than one that may have arrived. That keeps rule 4 if the fleet system takes requests without reporting.
+- In a round with no reports at all, a new hold is sent only where a household is heading over at its meter's last five readings, or its meter is lost, and then the mildest that will do. It's never milder than one that may have arrived.
 - A request stands for at least two minutes, unless it's withdrawn.
 - A release has to fit half a decibel below the target, both in this period and in a whole period at the same rate. Nothing that a household hears is released while its meter is lost.
 - A released machine's room is kept for five minutes. After that, one that's parked counts as parked until it moves.
