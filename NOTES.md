@@ -43,7 +43,7 @@
 - In a round with no reports at all, a new hold is sent only where a household is heading over at its meter's last five readings, or its meter is lost, and then the mildest that will do. It's never milder than one that may have arrived.
 - A request stands for at least two minutes, unless it's withdrawn.
 - A release has to fit half a decibel below the target, both in this period and in a whole period at the same rate. Nothing that a household hears is released while its meter is lost.
-- A released machine's room is kept for five minutes. After that, one that's parked counts as parked until it moves.
+- A released machine's room is kept for five minutes. After that, one that's parked counts as parked until it moves. Room is also kept for a release that no report has shown yet, and for a held machine whose hold the fleet system doesn't have.
 - A machine that's taken out of the site file while it's held stays held.
 
 **The record**

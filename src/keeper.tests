@@ -194,3 +194,39 @@ test "the promise is kept through any weather and outages" (spells: Spells, erro
   expect night.kept_the_promise()
   expect night.report("crusher").asked == :full
 }
+
+// ## The room for a release
+
+// Ridge has room for the dozer or the truck, but not both, and the truck produces more.
+const one_at_a_time = """
+  machine,household,wind,full_db,slow_db
+  dozer,Ridge,,32,
+  truck,Ridge,,32,
+  crusher,Creek,,20,
+  """
+
+// Takes a step in which nothing is heard but the background.
+fn Keeper.quiet_step(edit self, elapsed: Duration, reports: Map<Text, Report>) -> List<Request> {
+  now = start + elapsed
+  readings = List.filled_by(5, back => Reading { at: now - 1s * (back + 1), loudness: 251 })
+  poll = Poll { readings: Map.of_pairs([("Ridge", readings)]), reports }
+  @step(Site(samples.site_file(), one_at_a_time), poll, now)
+}
+
+test "a released machine's room isn't given to another before a report shows it to be held" {
+  held = Report { mode: :stopped, asked: :stopped }
+  var keeper = Keeper(), reports = Map<Text, Report>()
+  reports["dozer"] = held
+  reports["truck"] = Report { mode: :stopped, asked: :full }
+  for round in 1..25 {
+    expect keeper.quiet_step(5s * round, reports).is_empty()
+    reports["truck"] = held  // Its hold is a round younger than the dozer's.
+  }
+
+  expect keeper.quiet_step(125s, reports) == [Request { machine: "dozer", mode: :full }]
+
+  // The fleet system takes that, and then fails to report, or leaves the dozer out.
+  _ = reports.swap_remove("dozer")
+  if each(false, true) { reports.clear() }
+  expect not keeper.quiet_step(130s, reports).has(Request { machine: "truck", mode: :full })
+}

@@ -203,6 +203,11 @@ pub fn Standing.counted(self) -> Mode {
 pub fn Standing.loudest(self, now: Moment) -> Mode {
   claim result.rank >= (@seen?.mode else :full).rank
 
+  // **Room is kept** for a release that may have arrived, and for a hold that hasn't.
+  claim if @offered is some(release) and release.rank > @asked.rank { result.rank >= release.rank }
+  claim if @taken.mode.rank > @asked.rank { result.rank >= @taken.mode.rank }
+
+  if @asked.is_quieter_than(@sure_hold()) { return louder(@sure_hold(), @running()) }
   if is_recent(@asked_at, start_up, now) { louder(@asked, @running()) } else { @running() }
 }
 

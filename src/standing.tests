@@ -141,3 +141,12 @@ test "a standing that was saved before requests were dated keeps its hold" {
   expect standing.take_back(report, start) is none and standing.check(report, 30s, start) is none
   expect standing.asked == :stopped and standing.has_rested(start)
 }
+
+test "a held machine's room is kept while the fleet system doesn't have its hold" {
+  var standing = asked_to_stop()
+  _ = standing.see(:stopped, 10m)
+  expect standing.loudest(start + 10m) == :stopped
+
+  _ = standing.check(Report { mode: :stopped, asked: :full }, 30s, start + 605s)
+  expect standing.loudest(start + 605s) == :full
+}
