@@ -33,7 +33,7 @@
 - Relief is the energy spared, added over the households that are above their targets (`limit_db` less `margin_db`).
 - "Fewest" means the best ratio first, and then each request that the others have made needless is dropped. There's no search for the smallest possible set.
 - Once a household's allowance is gone, all that it hears is stopped until the next period.
-- A machine's time to comply runs from when the fleet system takes the request, however late that is, and it's counted on for that time. That's from the fleet system's answer, or from the first report that shows the request if the answer was lost.
+- A machine's time to comply runs from when the fleet system takes the request, however late that is, and it's counted on for that time. That's from the fleet system's answer, or from the first report that shows the request if the answer was lost. A hold that's sent again after a release that may have arrived is a new request.
 - If the fleet system goes on reporting for the time to comply without taking a request, the record says that it was NOT taken, and others make up for it.
 - A machine is blamed only on a report from after its time was up. Until there is one, it "could NOT be checked".
 - A machine that complies and then starts again is no longer counted on from that moment, and the record says so. So is one whose time is running when the clock is set back. Neither has "NOT complied" until it has had its time.

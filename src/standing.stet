@@ -14,7 +14,12 @@ pub type Compliance =
   | doubted      // its grace period was cut short, but it's too soon to blame it
 
 // The last request that the fleet system is known to have taken. It had it by `at`.
-data Taken { mode: Mode = :full, at: Moment = Moment.epoch(), has_grace: Bool = true }
+data Taken {
+  mode: Mode = :full,
+  at: Moment = Moment.epoch(),
+  has_grace: Bool = true,
+  may_be_newer: Bool = false,  // it may have been released since, and then taken again
+}
 
 // A report is believed for this long, so that one lost poll changes nothing.
 const report_life = 15s
@@ -85,7 +90,10 @@ pub fn Standing.request_unseen(self, planned: Mode, needed: Mode) -> Mode? {
 }
 
 // A call may arrive even if it seems to fail.
-pub fn Standing.note_sending(edit self, mode: Mode) { @strictest = quieter(@strictest, mode) }
+pub fn Standing.note_sending(edit self, mode: Mode) {
+  @strictest = quieter(@strictest, mode)
+  if @offered is some(release) and mode.is_quieter_than(release) { @taken.may_be_newer = true }
+}
 
 // The fleet system has answered that it took this request. That dates a new hold, which the next
 // report may still deny.
@@ -146,6 +154,7 @@ pub fn Standing.check(edit self, report: Report?, grace: Duration, now: Moment) 
 
   // A request that a report is the first to show has the whole of that period ahead of it.
   claim if report is some(latest) and latest.asked != (old @taken).mode { @taken.at == now }
+  claim if report is not none and (old @taken).may_be_newer { @taken.at == now }
 
   if report is some(latest) {
     (@seen, @seen_at, @strictest) = (latest, now, latest.asked)
@@ -153,7 +162,9 @@ pub fn Standing.check(edit self, report: Report?, grace: Duration, now: Moment) 
 
     // The fleet system has a hold that the keeper has lost track of, as after a crash.
     if latest.asked.is_quieter_than(@asked) { @stand_down(latest.asked, now) }
-    if latest.asked != @taken.mode { @taken = Taken { mode: latest.asked, at: now } }
+    if latest.asked != @taken.mode or @taken.may_be_newer {
+      @taken = Taken { mode: latest.asked, at: now }
+    }
   } else if not is_recent(@seen_at, report_life, now) {
     @seen = none
   }

@@ -150,3 +150,25 @@ test "a held machine's room is kept while the fleet system doesn't have its hold
   _ = standing.check(Report { mode: :stopped, asked: :full }, 30s, start + 605s)
   expect standing.loudest(start + 605s) == :full
 }
+
+test "a hold that's sent again after its release has its whole time, even if the answer is lost" {
+  var standing = asked_to_stop()
+  _ = standing.see(:stopped, 5s)
+  standing.offer_release(:full)
+  standing.note_sending(:full)
+  _ = standing.check(none, 30s, start + 3m)
+
+  standing.note_sending(:stopped)
+  expect standing.take_back(Report { mode: :full, asked: :stopped }, start + 185s) is none
+  expect standing.see(:full, 185s) == :waiting and standing.counted() == :stopped
+  expect standing.see(:full, 214s) is none
+  expect standing.see(:full, 215s) == :ignored
+}
+
+test "a release that's refused doesn't give a machine its time again" {
+  var standing = asked_to_stop()
+  expect standing.see(:full, 30s) == :ignored
+  standing.offer_release(:full)
+  standing.note_sending(:full)
+  expect standing.see(:full, 3m) is none and standing.compliance == :ignored
+}
