@@ -35,7 +35,7 @@
 - Once a household's allowance is gone, all that it hears is stopped until the next period.
 - A machine's time to comply runs from when the fleet system takes the request, however late that is, and it's counted on for that time. That's from the fleet system's answer, or from the first report that shows the request if the answer was lost. A hold that's sent again after a release that may have arrived is a new request.
 - If the fleet system goes on reporting for the time to comply without taking a request, the record says that it was NOT taken, and others make up for it.
-- A machine is blamed only on a report from after its time was up. Until there is one, it "could NOT be checked".
+- A machine is blamed only on a report that was asked for after its time was up, with times counted in whole seconds. Until there is one, it "could NOT be checked".
 - A machine that complies and then starts again is no longer counted on from that moment, and the record says so. So is one whose time is running when the clock is set back. Neither has "NOT complied" until it has had its time.
 - A machine that ignores a request to slow may be asked to stop, and others make up for one that ignores that.
 - A machine that the fleet system hasn't reported for 15 seconds counts as at full speed.

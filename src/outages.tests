@@ -1,7 +1,8 @@
 // These run the real main at the demo's mine, while its fleet system fails in various ways.
 import json
 import server/scenarios {
-  FakeResponse, HostProcess, PeerRequest, Peers, peer_address, start_command, wait,
+  Behavior, FakeResponse, HostProcess, PeerRequest, Peers, peer_address, set_peer_behavior,
+  start_command, wait,
 }
 import ./demo_mine { DemoMine, Script, energy_of }
 import ./main
@@ -125,6 +126,31 @@ test "a request that's refused for a minute is blamed on the fleet system, and n
 test "a machine that obeys during an outage isn't blamed on the report from before it" {
   with_script(Script { west: all_night, time_to_obey: 25s }.with_outage(25s, 40s), () => {
     expect not events_until(1m).any(line => line.contains("NOT complied"))
+  })
+}
+
+// The meter holds each round up for four seconds, by when the fleet system's report is that old.
+fn hang_creek_meter() {
+  set_peer_behavior("devices", Behavior { path: "/meters/1", response: :stall })
+}
+
+test "while a meter hangs, a machine that obeys in time isn't blamed on an early report" {
+  with_script(Script { west: [(1m, 1h)], time_to_obey: each(26s, 27s, 30s) }, () => {
+    hang_creek_meter()
+    expect not events_until(150s).any(line => line.contains("NOT complied"))
+  })
+}
+
+test "while a meter hangs, a machine that ignores its requests is still made up for, and blamed" {
+  with_script(Script { west: [(1m, 1h)], is_dozer_deaf: true }, () => {
+    hang_creek_meter()
+    expect events_until(135s).filter(line => line.contains("NOT")) == [
+      "22:01:34 Dozer 1 could NOT be checked, so it's counted as at full speed.",
+      "22:02:04 Dozer 1 could NOT be checked, so it's counted as at full speed.",
+      "22:02:09 Dozer 1 has NOT complied with the request to stop. It's at full speed.",
+    ]
+    expect taken()
+      == ["22:01:04 Dozer 1 slow", "22:01:34 Dozer 1 stopped", "22:02:04 Truck 7 stopped"]
   })
 }
 

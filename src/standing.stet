@@ -3,7 +3,8 @@ import json { Json }
 import ./mode { Mode, louder, quieter }
 
 // What the fleet system says of a machine. `asked` is the last noise request that it took.
-pub data Report { mode: Mode, asked: Mode }
+// `seconds_old` is how long ago it may have been made, since a round waits for its slowest device.
+pub data Report { mode: Mode, asked: Mode, seconds_old: Size = 0 }
 
 pub type Compliance =
   | waiting  // its grace period isn't over
@@ -149,7 +150,8 @@ pub fn Standing.check(edit self, report: Report?, grace: Duration, now: Moment) 
     @seen is some(last)
       and last.mode.rank > @asked.rank
       and @taken.mode == @asked
-      and @taken.at + grace <= @seen_at <= now
+      and @taken.at + grace <= @seen_at - 1s * last.seconds_old
+      and @seen_at <= now
   }
 
   // A request that a report is the first to show has the whole of that period ahead of it.
@@ -182,12 +184,12 @@ pub fn Standing.check(edit self, report: Report?, grace: Duration, now: Moment) 
 fn Standing.judge(self, grace: Duration, now: Moment) -> Compliance {
   if not @asked.is_quieter_than(@running()) { return :complied }
   if @is_in_grace(grace, now) { return :waiting }
-  if @seen is none { return :unconfirmed }
+  last = @seen else return :unconfirmed
   if @taken.mode != @asked { return :undelivered }
   if is_recent(@taken.at, grace, now) { return :doubted }
 
   // It may have obeyed since a report that came before its time was up.
-  if @seen_at < @taken.at + grace { :unconfirmed } else { :ignored }
+  if @seen_at - 1s * last.seconds_old < @taken.at + grace { :unconfirmed } else { :ignored }
 }
 
 // The fleet system has a grace period to take a request, and then the machine has one to obey it.

@@ -98,6 +98,7 @@ fn Worker.poll(edit self, given: Setup) -> Poll {
   @state.keeper.open_period(now)
   households = given.mine.households
   gaps = households.map(household => @state.keeper.ledger.gaps(household.name, now))
+  began = Clock.monotonic()
   (levels, weather, fleet) = tasks.all(
     () => tasks.map_index(households.size, index => ask_meter(given.meters[index], gaps[index])),
     () => ask_station(given),
@@ -105,6 +106,9 @@ fn Worker.poll(edit self, given: Setup) -> Poll {
   )
 
   var poll = Poll { wind: weather.value, reports: fleet.value }
+  waited = (Clock.monotonic() - began).seconds()
+  for _, edit report in poll.reports { report.seconds_old = waited }
+
   @troubles.note("the weather station", weather.problem)
   @troubles.note("the fleet system", fleet.problem)
   for index, answer in levels {
