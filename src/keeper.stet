@@ -95,6 +95,18 @@ pub fn Keeper.acknowledge(edit self, request: Request, at: Moment) {
 
 // Closes the earliest period that ended by this time, and hands it over with its events.
 pub fn Keeper.finish_period(edit self, mine: Site, ended_by: Moment) -> Finished? {
+  // The period and each event are handed over or kept, and never both.
+  claim if result is some(finished) {
+    (any i, period in (old @ledger).periods {
+      identical(period, finished.period)
+        and identical(@ledger.periods[..], (old @ledger).periods.without(i))
+    })
+      and finished.events == (old @events).filter(event => event.at < finished.period.end())
+      and @events == (old @events).filter(event => event.at >= finished.period.end())
+  } else {
+    identical(self, old self) and every period in @ledger.periods { period.end() > ended_by }
+  }
+
   period = try @ledger.close_earliest(ended_by)
   end = period.end()
   own_events = @events.filter(event => event.at < end)

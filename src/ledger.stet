@@ -19,7 +19,12 @@ pub type Period { pub readonly start: Moment, tallies: Map<Text, Tally> = Map() 
 
 pub Period is Json
 
-pub fn Period.end(self) -> Moment { @start + period_length }
+pub fn Period.end(self) -> Moment {
+  // A Moment stops at the year 20237.
+  claim result.micros() == min(@start.micros() + 900_000_000, 1 << 59)
+
+  @start + period_length
+}
 
 pub fn Period.has(self, at: Moment) -> Bool { @start <= at < @end() }
 
@@ -29,6 +34,7 @@ pub fn Period.tally(self, household: Str) -> read Tally { @tallies.get(household
 
 fn Period.hear(edit self, household: Str, reading: Reading) {
   claim @start == old @start
+  claim has_heard(old self, self, household, reading)
 
   // A reading for a second that has passed is in that second, at its level or a louder one.
   claim if @tallies.get(household) is some(after) and covers(@start, reading.at) {
@@ -51,10 +57,6 @@ fn Period.hear(edit self, household: Str, reading: Reading) {
   if offset < tally.seconds.size { tally.hear(offset, reading.loudness) }
 }
 
-spec fn covers(start: Moment, at: Moment) -> Bool {
-  start.micros() <= at.micros() < start.micros() + 900_000_000
-}
-
 pub type Ledger { pub readonly periods: List<Period> = [] }
   // Periods begin on the quarter hour, and none is open twice.
   claim every period in @periods { period.start.micros() % 900_000_000 == 0 }
@@ -73,21 +75,45 @@ pub proof fn periods_never_overlap(ledger: Ledger, i: Size, j: Size, at: Moment)
   claim not (covers(ledger.periods[i].start, at) and covers(ledger.periods[j].start, at))
 }
 
+// And no two of their seconds do, so `Ledger.hear` changes one second at most.
+pub proof fn seconds_never_overlap(ledger: Ledger, i: Size, j: Size, a: Size, b: Size, at: Moment) {
+  require max(i, j) < ledger.periods.size, max(a, b) < 900
+  require is_in_second(ledger.periods[i], a, at), is_in_second(ledger.periods[j], b, at)
+  claim i == j and a == b
+}
+
 // Opens the period that `now` is in, unless it's open already.
 pub fn Ledger.open(edit self, now: Moment) {
   require now >= Moment.epoch()
   claim any period in @periods { covers(period.start, now) }
+
+  // Nothing is lost, and a new period is empty.
+  claim (old @periods).size <= @periods.size <= (old @periods).size + 1
+  claim every i, period in @periods {
+    if i < (old @periods).size {
+      identical(period, (old @periods)[i])
+    } else {
+      covers(period.start, now) and period.tallies.is_empty()
+    }
+  }
 
   start = now.round_down(period_length)
   if not @periods.any(period => period.start == start) { @periods.push(Period { start }) }
 }
 
 pub fn Ledger.current(self, now: Moment) -> read Period {
+  claim covers(result.start, now) and any period in @periods { identical(period, result) }
+
   @periods.first_where(period => period.has(now)) else panic("the current period has been opened")
 }
 
 // Gives this forecast to each second that has passed since the last call.
 pub fn Ledger.advance(edit self, household: Str, now: Moment, forecast: Forecast) {
+  claim @periods.size == (old @periods).size
+  claim every i, period in @periods {
+    has_advanced((old @periods)[i], period, household, now, forecast)
+  }
+
   for edit period in @periods {
     if now < period.start { continue }  // The clock has been set back.
     elapsed = min((now - period.start) / 1s, period_seconds)
@@ -97,11 +123,27 @@ pub fn Ledger.advance(edit self, household: Str, now: Moment, forecast: Forecast
 
 // A reading is left out if its second hasn't passed yet, or if its period isn't open.
 pub fn Ledger.hear(edit self, household: Str, reading: Reading) {
+  // **One second of one period.** The periods don't overlap, so no other second changes.
+  claim @periods.size == (old @periods).size
+  claim every i, period in @periods { has_heard((old @periods)[i], period, household, reading) }
+
   for edit period in @periods { period.hear(household, reading) }
 }
 
 // Returns what to ask a household's meter for: each period from its first missing second on.
 pub fn Ledger.gaps(self, household: Str, now: Moment) -> List<Span> {
+  // Each second that has passed with no reading is asked for.
+  claim every period in @periods {
+    every offset in 0..900 {
+      if start_of(period, offset + 1) <= now.micros()
+          and seconds_of(period, household).get(offset)?.heard is none {
+        any span in result {
+          span.from.micros() <= start_of(period, offset) < span.to.micros()
+        }
+      }
+    }
+  }
+
   @periods.filter_map(period => {
     seconds = period.tally(household).seconds
     first_missing = seconds.find_where(second => second.heard is none) else seconds.size
@@ -112,6 +154,10 @@ pub fn Ledger.gaps(self, household: Str, now: Moment) -> List<Span> {
 
 // Returns the seconds of this span that were measured, whichever periods they're in.
 pub fn Ledger.measured_in(self, household: Str, span: Span) -> List<Second> {
+  claim result.is_empty()
+    == not has_reading_in(self, household, span.from.micros(), span.to.micros())
+  claim every second in result { second.heard is not none }
+
   var measured = List<Second>()
   for period in @periods {
     for offset, second in period.tally(household).seconds {
@@ -126,7 +172,88 @@ pub fn Ledger.measured_in(self, household: Str, span: Span) -> List<Second> {
 
 // Removes and returns the earliest period that ended by this time.
 pub fn Ledger.close_earliest(edit self, ended_by: Moment) -> Period? {
+  // **Handed over once.** A period leaves just as it was, only when it has ended, and the others
+  // stay.
+  claim if result is some(closed) {
+    closed.end() <= ended_by
+      and (every period in @periods { closed.start < period.start })
+      and any i, period in old @periods {
+        identical(period, closed) and identical(@periods[..], (old @periods).without(i))
+      }
+  } else {
+    identical(self, old self) and every period in @periods { period.end() > ended_by }
+  }
+
   earliest = try @periods.find_min_by(period => period.start)
   if @periods[earliest].end() > ended_by { return none }
   @periods.remove(earliest)
+}
+
+// ## Terms for claims
+
+pub spec fn covers(start: Moment, at: Moment) -> Bool {
+  start.micros() <= at.micros() < start.micros() + 900_000_000
+}
+
+pub spec fn seconds_of(period: Period, household: Str) -> [Second] {
+  if period.tallies.get(household) is some(tally) { tally.seconds } else { [] }
+}
+
+// When a second of a period begins, in microseconds.
+pub spec fn start_of(period: Period, offset: Int) -> Int {
+  period.start.micros() + offset * 1_000_000
+}
+
+pub spec fn is_in_second(period: Period, offset: Int, at: Moment) -> Bool {
+  start_of(period, offset) <= at.micros() < start_of(period, offset + 1)
+}
+
+pub spec fn has_reading_in(ledger: Ledger, household: Str, from: Int, to: Int) -> Bool {
+  any period in ledger.periods {
+    any offset, second in seconds_of(period, household) {
+      second.heard is not none and from <= start_of(period, offset) < to
+    }
+  }
+}
+
+spec fn others_are_alike(before: Period, after: Period, household: Str) -> Bool {
+  after.start == before.start and every other: Text {
+    other == household or after.tallies.get(other) == before.tallies.get(other)
+  }
+}
+
+// The second that the reading is in has the louder of it and what it had. No other has changed.
+spec fn has_heard(before: Period, after: Period, household: Str, reading: Reading) -> Bool {
+  seconds = seconds_of(after, household)
+  others_are_alike(before, after, household)
+    and seconds.size == seconds_of(before, household).size
+    and every offset, was in seconds_of(before, household) {
+      if is_in_second(before, offset, reading.at) {
+        seconds[offset].forecast == was.forecast
+          and seconds[offset].heard == max(reading.loudness, was.heard else reading.loudness)
+      } else {
+        seconds[offset] == was
+      }
+    }
+}
+
+// There's an entry for each second that has passed. A new one is missing, and has this forecast.
+spec fn has_advanced(
+  before: Period,
+  after: Period,
+  household: Str,
+  now: Moment,
+  forecast: Forecast,
+) -> Bool {
+  earlier = seconds_of(before, household)
+  passed = min((now.micros() - before.start.micros()) / 1_000_000, 900)
+  others_are_alike(before, after, household)
+    and seconds_of(after, household).size == max(passed, earlier.size)
+    and every offset, second in seconds_of(after, household) {
+      if offset < earlier.size {
+        second == earlier[offset]
+      } else {
+        second.heard is none and second.forecast == forecast
+      }
+    }
 }

@@ -21,6 +21,12 @@ pub fn load(folder: Path) -> State {
 }
 
 pub fn State.finish_periods(edit self, mine: Site, local: Zone, ended_by: Moment) {
+  // Each period that has ended becomes one entry, after those that were waiting.
+  claim every period in @keeper.ledger.periods { period.end() > ended_by }
+  claim @unwritten.size + @keeper.ledger.periods.size
+    == (old @unwritten).size + (old @keeper).ledger.periods.size
+  claim (old @unwritten).is_prefix_of(@unwritten)
+
   while @keeper.finish_period(mine, ended_by) is some(finished) {
     @unwritten.push(Entry(finished, mine.households, local))
   }
@@ -31,6 +37,12 @@ fn State.save(self, folder: Path) { io.save("{folder}/state.json", json.encode(s
 // Saves the state, and then writes the entries that are waiting.
 pub fn State.store(edit self, folder: Path) {
   claim before record.write(_, _) { io.save returned _ }
+
+  // An entry goes on waiting until it has been written.
+  claim if succeeds { @unwritten.is_empty() }
+  claim every waiting in old @unwritten {
+    @unwritten.has(waiting) or record.write(entry: waiting) returned _
+  }
 
   @save(folder)
   if @unwritten.is_empty() { return }

@@ -21,6 +21,7 @@ pub fn Tally.advance(edit self, elapsed: Int, forecast: Forecast) {
   require 0 <= elapsed <= period_seconds
   claim @seconds.size == max(elapsed, (old @seconds).size)
   claim every at, second in old @seconds { @seconds[at] == second }
+  claim every at in (old @seconds).size..@seconds.size { @seconds[at] == Second { forecast } }
 
   if elapsed > @seconds.size {
     @seconds.grow_by(elapsed - @seconds.size, Second { forecast })
@@ -32,6 +33,7 @@ pub fn Tally.hear(edit self, offset: Size, loudness: Loudness) {
   require offset < @seconds.size
   claim @seconds.size == (old @seconds).size
   claim @seconds[offset].heard == max(loudness, (old @seconds)[offset].heard else loudness)
+  claim @seconds[offset].forecast == (old @seconds)[offset].forecast
   claim every at, second in old @seconds { at == offset or @seconds[at] == second }
 
   @seconds[offset].heard = max(loudness, @seconds[offset].heard else loudness)
