@@ -52,11 +52,43 @@ fn best_step(outlooks: [Outlook], machines: [Machine], modes: [Mode]) -> Step? {
     every outlook in outlooks { is_protected(outlook, machines, modes) }
   }
 
+  // **Best first.** Nothing that could be asked of any machine has a better ratio.
+  claim if result is some(best) {
+    is_on_offer(outlooks, machines, modes, best.machine, best.to)
+      and best.relief == relief_of(outlooks, modes, best.machine, best.to)
+      and best.loss == loss_of(machines, modes, best.machine, best.to)
+  }
+
+  claim if result is some(best) {
+    every i in 0..machines.size {
+      every to: Mode {
+        if is_on_offer(outlooks, machines, modes, i, to) {
+          best.relief * loss_of(machines, modes, i, to)
+            >= relief_of(outlooks, modes, i, to) * best.loss
+        }
+      }
+    }
+  }
+
   over = outlooks.filter(outlook => outlook.is_over(outlook.rate(modes)))
   var steps = List<Step>()
   for index, machine in machines {
     invariant every step in steps {
       step.machine < machines.size and machines[step.machine].can_be_asked(step.to)
+    }
+
+    invariant every step in steps {
+      is_on_offer(outlooks, machines, modes, step.machine, step.to)
+        and step.relief == relief_of(outlooks, modes, step.machine, step.to)
+        and step.loss == loss_of(machines, modes, step.machine, step.to)
+    }
+
+    invariant every i in 0..index {
+      every to: Mode {
+        if is_on_offer(outlooks, machines, modes, i, to) {
+          any step in steps { step.machine == i and step.to == to }
+        }
+      }
     }
 
     invariant steps.size > 0 or every outlook in over {
@@ -82,6 +114,13 @@ fn Machine.step(self, over: [Outlook], index: Size, from: Mode, to: Mode) -> Ste
 
   claim if result is some(step) {
     step.machine == index and step.to == to and @can_be_asked(to) and step.relief > 0
+  }
+
+  spec spared = over.sum(outlook => level_in(outlook, index, from) - level_in(outlook, index, to))
+  claim (result is not none)
+    == (to.rank < min(min(@asked.rank, @counted.rank), from.rank) and spared > 0)
+  claim if result is some(step) {
+    step.relief == spared and step.loss == output_in(self, from) - output_in(self, to)
   }
 
   if not (@can_be_asked(to) and to.is_quieter_than(from)) { return none }
@@ -178,6 +217,41 @@ spec fn is_allowed(machine: Machine, mode: Mode) -> Bool {
 
 spec fn only_stands_down(machines: [Machine], modes: [Mode]) -> Bool {
   modes.size == machines.size and every i, machine in machines { is_allowed(machine, modes[i]) }
+}
+
+// The energy per second that a step spares the households that are over their ceilings.
+spec fn relief_of(outlooks: [Outlook], modes: [Mode], i: Int, to: Mode) -> Int {
+  outlooks
+    .filter(outlook => exceeds(outlook, rate_of(outlook, modes)))
+    .sum(outlook => level_of(outlook, i, modes) - level_in(outlook, i, to))
+}
+
+spec fn output_in(machine: Machine, mode: Mode) -> Int {
+  if mode is :full {
+    machine.production.full
+  } else if mode is :slow {
+    machine.production.slow
+  } else {
+    0
+  }
+}
+
+spec fn loss_of(machines: [Machine], modes: [Mode], i: Int, to: Mode) -> Int {
+  machine = machines.get(i) else return 0
+  output_in(machine, modes.get(i) else to) - output_in(machine, to)
+}
+
+spec fn is_on_offer(
+  outlooks: [Outlook],
+  machines: [Machine],
+  modes: [Mode],
+  i: Int,
+  to: Mode,
+) -> Bool {
+  0 <= i < min(machines.size, modes.size)
+    and to.rank < modes[i].rank
+    and is_allowed(machines[i], to)
+    and relief_of(outlooks, modes, i, to) > 0
 }
 
 spec fn is_protected(outlook: Outlook, machines: [Machine], modes: [Mode]) -> Bool {

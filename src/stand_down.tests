@@ -90,3 +90,86 @@ test "the first step has the best ratio of any" (samples: List<Sample>, near: Sm
     expect ratios.is_empty()
   }
 }
+
+// ## A plain version of the whole plan
+
+data Plan { outlooks: List<Outlook>, machines: List<Machine>, modes: List<Mode> }
+
+fn Plan.is_over(self, outlook: Outlook) -> Bool {
+  indexes(@modes).sum(i => outlook.levels[i].at(@modes[i])) > outlook.ceiling
+}
+
+fn indexes(modes: [Mode]) -> List<Int> { List.filled_by(modes.size, i => i) }
+
+// Every plan that differs from this one at one machine, and what that does to the production.
+fn Plan.neighbors(self) -> List<(Plan, Int)> {
+  var neighbors = List<(Plan, Int)>()
+  for i, machine in @machines {
+    for to in [Mode.full, :slow, :stopped] {
+      is_new_request = to.rank < machine.asked.rank and to.rank < machine.counted.rank
+      if to == @modes[i] or not (is_new_request or to == machine.counted) { continue }
+      var next = copy self
+      next.modes[i] = to
+      neighbors.push((next, machine.production.at(to) - machine.production.at(@modes[i])))
+    }
+  }
+
+  neighbors
+}
+
+fn Plan.rise(self, next: Plan, outlook: Outlook) -> Int {
+  indexes(@modes).sum(i => outlook.levels[i].at(next.modes[i]) - outlook.levels[i].at(@modes[i]))
+}
+
+fn Plan.after_best_step(self) -> Plan? {
+  over = @outlooks.filter(outlook => @is_over(outlook))
+  steps = @neighbors().filter_map(((next, gain)) => {
+    relief = -over.sum(outlook => @rise(next, outlook))
+    if relief > 0 { (next, F64(relief) / F64(-gain), relief) } else { none }
+  })
+
+  best = try steps.min_by(step => (-step.1, -step.2))
+  best.0
+}
+
+fn Plan.without_costliest_needless(self) -> Plan? {
+  easings = @neighbors().filter(((next, _)) => {
+    next.modes.sum(mode => mode.rank) > @modes.sum(mode => mode.rank)
+      and @outlooks.all(outlook => @rise(next, outlook) == 0 or not next.is_over(outlook))
+  })
+
+  costliest = try easings.min_by(easing => -easing.1)
+  costliest.0
+}
+
+// Each machine, with what it has been asked and what it's counted as.
+type Fleet = List<(Sample, Mode, Mode)> where it.size <= 10
+
+test "the whole plan is a plain version's, which tries every step" (
+  samples: Fleet,
+  near: Small,
+  far: Small,
+  is_fresh: Bool,
+) {
+  outlooks: List<Outlook> = [
+    hearing(near * 4, samples.map(((each, _, _)) => (each.near.0 + each.near.1, each.near.1))),
+    hearing(far * 4, samples.map(((each, _, _)) => (each.far.0 + each.far.1, each.far.1))),
+  ]
+  machines = samples.map(((each, asked, counted)) => {
+    fresh = working(each.production.0 + each.production.1, each.production.1)
+    if is_fresh { fresh } else { Machine { ..fresh, asked, counted } }
+  })
+
+  var plan = Plan { outlooks, machines, modes: machines.map(machine => machine.counted) }
+  while plan.after_best_step() is some(next) { plan = next }
+  while plan.without_costliest_needless() is some(next) { plan = next }
+  expect choose_modes(outlooks, machines) == plan.modes
+}
+
+test "of two requests that could each be dropped, but not both, the costlier one is" {
+  outlook = hearing(10, [(10, 10), (10, 10), (100, 100)])
+  expect choose_modes([outlook], [working(1), working(2), working(1000)])
+    == [:stopped, :full, :stopped]
+  expect choose_modes([outlook], [working(2), working(1), working(1000)])
+    == [:full, :stopped, :stopped]
+}
