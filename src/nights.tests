@@ -1,0 +1,247 @@
+// These run the keeper through drawn nights at drawn mines, and judge it by what really happened.
+import json
+import zone
+import ./drawn_mine { DrawnMine, decibels }
+import ./keeper { Keeper, Poll }
+import ./ledger { Reading }
+import ./mode { Mode, louder, quieter }
+import ./state { State }
+import ./wind { Observation }
+import ./energy
+
+// This is 22:00 at the mine, where a scenario's clock begins.
+const start = Moment.from_seconds(1_803_891_600)
+
+// ## The judge
+
+// `lines` is what the keeper printed. `totals` has each household's energy up to each second.
+data Night { mine: DrawnMine, lines: List<Text>, record: Text, totals: List<List<F64>> }
+
+fn judge(mine: DrawnMine, take lines: List<Text>, take record: Text) {
+  rounds = mine.rounds()
+  totals = List.filled_by(mine.households.size, household => {
+    var sums: List<F64> = [0.0]
+    for second in 0..rounds[rounds.size - 1].seconds() {
+      sums.push(sums[second] + mine.heard(household, 1s * second))
+    }
+
+    sums
+  })
+
+  night = Night { mine, lines, record, totals }
+  for now in rounds {
+    for machine in 0..mine.machines.size {
+      night.check_blame(machine, now)
+      night.check_release(machine, now)
+    }
+
+    // With a machine unreported or a meter lost, the keeper can only guess at what's needed.
+    if mine.reports(now).size < mine.machines.size { continue }
+    for household in 0..mine.households.size {
+      if mine.spell(now).lost_meter != household { night.check_protection(household, now) }
+    }
+
+    if mine.spell(now).lost_meter is not none { continue }
+    for machine in 0..mine.machines.size { night.check_need(machine, now) }
+  }
+
+  for period in 0..(rounds[rounds.size - 1] - 1m) / 15m { night.check_entry(15m * period) }
+}
+
+fn clock(at: Duration) -> Text {
+  "22:{(at / 1m).zero_pad(2)}:{(at.seconds() % 60).zero_pad(2)}"
+}
+
+// The quarter hour's average, if the rest of it is at this rate.
+fn Night.heading(self, household: Int, now: Duration, rate: F64) -> F64 {
+  passed = now.seconds() % 900
+  spent = @totals[household][now.seconds()] - @totals[household][now.seconds() - passed]
+  decibels((spent + rate * F64(900 - passed)) / 900.0)
+}
+
+fn Night.hears(self, household: Int, machine: Int) -> Bool {
+  @mine.machines[machine].levels[household] is not none
+}
+
+// What the keeper sent in this round, or else the request that the fleet system had.
+fn Night.wanted(self, machine: Int, now: Duration) -> Mode {
+  @mine.calls[machine].first_where(call => call.at == now)?.mode
+    else @mine.request_at(machine, now).mode
+}
+
+fn Night.is_disobeying(self, machine: Int, now: Duration) -> Bool {
+  request = @mine.request_at(machine, now - 1s)
+  request.at + 30s <= now and request.mode.is_quieter_than(@mine.running(machine, now))
+}
+
+// If answers are lost, the keeper can only be sure of that 30 seconds after a report.
+fn Night.is_plainly_disobeying(self, machine: Int, now: Duration) -> Bool {
+  @is_disobeying(machine, now)
+    and @mine.is_reported(machine, now - 30s)
+    and @mine.is_reported(machine, now)
+    and not @mine.calls[machine].any(call => now - 30s <= call.at < now)
+}
+
+// Rules 6 and 8.
+fn Night.check_blame(self, machine: Int, now: Duration) {
+  request = @mine.request_at(machine, now - 1s)
+  blame = "{@mine.machines[machine].name} has NOT complied with the request to "
+  opening = "{clock(now)} {blame}"
+  if @lines.first_where(line => line.starts_with(opening)) is some(line) {
+    expect @is_disobeying(machine, now) and @mine.is_reported(machine, now)
+    expect line.starts_with(opening + request.mode.verb)
+  } else if @is_plainly_disobeying(machine, now) {
+    expect @lines.any(line => line.contains(blame) and clock(request.at) < line < clock(now))
+  }
+}
+
+// Rules 5 and 10: whatever eases a hold that the fleet system has leaves everyone room.
+fn Night.check_release(self, machine: Int, now: Duration) {
+  if @wanted(machine, now).rank <= @mine.request_at(machine, now - 1s).mode.rank { return }
+  for household in 0..@mine.households.size {
+    if not @hears(household, machine) { continue }
+    expect [0s, 5s, 10s, 15s, 20s, 25s].any(back => {
+      spell = @mine.spell(now - back)
+      spell.lost_meter != household and not spell.is_keeper_dead
+    })
+
+    rate = @mine.rate(household, @mine.spell(now).is_west, other => {
+      allowed = louder(@wanted(other, now), @mine.request_at(other, now).mode)
+      is_known = @mine.is_reported(other, now) or @mine.machines[other].time_to_obey is none
+      if is_known { louder(allowed, @mine.running(other, now)) } else { allowed }
+    })
+
+    expect decibels(rate) < 34.01 and @heading(household, now, rate) <= 35.0
+  }
+}
+
+// Rules 4, 6 and 10. The target is 34.5 dB, and the keeper's rounding is worth up to 0.01.
+fn Night.check_protection(self, household: Int, now: Duration) {
+  rate = @mine.rate(household, @mine.spell(now).is_west, machine => {
+    (wanted, running) = (@wanted(machine, now), @mine.running(machine, now))
+    is_new = wanted != @mine.request_at(machine, now - 1s).mode
+    if is_new or not @is_plainly_disobeying(machine, now) {
+      quieter(wanted, running)
+    } else {
+      running
+    }
+  })
+
+  if @heading(household, now, rate) < 34.51 { return }
+  for machine in 0..@mine.machines.size {
+    if @hears(household, machine) {
+      expect @wanted(machine, now) is :stopped or @mine.running(machine, now) is :stopped
+    }
+  }
+}
+
+// One that the fleet system was refusing while it reported isn't decided afresh.
+fn Night.has_new_hold(self, machine: Int, now: Duration) -> Bool {
+  @wanted(machine, now).is_quieter_than(@mine.request_at(machine, now - 1s).mode)
+    and not @mine.calls[machine].any(call => {
+      now - 15s < call.at < now and not call.is_taken and @mine.is_reported(machine, call.at)
+    })
+}
+
+// Rules 4 and 9: with a milder request, someone who hears the difference would be heading over.
+fn Night.check_need(self, machine: Int, now: Duration) {
+  if not @has_new_hold(machine, now) or @may_have_sped_up_unseen(now) { return }
+  running = @mine.running(machine, now)
+  could_slow =
+    @wanted(machine, now) is :stopped and @mine.request_at(machine, now - 1s).mode is :full
+  milder = if could_slow { quieter(:slow, running) } else { running }
+
+  is_west = List.filled_by(25, round => now - 5s * round).any(at => @mine.spell(at).is_west)
+  expect List.filled_by(@mine.households.size, household => household).any(household => {
+    rate = @mine.rate(household, is_west, other => {
+      if other == machine { return milder }
+      if @has_new_hold(other, now) { @wanted(other, now) } else { @mine.running(other, now) }
+    })
+
+    @hears(household, machine) and @heading(household, now, rate) > 34.49
+  })
+}
+
+// The noise of a machine that speeds up while it isn't reported is taken for background for a
+// minute.
+fn Night.may_have_sped_up_unseen(self, now: Duration) -> Bool {
+  List.filled_by(13, round => now - 5s * round).any(at => {
+    List.filled_by(@mine.machines.size, machine => machine).any(machine => {
+      not @mine.is_reported(machine, at)
+        and @mine.running(machine, at - 5s).is_quieter_than(@mine.running(machine, at))
+    })
+  })
+}
+
+// Rules 1, 2, 3 and 7.
+fn Night.check_entry(self, from: Duration) {
+  heading = "2027-03-01 {clock(from).first_bytes(5)} to "
+  expect @record.count(heading) == 1
+  lines = (@record.cut_text(heading).1 else "").lines()
+  closed = @mine.rounds().first_where(at => at >= from + 16m and not @mine.spell(at).is_keeper_dead)
+    else panic("the night goes on until then")
+  for index, household in @mine.households {
+    line =
+      lines.first_where(each => each.starts_with("  {household}: ")) else panic("it has a line")
+    last_heard = @mine.rounds().last_where(at => {
+      at <= closed and @mine.spell(at).lost_meter != index and not @mine.spell(at).is_keeper_dead
+    })
+
+    if (last_heard else 0s) < from + 15m {
+      expect not line.contains(": within")
+      continue
+    }
+
+    first = from.seconds()
+    average = decibels((@totals[index][first + 900] - @totals[index][first]) / 900.0)
+    recorded =
+      (line.cut_text("Average ").1 else "").first_bytes(4).to_float() else panic("it's a level")
+    expect (recorded - average).abs() < 0.06 and not line.contains("estimated")
+    if (average - 35.0).abs() > 0.01 { expect line.contains(": within") == (average < 35.0) }
+  }
+}
+
+// ## The keeper alone, which is quick enough for many long nights
+
+fn DrawnMine.poll(self, watch: Keeper, now: Duration) -> Poll {
+  spell = @spell(now)
+  var poll = Poll { reports: @reports(now) }
+  poll.wind = Observation { at: start + now, wind: if spell.is_west { :w } else { :calm } }
+  for index, household in @households {
+    if spell.lost_meter == index { continue }
+    poll.readings[household] = watch.ledger.gaps(household, start + now).flat_map(span => {
+      List.filled_by((span.to - span.from) / 1s, second => {
+        at = span.from + 1s * second
+        Reading { at, loudness: energy.from_decibels(decibels(@heard(index, at - start))) }
+      })
+    })
+  }
+
+  poll
+}
+
+test "the rules hold through any night at any mine" (seed: u32) {
+  set_time_limit(120s)
+  var mine = DrawnMine(seed, 1m * (seed % 15), if seed % 4 == 0 { 32m } else { 20m })
+  given = mine.site()
+  local = zone.parse_posix("NZDT-13") else panic("that's a zone")
+  var saved = State { keeper: Keeper() }, lines = List<Text>()
+  for now in mine.rounds() {
+    if mine.spell(now).is_keeper_dead { continue }
+    saved.keeper.open_period(start + now)
+    earlier = saved.keeper.events.size
+    requests = saved.keeper.step(given, mine.poll(saved.keeper, now), start + now)
+    lines += saved.keeper.events[earlier..].map(event => event.line(local))
+    saved.finish_periods(given, local, start + now - 1m)
+
+    // The state is saved before the requests are sent, so a kill loses their answers.
+    is_killed = mine.spell(now + 5s).is_keeper_dead
+    if is_killed { saved = json.decode_saved<State>(json.encode(saved)) }
+    for request in requests {
+      is_answered = mine.request(request.machine, request.mode, now)
+      if is_answered and not is_killed { saved.keeper.acknowledge(request, start + now) }
+    }
+  }
+
+  judge(mine, lines, saved.unwritten.map(entry => entry.text).join(""))
+}
