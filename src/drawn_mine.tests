@@ -1,5 +1,6 @@
 // A mine and a night that are drawn from a seed. It knows what really happened, and shares no
 // arithmetic with the keeper. Times are from 22:00, and every limit is 35 dB.
+import json
 import random { Rng }
 import ./demo_mine { energy_of }
 import ./mode { Mode }
@@ -104,6 +105,21 @@ pub fn DrawnMine.site(self) -> Site {
   }
 
   Site(file, @table_text())
+}
+
+pub fn DrawnMine.site_text(self, address: Str) -> Text {
+  households = List.filled_by(@households.size, index => {
+    entry = json.object().put("name", @households[index]).put("meter", "{address}/meters/{index}")
+    entry.put("limit_db", 35).put("background_db", 24).finish()
+  })
+
+  machines = @machines.map(machine => {
+    entry = json.object().put("name", machine.name).put("production", machine.production)
+    entry.put("slow_production", machine.slow_production).finish()
+  })
+
+  site = json.object().put("weather_station", "{address}/station")
+  site.raw_list("households", households).raw_list("machines", machines).finish()
 }
 
 pub fn DrawnMine.table_text(self) -> Text {

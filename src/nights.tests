@@ -1,10 +1,15 @@
 // These run the keeper through drawn nights at drawn mines, and judge it by what really happened.
 import json
 import zone
+import server/scenarios {
+  FakeResponse, HostProcess, PeerRequest, Peers, move_clock, peer_address, start_command, wait,
+}
 import ./drawn_mine { DrawnMine, decibels }
 import ./keeper { Keeper, Poll }
 import ./ledger { Reading }
+import ./main
 import ./mode { Mode, louder, quieter }
+import ./outages
 import ./state { State }
 import ./wind { Observation }
 import ./energy
@@ -244,4 +249,56 @@ test "the rules hold through any night at any mine" (seed: u32) {
   }
 
   judge(mine, lines, saved.unwritten.map(entry => entry.text).join(""))
+}
+
+// ## The real main, from shortly before a quarter hour ends
+
+shared type Devices { mine: DrawnMine = DrawnMine(0, 0s, 0s) }
+
+Devices is Peers {
+  fn respond(edit self, request: PeerRequest) -> FakeResponse {
+    now = request.at.round_down(1s) - start
+    spell = @mine.spell(now)
+    match request.route {
+      ["GET", "meters", meter, "levels"] => {
+        household = meter.to_int() else panic("meters are numbered")
+        if spell.lost_meter == household { return FakeResponse { status: 503 } }
+        outages.levels_response(request, at => decibels(@mine.heard(household, at)))
+      }
+      ["GET", "station", "wind"] => outages.wind_response(request, spell.is_west)
+      ["GET", "machines"] if spell.fleet.reports => outages.reports_response(@mine.reports(now))
+      ["PUT", "machines", name, "request"] => {
+        mode = Mode.from_name(request.text_at("mode")) else panic("the keeper sends a mode")
+        FakeResponse { status: if @mine.request(name, mode, now) { 204 } else { 503 } }
+      }
+      else => FakeResponse { status: 503 }
+    }
+  }
+}
+
+test "the real main keeps the rules through any night at any mine" (seed: u32)
+    with scenarios, Peers = Devices {} {
+  set_time_limit(120s)
+  mine = DrawnMine(seed, 12m, 17m)
+  Peers.mine = mine
+  main.with_site(mine.site_text(peer_address("devices")), mine.table_text(), () => {
+    move_clock(mine.begins)
+    var runs = List<HostProcess>(), running: HostProcess? = none
+    for spell in mine.spells {
+      if spell.is_keeper_dead {
+        if running.take() is some(process) { process.signal(:kill) }
+      } else if running is none {
+        process = start_command(main.arguments)
+        runs.push(process)
+        running = process
+      }
+
+      // A kill comes between two rounds, and a start on the second.
+      ends = start + spell.until - if mine.spell(spell.until).is_keeper_dead { 2s } else { 0s }
+      while Clock.now() < ends { wait(min(ends - Clock.now(), 1m)) }
+    }
+
+    lines = runs.flat_map(process => process.stdout().lines().map(line => copy line))
+    judge(Peers.mine, lines, main.the_record())
+  })
 }

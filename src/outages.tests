@@ -7,6 +7,7 @@ import server/scenarios {
 import ./demo_mine { DemoMine, Script, energy_of }
 import ./main
 import ./mode { Mode, quieter }
+import ./standing { Report }
 
 with scenarios
 
@@ -20,28 +21,12 @@ Devices is Peers {
     now = request.at.round_down(1s) - start
     match request.route {
       ["GET", "meters", meter, "levels"] => {
-        var readings = List<Text>()
-        for second in main.second_in(request, "from")..main.second_in(request, "to") {
-          at = Moment.from_seconds(second)
-          level = @mine.decibels(meter.to_int() else panic("meters are numbered"), at - start)
-          readings.push(json.object().put("at", at).put("db", level).finish())
-        }
-
-        FakeResponse { body: json.object().raw_list("readings", readings).finish() }
+        household = meter.to_int() else panic("meters are numbered")
+        levels_response(request, at => @mine.decibels(household, at))
       }
-      ["GET", "station", "wind"] => {
-        speed = if @mine.is_west(now) { 3 } else { 0 }
-        body = json.object().put("at", request.at).put("from_degrees", 270)
-        FakeResponse { body: body.put("meters_per_second", speed).finish() }
-      }
+      ["GET", "station", "wind"] => wind_response(request, @mine.is_west(now))
       ["GET", "machines"] => {
-        reports = @mine.reports(now) else return FakeResponse { status: 503 }
-        statuses = reports.map((name, report) => {
-          status = json.object().put("name", name).put("mode", report.mode.name)
-          status.put("asked", report.asked.name).finish()
-        })
-
-        FakeResponse { body: json.object().raw_list("machines", statuses).finish() }
+        reports_response(@mine.reports(now) else return FakeResponse { status: 503 })
       }
       ["PUT", "machines", name, "request"] => {
         mode = Mode.from_name(request.text_at("mode")) else panic("the keeper sends a mode")
@@ -53,6 +38,30 @@ Devices is Peers {
 }
 
 with Peers = Devices {}
+
+pub fn levels_response(request: PeerRequest, decibels_at: fn(Duration) -> F64) -> FakeResponse {
+  var readings = List<Text>()
+  for second in main.second_in(request, "from")..main.second_in(request, "to") {
+    at = Moment.from_seconds(second)
+    readings.push(json.object().put("at", at).put("db", decibels_at(at - start)).finish())
+  }
+
+  FakeResponse { body: json.object().raw_list("readings", readings).finish() }
+}
+
+pub fn wind_response(request: PeerRequest, is_west: Bool) -> FakeResponse {
+  body = json.object().put("at", request.at).put("from_degrees", 270)
+  FakeResponse { body: body.put("meters_per_second", if is_west { 3 } else { 0 }).finish() }
+}
+
+pub fn reports_response(reports: Map<Text, Report>) -> FakeResponse {
+  statuses = reports.map((name, report) => {
+    status = json.object().put("name", name).put("mode", report.mode.name)
+    status.put("asked", report.asked.name).finish()
+  })
+
+  FakeResponse { body: json.object().raw_list("machines", statuses).finish() }
+}
 
 fn with_script(script: Script, scene: fn()) {
   Peers.mine = DemoMine { script }
