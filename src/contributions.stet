@@ -1,7 +1,7 @@
 // The supplied table of how loud each machine is at each household, in each wind.
 import csv
 import ./energy { Decibels }
-import ./mode { ByMode }
+import ./mode { ByMode, Mode }
 import ./wind { Wind }
 
 // A row with no wind is for every wind that has no row of its own. A machine with no slow level
@@ -79,11 +79,19 @@ fn by_wind(rows: [Row]) -> ByWind {
 // Returns each machine's energy per second at this household, in the worst of these winds.
 pub fn Contributions.at(self, household: Size, winds: [Wind]) -> List<ByMode> {
   require not winds.is_empty()
+  claim every machine in 0..max(result.size, @levels[household].size) {
+    result.get(machine) is some(level)
+      and level.full == @worst(household, machine, winds, :full)
+      and level.slow == @worst(household, machine, winds, :slow)
+  }
 
   @levels[household].map(levels => loudest(levels, winds))
 }
 
 fn loudest(levels: ByWind, winds: [Wind]) -> ByMode {
+  claim result.full == worst_of(levels, winds, :full)
+    and result.slow == worst_of(levels, winds, :slow)
+
   var worst = ByMode {}
   for wind in winds {
     level = levels[Int(wind)]
@@ -91,4 +99,32 @@ fn loudest(levels: ByWind, winds: [Wind]) -> ByMode {
   }
 
   worst
+}
+
+// ## Terms for claims
+
+// The table's figure for a machine at a household, in the worst of these winds.
+pub spec fn Contributions.worst(
+  self,
+  household: Int,
+  machine: Int,
+  winds: [Wind],
+  mode: Mode,
+) -> Int {
+  row = @levels.get(household) else return 0
+  levels = row.get(machine) else return 0
+  worst_of(levels, winds, mode)
+}
+
+spec fn worst_of(levels: ByWind, winds: [Wind], mode: Mode) -> Int {
+  claim result >= 0 and every wind in winds { figure(levels, wind, mode) <= result }
+  claim result == 0 or any wind in winds { figure(levels, wind, mode) == result }
+
+  last = winds.last() else return 0
+  max(worst_of(levels, winds[..winds.size - 1], mode), figure(levels, last, mode))
+}
+
+spec fn figure(levels: ByWind, wind: Wind, mode: Mode) -> Int {
+  level = levels[Int(wind)]
+  if mode is :full { level.full } else if mode is :slow { level.slow } else { 0 }
 }

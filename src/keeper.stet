@@ -3,14 +3,16 @@ import json { Json }
 import ./events { Event, Happening }
 import ./ledger { Ledger, Reading, Span }
 import ./mode { Mode }
-import ./outlook { Outlook }
+import ./outlook { Outlook, level_in }
 import ./record { Finished }
 import ./release
 import ./site { Household, Site }
 import ./stand_down
 import ./standing { Report, Standing }
-import ./tally { Forecast }
+import ./tally { Forecast, spent_in }
 import ./wind { Observation, RecentWinds }
+
+part promises
 
 // The noise that the table doesn't explain is averaged over this long.
 const background_window = 1m
@@ -199,6 +201,8 @@ fn Keeper.listen(edit self, mine: Site, index: Size, readings: [Reading], now: M
 }
 
 fn Keeper.is_measured(self, household: Str, now: Moment) -> Bool {
+  claim result == @has_working_meter(household, now)
+
   not @ledger.measured_in(household, Span { from: now - meter_life, to: now }).is_empty()
 }
 
@@ -245,6 +249,10 @@ fn Keeper.forecast(self, household: Household) -> Forecast {
 
 // Call this only after a step at `now`.
 pub fn Keeper.outlook(self, mine: Site, index: Size, now: Moment) -> Outlook {
+  claim @is_outlook(result, mine, index, now)
+  claim result.background == @background(mine.households[index].name)
+  claim result.ceiling == mine.households[index].target
+
   household = mine.households[index]
   so_far = @ledger.current(now).tally(household.name)
   Outlook {
@@ -349,6 +357,9 @@ fn Keeper.choose_releases(self, mine: Site, now: Moment) -> List<Mode> {
 // table can't make room that the meter hasn't shown.
 fn Keeper.cautious_outlook(self, mine: Site, index: Size, now: Moment) -> Outlook {
   claim result.ceiling <= mine.households[index].limit
+  claim @is_outlook(result, mine, index, now)
+  claim result.background >= @background(mine.households[index].name)
+  claim result.ceiling == mine.households[index].release_mark
 
   household = mine.households[index]
   Forecast { machines, background } = @forecast(household)

@@ -103,6 +103,9 @@ pub fn Ledger.open(edit self, now: Moment) {
 
 pub fn Ledger.current(self, now: Moment) -> read Period {
   claim covers(result.start, now) and any period in @periods { identical(period, result) }
+  claim every household: Text {
+    seconds_of(result, household) == @seconds_so_far(household, now)
+  }
 
   @periods.first_where(period => period.has(now)) else panic("the current period has been opened")
 }
@@ -197,6 +200,12 @@ pub spec fn covers(start: Moment, at: Moment) -> Bool {
 
 pub spec fn seconds_of(period: Period, household: Str) -> [Second] {
   if period.tallies.get(household) is some(tally) { tally.seconds } else { [] }
+}
+
+// A household's seconds in the period that `now` is in.
+pub spec fn Ledger.seconds_so_far(self, household: Str, now: Moment) -> [Second] {
+  current = @periods.first_where(period => covers(period.start, now)) else return []
+  seconds_of(current, household)
 }
 
 // When a second of a period begins, in microseconds.

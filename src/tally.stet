@@ -55,6 +55,7 @@ pub fn Tally.usage(self) -> Usage {
   claim result.measured == @seconds.sum(second => second.heard else 0)
   claim result.missing_seconds == @seconds.count(second => second.heard is none)
   claim result.measured_seconds + result.missing_seconds == @seconds.size
+  claim result.measured + result.estimated == spent_in(@seconds)
 
   // **Never silence.** The missing seconds have at least the energy that was forecast for them.
   claim result.estimated >= @seconds.sum(second => forecast_if_missing(second))
@@ -67,10 +68,12 @@ pub fn Tally.usage(self) -> Usage {
   missing_seconds = @seconds.count(second => second.heard is none)
   measured_seconds = @seconds.size - missing_seconds
   average = if measured_seconds == 0 { 0 } else { measured.ceil_div(measured_seconds) }
+  prove average == measured_average(@seconds)
 
   var estimated = 0
   for at, second in @seconds {
     invariant estimated >= average * @seconds[..at].count(each => each.heard is none)
+    invariant estimated == estimate(@seconds[..at], average)
 
     if second.heard is none {
       estimated += max(second.forecast.machines + second.forecast.background, average)
@@ -88,4 +91,23 @@ proof fn gaps_keep_the_average(measured: Int, heard: Int, estimated: Int, missed
 
 spec fn forecast_if_missing(second: Second) -> Int {
   if second.heard is none { second.forecast.machines + second.forecast.background } else { 0 }
+}
+
+spec fn estimate_if_missing(second: Second, average: Int) -> Int {
+  if second.heard is none { max(forecast_if_missing(second), average) } else { 0 }
+}
+
+// The energy of these seconds, with an estimate for each one that's missing.
+pub spec fn spent_in(seconds: [Second]) -> Int {
+  opaque
+  seconds.sum(second => second.heard else 0) + estimate(seconds, measured_average(seconds))
+}
+
+spec fn estimate(seconds: [Second], average: Int) -> Int {
+  seconds.sum(second => estimate_if_missing(second, average))
+}
+
+spec fn measured_average(seconds: [Second]) -> Int {
+  count = seconds.size - seconds.count(second => second.heard is none)
+  if count <= 0 { 0 } else { seconds.sum(second => second.heard else 0).ceil_div(count) }
 }

@@ -33,6 +33,12 @@ pub RecentWinds is Json
 pub fn RecentWinds.new() -> RecentWinds { RecentWinds {} }
 
 pub fn RecentWinds.update(edit self, latest: Observation?, now: Moment) {
+  // A wind is kept for two minutes, and no longer.
+  claim every each: Observation {
+    @observations.has(each)
+      == ((latest == each or (old @observations).has(each)) and now - 2m <= each.at <= now + 30s)
+  }
+
   if latest is some(observation) { @observations.push_unique(observation) }
   @observations.retain(each => now - memory <= each.at <= now + clock_tolerance)
 }
@@ -41,5 +47,15 @@ pub fn RecentWinds.is_known(self) -> Bool { not @observations.is_empty() }
 
 // Returns the winds to plan for. With no recent observation, it could be any of them.
 pub fn RecentWinds.possible(self) -> List<Wind> {
+  claim result == @to_plan_for()
+
   Wind.all.filter(wind => not @is_known() or @observations.any(each => each.wind == wind))
+}
+
+pub spec fn RecentWinds.to_plan_for(self) -> [Wind] {
+  claim every wind: Wind {
+    result.has(wind) == (@observations.size == 0 or any each in @observations { each.wind == wind })
+  }
+
+  Wind.all.filter(wind => @observations.size == 0 or @observations.any(each => each.wind == wind))
 }
