@@ -8,7 +8,7 @@ import ./record { Finished }
 import ./release
 import ./site { Household, Site }
 import ./stand_down
-import ./standing { Report, Standing }
+import ./standing { Report, Standing, has_acknowledged }
 import ./tally { Forecast, spent_in }
 import ./wind { Observation, RecentWinds }
 
@@ -75,15 +75,8 @@ pub fn Keeper.step(edit self, mine: Site, poll: Poll, now: Moment) -> List<Reque
   var requests = List<Request>()
   for index, machine in mine.machines {
     edit held = @standings.get_or_insert(machine.name, Standing())
-    var mode = releases[index]
-    if mode != held.asked {
-      held.offer_release(mode)
-    } else if mode is :full or poll.reports.get(machine.name)?.asked == mode {
-      continue  // A hold is sent in every round until the fleet system shows that it has it.
-    }
-
-    if needed is some(modes) { mode = held.request_unseen(mode, modes[index]) else continue }
-    held.note_sending(mode)
+    called_for = needed.map(modes => modes[index])
+    mode = held.request(releases[index], poll.reports.get(machine.name), called_for) else continue
     requests.push(Request { machine: machine.name, mode })
   }
 
@@ -92,6 +85,16 @@ pub fn Keeper.step(edit self, mine: Site, poll: Poll, now: Moment) -> List<Reque
 
 // Call this when the fleet system answers that it has taken a request.
 pub fn Keeper.acknowledge(edit self, request: Request, at: Moment) {
+  claim has_acknowledged(
+    (old self).standing(request.machine),
+    @standing(request.machine),
+    request.mode,
+    at,
+  )
+  claim every other: Text {
+    other == request.machine or @standing(other) == (old self).standing(other)
+  }
+
   @standings.get_or_insert(request.machine, Standing()).acknowledge(request.mode, at)
 }
 

@@ -7,9 +7,13 @@ import io
 import json
 import sockets
 import system
+import ./devices
 import ./setup { BadSetup, Options, Setup }
 import ./state
 import ./worker
+
+// So each request is one that `Keeper.step` returned, and that its claims cover.
+claim never uses devices.Fleet.send except [worker.Worker.round]
 
 fn report(exit_code: u8, message: Str) -> u8 {
   io.report(exit_code, "noise-keeper: {system.unquoted_line(message)}")

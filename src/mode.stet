@@ -12,10 +12,14 @@ pub Mode is Json
 pub fn Mode.is_quieter_than(self, other: Mode) -> Bool { @rank < other.rank }
 
 pub fn quieter(a: Mode, b: Mode) -> Mode {
+  claim result.rank == min(a.rank, b.rank)
+
   if a.is_quieter_than(b) { a } else { b }
 }
 
 pub fn louder(a: Mode, b: Mode) -> Mode {
+  claim result.rank == max(a.rank, b.rank)
+
   if a.is_quieter_than(b) { b } else { a }
 }
 

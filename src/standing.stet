@@ -56,19 +56,40 @@ pub fn Standing.stand_down(edit self, to: Mode, now: Moment) {
 
 // The machine is still held until a report shows the release. So a release that was lost is decided
 // afresh, and is never sent again on an old projection.
-pub fn Standing.offer_release(edit self, to: Mode) { @offered = to }
+fn Standing.offer_release(edit self, to: Mode) { @offered = to }
 
 // The request that the fleet system has, if any release that was offered has arrived.
-pub fn Standing.sure_hold(self) -> Mode { louder(@taken.mode, @offered else @taken.mode) }
+pub fn Standing.sure_hold(self) -> Mode {
+  claim result.rank == max(@taken.mode.rank, @offered?.rank else 0)
+
+  louder(@taken.mode, @offered else @taken.mode)
+}
 
 // The loudest that an obedient machine can have run at this time.
 pub fn Standing.loudest_if_obeying(self, grace: Duration, at: Moment) -> Mode {
   if at < @taken.at + grace { :full } else { @sure_hold() }
 }
 
+// Returns what to send in this round. `planned` is the machine's request, or a release from it.
+// `needed` is what the meters call for, in a round with no reports at all.
+pub fn Standing.request(edit self, planned: Mode, report: Report?, needed: Mode?) -> Mode? {
+  require not planned.is_quieter_than(@asked)
+  claim has_requested(old self, self, planned, report, needed, result)
+
+  if planned != @asked {
+    @offer_release(planned)
+  } else if planned is :full or report?.asked == planned {
+    return none  // A hold is sent in every round until the fleet system shows that it has it.
+  }
+
+  mode = if needed is some(called_for) { try @request_unseen(planned, called_for) } else { planned }
+  @note_sending(mode)
+  mode
+}
+
 // Returns what to send in place of `planned` in a round with no reports, where the meters call for
 // `needed`.
-pub fn Standing.request_unseen(self, planned: Mode, needed: Mode) -> Mode? {
+fn Standing.request_unseen(self, planned: Mode, needed: Mode) -> Mode? {
   require not planned.is_quieter_than(@asked)
 
   // A new hold goes only if the meters call for one, and never eases one that may have arrived.
@@ -91,7 +112,7 @@ pub fn Standing.request_unseen(self, planned: Mode, needed: Mode) -> Mode? {
 }
 
 // A call may arrive even if it seems to fail.
-pub fn Standing.note_sending(edit self, mode: Mode) {
+fn Standing.note_sending(edit self, mode: Mode) {
   @strictest = quieter(@strictest, mode)
   if @offered is some(release) and mode.is_quieter_than(release) { @taken.may_be_newer = true }
 }
@@ -99,6 +120,8 @@ pub fn Standing.note_sending(edit self, mode: Mode) {
 // The fleet system has answered that it took this request. That dates a new hold, which the next
 // report may still deny.
 pub fn Standing.acknowledge(edit self, mode: Mode, at: Moment) {
+  claim has_acknowledged(old self, self, mode, at)
+
   @strictest = mode
   if not mode.is_quieter_than(@sure_hold()) { return }
   (@taken, @offered) = (Taken { mode, at }, none)
@@ -208,6 +231,7 @@ pub fn Standing.running(self) -> Mode { @seen?.mode else :full }
 pub fn Standing.counted(self) -> Mode {
   // **No credit without compliance.** Once its time is up, a machine counts as it was seen.
   claim if @compliance is not :waiting { result == (@seen?.mode else :full) }
+  claim if @compliance is :waiting { result.rank == min(@asked.rank, @seen?.mode.rank else 2) }
 
   if @compliance is :waiting { quieter(@asked, @running()) } else { @running() }
 }
@@ -219,6 +243,7 @@ pub fn Standing.loudest(self, now: Moment) -> Mode {
   // **Room is kept** for a release that may have arrived, and for a hold that hasn't.
   claim if @offered is some(release) and release.rank > @asked.rank { result.rank >= release.rank }
   claim if @taken.mode.rank > @asked.rank { result.rank >= @taken.mode.rank }
+  claim if now - 5m < @asked_at <= now { result.rank >= @asked.rank }
 
   if @asked.is_quieter_than(@sure_hold()) { return louder(@sure_hold(), @running()) }
   if is_recent(@asked_at, start_up, now) { louder(@asked, @running()) } else { @running() }
@@ -226,4 +251,54 @@ pub fn Standing.loudest(self, now: Moment) -> Mode {
 
 pub fn Standing.has_rested(self, now: Moment) -> Bool {
   not is_recent(@asked_at, shortest_hold, now)
+}
+
+// ## Terms for claims
+
+// `sent` is what went to the fleet system, for the arguments of `Standing.request`.
+pub spec fn has_requested(
+  before: Standing,
+  after: Standing,
+  planned: Mode,
+  report: Report?,
+  needed: Mode?,
+  sent: Mode?,
+) -> Bool {
+  is_release = planned != before.asked
+  is_due = is_release or (planned is not :full and report?.asked != planned)
+  is_after_release = after.offered is some(release) and (sent?.rank else 2) < release.rank
+  after == Standing {
+    ..before,
+    offered: if is_release { planned } else { before.offered },
+    strictest: quieter(before.strictest, sent else :full),
+    taken: Taken { ..before.taken, may_be_newer: before.taken.may_be_newer or is_after_release },
+  }
+    and if needed is some(called_for) {
+      if sent is some(mode) {
+        is_due
+          and if is_release or planned == before.sure_hold() {
+            mode == planned
+          } else {
+            max(planned.rank, called_for.rank) < before.sure_hold().rank
+              and (mode == planned
+                or planned.rank < mode.rank <= min(called_for.rank, before.strictest.rank))
+          }
+      } else {
+        not is_due or is_release or max(planned.rank, called_for.rank) >= before.sure_hold().rank
+      }
+    } else {
+      sent == if is_due { planned } else { none }
+    }
+}
+
+// An answer dates a new hold, and only a new one. It's no report, so it changes no judgment.
+pub spec fn has_acknowledged(before: Standing, after: Standing, mode: Mode, at: Moment) -> Bool {
+  (after.asked, after.compliance, after.seen, after.seen_at)
+      == (before.asked, before.compliance, before.seen, before.seen_at)
+    and after.strictest == mode
+    and if mode.rank < before.sure_hold().rank {
+      after.taken == Taken { mode, at } and after.offered is none
+    } else {
+      after.taken == before.taken and after.offered == before.offered
+    }
 }

@@ -45,6 +45,11 @@ fn Worker.announce(edit self, given: Setup, what: Happening) {
 }
 
 fn Worker.round(edit self, given: Setup) {
+  // The fleet system is sent nothing but what this round's step decided.
+  claim before devices.Fleet.send(_, request) {
+    any keeper.Keeper.step returned requests { requests.has(request) }
+  }
+
   poll = @poll(given)
 
   // A poll that was cut short would look like an outage.
@@ -153,6 +158,11 @@ fn ask_fleet(given: Setup) -> Answer<Map<Text, standing.Report>> {
 // The next poll shows whether a request arrived, so a failure here is only logged. A shutdown waits
 // for these calls, since the record already says that they were made.
 fn Worker.send(edit self, given: Setup, requests: [Request]) {
+  claim every due in requests { devices.Fleet.send(request: due) called }
+  claim before keeper.Keeper.acknowledge(_, taken, _) {
+    devices.Fleet.send(request: taken) returned _
+  }
+
   answers = tasks.uncanceled(round_length, () => {
     tasks.map(requests, request => tell_fleet(given, request))
   })
@@ -165,6 +175,8 @@ fn Worker.send(edit self, given: Setup, requests: [Request]) {
 
 // The answer's value is when the fleet system said that it took the request.
 fn tell_fleet(given: Setup, request: Request) -> Answer<Moment?> {
+  claim before whole_second { devices.Fleet.send returned _ }
+
   given.fleet.send(request) catch e { return Answer { value: none, problem: e.operator_message() } }
   Answer { value: whole_second() }
 }
