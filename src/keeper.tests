@@ -230,3 +230,26 @@ test "a released machine's room isn't given to another before a report shows it 
   if each(false, true) { reports.clear() }
   expect not keeper.quiet_step(130s, reports).has(Request { machine: "truck", mode: :full })
 }
+
+test "a machine that's parked doesn't keep a held one waiting" {
+  var keeper = Keeper(), reports = Map<Text, Report>()
+  reports["dozer"] = Report { mode: :stopped, asked: :stopped }
+  reports["truck"] = Report { mode: :stopped, asked: :full }
+  for round in 1..25 { expect keeper.quiet_step(5s * round, reports).is_empty() }
+
+  expect keeper.quiet_step(125s, reports) == [Request { machine: "dozer", mode: :full }]
+}
+
+test "a released machine that doesn't start has its room for five minutes, and no longer" {
+  var keeper = Keeper(), reports = Map<Text, Report>(), released = List<(Int, Text)>()
+  for name in ["dozer", "truck"] { reports[name] = Report { mode: :stopped, asked: :stopped } }
+
+  for round in 1..=100 {
+    for request in keeper.quiet_step(5s * round, reports) {
+      released.push((5 * round, request.machine))
+      reports[request.machine] = Report { mode: :stopped, asked: request.mode }
+    }
+  }
+
+  expect released == [(125, "truck"), (430, "dozer")]
+}

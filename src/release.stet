@@ -53,7 +53,7 @@ fn best_release(households: [Household], machines: [Machine], requests: [Mode]) 
     none_can_go(households, machines, requests)
   }
 
-  modes = List.filled_by(machines.size, i => louder(requests[i], machines[i].counted))
+  modes = List.filled_by(machines.size, i => machines[i].loudest_given(requests[i]))
   prove modes == running(machines, requests)
   rates = households.map(household => household.outlook.rate(modes))
   var best: Release? = none
@@ -82,6 +82,11 @@ fn best_release(households: [Household], machines: [Machine], requests: [Mode]) 
   }
 
   best
+}
+
+// One that isn't being released counts as it is, so a parked machine takes up no room.
+fn Machine.loudest_given(self, request: Mode) -> Mode {
+  if request == @asked { @counted } else { louder(request, @counted) }
 }
 
 // A machine that ignored a stop isn't "released" to a mode that it would have to slow down for.
@@ -121,7 +126,12 @@ fn worth_of(
 
 spec fn running(machines: [Machine], requests: [Mode]) -> [Mode] {
   range_list(0, min(machines.size, requests.size)).map(i => {
-    if requests[i].rank > machines[i].counted.rank { requests[i] } else { machines[i].counted }
+    is_released = requests[i] != machines[i].asked
+    if is_released and requests[i].rank > machines[i].counted.rank {
+      requests[i]
+    } else {
+      machines[i].counted
+    }
   })
 }
 

@@ -243,10 +243,12 @@ pub fn Standing.loudest(self, now: Moment) -> Mode {
   // **Room is kept** for a release that may have arrived, and for a hold that hasn't.
   claim if @offered is some(release) and release.rank > @asked.rank { result.rank >= release.rank }
   claim if @taken.mode.rank > @asked.rank { result.rank >= @taken.mode.rank }
-  claim if now - 5m < @asked_at <= now { result.rank >= @asked.rank }
+  claim if now - 5m < @asked_at { result.rank >= @asked.rank }
 
   if @asked.is_quieter_than(@sure_hold()) { return louder(@sure_hold(), @running()) }
-  if is_recent(@asked_at, start_up, now) { louder(@asked, @running()) } else { @running() }
+
+  // Setting the clock back mustn't give the room away early.
+  if now - start_up < @asked_at { louder(@asked, @running()) } else { @running() }
 }
 
 pub fn Standing.has_rested(self, now: Moment) -> Bool {

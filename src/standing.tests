@@ -76,6 +76,7 @@ test "a released machine's room is kept for five minutes" {
   expect standing.check(Report { mode: :stopped, asked: :full }, 30s, start + 2m) is none
   expect standing.asked == :full
   expect standing.loudest(start + 419s) == :full and standing.loudest(start + 420s) == :stopped
+  expect standing.loudest(start - 1h) == :full
 }
 
 test "a release that didn't arrive leaves the machine held, even if it arrives later" {
