@@ -3,12 +3,14 @@ import json { Json }
 import ./events { Event, Happening }
 import ./ledger { Ledger, Reading, Span }
 import ./mode { Mode }
-import ./outlook { Outlook, level_in }
+import ./outlook { Outlook, level_in, rate_of }
 import ./record { Finished }
 import ./release
 import ./site { Household, Site }
 import ./stand_down
-import ./standing { Report, Standing, has_acknowledged }
+import ./standing {
+  Report, Standing, has_acknowledged, has_requested, has_stood_down, has_taken_in,
+}
 import ./tally { Forecast, spent_in }
 import ./wind { Observation, RecentWinds }
 
@@ -55,31 +57,29 @@ pub fn Keeper.standing(self, machine: Str) -> Standing { @standings.get(machine)
 
 // Takes in a poll, and returns the requests to send to the fleet system.
 pub fn Keeper.step(edit self, mine: Site, poll: Poll, now: Moment) -> List<Request> {
+  claim has_one_each_at_most(result, mine)
+
+  // **Safe release (rule 5).** Everyone who hears a released machine has room, with every machine
+  // at the loudest that this round's requests, or an earlier one's, may have left it.
+  claim every index, machine in mine.machines {
+    if sent_to(result, machine.name) is some(mode)
+        and is_release((old self).standing(machine.name), @standing(machine.name), poll, mode) {
+      mode == @standing(machine.name).loudest(now) and @has_room_for(mine, index, now)
+    }
+  }
+
   @open_period(now)
   @watched_until = now
   @observe_wind(poll.wind, now)
-  taken_back = @take_back_requests(mine, poll.reports, now)
-  for machine in mine.machines {
-    @check_machine(machine.name, poll.reports.get(machine.name), mine.grace, now)
-  }
-
-  for index, household in mine.households {
-    @listen(mine, index, poll.readings.get(household.name) else [], now)
-  }
-
+  taken_back = @check_machines(mine, poll.reports, now)
+  @listen_to_meters(mine, poll.readings, now)
   @stand_machines_down(mine, taken_back, now)
+
   releases = @choose_releases(mine, now)
-
   needed: List<Mode>? = if poll.reports.is_empty() { @needed_unseen(mine, now) } else { none }
-
-  var requests = List<Request>()
-  for index, machine in mine.machines {
-    edit held = @standings.get_or_insert(machine.name, Standing())
-    called_for = needed.map(modes => modes[index])
-    mode = held.request(releases[index], poll.reports.get(machine.name), called_for) else continue
-    requests.push(Request { machine: machine.name, mode })
-  }
-
+  spec loudest = @loudest_after(mine, releases, now)
+  requests = @make_requests(mine, poll.reports, releases, needed)
+  prove loudest == mine.machines.map(each => @standing(each.name).loudest(now))
   requests
 }
 
@@ -135,6 +135,11 @@ pub fn Keeper.held(self, mine: Site) -> List<Text> {
 
 pub fn Keeper.note(edit self, take what: Happening, now: Moment) {
   @open_period(now)  // The event goes into that period's entry.
+  @log(what, now)
+}
+
+// This is for a step, which has opened its period already.
+fn Keeper.log(edit self, take what: Happening, now: Moment) {
   @events.push(Event { at: now, what })
 }
 
@@ -144,46 +149,87 @@ fn Keeper.observe_wind(edit self, latest: Observation?, now: Moment) {
   @winds.update(latest, now)
   is_lost = not @winds.is_known()
   if is_lost != @is_wind_lost {
-    @note(if is_lost { :wind_lost } else { :wind_back }, now)
+    @log(if is_lost { :wind_lost } else { :wind_back }, now)
   }
 
   @is_wind_lost = is_lost
 }
 
 // Returns the requests that are to be decided afresh in this round, by machine.
-fn Keeper.take_back_requests(
+fn Keeper.check_machines(
   edit self,
   mine: Site,
   reports: Map<Text, Report>,
   now: Moment,
 ) -> Map<Text, Mode> {
+  claim every machine in mine.machines {
+    has_taken_in(
+      (old self).standing(machine.name),
+      @standing(machine.name),
+      reports.get(machine.name),
+      now,
+    )
+  }
+
   var taken_back = Map<Text, Mode>()
-  for machine in mine.machines {
-    report = reports.get(machine.name) else continue
-    edit held = @standings.get(machine.name) else continue
-    if held.take_back(report, now) is some(undone) { taken_back[machine.name] = undone }
+  for index, machine in mine.machines {
+    invariant every at, each in mine.machines {
+      if at < index {
+        has_taken_in(
+          (old self).standing(each.name),
+          @standing(each.name),
+          reports.get(each.name),
+          now,
+        )
+      } else {
+        @standing(each.name) == (old self).standing(each.name)
+      }
+    }
+
+    undone = @check_machine(machine.name, reports.get(machine.name), mine.grace, now) else continue
+    taken_back[machine.name] = undone
   }
 
   taken_back
 }
 
-fn Keeper.check_machine(edit self, name: Str, report: Report?, grace: Duration, now: Moment) {
+// Returns the machine's request if that was taken back.
+fn Keeper.check_machine(
+  edit self,
+  name: Str,
+  report: Report?,
+  grace: Duration,
+  now: Moment,
+) -> Mode? {
+  claim has_taken_in((old self).standing(name), @standing(name), report, now)
+  claim every other: Text {
+    other == name or @standing(other) == (old self).standing(other)
+  }
+
   var machine = @standing(name)
+  undone = if report is some(latest) { machine.take_back(latest, now) } else { none }
   was_asked = machine.asked
   change = machine.check(report, grace, now)
-  if was_asked.is_quieter_than(machine.asked) { @note(:released(name, machine.asked), now) }
+  if was_asked.is_quieter_than(machine.asked) { @log(:released(name, machine.asked), now) }
 
   if machine.asked.is_quieter_than(was_asked) {
-    @note(:checked(name, machine.asked, machine.running(), :waiting), now)
+    @log(:checked(name, machine.asked, machine.running(), :waiting), now)
   }
 
   // Full speed is no request, so there's nothing to comply with. One that's taken late is waited
   // for again, which isn't news.
   if change is some(compliance) and compliance is not :waiting and machine.asked is not :full {
-    @note(:checked(name, machine.asked, machine.running(), compliance), now)
+    @log(:checked(name, machine.asked, machine.running(), compliance), now)
   }
 
   @standings[name] = machine
+  undone
+}
+
+fn Keeper.listen_to_meters(edit self, mine: Site, readings: Map<Text, List<Reading>>, now: Moment) {
+  for index, household in mine.households {
+    @listen(mine, index, readings.get(household.name) else [], now)
+  }
 }
 
 fn Keeper.listen(edit self, mine: Site, index: Size, readings: [Reading], now: Moment) {
@@ -213,9 +259,9 @@ fn Keeper.check_meter(edit self, household: Str, now: Moment) {
   // A keeper that starts as a period begins has had no seconds to ask for yet.
   has_had_time = @ledger.periods.any(period => period.has(now - meter_life))
   if @is_measured(household, now) {
-    if @lost_meters.swap_remove(household) { @note(:meter_back(household), now) }
+    if @lost_meters.swap_remove(household) { @log(:meter_back(household), now) }
   } else if has_had_time and @lost_meters.add(household) {
-    @note(:meter_lost(household), now)
+    @log(:meter_lost(household), now)
   }
 }
 
@@ -268,6 +314,10 @@ pub fn Keeper.outlook(self, mine: Site, index: Size, now: Moment) -> Outlook {
 }
 
 fn Keeper.stand_machines_down(edit self, mine: Site, taken_back: Map<Text, Mode>, now: Moment) {
+  claim every machine in mine.machines {
+    may_have_stood_down((old self).standing(machine.name), @standing(machine.name), now)
+  }
+
   outlooks = List.filled_by(mine.households.size, index => @outlook(mine, index, now))
   machines = mine.machines.map(machine => {
     held = @standing(machine.name)
@@ -281,11 +331,20 @@ fn Keeper.stand_machines_down(edit self, mine: Site, taken_back: Map<Text, Mode>
   before = machines.map(machine => machine.counted)
   is_over = outlooks.map(each => each.is_over(each.rate(before)))
 
-  for index, to in stand_down.choose_modes(outlooks, machines) {
+  modes = stand_down.choose_modes(outlooks, machines)
+  for index, to in modes {
+    invariant every at, each in mine.machines {
+      if at < index and modes[at] != before[at] {
+        has_stood_down((old self).standing(each.name), @standing(each.name), modes[at], now)
+      } else {
+        @standing(each.name) == (old self).standing(each.name)
+      }
+    }
+
     name = mine.machines[index].name
     is_request = to != before[index]
     if taken_back.get(name) is some(undone) and not (is_request and to == undone) {
-      @note(:withdrawn(name, undone), now)
+      @log(:withdrawn(name, undone), now)
     }
 
     if not is_request { continue }
@@ -297,7 +356,7 @@ fn Keeper.stand_machines_down(edit self, mine: Site, taken_back: Map<Text, Mode>
     }
 
     @standings.get_or_insert(name, Standing()).stand_down(to, now)
-    @note(:stood_down(name, to, helped), now)
+    @log(:stood_down(name, to, helped), now)
   }
 }
 
@@ -338,6 +397,16 @@ fn Keeper.present_level(self, household: Household, now: Moment) -> Int {
 }
 
 fn Keeper.choose_releases(self, mine: Site, now: Moment) -> List<Mode> {
+  claim result.size == mine.machines.size
+  claim every index, machine in mine.machines {
+    held = @standing(machine.name)
+    result[index] == held.asked
+      or (result[index].rank > held.asked.rank
+        and result[index].rank >= held.loudest(now).rank
+        and held.has_rested(now)
+        and @would_have_room(mine, index, @loudest_after(mine, result, now), now))
+  }
+
   households = List.filled_by(mine.households.size, index => release.Household {
     outlook: @cautious_outlook(mine, index, now),
     is_measured: @is_measured(mine.households[index].name, now),
@@ -353,7 +422,16 @@ fn Keeper.choose_releases(self, mine: Site, now: Moment) -> List<Mode> {
     }
   })
 
-  release.choose_requests(households, machines)
+  planned = release.choose_requests(households, machines)
+  spec modes = @loudest_after(mine, planned, now)
+  prove modes == release.running(machines, planned)
+  prove every index, each in households {
+    rate_of(each.outlook, modes) >= @rate(mine, index, modes)
+  } by {
+    @rate_is_the_tables(each.outlook, mine, index, modes, now)
+  }
+
+  planned
 }
 
 // The outlook that a release has to fit. It's never quieter than the meter's last minute, so the
@@ -372,4 +450,37 @@ fn Keeper.cautious_outlook(self, mine: Site, index: Size, now: Moment) -> Outloo
     background: if heard is some(level) { max(background, level - machines) } else { background },
     ceiling: household.release_mark,
   }
+}
+
+fn Keeper.make_requests(
+  edit self,
+  mine: Site,
+  reports: Map<Text, Report>,
+  planned: [Mode],
+  needed: List<Mode>?,
+) -> List<Request> {
+  claim has_one_each_at_most(result, mine)
+  claim every index in 0..mine.machines.size {
+    has_made_request(old self, self, mine, reports, planned, needed, result, index)
+  }
+
+  var requests = List<Request>()
+  for index, machine in mine.machines {
+    invariant has_one_each_at_most(requests, mine)
+    invariant every at, each in mine.machines {
+      if at < index {
+        has_made_request(old self, self, mine, reports, planned, needed, requests, at)
+      } else {
+        @standing(each.name) == (old self).standing(each.name)
+          and sent_to(requests, each.name) is none
+      }
+    }
+
+    edit held = @standings.get_or_insert(machine.name, Standing())
+    called_for = needed.map(modes => modes[index])
+    mode = held.request(planned[index], reports.get(machine.name), called_for) else continue
+    requests.push(Request { machine: machine.name, mode })
+  }
+
+  requests
 }

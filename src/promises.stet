@@ -28,3 +28,113 @@ spec fn Keeper.is_outlook(self, outlook: Outlook, mine: Site, index: Int, now: M
       }
     }
 }
+
+// The energy per second at a household, with the machines in these modes.
+spec fn Keeper.rate(self, mine: Site, index: Int, modes: [Mode]) -> Int {
+  household = mine.households.get(index) else return 0
+  @background(household.name) + table_rate(mine, index, @winds.to_plan_for(), modes)
+}
+
+spec fn table_rate(mine: Site, household: Int, winds: [wind.Wind], modes: [Mode]) -> Int {
+  opaque
+  range_list(0, modes.size)
+    .sum(i => mine.contributions.worst(household, i, winds, modes.get(i) else :full))
+}
+
+// The energy of the whole quarter hour, if the rest of it is at this rate.
+spec fn Keeper.projection(self, household: Str, rate: Int, now: Moment) -> Int {
+  seconds = @ledger.seconds_so_far(household, now)
+  spent_in(seconds) + (900 - seconds.size) * rate
+}
+
+// ## Requests
+
+spec fn sent_to(requests: [Request], machine: Str) -> Mode? {
+  requests.first_where(request => request.machine == machine)?.mode
+}
+
+// So `sent_to` covers every request.
+spec fn has_one_each_at_most(requests: [Request], mine: Site) -> Bool {
+  requests.all_distinct(request => request.machine) and every request in requests {
+    any machine in mine.machines { machine.name == request.machine }
+  }
+}
+
+spec fn has_made_request(
+  before: Keeper,
+  after: Keeper,
+  mine: Site,
+  reports: Map<Text, Report>,
+  planned: [Mode],
+  needed: List<Mode>?,
+  requests: [Request],
+  index: Int,
+) -> Bool {
+  machine = mine.machines.get(index) else return false
+  mode = planned.get(index) else return false
+  called_for = if needed is some(modes) { modes.get(index) } else { none }
+  name = machine.name
+  has_requested(
+    before.standing(name),
+    after.standing(name),
+    mode,
+    reports.get(name),
+    called_for,
+    sent_to(requests, name),
+  )
+}
+
+// ## Standing down
+
+spec fn may_have_stood_down(before: Standing, after: Standing, now: Moment) -> Bool {
+  after == before or has_stood_down(before, after, after.asked, now)
+}
+
+// ## Releasing
+
+// With no reports, a hold may go in a milder form. That's no release if the fleet system can't have
+// more.
+spec fn is_release(before: Standing, after: Standing, poll: Poll, sent: Mode) -> Bool {
+  sent.rank > after.asked.rank
+    and not (poll.reports.is_empty() and sent.rank <= before.strictest_possible().rank)
+}
+
+// Each household that hears this machine has a working meter, and is within its release mark, both
+// in this quarter hour and in a whole one at the same rate.
+spec fn Keeper.would_have_room(self, mine: Site, machine: Int, modes: [Mode], now: Moment) -> Bool {
+  every index, household in mine.households {
+    rate = @rate(mine, index, modes)
+    if @level(mine, index, machine, :full) > 0 {
+      @has_working_meter(household.name, now)
+        and rate <= household.release_mark
+        and @projection(household.name, rate, now) <= household.release_mark * 900
+    }
+  }
+}
+
+spec fn Keeper.has_room_for(self, mine: Site, machine: Int, now: Moment) -> Bool {
+  @would_have_room(mine, machine, mine.machines.map(each => @standing(each.name).loudest(now)), now)
+}
+
+spec fn Keeper.loudest_after(self, mine: Site, planned: [Mode], now: Moment) -> [Mode] {
+  range_list(0, mine.machines.size).map(i => {
+    held = @standing(mine.machines.get(i)?.name else "")
+    mode = planned.get(i) else held.asked
+    if mode == held.asked { held.loudest(now) } else { mode }
+  })
+}
+
+// ## Lemmas
+
+proof fn Keeper.rate_is_the_tables(
+  self,
+  outlook: Outlook,
+  mine: Site,
+  index: Int,
+  modes: [Mode],
+  now: Moment,
+) {
+  require @is_outlook(outlook, mine, index, now), modes.size == mine.machines.size
+  claim rate_of(outlook, modes)
+    == outlook.background + table_rate(mine, index, @winds.to_plan_for(), modes)
+}

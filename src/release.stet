@@ -124,7 +124,7 @@ fn worth_of(
 
 // ## Terms for claims
 
-spec fn running(machines: [Machine], requests: [Mode]) -> [Mode] {
+pub spec fn running(machines: [Machine], requests: [Mode]) -> [Mode] {
   range_list(0, min(machines.size, requests.size)).map(i => {
     is_released = requests[i] != machines[i].asked
     if is_released and requests[i].rank > machines[i].counted.rank {
@@ -137,7 +137,10 @@ spec fn running(machines: [Machine], requests: [Mode]) -> [Mode] {
 
 spec fn only_releases(machines: [Machine], requests: [Mode]) -> Bool {
   requests.size == machines.size and every i, machine in machines {
-    requests[i] == machine.asked or (machine.has_rested and requests[i].rank > machine.asked.rank)
+    requests[i] == machine.asked
+      or (machine.has_rested
+        and requests[i].rank > machine.asked.rank
+        and requests[i].rank >= machine.counted.rank)
   }
 }
 

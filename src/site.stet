@@ -60,12 +60,14 @@ const release_margin_db = 0.5
 
 pub data Machine { name: Text, production: ByMode }
 
-pub data Site {
-  households: List<Household>,
-  machines: List<Machine>,
-  contributions: Contributions,
-  grace: Duration,
+pub type Site {
+  pub readonly households: List<Household>,
+  pub readonly machines: List<Machine>,
+  pub readonly contributions: Contributions,
+  pub readonly grace: Duration,
 }
+  // The keeper's state goes by name.
+  claim @households.all_distinct(each => each.name) and @machines.all_distinct(each => each.name)
 
 pub fn Site.new(file: SiteFile, table_text: Str) -> Site {
   households = file.households.map(entry => household(entry, file.margin_db))

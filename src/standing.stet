@@ -257,6 +257,32 @@ pub fn Standing.has_rested(self, now: Moment) -> Bool {
 
 // ## Terms for claims
 
+// The request that a round's planning starts from. After a gap it's whatever the fleet system has.
+pub spec fn Standing.carried_over(self, report: Report?, now: Moment) -> Mode {
+  latest = report else return @asked
+  is_stale = @asked_at > @seen_at or not (now - 15s < @seen_at <= now)
+  if is_stale or @offered == latest.asked or latest.asked.rank < @asked.rank {
+    latest.asked
+  } else {
+    @asked
+  }
+}
+
+// The most that the fleet system may have.
+pub spec fn Standing.strictest_possible(self) -> Mode { @strictest }
+
+pub spec fn has_taken_in(before: Standing, after: Standing, report: Report?, now: Moment) -> Bool {
+  after.asked == before.carried_over(report, now)
+    and if report is none {
+      after.strictest == before.strictest and after.offered == before.offered
+    }
+}
+
+pub spec fn has_stood_down(before: Standing, after: Standing, to: Mode, now: Moment) -> Bool {
+  to.rank < min(before.asked.rank, before.counted().rank)
+    and after == Standing { ..before, asked: to, asked_at: now, compliance: :waiting }
+}
+
 // `sent` is what went to the fleet system, for the arguments of `Standing.request`.
 pub spec fn has_requested(
   before: Standing,
