@@ -59,6 +59,17 @@ pub fn Keeper.standing(self, machine: Str) -> Standing { @standings.get(machine)
 pub fn Keeper.step(edit self, mine: Site, poll: Poll, now: Moment) -> List<Request> {
   claim has_one_each_at_most(result, mine)
 
+  // **Protection (rule 4).** A household is left heading over its target only if no machine can
+  // help.
+  claim every index in 0..mine.households.size { @is_protected(mine, index, now) }
+
+  // **Nothing needless or stale (rules 4 and 9).** After a gap, the plan starts from what the fleet
+  // system has, and any request beyond where it starts is one that this round's figures call for.
+  claim every index, machine in mine.machines {
+    carried = (old self).standing(machine.name).carried_over(poll.reports.get(machine.name), now)
+    @standing(machine.name).asked == carried or @is_needed(mine, index, carried, now)
+  }
+
   // **Safe release (rule 5).** Everyone who hears a released machine has room, with every machine
   // at the loudest that this round's requests, or an earlier one's, may have left it.
   claim every index, machine in mine.machines {
@@ -77,8 +88,10 @@ pub fn Keeper.step(edit self, mine: Site, poll: Poll, now: Moment) -> List<Reque
 
   releases = @choose_releases(mine, now)
   needed: List<Mode>? = if poll.reports.is_empty() { @needed_unseen(mine, now) } else { none }
+  spec counted = @counted_modes(mine)
   spec loudest = @loudest_after(mine, releases, now)
   requests = @make_requests(mine, poll.reports, releases, needed)
+  prove counted == @counted_modes(mine)
   prove loudest == mine.machines.map(each => @standing(each.name).loudest(now))
   requests
 }
@@ -318,6 +331,12 @@ fn Keeper.stand_machines_down(edit self, mine: Site, taken_back: Map<Text, Mode>
     may_have_stood_down((old self).standing(machine.name), @standing(machine.name), now)
   }
 
+  claim every index in 0..mine.households.size { @is_protected(mine, index, now) }
+  claim every index, machine in mine.machines {
+    earlier = (old self).standing(machine.name).asked
+    @standing(machine.name).asked == earlier or @is_needed(mine, index, earlier, now)
+  }
+
   outlooks = List.filled_by(mine.households.size, index => @outlook(mine, index, now))
   machines = mine.machines.map(machine => {
     held = @standing(machine.name)
@@ -332,6 +351,12 @@ fn Keeper.stand_machines_down(edit self, mine: Site, taken_back: Map<Text, Mode>
   is_over = outlooks.map(each => each.is_over(each.rate(before)))
 
   modes = stand_down.choose_modes(outlooks, machines)
+  prove every index, outlook in outlooks {
+    rate_of(outlook, modes) == @rate(mine, index, modes)
+  } by {
+    @rate_is_the_tables(outlook, mine, index, modes, now)
+  }
+
   for index, to in modes {
     invariant every at, each in mine.machines {
       if at < index and modes[at] != before[at] {
@@ -357,6 +382,22 @@ fn Keeper.stand_machines_down(edit self, mine: Site, taken_back: Map<Text, Mode>
 
     @standings.get_or_insert(name, Standing()).stand_down(to, now)
     @log(:stood_down(name, to, helped), now)
+  }
+
+  prove modes == @counted_modes(mine)
+  prove every index, machine in machines {
+    every milder: Mode {
+      if stand_down.is_milder(machine, modes[index], milder) {
+        @is_too_mild(mine, index, modes[index], milder, now)
+      }
+    }
+  } by {
+    prove every household, outlook in outlooks {
+      if stand_down.would_be_over(outlook, modes, index, milder) {
+        @would_be_over(mine, household, index, modes[index], milder, now)
+          and @is_too_mild(mine, index, modes[index], milder, now)
+      }
+    }
   }
 }
 

@@ -90,6 +90,64 @@ spec fn may_have_stood_down(before: Standing, after: Standing, now: Moment) -> B
   after == before or has_stood_down(before, after, after.asked, now)
 }
 
+spec fn Keeper.counted_modes(self, mine: Site) -> [Mode] {
+  mine.machines.map(machine => @standing(machine.name).counted())
+}
+
+// Whether a household is heading over its target, were it to hear this much more than is counted.
+spec fn Keeper.is_over(self, mine: Site, index: Int, extra: Int, now: Moment) -> Bool {
+  household = mine.households.get(index) else return false
+  rate = @rate(mine, index, @counted_modes(mine)) + extra
+  @projection(household.name, rate, now) > household.target * 900
+}
+
+spec fn Keeper.is_protected(self, mine: Site, household: Int, now: Moment) -> Bool {
+  if @is_over(mine, household, 0, now) {
+    every index, machine in mine.machines {
+      held = @standing(machine.name)
+      @level(mine, household, index, held.counted()) == 0 or held.asked is :stopped
+    }
+  }
+}
+
+// The household would hear this machine's change of mode, and be over its target.
+spec fn Keeper.would_be_over(
+  self,
+  mine: Site,
+  household: Int,
+  machine: Int,
+  from: Mode,
+  to: Mode,
+  now: Moment,
+) -> Bool {
+  rise = @level(mine, household, machine, to) - @level(mine, household, machine, from)
+  rise > 0 and @is_over(mine, household, rise, now)
+}
+
+spec fn Keeper.is_too_mild(
+  self,
+  mine: Site,
+  machine: Int,
+  from: Mode,
+  to: Mode,
+  now: Moment,
+) -> Bool {
+  any household, _ in mine.households { @would_be_over(mine, household, machine, from, to, now) }
+}
+
+// The machine's request is stricter than `earlier`. If it were left as it's running, or asked for
+// less, a household that hears the difference would be over its target.
+spec fn Keeper.is_needed(self, mine: Site, index: Int, earlier: Mode, now: Moment) -> Bool {
+  machine = mine.machines.get(index) else return false
+  held = @standing(machine.name)
+  running = held.running()
+  held.asked.rank < min(earlier.rank, running.rank) and every milder: Mode {
+    if milder == running or held.asked.rank < milder.rank < min(earlier.rank, running.rank) {
+      @is_too_mild(mine, index, held.asked, milder, now)
+    }
+  }
+}
+
 // ## Releasing
 
 // With no reports, a hold may go in a milder form. That's no release if the fleet system can't have

@@ -22,6 +22,13 @@ pub fn choose_modes(outlooks: [Outlook], machines: [Machine]) -> List<Mode> {
   // **Nothing needless.** If a request were dropped or eased, a household that hears the difference
   // would be over its ceiling.
   claim none_is_needless(outlooks, machines, result)
+  claim every i, machine in machines {
+    every milder: Mode {
+      if is_milder(machine, result[i], milder) {
+        any outlook in outlooks { would_be_over(outlook, result, i, milder) }
+      }
+    }
+  }
 
   var modes = machines.map(machine => machine.counted)
   while best_step(outlooks, machines, modes) is some(step) { modes[step.machine] = step.to }
@@ -33,6 +40,10 @@ pub fn choose_modes(outlooks: [Outlook], machines: [Machine]) -> List<Mode> {
     prove every outlook in outlooks { is_protected(outlook, machines, modes) } by {
       one_machine_changes(outlook, before, modes, easing.machine)
     }
+  }
+
+  prove every i, machine in machines {
+    modes[i] == machine.counted or not is_needless(outlooks, machines, modes, i, machine.counted)
   }
 
   modes
@@ -260,6 +271,20 @@ spec fn is_protected(outlook: Outlook, machines: [Machine], modes: [Mode]) -> Bo
       level_of(outlook, i, modes) == 0 or machine.asked is :stopped
     }
   }
+}
+
+// `chosen` is a new request, and the machine could be asked for `milder` instead, or left to run
+// so.
+pub spec fn is_milder(machine: Machine, chosen: Mode, milder: Mode) -> Bool {
+  chosen != machine.counted
+    and chosen.rank < milder.rank
+    and (milder.rank >= machine.counted.rank or is_allowed(machine, milder))
+}
+
+// The household would hear this machine's change of mode, and be over its ceiling.
+pub spec fn would_be_over(outlook: Outlook, modes: [Mode], i: Int, to: Mode) -> Bool {
+  rise = level_in(outlook, i, to) - level_of(outlook, i, modes)
+  rise > 0 and exceeds(outlook, rate_of(outlook, modes) + rise)
 }
 
 spec fn is_needless(
