@@ -2,14 +2,15 @@
 import json { Json }
 import ./events { Event, Happening }
 import ./ledger { Ledger, Reading, Span }
-import ./mode { Mode }
+import ./mode { Mode, louder }
 import ./outlook { Outlook, level_in, rate_of }
 import ./record { Finished }
 import ./release
 import ./site { Household, Site }
 import ./stand_down
 import ./standing {
-  Report, Standing, has_acknowledged, has_requested, has_stood_down, has_taken_in,
+  Report, Standing, has_acknowledged, has_requested, has_stood_down, has_taken_in, is_up_to_date,
+  remembers,
 }
 import ./tally { Forecast, spent_in }
 import ./wind { Observation, RecentWinds }
@@ -77,6 +78,34 @@ pub fn Keeper.step(edit self, mine: Site, poll: Poll, now: Moment) -> List<Reque
         and is_release((old self).standing(machine.name), @standing(machine.name), poll, mode) {
       mode == @standing(machine.name).loudest(now) and @has_room_for(mine, index, now)
     }
+  }
+
+  // **No hold is lifted or delayed (rule 10).** Whatever eases the hold that the fleet system has,
+  // or may have, is such a release. A hold that it doesn't show goes in any round with reports.
+  claim every index, machine in mine.machines {
+    (was, held) = ((old self).standing(machine.name), @standing(machine.name))
+    report = poll.reports.get(machine.name)
+    if sent_to(result, machine.name) is some(mode) {
+      hold = report?.asked else louder(was.asked, was.strictest_possible())
+      mode.rank >= held.asked.rank and (mode.rank <= hold.rank or @has_room_for(mine, index, now))
+    } else {
+      poll.reports.is_empty() or held.asked is :full or report?.asked == held.asked
+    }
+  }
+
+  // **No credit without compliance (rule 6).** This also carries the rules from one step to the
+  // next.
+  claim every machine in mine.machines {
+    (was, held) = ((old self).standing(machine.name), @standing(machine.name))
+    report = poll.reports.get(machine.name)
+    is_up_to_date(was, held, report, mine.grace, now)
+      and remembers(was, held, report, sent_to(result, machine.name))
+  }
+
+  // **Fair blame (rules 6 and 8).** The record blames a machine when it's at fault, and only then.
+  claim adds_fair_events(old self, self, mine)
+  claim every machine in mine.machines {
+    reports_fault(old self, self, machine.name, poll.reports.get(machine.name), mine.grace, now)
   }
 
   @open_period(now)
@@ -159,6 +188,8 @@ fn Keeper.log(edit self, take what: Happening, now: Moment) {
 // ## Taking in a poll
 
 fn Keeper.observe_wind(edit self, latest: Observation?, now: Moment) {
+  claim adds_no_blame(old @events, @events)
+
   @winds.update(latest, now)
   is_lost = not @winds.is_known()
   if is_lost != @is_wind_lost {
@@ -180,18 +211,38 @@ fn Keeper.check_machines(
       (old self).standing(machine.name),
       @standing(machine.name),
       reports.get(machine.name),
+      mine.grace,
       now,
     )
   }
 
+  claim adds_fair_events(old self, self, mine)
+  claim every machine in mine.machines {
+    reports_fault(old self, self, machine.name, reports.get(machine.name), mine.grace, now)
+  }
+
   var taken_back = Map<Text, Mode>()
   for index, machine in mine.machines {
+    invariant (old @events).is_prefix_of(@events)
+    invariant every event in @events[(old @events).size..] {
+      if event.what is :checked(name, asked, _, :ignored) {
+        @standing(name).is_at_fault(asked, mine.grace)
+          and any at in 0..index { mine.machines[at].name == name }
+      }
+    }
+
+    invariant every at, each in mine.machines {
+      at >= index
+        or reports_fault(old self, self, each.name, reports.get(each.name), mine.grace, now)
+    }
+
     invariant every at, each in mine.machines {
       if at < index {
         has_taken_in(
           (old self).standing(each.name),
           @standing(each.name),
           reports.get(each.name),
+          mine.grace,
           now,
         )
       } else {
@@ -209,14 +260,22 @@ fn Keeper.check_machines(
 // Returns the machine's request if that was taken back.
 fn Keeper.check_machine(
   edit self,
-  name: Str,
+  name: Text,
   report: Report?,
   grace: Duration,
   now: Moment,
 ) -> Mode? {
-  claim has_taken_in((old self).standing(name), @standing(name), report, now)
+  claim has_taken_in((old self).standing(name), @standing(name), report, grace, now)
   claim every other: Text {
     other == name or @standing(other) == (old self).standing(other)
+  }
+
+  claim reports_fault(old self, self, name, report, grace, now)
+  claim (old @events).is_prefix_of(@events)
+  claim every event in @events[(old @events).size..] {
+    if event.what is :checked(blamed, asked, _, :ignored) {
+      blamed == name and @standing(name).is_at_fault(asked, grace)
+    }
   }
 
   var machine = @standing(name)
@@ -240,12 +299,16 @@ fn Keeper.check_machine(
 }
 
 fn Keeper.listen_to_meters(edit self, mine: Site, readings: Map<Text, List<Reading>>, now: Moment) {
+  claim adds_no_blame(old @events, @events)
+
   for index, household in mine.households {
     @listen(mine, index, readings.get(household.name) else [], now)
   }
 }
 
 fn Keeper.listen(edit self, mine: Site, index: Size, readings: [Reading], now: Moment) {
+  claim adds_no_blame(old @events, @events)
+
   household = mine.households[index]
   name = household.name
   machines = @machine_noise(mine, index)
@@ -327,6 +390,7 @@ pub fn Keeper.outlook(self, mine: Site, index: Size, now: Moment) -> Outlook {
 }
 
 fn Keeper.stand_machines_down(edit self, mine: Site, taken_back: Map<Text, Mode>, now: Moment) {
+  claim adds_no_blame(old @events, @events)
   claim every machine in mine.machines {
     may_have_stood_down((old self).standing(machine.name), @standing(machine.name), now)
   }
@@ -358,6 +422,7 @@ fn Keeper.stand_machines_down(edit self, mine: Site, taken_back: Map<Text, Mode>
   }
 
   for index, to in modes {
+    invariant adds_no_blame(old @events, @events)
     invariant every at, each in mine.machines {
       if at < index and modes[at] != before[at] {
         has_stood_down((old self).standing(each.name), @standing(each.name), modes[at], now)

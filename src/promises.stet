@@ -182,6 +182,44 @@ spec fn Keeper.loudest_after(self, mine: Site, planned: [Mode], now: Moment) -> 
   })
 }
 
+// ## Blame
+
+spec fn adds_no_blame(before: [Event], after: [Event]) -> Bool {
+  before.is_prefix_of(after)
+    and every at in before.size..after.size { after[at].what is not :checked(_, _, _, :ignored) }
+}
+
+spec fn adds_fair_events(before: Keeper, after: Keeper, mine: Site) -> Bool {
+  before.events.is_prefix_of(after.events) and every at in before.events.size..after.events.size {
+    if after.events[at].what is :checked(name, asked, _, :ignored) {
+      after.standing(name).is_at_fault(asked, mine.grace)
+        and any machine in mine.machines { machine.name == name }
+    }
+  }
+}
+
+// A report that shows a machine to be at fault over the keeper's request is in the record, unless
+// that says so already.
+spec fn reports_fault(
+  before: Keeper,
+  after: Keeper,
+  machine: Text,
+  report: Report?,
+  grace: Duration,
+  now: Moment,
+) -> Bool {
+  latest = report else return true
+  was = before.standing(machine)
+  if was.carried_over(report, now) == latest.asked
+      and after.standing(machine).is_at_fault(latest.asked, grace)
+      and was.compliance is not :ignored {
+    after.events.has(Event {
+      at: now,
+      what: :checked(machine, latest.asked, latest.mode, :ignored),
+    })
+  }
+}
+
 // ## Lemmas
 
 proof fn Keeper.rate_is_the_tables(

@@ -271,10 +271,61 @@ pub spec fn Standing.carried_over(self, report: Report?, now: Moment) -> Mode {
 // The most that the fleet system may have.
 pub spec fn Standing.strictest_possible(self) -> Mode { @strictest }
 
-pub spec fn has_taken_in(before: Standing, after: Standing, report: Report?, now: Moment) -> Bool {
-  after.asked == before.carried_over(report, now)
-    and if report is none {
-      after.strictest == before.strictest and after.offered == before.offered
+// What `take_back` and then `check` make of a round's report, or of its having none.
+pub spec fn has_taken_in(
+  before: Standing,
+  after: Standing,
+  report: Report?,
+  grace: Duration,
+  now: Moment,
+) -> Bool {
+  is_up_to_date(before, after, report, grace, now)
+    and after.asked == before.carried_over(report, now)
+    and after.strictest == (report?.asked else before.strictest)
+    and after.offered == if report is none { before.offered } else { none }
+}
+
+// A machine goes by its latest report for under 15 seconds, and is waited for only within its time.
+// A request keeps its date unless the clock is set back, and one that a report is first to show is
+// dated now.
+pub spec fn is_up_to_date(
+  before: Standing,
+  after: Standing,
+  report: Report?,
+  grace: Duration,
+  now: Moment,
+) -> Bool {
+  is_fresh = now - 15s < before.seen_at <= now
+  is_news =
+    report is some(latest) and (latest.asked != before.taken.mode or before.taken.may_be_newer)
+  since = if after.taken.mode == after.asked { after.taken.at } else { after.asked_at }
+  after.seen == (if report is none and is_fresh { before.seen } else { report })
+    and after.seen_at == (if report is none { before.seen_at } else { now })
+    and after.taken.mode == (report?.asked else before.taken.mode)
+    and after.taken.at == (if is_news { now } else { min(before.taken.at, now) })
+    and if after.compliance is :waiting { after.asked_at == now or now - grace < since }
+}
+
+// The machine was last seen to be louder than this request, a whole grace period after it was
+// taken.
+pub spec fn Standing.is_at_fault(self, request: Mode, grace: Duration) -> Bool {
+  last = @seen else return false
+  @taken.mode == request
+    and last.mode.rank > request.rank
+    and @taken.at + grace <= @seen_at - 1s * last.seconds_old
+    and @taken.at <= @seen_at - grace  // This only matters in the year 20237, where time stops.
+}
+
+// What was sent is never forgotten before a report: neither a hold that may have arrived, nor a
+// release.
+pub spec fn remembers(before: Standing, after: Standing, report: Report?, sent: Mode?) -> Bool {
+  may_have = quieter(report?.asked else before.strictest, sent else :full)
+  after.strictest == may_have
+    and if report is none and before.offered is some(release) {
+      (after.offered?.rank else 0) >= release.rank
+    }
+    and if after.offered is some(release) and (sent?.rank else 2) < release.rank {
+      after.taken.may_be_newer
     }
 }
 
