@@ -93,6 +93,16 @@ pub fn Keeper.step(edit self, mine: Site, poll: Poll, now: Moment) -> List<Reque
     }
   }
 
+  // **With no reports (rule 9),** a new hold goes only for a household that hears the machine, and
+  // is heading over by its own meter.
+  claim every index, machine in mine.machines {
+    if poll.reports.is_empty()
+        and sent_to(result, machine.name) is some(mode)
+        and mode.rank < (old self).standing(machine.name).sure_hold().rank {
+      @is_heard_by_one_over_at_meter(mine, index, now)
+    }
+  }
+
   // **No credit without compliance (rule 6).** This also carries the rules from one step to the
   // next.
   claim every machine in mine.machines {
@@ -117,9 +127,16 @@ pub fn Keeper.step(edit self, mine: Site, poll: Poll, now: Moment) -> List<Reque
 
   releases = @choose_releases(mine, now)
   needed: List<Mode>? = if poll.reports.is_empty() { @needed_unseen(mine, now) } else { none }
+  spec planned = self
   spec counted = @counted_modes(mine)
   spec loudest = @loudest_after(mine, releases, now)
   requests = @make_requests(mine, poll.reports, releases, needed)
+  prove every index in 0..mine.machines.size {
+    if planned.is_heard_by_one_over_at_meter(mine, index, now) {
+      @is_heard_by_one_over_at_meter(mine, index, now)
+    }
+  }
+
   prove counted == @counted_modes(mine)
   prove loudest == mine.machines.map(each => @standing(each.name).loudest(now))
   requests
@@ -470,16 +487,38 @@ fn Keeper.stand_machines_down(edit self, mine: Site, taken_back: Map<Text, Mode>
 // mid-round would take all of it. But it may also be taking requests without reporting. So this
 // finds what the meters call for, beyond the holds that it's known to have.
 fn Keeper.needed_unseen(self, mine: Site, now: Moment) -> List<Mode> {
+  claim @is_what_meters_need(mine, result, now)
+  claim every index, machine in mine.machines {
+    result[index] == @standing(machine.name).sure_hold()
+      or @is_heard_by_one_over_at_meter(mine, index, now)
+  } by {
+    prove result[index] == @standing(machine.name).sure_hold()
+      or @is_too_mild_unseen(mine, result, index, @standing(machine.name).sure_hold(), now)
+  }
+
   since = now - 1s * present_readings
   obeying =
     mine.machines.map(machine => @standing(machine.name).loudest_if_obeying(mine.grace, since))
+  prove obeying == @obeying_modes(mine, now)
   var outlooks = List<Outlook>()
+  spec var sources: [Int] = []  // the household that each outlook is for
   for index, household in mine.households {
+    invariant sources.size == outlooks.size
+    invariant every at, source in sources {
+      0 <= source < index and @is_unseen_outlook(outlooks[at], mine, source, now)
+    }
+
+    invariant every earlier in 0..index {
+      sources.has(earlier) or not @is_over_at_meter(mine, earlier, now)
+    }
+
     outlook = @outlook(mine, index, now)
     level = @present_level(household, now)
     if not outlook.is_over(level) { continue }
+    proof @rate_is_the_tables(outlook, mine, index, obeying, now)
     unexplained = max(level - outlook.rate(obeying), 0)
     outlooks.push(Outlook { ..outlook, background: outlook.background + unexplained })
+    spec sources += [index]
   }
 
   machines = mine.machines.map(machine => {
@@ -487,11 +526,41 @@ fn Keeper.needed_unseen(self, mine: Site, now: Moment) -> List<Mode> {
     stand_down.Machine { asked: hold, counted: hold, production: machine.production }
   })
 
-  stand_down.choose_modes(outlooks, machines)
+  modes = stand_down.choose_modes(outlooks, machines)
+  prove every at, outlook in outlooks {
+    rate_of(outlook, modes) == @unseen_rate(mine, sources[at], modes, now)
+  } by {
+    @rate_is_the_tables(outlook, mine, sources[at], modes, now)
+  }
+
+  prove every source in sources {
+    if @exceeds_target(mine, source, @unseen_rate(mine, source, modes, now), now) {
+      every index, mode in modes { @level(mine, source, index, mode) == 0 }
+    }
+  }
+
+  prove every index, machine in machines {
+    every milder: Mode {
+      if stand_down.is_milder(machine, modes[index], milder) {
+        @is_too_mild_unseen(mine, modes, index, milder, now)
+      }
+    }
+  } by {
+    prove every at, outlook in outlooks {
+      if stand_down.would_be_over(outlook, modes, index, milder) {
+        @would_be_over_unseen(mine, sources[at], modes, index, milder, now)
+          and @is_too_mild_unseen(mine, modes, index, milder, now)
+      }
+    }
+  }
+
+  modes
 }
 
 // A lost meter is taken to hear its forecast.
 fn Keeper.present_level(self, household: Household, now: Moment) -> Int {
+  claim result == @meter_level(household.name, now)
+
   measured = @ledger.measured_in(household.name, Span { from: now - meter_life, to: now })
   latest = measured.last_items(present_readings)
   if latest.is_empty() {

@@ -160,10 +160,17 @@ pub fn Ledger.measured_in(self, household: Str, span: Span) -> List<Second> {
   claim result.is_empty()
     == not has_reading_in(self, household, span.from.micros(), span.to.micros())
   claim every second in result { second.heard is not none }
+  claim result == readings_in(@periods, household, span.from, span.to)
 
   var measured = List<Second>()
-  for period in @periods {
+  for index, period in @periods {
+    invariant measured == readings_in(@periods[..index], household, span.from, span.to)
+
     for offset, second in period.tally(household).seconds {
+      invariant measured
+        == readings_in(@periods[..index], household, span.from, span.to)
+          + readings_before(period, offset, household, span.from, span.to)
+
       if second.heard is not none and span.from <= period.start + 1s * offset < span.to {
         measured.push(second)
       }
@@ -223,6 +230,25 @@ pub spec fn has_reading_in(ledger: Ledger, household: Str, from: Int, to: Int) -
       second.heard is not none and from <= start_of(period, offset) < to
     }
   }
+}
+
+// The seconds between these times that were measured.
+pub spec fn readings_in(periods: [Period], household: Str, from: Moment, to: Moment) -> [Second] {
+  last = periods.last() else return []
+  readings_in(periods[..periods.size - 1], household, from, to)
+    + readings_before(last, seconds_of(last, household).size, household, from, to)
+}
+
+spec fn readings_before(
+  period: Period,
+  end: Int,
+  household: Str,
+  from: Moment,
+  to: Moment,
+) -> [Second] {
+  second = seconds_of(period, household).get(end - 1) else return []
+  is_wanted = second.heard is not none and from.micros() <= start_of(period, end - 1) < to.micros()
+  readings_before(period, end - 1, household, from, to) + if is_wanted { [second] } else { [] }
 }
 
 spec fn others_are_alike(before: Period, after: Period, household: Str) -> Bool {

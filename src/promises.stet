@@ -47,6 +47,11 @@ spec fn Keeper.projection(self, household: Str, rate: Int, now: Moment) -> Int {
   spent_in(seconds) + (900 - seconds.size) * rate
 }
 
+spec fn Keeper.exceeds_target(self, mine: Site, index: Int, rate: Int, now: Moment) -> Bool {
+  household = mine.households.get(index) else return false
+  @projection(household.name, rate, now) > household.target * 900
+}
+
 // ## Requests
 
 spec fn sent_to(requests: [Request], machine: Str) -> Mode? {
@@ -96,9 +101,7 @@ spec fn Keeper.counted_modes(self, mine: Site) -> [Mode] {
 
 // Whether a household is heading over its target, were it to hear this much more than is counted.
 spec fn Keeper.is_over(self, mine: Site, index: Int, extra: Int, now: Moment) -> Bool {
-  household = mine.households.get(index) else return false
-  rate = @rate(mine, index, @counted_modes(mine)) + extra
-  @projection(household.name, rate, now) > household.target * 900
+  @exceeds_target(mine, index, @rate(mine, index, @counted_modes(mine)) + extra, now)
 }
 
 spec fn Keeper.is_protected(self, mine: Site, household: Int, now: Moment) -> Bool {
@@ -146,6 +149,109 @@ spec fn Keeper.is_needed(self, mine: Site, index: Int, earlier: Mode, now: Momen
       @is_too_mild(mine, index, held.asked, milder, now)
     }
   }
+}
+
+// ## A round with no reports
+
+// The average of a meter's last five readings, or the forecast if it's lost.
+spec fn Keeper.meter_level(self, household: Str, now: Moment) -> Int {
+  forecast = (@forecasts.get(household)?.machines else 0) + @background(household)
+  latest_average(ledger.readings_in(@ledger.periods, household, now - 30s, now)) else forecast
+}
+
+spec fn latest_average(readings: [tally.Second]) -> Int? {
+  opaque
+  latest = readings[max(readings.size - 5, 0)..]
+  if latest.size == 0 { return none }
+  latest.sum(second => second.heard else 0).ceil_div(latest.size)
+}
+
+spec fn Keeper.is_over_at_meter(self, mine: Site, index: Int, now: Moment) -> Bool {
+  household = mine.households.get(index) else return false
+  @exceeds_target(mine, index, @meter_level(household.name, now), now)
+}
+
+spec fn Keeper.is_heard_by_one_over_at_meter(self, mine: Site, machine: Int, now: Moment) -> Bool {
+  any household, _ in mine.households {
+    @level(mine, household, machine, :full) > 0 and @is_over_at_meter(mine, household, now)
+  }
+}
+
+spec fn Keeper.obeying_modes(self, mine: Site, now: Moment) -> [Mode] {
+  mine.machines.map(machine => @standing(machine.name).loudest_if_obeying(mine.grace, now - 5s))
+}
+
+// What the meter hears beyond the figures for obedient machines.
+spec fn Keeper.unexplained(self, mine: Site, index: Int, now: Moment) -> Int {
+  household = mine.households.get(index) else return 0
+  max(@meter_level(household.name, now) - @rate(mine, index, @obeying_modes(mine, now)), 0)
+}
+
+spec fn Keeper.unseen_rate(self, mine: Site, index: Int, modes: [Mode], now: Moment) -> Int {
+  @rate(mine, index, modes) + @unexplained(mine, index, now)
+}
+
+spec fn Keeper.is_unseen_outlook(
+  self,
+  outlook: Outlook,
+  mine: Site,
+  index: Int,
+  now: Moment,
+) -> Bool {
+  household = mine.households.get(index) else return false
+  @is_over_at_meter(mine, index, now)
+    and @is_outlook(outlook, mine, index, now)
+    and outlook.background == @background(household.name) + @unexplained(mine, index, now)
+    and outlook.ceiling == household.target
+}
+
+spec fn Keeper.would_be_over_unseen(
+  self,
+  mine: Site,
+  household: Int,
+  modes: [Mode],
+  machine: Int,
+  to: Mode,
+  now: Moment,
+) -> Bool {
+  rise = @level(mine, household, machine, to)
+    - @level(mine, household, machine, modes.get(machine) else to)
+  @is_over_at_meter(mine, household, now)
+    and rise > 0
+    and @exceeds_target(mine, household, @unseen_rate(mine, household, modes, now) + rise, now)
+}
+
+spec fn Keeper.is_too_mild_unseen(
+  self,
+  mine: Site,
+  modes: [Mode],
+  machine: Int,
+  to: Mode,
+  now: Moment,
+) -> Bool {
+  any household, _ in mine.households {
+    @would_be_over_unseen(mine, household, modes, machine, to, now)
+  }
+}
+
+// These modes are enough for each household that's over at its meter, if any are. None eases a hold
+// that the fleet system has, and none beyond those could be milder.
+spec fn Keeper.is_what_meters_need(self, mine: Site, modes: [Mode], now: Moment) -> Bool {
+  modes.size == mine.machines.size
+    and (every household in 0..mine.households.size {
+      if @is_over_at_meter(mine, household, now)
+          and @exceeds_target(mine, household, @unseen_rate(mine, household, modes, now), now) {
+        every index, mode in modes { @level(mine, household, index, mode) == 0 }
+      }
+    })
+    and every index, machine in mine.machines {
+      hold = @standing(machine.name).sure_hold()
+      modes[index].rank <= hold.rank and every milder: Mode {
+        if modes[index].rank < milder.rank <= hold.rank {
+          @is_too_mild_unseen(mine, modes, index, milder, now)
+        }
+      }
+    }
 }
 
 // ## Releasing
