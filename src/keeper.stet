@@ -1,7 +1,7 @@
 // Everything that the keeper knows, and what it makes of each poll. Nothing here uses a port.
 import json { Json }
 import ./events { Event, Happening }
-import ./ledger { Ledger, Reading, Span }
+import ./ledger { Ledger, Reading, Span, has_counted, others_are_alike, seconds_of }
 import ./mode { Mode, louder }
 import ./outlook { Outlook, level_in, rate_of }
 import ./record { Finished }
@@ -59,6 +59,17 @@ pub fn Keeper.standing(self, machine: Str) -> Standing { @standings.get(machine)
 // Takes in a poll, and returns the requests to send to the fleet system.
 pub fn Keeper.step(edit self, mine: Site, poll: Poll, now: Moment) -> List<Request> {
   claim has_one_each_at_most(result, mine)
+
+  // **Each reading counts once (rule 3),** in its own second, and no period is lost or moved.
+  claim keeps_periods(old self, self)
+  claim every household in mine.households {
+    has_listened(old self, self, household, poll.readings.get(household.name) else [], now)
+  }
+
+  // The plan allows for the wind that was just observed.
+  claim if poll.wind is some(latest) and now - 2m <= latest.at <= now {
+    @winds.to_plan_for().has(latest.wind)
+  }
 
   // **Protection (rule 4).** A household is left heading over its target only if no machine can
   // help.
@@ -317,14 +328,43 @@ fn Keeper.check_machine(
 
 fn Keeper.listen_to_meters(edit self, mine: Site, readings: Map<Text, List<Reading>>, now: Moment) {
   claim adds_no_blame(old @events, @events)
+  claim keeps_periods(old self, self)
+  claim every household in mine.households {
+    has_listened(old self, self, household, readings.get(household.name) else [], now)
+  }
 
   for index, household in mine.households {
+    invariant keeps_periods(old self, self) and @ledger.periods.size == (old @ledger).periods.size
+    invariant every at, each in mine.households {
+      if at < index {
+        has_listened(old self, self, each, readings.get(each.name) else [], now)
+      } else {
+        is_untouched(old self, self, each.name)
+      }
+    }
+
     @listen(mine, index, readings.get(household.name) else [], now)
   }
 }
 
 fn Keeper.listen(edit self, mine: Site, index: Size, readings: [Reading], now: Moment) {
   claim adds_no_blame(old @events, @events)
+  claim keeps_periods(old self, self) and @ledger.periods.size == (old @ledger).periods.size
+  claim has_listened(old self, self, mine.households[index], readings, now)
+  claim every other: Text {
+    other == mine.households[index].name or is_untouched(old self, self, other)
+  }
+
+  // **Never silence (rule 2).** A second that's missing has at least the table's figure, for the
+  // machines as they were last seen.
+  claim every at, period in @ledger.periods {
+    earlier = seconds_of((old @ledger).periods[at], mine.households[index].name)
+    every offset, second in seconds_of(period, mine.households[index].name) {
+      offset < earlier.size
+        or second.forecast.machines
+          >= table_rate(mine, index, @winds.to_plan_for(), (old self).running_modes(mine))
+    }
+  }
 
   household = mine.households[index]
   name = household.name
@@ -333,7 +373,23 @@ fn Keeper.listen(edit self, mine: Site, index: Size, readings: [Reading], now: M
 
   // A machine may have changed at any time since the last poll, so the louder figure counts.
   @ledger.advance(name, now, Forecast { ..previous, machines: max(machines, previous.machines) })
-  for reading in readings { @ledger.hear(name, reading) }
+  for count, reading in readings {
+    invariant @ledger.periods.size == (old @ledger).periods.size
+    invariant every at, period in @ledger.periods {
+      was = (old @ledger).periods[at]
+      others_are_alike(was, period, name)
+        and has_counted(seconds_of(was, name), period, name, readings[..count], now)
+    }
+
+    invariant every at, period in @ledger.periods {
+      every offset, second in seconds_of(period, name) {
+        offset < seconds_of((old @ledger).periods[at], name).size
+          or second.forecast.machines >= machines
+      }
+    }
+
+    @ledger.hear(name, reading)
+  }
 
   unexplained =
     @recent_average(name, now, second => (second.heard else 0) - second.forecast.machines)
@@ -360,9 +416,16 @@ fn Keeper.check_meter(edit self, household: Str, now: Moment) {
 
 // The table's figure for a household, with the machines as they were last seen.
 fn Keeper.machine_noise(self, mine: Site, index: Size) -> Int {
+  claim result == table_rate(mine, index, @winds.to_plan_for(), @running_modes(mine))
+
+  levels = mine.contributions.at(index, @winds.possible())
+  spec modes = @running_modes(mine)
   var noise = 0
-  for machine, level in mine.contributions.at(index, @winds.possible()) {
-    noise += level.at(@standing(mine.machines[machine].name).running())
+  for at, machine in mine.machines {
+    invariant noise == table_rate(mine, index, @winds.to_plan_for(), modes[..at])
+
+    noise += levels[at].at(@standing(machine.name).running())
+    proof table_rate_adds_up(mine, index, @winds.to_plan_for(), modes, at)
   }
 
   noise

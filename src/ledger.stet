@@ -251,7 +251,7 @@ spec fn readings_before(
   readings_before(period, end - 1, household, from, to) + if is_wanted { [second] } else { [] }
 }
 
-spec fn others_are_alike(before: Period, after: Period, household: Str) -> Bool {
+pub spec fn others_are_alike(before: Period, after: Period, household: Str) -> Bool {
   after.start == before.start and every other: Text {
     other == household or after.tallies.get(other) == before.tallies.get(other)
   }
@@ -272,6 +272,33 @@ spec fn has_heard(before: Period, after: Period, household: Str, reading: Readin
     }
 }
 
+// Each second that has passed has the loudest of these readings that's in it, or what it had if
+// that's louder. With neither, it's missing.
+pub spec fn has_counted(
+  earlier: [Second],
+  after: Period,
+  household: Str,
+  readings: [Reading],
+  now: Moment,
+) -> Bool {
+  seconds = seconds_of(after, household)
+  seconds.size == max(seconds_passed(after, now), earlier.size)
+    and every offset, second in seconds {
+      (second.heard else 0)
+        == max(earlier.get(offset)?.heard else 0, loudest_in(readings, start_of(after, offset)))
+    }
+}
+
+spec fn loudest_in(readings: [Reading], second: Int) -> Int {
+  last = readings.last() else return 0
+  others = loudest_in(readings[..readings.size - 1], second)
+  if second <= last.at.micros() < second + 1_000_000 { max(others, last.loudness) } else { others }
+}
+
+spec fn seconds_passed(period: Period, now: Moment) -> Int {
+  min((now.micros() - period.start.micros()) / 1_000_000, 900)
+}
+
 // There's an entry for each second that has passed. A new one is missing, and has this forecast.
 spec fn has_advanced(
   before: Period,
@@ -281,9 +308,8 @@ spec fn has_advanced(
   forecast: Forecast,
 ) -> Bool {
   earlier = seconds_of(before, household)
-  passed = min((now.micros() - before.start.micros()) / 1_000_000, 900)
   others_are_alike(before, after, household)
-    and seconds_of(after, household).size == max(passed, earlier.size)
+    and seconds_of(after, household).size == max(seconds_passed(before, now), earlier.size)
     and every offset, second in seconds_of(after, household) {
       if offset < earlier.size {
         second == earlier[offset]

@@ -52,6 +52,42 @@ spec fn Keeper.exceeds_target(self, mine: Site, index: Int, rate: Int, now: Mome
   @projection(household.name, rate, now) > household.target * 900
 }
 
+// ## Listening
+
+spec fn keeps_periods(before: Keeper, after: Keeper) -> Bool {
+  before.ledger.periods.size <= after.ledger.periods.size
+    and every at, period in before.ledger.periods { after.ledger.periods[at].start == period.start }
+}
+
+spec fn Keeper.seconds_in(self, period: Int, household: Str) -> [tally.Second] {
+  found = @ledger.periods.get(period) else return []
+  seconds_of(found, household)
+}
+
+spec fn has_listened(
+  before: Keeper,
+  after: Keeper,
+  household: Household,
+  readings: [Reading],
+  now: Moment,
+) -> Bool {
+  name = household.name
+  after.background(name) >= household.background and every at, period in after.ledger.periods {
+    has_counted(before.seconds_in(at, name), period, name, readings, now)
+  }
+}
+
+spec fn is_untouched(before: Keeper, after: Keeper, household: Str) -> Bool {
+  after.background(household) == before.background(household)
+    and every at in 0..after.ledger.periods.size {
+      after.seconds_in(at, household) == before.seconds_in(at, household)
+    }
+}
+
+spec fn Keeper.running_modes(self, mine: Site) -> [Mode] {
+  mine.machines.map(machine => @standing(machine.name).running())
+}
+
 // ## Requests
 
 spec fn sent_to(requests: [Request], machine: Str) -> Mode? {
@@ -339,4 +375,17 @@ proof fn Keeper.rate_is_the_tables(
   require @is_outlook(outlook, mine, index, now), modes.size == mine.machines.size
   claim rate_of(outlook, modes)
     == outlook.background + table_rate(mine, index, @winds.to_plan_for(), modes)
+}
+
+proof fn table_rate_adds_up(
+  mine: Site,
+  household: Int,
+  winds: [wind.Wind],
+  modes: [Mode],
+  at: Int,
+) {
+  require 0 <= at < modes.size
+  claim table_rate(mine, household, winds, modes[..at + 1])
+    == table_rate(mine, household, winds, modes[..at])
+      + mine.contributions.worst(household, at, winds, modes[at])
 }
