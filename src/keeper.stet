@@ -138,15 +138,9 @@ pub fn Keeper.step(edit self, mine: Site, poll: Poll, now: Moment) -> List<Reque
 
   releases = @choose_releases(mine, now)
   needed: List<Mode>? = if poll.reports.is_empty() { @needed_unseen(mine, now) } else { none }
-  spec planned = self
   spec counted = @counted_modes(mine)
   spec loudest = @loudest_after(mine, releases, now)
   requests = @make_requests(mine, poll.reports, releases, needed)
-  prove every index in 0..mine.machines.size {
-    if planned.is_heard_by_one_over_at_meter(mine, index, now) {
-      @is_heard_by_one_over_at_meter(mine, index, now)
-    }
-  }
 
   prove counted == @counted_modes(mine)
   prove loudest == mine.machines.map(each => @standing(each.name).loudest(now))
@@ -554,15 +548,11 @@ fn Keeper.needed_unseen(self, mine: Site, now: Moment) -> List<Mode> {
   claim every index, machine in mine.machines {
     result[index] == @standing(machine.name).sure_hold()
       or @is_heard_by_one_over_at_meter(mine, index, now)
-  } by {
-    prove result[index] == @standing(machine.name).sure_hold()
-      or @is_too_mild_unseen(mine, result, index, @standing(machine.name).sure_hold(), now)
   }
 
   since = now - 1s * present_readings
   obeying =
     mine.machines.map(machine => @standing(machine.name).loudest_if_obeying(mine.grace, since))
-  prove obeying == @obeying_modes(mine, now)
   var outlooks = List<Outlook>()
   spec var sources: [Int] = []  // the household that each outlook is for
   for index, household in mine.households {

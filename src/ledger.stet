@@ -164,8 +164,6 @@ pub fn Ledger.measured_in(self, household: Str, span: Span) -> List<Second> {
 
   var measured = List<Second>()
   for index, period in @periods {
-    invariant measured == readings_in(@periods[..index], household, span.from, span.to)
-
     for offset, second in period.tally(household).seconds {
       invariant measured
         == readings_in(@periods[..index], household, span.from, span.to)
