@@ -1,0 +1,276 @@
+// The second half of a step, which stands machines down, releases them and makes the requests.
+part of keeper
+
+// A meter's present level is the average of this many of its latest readings, which is one round's.
+const present_readings = 5
+
+fn Keeper.forecast(self, household: Household) -> Forecast {
+  @forecasts.get(household.name) else panic("every household has been listened to")
+}
+
+// Call this only after a step at `now`.
+pub fn Keeper.outlook(self, mine: Site, index: Size, now: Moment) -> Outlook {
+  claim @is_outlook(result, mine, index, now)
+  claim result.background == @background(mine.households[index].name)
+  claim result.ceiling == mine.households[index].target
+
+  household = mine.households[index]
+  so_far = @ledger.current(now).tally(household.name)
+  Outlook {
+    spent: so_far.usage().total(),
+    seconds_left: so_far.seconds_left(),
+    background: @forecast(household).background,
+    levels: mine.contributions.at(index, @winds.possible()),
+    ceiling: household.target,
+  }
+}
+
+fn Keeper.stand_machines_down(edit self, mine: Site, taken_back: Map<Text, Mode>, now: Moment) {
+  claim adds_no_blame(old @events, @events)
+  claim every machine in mine.machines {
+    may_have_stood_down((old self).standing(machine.name), @standing(machine.name), now)
+  }
+
+  claim every index in 0..mine.households.size { @is_protected(mine, index, now) }
+  claim every index, machine in mine.machines {
+    earlier = (old self).standing(machine.name).asked
+    @standing(machine.name).asked == earlier or @is_needed(mine, index, earlier, now)
+  }
+
+  outlooks = List.filled_by(mine.households.size, index => @outlook(mine, index, now))
+  machines = mine.machines.map(machine => {
+    held = @standing(machine.name)
+    stand_down.Machine {
+      asked: held.asked,
+      counted: held.counted(),
+      production: machine.production,
+    }
+  })
+
+  before = machines.map(machine => machine.counted)
+  is_over = outlooks.map(each => each.is_over(each.rate(before)))
+
+  modes = stand_down.choose_modes(outlooks, machines)
+  prove every index, outlook in outlooks {
+    rate_of(outlook, modes) == @rate(mine, index, modes)
+  } by {
+    @rate_is_the_tables(outlook, mine, index, modes, now)
+  }
+
+  for index, to in modes {
+    invariant adds_no_blame(old @events, @events)
+    invariant every at, each in mine.machines {
+      if at < index and modes[at] != before[at] {
+        has_stood_down((old self).standing(each.name), @standing(each.name), modes[at], now)
+      } else {
+        @standing(each.name) == (old self).standing(each.name)
+      }
+    }
+
+    name = mine.machines[index].name
+    is_request = to != before[index]
+    if taken_back.get(name) is some(undone) and not (is_request and to == undone) {
+      @log(:withdrawn(name, undone), now)
+    }
+
+    if not is_request { continue }
+    var helped = List<Text>()
+    for at, household in mine.households {
+      if is_over[at] and outlooks[at].change(index, before[index], to) < 0 {
+        helped.push(household.name)
+      }
+    }
+
+    @standings.get_or_insert(name, Standing()).stand_down(to, now)
+    @log(:stood_down(name, to, helped), now)
+  }
+
+  prove modes == @counted_modes(mine)
+  prove every index, machine in machines {
+    every milder: Mode {
+      if stand_down.is_milder(machine, modes[index], milder) {
+        @is_too_mild(mine, index, modes[index], milder, now)
+      }
+    }
+  } by {
+    prove every household, outlook in outlooks {
+      if stand_down.would_be_over(outlook, modes, index, milder) {
+        @would_be_over(mine, household, index, modes[index], milder, now)
+          and @is_too_mild(mine, index, modes[index], milder, now)
+      }
+    }
+  }
+}
+
+// With no reports, the plan has every machine at full speed, and a fleet system that came back in
+// mid-round would take all of it. But it may also be taking requests without reporting. So this
+// finds what the meters call for, beyond the holds that it's known to have.
+fn Keeper.needed_unseen(self, mine: Site, now: Moment) -> List<Mode> {
+  claim @is_what_meters_need(mine, result, now)
+  claim every index, machine in mine.machines {
+    result[index] == @standing(machine.name).sure_hold()
+      or @is_heard_by_one_over_at_meter(mine, index, now)
+  }
+
+  since = now - 1s * present_readings
+  obeying =
+    mine.machines.map(machine => @standing(machine.name).loudest_if_obeying(mine.grace, since))
+  var outlooks = List<Outlook>()
+  spec var sources: [Int] = []  // the household that each outlook is for
+  for index, household in mine.households {
+    invariant sources.size == outlooks.size
+    invariant every at, source in sources {
+      0 <= source < index and @is_unseen_outlook(outlooks[at], mine, source, now)
+    }
+
+    invariant every earlier in 0..index {
+      sources.has(earlier) or not @is_over_at_meter(mine, earlier, now)
+    }
+
+    outlook = @outlook(mine, index, now)
+    level = @present_level(household, now)
+    if not outlook.is_over(level) { continue }
+    proof @rate_is_the_tables(outlook, mine, index, obeying, now)
+    unexplained = max(level - outlook.rate(obeying), 0)
+    outlooks.push(Outlook { ..outlook, background: outlook.background + unexplained })
+    spec sources += [index]
+  }
+
+  machines = mine.machines.map(machine => {
+    hold = @standing(machine.name).sure_hold()
+    stand_down.Machine { asked: hold, counted: hold, production: machine.production }
+  })
+
+  modes = stand_down.choose_modes(outlooks, machines)
+  prove every at, outlook in outlooks {
+    rate_of(outlook, modes) == @unseen_rate(mine, sources[at], modes, now)
+  } by {
+    @rate_is_the_tables(outlook, mine, sources[at], modes, now)
+  }
+
+  prove every source in sources {
+    if @exceeds_target(mine, source, @unseen_rate(mine, source, modes, now), now) {
+      every index, mode in modes { @level(mine, source, index, mode) == 0 }
+    }
+  }
+
+  prove every index, machine in machines {
+    every milder: Mode {
+      if stand_down.is_milder(machine, modes[index], milder) {
+        @is_too_mild_unseen(mine, modes, index, milder, now)
+      }
+    }
+  } by {
+    prove every at, outlook in outlooks {
+      if stand_down.would_be_over(outlook, modes, index, milder) {
+        @would_be_over_unseen(mine, sources[at], modes, index, milder, now)
+          and @is_too_mild_unseen(mine, modes, index, milder, now)
+      }
+    }
+  }
+
+  modes
+}
+
+// A lost meter is taken to hear its forecast.
+fn Keeper.present_level(self, household: Household, now: Moment) -> Int {
+  claim result == @meter_level(household.name, now)
+
+  measured = @ledger.measured_in(household.name, Span { from: now - meter_life, to: now })
+  latest = measured.last_items(present_readings)
+  if latest.is_empty() {
+    Forecast { machines, background } = @forecast(household)
+    return machines + background
+  }
+
+  latest.sum(second => second.heard else 0).ceil_div(latest.size)
+}
+
+fn Keeper.choose_releases(self, mine: Site, now: Moment) -> List<Mode> {
+  claim result.size == mine.machines.size
+  claim every index, machine in mine.machines {
+    held = @standing(machine.name)
+    result[index] == held.asked
+      or (result[index].rank > held.asked.rank
+        and result[index].rank >= held.loudest(now).rank
+        and held.has_rested(now)
+        and @would_have_room(mine, index, @loudest_after(mine, result, now), now))
+  }
+
+  households = List.filled_by(mine.households.size, index => release.Household {
+    outlook: @cautious_outlook(mine, index, now),
+    is_measured: @is_measured(mine.households[index].name, now),
+  })
+
+  machines = mine.machines.map(machine => {
+    held = @standing(machine.name)
+    release.Machine {
+      asked: held.asked,
+      counted: held.loudest(now),
+      has_rested: held.has_rested(now),
+      production: machine.production,
+    }
+  })
+
+  planned = release.choose_requests(households, machines)
+  spec modes = @loudest_after(mine, planned, now)
+  prove modes == release.running(machines, planned)
+  prove every index, each in households {
+    rate_of(each.outlook, modes) >= @rate(mine, index, modes)
+  } by {
+    @rate_is_the_tables(each.outlook, mine, index, modes, now)
+  }
+
+  planned
+}
+
+// The outlook that a release has to fit. It's never quieter than the meter's last minute, so the
+// table can't make room that the meter hasn't shown.
+fn Keeper.cautious_outlook(self, mine: Site, index: Size, now: Moment) -> Outlook {
+  claim result.ceiling <= mine.households[index].limit
+  claim @is_outlook(result, mine, index, now)
+  claim result.background >= @background(mine.households[index].name)
+  claim result.ceiling == mine.households[index].release_mark
+
+  household = mine.households[index]
+  Forecast { machines, background } = @forecast(household)
+  heard = @recent_average(household.name, now, second => second.heard else 0)
+  Outlook {
+    ..@outlook(mine, index, now),
+    background: if heard is some(level) { max(background, level - machines) } else { background },
+    ceiling: household.release_mark,
+  }
+}
+
+fn Keeper.make_requests(
+  edit self,
+  mine: Site,
+  reports: Map<Text, Report>,
+  planned: [Mode],
+  needed: List<Mode>?,
+) -> List<Request> {
+  claim has_one_each_at_most(result, mine)
+  claim every index in 0..mine.machines.size {
+    has_made_request(old self, self, mine, reports, planned, needed, result, index)
+  }
+
+  var requests = List<Request>()
+  for index, machine in mine.machines {
+    invariant has_one_each_at_most(requests, mine)
+    invariant every at, each in mine.machines {
+      if at < index {
+        has_made_request(old self, self, mine, reports, planned, needed, requests, at)
+      } else {
+        @standing(each.name) == (old self).standing(each.name)
+          and sent_to(requests, each.name) is none
+      }
+    }
+
+    edit held = @standings.get_or_insert(machine.name, Standing())
+    called_for = needed.map(modes => modes[index])
+    mode = held.request(planned[index], reports.get(machine.name), called_for) else continue
+    requests.push(Request { machine: machine.name, mode })
+  }
+
+  requests
+}

@@ -1,0 +1,239 @@
+// The first half of a step, which takes in the wind, the reports and the readings.
+part of keeper
+
+// The noise that the table doesn't explain is averaged over this long.
+const background_window = 1m
+
+// A meter is lost when it has no reading this recent.
+const meter_life = 30s
+
+fn Keeper.observe_wind(edit self, latest: Observation?, now: Moment) {
+  claim adds_no_blame(old @events, @events)
+
+  @winds.update(latest, now)
+  is_lost = not @winds.is_known()
+  if is_lost != @is_wind_lost {
+    @log(if is_lost { :wind_lost } else { :wind_back }, now)
+  }
+
+  @is_wind_lost = is_lost
+}
+
+// Returns the requests that are to be decided afresh in this round, by machine.
+fn Keeper.check_machines(
+  edit self,
+  mine: Site,
+  reports: Map<Text, Report>,
+  now: Moment,
+) -> Map<Text, Mode> {
+  claim every machine in mine.machines {
+    has_taken_in(
+      (old self).standing(machine.name),
+      @standing(machine.name),
+      reports.get(machine.name),
+      mine.grace,
+      now,
+    )
+  }
+
+  claim adds_fair_events(old self, self, mine)
+  claim every machine in mine.machines {
+    reports_fault(old self, self, machine.name, reports.get(machine.name), mine.grace, now)
+  }
+
+  var taken_back = Map<Text, Mode>()
+  for index, machine in mine.machines {
+    invariant (old @events).is_prefix_of(@events)
+    invariant every event in @events[(old @events).size..] {
+      if event.what is :checked(name, asked, _, :ignored) {
+        @standing(name).is_at_fault(asked, mine.grace)
+          and any at in 0..index { mine.machines[at].name == name }
+      }
+    }
+
+    invariant every at, each in mine.machines {
+      at >= index
+        or reports_fault(old self, self, each.name, reports.get(each.name), mine.grace, now)
+    }
+
+    invariant every at, each in mine.machines {
+      if at < index {
+        has_taken_in(
+          (old self).standing(each.name),
+          @standing(each.name),
+          reports.get(each.name),
+          mine.grace,
+          now,
+        )
+      } else {
+        @standing(each.name) == (old self).standing(each.name)
+      }
+    }
+
+    undone = @check_machine(machine.name, reports.get(machine.name), mine.grace, now) else continue
+    taken_back[machine.name] = undone
+  }
+
+  taken_back
+}
+
+// Returns the machine's request if that was taken back.
+fn Keeper.check_machine(
+  edit self,
+  name: Text,
+  report: Report?,
+  grace: Duration,
+  now: Moment,
+) -> Mode? {
+  claim has_taken_in((old self).standing(name), @standing(name), report, grace, now)
+  claim every other: Text {
+    other == name or @standing(other) == (old self).standing(other)
+  }
+
+  claim reports_fault(old self, self, name, report, grace, now)
+  claim (old @events).is_prefix_of(@events)
+  claim every event in @events[(old @events).size..] {
+    if event.what is :checked(blamed, asked, _, :ignored) {
+      blamed == name and @standing(name).is_at_fault(asked, grace)
+    }
+  }
+
+  var machine = @standing(name)
+  undone = if report is some(latest) { machine.take_back(latest, now) } else { none }
+  was_asked = machine.asked
+  change = machine.check(report, grace, now)
+  if was_asked.is_quieter_than(machine.asked) { @log(:released(name, machine.asked), now) }
+
+  if machine.asked.is_quieter_than(was_asked) {
+    @log(:checked(name, machine.asked, machine.running(), :waiting), now)
+  }
+
+  // Full speed is no request, so there's nothing to comply with. One that's taken late is waited
+  // for again, which isn't news.
+  if change is some(compliance) and compliance is not :waiting and machine.asked is not :full {
+    @log(:checked(name, machine.asked, machine.running(), compliance), now)
+  }
+
+  @standings[name] = machine
+  undone
+}
+
+fn Keeper.listen_to_meters(edit self, mine: Site, readings: Map<Text, List<Reading>>, now: Moment) {
+  claim adds_no_blame(old @events, @events)
+  claim keeps_periods(old self, self)
+  claim every household in mine.households {
+    has_listened(old self, self, household, readings.get(household.name) else [], now)
+  }
+
+  for index, household in mine.households {
+    invariant keeps_periods(old self, self) and @ledger.periods.size == (old @ledger).periods.size
+    invariant every at, each in mine.households {
+      if at < index {
+        has_listened(old self, self, each, readings.get(each.name) else [], now)
+      } else {
+        is_untouched(old self, self, each.name)
+      }
+    }
+
+    @listen(mine, index, readings.get(household.name) else [], now)
+  }
+}
+
+fn Keeper.listen(edit self, mine: Site, index: Size, readings: [Reading], now: Moment) {
+  claim adds_no_blame(old @events, @events)
+  claim keeps_periods(old self, self) and @ledger.periods.size == (old @ledger).periods.size
+  claim has_listened(old self, self, mine.households[index], readings, now)
+  claim every other: Text {
+    other == mine.households[index].name or is_untouched(old self, self, other)
+  }
+
+  // **Never silence (rule 2).** A second that's missing has at least the table's figure, for the
+  // machines as they were last seen.
+  claim every at, period in @ledger.periods {
+    earlier = seconds_of((old @ledger).periods[at], mine.households[index].name)
+    every offset, second in seconds_of(period, mine.households[index].name) {
+      offset < earlier.size
+        or second.forecast.machines
+          >= table_rate(mine, index, @winds.to_plan_for(), (old self).running_modes(mine))
+    }
+  }
+
+  household = mine.households[index]
+  name = household.name
+  machines = @machine_noise(mine, index)
+  previous = @forecasts.get(name) else Forecast { machines, background: household.background }
+
+  // A machine may have changed at any time since the last poll, so the louder figure counts.
+  @ledger.advance(name, now, Forecast { ..previous, machines: max(machines, previous.machines) })
+  for count, reading in readings {
+    invariant @ledger.periods.size == (old @ledger).periods.size
+    invariant every at, period in @ledger.periods {
+      was = (old @ledger).periods[at]
+      others_are_alike(was, period, name)
+        and has_counted(seconds_of(was, name), period, name, readings[..count], now)
+    }
+
+    invariant every at, period in @ledger.periods {
+      every offset, second in seconds_of(period, name) {
+        offset < seconds_of((old @ledger).periods[at], name).size
+          or second.forecast.machines >= machines
+      }
+    }
+
+    @ledger.hear(name, reading)
+  }
+
+  unexplained =
+    @recent_average(name, now, second => (second.heard else 0) - second.forecast.machines)
+  background = max(unexplained else previous.background, household.background)
+  @forecasts[name] = Forecast { machines, background }
+  @check_meter(name, now)
+}
+
+fn Keeper.is_measured(self, household: Str, now: Moment) -> Bool {
+  claim result == @has_working_meter(household, now)
+
+  not @ledger.measured_in(household, Span { from: now - meter_life, to: now }).is_empty()
+}
+
+fn Keeper.check_meter(edit self, household: Str, now: Moment) {
+  // A keeper that starts as a period begins has had no seconds to ask for yet.
+  has_had_time = @ledger.periods.any(period => period.has(now - meter_life))
+  if @is_measured(household, now) {
+    if @lost_meters.swap_remove(household) { @log(:meter_back(household), now) }
+  } else if has_had_time and @lost_meters.add(household) {
+    @log(:meter_lost(household), now)
+  }
+}
+
+// The table's figure for a household, with the machines as they were last seen.
+fn Keeper.machine_noise(self, mine: Site, index: Size) -> Int {
+  claim result == table_rate(mine, index, @winds.to_plan_for(), @running_modes(mine))
+
+  levels = mine.contributions.at(index, @winds.possible())
+  spec modes = @running_modes(mine)
+  var noise = 0
+  for at, machine in mine.machines {
+    invariant noise == table_rate(mine, index, @winds.to_plan_for(), modes[..at])
+
+    noise += levels[at].at(@standing(machine.name).running())
+    proof table_rate_adds_up(mine, index, @winds.to_plan_for(), modes, at)
+  }
+
+  noise
+}
+
+// Averages `energy` over the measured seconds of the last minute, if there are any.
+fn Keeper.recent_average(
+  self,
+  household: Str,
+  now: Moment,
+  energy: fn(tally.Second) -> Int,
+) -> Int? {
+  seconds = @ledger.measured_in(household, Span { from: now - background_window, to: now })
+  if seconds.is_empty() {
+    none
+  } else {
+    seconds.sum(second => energy(second)).ceil_div(seconds.size)
+  }
+}
