@@ -31,6 +31,10 @@ fn Keeper.stand_machines_down(edit self, mine: Site, taken_back: Map<Text, Mode>
     may_have_stood_down((old self).standing(machine.name), @standing(machine.name), now)
   }
 
+  claim before stand_down.choose_modes(_, given) {
+    given.map(machine => machine.production) == mine.machines.map(machine => machine.production)
+  }
+
   claim every index in 0..mine.households.size { @is_protected(mine, index, now) }
   claim every index, machine in mine.machines {
     earlier = (old self).standing(machine.name).asked
@@ -82,6 +86,9 @@ fn Keeper.stand_machines_down(edit self, mine: Site, taken_back: Map<Text, Mode>
     }
 
     @standings.get_or_insert(name, Standing()).stand_down(to, now)
+
+    // The invariant is only just proved without this.
+    prove has_stood_down((old self).standing(name), @standing(name), to, now)
     @log(:stood_down(name, to, helped), now)
   }
 

@@ -47,7 +47,10 @@ fn judge(mine: DrawnMine, take lines: List<Text>, take record: Text) {
     }
 
     if mine.spell(now).lost_meter is not none { continue }
-    for machine in 0..mine.machines.size { night.check_need(machine, now) }
+    for machine in 0..mine.machines.size {
+      night.check_need(machine, now)
+      night.check_waiting(machine, now)
+    }
   }
 
   for period in 0..(rounds[rounds.size - 1] - 1m) / 15m { night.check_entry(15m * period) }
@@ -156,7 +159,7 @@ fn Night.check_need(self, machine: Int, now: Duration) {
     @wanted(machine, now) is :stopped and @mine.request_at(machine, now - 1s).mode is :full
   milder = if could_slow { quieter(:slow, running) } else { running }
 
-  is_west = List.filled_by(25, round => now - 5s * round).any(at => @mine.spell(at).is_west)
+  is_west = @was_west_lately(now)
   expect List.filled_by(@mine.households.size, household => household).any(household => {
     rate = @mine.rate(household, is_west, other => {
       if other == machine { return milder }
@@ -165,6 +168,36 @@ fn Night.check_need(self, machine: Int, now: Duration) {
 
     @hears(household, machine) and @heading(household, now, rate) > 34.49
   })
+}
+
+// Rule 4: a hold that has stood for two minutes is lifted once there's plainly room.
+fn Night.check_waiting(self, machine: Int, now: Duration) {
+  if @wanted(machine, now) is :full or @may_have_sped_up_unseen(now) { return }
+  has_stood = List.filled_by(26, round => now - 5s * round).all(at => {
+    @mine.is_reported(machine, at) and not @mine.calls[machine].any(call => call.at == at)
+  })
+
+  if not has_stood { return }
+  is_west = @was_west_lately(now)
+  expect List.filled_by(@mine.households.size, household => household).any(household => {
+    released = @mine.rate(household, is_west, other => {
+      if other == machine { return :full }
+      allowed = louder(@wanted(other, now), @mine.request_at(other, now - 1s).mode)
+      louder(allowed, @mine.running(other, now))
+    })
+
+    // The table can't make room that the meter hasn't shown for a minute.
+    last_minute =
+      (@totals[household][now.seconds()] - @totals[household][now.seconds() - 60]) / 60.0
+    present = @mine.rate(household, is_west, other => @mine.running(other, now))
+    rate = released + max(last_minute - present, 0.0)
+    @hears(household, machine) and max(decibels(rate), @heading(household, now, rate)) > 33.99
+  })
+}
+
+// A wind counts for two minutes.
+fn Night.was_west_lately(self, now: Duration) -> Bool {
+  List.filled_by(25, round => now - 5s * round).any(at => @mine.spell(at).is_west)
 }
 
 // The noise of a machine that speeds up while it isn't reported is taken for background for a

@@ -245,6 +245,11 @@ pub fn Standing.loudest(self, now: Moment) -> Mode {
   claim if @taken.mode.rank > @asked.rank { result.rank >= @taken.mode.rank }
   claim if now - 5m < @asked_at { result.rank >= @asked.rank }
 
+  // Otherwise a parked machine takes up none.
+  claim if @asked_at <= now - 5m and @sure_hold().rank <= @asked.rank {
+    result == (@seen?.mode else :full)
+  }
+
   if @asked.is_quieter_than(@sure_hold()) { return louder(@sure_hold(), @running()) }
 
   // Setting the clock back mustn't give the room away early.
@@ -252,6 +257,8 @@ pub fn Standing.loudest(self, now: Moment) -> Mode {
 }
 
 pub fn Standing.has_rested(self, now: Moment) -> Bool {
+  claim result == (@asked_at <= now - 2m or now < @asked_at)
+
   not is_recent(@asked_at, shortest_hold, now)
 }
 
