@@ -3,6 +3,7 @@
 ## Open questions about the spec
 - **What if the fleet system takes requests but doesn't report?** Rules 4 and 9 clash there, since no report can judge a request. Rule 4 wins while a household's own meter shows it heading over, or is lost.
 - **What if the fleet system comes back having lost a hold that it had?** It's decided afresh like any request that it doesn't have, so the record may say that it "never reached the fleet system", though it once did.
+- **Is it an outage when the reports leave out just some machines?** It isn't taken for one, so rule 9 doesn't apply. After 15 seconds such a machine counts as at full speed, and it may be sent a stop although it's running slowly.
 
 ## Rules that must always hold
 1. My average is taken over sound energy, so a short loud spell isn't hidden by a long quiet one.
@@ -37,6 +38,7 @@
 - If the fleet system goes on reporting for the time to comply without taking a request, the record says that it was NOT taken, and others make up for it.
 - A machine is blamed only on a report that was asked for after its time was up, with times counted in whole seconds. Until there is one, it "could NOT be checked".
 - A machine that complies and then starts again is no longer counted on from that moment, and the record says so. So is one whose time is running when the clock is set back. Neither has "NOT complied" until it has had its time.
+- Times go by the clock, so setting it forward uses up a machine's time to comply.
 - A machine that ignores a request to slow may be asked to stop, and others make up for one that ignores that.
 - A machine that the fleet system hasn't reported for 15 seconds counts as at full speed.
 - When it's reported again, a request that the fleet system doesn't have is decided afresh, as though it had never been made. So is one that was planned in a round with no report, however short the gap. If it's dropped or changed, the record says that it was withdrawn, and that isn't a release.

@@ -11,6 +11,7 @@ type Night {
   fleet: Map<Text, Report> = Map(),
   wind: Wind = :calm,
   refusing: Text = "",      // a machine that ignores its requests
+  left_out: Text = "",      // one that isn't reported
   table_error: F64 = 0.0,   // how many decibels louder the machines are than the table says
   other_noise: F64 = 24.0,  // in decibels, at Ridge
   is_meter_up: Bool = true,
@@ -61,6 +62,7 @@ fn Night.run(edit self, length: Duration) {
     }
 
     poll.reports = @fleet
+    _ = poll.reports.swap_remove(@left_out)
     for request in @keeper.step(@mine, poll, now) {
       @fleet[request.machine] = Report { ..@report(request.machine), asked: request.mode }
       @keeper.acknowledge(request, now)
@@ -165,6 +167,31 @@ test "a hold from before the keeper started is noted, and released when there's 
     "5 truck complied, and is stopped.",
     "130 truck was released, and may run at full speed.",
   ]
+}
+
+test "a machine that complies and starts again is no longer counted on, and that's noted" {
+  var night = Night { wind: :w }
+  night.run(10s)
+  night.refusing = "dozer"
+  night.run(5s)
+  expect night.story() == [
+    "5 dozer was asked to run slowly, for Ridge.",
+    "10 dozer complied, and is running slowly.",
+    "15 dozer is at full speed, so it's no longer counted on to run slowly.",
+    "15 dozer was asked to stop, for Ridge.",
+  ]
+}
+
+test "a machine that's left out of the reports counts as at full speed after 15 seconds" {
+  var night = Night { wind: :w }
+  night.run(1m)
+  night.left_out = "dozer"
+  night.run(15s)
+  expect night.story().last_items(2) == [
+    "75 dozer could NOT be checked, so it's counted as at full speed.",
+    "75 dozer was asked to stop, for Ridge.",
+  ]
+  expect night.report("dozer").asked == :stopped
 }
 
 type Minutes = Int where 1 <= it <= 8
