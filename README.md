@@ -50,21 +50,42 @@ A mode is `full`, `slow` or `stopped`. `mode` is what the machine is doing, and 
 [NOTES.md](NOTES.md) has the finer rules.
 
 ## How sure it is
+The claims about a whole round are on `Keeper.step` in [src/keeper.stet](src/keeper.stet). They hold from any state and for any poll, and go by the readings, the table and the fleet system's reports. They don't say that those are true.
+
 **Proved**
-- A period's measured total is the sum of its seconds' energy. A missing second never counts as silence, and a gap never lowers the average.
-- Open periods never overlap. A period takes only the readings that fall in it, and a repeated second counts once.
-- After a stand-down is planned, a household is left over its target only if every machine that it hears is counted as stopped or has already been asked to stop. No single new request could be dropped or eased without leaving a household that hears the difference over its target.
-- Of the steps that are considered, the one with the most relief per unit of lost production is taken.
-- With all of a round's releases made, every household that hears a released machine has a working meter and a projection within its limit. No machine that meets the conditions for a release is kept waiting.
-- A machine whose time to comply is up counts as it was last seen, and not as it was asked. That an old report stops counting is only tested.
-- A machine is judged not to have complied only on a report from a whole time to comply after the request was taken. Dating that from the fleet system's answer is only tested, and so is that a machine at fault is blamed.
-- A request is taken back only if the fleet system's report doesn't show it, and never to less than the hold that it shows. One that it doesn't show after 15 seconds with no report, or that was planned since the last report, is always taken back, unless the report shows the keeper's own release.
+
+*Measuring*
+- A period's measured total is the sum of its seconds' energy. A missing second never counts as silence: it has at least the table's figure for the machines as they were seen when it was noted. A gap never lowers the average.
+- Each reading in a poll goes to its own second of its own period, if that period is open and the second has passed, and changes no other. A repeated second counts once, at the louder reading.
+- A period is closed only when it has ended, and becomes one entry. That waits until it has been written, and the state is saved before it is.
 - The verdict "within the limit" needs all 900 seconds measured, and "OVER" is given whenever the measured seconds alone break the limit.
 
+*Standing down and releasing*
+- A projection is the energy so far, plus the background and the table's figures in the worst of the recent winds. The background is never less than `background_db`.
+- After a round, a household is heading over its target only if every machine that it hears is counted as stopped or has been asked to stop.
+- No new request could be dropped, or eased from a stop to a slow that hasn't been asked for already, without leaving a household that hears the difference over its target.
+- The planner's best step has the most relief per unit of lost production of all that could be asked of any machine.
+- A machine is released only if every household that hears it has a working meter, and is within its limit in this quarter hour and in a whole one at the same rate. That counts the round's other releases, and earlier ones that no report has shown yet.
+- With the figures that it's given, the planner keeps no machine waiting that meets the conditions for a release.
+
+*Compliance and outages*
+- A machine whose time to comply is up counts as it was last seen, and at full speed once that was 15 seconds ago.
+- A round says "NOT complied" only on a report from a whole time to comply after the request's date. It does say so when a report shows that of the keeper's request, unless that's the machine's standing already.
+- That date is the time of the fleet system's answer, or of the first report that shows the request. A call that fails dates nothing.
+- When a machine is reported after 15 seconds with no report, or has a request that was planned since its last one, the plan starts again from what the fleet system has.
+- Only a safe release eases a hold that's reported, or that the keeper has sent since the last report. A hold that the fleet system doesn't show is sent in every round that has reports, unless the machine is released.
+- In a round with no reports, a new hold goes only to a machine that's heard by a household that's heading over at its meter's last five readings, or at its forecast if the meter is lost.
+- The fleet system is sent nothing but what a round decided.
+
 **Only tested**
-- The proofs of planning take each household's figures as given. Working those out from the readings, the wind and the table is only tested, against a simulated mine that judges by what a household really heard. So are listing the steps and their relief, and the conversion from decibels.
-- Through outages of the fleet system, and spells when it only fails to report, it takes just the requests that are needed, each by the first report. This is tested on drawn nights at the demo's mine.
-- The calls to the devices, the record's wording, and that it has each period once through kills, power cuts and a failing disk.
+- The conversion from decibels, reading the table, naming the wind, and working out the background from the last minute.
+- That the plan takes the best step each time, and then drops the costliest needless request. It's compared with a plain version.
+- That a hold is lifted once the meters show room, and that in a round with no reports the mildest hold that will do is sent.
+- How the rounds join up, through the worker's clock, a report's age and a restart. Drawn nights at drawn mines mix outages with kills, lost meters, partial reports and lost answers, and cross a quarter hour. Each round's blame and requests, and each entry, are judged by what really happened. They run on the keeper alone and on the real main. None has a request that takes effect after the next report.
+- The calls to the devices, the record's wording and its other lines, and that it has each period once through kills, power cuts and a failing disk.
 - The built program is run against the pretend mine, with up to 300 machines and 60 households.
+
+**Checked as it runs**
+- The site file, the table and `state.json` are checked as they're read. Nothing proves that the keeper can't panic: an overflow or a bad index would end it, and release nothing.
 
 Nothing can promise that a limit is met, since machines may refuse and other noise counts too. The record says when one wasn't.
