@@ -71,9 +71,9 @@ The claims about a whole round are on `Keeper.step` in [src/keeper.stet](src/kee
 *Compliance and outages*
 - A machine whose time to comply is up counts as it was last seen, and at full speed once that was 15 seconds ago.
 - A round says "NOT complied" only on a report from a whole time to comply after the request's date. It does say so when a report shows that of the keeper's request, unless that's the machine's standing already.
-- That date is the time of the fleet system's answer, or of the first report that shows the request. A call that fails dates nothing.
+- A request is dated when the fleet system has answered that it took it, or by the first report that shows it. A call that fails dates nothing.
 - When a machine is reported after 15 seconds with no report, or has a request that was planned since its last one, the plan starts again from what the fleet system has.
-- Only a safe release eases a hold that's reported, or that the keeper has sent since the last report. A hold that the fleet system doesn't show is sent in every round that has reports, unless the machine is released.
+- Only a safe release eases the hold that a report shows, or with no report, one that the keeper still wants and that may have arrived. A hold that the fleet system doesn't show is sent in every round that has reports, unless the machine is released.
 - In a round with no reports, a new hold goes only to a machine that's heard by a household that's heading over at its meter's last five readings, or at its forecast if the meter is lost.
 - The fleet system is sent nothing but what a round decided.
 
