@@ -1,13 +1,16 @@
 #!/usr/bin/env python3
 # Runs the built program against the demo's pretend mine, over real sockets and in real time: first
-# the demo's own site, and then one that's larger than any real mine.
+# the demo's own site, then one that's larger than any real mine, and then with nobody reading.
+import contextlib
 import datetime
 import json
 import os
 import pathlib
+import pty
 import resource
 import subprocess
 import sys
+import termios
 import time
 
 DEMO = pathlib.Path(__file__).resolve().parent.parent / "demo"
@@ -18,15 +21,19 @@ from mine import Mine
 PORT = int(os.environ["PORT"])
 
 
+def start_keeper(port, folder, **streams):
+    return subprocess.Popen(
+        [os.environ["PROGRAM"], "--site", folder / "site.json", "--table", folder / "table.csv", "--out", folder / "records"],
+        env={**os.environ, "FLEET_URL": f"http://127.0.0.1:{port}/fleet", "TZ": "UTC"},
+        **streams,
+    )
+
+
 def run_until(port, folder, is_done):
     """Runs the keeper until is_done(its output), and then stops it and returns that output."""
     output = folder / "output"
     with output.open("w") as file:
-        keeper = subprocess.Popen(
-            [os.environ["PROGRAM"], "--site", folder / "site.json", "--table", folder / "table.csv", "--out", folder / "records"],
-            env={**os.environ, "FLEET_URL": f"http://127.0.0.1:{port}/fleet", "TZ": "UTC"},
-            stdout=file,
-        )
+        keeper = start_keeper(port, folder, stdout=file)
     try:
         deadline = time.monotonic() + 60
         while not is_done(output.read_text()):
@@ -86,7 +93,40 @@ def large_site():
     assert all(mine.level(household, "w") <= 35 for household in households)
 
 
+def paused_terminal():
+    """As after Ctrl-S."""
+    _, terminal = pty.openpty()
+    termios.tcflow(terminal, termios.TCOOFF)
+    return terminal
+
+
+def full_pipe():
+    """As after `2>&1 | less`, once a screenful has been shown."""
+    _, pipe = os.pipe()
+    os.set_blocking(pipe, False)
+    with contextlib.suppress(BlockingIOError):
+        while True:
+            os.write(pipe, b"x" * 4096)
+    os.set_blocking(pipe, True)
+    return pipe
+
+
+def unread_output(port, name, stream):
+    mine, folder = start_mine(port, name, (DEMO / "site.json").read_text(), (DEMO / "table.csv").read_text())
+    keeper = start_keeper(port, folder, stdout=stream, stderr=stream)
+    try:
+        deadline = time.monotonic() + 20
+        while mine.modes["Dozer 1"] == "full":
+            assert keeper.poll() is None and time.monotonic() < deadline, f"nothing was asked with a {name}"
+            time.sleep(0.1)
+    finally:
+        keeper.kill()
+        keeper.wait()
+
+
 demo_site()
 large_site()
+unread_output(PORT + 2, "paused terminal", paused_terminal())
+unread_output(PORT + 3, "full pipe", full_pipe())
 usage = resource.getrusage(resource.RUSAGE_CHILDREN)
 print(f"the keeper used {usage.ru_utime + usage.ru_stime:.1f} s of CPU and {usage.ru_maxrss // 1024} MB")
