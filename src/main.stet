@@ -5,6 +5,7 @@ import cli
 import client
 import io
 import json
+import serving
 import sockets
 import system
 import ./devices
@@ -28,6 +29,9 @@ fn keep_watch(given: Setup, folder: Path) -> u8 {
   saved = state.load(folder) catch json.Error(e) {
     return report(1, "{folder.display()}/state.json is damaged: {e}")
   }
+
+  // A log line that nobody reads would otherwise block every task, as after Ctrl-S.
+  _serving = serving.begin()
 
   // The worker logs a device's failure once, where the client would log it at every call.
   with Http = client.new_pool(quiet: true) {
