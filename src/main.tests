@@ -356,6 +356,25 @@ test "with a full disk the households are still protected, and the record catche
   })
 }
 
+test "with a disk that hangs the households are still protected, and the record catches up" {
+  with_mine(() => {
+    keeper = start_command(arguments)
+    Peers.is_windy = false
+    wait(12s)
+    set_disk_fault(:stalled("records"))
+    Peers.is_windy = true
+    expect becomes_true(9s, () => dozer_is("slow"))
+
+    move_clock(16m)
+    wait_minutes(2)
+    expect keeper.stderr().count("trouble with the records") == 1
+
+    set_disk_fault(:ok)
+    expect becomes_true(70s, () => the_record().contains("dozer was asked to run slowly"))
+    stop(keeper)
+  })
+}
+
 test "of two keepers that start together, one runs" {
   with_mine(() => {
     keepers = tasks.map_index(2, _ => start_command(arguments))
