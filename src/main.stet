@@ -9,12 +9,17 @@ import serving
 import sockets
 import system
 import ./devices
+import ./disk
 import ./setup { BadSetup, Options, Setup }
 import ./state
 import ./worker
 
 // So each request is one that `Keeper.step` returned, and that its claims cover.
 claim never uses devices.Fleet.send except [worker.Worker.round]
+
+// So a disk that hangs can't hold the keeper up. The worker makes no other calls on files.
+claim before io.save(_, _) inside disk.in_time { true }
+claim before io.update(_, _, _, _) inside disk.in_time { true }
 
 fn report(exit_code: u8, message: Str) -> u8 {
   io.report(exit_code, "noise-keeper: {system.unquoted_line(message)}")

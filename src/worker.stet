@@ -25,6 +25,8 @@ type Worker {
 // Works until the task is canceled, and fails only if the state can't be saved then. No machine is
 // released at the end, since nothing would be watching over its neighbors.
 pub fn run(given: Setup, take saved: State, folder: Path) {
+  claim never uses files except [io.save, io.update]
+
   var worker = Worker { state: saved, folder }
   worker.announce(given, :started)
   loop {
