@@ -2,6 +2,7 @@
 import io
 import json { Json }
 import zone { Zone }
+import ./disk
 import ./energy { Loudness }
 import ./events { Event }
 import ./ledger { Period }
@@ -97,8 +98,10 @@ pub fn Entry.new(finished: Finished, households: [Household], local: Zone) -> En
 // Adds the entry to its night's file, unless it's there already. So it's safe to repeat after a
 // crash.
 pub fn write(folder: Path, entry: Entry) {
-  io.update("{folder}/night-of-{entry.night}.txt", contents => {
-    earlier = contents else []
-    if earlier.contains(entry.text) { copy earlier } else { concat([earlier, entry.text]) }
+  disk.in_time(() => {
+    io.update("{folder}/night-of-{entry.night}.txt", contents => {
+      earlier = contents else []
+      if earlier.contains(entry.text) { copy earlier } else { concat([earlier, entry.text]) }
+    })
   })
 }

@@ -2,6 +2,7 @@
 import io
 import json { Json }
 import zone { Zone }
+import ./disk
 import ./keeper { Keeper }
 import ./record { Entry }
 import ./site { Site }
@@ -32,7 +33,10 @@ pub fn State.finish_periods(edit self, mine: Site, local: Zone, ended_by: Moment
   }
 }
 
-fn State.save(self, folder: Path) { io.save("{folder}/state.json", json.encode(self)) }
+fn State.save(self, folder: Path) {
+  text = json.encode(self)
+  disk.in_time(() => io.save("{folder}/state.json", text))
+}
 
 // Saves the state, and then writes the entries that are waiting.
 pub fn State.store(edit self, folder: Path) {

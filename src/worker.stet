@@ -1,5 +1,6 @@
 // The loop. Each round polls every device at once, decides, and sends every request at once. Only
 // this task changes the keeper, so the calls share nothing.
+import cores
 import io
 import tasks
 import ./devices { Meter }
@@ -15,11 +16,16 @@ import ./standing
 
 const round_length = 5s
 
+// A disk that hangs is left alone for this long, since each try holds up a round and ties up a
+// thread.
+const disk_pause = 1m
+
 type Worker {
   state: State,
   folder: Path,
   troubles: Troubles = Troubles(),
   status_minute: Moment? = none,  // when the status was last printed
+  disk_hung_at: MonotonicTime? = none,
 }
 
 // Works until the task is canceled, and fails only if the state can't be saved then. No machine is
@@ -69,7 +75,7 @@ fn Worker.round(edit self, given: Setup) {
   @state.finish_periods(given.mine, given.local, now - late_allowance)
 
   // The households are still protected while the disk is failing.
-  @troubles.note("the records", @problem_storing())
+  @store()
   @send(given, requests)
   if not lines.is_empty() { @print(lines) }
 }
@@ -82,8 +88,18 @@ fn problem_printing(lines: [Text]) -> Text? {
   none
 }
 
+fn Worker.store(edit self) {
+  if @disk_hung_at is some(at) and Clock.monotonic() - at < disk_pause { return }
+  @troubles.note("the records", @problem_storing())
+}
+
 fn Worker.problem_storing(edit self) -> Text? {
-  @state.store(@folder) catch e { return "{e}" }
+  @state.store(@folder) catch e {
+    if e is not cores.Interrupted(_) { return "{e}" }
+    @disk_hung_at = Clock.monotonic()
+    return "the disk isn't answering"
+  }
+
   none
 }
 
