@@ -375,6 +375,17 @@ test "with a disk that hangs the households are still protected, and the record 
   })
 }
 
+test "a stop that has to wait for the fleet system still saves the state" {
+  with_mine(() => {
+    set_peer_behavior("fleet", Behavior { path: "/machines/dozer", response: :stall })
+    keeper = start_command(arguments)
+    wait(100ms)
+    set_disk_fault(:slow(1500ms))
+    stop(keeper)
+    expect (read_file("records/state.json") else "").contains(`"what":"stopped"`)
+  })
+}
+
 test "of two keepers that start together, one runs" {
   with_mine(() => {
     keepers = tasks.map_index(2, _ => start_command(arguments))
