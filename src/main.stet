@@ -40,7 +40,7 @@ fn keep_watch(given: Setup, folder: Path) -> u8 {
 
   // The worker logs a device's failure once, where the client would log it at every call.
   with Http = client.new_pool(quiet: true) {
-    (exit_code, _) = sockets.until_signal([:int, :term, :hup], 10s, () => {
+    (exit_code, _) = sockets.until_signal([:int, :term, :hup], 30s, () => {
       worker.run(given, saved, folder) catch e { return report(1, "the last save failed: {e}") }
       0
     })

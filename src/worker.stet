@@ -41,7 +41,8 @@ pub fn run(given: Setup, take saved: State, folder: Path) {
     if tasks.sleep(round_length - (Clock.monotonic() - began)) is not :woke { break }
   }
 
-  as_cleanup(() => worker.shut_down(given))
+  // Each wait here has its own limit. A shared one may have been used up by the last round's calls.
+  tasks.uncanceled(forever, () => worker.shut_down(given))
 }
 
 fn whole_second() -> Moment { Clock.now().round_down(1s) }
