@@ -219,6 +219,31 @@ test "a release that arrived as an outage began is recorded, and the stop after 
   })
 }
 
+// ## Holds that the fleet system no longer has
+
+test "a hold that was lifted by hand between two runs isn't said never to have arrived" {
+  with_script(Script { west: [(0s, 1m)] }, () => {
+    _ = events_until(1m)
+    expect Peers.mine.request("Dozer 1", :full, 2m)
+    wait_until(5m)
+    expect events_until(6m)
+      == ["22:05:00 The fleet system no longer has the request to Dozer 1 to run slowly."]
+  })
+}
+
+test "nor is one that the fleet system loses between two reports said not to have been taken" {
+  with_script(Script { west: all_night }, () => {
+    keeper = start_keeper()
+    wait_until(61s)
+    expect Peers.mine.request("Dozer 1", :full, 61s)
+    wait_until(2m)
+    main.stop(keeper)
+    expect not keeper.stdout().contains("NOT taken")
+    expect keeper.stdout()
+      .contains("22:01:05 The fleet system no longer has the request to Dozer 1 to run slowly.")
+  })
+}
+
 // ## Requests in a round with no report
 
 // The fleet system comes back between a round's poll and its requests.
