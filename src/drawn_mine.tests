@@ -156,6 +156,11 @@ pub fn DrawnMine.request(edit self, name: Str, mode: Mode, at: Duration) -> Bool
   fleet.answers
 }
 
+// The fleet system loses every hold, as when it restarts or someone lifts them by hand.
+pub fn DrawnMine.forget(edit self, at: Duration) {
+  for edit calls in @calls { calls.push(Call { at, mode: :full, is_taken: true }) }
+}
+
 // The request that the fleet system had at this time, as it first took it.
 pub fn DrawnMine.request_at(self, machine: Int, at: Duration) -> Call {
   var latest = Call { at: 0s, mode: :full, is_taken: true }

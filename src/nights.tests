@@ -1,5 +1,6 @@
 // These run the keeper through drawn nights at drawn mines, and judge it by what really happened.
 import json
+import random
 import zone
 import server/scenarios {
   FakeResponse, HostProcess, PeerRequest, Peers, move_clock, peer_address, start_command, wait,
@@ -258,30 +259,82 @@ fn DrawnMine.poll(self, watch: Keeper, now: Duration) -> Poll {
   poll
 }
 
-test "the rules hold through any night at any mine" (seed: u32) {
-  set_time_limit(120s)
-  var mine = DrawnMine(seed, 1m * (seed % 15), if seed % 4 == 0 { 32m } else { 20m })
-  given = mine.site()
+// Returns what the keeper printed, and its record. Holds are lost just before each of `forgets_at`.
+fn DrawnMine.run_keeper(edit self, forgets_at: [Duration] = []) -> (List<Text>, Text) {
+  given = @site()
   local = zone.parse_posix("NZDT-13") else panic("that's a zone")
   var saved = State { keeper: Keeper() }, lines = List<Text>()
-  for now in mine.rounds() {
-    if mine.spell(now).is_keeper_dead { continue }
+  for now in @rounds() {
+    if forgets_at.has(now) { @forget(now - 2s) }
+    if @spell(now).is_keeper_dead { continue }
     saved.keeper.open_period(start + now)
     earlier = saved.keeper.events.size
-    requests = saved.keeper.step(given, mine.poll(saved.keeper, now), start + now)
+    requests = saved.keeper.step(given, @poll(saved.keeper, now), start + now)
     lines += saved.keeper.events[earlier..].map(event => event.line(local))
     saved.finish_periods(given, local, start + now - 1m)
 
     // The state is saved before the requests are sent, so a kill loses their answers.
-    is_killed = mine.spell(now + 5s).is_keeper_dead
+    is_killed = @spell(now + 5s).is_keeper_dead
     if is_killed { saved = json.decode_saved<State>(json.encode(saved)) }
     for request in requests {
-      is_answered = mine.request(request.machine, request.mode, now)
+      is_answered = @request(request.machine, request.mode, now)
       if is_answered and not is_killed { saved.keeper.acknowledge(request, start + now) }
     }
   }
 
-  judge(mine, lines, saved.unwritten.map(entry => entry.text).join(""))
+  (lines, saved.unwritten.map(entry => entry.text).join(""))
+}
+
+test "the rules hold through any night at any mine" (seed: u32) {
+  set_time_limit(120s)
+  var mine = DrawnMine(seed, 1m * (seed % 15), if seed % 4 == 0 { 32m } else { 20m })
+  (lines, record) = mine.run_keeper()
+  judge(mine, lines, record)
+}
+
+// Whether the fleet system reported this request in this round.
+fn DrawnMine.has_shown(self, machine: Int, mode: Mode, at: Duration) -> Bool {
+  @is_reported(machine, at) and @request_at(machine, at - 1s).mode == mode
+}
+
+// Whether a report or an answer has told the keeper of this request, since it was last made.
+fn DrawnMine.has_owned_to(self, lines: [Text], machine: Int, mode: Mode, now: Duration) -> Bool {
+  asking = "{@machines[machine].name} was asked to {mode.verb}"
+  earlier = @rounds().filter(at => at < now)
+  since = earlier.last_where(at => lines.any(line => line.starts_with("{clock(at)} {asking}")))
+  earlier.filter(at => at >= (since else 0s)).any(at => {
+    is_answered = @spell(at).fleet.answers and not @spell(at + 5s).is_keeper_dead
+    @has_shown(machine, mode, at)
+      or (is_answered and @calls[machine].any(call => call.at == at and call.mode == mode))
+  })
+}
+
+test "whatever holds the fleet system loses, the record is true to what it has said" (seed: u32) {
+  set_time_limit(120s)
+  var mine = DrawnMine(seed, 0s, 10m), rng = random.new(seed)
+  (lines, _) = mine.run_keeper(mine.rounds().filter(_ => rng.chance(0.05)))
+  for now in mine.rounds() {
+    said = lines.filter(line => line.starts_with(clock(now)))
+    for index, machine in mine.machines {
+      for mode in [Mode.slow, Mode.stopped] {
+        request = "request to {machine.name} to {mode.verb}"
+        if said.any(line => line.contains("{request} was withdrawn. It never reached")) {
+          expect not mine.has_owned_to(lines, index, mode, now)
+        }
+
+        if said.any(line => line.contains("no longer has the {request}")) {
+          expect mode.is_quieter_than(mine.request_at(index, now - 1s).mode)
+          expect mine.has_owned_to(lines, index, mode, now)
+        }
+
+        refusal = "NOT taken the request to {mode.verb}"
+        if said.any(line => line.contains(machine.name) and line.contains(refusal)) {
+          reported = mine.rounds().last_where(at => at < now and mine.is_reported(index, at))
+          expect not mine.has_shown(index, mode, reported else 0s)
+        }
+      }
+    }
+  }
 }
 
 // ## The real main, from shortly before a quarter hour ends
