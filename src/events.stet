@@ -17,6 +17,7 @@ pub type Happening =
   | started
   | stopped
   | withdrawn(machine: Text, asked: Mode)
+  | hold_lost(machine: Text, asked: Mode)
 
 pub Event is Json
 
@@ -31,6 +32,8 @@ pub fn Happening.describe(self) -> Text {
     :released(machine, to) => "{machine} was released, and may {to.verb}."
     :withdrawn(machine, asked) =>
       "The request to {machine} to {asked.verb} was withdrawn. It never reached the fleet system."
+    :hold_lost(machine, asked) =>
+      "The fleet system no longer has the request to {machine} to {asked.verb}."
     :checked(machine, asked, running, compliance) => match compliance {
       :waiting => "{machine} already had a request to {asked.verb}."
       :complied => "{machine} complied, and is {running.words}."

@@ -19,7 +19,7 @@ fn Keeper.observe_wind(edit self, latest: Observation?, now: Moment) {
   @is_wind_lost = is_lost
 }
 
-// Returns the requests that are to be decided afresh in this round, by machine.
+// Returns the requests that never arrived, and are to be decided afresh in this round, by machine.
 fn Keeper.check_machines(
   edit self,
   mine: Site,
@@ -77,7 +77,7 @@ fn Keeper.check_machines(
   taken_back
 }
 
-// Returns the machine's request if that was taken back.
+// Returns the machine's request if that never arrived, and was taken back.
 fn Keeper.check_machine(
   edit self,
   name: Text,
@@ -98,7 +98,8 @@ fn Keeper.check_machine(
     }
   }
 
-  var machine = @standing(name)
+  earlier = @standing(name)
+  var machine = earlier
   undone = if report is some(latest) { machine.take_back(latest, now) } else { none }
   was_asked = machine.asked
   change = machine.check(report, grace, now)
@@ -108,14 +109,22 @@ fn Keeper.check_machine(
     @log(:checked(name, machine.asked, machine.running(), :waiting), now)
   }
 
+  // A request that the fleet system has lost mustn't be said never to have got there.
+  is_lost = undone is not none and earlier.has_arrived
+  if is_lost { @log(:hold_lost(name, earlier.asked), now) }
+
   // Full speed is no request, so there's nothing to comply with. One that's taken late is waited
   // for again, which isn't news.
   if change is some(compliance) and compliance is not :waiting and machine.asked is not :full {
-    @log(:checked(name, machine.asked, machine.running(), compliance), now)
+    if compliance is :undelivered and earlier.seen?.asked == machine.asked {
+      @log(:hold_lost(name, machine.asked), now)
+    } else {
+      @log(:checked(name, machine.asked, machine.running(), compliance), now)
+    }
   }
 
   @standings[name] = machine
-  undone
+  if is_lost { none } else { undone }
 }
 
 fn Keeper.listen_to_meters(edit self, mine: Site, readings: Map<Text, List<Reading>>, now: Moment) {

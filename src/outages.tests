@@ -244,6 +244,16 @@ test "nor is one that the fleet system loses between two reports said not to hav
   })
 }
 
+test "nor is a stop that was released in an outage, and then replaced by a request to slow" {
+  with_script(Script { west: [(0s, 5s), (4m, 1h)], no_reports: [(1m, 5m)] }, () => {
+    expect Peers.mine.request("Dozer 1", :stopped, 0s)
+    events = events_until(305s)
+    expect Peers.mine.request_at("Dozer 1", 299s).mode == :slow
+    expect events.has("22:05:00 The fleet system no longer has the request to Dozer 1 to stop.")
+    expect not events.any(line => line.contains("Dozer 1 to stop was withdrawn"))
+  })
+}
+
 // ## Requests in a round with no report
 
 // The fleet system comes back between a round's poll and its requests.

@@ -35,7 +35,8 @@ pub type Standing {
   pub readonly asked: Mode = :full,
   pub readonly compliance: Compliance = :complied,
   pub readonly seen: Report? = none,
-  offered: Mode? = none,  // a release that the fleet system hasn't confirmed
+  pub readonly has_arrived: Bool = true,  // the fleet system has had `asked`, if only for a time
+  offered: Mode? = none,                  // a release that the fleet system hasn't confirmed
   taken: Taken = Taken {},
   strictest: Mode = :stopped,  // the most that the fleet system may have, if every call arrived
   asked_at: Moment = Moment.epoch(),
@@ -51,7 +52,7 @@ pub fn Standing.new() -> Standing { Standing { strictest: :full } }
 fn is_recent(at: Moment, limit: Duration, now: Moment) -> Bool { now - limit < at <= now }
 
 pub fn Standing.stand_down(edit self, to: Mode, now: Moment) {
-  (@asked, @asked_at, @compliance) = (to, now, :waiting)
+  (@asked, @asked_at, @compliance, @has_arrived) = (to, now, :waiting, false)
 }
 
 // The machine is still held until a report shows the release. So a release that was lost is decided
@@ -123,6 +124,7 @@ pub fn Standing.acknowledge(edit self, mode: Mode, at: Moment) {
   claim has_acknowledged(old self, self, mode, at)
 
   @strictest = mode
+  if mode == @asked { @has_arrived = true }
   if not mode.is_quieter_than(@sure_hold()) { return }
   (@taken, @offered) = (Taken { mode, at }, none)
 
@@ -187,6 +189,7 @@ pub fn Standing.check(edit self, report: Report?, grace: Duration, now: Moment) 
 
     // The fleet system has a hold that the keeper has lost track of, as after a crash.
     if latest.asked.is_quieter_than(@asked) { @stand_down(latest.asked, now) }
+    if latest.asked == @asked { @has_arrived = true }
     if latest.asked != @taken.mode or @taken.may_be_newer {
       @taken = Taken { mode: latest.asked, at: now }
     }
@@ -338,7 +341,8 @@ pub spec fn remembers(before: Standing, after: Standing, report: Report?, sent: 
 
 pub spec fn has_stood_down(before: Standing, after: Standing, to: Mode, now: Moment) -> Bool {
   to.rank < min(before.asked.rank, before.counted().rank)
-    and after == Standing { ..before, asked: to, asked_at: now, compliance: :waiting }
+    and after
+      == Standing { ..before, asked: to, asked_at: now, compliance: :waiting, has_arrived: false }
 }
 
 // `sent` is what went to the fleet system, for the arguments of `Standing.request`.
