@@ -150,6 +150,14 @@ test "while a meter hangs, a machine that obeys in time isn't blamed on an early
   })
 }
 
+test "nor is it stopped on one" {
+  with_script(Script { west: [(1m, 1h)], time_to_obey: each(27s, 30s) }, () => {
+    hang_creek_meter()
+    _ = events_until(150s)
+    expect taken() == ["22:01:04 Dozer 1 slow"]
+  })
+}
+
 test "while a meter hangs, a machine that ignores its requests is still made up for, and blamed" {
   with_script(Script { west: [(1m, 1h)], is_dozer_deaf: true }, () => {
     hang_creek_meter()
