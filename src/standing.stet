@@ -179,6 +179,11 @@ pub fn Standing.check(edit self, report: Report?, grace: Duration, now: Moment) 
       and @seen_at <= now
   }
 
+  // **Its whole time.** A report from before that was up leaves the machine counted on.
+  claim if report is some(latest) and @taken.mode == @asked and @taken.has_grace {
+    @taken.at <= now - (grace + 1s * latest.seconds_old) or @compliance is :waiting
+  }
+
   // A request that a report is the first to show has the whole of that period ahead of it.
   claim if report is some(latest) and latest.asked != (old @taken).mode { @taken.at == now }
   claim if report is not none and (old @taken).may_be_newer { @taken.at == now }
