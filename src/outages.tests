@@ -161,13 +161,12 @@ test "nor is it stopped on one" {
 test "while a meter hangs, a machine that ignores its requests is still made up for, and blamed" {
   with_script(Script { west: [(1m, 1h)], is_dozer_deaf: true }, () => {
     hang_creek_meter()
-    expect events_until(135s).filter(line => line.contains("NOT")) == [
-      "22:01:34 Dozer 1 could NOT be checked, so it's counted as at full speed.",
-      "22:02:04 Dozer 1 could NOT be checked, so it's counted as at full speed.",
-      "22:02:09 Dozer 1 has NOT complied with the request to stop. It's at full speed.",
+    expect events_until(140s).filter(line => line.contains("NOT")) == [
+      "22:01:39 Dozer 1 has NOT complied with the request to run slowly. It's at full speed.",
+      "22:02:14 Dozer 1 has NOT complied with the request to stop. It's at full speed.",
     ]
     expect taken()
-      == ["22:01:04 Dozer 1 slow", "22:01:34 Dozer 1 stopped", "22:02:04 Truck 7 stopped"]
+      == ["22:01:04 Dozer 1 slow", "22:01:39 Dozer 1 stopped", "22:02:14 Truck 7 stopped"]
   })
 }
 

@@ -163,7 +163,8 @@ pub fn Standing.check(edit self, report: Report?, grace: Duration, now: Moment) 
   // A machine has complied only if it was seen to, and only the keeper can ease a request.
   claim if @compliance is :complied { (@seen?.mode else :full).rank <= @asked.rank }
   claim if @compliance is :waiting {
-    now - grace < if @taken.mode == @asked { @taken.at } else { @asked_at }
+    since = if @taken.mode == @asked { @taken.at } else { @asked_at }
+    now - 1s * (report?.seconds_old else 0) < since + grace
   }
 
   claim @asked.rank <= (old @asked).rank or (old @offered) == @asked
@@ -181,7 +182,7 @@ pub fn Standing.check(edit self, report: Report?, grace: Duration, now: Moment) 
 
   // **Its whole time.** A report from before that was up leaves the machine counted on.
   claim if report is some(latest) and @taken.mode == @asked and @taken.has_grace {
-    @taken.at <= now - (grace + 1s * latest.seconds_old) or @compliance is :waiting
+    @taken.at + grace <= now - 1s * latest.seconds_old or @compliance is :waiting
   }
 
   // A request that a report is the first to show has the whole of that period ahead of it.
@@ -206,15 +207,16 @@ pub fn Standing.check(edit self, report: Report?, grace: Duration, now: Moment) 
   if now < @taken.at { (@taken.at, @taken.has_grace) = (now, false) }
 
   before = @compliance
-  @compliance = @judge(grace, now)
+  @compliance = @judge(grace, now - 1s * (report?.seconds_old else 0), now)
   if @compliance is :complied and @taken.mode == @asked { @taken.has_grace = false }
 
   if @compliance == before { none } else { @compliance }
 }
 
-fn Standing.judge(self, grace: Duration, now: Moment) -> Compliance {
+// `polled` is when this round's report was asked for. It can't show what has happened since.
+fn Standing.judge(self, grace: Duration, polled: Moment, now: Moment) -> Compliance {
   if not @asked.is_quieter_than(@running()) { return :complied }
-  if @is_in_grace(grace, now) { return :waiting }
+  if @is_in_grace(grace, polled, now) { return :waiting }
   last = @seen else return :unconfirmed
   if @taken.mode != @asked { return :undelivered }
   if is_recent(@taken.at, grace, now) { return :doubted }
@@ -224,11 +226,11 @@ fn Standing.judge(self, grace: Duration, now: Moment) -> Compliance {
 }
 
 // The fleet system has a grace period to take a request, and then the machine has one to obey it.
-fn Standing.is_in_grace(self, grace: Duration, now: Moment) -> Bool {
+fn Standing.is_in_grace(self, grace: Duration, polled: Moment, now: Moment) -> Bool {
   if @taken.mode == @asked {
-    @taken.has_grace and is_recent(@taken.at, grace, now)
+    @taken.has_grace and polled < @taken.at + grace
   } else {
-    @compliance is :waiting and is_recent(@asked_at, grace, now)
+    @compliance is :waiting and @asked_at <= now and polled < @asked_at + grace
   }
 }
 
@@ -300,9 +302,9 @@ pub spec fn has_taken_in(
     and after.offered == if report is none { before.offered } else { none }
 }
 
-// A machine goes by its latest report for under 15 seconds, and is waited for only within its time.
-// A request keeps its date unless the clock is set back, and one that a report is first to show is
-// dated now.
+// A machine goes by its latest report for under 15 seconds. It's waited for only if it was within
+// its time when the round's report was asked for. A request keeps its date unless the clock is set
+// back, and one that a report is first to show is dated now.
 pub spec fn is_up_to_date(
   before: Standing,
   after: Standing,
@@ -313,12 +315,13 @@ pub spec fn is_up_to_date(
   is_fresh = now - 15s < before.seen_at <= now
   is_news =
     report is some(latest) and (latest.asked != before.taken.mode or before.taken.may_be_newer)
+  polled = now - 1s * (report?.seconds_old else 0)
   since = if after.taken.mode == after.asked { after.taken.at } else { after.asked_at }
   after.seen == (if report is none and is_fresh { before.seen } else { report })
     and after.seen_at == (if report is none { before.seen_at } else { now })
     and after.taken.mode == (report?.asked else before.taken.mode)
     and after.taken.at == (if is_news { now } else { min(before.taken.at, now) })
-    and if after.compliance is :waiting { after.asked_at == now or now - grace < since }
+    and if after.compliance is :waiting { after.asked_at == now or polled < since + grace }
 }
 
 // The machine was last seen to be louder than this request, a whole grace period after it was
