@@ -1,8 +1,8 @@
 // These run the real main at the demo's mine, while its fleet system fails in various ways.
 import json
 import server/scenarios {
-  Behavior, FakeResponse, HostProcess, PeerRequest, Peers, peer_address, set_peer_behavior,
-  start_command, wait,
+  Behavior, FakeResponse, HostProcess, PeerRequest, Peers, move_clock, peer_address,
+  set_peer_behavior, start_command, wait,
 }
 import ./demo_mine { DemoMine, Script, energy_of }
 import ./main
@@ -135,6 +135,20 @@ test "a request that's refused for a minute is blamed on the fleet system, and n
 test "a machine that obeys during an outage isn't blamed on the report from before it" {
   with_script(Script { west: all_night, time_to_obey: 25s }.with_outage(25s, 40s), () => {
     expect not events_until(1m).any(line => line.contains("NOT complied"))
+  })
+}
+
+test "setting the clock forward doesn't use up a machine's time to comply" {
+  with_script(Script { west: all_night, is_dozer_deaf: true }, () => {
+    keeper = start_keeper()
+    wait(2s)
+    move_clock(40s)
+    wait(27s)
+    expect not keeper.stdout().contains("NOT complied")
+
+    wait(7s)
+    expect keeper.stdout().contains("Dozer 1 has NOT complied with the request to run slowly.")
+    main.stop(keeper)
   })
 }
 
