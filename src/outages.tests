@@ -370,6 +370,40 @@ test "a machine is blamed when it's seen to have let its time run out, and never
   })
 }
 
+type ClockStep = Int where -1000 <= it <= 1000
+type ClockSteps = List<(InTime, ClockStep)> where it.size <= 3
+
+test "however the clock is set, a machine is blamed only after its time has really passed" (
+  steps: ClockSteps,
+) {
+  set_time_limit(120s)
+  with_script(Script { west: [(-1h, 1h)], is_dozer_deaf: true }, () => {
+    keeper = start_keeper()
+    var first_seen = Map<Text, Int>()  // how many seconds had really passed, by line
+    for second in 1..=100 {
+      wait(1s)
+      for line in keeper.stdout().lines() { _ = first_seen.get_or_insert(line, second) }
+      for (at, step) in steps {
+        if at == second { move_clock(1s * step) }
+      }
+    }
+
+    main.stop(keeper)
+    expect first_seen.any((line, _) => line.contains("Dozer 1 has NOT complied"))
+    for verb in ["run slowly", "stop"] {
+      asked = first_seen.filter_map((line, second) => {
+        if line.contains("Dozer 1 was asked to {verb}") { second } else { none }
+      })
+
+      for line, second in first_seen {
+        if line.contains("Dozer 1 has NOT complied with the request to {verb}") {
+          expect asked.first() is some(first) and first + 30 <= second
+        }
+      }
+    }
+  })
+}
+
 // Ridge Farm's target, with a hundredth of a decibel either way for the keeper's rounding.
 const clearly_within = 34.49
 const clearly_over = 34.51
