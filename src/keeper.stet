@@ -153,6 +153,11 @@ pub fn Keeper.acknowledge(edit self, request: Request, at: Moment) {
   @standings.get_or_insert(request.machine, Standing()).acknowledge(request.mode, at)
 }
 
+// Call this before a step, if the clock has been set forward since the last one.
+pub fn Keeper.allow_for_skip(edit self, skipped: Duration, now: Moment) {
+  for _, edit held in @standings { held.allow_for_skip(skipped, now) }
+}
+
 // Closes the earliest period that ended by this time, and hands it over with its events.
 pub fn Keeper.finish_period(edit self, mine: Site, ended_by: Moment) -> Finished? {
   // The period and each event are handed over or kept, and never both.

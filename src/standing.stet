@@ -132,6 +132,11 @@ pub fn Standing.acknowledge(edit self, mode: Mode, at: Moment) {
   if @asked_at > @seen_at { @asked_at = at }
 }
 
+// The clock has been set forward by this much, to `now`, which is no time to comply in.
+pub fn Standing.allow_for_skip(edit self, skipped: Duration, now: Moment) {
+  @taken.at = min(@taken.at + skipped, now)
+}
+
 // Call this with each report, before `check`. If the machine has gone unreported, and the fleet
 // system doesn't have its request, this undoes the request and returns it, to be decided afresh.
 pub fn Standing.take_back(edit self, report: Report, now: Moment) -> Mode? {

@@ -25,6 +25,7 @@ type Worker {
   folder: Path,
   troubles: Troubles = Troubles(),
   status_minute: Moment? = none,  // when the status was last printed
+  last_step: (Moment, MonotonicTime)? = none,
   disk_hung_at: MonotonicTime? = none,
 }
 
@@ -65,7 +66,7 @@ fn Worker.round(edit self, given: Setup) {
   if tasks.is_canceled() { return }
 
   earlier_events = @state.keeper.events.size
-  now = whole_second()
+  now = @time_of_step()
   requests = @state.keeper.step(given.mine, poll, now)
   var lines = @state.keeper.events[earlier_events..].map(event => event.line(given.local))
   minute = now.round_down(1m)
@@ -79,6 +80,18 @@ fn Worker.round(edit self, given: Setup) {
   @store()
   @send(given, requests)
   if not lines.is_empty() { @print(lines) }
+}
+
+// Reads the clock, and tells the keeper if it has gained on the time that has really passed.
+fn Worker.time_of_step(edit self) -> Moment {
+  (shown, steady) = (Clock.now(), Clock.monotonic())
+  now = shown.round_down(1s)
+  if replace(edit @last_step, (shown, steady)) is some((was_shown, was_steady)) {
+    skipped = (shown - was_shown) - (steady - was_steady)
+    if skipped >= 1s { @state.keeper.allow_for_skip(skipped, now) }
+  }
+
+  now
 }
 
 // A reader that has stalled or gone mustn't stop the keeper. The record has the events anyway.
