@@ -131,6 +131,16 @@ test "with a dead meter the table still protects the household, and nothing is r
   ]
 }
 
+test "a car that passes just before a meter dies doesn't stop the mine" {
+  var night = Night {}
+  night.run(5m)
+  night.other_noise = 38.0
+  night.run(5s)
+  (night.other_noise, night.is_meter_up) = (24.0, false)
+  night.run(30m)
+  expect night.story() == ["335 The meter at Ridge has stopped giving readings."]
+}
+
 test "with no wind reading, the worst wind is assumed" {
   var night = Night { is_station_up: false }
   night.run(5s)
