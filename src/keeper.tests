@@ -232,6 +232,30 @@ test "the promise is kept through any weather and outages" (spells: Spells, erro
   expect night.report("crusher").asked == :full
 }
 
+type OtherNoise = Int where 24 <= it <= 29  // That's too little to hold a machine for.
+type NoisyRounds = List<OtherNoise> where it.size <= 20
+
+test "the background is the average of a meter's last minute, however long ago that was" (
+  rounds: NoisyRounds,
+) {
+  var night = Night {}
+  night.run(14m)
+  for level in rounds {
+    night.other_noise = F64(level)
+    night.run(5s)
+  }
+
+  var total = 0.0
+  for level in night.at_ridge.last_items(60) { total += level - energy_of(30.0) - energy_of(26.0) }
+
+  night.is_meter_up = false
+  for _ in 0..30 {
+    background = night.keeper.forecast(night.mine.households[0]).background
+    expect (F64(background) - total / 60.0).abs() < 2.0
+    night.run(5s)
+  }
+}
+
 // ## The room for a release
 
 // Ridge has room for the dozer or the truck, but not both, and the truck produces more.
