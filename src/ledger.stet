@@ -178,6 +178,17 @@ pub fn Ledger.measured_in(self, household: Str, span: Span) -> List<Second> {
   measured
 }
 
+// Returns the end of the latest second that has passed and was measured.
+pub fn Ledger.measured_until(self, household: Str, now: Moment) -> Moment? {
+  ends = @periods.filter_map(period => {
+    passed = period.tally(household).seconds.first_items(max((now - period.start) / 1s, 0))
+    offset = try passed.find_last_where(second => second.heard is not none)
+    period.start + 1s * (offset + 1)
+  })
+
+  ends.max()
+}
+
 // Removes and returns the earliest period that ended by this time.
 pub fn Ledger.close_earliest(edit self, ended_by: Moment) -> Period? {
   // **Handed over once.** A period leaves just as it was, only when it has ended, and the others

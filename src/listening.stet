@@ -171,6 +171,7 @@ fn Keeper.listen(edit self, mine: Site, index: Size, readings: [Reading], now: M
   name = household.name
   machines = @machine_noise(mine, index)
   previous = @forecasts.get(name) else Forecast { machines, background: household.background }
+  was_measured_until = @ledger.measured_until(name, now)
 
   // A machine may have changed at any time since the last poll, so the louder figure counts.
   @ledger.advance(name, now, Forecast { ..previous, machines: max(machines, previous.machines) })
@@ -192,8 +193,13 @@ fn Keeper.listen(edit self, mine: Site, index: Size, readings: [Reading], now: M
     @ledger.hear(name, reading)
   }
 
-  unexplained =
-    @recent_average(name, now, second => (second.heard else 0) - second.forecast.machines)
+  // This goes by the meter's own last minute, or its last few seconds would come to stand for all.
+  unexplained = if @ledger.measured_until(name, now) is some(end) and was_measured_until != end {
+    @recent_average(name, end, second => (second.heard else 0) - second.forecast.machines)
+  } else {
+    none
+  }
+
   background = max(unexplained else previous.background, household.background)
   @forecasts[name] = Forecast { machines, background }
   @check_meter(name, now)
@@ -232,14 +238,14 @@ fn Keeper.machine_noise(self, mine: Site, index: Size) -> Int {
   noise
 }
 
-// Averages `energy` over the measured seconds of the last minute, if there are any.
+// Averages `energy` over the measured seconds of the minute before `end`, if there are any.
 fn Keeper.recent_average(
   self,
   household: Str,
-  now: Moment,
+  end: Moment,
   energy: fn(tally.Second) -> Int,
 ) -> Int? {
-  seconds = @ledger.measured_in(household, Span { from: now - background_window, to: now })
+  seconds = @ledger.measured_in(household, Span { from: end - background_window, to: end })
   if seconds.is_empty() {
     none
   } else {
