@@ -13,6 +13,7 @@ pub data Script {
   west: Spells = [],  // it's calm otherwise
   no_reports: Spells = [],
   no_requests: Spells = [],
+  has_bus: Bool = false,  // one that isn't in the site file, and is reported even when no other is
   time_to_obey: Duration = 3s,
   is_dozer_deaf: Bool = false,
   dozer_resumes_at: Duration? = none,  // when it goes back to full speed by itself

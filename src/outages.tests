@@ -26,7 +26,9 @@ Devices is Peers {
       }
       ["GET", "station", "wind"] => wind_response(request, @mine.is_west(now))
       ["GET", "machines"] => {
-        reports_response(@mine.reports(now) else return FakeResponse { status: 503 })
+        var reports = @mine.reports(now) else Map()
+        if @mine.script.has_bus { reports["Bus"] = Report { mode: :full, asked: :full } }
+        if reports.is_empty() { FakeResponse { status: 503 } } else { reports_response(reports) }
       }
       ["PUT", "machines", name, "request"] => {
         mode = Mode.from_name(request.text_at("mode")) else panic("the keeper sends a mode")
@@ -315,6 +317,13 @@ test "a fleet system that takes requests and never reports still protects the ho
       }
     },
   )
+}
+
+test "a report of only a machine that isn't in the site file is no report" {
+  with_script(Script { west: all_night, no_reports: [(5m, 6m)], has_bus: true }, () => {
+    _ = events_until(7m)
+    expect taken().all(request => request.ends_with("Dozer 1 slow"))
+  })
 }
 
 // ## Any night
