@@ -431,6 +431,7 @@ fn heading(mine: DemoMine, now: Duration, dozer: Mode, truck: Mode) -> F64 {
 test "through any outages, the fleet system takes the requests that are needed, and no others" (
   spells: Spells,
   seconds_to_obey: InTime,
+  has_bus: Bool,
 ) {
   set_time_limit(120s)
 
@@ -441,7 +442,7 @@ test "through any outages, the fleet system takes the requests that are needed, 
   })
 
   (script, end) = script_of(outages, seconds_to_obey)
-  with_script(script, () => {
+  with_script(Script { ..script, has_bus }, () => {
     events = events_until(end)
     mine = Peers.mine
     for round in 0..end / 5s {
