@@ -178,11 +178,14 @@ fn ask_station(given: Setup) -> Answer<wind.Observation?> {
 }
 
 fn ask_fleet(given: Setup) -> Answer<Map<Text, standing.Report>> {
-  reports = given.fleet.reports() catch e {
+  var reports = given.fleet.reports() catch e {
     return Answer { value: Map(), problem: e.operator_message() }
   }
 
-  unlisted = given.mine.machines.map(machine => machine.name).filter(name => not reports.has(name))
+  // A report of some other machine mustn't make an outage look like a round with reports.
+  names = given.mine.machines.map(machine => machine.name)
+  reports.retain((name, _) => names.has(name))
+  unlisted = names.filter(name => not reports.has(name))
   if unlisted.is_empty() { return Answer { value: reports } }
   Answer { value: reports, problem: "it has no clear report of {unlisted.join(", ")}" }
 }
