@@ -4,9 +4,9 @@ import json
 import tasks
 import time
 import server/scenarios {
-  Behavior, FakeResponse, HostProcess, PeerRequest, Peers, becomes_true, checkpoint, move_clock,
-  peer_address, power_loss, read_file, run_command, set_disk_fault, set_peer, set_peer_behavior,
-  start_command, wait, write_file,
+  Behavior, FakeResponse, HostProcess, PeerRequest, Peers, becomes_true, checkpoint, main_host,
+  move_clock, peer_address, power_loss, read_file, run_command, set_disk_fault, set_peer,
+  set_peer_behavior, start_command, wait, write_file,
 }
 import ./samples
 
@@ -353,6 +353,25 @@ test "with a full disk the households are still protected, and the record catche
     set_disk_fault(:full)
     keeper.signal(:term)
     expect keeper.wait_for_exit(10s) == 1
+  })
+}
+
+test "last night's file being locked away doesn't keep tonight's from being written" {
+  with_mine(() => {
+    run_briefly()
+    main_host().edit_disk(disk => disk.denied.push("records/night-of-2027-03-01.txt"))
+    move_clock(24h)
+    keeper = start_command(arguments)
+    wait(10s)
+    move_clock(16m)
+    wait(10s)
+    expect read_file("records/night-of-2027-03-02.txt") is not none
+    expect keeper.stderr().count("trouble with the records") == 1
+
+    main_host().edit_disk(disk => disk.denied.clear())
+    wait(10s)
+    stop(keeper)
+    expect the_record().count("22:00 to 22:15") == 1
   })
 }
 
