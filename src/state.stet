@@ -1,4 +1,5 @@
 // What's saved in each round, so that a restart forgets no noise, no hold and no entry.
+import cores
 import io
 import json { Json }
 import zone { Zone }
@@ -46,6 +47,14 @@ pub fn State.store(edit self, folder: Path) {
   claim if succeeds { @unwritten.is_empty() }
   claim every waiting in old @unwritten {
     @unwritten.has(waiting) or record.write(entry: waiting) returned _
+  }
+
+  // Unless the disk hangs, a file that can't be written holds up no other.
+  claim if not (fails cores.Interrupted(_)) {
+    not (io.save returned _) or every waiting in old @unwritten {
+      record.write(entry: waiting) returned _
+        or any record.write(_, tried) failed { tried.night == waiting.night }
+    }
   }
 
   @save(folder)
