@@ -58,8 +58,24 @@ pub fn State.store(edit self, folder: Path) {
   }
 
   @save(folder)
-  if @unwritten.is_empty() { return }
-  for entry in @unwritten { record.write(folder, entry) }
-  @unwritten.clear()
-  @save(folder)
+  var kept = List<Entry>(), failure: io.Error? = none
+  for entry in @unwritten {
+    // A night's entries are written in order.
+    if kept.any(earlier => earlier.night == entry.night) {
+      kept.push(entry)
+      continue
+    }
+
+    record.write(folder, entry) catch io.Error(e) {
+      kept.push(entry)
+      failure = e
+    }
+  }
+
+  if kept.size < @unwritten.size {
+    @unwritten = kept
+    @save(folder)
+  }
+
+  if failure is some(e) { fail e }
 }
