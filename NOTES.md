@@ -1,9 +1,15 @@
 # Notes
 
 ## Open questions about the spec
-- **What if the fleet system takes requests but doesn't report?** Rules 4 and 9 clash there, since no report can judge a request. Rule 4 wins while a household's own meter shows it heading over, or is lost.
-- **What if the fleet system comes back having lost a hold that it had?** It's decided afresh like any request that it doesn't have, so the record may say that it "never reached the fleet system", though it once did.
-- **Is it an outage when the reports leave out just some machines?** It isn't taken for one, so rule 9 doesn't apply. After 15 seconds such a machine counts as at full speed, and it may be sent a stop although it's running slowly.
+- **Is it an outage when the reports leave out just some machines?** It isn't taken for one, so rule 9 doesn't apply. If a dozer that's running slowly is left out for a minute, it's stopped and so is a truck, each for two minutes, with nobody near the limit. The alternative is to go by the meters, as in an outage.
+- **Should the time to comply be exact?** It's counted in whole seconds, so against rule 8 a machine can be blamed up to two seconds early, as one that obeys in 29.5 of its 30 can be. Exact times would usually put off the blame, and making up for the machine, by a round.
+- **Can a request take effect after a report that doesn't show it?** The keeper assumes not. If a release does, its room may have gone to a second machine, against rule 5, and both run until the next report. The alternative is to keep the room for a time.
+- **What if the fleet system takes requests but doesn't report?** Rules 4 and 9 clash there, since no report can judge a request. Rule 4 wins while a household's own meter shows it heading over, or is lost. Until there's a report, the record gives the plan, so it can list a machine as asked and held that was sent nothing, or has been released. It could give what was sent.
+- **Should a hold that the fleet system has lost be put back?** After an outage or a restart it's decided afresh, so it can lapse without the room or the working meter that a release needs. Putting it back would also undo a hold that was lifted by hand.
+- **Which site file counts for a quarter hour that the next run records?** The new one does. So a limit that's raised between runs can turn "OVER" into "within", a household that's taken out loses its line, and a held machine that's taken out is no longer listed. The alternative is to save the site with each period.
+- **Should a short loud noise be projected over the rest of the period?** It is, as background. Five seconds at 48 dB use 11% of a 35 dB allowance, and stop all that the household hears for two minutes. A longer average would react later to noise that lasts.
+- **Should a household with no row in the table be refused?** It's accepted and recorded, but nothing is ever stood down for it. A machine with no row is refused.
+- **What if the clock and the meters are set back within a quarter hour?** Seconds that have readings aren't asked for again, so the keeper goes by the old ones until the clock catches up, and doesn't say so. It could ask again, and take the louder.
 
 ## Rules that must always hold
 1. My average is taken over sound energy, so a short loud spell isn't hidden by a long quiet one.
@@ -24,7 +30,7 @@
 - Quarter hours follow the clock, and include their first instant but not their last.
 - A second that's reported twice counts at the louder reading. One that's 0 dB or less, above 140 dB or unreadable is missing.
 - A missing second counts as the table's figure plus the background, or as the period's measured average if that's louder.
-- The background is what the meter heard in the last minute beyond the table's figure, and never less than `background_db`.
+- The background is what the meter heard beyond the table's figure, in the minute up to its latest reading, and never less than `background_db`. It stays as it is while the meter is lost.
 - Missing seconds are asked for again until a minute after their period ends. A reading that comes later isn't counted.
 - A wind below 0.5 m/s is calm. Each machine counts at its loudest in the winds of the last two minutes, or in any wind if there were none.
 - A device has four seconds to answer. A meter with no reading for 30 seconds is lost.
@@ -36,13 +42,14 @@
 - Once a household's allowance is gone, all that it hears is stopped until the next period.
 - A machine's time to comply runs from when the fleet system takes the request, however late that is, and it's counted on for that time. That's from the fleet system's answer, or from the first report that shows the request if the answer was lost. A hold that's sent again after a release that may have arrived is a new request.
 - If the fleet system goes on reporting for the time to comply without taking a request, the record says that it was NOT taken, and others make up for it.
-- A machine is blamed only on a report that was asked for after its time was up, with times counted in whole seconds. Until there is one, it "could NOT be checked".
+- A machine is blamed only on a report that was asked for after its time was up, with times counted in whole seconds. A round whose report was asked for earlier still counts on it. With no report, it "could NOT be checked".
 - A machine that complies and then starts again is no longer counted on from that moment, and the record says so. So is one whose time is running when the clock is set back. Neither has "NOT complied" until it has had its time.
-- Times go by the clock, so setting it forward uses up a machine's time to comply.
+- Setting the clock forward doesn't use up a machine's time to comply, unless the keeper is restarted meanwhile. All other times go by the clock.
 - A machine that ignores a request to slow may be asked to stop, and others make up for one that ignores that.
 - A machine that the fleet system hasn't reported for 15 seconds counts as at full speed.
 - When it's reported again, a request that the fleet system doesn't have is decided afresh, as though it had never been made. So is one that was planned in a round with no report, however short the gap. If it's dropped or changed, the record says that it was withdrawn, and that isn't a release.
-- In a round with no reports at all, a new hold is sent only where a household is heading over at its meter's last five readings, or its meter is lost, and then the mildest that will do. It's never milder than one that may have arrived.
+- If the fleet system once had such a request, the record says that it "no longer has" it. It says the same of a hold that's lost between two reports, if the machine has sped up.
+- In a round with no report of any machine in the site file, a new hold is sent only where a household is heading over at its meter's last five readings, or its meter is lost, and then the mildest that will do. It's never milder than one that may have arrived.
 - A request stands for at least two minutes, unless it's withdrawn.
 - A release has to fit half a decibel below the target, both in this period and in a whole period at the same rate. Nothing that a household hears is released while its meter is lost.
 - A released machine's room is kept for five minutes. After that, one that's parked counts as parked until it moves. Room is also kept for a release that no report has shown yet, and for a held machine whose hold the fleet system doesn't have.
@@ -53,5 +60,7 @@
 - A period with missing seconds is "estimated" to be within or over, unless its measured seconds alone are over. With no readings it's "NOT MEASURED".
 - The period in which the keeper is stopped is recorded by its next run. Periods in which it never ran get one line that says so.
 - If the clock is set back, a quarter hour that comes again is recorded again, with a line that says why.
-- While the disk fails, the keeper goes on protecting the households, and writes the waiting entries when it can.
+- While the disk fails, the keeper goes on protecting the households, and writes the waiting entries when it can. A night's file that can't be written holds up no other.
+- A file has five seconds to be written. After that the disk is left alone for a minute, so one that hangs delays one round a minute.
+- Output and log lines that nobody reads are dropped.
 - A damaged state.json stops the keeper from starting. Without that file it starts afresh, and takes over the fleet system's holds.

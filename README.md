@@ -17,7 +17,7 @@ The keeper prints each event, and each household's allowance once a minute. A mi
       22:00:05 dozer complied, and is running slowly.
       Held at 2027-03-01 22:16: dozer (asked to run slowly).
 
-If the fleet system drops out, the keeper goes on planning as though the machines were at full speed. When it's back, each request that it doesn't have is decided afresh, and the record says which were withdrawn.
+If the fleet system drops out, the keeper goes on planning as though the machines were at full speed. When it's back, each request that it doesn't have is decided afresh, and the record says which were withdrawn or lost.
 
 Times are local, and `TZ` chooses the zone. The folder also has `state.json`, from which a restart carries on. **Stopping the keeper releases nothing.** It lists the machines that are still held.
 
@@ -57,7 +57,8 @@ The claims about a whole round are on `Keeper.step` in [src/keeper.stet](src/kee
 *Measuring*
 - A period's measured total is the sum of its seconds' energy. A missing second never counts as silence: it has at least the table's figure for the machines as they were seen when it was noted. A gap never lowers the average.
 - Each reading in a poll goes to its own second of its own period, if that period is open and the second has passed, and changes no other. A repeated second counts once, at the louder reading.
-- A period is closed only when it has ended, and becomes one entry. That waits until it has been written, and the state is saved before it is.
+- A period is closed only when it has ended, and becomes one entry. That waits until it has been written, and the state is saved before it is. Unless the disk hangs, one night's file holds up no other.
+- Once the keeper is running, each save has a time limit.
 - The verdict "within the limit" needs all 900 seconds measured, and "OVER" is given whenever the measured seconds alone break the limit.
 
 *Standing down and releasing*
@@ -65,12 +66,12 @@ The claims about a whole round are on `Keeper.step` in [src/keeper.stet](src/kee
 - After a round, a household is heading over its target only if every machine that it hears is counted as stopped or has been asked to stop.
 - No new request could be dropped, or eased from a stop to a slow that hasn't been asked for already, without leaving a household that hears the difference over its target.
 - The planner's best step has the most relief per unit of lost production of all that could be asked of any machine.
-- A machine is released only if every household that hears it has a working meter, and is within its limit in this quarter hour and in a whole one at the same rate. That counts the round's other releases, and earlier ones that no report has shown yet.
+- A machine is released only if every household that hears it has a working meter, and is within its limit in this quarter hour and in a whole one at the same rate. That counts the round's other releases, and any earlier one until the machine's next report.
 - With the figures that it's given, the planner keeps no machine waiting that meets the conditions for a release.
 
 *Compliance and outages*
-- A machine whose time to comply is up counts as it was last seen, and at full speed once that was 15 seconds ago.
-- A round says "NOT complied" only on a report from a whole time to comply after the request's date. It does say so when a report shows that of the keeper's request, unless that's the machine's standing already.
+- A machine is counted on to obey while its reports are from within its time to comply, unless it has obeyed already or the clock was set back. After that it counts as it was last seen, and at full speed once that was 15 seconds ago.
+- A round says "NOT complied" only on a report from a whole time to comply after the request's date, in whole seconds of the clock. It does say so when a report shows that of the keeper's request, unless that's the machine's standing already.
 - A request is dated when the fleet system has answered that it took it, or by the first report that shows it. A call that fails dates nothing.
 - When a machine is reported after 15 seconds with no report, or has a request that was planned since its last one, the plan starts again from what the fleet system has.
 - Only a safe release eases the hold that a report shows, or with no report, one that the keeper still wants and that may have arrived. A hold that the fleet system doesn't show is sent in every round that has reports, unless the machine is released.
@@ -78,11 +79,13 @@ The claims about a whole round are on `Keeper.step` in [src/keeper.stet](src/kee
 - The fleet system is sent nothing but what a round decided.
 
 **Only tested**
-- The conversion from decibels, reading the table, naming the wind, and working out the background from the last minute.
+- The conversion from decibels, reading the table, naming the wind, and working out the background from a meter's last minute.
 - That the plan takes the best step each time, and then drops the costliest needless request. It's compared with a plain version.
 - That a hold is lifted once the meters show room, and that in a round with no reports the mildest hold that will do is sent.
 - How the rounds join up, through the worker's clock, a report's age and a restart. Drawn nights at drawn mines mix outages with kills, lost meters, partial reports and lost answers, and cross a quarter hour. Each round's blame and requests, and each entry, are judged by what really happened. They run on the keeper alone and on the real main. None has a request that takes effect after the next report.
+- That setting the clock doesn't get a machine blamed early, and that the record tells a request that never arrived from one that the fleet system has lost.
 - The calls to the devices, the record's wording and its other lines, and that it has each period once through kills, power cuts and a failing disk.
+- That the keeper carries on when the disk hangs, or nobody reads its output. A disk that hangs just as a file is renamed can still hold it up.
 - The built program is run against the pretend mine, with up to 300 machines and 60 households.
 
 **Checked as it runs**
