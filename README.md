@@ -58,7 +58,6 @@ The claims about a whole round are on `Keeper.step` in [src/keeper.stet](src/kee
 - A period's measured total is the sum of its seconds' energy. A missing second never counts as silence: it has at least the table's figure for the machines as they were seen when it was noted. A gap never lowers the average.
 - Each reading in a poll goes to its own second of its own period, if that period is open and the second has passed, and changes no other. A repeated second counts once, at the louder reading.
 - A period is closed only when it has ended, and becomes one entry. That waits until it has been written, and the state is saved before it is. Unless the disk hangs, one night's file holds up no other.
-- Once the keeper is running, each save has a time limit.
 - The verdict "within the limit" needs all 900 seconds measured, and "OVER" is given whenever the measured seconds alone break the limit.
 
 *Standing down and releasing*

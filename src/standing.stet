@@ -132,7 +132,7 @@ pub fn Standing.acknowledge(edit self, mode: Mode, at: Moment) {
   if @asked_at > @seen_at { @asked_at = at }
 }
 
-// The clock has been set forward by this much, to `now`, which is no time to comply in.
+// The clock has jumped forward by `skipped`, to `now`. That doesn't count as time to comply.
 pub fn Standing.allow_for_skip(edit self, skipped: Duration, now: Moment) {
   @taken.at = min(@taken.at + skipped, now)
 }
@@ -188,6 +188,11 @@ pub fn Standing.check(edit self, report: Report?, grace: Duration, now: Moment) 
   // **Its whole time.** A report from before that was up leaves the machine counted on.
   claim if report is some(latest) and @taken.mode == @asked and @taken.has_grace {
     @taken.at + grace <= now - 1s * latest.seconds_old or @compliance is :waiting
+  }
+
+  // It loses the rest of that time only by complying, or by the clock's being set back.
+  claim if (old @taken).has_grace or @taken.mode != (old @taken).mode {
+    @taken.has_grace or @compliance is :complied or now < (old @taken).at
   }
 
   // A request that a report is the first to show has the whole of that period ahead of it.
