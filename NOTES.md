@@ -1,15 +1,9 @@
 # Notes
 
 ## Open questions about the spec
-- **Is it an outage when the reports leave out just some machines?** It isn't taken for one, so rule 9 doesn't apply. If a dozer that's running slowly is left out for a minute, it's stopped and so is a truck, each for two minutes, with nobody near the limit. The alternative is to go by the meters, as in an outage.
 - **Should the time to comply be exact?** It's counted in whole seconds, so against rule 8 a machine can be blamed up to two seconds early, as one that obeys in 29.5 of its 30 can be. Exact times would usually put off the blame, and making up for the machine, by a round.
-- **Can a request take effect after a report that doesn't show it?** The keeper assumes not. If a release does, its room may have gone to a second machine, against rule 5, and both run until the next report. The alternative is to keep the room for a time.
-- **What if the fleet system takes requests but doesn't report?** Rules 4 and 9 clash there, since no report can judge a request. Rule 4 wins while a household's own meter shows it heading over, or is lost. Until there's a report, the record gives the plan, so it can list a machine as asked and held that was sent nothing, or has been released. It could give what was sent.
-- **Should a hold that the fleet system has lost be put back?** After an outage or a restart it's decided afresh, so it can lapse without the room or the working meter that a release needs. Putting it back would also undo a hold that was lifted by hand.
 - **Which site file counts for a quarter hour that the next run records?** The new one does. So a limit that's raised between runs can turn "OVER" into "within", a household that's taken out loses its line, and a held machine that's taken out is no longer listed. The alternative is to save the site with each period.
-- **Should a short loud noise be projected over the rest of the period?** It is, as background. Five seconds at 48 dB use 11% of a 35 dB allowance, and stop all that the household hears for two minutes. A longer average would react later to noise that lasts.
 - **Should a household with no row in the table be refused?** It's accepted and recorded, but nothing is ever stood down for it. A machine with no row is refused.
-- **What if the clock and the meters are set back within a quarter hour?** Seconds that have readings aren't asked for again, so the keeper goes by the old ones until the clock catches up, and doesn't say so. It could ask again, and take the louder.
 
 ## Rules that must always hold
 1. My average is taken over sound energy, so a short loud spell isn't hidden by a long quiet one.
@@ -20,7 +14,7 @@
 6. A machine that doesn't do as it's asked isn't counted on, and the record says so.
 7. The liaison's record has each quarter hour that the keeper watched exactly once, even after a crash.
 8. The record never says that a machine has NOT complied before the fleet system has had the request for the whole time to comply.
-9. No machine is sent a request that was planned during an outage, if the reports that follow show it to be needless.
+9. No machine is sent a request that was planned during an outage, if the reports that follow show it to be needless. But if the fleet system takes requests and doesn't report, rule 4 wins while my own meter shows me heading over, or is lost.
 10. An outage never lifts a hold that the fleet system has, or delays a needed request past the first round in which it's back.
 
 ## Other rules
@@ -36,7 +30,7 @@
 - A device has four seconds to answer. A meter with no reading for 30 seconds is lost.
 
 **Standing down and releasing**
-- A projection is the energy so far, plus the table's figure and the background for the rest of the period. So a table that overstates the noise costs production, whatever the meter says.
+- A projection is the energy so far, plus the table's figure and the background for the rest of the period. So a table that overstates the noise costs production, whatever the meter says. A short loud noise is projected too, as background.
 - Relief is the energy spared, added over the households that are above their targets (`limit_db` less `margin_db`).
 - "Fewest" means the best ratio first, and then each request that the others have made needless is dropped. There's no search for the smallest possible set.
 - Once a household's allowance is gone, all that it hears is stopped until the next period.
@@ -46,9 +40,9 @@
 - A machine that complies and then starts again is no longer counted on from that moment, and the record says so. So is one whose time is running when the clock is set back. Neither has "NOT complied" until it has had its time.
 - Setting the clock forward doesn't use up a machine's time to comply, unless the keeper is restarted meanwhile. All other times go by the clock.
 - A machine that ignores a request to slow may be asked to stop, and others make up for one that ignores that.
-- A machine that the fleet system hasn't reported for 15 seconds counts as at full speed.
+- A machine that the fleet system hasn't reported for 15 seconds counts as at full speed. Reports that leave out just some machines are no outage, so what's planned for those is sent.
 - When it's reported again, a request that the fleet system doesn't have is decided afresh, as though it had never been made. So is one that was planned in a round with no report, however short the gap. If it's dropped or changed, the record says that it was withdrawn, and that isn't a release.
-- If the fleet system once had such a request, the record says that it "no longer has" it. It says the same of a hold that's lost between two reports, if the machine has sped up.
+- If the fleet system once had such a request, the record says that it "no longer has" it, and it can lapse without a release's checks. The record says the same of a hold that's lost between two reports, if the machine has sped up.
 - In a round with no report of any machine in the site file, a new hold is sent only where a household is heading over at its meter's last five readings, or its meter is lost, and then the mildest that will do. It's never milder than one that may have arrived.
 - A request stands for at least two minutes, unless it's withdrawn.
 - A release has to fit half a decibel below the target, both in this period and in a whole period at the same rate. Nothing that a household hears is released while its meter is lost.

@@ -49,6 +49,10 @@ A mode is `full`, `slow` or `stopped`. `mode` is what the machine is doing, and 
 
 [NOTES.md](NOTES.md) has the finer rules.
 
+## Limits
+- The keeper assumes that a request can't take effect after a report that doesn't show it. If a release does, its room may have gone to a second machine, and both run until the next report.
+- If the clock and the meters are set back within a quarter hour, the keeper doesn't ask again for the seconds that are repeated. It goes by their first readings until the clock catches up.
+
 ## How sure it is
 The claims about a whole round are on `Keeper.step` in [src/keeper.stet](src/keeper.stet). They hold from any state and for any poll, and go by the readings, the table and the fleet system's reports. They don't say that those are true.
 
