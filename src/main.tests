@@ -241,6 +241,19 @@ test "a mistake in the site file is refused before anything is called" {
   })
 }
 
+test "a household with no row in the table is refused before anything is called" {
+  hill = `{"name": "Hill Cottage", "meter": "HILL", "limit_db": 35, "background_db": 24},`
+  with_mine(() => {
+    with_hill = site_json().replace(`"households": [`, `"households": [` + hill)
+    write_file("site.json", with_hill.replace("HILL", peer_address("hill")))
+    since = checkpoint()
+    keeper = start_command(arguments)
+    wait(1s)
+    expect keeper.exit_code() == 2 and keeper.stderr().contains("Hill Cottage has no row")
+    expect since.outgoing_calls("GET").is_empty()
+  })
+}
+
 test "a quarter hour is recorded a minute after it ends, with the readings that came late" {
   with_mine(() => {
     keeper = start_command(arguments)
