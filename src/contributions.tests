@@ -38,3 +38,16 @@ test "a level or a wind that can't be read is refused" {
   row = each(",141,20", ",-1,", ",NaN,", ",loud,", ",,", "west,30,20")
   expect refusal("{sample}\ndozer,Creek,{row}").contains("line 5")
 }
+
+test "a table is accepted just when it leaves out nothing that's in the site file" {
+  var rows = List<Text>()
+  for machine in ["dozer", "drill"] {
+    for household in ["Ridge", "Creek"] {
+      if each(false, true) { rows.push("{machine},{household},,{each(0, 30)},") }
+    }
+  }
+
+  text = rows.join("\n")
+  left_out = ["dozer", "drill", "Ridge", "Creek"].first_where(name => not text.contains(name))
+  expect refusal(text) == if left_out is some(name) { "{name} has no row" } else { "accepted" }
+}
