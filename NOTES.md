@@ -3,7 +3,6 @@
 ## Open questions about the spec
 - **Should the time to comply be exact?** It's counted in whole seconds, so against rule 8 a machine can be blamed up to two seconds early, as one that obeys in 29.5 of its 30 can be. Exact times would usually put off the blame, and making up for the machine, by a round.
 - **Which site file counts for a quarter hour that the next run records?** The new one does. So a limit that's raised between runs can turn "OVER" into "within", a household that's taken out loses its line, and a held machine that's taken out is no longer listed. The alternative is to save the site with each period.
-- **Should a household with no row in the table be refused?** It's accepted and recorded, but nothing is ever stood down for it. A machine with no row is refused.
 
 ## Rules that must always hold
 1. My average is taken over sound energy, so a short loud spell isn't hidden by a long quiet one.

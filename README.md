@@ -34,7 +34,7 @@ It exits with 0 when it's stopped, with 2 for a mistake in its options or files,
 | `margin_db` | How far below the limits to aim, 0.5 by default |
 | `comply_seconds` | How long a machine has to respond once the fleet system has taken a request, 30 by default and at most 900 |
 
-**The table** is like [demo/table.csv](demo/table.csv). A row gives one machine's level at one household. `wind` is `calm` or where it comes from (`n`, `ne` … `nw`), and a blank is for every wind with no row of its own. Leave `slow_db` blank for a machine that can only stop. A household doesn't hear a machine that has no row for it.
+**The table** is like [demo/table.csv](demo/table.csv). A row gives one machine's level at one household. `wind` is `calm` or where it comes from (`n`, `ne` … `nw`), and a blank is for every wind with no row of its own. Leave `slow_db` blank for a machine that can only stop. A household doesn't hear a machine that has no row for it. A machine or a household with no row at all is refused.
 
 **The devices** speak JSON over HTTP, below the addresses that you give. Times are RFC 3339.
 

@@ -45,6 +45,13 @@ pub fn parse(text: Str, households: [Text], machines: [Text]) -> Contributions {
     }
   }
 
+  // And nothing would be stood down for such a household.
+  for household in households {
+    if not rows.any(row => row.household == household) {
+      fail BadTable { reason: "{household} has no row" }
+    }
+  }
+
   // This keeps every projection within an Int.
   for index, household in households {
     together = levels[index].sum(each => i128(loudest(each, Wind.all).full))

@@ -50,8 +50,16 @@ pub data DrawnMine {
 pub fn DrawnMine.new(seed: u32, begins: Duration, ends: Duration) -> DrawnMine {
   var rng = random.new(seed)
   households = List.filled_by(rng.between(1, 3), index => "House {index}")
-  machines =
+  var machines =
     List.filled_by(rng.between(1, 6), index => draw_machine(edit rng, index, households.size))
+
+  // A household that hears nothing would be refused.
+  for household in 0..households.size {
+    if machines.all(machine => machine.levels[household] is none) {
+      machines[0].levels[household] = draw_level(edit rng)
+    }
+  }
+
   var spells = List<Spell>(), until = begins, is_west = false
   while until < ends {
     until = min(until + 5s * rng.between(1, if rng.chance(0.5) { 4 } else { 30 }), ends)
@@ -84,9 +92,13 @@ fn draw_machine(edit rng: Rng, index: Int, households: Int) -> Machine {
     time_to_obey: if rng.chance(0.1) { none } else { 1s * rng.between(1, 30) },
     levels: List.filled_by(households, household => {
       if household != nearest and rng.chance(0.4) { return none }
-      Level { calm_db: rng.between(22, 32), west_adds: rng.below(7), slowing_takes: rng.below(9) }
+      draw_level(edit rng)
     }),
   }
+}
+
+fn draw_level(edit rng: Rng) -> Level {
+  Level { calm_db: rng.between(22, 32), west_adds: rng.below(7), slowing_takes: rng.below(9) }
 }
 
 // ## What the operator supplies
