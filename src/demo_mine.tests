@@ -17,6 +17,10 @@ pub data Script {
   time_to_obey: Duration = 3s,
   is_dozer_deaf: Bool = false,
   dozer_resumes_at: Duration? = none,  // when it goes back to full speed by itself
+  tick: Duration = 1s,                 // the devices round times down to this
+  meter_delay: Duration = 0s,          // how long each takes to answer
+  report_delay: Duration = 0s,
+  request_delay: Duration = 0s,
 }
 
 pub fn Script.with_outage(self, from: Duration, until: Duration) -> Script {

@@ -14,29 +14,38 @@ with scenarios
 // This is 22:00 at the mine, where a scenario's clock begins.
 const start = Moment.from_seconds(1_803_891_600)
 
-shared type Devices { mine: DemoMine = DemoMine {} }
+// `polls` has the time of each report that was given.
+shared type Devices { mine: DemoMine = DemoMine {}, polls: List<Duration> = [] }
 
 Devices is Peers {
   fn respond(edit self, request: PeerRequest) -> FakeResponse {
-    now = request.at.round_down(1s) - start
+    script = @mine.script
+    now = request.at.round_down(script.tick) - start
     match request.route {
       ["GET", "meters", meter, "levels"] => {
         household = meter.to_int() else panic("meters are numbered")
-        levels_response(request, at => @mine.decibels(household, at))
+        after(script.meter_delay, levels_response(request, at => @mine.decibels(household, at)))
       }
       ["GET", "station", "wind"] => wind_response(request, @mine.is_west(now))
       ["GET", "machines"] => {
         var reports = @mine.reports(now) else Map()
-        if @mine.script.has_bus { reports["Bus"] = Report { mode: :full, asked: :full } }
-        if reports.is_empty() { FakeResponse { status: 503 } } else { reports_response(reports) }
+        if script.has_bus { reports["Bus"] = Report { mode: :full, asked: :full } }
+        if reports.is_empty() { return FakeResponse { status: 503 } }
+        @polls.push(now)
+        after(script.report_delay, reports_response(reports))
       }
       ["PUT", "machines", name, "request"] => {
         mode = Mode.from_name(request.text_at("mode")) else panic("the keeper sends a mode")
-        FakeResponse { status: if @mine.request(name, mode, now) { 204 } else { 503 } }
+        status = if @mine.request(name, mode, now) { 204 } else { 503 }
+        after(script.request_delay, FakeResponse { status })
       }
       else => FakeResponse { status: 404 }
     }
   }
+}
+
+fn after(delay: Duration, response: FakeResponse) -> FakeResponse {
+  FakeResponse { ..response, delay_ms: delay.ms() }
 }
 
 with Peers = Devices {}
@@ -151,6 +160,26 @@ test "setting the clock forward doesn't use up a machine's time to comply" {
     wait(7s)
     expect keeper.stdout().contains("Dozer 1 has NOT complied with the request to run slowly.")
     main.stop(keeper)
+  })
+}
+
+fn slow_meters() -> Script { Script { west: all_night, meter_delay: 0.9s, tick: 1ms } }
+
+test "with slow meters, a machine that obeys just in time is neither blamed nor stopped" {
+  with_script(Script { ..slow_meters(), time_to_obey: 29.5s }, () => {
+    wait_until(each(0s, 1m))  // A round as a quarter hour begins has nothing to ask the meters.
+    expect not events_until(2m).any(line => line.contains("NOT complied"))
+    expect Peers.mine.taken.map(request => request.mode) == [:slow]
+  })
+}
+
+test "with slow meters, one that ignores its request is blamed and stopped within a round" {
+  with_script(Script { ..slow_meters(), is_dozer_deaf: true }, () => {
+    wait_until(each(0s, 1m))
+    events = events_until(2m)
+    [slow, stop, ..] = Peers.mine.taken else panic("it's asked twice")
+    expect stop.mode is :stopped and 30s <= stop.at - slow.at <= 36s
+    expect events[1].starts_with("{clock(stop.at)} Dozer 1 has NOT complied")
   })
 }
 
