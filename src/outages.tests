@@ -408,6 +408,37 @@ test "a machine is blamed when it's seen to have let its time run out, and never
   })
 }
 
+type Delay = Int where 0 <= it <= 3900  // in milliseconds, and short of a device's time limit
+
+test "however slow the devices are, blame comes with the first report after the time is up" (
+  begins: Delay,
+  meters: Delay,
+  reports: Delay,
+  requests: Delay,
+) {
+  set_time_limit(120s)
+  script = Script {
+    west: all_night,
+    is_dozer_deaf: true,
+    tick: 1us,
+    meter_delay: 1ms * meters,
+    report_delay: 1ms * reports,
+    request_delay: 1ms * requests,
+  }
+
+  with_script(script, () => {
+    wait(5s + 1ms * begins)
+    events = events_until(70s)
+    [slow, stop, ..] = Peers.mine.taken else panic("it's asked twice")
+    [.., previous, damning] = Peers.polls.filter(at => at < stop.at) else panic("it was waited for")
+
+    // The keeper can't know that the request was taken until the answer has crossed the network.
+    expect damning - slow.at >= 30s and previous - slow.at < 30s + script.request_delay + 50ms
+    expect events[1].contains("Dozer 1 has NOT complied with the request to run slowly")
+    expect events[2].contains("Dozer 1 was asked to stop") and events[1] > clock(damning)
+  })
+}
+
 type ClockStep = Int where -1000 <= it <= 1000
 type ClockSteps = List<(InTime, ClockStep)> where it.size <= 3
 
