@@ -1,7 +1,6 @@
 # Notes
 
 ## Open questions about the spec
-- **Should the time to comply be exact?** It's counted in whole seconds, so against rule 8 a machine can be blamed up to two seconds early, as one that obeys in 29.5 of its 30 can be. Exact times would usually put off the blame, and making up for the machine, by a round.
 - **Which site file counts for a quarter hour that the next run records?** The new one does. So a limit that's raised between runs can turn "OVER" into "within", a household that's taken out loses its line, and a held machine that's taken out is no longer listed. The alternative is to save the site with each period.
 
 ## Rules that must always hold
@@ -34,8 +33,8 @@
 - "Fewest" means the best ratio first, and then each request that the others have made needless is dropped. There's no search for the smallest possible set.
 - Once a household's allowance is gone, all that it hears is stopped until the next period.
 - A machine's time to comply runs from when the fleet system takes the request, however late that is, and it's counted on for that time. That's from the fleet system's answer, or from the first report that shows the request if the answer was lost. A hold that's sent again after a release that may have arrived is a new request.
-- If the fleet system goes on reporting for the time to comply without taking a request, the record says that it was NOT taken, and others make up for it.
-- A machine is blamed only on a report that was asked for after its time was up, with times counted in whole seconds. A round whose report was asked for earlier still counts on it. With no report, it "could NOT be checked".
+- If the fleet system goes on reporting for the time to comply without taking a request, the record says that it was NOT taken, and others make up for it. That wait is counted in whole seconds.
+- The time to comply is exact. A machine is blamed, and made up for, on the first report that's asked for once all of it has passed, so with 30 seconds that's usually after 35. With no report, it "could NOT be checked".
 - A machine that complies and then starts again is no longer counted on from that moment, and the record says so. So is one whose time is running when the clock is set back. Neither has "NOT complied" until it has had its time.
 - Setting the clock forward doesn't use up a machine's time to comply, unless the keeper is restarted meanwhile. All other times go by the clock.
 - A machine that ignores a request to slow may be asked to stop, and others make up for one that ignores that.

@@ -74,7 +74,7 @@ The claims about a whole round are on `Keeper.step` in [src/keeper.stet](src/kee
 
 *Compliance and outages*
 - A machine is counted on to obey while its reports are from within its time to comply, unless it has obeyed already or the clock was set back. After that it counts as it was last seen, and at full speed once that was 15 seconds ago.
-- A round says "NOT complied" only on a report from a whole time to comply after the request's date, in whole seconds of the clock. It does say so when a report shows that of the keeper's request, unless that's the machine's standing already.
+- A round says "NOT complied" only on a report from a whole time to comply after the request's date, to the microsecond. It does say so when a report shows that of the keeper's request, unless that's the machine's standing already.
 - A request is dated when the fleet system has answered that it took it, or by the first report that shows it. A call that fails dates nothing.
 - When a machine is reported after 15 seconds with no report, or has a request that was planned since its last one, the plan starts again from what the fleet system has.
 - Only a safe release eases the hold that a report shows, or with no report, one that the keeper still wants and that may have arrived. A hold that the fleet system doesn't show is sent in every round that has reports, unless the machine is released.
@@ -86,7 +86,7 @@ The claims about a whole round are on `Keeper.step` in [src/keeper.stet](src/kee
 - That the plan takes the best step each time, and then drops the costliest needless request. It's compared with a plain version.
 - That a hold is lifted once the meters show room, and that in a round with no reports the mildest hold that will do is sent.
 - How the rounds join up, through the worker's clock, a report's age and a restart. Drawn nights at drawn mines mix outages with kills, lost meters, partial reports and lost answers, and cross a quarter hour. Each round's blame and requests, and each entry, are judged by what really happened. They run on the keeper alone and on the real main. None has a request that takes effect after the next report.
-- That setting the clock doesn't get a machine blamed early, and that the record tells a request that never arrived from one that the fleet system has lost.
+- That neither slow devices nor setting the clock get a machine blamed early, and that the record tells a request that never arrived from one that the fleet system has lost.
 - The calls to the devices, the record's wording and its other lines, and that it has each period once through kills, power cuts and a failing disk.
 - That the keeper carries on when the disk hangs, or nobody reads its output. A disk that hangs just as a file is renamed can still hold it up.
 - The built program is run against the pretend mine, with up to 300 machines and 60 households.

@@ -47,8 +47,10 @@ pub fn Keeper.open_period(edit self, now: Moment) { @ledger.open(now) }
 
 pub fn Keeper.standing(self, machine: Str) -> Standing { @standings.get(machine) else Standing() }
 
-// Takes in a poll, and returns the requests to send to the fleet system.
-pub fn Keeper.step(edit self, mine: Site, poll: Poll, now: Moment) -> List<Request> {
+// Takes in a poll, and returns the requests to send to the fleet system. Only the time to comply
+// goes by the exact `instant`, and all else by its whole second.
+pub fn Keeper.step(edit self, mine: Site, poll: Poll, instant: Moment) -> List<Request> {
+  spec now = instant.round_down(1s)
   claim has_one_each_at_most(result, mine)
 
   // **Each reading counts once (rule 3),** in its own second, and no period is lost or moved.
@@ -110,31 +112,32 @@ pub fn Keeper.step(edit self, mine: Site, poll: Poll, now: Moment) -> List<Reque
   claim every machine in mine.machines {
     (was, held) = ((old self).standing(machine.name), @standing(machine.name))
     report = poll.reports.get(machine.name)
-    is_up_to_date(was, held, report, mine.grace, now)
+    is_up_to_date(was, held, report, mine.grace, instant)
       and remembers(was, held, report, sent_to(result, machine.name))
   }
 
   // **Fair blame (rules 6 and 8).** The record blames a machine when it's at fault, and only then.
   claim adds_fair_events(old self, self, mine)
   claim every machine in mine.machines {
-    reports_fault(old self, self, machine.name, poll.reports.get(machine.name), mine.grace, now)
+    reports_fault(old self, self, machine.name, poll.reports.get(machine.name), mine.grace, instant)
   }
 
-  @open_period(now)
-  @watched_until = now
-  @observe_wind(poll.wind, now)
-  taken_back = @check_machines(mine, poll.reports, now)
-  @listen_to_meters(mine, poll.readings, now)
-  @stand_machines_down(mine, taken_back, now)
+  second = instant.round_down(1s)
+  @open_period(second)
+  @watched_until = second
+  @observe_wind(poll.wind, second)
+  taken_back = @check_machines(mine, poll.reports, instant)
+  @listen_to_meters(mine, poll.readings, second)
+  @stand_machines_down(mine, taken_back, second)
 
-  releases = @choose_releases(mine, now)
-  needed: List<Mode>? = if poll.reports.is_empty() { @needed_unseen(mine, now) } else { none }
+  releases = @choose_releases(mine, second)
+  needed: List<Mode>? = if poll.reports.is_empty() { @needed_unseen(mine, second) } else { none }
   spec counted = @counted_modes(mine)
-  spec loudest = @loudest_after(mine, releases, now)
+  spec loudest = @loudest_after(mine, releases, second)
   requests = @make_requests(mine, poll.reports, releases, needed)
 
   prove counted == @counted_modes(mine)
-  prove loudest == mine.machines.map(each => @standing(each.name).loudest(now))
+  prove loudest == mine.machines.map(each => @standing(each.name).loudest(second))
   requests
 }
 
@@ -154,8 +157,8 @@ pub fn Keeper.acknowledge(edit self, request: Request, at: Moment) {
 }
 
 // Call this before a step, if the clock has been set forward since the last one.
-pub fn Keeper.allow_for_skip(edit self, skipped: Duration, now: Moment) {
-  for _, edit held in @standings { held.allow_for_skip(skipped, now) }
+pub fn Keeper.allow_for_skip(edit self, skipped: Duration, instant: Moment) {
+  for _, edit held in @standings { held.allow_for_skip(skipped, instant) }
 }
 
 // Closes the earliest period that ended by this time, and hands it over with its events.

@@ -24,7 +24,7 @@ fn Keeper.check_machines(
   edit self,
   mine: Site,
   reports: Map<Text, Report>,
-  now: Moment,
+  instant: Moment,
 ) -> Map<Text, Mode> {
   claim every machine in mine.machines {
     has_taken_in(
@@ -32,13 +32,13 @@ fn Keeper.check_machines(
       @standing(machine.name),
       reports.get(machine.name),
       mine.grace,
-      now,
+      instant,
     )
   }
 
   claim adds_fair_events(old self, self, mine)
   claim every machine in mine.machines {
-    reports_fault(old self, self, machine.name, reports.get(machine.name), mine.grace, now)
+    reports_fault(old self, self, machine.name, reports.get(machine.name), mine.grace, instant)
   }
 
   var taken_back = Map<Text, Mode>()
@@ -53,7 +53,7 @@ fn Keeper.check_machines(
 
     invariant every at, each in mine.machines {
       at >= index
-        or reports_fault(old self, self, each.name, reports.get(each.name), mine.grace, now)
+        or reports_fault(old self, self, each.name, reports.get(each.name), mine.grace, instant)
     }
 
     invariant every at, each in mine.machines {
@@ -63,14 +63,15 @@ fn Keeper.check_machines(
           @standing(each.name),
           reports.get(each.name),
           mine.grace,
-          now,
+          instant,
         )
       } else {
         @standing(each.name) == (old self).standing(each.name)
       }
     }
 
-    undone = @check_machine(machine.name, reports.get(machine.name), mine.grace, now) else continue
+    undone =
+      @check_machine(machine.name, reports.get(machine.name), mine.grace, instant) else continue
     taken_back[machine.name] = undone
   }
 
@@ -83,14 +84,14 @@ fn Keeper.check_machine(
   name: Text,
   report: Report?,
   grace: Duration,
-  now: Moment,
+  instant: Moment,
 ) -> Mode? {
-  claim has_taken_in((old self).standing(name), @standing(name), report, grace, now)
+  claim has_taken_in((old self).standing(name), @standing(name), report, grace, instant)
   claim every other: Text {
     other == name or @standing(other) == (old self).standing(other)
   }
 
-  claim reports_fault(old self, self, name, report, grace, now)
+  claim reports_fault(old self, self, name, report, grace, instant)
   claim (old @events).is_prefix_of(@events)
   claim every event in @events[(old @events).size..] {
     if event.what is :checked(blamed, asked, _, :ignored) {
@@ -98,11 +99,12 @@ fn Keeper.check_machine(
     }
   }
 
+  now = instant.round_down(1s)
   earlier = @standing(name)
   var machine = earlier
   undone = if report is some(latest) { machine.take_back(latest, now) } else { none }
   was_asked = machine.asked
-  change = machine.check(report, grace, now)
+  change = machine.check(report, grace, instant)
   if was_asked.is_quieter_than(machine.asked) { @log(:released(name, machine.asked), now) }
 
   if machine.asked.is_quieter_than(was_asked) {

@@ -21,9 +21,16 @@ const start = Moment.from_seconds(1_803_891_600)
 // ## The judge
 
 // `lines` is what the keeper printed. `totals` has each household's energy up to each second.
-data Night { mine: DrawnMine, lines: List<Text>, record: Text, totals: List<List<F64>> }
+// `patience` is how long it takes for a round to come that's a whole time to comply after another.
+data Night {
+  mine: DrawnMine,
+  lines: List<Text>,
+  record: Text,
+  totals: List<List<F64>>,
+  patience: Duration,
+}
 
-fn judge(mine: DrawnMine, take lines: List<Text>, take record: Text) {
+fn judge(mine: DrawnMine, take lines: List<Text>, take record: Text, patience: Duration = 30s) {
   rounds = mine.rounds()
   totals = List.filled_by(mine.households.size, household => {
     var sums: List<F64> = [0.0]
@@ -34,7 +41,7 @@ fn judge(mine: DrawnMine, take lines: List<Text>, take record: Text) {
     sums
   })
 
-  night = Night { mine, lines, record, totals }
+  night = Night { mine, lines, record, totals, patience }
   for now in rounds {
     for machine in 0..mine.machines.size {
       night.check_blame(machine, now)
@@ -86,9 +93,9 @@ fn Night.is_disobeying(self, machine: Int, now: Duration) -> Bool {
 // If answers are lost, the keeper can only be sure of that 30 seconds after a report.
 fn Night.is_plainly_disobeying(self, machine: Int, now: Duration) -> Bool {
   @is_disobeying(machine, now)
-    and @mine.is_reported(machine, now - 30s)
+    and @mine.is_reported(machine, now - @patience)
     and @mine.is_reported(machine, now)
-    and not @mine.calls[machine].any(call => now - 30s <= call.at < now)
+    and not @mine.calls[machine].any(call => now - @patience <= call.at < now)
 }
 
 // Rules 6 and 8.
@@ -385,6 +392,6 @@ test "the real main keeps the rules through any night at any mine" (seed: u32)
     }
 
     lines = runs.flat_map(process => process.stdout().lines().map(line => copy line))
-    judge(Peers.mine, lines, main.the_record())
+    judge(Peers.mine, lines, main.the_record(), patience: 35s)  // Real calls take a little time.
   })
 }

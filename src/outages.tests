@@ -120,11 +120,11 @@ test "a machine whose request was held up by an outage has its whole time to com
 test "a machine that ignores a request that was held up is blamed when its time is up" {
   with_script(Script { ..rising_wind(), is_dozer_deaf: true }, () => {
     expect events_until(5m).filter(line => line.contains("NOT complied")) == [
-      "22:03:30 Dozer 1 has NOT complied with the request to run slowly. It's at full speed.",
-      "22:04:00 Dozer 1 has NOT complied with the request to stop. It's at full speed.",
+      "22:03:35 Dozer 1 has NOT complied with the request to run slowly. It's at full speed.",
+      "22:04:10 Dozer 1 has NOT complied with the request to stop. It's at full speed.",
     ]
     expect taken()
-      == ["22:03:00 Dozer 1 slow", "22:03:30 Dozer 1 stopped", "22:04:00 Truck 7 stopped"]
+      == ["22:03:00 Dozer 1 slow", "22:03:35 Dozer 1 stopped", "22:04:10 Truck 7 stopped"]
   })
 }
 
@@ -393,7 +393,10 @@ test "a machine is blamed when it's seen to have let its time run out, and never
       for round in 0..end / 5s {
         now = 5s * round
         request = mine.request_at(machine, now - 1s)
-        is_at_fault = request.at + 30s <= now
+
+        // A round asks for its report before it sends, so one that's 30 seconds on is just too
+        // early.
+        is_at_fault = request.at + 30s < now
           and mine.reports(now) is not none
           and request.mode.is_quieter_than(mine.running(machine, now))
         blame = "{clock(now)} {machine} has NOT complied with the request to "

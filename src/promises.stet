@@ -348,9 +348,10 @@ spec fn reports_fault(
   machine: Text,
   report: Report?,
   grace: Duration,
-  now: Moment,
+  instant: Moment,
 ) -> Bool {
   latest = report else return true
+  now = instant.round_down(1s)
   was = before.standing(machine)
   if was.carried_over(report, now) == latest.asked
       and after.standing(machine).is_at_fault(latest.asked, grace)

@@ -1,10 +1,16 @@
 // What a machine has been asked to do, and whether it's doing it.
+//
+// A machine's time to comply is exact, and so are the `instant`s that it's worked out from. Every
+// other time is counted in whole seconds, so that a round's jitter doesn't put it off by a round.
 import json { Json }
+import time
 import ./mode { Mode, louder, quieter }
 
 // What the fleet system says of a machine. `asked` is the last noise request that it took.
-// `seconds_old` is how long ago it may have been made, since a round waits for its slowest device.
-pub data Report { mode: Mode, asked: Mode, seconds_old: Size = 0 }
+// `age` is how long ago it was asked for, since a round waits for its slowest device.
+pub data Report { mode: Mode, asked: Mode, age: time.Seconds = 0s } where age >= 0s
+
+pub Report is Json { removed = ["seconds_old"] }
 
 pub type Compliance =
   | waiting  // its grace period isn't over
@@ -50,6 +56,10 @@ pub fn Standing.new() -> Standing { Standing { strictest: :full } }
 
 // A time in the future, which is left by setting the clock back, isn't recent.
 fn is_recent(at: Moment, limit: Duration, now: Moment) -> Bool { now - limit < at <= now }
+
+fn Standing.has_fresh_report(self, now: Moment) -> Bool {
+  is_recent(@seen_at.round_down(1s), report_life, now)
+}
 
 pub fn Standing.stand_down(edit self, to: Mode, now: Moment) {
   (@asked, @asked_at, @compliance, @has_arrived) = (to, now, :waiting, false)
@@ -129,12 +139,12 @@ pub fn Standing.acknowledge(edit self, mode: Mode, at: Moment) {
   (@taken, @offered) = (Taken { mode, at }, none)
 
   // A hold that was planned unseen may have been kept back, so it stands from now.
-  if @asked_at > @seen_at { @asked_at = at }
+  if @asked_at > @seen_at { @asked_at = at.round_down(1s) }
 }
 
-// The clock has jumped forward by `skipped`, to `now`. That doesn't count as time to comply.
-pub fn Standing.allow_for_skip(edit self, skipped: Duration, now: Moment) {
-  @taken.at = min(@taken.at + skipped, now)
+// The clock has jumped forward by `skipped`, to `instant`. That doesn't count as time to comply.
+pub fn Standing.allow_for_skip(edit self, skipped: Duration, instant: Moment) {
+  @taken.at = min(@taken.at + skipped, instant)
 }
 
 // Call this with each report, before `check`. If the machine has gone unreported, and the fleet
@@ -153,24 +163,21 @@ pub fn Standing.take_back(edit self, report: Report, now: Moment) -> Mode? {
     identical(self, old self)
   }
 
-  was_unreported = @asked_at > @seen_at or not is_recent(@seen_at, report_life, now)
+  was_unreported = @asked_at > @seen_at or not @has_fresh_report(now)
   if not (was_unreported and @asked.is_quieter_than(report.asked)) { return none }
 
   // A release that arrived is left for `check`, along with the hold that it eased.
   earlier = if @offered == report.asked { quieter(@taken.mode, report.asked) } else { report.asked }
   if earlier == @asked { return none }
-  @asked_at = if @taken.mode == earlier { @taken.at } else { now }
+  @asked_at = if @taken.mode == earlier { @taken.at.round_down(1s) } else { now }
   replace(edit @asked, earlier)
 }
 
 // Takes in one poll's report, and returns the machine's compliance if that has changed.
-pub fn Standing.check(edit self, report: Report?, grace: Duration, now: Moment) -> Compliance? {
+pub fn Standing.check(edit self, report: Report?, grace: Duration, instant: Moment) -> Compliance? {
   // A machine has complied only if it was seen to, and only the keeper can ease a request.
   claim if @compliance is :complied { (@seen?.mode else :full).rank <= @asked.rank }
-  claim if @compliance is :waiting {
-    since = if @taken.mode == @asked { @taken.at } else { @asked_at }
-    now - 1s * (report?.seconds_old else 0) < since + grace
-  }
+  claim if @compliance is :waiting { @is_within_time(report, grace, instant) }
 
   claim @asked.rank <= (old @asked).rank or (old @offered) == @asked
   claim if report is some(latest) { @asked.rank <= latest.asked.rank }
@@ -181,67 +188,69 @@ pub fn Standing.check(edit self, report: Report?, grace: Duration, now: Moment) 
     @seen is some(last)
       and last.mode.rank > @asked.rank
       and @taken.mode == @asked
-      and @taken.at + grace <= @seen_at - 1s * last.seconds_old
-      and @seen_at <= now
+      and @taken.at + grace <= @seen_at - last.age
+      and @seen_at.round_down(1s) <= instant
   }
 
   // **Its whole time.** A report from before that was up leaves the machine counted on.
   claim if report is some(latest) and @taken.mode == @asked and @taken.has_grace {
-    @taken.at + grace <= now - 1s * latest.seconds_old or @compliance is :waiting
+    @taken.at + grace <= instant - latest.age or @compliance is :waiting
   }
 
   // It loses the rest of that time only by complying, or by the clock's being set back.
   claim if (old @taken).has_grace or @taken.mode != (old @taken).mode {
-    @taken.has_grace or @compliance is :complied or now < (old @taken).at
+    @taken.has_grace or @compliance is :complied or instant < (old @taken).at
   }
 
   // A request that a report is the first to show has the whole of that period ahead of it.
-  claim if report is some(latest) and latest.asked != (old @taken).mode { @taken.at == now }
-  claim if report is not none and (old @taken).may_be_newer { @taken.at == now }
+  claim if report is some(latest) and latest.asked != (old @taken).mode { @taken.at == instant }
+  claim if report is not none and (old @taken).may_be_newer { @taken.at == instant }
 
+  now = instant.round_down(1s)
   if report is some(latest) {
-    (@seen, @seen_at, @strictest) = (latest, now, latest.asked)
+    (@seen, @seen_at, @strictest) = (latest, instant, latest.asked)
     if @offered.take() == latest.asked { (@asked, @asked_at) = (latest.asked, now) }
 
     // The fleet system has a hold that the keeper has lost track of, as after a crash.
     if latest.asked.is_quieter_than(@asked) { @stand_down(latest.asked, now) }
     if latest.asked == @asked { @has_arrived = true }
     if latest.asked != @taken.mode or @taken.may_be_newer {
-      @taken = Taken { mode: latest.asked, at: now }
+      @taken = Taken { mode: latest.asked, at: instant }
     }
-  } else if not is_recent(@seen_at, report_life, now) {
+  } else if not @has_fresh_report(now) {
     @seen = none
   }
 
   // The clock has been set back, so there's no telling how long the machine has had.
-  if now < @taken.at { (@taken.at, @taken.has_grace) = (now, false) }
+  if instant < @taken.at { (@taken.at, @taken.has_grace) = (instant, false) }
 
   before = @compliance
-  @compliance = @judge(grace, now - 1s * (report?.seconds_old else 0), now)
+  @compliance = @judge(grace, report?.age else 0s, instant)
   if @compliance is :complied and @taken.mode == @asked { @taken.has_grace = false }
 
   if @compliance == before { none } else { @compliance }
 }
 
-// `polled` is when this round's report was asked for. It can't show what has happened since.
-fn Standing.judge(self, grace: Duration, polled: Moment, now: Moment) -> Compliance {
+// `age` is that of this round's report, which can't show what has happened since it was asked for.
+fn Standing.judge(self, grace: Duration, age: Duration, instant: Moment) -> Compliance {
   if not @asked.is_quieter_than(@running()) { return :complied }
-  if @is_in_grace(grace, polled, now) { return :waiting }
+  if @is_in_grace(grace, age, instant) { return :waiting }
   last = @seen else return :unconfirmed
   if @taken.mode != @asked { return :undelivered }
-  if is_recent(@taken.at, grace, now) { return :doubted }
+  if instant - age - @taken.at < grace { return :doubted }
 
   // It may have obeyed since a report that came before its time was up.
-  if @seen_at - 1s * last.seconds_old < @taken.at + grace { :unconfirmed } else { :ignored }
+  if @seen_at - last.age < @taken.at + grace { :unconfirmed } else { :ignored }
 }
 
 // The fleet system has a grace period to take a request, and then the machine has one to obey it.
-fn Standing.is_in_grace(self, grace: Duration, polled: Moment, now: Moment) -> Bool {
+fn Standing.is_in_grace(self, grace: Duration, age: Duration, instant: Moment) -> Bool {
   if @taken.mode == @asked {
-    @taken.has_grace and polled < @taken.at + grace
-  } else {
-    @compliance is :waiting and @asked_at <= now and polled < @asked_at + grace
+    return @taken.has_grace and instant - age < @taken.at + grace
   }
+
+  now = instant.round_down(1s)
+  @compliance is :waiting and @asked_at <= now and now - age.round_down(1s) < @asked_at + grace
 }
 
 // A machine that isn't reported is taken to be at full speed.
@@ -287,7 +296,7 @@ pub fn Standing.has_rested(self, now: Moment) -> Bool {
 // The request that a round's planning starts from. After a gap it's whatever the fleet system has.
 pub spec fn Standing.carried_over(self, report: Report?, now: Moment) -> Mode {
   latest = report else return @asked
-  is_stale = @asked_at > @seen_at or not (now - 15s < @seen_at <= now)
+  is_stale = @asked_at > @seen_at or not (now - 15s < @seen_at.round_down(1s) <= now)
   if is_stale or @offered == latest.asked or latest.asked.rank < @asked.rank {
     latest.asked
   } else {
@@ -304,10 +313,10 @@ pub spec fn has_taken_in(
   after: Standing,
   report: Report?,
   grace: Duration,
-  now: Moment,
+  instant: Moment,
 ) -> Bool {
-  is_up_to_date(before, after, report, grace, now)
-    and after.asked == before.carried_over(report, now)
+  is_up_to_date(before, after, report, grace, instant)
+    and after.asked == before.carried_over(report, instant.round_down(1s))
     and after.strictest == (report?.asked else before.strictest)
     and after.offered == if report is none { before.offered } else { none }
 }
@@ -320,18 +329,30 @@ pub spec fn is_up_to_date(
   after: Standing,
   report: Report?,
   grace: Duration,
-  now: Moment,
+  instant: Moment,
 ) -> Bool {
-  is_fresh = now - 15s < before.seen_at <= now
+  now = instant.round_down(1s)
+  is_fresh = now - 15s < before.seen_at.round_down(1s) <= now
   is_news =
     report is some(latest) and (latest.asked != before.taken.mode or before.taken.may_be_newer)
-  polled = now - 1s * (report?.seconds_old else 0)
-  since = if after.taken.mode == after.asked { after.taken.at } else { after.asked_at }
   after.seen == (if report is none and is_fresh { before.seen } else { report })
-    and after.seen_at == (if report is none { before.seen_at } else { now })
+    and after.seen_at == (if report is none { before.seen_at } else { instant })
     and after.taken.mode == (report?.asked else before.taken.mode)
-    and after.taken.at == (if is_news { now } else { min(before.taken.at, now) })
-    and if after.compliance is :waiting { after.asked_at == now or polled < since + grace }
+    and after.taken.at == (if is_news { instant } else { min(before.taken.at, instant) })
+    and if after.compliance is :waiting {
+      after.asked_at == now or after.is_within_time(report, grace, instant)
+    }
+}
+
+// The report was asked for within the machine's time to comply, or the fleet system's time to take
+// the request.
+spec fn Standing.is_within_time(self, report: Report?, grace: Duration, instant: Moment) -> Bool {
+  age = report?.age else 0s
+  if @taken.mode == @asked {
+    instant - age < @taken.at + grace
+  } else {
+    instant.round_down(1s) - age.round_down(1s) < @asked_at + grace
+  }
 }
 
 // The machine was last seen to be louder than this request, a whole grace period after it was
@@ -340,7 +361,7 @@ pub spec fn Standing.is_at_fault(self, request: Mode, grace: Duration) -> Bool {
   last = @seen else return false
   @taken.mode == request
     and last.mode.rank > request.rank
-    and @taken.at + grace <= @seen_at - 1s * last.seconds_old
+    and @taken.at + grace <= @seen_at - last.age
     and @taken.at <= @seen_at - grace  // This only matters in the year 20237, where time stops.
 }
 

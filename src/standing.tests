@@ -39,6 +39,16 @@ test "a grace period runs from the fleet system's answer, or else from the repor
   expect standing.see(:full, time_up) == :ignored
 }
 
+test "a grace period is exact, and goes by when the report was asked for" {
+  report = Report { mode: :full, asked: :stopped, age: 0.5s }
+  var standing = Standing()
+  standing.stand_down(:stopped, start)
+  if each(false, true) { standing.acknowledge(:stopped, start + 0.9s) }
+  expect standing.check(report, 30s, start + 0.9s) is none
+  expect standing.check(report, 30s, start + 31.4s - 1us) is none
+  expect standing.check(report, 30s, start + 31.4s) == :ignored
+}
+
 test "a fleet system that says yes to a request, and never shows it, is reported once" {
   var standing = asked_to_stop()
   for round in 1..=12 {

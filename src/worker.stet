@@ -46,7 +46,9 @@ pub fn run(given: Setup, take saved: State, folder: Path) {
   tasks.uncanceled(forever, () => worker.shut_down(given))
 }
 
-fn whole_second() -> Moment { Clock.now().round_down(1s) }
+fn exact_time() -> Moment { Clock.now() }
+
+fn whole_second() -> Moment { exact_time().round_down(1s) }
 
 fn Worker.announce(edit self, given: Setup, what: Happening) {
   event = Event { at: whole_second(), what }
@@ -60,14 +62,14 @@ fn Worker.round(edit self, given: Setup) {
     any keeper.Keeper.step returned requests { requests.has(request) }
   }
 
-  poll = @poll(given)
+  (poll, instant) = @poll(given)
 
   // A poll that was cut short would look like an outage.
   if tasks.is_canceled() { return }
 
   earlier_events = @state.keeper.events.size
-  now = @time_of_step()
-  requests = @state.keeper.step(given.mine, poll, now)
+  requests = @state.keeper.step(given.mine, poll, instant)
+  now = instant.round_down(1s)
   var lines = @state.keeper.events[earlier_events..].map(event => event.line(given.local))
   minute = now.round_down(1m)
   if replace(edit @status_minute, minute) != minute {
@@ -85,13 +87,12 @@ fn Worker.round(edit self, given: Setup) {
 // Reads the clock, and tells the keeper if it has gained on the time that has really passed.
 fn Worker.time_of_step(edit self) -> Moment {
   (shown, steady) = (Clock.now(), Clock.monotonic())
-  now = shown.round_down(1s)
   if replace(edit @last_step, (shown, steady)) is some((was_shown, was_steady)) {
     skipped = (shown - was_shown) - (steady - was_steady)
-    if skipped >= 1s { @state.keeper.allow_for_skip(skipped, now) }
+    if skipped > 0s { @state.keeper.allow_for_skip(skipped, shown) }
   }
 
-  now
+  shown
 }
 
 // A reader that has stalled or gone mustn't stop the keeper. The record has the events anyway.
@@ -130,7 +131,8 @@ fn Worker.shut_down(edit self, given: Setup) {
 // What a call gave, and why it failed if it did.
 data Answer<T> { value: T, problem: Text? = none }
 
-fn Worker.poll(edit self, given: Setup) -> Poll {
+// Returns what the devices said, and the instant that the reports' ages are counted up to.
+fn Worker.poll(edit self, given: Setup) -> (Poll, Moment) {
   now = whole_second()
   @state.keeper.open_period(now)
   households = given.mine.households
@@ -143,8 +145,9 @@ fn Worker.poll(edit self, given: Setup) -> Poll {
   )
 
   var poll = Poll { wind: weather.value, reports: fleet.value }
-  waited = (Clock.monotonic() - began).seconds()
-  for _, edit report in poll.reports { report.seconds_old = waited }
+  instant = @time_of_step()
+  waited = Clock.monotonic() - began
+  for _, edit report in poll.reports { report.age = waited }
 
   @troubles.note("the weather station", weather.problem)
   @troubles.note("the fleet system", fleet.problem)
@@ -153,7 +156,7 @@ fn Worker.poll(edit self, given: Setup) -> Poll {
     @troubles.note("the meter at {households[index].name}", answer.problem)
   }
 
-  poll
+  (poll, instant)
 }
 
 fn ask_meter(meter: Meter, gaps: [Span]) -> Answer<List<Reading>> {
@@ -210,8 +213,8 @@ fn Worker.send(edit self, given: Setup, requests: [Request]) {
 
 // The answer's value is when the fleet system said that it took the request.
 fn tell_fleet(given: Setup, request: Request) -> Answer<Moment?> {
-  claim before whole_second { devices.Fleet.send returned _ }
+  claim before exact_time { devices.Fleet.send returned _ }
 
   given.fleet.send(request) catch e { return Answer { value: none, problem: e.operator_message() } }
-  Answer { value: whole_second() }
+  Answer { value: exact_time() }
 }
