@@ -1,7 +1,7 @@
 // These run the real main at the demo's mine, while its fleet system fails in various ways.
 import json
 import server/scenarios {
-  Behavior, FakeResponse, HostProcess, PeerRequest, Peers, move_clock, peer_address,
+  Behavior, FakeResponse, HostProcess, PeerRequest, Peers, move_clock, peer_address, set_disk_fault,
   set_peer_behavior, start_command, wait,
 }
 import ./demo_mine { DemoMine, Script, energy_of }
@@ -352,6 +352,73 @@ test "a report of only a machine that isn't in the site file is no report" {
   with_script(Script { west: all_night, no_reports: [(5m, 6m)], has_bus: true }, () => {
     _ = events_until(7m)
     expect taken().all(request => request.ends_with("Dozer 1 slow"))
+  })
+}
+
+// ## What the record says was sent
+
+// Runs the keeper until the first entry is written, and returns its lines after the keeper's start.
+fn first_entry() -> List<Text> {
+  _ = events_until(16m + 2s)
+  main.the_record().trim().lines()[4..].map(line => copy line.trim())
+}
+
+test "the record gives an outage, and nothing of a stop that was only planned in it" {
+  with_script(steady_wind(), () => {
+    expect first_entry() == [
+      "22:00:00 Dozer 1 was asked to run slowly, for Ridge Farm.",
+      "22:00:05 Dozer 1 complied, and is running slowly.",
+      "22:05:00 The fleet system has stopped giving reports.",
+      "22:05:10 Dozer 1 could NOT be checked, so it's counted as at full speed.",
+      "22:05:25 The fleet system is giving reports again.",
+      "22:05:25 Dozer 1 complied, and is running slowly.",
+      "Held at 2027-03-01 22:16: Dozer 1 (asked to run slowly).",
+    ]
+  })
+}
+
+test "a machine was asked when the call was first made, even if that failed" {
+  with_script(rising_wind(), () => {
+    expect first_entry() == [
+      "22:02:00 The fleet system has stopped giving reports.",
+      "22:02:15 Dozer 1 was asked to run slowly, for Ridge Farm.",
+      "22:02:40 Dozer 1 could NOT be checked, so it's counted as at full speed.",
+      "22:03:00 The fleet system is giving reports again.",
+      "22:03:05 Dozer 1 complied, and is running slowly.",
+      "Held at 2027-03-01 22:16: Dozer 1 (asked to run slowly).",
+    ]
+    expect taken() == ["22:03:00 Dozer 1 slow"]
+  })
+}
+
+test "with no reports, a machine is held as it was sent, until its release is answered" {
+  (wind_drops, last_line) = each(
+    (5m, "22:07:00 Dozer 1 was released, and may run at full speed."),
+    (1h, "Held at 2027-03-01 22:16: Dozer 1 (asked to run slowly)."),
+  )
+  with_script(Script { west: [(130s, wind_drops)], no_reports: [(2m, 1h)] }, () => {
+    expect first_entry() == [
+      "22:02:00 The fleet system has stopped giving reports.",
+      "22:02:15 Dozer 1 was asked to run slowly, for Ridge Farm.",
+      "22:02:50 Dozer 1 could NOT be checked, so it's counted as at full speed.",
+      last_line,
+    ]
+  })
+}
+
+test "a request that a kill kept from being sent gets no line" {
+  with_script(Script { west: [(10s, 12s)] }, () => {
+    first = start_keeper()
+    wait_until(9s)
+    set_disk_fault(:slow(1s))
+
+    // That's before and after the new state takes the old one's place.
+    wait_until(each(10.5s, 11.5s))
+    first.signal(:kill)
+    set_disk_fault(:ok)
+    wait_until(5m)
+    _ = events_until(16m + 2s)
+    expect taken().is_empty() and not main.the_record().contains("Dozer")
   })
 }
 
