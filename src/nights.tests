@@ -62,6 +62,7 @@ fn judge(mine: DrawnMine, take lines: List<Text>, take record: Text, patience: D
   }
 
   for period in 0..(rounds[rounds.size - 1] - 1m) / 15m { night.check_entry(15m * period) }
+  mine.check_story(night.lines, night.record)
 }
 
 fn clock(at: Duration) -> Text {
@@ -247,6 +248,84 @@ fn Night.check_entry(self, from: Duration) {
   }
 }
 
+// Rule 11. This follows the lines as a neighbor would, and compares them with the calls.
+fn DrawnMine.check_story(self, lines: [Text], record: Str) {
+  var holds = @machines.map(_ => Mode.full), was_out = false
+  var recorded_at = @begins.round_down(15m) + 16m
+  for now in @rounds() {
+    if @spell(now).is_keeper_dead { continue }
+    stamp = "{clock(now)} "
+    said = lines.filter_map(line => line.strip_prefix(stamp).map(rest => copy rest))
+    is_out = @reports(now).is_empty()
+    expect said.has("The fleet system has stopped giving reports.") == (is_out and not was_out)
+    expect said.has("The fleet system is giving reports again.") == (was_out and not is_out)
+    was_out = is_out
+
+    var held = List<Text>()
+    for index, machine in @machines {
+      for line in said.filter(each => each.contains(machine.name)) {
+        holds[index] = @hold_after(line, index, holds[index], now)
+      }
+
+      @check_nothing_is_untold(index, holds[index], now)
+      if holds[index] is not :full { held.push("{machine.name} (asked to {holds[index].verb})") }
+    }
+
+    if now < recorded_at { continue }
+    recorded_at += 15m
+    opening = "Held at 2027-03-01 {clock(now).first_bytes(5)}: "
+    expect record.contains(opening) == not held.is_empty()
+    expect held.is_empty() or record.contains("{opening}{held.join(", ")}.\n")
+  }
+}
+
+// Checks a line about a machine that was said to have this hold, and returns the one it leaves.
+fn DrawnMine.hold_after(self, line: Str, machine: Int, hold: Mode, now: Duration) -> Mode {
+  mode = Mode.all.first_where(each => {
+    line.contains("to {each.verb}") or line.contains("may {each.verb}")
+  }) else hold
+
+  if line.contains("was asked") {
+    expect @call_at(machine, now)?.mode == mode and mode.is_quieter_than(hold)
+    for index, household in @households {
+      if line.contains(household) { expect @machines[machine].levels[index] is not none }
+    }
+
+    return mode
+  }
+
+  if line.contains("already had") {
+    expect @has_shown(machine, mode, now) and mode.is_quieter_than(hold)
+    return mode
+  }
+
+  if line.contains("was released") {
+    expect @rounds().any(at => at <= now and @call_at(machine, at)?.mode == mode)
+    expect [now - 5s, now - 1s, now].any(at => @request_at(machine, at).mode == mode)
+    expect hold.is_quieter_than(mode)
+    return mode
+  }
+
+  expect mode is not :full and @calls[machine].any(call => call.at < now and call.mode == mode)
+  is_over = line.contains("withdrawn") or line.contains("no longer has")
+  if not is_over { expect not mode.is_quieter_than(hold) }
+  if is_over and mode == hold { @request_at(machine, now - 1s).mode } else { hold }
+}
+
+// `hold` is what the lines have left a machine with, at the end of this round.
+fn DrawnMine.check_nothing_is_untold(self, machine: Int, hold: Mode, now: Duration) {
+  if @call_at(machine, now) is some(call) {
+    expect not call.mode.is_quieter_than(hold)
+    if @spell(now).fleet.answers and not @is_reported(machine, now) { expect hold == call.mode }
+  } else if @is_reported(machine, now) {
+    expect @has_shown(machine, hold, now)
+  }
+}
+
+fn DrawnMine.call_at(self, machine: Int, now: Duration) -> drawn_mine.Call? {
+  @calls[machine].first_where(call => call.at == now)
+}
+
 // ## The keeper alone, which is quick enough for many long nights
 
 fn DrawnMine.poll(self, watch: Keeper, now: Duration) -> Poll {
@@ -319,7 +398,8 @@ fn DrawnMine.has_owned_to(self, lines: [Text], machine: Int, mode: Mode, now: Du
 test "whatever holds the fleet system loses, the record is true to what it has said" (seed: u32) {
   set_time_limit(120s)
   var mine = DrawnMine(seed, 0s, 10m), rng = random.new(seed)
-  (lines, _) = mine.run_keeper(mine.rounds().filter(_ => rng.chance(0.05)))
+  (lines, record) = mine.run_keeper(mine.rounds().filter(_ => rng.chance(0.05)))
+  mine.check_story(lines, record)
   for now in mine.rounds() {
     said = lines.filter(line => line.starts_with(clock(now)))
     for index, machine in mine.machines {
