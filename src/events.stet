@@ -18,6 +18,8 @@ pub type Happening =
   | stopped
   | withdrawn(machine: Text, asked: Mode)
   | hold_lost(machine: Text, asked: Mode)
+  | fleet_lost
+  | fleet_back
 
 pub Event is Json
 
@@ -48,6 +50,8 @@ pub fn Happening.describe(self) -> Text {
     :meter_back(household) => "The meter at {household} is giving readings again."
     :wind_lost => "The wind isn't known, so the worst one is assumed."
     :wind_back => "The wind is known again."
+    :fleet_lost => "The fleet system has stopped giving reports."
+    :fleet_back => "The fleet system is giving reports again."
     :started => "The keeper started."
     :stopped => "The keeper was stopped."
   }

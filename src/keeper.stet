@@ -36,6 +36,7 @@ pub type Keeper {
   forecasts: Map<Text, Forecast> = Map(),
   lost_meters: Set<Text> = Set(),
   is_wind_lost: Bool = false,
+  is_fleet_lost: Bool = false,
   finished_until: Moment? = none,
 }
 
@@ -126,6 +127,7 @@ pub fn Keeper.step(edit self, mine: Site, poll: Poll, instant: Moment) -> List<R
   @open_period(second)
   @watched_until = second
   @observe_wind(poll.wind, second)
+  @observe_fleet(poll.reports, second)
   taken_back = @check_machines(mine, poll.reports, instant)
   @listen_to_meters(mine, poll.readings, second)
   @stand_machines_down(mine, taken_back, second)

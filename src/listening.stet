@@ -19,6 +19,15 @@ fn Keeper.observe_wind(edit self, latest: Observation?, now: Moment) {
   @is_wind_lost = is_lost
 }
 
+fn Keeper.observe_fleet(edit self, reports: Map<Text, Report>, now: Moment) {
+  claim adds_no_blame(old @events, @events)
+
+  is_lost = reports.is_empty()
+  if replace(edit @is_fleet_lost, is_lost) != is_lost {
+    @log(if is_lost { :fleet_lost } else { :fleet_back }, now)
+  }
+}
+
 // Returns the requests that never arrived, and are to be decided afresh in this round, by machine.
 fn Keeper.check_machines(
   edit self,
