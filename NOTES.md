@@ -14,6 +14,7 @@
 8. The record never says that a machine has NOT complied before the fleet system has had the request for the whole time to comply.
 9. No machine is sent a request that was planned during an outage, if the reports that follow show it to be needless. But if the fleet system takes requests and doesn't report, rule 4 wins while my own meter shows me heading over, or is lost.
 10. An outage never lifts a hold that the fleet system has, or delays a needed request past the first round in which it's back.
+11. The record never says that a machine was asked, or is held, unless that request was sent or the fleet system reported it.
 
 ## Other rules
 **Measuring**
@@ -39,8 +40,8 @@
 - Setting the clock forward doesn't use up a machine's time to comply, unless the keeper is restarted meanwhile. All other times go by the clock.
 - A machine that ignores a request to slow may be asked to stop, and others make up for one that ignores that.
 - A machine that the fleet system hasn't reported for 15 seconds counts as at full speed. Reports that leave out just some machines are no outage, so what's planned for those is sent.
-- When it's reported again, a request that the fleet system doesn't have is decided afresh, as though it had never been made. So is one that was planned in a round with no report, however short the gap. If it's dropped or changed, the record says that it was withdrawn, and that isn't a release.
-- If the fleet system once had such a request, the record says that it "no longer has" it, and it can lapse without a release's checks. The record says the same of a hold that's lost between two reports, if the machine has sped up.
+- When it's reported again, a request that the fleet system doesn't have is decided afresh, as though it had never been made. So is one that was planned in a round with no report, however short the gap. If it was sent, and is then dropped or changed, the record says that it was withdrawn, and that isn't a release.
+- If the fleet system once had such a request, the record says that it "no longer has" it, and it can lapse without a release's checks. The record says the same of a hold that's lost between two reports, if the machine has sped up. If it's then sent again, the machine "was asked" again.
 - In a round with no report of any machine in the site file, a new hold is sent only where a household is heading over at its meter's last five readings, or its meter is lost, and then the mildest that will do. It's never milder than one that may have arrived.
 - A request stands for at least two minutes, unless it's withdrawn.
 - A release has to fit half a decibel below the target, both in this period and in a whole period at the same rate. Nothing that a household hears is released while its meter is lost.
@@ -49,6 +50,11 @@
 
 **The record**
 - A night's file runs from noon to noon, and is named for the date on which it begins.
+- A machine "was asked" when the request is first sent, whether or not that call succeeds. A request that's never sent gets no line. If the keeper is killed during the call, the record has it only once it's reported or sent again.
+- With no reports, a request is said to be for the households that are heading over at their own meters.
+- A release is recorded when a report shows it. If the machine isn't being reported, or the keeper is stopped first, it's enough that the fleet system answered that it took it.
+- "Held at" and "Still held" give each machine's last hold that was sent or reported, unless it has since been released, withdrawn or lost.
+- The first round with no report of any of the site's machines gets a line, and so does the next with one. A restart repeats neither.
 - A period with missing seconds is "estimated" to be within or over, unless its measured seconds alone are over. With no readings it's "NOT MEASURED".
 - The period in which the keeper is stopped is recorded by its next run. Periods in which it never ran get one line that says so.
 - If the clock is set back, a quarter hour that comes again is recorded again, with a line that says why.

@@ -17,7 +17,7 @@ The keeper prints each event, and each household's allowance once a minute. A mi
       22:00:05 dozer complied, and is running slowly.
       Held at 2027-03-01 22:16: dozer (asked to run slowly).
 
-If the fleet system drops out, the keeper goes on planning as though the machines were at full speed. When it's back, each request that it doesn't have is decided afresh, and the record says which were withdrawn or lost.
+If the fleet system drops out, the keeper goes on planning as though the machines were at full speed. When it's back, each request that it doesn't have is decided afresh. The record gives the outage and what was sent, and which of those requests were withdrawn or lost. It says nothing of what was only planned.
 
 Times are local, and `TZ` chooses the zone. The folder also has `state.json`, from which a restart carries on. **Stopping the keeper releases nothing.** It lists the machines that are still held.
 
@@ -81,11 +81,14 @@ The claims about a whole round are on `Keeper.step` in [src/keeper.stet](src/kee
 - In a round with no reports, a new hold goes only to a machine that's heard by a household that's heading over at its meter's last five readings, or at its forecast if the meter is lost.
 - The fleet system is sent nothing but what a round decided.
 
+*The record*
+- Deciding on a request never writes "was asked". A round notes a request as sent only after its call has been made, and as taken only if that call succeeded.
+
 **Only tested**
 - The conversion from decibels, reading the table, naming the wind, and working out the background from a meter's last minute.
 - That the plan takes the best step each time, and then drops the costliest needless request. It's compared with a plain version.
 - That a hold is lifted once the meters show room, and that in a round with no reports the mildest hold that will do is sent.
-- How the rounds join up, through the worker's clock, a report's age and a restart. Drawn nights at drawn mines mix outages with kills, lost meters, partial reports and lost answers, and cross a quarter hour. Each round's blame and requests, and each entry, are judged by what really happened. They run on the keeper alone and on the real main. None has a request that takes effect after the next report.
+- How the rounds join up, through the worker's clock, a report's age and a restart. Drawn nights at drawn mines mix outages with kills, lost meters, partial reports and lost answers, and cross a quarter hour. Each round's blame, requests and lines about machines and outages, and each entry with its list of holds, are judged by what really happened. They run on the keeper alone and on the real main. None has a request that takes effect after the next report.
 - That neither slow devices nor setting the clock get a machine blamed early, and that the record tells a request that never arrived from one that the fleet system has lost.
 - The calls to the devices, the record's wording and its other lines, and that it has each period once through kills, power cuts and a failing disk.
 - That the keeper carries on when the disk hangs, or nobody reads its output. A disk that hangs just as a file is renamed can still hold it up.

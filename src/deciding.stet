@@ -25,8 +25,8 @@ pub fn Keeper.outlook(self, mine: Site, index: Size, now: Moment) -> Outlook {
   }
 }
 
-fn Keeper.stand_machines_down(edit self, mine: Site, taken_back: Map<Text, Mode>, now: Moment) {
-  claim adds_no_blame(old @events, @events)
+fn Keeper.stand_machines_down(edit self, mine: Site, now: Moment) {
+  claim @events == old @events
   claim every machine in mine.machines {
     may_have_stood_down((old self).standing(machine.name), @standing(machine.name), now)
   }
@@ -62,7 +62,6 @@ fn Keeper.stand_machines_down(edit self, mine: Site, taken_back: Map<Text, Mode>
   }
 
   for index, to in modes {
-    invariant adds_no_blame(old @events, @events)
     invariant every at, each in mine.machines {
       if at < index and modes[at] != before[at] {
         has_stood_down((old self).standing(each.name), @standing(each.name), modes[at], now)
@@ -72,12 +71,7 @@ fn Keeper.stand_machines_down(edit self, mine: Site, taken_back: Map<Text, Mode>
     }
 
     name = mine.machines[index].name
-    is_request = to != before[index]
-    if taken_back.get(name) is some(undone) and not (is_request and to == undone) {
-      @log(:withdrawn(name, undone), now)
-    }
-
-    if not is_request { continue }
+    if to == before[index] { continue }
     var helped = List<Text>()
     for at, household in mine.households {
       if is_over[at] and outlooks[at].change(index, before[index], to) < 0 {
@@ -89,7 +83,7 @@ fn Keeper.stand_machines_down(edit self, mine: Site, taken_back: Map<Text, Mode>
 
     // The invariant is only just proved without this.
     prove has_stood_down((old self).standing(name), @standing(name), to, now)
-    @log(:stood_down(name, to, helped), now)
+    @held_for[name] = helped
   }
 
   prove modes == @counted_modes(mine)
@@ -276,6 +270,7 @@ fn Keeper.make_requests(
     edit held = @standings.get_or_insert(machine.name, Standing())
     called_for = needed.map(modes => modes[index])
     mode = held.request(planned[index], reports.get(machine.name), called_for) else continue
+    @accounts.get_or_insert(machine.name, Account()).prepare(mode)
     requests.push(Request { machine: machine.name, mode })
   }
 

@@ -29,6 +29,7 @@ pub fn Event.line(self, local: Zone) -> Text {
 
 pub fn Happening.describe(self) -> Text {
   match self {
+    :stood_down(machine, to, []) => "{machine} was asked to {to.verb}."
     :stood_down(machine, to, households) =>
       "{machine} was asked to {to.verb}, for {households.join(", ")}."
     :released(machine, to) => "{machine} was released, and may {to.verb}."

@@ -1,5 +1,6 @@
 // Everything that the keeper knows, and what it makes of each poll. Nothing here uses a port.
 import json { Json }
+import ./account { Account }
 import ./events { Event, Happening }
 import ./ledger { Ledger, Reading, Span, has_counted, others_are_alike, seconds_of }
 import ./mode { Mode, louder }
@@ -15,7 +16,7 @@ import ./standing {
 import ./tally { Forecast, spent_in }
 import ./wind { Observation, RecentWinds }
 
-part listening, deciding, promises
+part listening, deciding, telling, promises
 
 // What the devices said. One that didn't answer is simply missing.
 pub data Poll {
@@ -31,8 +32,10 @@ pub type Keeper {
   pub readonly ledger: Ledger = Ledger(),
   pub readonly events: List<Event> = [],
   pub readonly watched_until: Moment = Moment.epoch(),  // the time of the last step
+  pub readonly accounts: Map<Text, Account> = Map(),
   winds: RecentWinds = RecentWinds(),
   standings: Map<Text, Standing> = Map(),
+  held_for: Map<Text, List<Text>> = Map(),  // the households that each machine's hold would help
   forecasts: Map<Text, Forecast> = Map(),
   lost_meters: Set<Text> = Set(),
   is_wind_lost: Bool = false,
@@ -118,6 +121,7 @@ pub fn Keeper.step(edit self, mine: Site, poll: Poll, instant: Moment) -> List<R
   }
 
   // **Fair blame (rules 6 and 8).** The record blames a machine when it's at fault, and only then.
+  // And a step never says that one was asked (rule 11), since nothing has been sent yet.
   claim adds_fair_events(old self, self, mine)
   claim every machine in mine.machines {
     reports_fault(old self, self, machine.name, poll.reports.get(machine.name), mine.grace, instant)
@@ -130,11 +134,13 @@ pub fn Keeper.step(edit self, mine: Site, poll: Poll, instant: Moment) -> List<R
   @observe_fleet(poll.reports, second)
   taken_back = @check_machines(mine, poll.reports, instant)
   @listen_to_meters(mine, poll.readings, second)
-  @stand_machines_down(mine, taken_back, second)
+  @stand_machines_down(mine, second)
+  spec counted = @counted_modes(mine)
+  @withdraw_dropped(taken_back, second)
+  if poll.reports.is_empty() { @name_households_unseen(mine, second) }
 
   releases = @choose_releases(mine, second)
   needed: List<Mode>? = if poll.reports.is_empty() { @needed_unseen(mine, second) } else { none }
-  spec counted = @counted_modes(mine)
   spec loudest = @loudest_after(mine, releases, second)
   requests = @make_requests(mine, poll.reports, releases, needed)
 
@@ -190,15 +196,7 @@ pub fn Keeper.finish_period(edit self, mine: Site, ended_by: Moment) -> Finished
   }
 }
 
-// Describes each machine that has been asked to slow or stop.
-pub fn Keeper.held(self, mine: Site) -> List<Text> {
-  mine.machines.filter_map(machine => {
-    asked = @standing(machine.name).asked
-    if asked is :full { none } else { "{machine.name} (asked to {asked.verb})" }
-  })
-}
-
-pub fn Keeper.note(edit self, take what: Happening, now: Moment) {
+fn Keeper.note(edit self, take what: Happening, now: Moment) {
   @open_period(now)  // The event goes into that period's entry.
   @log(what, now)
 }

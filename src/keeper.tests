@@ -65,6 +65,8 @@ fn Night.run(edit self, length: Duration) {
     _ = poll.reports.swap_remove(@left_out)
     for request in @keeper.step(@mine, poll, now) {
       @fleet[request.machine] = Report { ..@report(request.machine), asked: request.mode }
+      @keeper.note_sent(request, now)
+      @keeper.note_taken(request, now)
       @keeper.acknowledge(request, now)
     }
   }
@@ -202,6 +204,29 @@ test "a machine that's left out of the reports counts as at full speed after 15 
     "75 dozer was asked to stop, for Ridge.",
   ]
   expect night.report("dozer").asked == :stopped
+}
+
+test "with no reports, a hold is said to be for the household whose meter called for it" {
+  // With no wind known, a stop is planned for Ridge, which gains nothing if the dozer slows.
+  mine =
+    Site(samples.site_file(), samples.table_text.replace("37,29", "37,") + "\ndozer,Creek,,30,")
+  var keeper = Keeper()
+  for round, at_creek in [251, 10_000] {
+    now = start + 5s * (round + 1)
+    var poll = Poll {}
+    for (name, loudness) in [("Ridge", 251), ("Creek", at_creek)] {
+      poll.readings[name] =
+        List.filled_by(5, back => Reading { at: now - 1s * (back + 1), loudness })
+    }
+
+    for request in keeper.step(mine, poll, now) { keeper.note_sent(request, now) }
+    expect keeper.standing("dozer").asked is :stopped
+  }
+
+  expect keeper.events.has(Event {
+    at: start + 10s,
+    what: :stood_down("dozer", :stopped, ["Creek"]),
+  })
 }
 
 type Minutes = Int where 1 <= it <= 8

@@ -8,7 +8,7 @@ const background_window = 1m
 const meter_life = 30s
 
 fn Keeper.observe_wind(edit self, latest: Observation?, now: Moment) {
-  claim adds_no_blame(old @events, @events)
+  claim adds_no_blame_or_request(old @events, @events)
 
   @winds.update(latest, now)
   is_lost = not @winds.is_known()
@@ -20,7 +20,7 @@ fn Keeper.observe_wind(edit self, latest: Observation?, now: Moment) {
 }
 
 fn Keeper.observe_fleet(edit self, reports: Map<Text, Report>, now: Moment) {
-  claim adds_no_blame(old @events, @events)
+  claim adds_no_blame_or_request(old @events, @events)
 
   is_lost = reports.is_empty()
   if replace(edit @is_fleet_lost, is_lost) != is_lost {
@@ -28,13 +28,13 @@ fn Keeper.observe_fleet(edit self, reports: Map<Text, Report>, now: Moment) {
   }
 }
 
-// Returns the requests that never arrived, and are to be decided afresh in this round, by machine.
+// Returns the machines whose requests were sent but never arrived, and are to be decided afresh.
 fn Keeper.check_machines(
   edit self,
   mine: Site,
   reports: Map<Text, Report>,
   instant: Moment,
-) -> Map<Text, Mode> {
+) -> List<Text> {
   claim every machine in mine.machines {
     has_taken_in(
       (old self).standing(machine.name),
@@ -50,13 +50,15 @@ fn Keeper.check_machines(
     reports_fault(old self, self, machine.name, reports.get(machine.name), mine.grace, instant)
   }
 
-  var taken_back = Map<Text, Mode>()
+  var taken_back = List<Text>()
   for index, machine in mine.machines {
     invariant (old @events).is_prefix_of(@events)
     invariant every event in @events[(old @events).size..] {
       if event.what is :checked(name, asked, _, :ignored) {
         @standing(name).is_at_fault(asked, mine.grace)
           and any at in 0..index { mine.machines[at].name == name }
+      } else {
+        event.what is not :stood_down(_, _, _)
       }
     }
 
@@ -79,22 +81,22 @@ fn Keeper.check_machines(
       }
     }
 
-    undone =
-      @check_machine(machine.name, reports.get(machine.name), mine.grace, instant) else continue
-    taken_back[machine.name] = undone
+    if @check_machine(machine.name, reports.get(machine.name), mine.grace, instant) {
+      taken_back.push(machine.name)
+    }
   }
 
   taken_back
 }
 
-// Returns the machine's request if that never arrived, and was taken back.
+// Returns whether the machine's request was sent but never arrived, and was taken back.
 fn Keeper.check_machine(
   edit self,
   name: Text,
   report: Report?,
   grace: Duration,
   instant: Moment,
-) -> Mode? {
+) -> Bool {
   claim has_taken_in((old self).standing(name), @standing(name), report, grace, instant)
   claim every other: Text {
     other == name or @standing(other) == (old self).standing(other)
@@ -105,41 +107,40 @@ fn Keeper.check_machine(
   claim every event in @events[(old @events).size..] {
     if event.what is :checked(blamed, asked, _, :ignored) {
       blamed == name and @standing(name).is_at_fault(asked, grace)
+    } else {
+      event.what is not :stood_down(_, _, _)
     }
   }
 
   now = instant.round_down(1s)
   earlier = @standing(name)
   var machine = earlier
-  undone = if report is some(latest) { machine.take_back(latest, now) } else { none }
-  was_asked = machine.asked
+  if report is some(latest) { _ = machine.take_back(latest, now) }
   change = machine.check(report, grace, instant)
-  if was_asked.is_quieter_than(machine.asked) { @log(:released(name, machine.asked), now) }
-
-  if machine.asked.is_quieter_than(was_asked) {
-    @log(:checked(name, machine.asked, machine.running(), :waiting), now)
-  }
-
-  // A request that the fleet system has lost mustn't be said never to have got there.
-  is_lost = undone is not none and earlier.has_arrived
-  if is_lost { @log(:hold_lost(name, earlier.asked), now) }
-
-  // Full speed is no request, so there's nothing to comply with. One that's taken late is waited
-  // for again, which isn't news.
-  if change is some(compliance) and compliance is not :waiting and machine.asked is not :full {
-    if compliance is :undelivered and earlier.seen?.asked == machine.asked {
-      @log(:hold_lost(name, machine.asked), now)
-    } else {
-      @log(:checked(name, machine.asked, machine.running(), compliance), now)
-    }
-  }
-
   @standings[name] = machine
-  if is_lost { none } else { undone }
+
+  if report is some(latest) {
+    // A hold that's lost between two reports is just sent again, unless the machine has sped up.
+    has_lapsed = change == :undelivered and earlier.seen?.asked == machine.asked
+    is_pursued = not (has_lapsed or @account(name).hold.is_quieter_than(machine.asked))
+    news = @accounts.get_or_insert(name, Account()).see(latest.asked, is_pursued)
+    @tell(name, news, now)
+  } else {
+    @miss_report(name, now)
+  }
+
+  // A request that's taken late is waited for again, which isn't news.
+  if change is some(compliance)
+      and compliance is not :waiting
+      and @account(name).has(machine.asked) {
+    @log(:checked(name, machine.asked, machine.running(), compliance), now)
+  }
+
+  report is not none and @account(name).hold.is_quieter_than(machine.asked)
 }
 
 fn Keeper.listen_to_meters(edit self, mine: Site, readings: Map<Text, List<Reading>>, now: Moment) {
-  claim adds_no_blame(old @events, @events)
+  claim adds_no_blame_or_request(old @events, @events)
   claim keeps_periods(old self, self)
   claim every household in mine.households {
     has_listened(old self, self, household, readings.get(household.name) else [], now)
@@ -160,7 +161,7 @@ fn Keeper.listen_to_meters(edit self, mine: Site, readings: Map<Text, List<Readi
 }
 
 fn Keeper.listen(edit self, mine: Site, index: Size, readings: [Reading], now: Moment) {
-  claim adds_no_blame(old @events, @events)
+  claim adds_no_blame_or_request(old @events, @events)
   claim keeps_periods(old self, self) and @ledger.periods.size == (old @ledger).periods.size
   claim has_listened(old self, self, mine.households[index], readings, now)
   claim every other: Text {

@@ -462,7 +462,7 @@ test "while the fleet system hangs, no machine is counted on, and the dozer stay
 
     set_peer("fleet", :ok)
     expect not becomes_true(3m, () => not dozer_is("slow") or Peers.asked.has("truck"))
-    expect keeper.stdout().count("to stop was withdrawn") == 2
+    expect not keeper.stdout().contains("to stop")
     stop(keeper)
   })
 }

@@ -356,15 +356,21 @@ fn DrawnMine.run_keeper(edit self, forgets_at: [Duration] = []) -> (List<Text>, 
     saved.keeper.open_period(start + now)
     earlier = saved.keeper.events.size
     requests = saved.keeper.step(given, @poll(saved.keeper, now), start + now)
+    var taken = List<keeper.Request>()
+    for request in requests {
+      if @request(request.machine, request.mode, now) { taken.push(request) }
+      saved.keeper.note_sent(request, start + now)
+    }
+
+    for request in taken { saved.keeper.note_taken(request, start + now) }
     lines += saved.keeper.events[earlier..].map(event => event.line(local))
     saved.finish_periods(given, local, start + now - 1m)
 
-    // The state is saved before the requests are sent, so a kill loses their answers.
-    is_killed = @spell(now + 5s).is_keeper_dead
-    if is_killed { saved = json.decode_saved<State>(json.encode(saved)) }
-    for request in requests {
-      is_answered = @request(request.machine, request.mode, now)
-      if is_answered and not is_killed { saved.keeper.acknowledge(request, start + now) }
+    // The state is saved before the requests are dated, so a kill loses their dates.
+    if @spell(now + 5s).is_keeper_dead {
+      saved = json.decode_saved<State>(json.encode(saved))
+    } else {
+      for request in taken { saved.keeper.acknowledge(request, start + now) }
     }
   }
 
@@ -389,9 +395,8 @@ fn DrawnMine.has_owned_to(self, lines: [Text], machine: Int, mode: Mode, now: Du
   earlier = @rounds().filter(at => at < now)
   since = earlier.last_where(at => lines.any(line => line.starts_with("{clock(at)} {asking}")))
   earlier.filter(at => at >= (since else 0s)).any(at => {
-    is_answered = @spell(at).fleet.answers and not @spell(at + 5s).is_keeper_dead
     @has_shown(machine, mode, at)
-      or (is_answered and @calls[machine].any(call => call.at == at and call.mode == mode))
+      or (@spell(at).fleet.answers and @call_at(machine, at)?.mode == mode)
   })
 }
 

@@ -1,8 +1,8 @@
 // These run the real main at the demo's mine, while its fleet system fails in various ways.
 import json
 import server/scenarios {
-  Behavior, FakeResponse, HostProcess, PeerRequest, Peers, move_clock, peer_address, set_disk_fault,
-  set_peer_behavior, start_command, wait,
+  Behavior, FakeResponse, HostProcess, PeerRequest, Peers, move_clock, peer_address, read_file,
+  set_disk_fault, set_peer_behavior, start_command, wait,
 }
 import ./demo_mine { DemoMine, Script, energy_of }
 import ./main
@@ -220,25 +220,24 @@ test "while a meter hangs, a machine that ignores its requests is still made up 
 // The dozer has been running slowly for five minutes when the fleet system goes out.
 fn steady_wind() -> Script { Script { west: all_night }.with_outage(5m, 325s) }
 
-test "a stop that was planned in an outage is withdrawn when the dozer is seen to be slow" {
+test "a stop that was planned in an outage is dropped when the dozer is seen to be slow" {
   with_script(steady_wind(), () => {
     _ = events_until(16m + 5s)
     expect taken() == ["22:00:00 Dozer 1 slow"]
-    expect main.the_record().contains(
-      "22:05:25 The request to Dozer 1 to stop was withdrawn. It never reached the fleet system.\n"
-    )
+    expect not main.the_record().contains("withdrawn")
     expect not main.the_record().contains("released")
   })
 }
 
-test "it's withdrawn even if the keeper was killed during the outage" {
+test "it's dropped even if the keeper was killed during the outage" {
   with_script(steady_wind(), () => {
     first = start_keeper()
     wait_until(315s)
     first.signal(:kill)
+    expect (read_file("records/state.json") else "").contains(`"asked":"stopped"`)
+
     wait_until(330s)
-    _ = events_until(15m)
-    expect first.stdout().contains("Dozer 1 was asked to stop")
+    expect not events_until(15m).any(line => line.contains("to stop"))
     expect taken() == ["22:00:00 Dozer 1 slow"]
   })
 }
@@ -250,22 +249,24 @@ test "a stop that's still called for is sent in the first round after the outage
   })
 }
 
-test "requests for a wind that came and went during an outage are neither sent nor released" {
+test "requests for a wind that came and went during an outage are neither taken nor released" {
   with_script(Script { west: [(130s, 150s)] }.with_outage(2m, 6m), () => {
     _ = events_until(16m + 5s)
     expect taken().is_empty()
-    expect main.the_record().count("was withdrawn") == 2
+    expect main.the_record()
+      .contains("22:06:00 The request to Dozer 1 to run slowly was withdrawn.")
+    expect main.the_record().count("was withdrawn") == 1
     expect not main.the_record().contains("released") and not main.the_record().contains("Held")
   })
 }
 
-test "a release that arrived as an outage began is recorded, and the stop after it is withdrawn" {
+test "a release that arrived as an outage began is recorded, and so is the request after it" {
   script = Script { west: [(0s, 5s), (150s, 1h)] }.with_outage(130s, 3m)
   with_script(script, () => {
-    expect events_until(185s).filter(line => line.starts_with("22:03:00")) == [
-      "22:03:00 Dozer 1 was released, and may run at full speed.",
-      "22:03:00 The request to Dozer 1 to stop was withdrawn. It never reached the fleet system.",
-      "22:03:00 Dozer 1 was asked to run slowly, for Ridge Farm.",
+    expect events_until(184s)[2..] == [
+      "22:02:10 Dozer 1 was released, and may run at full speed.",
+      "22:02:35 Dozer 1 was asked to run slowly, for Ridge Farm.",
+      "Still held: Dozer 1 (asked to run slowly).",
     ]
     expect taken() == ["22:00:00 Dozer 1 slow", "22:02:05 Dozer 1 full", "22:03:00 Dozer 1 slow"]
   })
@@ -301,8 +302,21 @@ test "nor is a stop that was released in an outage, and then replaced by a reque
     expect Peers.mine.request("Dozer 1", :stopped, 0s)
     events = events_until(305s)
     expect Peers.mine.request_at("Dozer 1", 299s).mode == :slow
-    expect events.has("22:05:00 The fleet system no longer has the request to Dozer 1 to stop.")
-    expect not events.any(line => line.contains("Dozer 1 to stop was withdrawn"))
+    expect events.has("22:02:05 Dozer 1 was released, and may run at full speed.")
+    expect events.has("22:04:05 Dozer 1 was asked to run slowly, for Ridge Farm.")
+    expect not events.any(line => line.contains("request to Dozer 1"))
+  })
+}
+
+test "a hold that was taken over, and then lost, is asked for again" {
+  with_script(Script {}, () => {
+    expect Peers.mine.request("Dozer 1", :stopped, 0s) and Peers.mine.request("Dozer 1", :full, 61s)
+    expect events_until(72s)[2..] == [
+      "22:01:05 The fleet system no longer has the request to Dozer 1 to stop.",
+      "22:01:05 Dozer 1 was asked to stop.",
+      "22:01:10 Dozer 1 complied, and is stopped.",
+      "Still held: Dozer 1 (asked to stop).",
+    ]
   })
 }
 
@@ -419,6 +433,13 @@ test "a request that a kill kept from being sent gets no line" {
     wait_until(5m)
     _ = events_until(16m + 2s)
     expect taken().is_empty() and not main.the_record().contains("Dozer")
+  })
+}
+
+test "a machine whose release was taken just before the keeper stopped isn't still held" {
+  with_script(Script { west: [(0s, 5s)] }, () => {
+    expect events_until(127s).last() == "22:02:07 Dozer 1 was released, and may run at full speed."
+    expect events_until(3m).is_empty()
   })
 }
 

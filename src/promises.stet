@@ -326,9 +326,10 @@ spec fn Keeper.loudest_after(self, mine: Site, planned: [Mode], now: Moment) -> 
 
 // ## Blame
 
-spec fn adds_no_blame(before: [Event], after: [Event]) -> Bool {
-  before.is_prefix_of(after)
-    and every at in before.size..after.size { after[at].what is not :checked(_, _, _, :ignored) }
+spec fn adds_no_blame_or_request(before: [Event], after: [Event]) -> Bool {
+  before.is_prefix_of(after) and every at in before.size..after.size {
+    after[at].what is not :checked(_, _, _, :ignored) | :stood_down(_, _, _)
+  }
 }
 
 spec fn adds_fair_events(before: Keeper, after: Keeper, mine: Site) -> Bool {
@@ -336,6 +337,8 @@ spec fn adds_fair_events(before: Keeper, after: Keeper, mine: Site) -> Bool {
     if after.events[at].what is :checked(name, asked, _, :ignored) {
       after.standing(name).is_at_fault(asked, mine.grace)
         and any machine in mine.machines { machine.name == name }
+    } else {
+      after.events[at].what is not :stood_down(_, _, _)
     }
   }
 }

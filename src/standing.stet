@@ -4,6 +4,7 @@
 // other time is counted in whole seconds, so that a round's jitter doesn't put it off by a round.
 import json { Json }
 import time
+import ./account { Account, Release }
 import ./mode { Mode, louder, quieter }
 
 // What the fleet system says of a machine. `asked` is the last noise request that it took.
@@ -41,18 +42,27 @@ pub type Standing {
   pub readonly asked: Mode = :full,
   pub readonly compliance: Compliance = :complied,
   pub readonly seen: Report? = none,
-  pub readonly has_arrived: Bool = true,  // the fleet system has had `asked`, if only for a time
-  offered: Mode? = none,                  // a release that the fleet system hasn't confirmed
+  offered: Mode? = none,  // a release that the fleet system hasn't confirmed
   taken: Taken = Taken {},
   strictest: Mode = :stopped,  // the most that the fleet system may have, if every call arrived
   asked_at: Moment = Moment.epoch(),
   seen_at: Moment = Moment.epoch(),
 }
 
-pub Standing is Json
+pub Standing is Json { removed = ["has_arrived"] }
 
 // `strictest` has its cautious default only for a saved state that doesn't give it.
 pub fn Standing.new() -> Standing { Standing { strictest: :full } }
+
+// Works out what was sent or reported, for a saved state that has no account of it.
+pub fn Standing.to_account(self) -> Account {
+  hold = quieter(@taken.mode, louder(@asked, @strictest))
+  if @offered is some(to) and @taken.mode.is_quieter_than(to) {
+    return Account(hold, @taken.mode, Release { to, is_taken: @strictest == to })
+  }
+
+  Account(hold, @taken.mode)
+}
 
 // A time in the future, which is left by setting the clock back, isn't recent.
 fn is_recent(at: Moment, limit: Duration, now: Moment) -> Bool { now - limit < at <= now }
@@ -62,7 +72,7 @@ fn Standing.has_fresh_report(self, now: Moment) -> Bool {
 }
 
 pub fn Standing.stand_down(edit self, to: Mode, now: Moment) {
-  (@asked, @asked_at, @compliance, @has_arrived) = (to, now, :waiting, false)
+  (@asked, @asked_at, @compliance) = (to, now, :waiting)
 }
 
 // The machine is still held until a report shows the release. So a release that was lost is decided
@@ -134,7 +144,6 @@ pub fn Standing.acknowledge(edit self, mode: Mode, at: Moment) {
   claim has_acknowledged(old self, self, mode, at)
 
   @strictest = mode
-  if mode == @asked { @has_arrived = true }
   if not mode.is_quieter_than(@sure_hold()) { return }
   (@taken, @offered) = (Taken { mode, at }, none)
 
@@ -213,7 +222,6 @@ pub fn Standing.check(edit self, report: Report?, grace: Duration, instant: Mome
 
     // The fleet system has a hold that the keeper has lost track of, as after a crash.
     if latest.asked.is_quieter_than(@asked) { @stand_down(latest.asked, now) }
-    if latest.asked == @asked { @has_arrived = true }
     if latest.asked != @taken.mode or @taken.may_be_newer {
       @taken = Taken { mode: latest.asked, at: instant }
     }
@@ -380,8 +388,7 @@ pub spec fn remembers(before: Standing, after: Standing, report: Report?, sent: 
 
 pub spec fn has_stood_down(before: Standing, after: Standing, to: Mode, now: Moment) -> Bool {
   to.rank < min(before.asked.rank, before.counted().rank)
-    and after
-      == Standing { ..before, asked: to, asked_at: now, compliance: :waiting, has_arrived: false }
+    and after == Standing { ..before, asked: to, asked_at: now, compliance: :waiting }
 }
 
 // `sent` is what went to the fleet system, for the arguments of `Standing.request`.

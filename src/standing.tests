@@ -153,6 +153,18 @@ test "a standing that was saved before requests were dated keeps its hold" {
   expect standing.asked == :stopped and standing.has_rested(start)
 }
 
+test "an older keeper's standing gives an account of what was sent, and not of the plan" {
+  var standing = stopped_unseen()
+  expect standing.to_account() == Account(:slow, :slow)
+
+  standing.note_sending(:stopped)
+  expect standing.to_account() == Account(:stopped, :slow)
+
+  standing.offer_release(:full)
+  standing.acknowledge(:full, start + 3m)
+  expect standing.to_account() == Account(:slow, :slow, Release { to: :full, is_taken: true })
+}
+
 test "a held machine's room is kept while the fleet system doesn't have its hold" {
   var standing = asked_to_stop()
   _ = standing.see(:stopped, 10m)

@@ -4,7 +4,6 @@ import cores
 import io
 import tasks
 import ./devices { Meter }
-import ./events { Event, Happening }
 import ./keeper { Poll, Request }
 import ./ledger { Reading, Span, late_allowance }
 import ./setup { Setup }
@@ -35,7 +34,7 @@ pub fn run(given: Setup, take saved: State, folder: Path) {
   claim never uses files except [io.save, io.update]
 
   var worker = Worker { state: saved, folder }
-  worker.announce(given, :started)
+  worker.start(given)
   loop {
     began = Clock.monotonic()
     worker.round(given)
@@ -50,16 +49,24 @@ fn exact_time() -> Moment { Clock.now() }
 
 fn whole_second() -> Moment { exact_time().round_down(1s) }
 
-fn Worker.announce(edit self, given: Setup, what: Happening) {
-  event = Event { at: whole_second(), what }
-  @state.keeper.note(event.what, event.at)
-  @print([event.line(given.local)])
+fn Worker.start(edit self, given: Setup) {
+  earlier_events = @state.keeper.events.size
+  @state.keeper.start(whole_second())
+  @print(@lines_since(earlier_events, given))
+}
+
+fn Worker.lines_since(self, earlier_events: Size, given: Setup) -> List<Text> {
+  @state.keeper.events[earlier_events..].map(event => event.line(given.local))
 }
 
 fn Worker.round(edit self, given: Setup) {
   // The fleet system is sent nothing but what this round's step decided.
   claim before devices.Fleet.send(_, request) {
     any keeper.Keeper.step returned requests { requests.has(request) }
+  }
+
+  claim before keeper.Keeper.acknowledge(_, taken, _) {
+    devices.Fleet.send(request: taken) returned _
   }
 
   (poll, instant) = @poll(given)
@@ -69,18 +76,27 @@ fn Worker.round(edit self, given: Setup) {
 
   earlier_events = @state.keeper.events.size
   requests = @state.keeper.step(given.mine, poll, instant)
+
+  // The households are still protected while the disk is failing.
+  @store()
+  (saved_accounts, saved_entries) = (@state.keeper.accounts, @state.unwritten.size)
+  taken_at = @send(given, requests)
+
   now = instant.round_down(1s)
-  var lines = @state.keeper.events[earlier_events..].map(event => event.line(given.local))
+  var lines = @lines_since(earlier_events, given)
   minute = now.round_down(1m)
   if replace(edit @status_minute, minute) != minute {
     lines += status.lines(@state.keeper, given.mine, given.local, now)
   }
 
+  // What's new for the record is saved at once, so that a kill between rounds loses none of it.
   @state.finish_periods(given.mine, given.local, now - late_allowance)
+  if @state.keeper.accounts != saved_accounts or @state.unwritten.size != saved_entries { @store() }
 
-  // The households are still protected while the disk is failing.
-  @store()
-  @send(given, requests)
+  for index, request in requests {
+    if taken_at[index] is some(at) { @state.keeper.acknowledge(request, at) }
+  }
+
   if not lines.is_empty() { @print(lines) }
 }
 
@@ -121,7 +137,9 @@ fn Worker.problem_storing(edit self) -> Text? {
 // A period that has ended isn't left waiting for late readings, since the next run may be hours
 // off.
 fn Worker.shut_down(edit self, given: Setup) {
-  @announce(given, :stopped)
+  earlier_events = @state.keeper.events.size
+  @state.keeper.stop(given.mine, whole_second())
+  @print(@lines_since(earlier_events, given))
   @state.finish_periods(given.mine, given.local, @state.keeper.watched_until)
   held = @state.keeper.held(given.mine)
   if not held.is_empty() { @print(["Still held: {held.join(", ")}."]) }
@@ -193,22 +211,33 @@ fn ask_fleet(given: Setup) -> Answer<Map<Text, standing.Report>> {
   Answer { value: reports, problem: "it has no clear report of {unlisted.join(", ")}" }
 }
 
-// The next poll shows whether a request arrived, so a failure here is only logged. A shutdown waits
-// for these calls, since the record already says that they were made.
-fn Worker.send(edit self, given: Setup, requests: [Request]) {
+// Returns when the fleet system said that it took each request. The next poll shows whether the
+// others arrived, so a failure is only logged. A shutdown waits for these calls, so that the record
+// can say what came of them.
+fn Worker.send(edit self, given: Setup, requests: [Request]) -> List<Moment?> {
   claim every due in requests { devices.Fleet.send(request: due) called }
-  claim before keeper.Keeper.acknowledge(_, taken, _) {
+  claim every index, request in requests {
+    if result.get(index) is some(some(_)) { devices.Fleet.send(request: request) returned _ }
+  }
+
+  // **Only what was sent (rule 11).**
+  claim before keeper.Keeper.note_sent(request: sent) { devices.Fleet.send(request: sent) called }
+  claim before keeper.Keeper.note_taken(request: taken) {
     devices.Fleet.send(request: taken) returned _
   }
 
+  began = whole_second()
   answers = tasks.uncanceled(round_length, () => {
     tasks.map(requests, request => tell_fleet(given, request))
   })
 
+  for request in requests { @state.keeper.note_sent(request, began) }
   for index, answer in answers {
     @troubles.note("the request to {requests[index].machine}", answer.problem)
-    if answer.value is some(at) { @state.keeper.acknowledge(requests[index], at) }
+    if answer.value is not none { @state.keeper.note_taken(requests[index], whole_second()) }
   }
+
+  answers.map(answer => answer.value)
 }
 
 // The answer's value is when the fleet system said that it took the request.

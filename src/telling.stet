@@ -1,0 +1,85 @@
+// What the record and the output are told of the machines: what was sent, and not what was planned.
+part of keeper
+
+fn Keeper.account(self, machine: Str) -> Account { @accounts.get(machine) else Account() }
+
+// Call this as a run begins.
+pub fn Keeper.start(edit self, now: Moment) {
+  // An older keeper's state has no accounts.
+  for name, held in @standings { _ = @accounts.get_or_insert(name, held.to_account()) }
+
+  @note(:started, now)
+}
+
+// Call this as a run ends.
+pub fn Keeper.stop(edit self, mine: Site, now: Moment) {
+  for machine in mine.machines { @miss_report(machine.name, now) }
+
+  @note(:stopped, now)
+}
+
+// Call this once a request has been sent, whatever came of it.
+pub fn Keeper.note_sent(edit self, request: Request, at: Moment) {
+  Request { machine, mode } = request
+  if @accounts.get_or_insert(machine, Account()).note_sent(mode) {
+    @note(:stood_down(machine, mode, @held_for.get(machine) else []), at)
+  }
+}
+
+// Call this next, if the fleet system answered that it took it.
+pub fn Keeper.note_taken(edit self, request: Request, at: Moment) {
+  @open_period(at)
+  news = @accounts.get_or_insert(request.machine, Account()).note_taken(request.mode)
+  @tell(request.machine, news, at)
+}
+
+// Describes each machine that has been asked to slow or stop.
+pub fn Keeper.held(self, mine: Site) -> List<Text> {
+  mine.machines.filter_map(machine => {
+    hold = @account(machine.name).hold
+    if hold is :full { none } else { "{machine.name} (asked to {hold.verb})" }
+  })
+}
+
+fn Keeper.miss_report(edit self, machine: Text, now: Moment) {
+  news = @accounts.get_or_insert(machine, Account()).miss_report()
+  @tell(machine, news, now)
+}
+
+fn Keeper.tell(edit self, machine: Text, news: account.News?, now: Moment) {
+  what: Happening = match news {
+    none => return
+    some(:found(mode)) => :checked(machine, mode, @standing(machine).running(), :waiting)
+    some(:released(to)) => :released(machine, to)
+    some(:lost(mode)) => :hold_lost(machine, mode)
+  }
+
+  @log(what, now)
+}
+
+// Of the requests that were decided afresh, withdraws those that were dropped or changed.
+fn Keeper.withdraw_dropped(edit self, machines: [Text], now: Moment) {
+  claim adds_no_blame_or_request(old @events, @events)
+
+  for name in machines {
+    sent = @account(name).hold
+    if @standing(name).asked == sent { continue }
+    @accounts.get_or_insert(name, Account()).withdraw()
+    @log(:withdrawn(name, sent), now)
+  }
+}
+
+// With no reports, a hold is sent for the households that are heading over at their own meters,
+// whoever it was planned for.
+fn Keeper.name_households_unseen(edit self, mine: Site, now: Moment) {
+  var over = Map<Text, List<Text>>()
+  for index, household in mine.households {
+    outlook = @outlook(mine, index, now)
+    if not outlook.is_over(@present_level(household, now)) { continue }
+    for at, machine in mine.machines {
+      if outlook.levels[at].full > 0 { over.get_or_insert(machine.name, []).push(household.name) }
+    }
+  }
+
+  for machine, households in over { @held_for[machine] = households }
+}
