@@ -17,6 +17,7 @@ pub data Script {
   time_to_obey: Duration = 3s,
   is_dozer_deaf: Bool = false,
   dozer_resumes_at: Duration? = none,  // when it goes back to full speed by itself
+  ridge_db: F64? = none,  // what Ridge Farm's meter reads, whatever the machines do
   tick: Duration = 1s,                 // the devices round times down to this
   meter_delay: Duration = 0s,          // how long each takes to answer
   report_delay: Duration = 0s,
@@ -93,6 +94,7 @@ pub fn at_ridge(is_west: Bool, dozer: Mode, truck: Mode) -> F64 {
 
 // A meter hears just the table's figures and the background. Meter 0 is at Ridge Farm.
 pub fn DemoMine.decibels(self, meter: Int, at: Duration) -> F64 {
+  if meter == 0 and @script.ridge_db is some(level) { return level }
   dozer = @running("Dozer 1", at)
   heard = if meter == 0 {
     at_ridge(@is_west(at), dozer, @running("Truck 7", at))

@@ -15,9 +15,9 @@ with scenarios
 const start = Moment.from_seconds(1_803_891_600)
 
 // `polls` has the time of each report that was given.
-shared type Devices { mine: DemoMine = DemoMine {}, polls: List<Duration> = [] }
+pub shared type Devices { pub mine: DemoMine = DemoMine {}, pub polls: List<Duration> = [] }
 
-Devices is Peers {
+pub Devices is Peers {
   fn respond(edit self, request: PeerRequest) -> FakeResponse {
     script = @mine.script
     now = request.at.round_down(script.tick) - start
@@ -76,18 +76,22 @@ pub fn reports_response(reports: Map<Text, Report>) -> FakeResponse {
 
 fn with_script(script: Script, scene: fn()) {
   Peers.mine = DemoMine { script }
+  with_demo_site(scene)
+}
+
+pub fn with_demo_site(scene: fn()) {
   site = demo_mine.site_text.replace("http://127.0.0.1:8350", peer_address("devices"))
   main.with_site(site, demo_mine.table_text, scene)
 }
 
 fn start_keeper() -> HostProcess { start_command(main.arguments) }
 
-fn wait_until(time: Duration) {
+pub fn wait_until(time: Duration) {
   while Clock.now() < start + time { wait(min(start + time - Clock.now(), 1m)) }
 }
 
 // Runs the keeper from now until this time, and returns what it printed about the machines.
-fn events_until(time: Duration) -> List<Text> {
+pub fn events_until(time: Duration) -> List<Text> {
   keeper = start_keeper()
   wait_until(time)
   main.stop(keeper)
@@ -103,7 +107,7 @@ fn taken() -> List<Text> {
   Peers.mine.taken.map(each => "{clock(each.at)} {each.machine} {each.mode.name}")
 }
 
-const all_night: demo_mine.Spells = [(0s, 1h)]
+pub const all_night: demo_mine.Spells = [(0s, 1h)]
 
 // The wind rises while the fleet system is out.
 fn rising_wind() -> Script { Script { west: [(130s, 1h)] }.with_outage(2m, 3m) }

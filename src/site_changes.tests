@@ -1,0 +1,74 @@
+// These run the real main at the demo's mine, and change its site file between two runs.
+import server/scenarios { Peers, read_file, write_file }
+import ./demo_mine { Script }
+import ./main
+import ./outages { Devices, all_night, events_until, wait_until, with_demo_site }
+
+with scenarios, Peers = Devices {}
+
+fn change(file: Str, from: Str, to: Str) {
+  text = read_file(file) else panic("the operator supplied it")
+  expect text.contains(from)
+  write_file(file, text.replace(from, to))
+}
+
+// Takes a household or a machine out of both files.
+fn take_out(name: Str) {
+  for file in ["site.json", "table.csv"] {
+    text = read_file(file) else panic("the operator supplied it")
+    rest = text.lines().filter(line => not line.contains(name)).join("\n")
+    write_file(file, rest.replace("},\n  ]", "}\n  ]"))
+  }
+}
+
+// Returns the entry for the quarter hour that begins at this time.
+fn entry(begins: Str) -> Text {
+  main.the_record().split_text("\n\n").first_where(text => text.starts_with("2027-03-01 {begins}"))
+    else panic("it has been recorded")
+}
+
+// The keeper is stopped just after its round at 22:14:55, and then it's 22:20.
+fn first_run(script: Script) {
+  Peers.mine.script = script
+  _ = events_until(895.5s)
+  wait_until(20m)
+}
+
+test "a limit that's raised between runs doesn't excuse the quarter hour before" {
+  with_demo_site(() => {
+    first_run(Script { ridge_db: 36.0 })
+    change("site.json", `"limit_db": 35`, `"limit_db": 40`)
+    _ = events_until(31m + 2s)
+    expect entry("22:00").contains(
+      "Ridge Farm: OVER the limit. Average 36.0 dB, limit 35.0 dB, 126% of the allowance."
+    )
+    expect entry("22:15").contains("Ridge Farm: within the limit. Average 36.0 dB, limit 40.0 dB")
+  })
+}
+
+test "nor does a lower limit condemn it, or a household that's taken out lose its line" {
+  with_demo_site(() => {
+    first_run(Script {})
+    change("site.json", `"limit_db": 35`, `"limit_db": 30`)
+    take_out("Creek House")
+    take_out("Crusher")
+    _ = events_until(31m + 2s)
+    expect entry("22:00").lines()[1..3] == [
+      "  Ridge Farm: within the limit. Average 32.2 dB, limit 35.0 dB, 53% of the allowance.",
+      "  Creek House: estimated to be within the limit. Average 33.8 dB, limit 38.0 dB, 39% of the allowance, with 5 of 900 seconds estimated.",
+    ]
+    expect not entry("22:15").contains("Creek House")
+  })
+}
+
+test "a held machine that's taken out is mentioned once, and sent nothing" {
+  line = "22:20:00 Dozer 1 is no longer in the site file. It's still held (asked to run slowly), and must be released by hand."
+  with_demo_site(() => {
+    first_run(Script { west: all_night })
+    take_out("Dozer 1")
+    expect events_until(21m) == [line]
+    expect events_until(31m + 2s).is_empty()
+    expect entry("22:15").contains(line) and entry("22:15").count("Dozer 1") == 1
+    expect Peers.mine.taken.size == 1
+  })
+}
