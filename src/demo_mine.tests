@@ -17,7 +17,7 @@ pub data Script {
   time_to_obey: Duration = 3s,
   is_dozer_deaf: Bool = false,
   dozer_resumes_at: Duration? = none,  // when it goes back to full speed by itself
-  ridge_db: F64? = none,  // what Ridge Farm's meter reads, whatever the machines do
+  ridge_db: F64? = none,               // what Ridge Farm's meter reads, whatever the machines do
   tick: Duration = 1s,                 // the devices round times down to this
   meter_delay: Duration = 0s,          // how long each takes to answer
   report_delay: Duration = 0s,

@@ -1,5 +1,5 @@
 // These run the real main at the demo's mine, and change its site file between two runs.
-import server/scenarios { Peers, read_file, write_file }
+import server/scenarios { Behavior, Peers, read_file, set_peer_behavior, start_command, write_file }
 import ./demo_mine { Script }
 import ./main
 import ./outages { Devices, all_night, events_until, wait_until, with_demo_site }
@@ -70,5 +70,58 @@ test "a held machine that's taken out is mentioned once, and sent nothing" {
     expect events_until(31m + 2s).is_empty()
     expect entry("22:15").contains(line) and entry("22:15").count("Dozer 1") == 1
     expect Peers.mine.taken.size == 1
+  })
+}
+
+type Change =
+  | lower_limit
+  | raise_background
+  | raise_table
+  | swap_meter
+  | rename_household
+  | drop_household
+  | drop_machine
+
+fn Change.make(self) {
+  match self {
+    :lower_limit => change("site.json", `"limit_db": 35`, `"limit_db": 31`)
+    :raise_background => change("site.json", `"background_db": 24`, `"background_db": 30`)
+    :raise_table => change("table.csv", ",,26,23", ",,60,50")
+    :swap_meter => change("site.json", "meters/0", "meters/1")
+    :rename_household => for file in ["site.json", "table.csv"] { change(file, "Ridge", "Hill") }
+    :drop_household => for name in ["Creek House", "Crusher"] { take_out(name) }
+    :drop_machine => take_out("Dozer 1")
+  }
+}
+
+type Seconds = Int where 0 <= it <= 100
+
+test "no change to the site alters the households' figures for a quarter hour that has ended" (
+  changes: Set<Change>,
+  ends_before: Seconds,
+  resumes_after: Seconds,
+  is_killed: Bool,
+  are_meters_lost: Bool,
+) {
+  set_time_limit(120s)
+  with_demo_site(() => {
+    wait_until(13m)
+    first = start_command(main.arguments)
+    wait_until(15m + 10.5s - 1s * ends_before)
+    if is_killed { first.signal(:kill) } else { main.stop(first) }
+
+    for each_change in changes { each_change.make() }
+    if are_meters_lost {
+      set_peer_behavior("devices", Behavior { path: "/meters", response: :status(503) })
+    }
+
+    wait_until(15m + 11s + 1s * resumes_after)
+    _ = events_until(17m)
+    verdicts =
+      entry("22:00").lines().filter(line => line.contains("Average") or line.contains("MEASURED"))
+    expect verdicts.map(line => line.cut('%').0.replace("estimated to be ", "")) == [
+      "  Ridge Farm: within the limit. Average 32.2 dB, limit 35.0 dB, 53",
+      "  Creek House: within the limit. Average 33.8 dB, limit 38.0 dB, 39",
+    ]
   })
 }
