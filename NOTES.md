@@ -1,7 +1,7 @@
 # Notes
 
 ## Open questions about the spec
-- **Which site file counts for a quarter hour that the next run records?** The new one does. So a limit that's raised between runs can turn "OVER" into "within", a household that's taken out loses its line, and a held machine that's taken out is no longer listed. The alternative is to save the site with each period.
+- **Is a meter with a new address the same meter?** It isn't taken to be, since pointing a household at another meter would alter a past verdict (rule 12). So if one has only moved, the end of the last run's quarter hour is estimated, though it could have been read.
 
 ## Rules that must always hold
 1. My average is taken over sound energy, so a short loud spell isn't hidden by a long quiet one.
@@ -15,6 +15,7 @@
 9. No machine is sent a request that was planned during an outage, if the reports that follow show it to be needless. But if the fleet system takes requests and doesn't report, rule 4 wins while my own meter shows me heading over, or is lost.
 10. An outage never lifts a hold that the fleet system has, or delays a needed request past the first round in which it's back.
 11. The record never says that a machine was asked, or is held, unless that request was sent or the fleet system reported it.
+12. Once a quarter hour has ended, no change to the site file alters or removes my verdict for it.
 
 ## Other rules
 **Measuring**
@@ -57,6 +58,8 @@
 - The first round with no report of any of the site's machines gets a line, and so does the next with one. A restart repeats neither.
 - A period with missing seconds is "estimated" to be within or over, unless its measured seconds alone are over. With no readings it's "NOT MEASURED".
 - The period in which the keeper is stopped is recorded by its next run. Periods in which it never ran get one line that says so.
+- An entry goes by the households and limits of the last run that watched any of its quarter hour. A state.json from before those were saved takes the next run's.
+- A later run still asks for that quarter hour's missing seconds, unless the household is gone or its meter has another address. The rest are estimated from the household's last forecast before the stop, if it had one.
 - If the clock is set back, a quarter hour that comes again is recorded again, with a line that says why.
 - While the disk fails, the keeper goes on protecting the households, and writes the waiting entries when it can. A night's file that can't be written holds up no other.
 - A file has five seconds to be written. After that the disk is left alone for a minute, so one that hangs delays one round a minute.

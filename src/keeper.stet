@@ -14,6 +14,7 @@ import ./standing {
   remembers,
 }
 import ./tally { Forecast, spent_in }
+import ./watched { Watched }
 import ./wind { Observation, RecentWinds }
 
 part listening, deciding, telling, promises
@@ -33,6 +34,7 @@ pub type Keeper {
   pub readonly events: List<Event> = [],
   pub readonly watched_until: Moment = Moment.epoch(),  // the time of the last step
   pub readonly accounts: Map<Text, Account> = Map(),
+  households: List<Watched> = [],  // this run's
   winds: RecentWinds = RecentWinds(),
   standings: Map<Text, Standing> = Map(),
   held_for: Map<Text, List<Text>> = Map(),  // the households that each machine's hold would help
@@ -47,7 +49,7 @@ pub Keeper is Json
 
 pub fn Keeper.new() -> Keeper { Keeper {} }
 
-pub fn Keeper.open_period(edit self, now: Moment) { @ledger.open(now) }
+pub fn Keeper.open_period(edit self, now: Moment) { @ledger.open(now, @households) }
 
 pub fn Keeper.standing(self, machine: Str) -> Standing { @standings.get(machine) else Standing() }
 

@@ -2,6 +2,7 @@
 import json { Json }
 import ./energy { Loudness }
 import ./tally { Forecast, Second, Tally, period_seconds }
+import ./watched { Watched }
 
 pub const period_length = 1s * period_seconds
 
@@ -14,8 +15,11 @@ pub data Reading { at: Moment, loudness: Loudness }
 // This includes `from`, but not `to`.
 pub data Span { from: Moment, to: Moment }
 
-// `tallies` is by household.
-pub type Period { pub readonly start: Moment, tallies: Map<Text, Tally> = Map() }
+pub type Period {
+  pub readonly start: Moment,
+  pub readonly households: List<Watched> = [],  // those of the last run that watched any of it
+  tallies: Map<Text, Tally> = Map(),            // by household
+}
 
 pub Period is Json
 
@@ -82,8 +86,8 @@ pub proof fn seconds_never_overlap(ledger: Ledger, i: Size, j: Size, a: Size, b:
   claim i == j and a == b
 }
 
-// Opens the period that `now` is in, unless it's open already.
-pub fn Ledger.open(edit self, now: Moment) {
+// Opens the period that `now` is in, unless it's open already, and watches it for these households.
+pub fn Ledger.open(edit self, now: Moment, households: [Watched]) {
   require now >= Moment.epoch()
   claim any period in @periods { covers(period.start, now) }
 
@@ -91,14 +95,38 @@ pub fn Ledger.open(edit self, now: Moment) {
   claim (old @periods).size <= @periods.size <= (old @periods).size + 1
   claim every i, period in @periods {
     if i < (old @periods).size {
-      identical(period, (old @periods)[i])
+      identical(period, Period { ..(old @periods)[i], households: period.households })
     } else {
       covers(period.start, now) and period.tallies.is_empty()
     }
   }
 
+  // **The past keeps its households (rule 12).**
+  claim every i, period in @periods {
+    if covers(period.start, now) {
+      period.households == households
+    } else {
+      (old @periods).get(i)?.households == period.households
+    }
+  }
+
   start = now.round_down(period_length)
   if not @periods.any(period => period.start == start) { @periods.push(Period { start }) }
+  for edit period in @periods {
+    if period.start == start { period.households = households }
+  }
+}
+
+// Call this as a run for these households begins, with the forecasts that the last one left.
+pub fn Ledger.take_over(edit self, households: [Watched], forecasts: Map<Text, Forecast>) {
+  for edit period in @periods {
+    // An older keeper didn't save them.
+    if period.households.is_empty() { period.households = households }
+    for edit household in period.households {
+      so_far = period.tallies.get(household.name) else not_begun
+      household.leave_off(so_far, forecasts.get(household.name), households)
+    }
+  }
 }
 
 pub fn Ledger.current(self, now: Moment) -> read Period {

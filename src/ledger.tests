@@ -3,8 +3,8 @@ const start = Moment.from_seconds(1_800_000_000)  // This is on a quarter hour.
 // Returns a ledger that has run from `start` until this long after, with no readings.
 fn ledger_after(elapsed: Duration) -> Ledger {
   var ledger = Ledger {}
-  ledger.open(start)
-  ledger.open(start + elapsed)
+  ledger.open(start, [])
+  ledger.open(start + elapsed, [])
   ledger.advance("Ridge", start + elapsed, Forecast { machines: 0, background: 1 })
   ledger
 }

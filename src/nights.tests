@@ -353,6 +353,7 @@ fn DrawnMine.run_keeper(edit self, forgets_at: [Duration] = []) -> (List<Text>, 
   for now in @rounds() {
     if forgets_at.has(now) { @forget(now - 2s) }
     if @spell(now).is_keeper_dead { continue }
+    if now == @begins or @spell(now - 5s).is_keeper_dead { saved.keeper.start(given, start + now) }
     saved.keeper.open_period(start + now)
     earlier = saved.keeper.events.size
     requests = saved.keeper.step(given, @poll(saved.keeper, now), start + now)

@@ -6,8 +6,8 @@ import ./disk
 import ./energy { Loudness }
 import ./events { Event }
 import ./ledger { Period }
-import ./site { Household }
 import ./tally { Usage, period_seconds }
+import ./watched { Watched }
 
 pub table Verdict | words: Str {
   within          | "within the limit"
@@ -40,7 +40,7 @@ pub fn decibels(total: Int, seconds: Int = period_seconds) -> Text {
   "{energy.average_decibels(total, seconds).to_fixed(1)} dB"
 }
 
-fn summary(household: Household, usage: Usage) -> Text {
+fn summary(household: Watched, usage: Usage) -> Text {
   result = verdict(usage, household.limit)
   headline = "{household.name}: {result.words}."
   if result is :not_measured { return "{headline} The meter gave no readings." }
@@ -63,7 +63,7 @@ pub data Finished {
 // `night` is the local date on which the night began.
 pub data Entry is Json { night: Text, text: Text }
 
-pub fn Entry.new(finished: Finished, households: [Household], local: Zone) -> Entry {
+pub fn Entry.new(finished: Finished, local: Zone) -> Entry {
   period = finished.period
   var lines: List<Text> = [
     "{local.format("%Y-%m-%d %H:%M", period.start)} to {local.format("%H:%M (UTC%z)", period.end())}",
@@ -79,8 +79,8 @@ pub fn Entry.new(finished: Finished, households: [Household], local: Zone) -> En
     )
   }
 
-  for household in households {
-    lines.push(summary(household, period.tally(household.name).usage()))
+  for household in period.households {
+    lines.push(summary(household, household.usage(period.tally(household.name))))
   }
 
   for event in finished.events { lines.push(event.line(local)) }

@@ -26,7 +26,7 @@ const midnight = Moment.from_seconds(1_800_000_000) + 5h
 // Ridge's meter misses the last 100 seconds, and Creek's misses them all.
 fn entry_at(start: Moment, previous_end: Moment?) -> Entry {
   var open = Ledger()
-  open.open(start)
+  open.open(start, samples.small_mine().households.map(household => Watched(household)))
   for name in ["Ridge", "Creek"] {
     open.advance(name, start + 15m, Forecast { machines: 9_000, background: 1_000 })
   }
@@ -44,7 +44,7 @@ fn entry_at(start: Moment, previous_end: Moment?) -> Entry {
   }
 
   local = zone.parse_posix("AEDT-11") else panic("that's a zone")
-  Entry(finished, samples.small_mine().households, local)
+  Entry(finished, local)
 }
 
 test "an entry says what was measured, what was estimated and what was done" {

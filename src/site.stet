@@ -1,5 +1,7 @@
 // The site file, which lists the households and the machines.
+import codec
 import json { Json }
+import sha256
 import system
 import ./contributions { Contributions }
 import ./energy { Decibels, Loudness }
@@ -49,6 +51,7 @@ pub data MachineEntry { name: MachineName, production: Size, slow_production: Si
 // leaves them time to respond, and the second keeps them from being released and held in turn.
 pub type Household {
   pub readonly name: Text,
+  pub readonly meter_id: Text,  // a digest of its address, which may have a key in it
   pub readonly limit: Loudness,
   pub readonly target: Loudness,
   pub readonly release_mark: Loudness,
@@ -89,6 +92,7 @@ fn household(entry: HouseholdEntry, margin: Decibels) -> Household {
   target = energy.lowered(limit, margin)
   Household {
     name: entry.name,
+    meter_id: codec.hex(sha256.sha256(entry.meter)),
     limit,
     target,
     release_mark: energy.lowered(target, release_margin_db),

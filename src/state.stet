@@ -30,7 +30,7 @@ pub fn State.finish_periods(edit self, mine: Site, local: Zone, ended_by: Moment
   claim (old @unwritten).is_prefix_of(@unwritten)
 
   while @keeper.finish_period(mine, ended_by) is some(finished) {
-    @unwritten.push(Entry(finished, mine.households, local))
+    @unwritten.push(Entry(finished, local))
   }
 }
 

@@ -39,6 +39,12 @@ pub fn Tally.hear(edit self, offset: Size, loudness: Loudness) {
   @seconds[offset].heard = max(loudness, @seconds[offset].heard else loudness)
 }
 
+// Lets the period end, with this forecast for every second from `offset` on.
+pub fn Tally.forecast_rest(edit self, offset: Size, forecast: Forecast) {
+  @advance(period_seconds, forecast)
+  for at in offset..period_seconds { @seconds[at].forecast = forecast }
+}
+
 pub fn Tally.seconds_left(self) -> Size { period_seconds - @seconds.size }
 
 pub data Usage {

@@ -4,7 +4,10 @@ part of keeper
 fn Keeper.account(self, machine: Str) -> Account { @accounts.get(machine) else Account() }
 
 // Call this as a run begins.
-pub fn Keeper.start(edit self, now: Moment) {
+pub fn Keeper.start(edit self, mine: Site, now: Moment) {
+  @households = mine.households.map(household => Watched(household))
+  @ledger.take_over(@households, @forecasts)
+
   // An older keeper's state has no accounts.
   for name, held in @standings { _ = @accounts.get_or_insert(name, held.to_account()) }
 

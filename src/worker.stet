@@ -51,7 +51,7 @@ fn whole_second() -> Moment { exact_time().round_down(1s) }
 
 fn Worker.start(edit self, given: Setup) {
   earlier_events = @state.keeper.events.size
-  @state.keeper.start(whole_second())
+  @state.keeper.start(given.mine, whole_second())
   @print(@lines_since(earlier_events, given))
 }
 
