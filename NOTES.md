@@ -1,6 +1,7 @@
 # Notes
 
 ## Open questions about the spec
+- **Should "Held at" and "Still held" list a machine that has left the site file?** They don't, even in the last run's entry. The ticket has it mentioned once, and the keeper wouldn't learn of its release by hand, so it would be listed for good.
 - **Is a meter with a new address the same meter?** It isn't taken to be, since pointing a household at another meter would alter a past verdict (rule 12). So if one has only moved, the end of the last run's quarter hour is estimated, though it could have been read.
 
 ## Rules that must always hold
@@ -47,7 +48,7 @@
 - A request stands for at least two minutes, unless it's withdrawn.
 - A release has to fit half a decibel below the target, both in this period and in a whole period at the same rate. Nothing that a household hears is released while its meter is lost.
 - A released machine's room is kept for five minutes. After that, one that's parked counts as parked until it moves. Room is also kept for a release that no report has shown yet, and for a held machine whose hold the fleet system doesn't have.
-- A machine that's taken out of the site file while it's held stays held.
+- A machine that's taken out of the site file while it's held stays held, and is sent nothing. The run that finds it gone says so once, in the output and the record.
 
 **The record**
 - A night's file runs from noon to noon, and is named for the date on which it begins.

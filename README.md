@@ -19,7 +19,7 @@ The keeper prints each event, and each household's allowance once a minute. A mi
 
 If the fleet system drops out, the keeper goes on planning as though the machines were at full speed. When it's back, each request that it doesn't have is decided afresh. The record gives the outage and what was sent, and which of those requests were withdrawn or lost. It says nothing of what was only planned.
 
-Times are local, and `TZ` chooses the zone. The folder also has `state.json`, from which a restart carries on. **Stopping the keeper releases nothing.** It lists the machines that are still held.
+Times are local, and `TZ` chooses the zone. The folder also has `state.json`, from which a restart carries on. **Stopping the keeper releases nothing.** It lists the machines that are still held. If you take one of those out of the site file, the next run says so once, and it must be released by hand.
 
 It exits with 0 when it's stopped, with 2 for a mistake in its options or files, and with 1 if it can't use the folder.
 

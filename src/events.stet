@@ -20,6 +20,7 @@ pub type Happening =
   | hold_lost(machine: Text, asked: Mode)
   | fleet_lost
   | fleet_back
+  | left_held(machine: Text, asked: Mode)
 
 pub Event is Json
 
@@ -37,6 +38,7 @@ pub fn Happening.describe(self) -> Text {
       "The request to {machine} to {asked.verb} was withdrawn. It never reached the fleet system."
     :hold_lost(machine, asked) =>
       "The fleet system no longer has the request to {machine} to {asked.verb}."
+    :left_held(machine, asked) => "{machine} is no longer in the site file. It's still held (asked to {asked.verb}), and must be released by hand."
     :checked(machine, asked, running, compliance) => match compliance {
       :waiting => "{machine} already had a request to {asked.verb}."
       :complied => "{machine} complied, and is {running.words}."

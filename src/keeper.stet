@@ -40,6 +40,7 @@ pub type Keeper {
   held_for: Map<Text, List<Text>> = Map(),  // the households that each machine's hold would help
   forecasts: Map<Text, Forecast> = Map(),
   lost_meters: Set<Text> = Set(),
+  gone_machines: Set<Text> = Set(),  // those that this run found to be missing from the site file
   is_wind_lost: Bool = false,
   is_fleet_lost: Bool = false,
   finished_until: Moment? = none,

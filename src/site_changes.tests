@@ -73,6 +73,53 @@ test "a held machine that's taken out is mentioned once, and sent nothing" {
   })
 }
 
+test "one that's taken out isn't mentioned if its hold was only planned, or just released" {
+  (script, name) = each(
+    (Script { west: all_night }.with_outage(10s, 1h), "Truck 7"),
+    (Script { west: [(0s, 5s)] }, "Dozer 1"),
+  )
+  with_demo_site(() => {
+    Peers.mine.script = script
+    first = start_command(main.arguments)
+    wait_until(127s)
+    first.signal(:kill)
+    take_out(name)
+    expect not events_until(3m).any(line => line.contains("site file"))
+  })
+}
+
+test "one that's put back is still held, and is mentioned if it's taken out again" {
+  with_demo_site(() => {
+    Peers.mine.script = Script { west: all_night }
+    files = ["site.json", "table.csv"].map(file => (file, read_file(file) else panic("it's there")))
+    for turn in 1..=2 {
+      expect events_until(1m * turn).last() == "Still held: Dozer 1 (asked to run slowly)."
+      take_out("Dozer 1")
+      expect events_until(1m * turn + 30s).count(line => line.contains("site file")) == 1
+      for (file, text) in files { write_file(file, text) }
+    }
+  })
+}
+
+test "a state with no accounts and no saved households still gives its entry and its hold" {
+  state = `
+    {"keeper": {
+      "ledger": {"periods": [{"start": "2027-03-01T08:00:00Z", "tallies": {}}]},
+      "standings": {"Dozer 1": {
+        "asked": "stopped", "compliance": "waiting", "has_arrived": false, "strictest": "slow",
+        "seen": {"mode": "slow", "asked": "slow", "seconds_old": 4},
+        "taken": {"mode": "slow", "at": "2027-03-01T08:00:00Z"}
+      }}
+    }}
+    `
+  with_demo_site(() => {
+    Peers.mine.script = Script {}.with_outage(0s, 1h)
+    write_file("records/state.json", state)
+    expect events_until(12s) == ["Still held: Dozer 1 (asked to run slowly)."]
+    expect entry("21:00").contains("Ridge Farm: within the limit. Average 32.2 dB, limit 35.0 dB")
+  })
+}
+
 type Change =
   | lower_limit
   | raise_background

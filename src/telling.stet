@@ -12,6 +12,19 @@ pub fn Keeper.start(edit self, mine: Site, now: Moment) {
   for name, held in @standings { _ = @accounts.get_or_insert(name, held.to_account()) }
 
   @note(:started, now)
+  @mention_gone_machines(mine, now)
+}
+
+// Their standings and accounts are kept, in case they're put back.
+fn Keeper.mention_gone_machines(edit self, mine: Site, now: Moment) {
+  gone = @accounts.keys().filter(name => not mine.machines.any(machine => machine.name == name))
+  already_gone = replace(edit @gone_machines, Set.of(gone))
+  for name in gone {
+    if already_gone.has(name) { continue }
+    @miss_report(name, now)
+    hold = @account(name).hold
+    if hold is not :full { @log(:left_held(name, hold), now) }
+  }
 }
 
 // Call this as a run ends.
