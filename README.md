@@ -82,7 +82,7 @@ The claims about a whole round are on `Keeper.step` in [src/keeper.stet](src/kee
 - The fleet system is sent nothing but what a round decided.
 
 *The record*
-- Deciding on a request never writes "was asked". A round notes a request as sent only after its call has been made, and as taken only if that call succeeded.
+- Planning a request never writes "was asked", and never makes a machine count as held in the record. A round notes a request as sent only after its call has been made, and as taken only if that call succeeded. A new hold that's noted as sent gets one line, and a repeat none.
 
 **Only tested**
 - The conversion from decibels, reading the table, naming the wind, and working out the background from a meter's last minute.
@@ -90,7 +90,7 @@ The claims about a whole round are on `Keeper.step` in [src/keeper.stet](src/kee
 - That a hold is lifted once the meters show room, and that in a round with no reports the mildest hold that will do is sent.
 - How the rounds join up, through the worker's clock, a report's age and a restart. Drawn nights at drawn mines mix outages with kills, lost meters, partial reports and lost answers, and cross a quarter hour. Each round's blame, requests and lines about machines and outages, and each entry with its list of holds, are judged by what really happened. They run on the keeper alone and on the real main. None has a request that takes effect after the next report.
 - That neither slow devices nor setting the clock get a machine blamed early, and that the record tells a request that never arrived from one that the fleet system has lost.
-- That a quarter hour's verdicts outlast changes to the site file and the table.
+- That a quarter hour's verdicts outlast changes to the site file and the table, and that a held machine that's taken out is mentioned once.
 - The calls to the devices, the record's wording and its other lines, and that it has each period once through kills, power cuts and a failing disk.
 - That the keeper carries on when the disk hangs, or nobody reads its output. A disk that hangs just as a file is renamed can still hold it up.
 - The built program is run against the pretend mine, with up to 300 machines and 60 households.

@@ -37,7 +37,7 @@ pub fn Account.has(self, request: Mode) -> Bool {
 // Takes in the request that a report shows. `is_pursued` is whether the keeper will simply go on
 // sending the hold, if that isn't it.
 pub fn Account.see(edit self, shown: Mode, is_pursued: Bool) -> News? {
-  claim @hold == old @hold or @hold == shown
+  claim is_borne_out(old self, self, shown)
   claim @hold.rank <= shown.rank
   claim if result is some(:released(to)) { to == shown and (old @release)?.to == to }
   claim if result is some(:lost(mode)) { mode == old @confirmed and mode.rank < shown.rank }
@@ -111,4 +111,16 @@ pub fn Account.note_taken(edit self, mode: Mode) -> News? {
 
   @release = Release { to: mode, is_taken: true }
   if @is_reported { none } else { @miss_report() }
+}
+
+// ## Terms for claims
+
+// Neither of the holds in `after` is new, unless it's the one that a report has shown.
+pub spec fn is_borne_out(before: Account, after: Account, shown: Mode?) -> Bool {
+  (before.knows_of(after.hold) or shown == after.hold)
+    and (before.knows_of(after.confirmed) or shown == after.confirmed)
+}
+
+spec fn Account.knows_of(self, mode: Mode) -> Bool {
+  mode == @hold or mode == @confirmed or @release == Release { to: mode, is_taken: true }
 }

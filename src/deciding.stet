@@ -255,6 +255,11 @@ fn Keeper.make_requests(
     has_made_request(old self, self, mine, reports, planned, needed, result, index)
   }
 
+  claim every name: Text {
+    (before, after) = ((old self).account(name), @account(name))
+    after.hold == before.hold and after.confirmed == before.confirmed
+  }
+
   var requests = List<Request>()
   for index, machine in mine.machines {
     invariant has_one_each_at_most(requests, mine)

@@ -1,9 +1,9 @@
 // Everything that the keeper knows, and what it makes of each poll. Nothing here uses a port.
 import json { Json }
-import ./account { Account }
+import ./account { Account, is_borne_out }
 import ./events { Event, Happening }
 import ./ledger { Ledger, Reading, Span, has_counted, others_are_alike, seconds_of }
-import ./mode { Mode, louder }
+import ./mode { Mode, louder, quieter }
 import ./outlook { Outlook, level_in, rate_of }
 import ./record { Finished }
 import ./release
@@ -123,6 +123,12 @@ pub fn Keeper.step(edit self, mine: Site, poll: Poll, instant: Moment) -> List<R
       and remembers(was, held, report, sent_to(result, machine.name))
   }
 
+  // **No hold that's only planned (rule 11).** The record's holds come from reports and earlier
+  // calls.
+  claim every machine in mine.machines {
+    adds_no_hold(old self, self, machine.name, poll.reports.get(machine.name))
+  }
+
   // **Fair blame (rules 6 and 8).** The record blames a machine when it's at fault, and only then.
   // And a step never says that one was asked (rule 11), since nothing has been sent yet.
   claim adds_fair_events(old self, self, mine)
@@ -134,6 +140,10 @@ pub fn Keeper.step(edit self, mine: Site, poll: Poll, instant: Moment) -> List<R
   @open_period(second)
   @watched_until = second
   @observe_wind(poll.wind, second)
+  prove if poll.wind is some(latest) and now - 2m <= latest.at <= now {
+    @winds.to_plan_for().has(latest.wind)
+  }
+
   @observe_fleet(poll.reports, second)
   taken_back = @check_machines(mine, poll.reports, instant)
   @listen_to_meters(mine, poll.readings, second)

@@ -45,6 +45,10 @@ fn Keeper.check_machines(
     )
   }
 
+  claim every machine in mine.machines {
+    adds_no_hold(old self, self, machine.name, reports.get(machine.name))
+  }
+
   claim adds_fair_events(old self, self, mine)
   claim every machine in mine.machines {
     reports_fault(old self, self, machine.name, reports.get(machine.name), mine.grace, instant)
@@ -81,6 +85,14 @@ fn Keeper.check_machines(
       }
     }
 
+    invariant every at, each in mine.machines {
+      if at < index {
+        adds_no_hold(old self, self, each.name, reports.get(each.name))
+      } else {
+        @account(each.name) == (old self).account(each.name)
+      }
+    }
+
     if @check_machine(machine.name, reports.get(machine.name), mine.grace, instant) {
       taken_back.push(machine.name)
     }
@@ -100,6 +112,11 @@ fn Keeper.check_machine(
   claim has_taken_in((old self).standing(name), @standing(name), report, grace, instant)
   claim every other: Text {
     other == name or @standing(other) == (old self).standing(other)
+  }
+
+  claim adds_no_hold(old self, self, name, report)
+  claim every other: Text {
+    other == name or @account(other) == (old self).account(other)
   }
 
   claim reports_fault(old self, self, name, report, grace, instant)

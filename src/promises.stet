@@ -324,7 +324,11 @@ spec fn Keeper.loudest_after(self, mine: Site, planned: [Mode], now: Moment) -> 
   })
 }
 
-// ## Blame
+// ## The record
+
+spec fn adds_no_hold(before: Keeper, after: Keeper, machine: Str, report: Report?) -> Bool {
+  is_borne_out(before.account(machine), after.account(machine), report?.asked)
+}
 
 spec fn adds_no_blame_or_request(before: [Event], after: [Event]) -> Bool {
   before.is_prefix_of(after) and every at in before.size..after.size {

@@ -36,6 +36,20 @@ pub fn Keeper.stop(edit self, mine: Site, now: Moment) {
 
 // Call this once a request has been sent, whatever came of it.
 pub fn Keeper.note_sent(edit self, request: Request, at: Moment) {
+  claim @account(request.machine).hold
+    == quieter((old self).account(request.machine).hold, request.mode)
+
+  // A new request gets one line, and a repeat or a release none.
+  claim (old @events).is_prefix_of(@events)
+  claim if request.mode.rank < (old self).account(request.machine).hold.rank {
+    @events.size == (old @events).size + 1
+      and @events.last()?.what is some(:stood_down(name, to, _))
+      and name == request.machine
+      and to == request.mode
+  } else {
+    @events.size == (old @events).size
+  }
+
   Request { machine, mode } = request
   if @accounts.get_or_insert(machine, Account()).note_sent(mode) {
     @note(:stood_down(machine, mode, @held_for.get(machine) else []), at)
@@ -76,6 +90,11 @@ fn Keeper.tell(edit self, machine: Text, news: account.News?, now: Moment) {
 // Of the requests that were decided afresh, withdraws those that were dropped or changed.
 fn Keeper.withdraw_dropped(edit self, machines: [Text], now: Moment) {
   claim adds_no_blame_or_request(old @events, @events)
+  claim every name: Text {
+    (before, after) = ((old self).account(name), @account(name))
+    after.confirmed == before.confirmed
+      and (after.hold == before.hold or after.hold == after.confirmed)
+  }
 
   for name in machines {
     sent = @account(name).hold
