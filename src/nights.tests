@@ -403,6 +403,14 @@ fn DrawnMine.has_owned_to(self, lines: [Text], machine: Int, mode: Mode, now: Du
 
 test "whatever holds the fleet system loses, the record is true to what it has said" (seed: u32) {
   set_time_limit(120s)
+  check_forgetful_night(seed)
+}
+
+test "a stop that's sent again after a release was recorded gets a new line" {
+  check_forgetful_night(2818056)
+}
+
+fn check_forgetful_night(seed: u32) {
   var mine = DrawnMine(seed, 0s, 10m), rng = random.new(seed)
   (lines, record) = mine.run_keeper(mine.rounds().filter(_ => rng.chance(0.05)))
   mine.check_story(lines, record)
