@@ -34,6 +34,13 @@ pub fn Account.has(self, request: Mode) -> Bool {
   request is not :full and (request == @hold or request == @confirmed)
 }
 
+// Returns the hold if this report shows that it never arrived. One that was released while the
+// reports went on has simply ended.
+pub fn Account.unarrived(self, shown: Mode) -> Mode? {
+  if @is_reported and @release?.to == shown { return none }
+  if @hold.is_quieter_than(@confirmed) and @hold.is_quieter_than(shown) { @hold } else { none }
+}
+
 // Takes in the request that a report shows. `is_pursued` is whether the keeper will simply go on
 // sending the hold, if that isn't it.
 pub fn Account.see(edit self, shown: Mode, is_pursued: Bool) -> News? {
@@ -49,7 +56,7 @@ pub fn Account.see(edit self, shown: Mode, is_pursued: Bool) -> News? {
     return :found(shown)
   }
 
-  if is_released and was_reported {
+  if is_released and (was_reported or @confirmed.is_quieter_than(shown)) {
     (@hold, @confirmed) = (shown, shown)
     return :released(shown)
   }
@@ -59,12 +66,12 @@ pub fn Account.see(edit self, shown: Mode, is_pursued: Bool) -> News? {
     return none
   }
 
-  if is_pursued and not is_released { return none }
+  if is_pursued { return none }
 
   // A later hold that never arrived is left to be withdrawn, or sent again.
   ended = replace(edit @confirmed, shown)
   if @hold == ended { @hold = shown }
-  if is_released { :released(shown) } else { :lost(ended) }
+  :lost(ended)
 }
 
 // There's no report to wait for, so the fleet system's answer to a release has to do.

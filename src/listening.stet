@@ -28,13 +28,13 @@ fn Keeper.observe_fleet(edit self, reports: Map<Text, Report>, now: Moment) {
   }
 }
 
-// Returns the machines whose requests were sent but never arrived, and are to be decided afresh.
+// Returns the requests that were sent but never arrived, and are to be decided afresh, by machine.
 fn Keeper.check_machines(
   edit self,
   mine: Site,
   reports: Map<Text, Report>,
   instant: Moment,
-) -> List<Text> {
+) -> Map<Text, Mode> {
   claim every machine in mine.machines {
     has_taken_in(
       (old self).standing(machine.name),
@@ -54,7 +54,7 @@ fn Keeper.check_machines(
     reports_fault(old self, self, machine.name, reports.get(machine.name), mine.grace, instant)
   }
 
-  var taken_back = List<Text>()
+  var taken_back = Map<Text, Mode>()
   for index, machine in mine.machines {
     invariant (old @events).is_prefix_of(@events)
     invariant every event in @events[(old @events).size..] {
@@ -93,22 +93,22 @@ fn Keeper.check_machines(
       }
     }
 
-    if @check_machine(machine.name, reports.get(machine.name), mine.grace, instant) {
-      taken_back.push(machine.name)
-    }
+    undone =
+      @check_machine(machine.name, reports.get(machine.name), mine.grace, instant) else continue
+    taken_back[machine.name] = undone
   }
 
   taken_back
 }
 
-// Returns whether the machine's request was sent but never arrived, and was taken back.
+// Returns the machine's request if that was sent but never arrived, and was taken back.
 fn Keeper.check_machine(
   edit self,
   name: Text,
   report: Report?,
   grace: Duration,
   instant: Moment,
-) -> Bool {
+) -> Mode? {
   claim has_taken_in((old self).standing(name), @standing(name), report, grace, instant)
   claim every other: Text {
     other == name or @standing(other) == (old self).standing(other)
@@ -136,6 +136,7 @@ fn Keeper.check_machine(
   change = machine.check(report, grace, instant)
   @standings[name] = machine
 
+  unarrived = if report is some(latest) { @account(name).unarrived(latest.asked) } else { none }
   if report is some(latest) {
     // A hold that's lost between two reports is just sent again, unless the machine has sped up.
     has_lapsed = change == :undelivered and earlier.seen?.asked == machine.asked
@@ -153,7 +154,7 @@ fn Keeper.check_machine(
     @log(:checked(name, machine.asked, machine.running(), compliance), now)
   }
 
-  report is not none and @account(name).hold.is_quieter_than(machine.asked)
+  if unarrived is some(sent) and sent.is_quieter_than(machine.asked) { sent } else { none }
 }
 
 fn Keeper.listen_to_meters(edit self, mine: Site, readings: Map<Text, List<Reading>>, now: Moment) {

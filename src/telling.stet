@@ -88,7 +88,7 @@ fn Keeper.tell(edit self, machine: Text, news: account.News?, now: Moment) {
 }
 
 // Of the requests that were decided afresh, withdraws those that were dropped or changed.
-fn Keeper.withdraw_dropped(edit self, machines: [Text], now: Moment) {
+fn Keeper.withdraw_dropped(edit self, taken_back: Map<Text, Mode>, now: Moment) {
   claim adds_no_blame_or_request(old @events, @events)
   claim every name: Text {
     (before, after) = ((old self).account(name), @account(name))
@@ -96,8 +96,7 @@ fn Keeper.withdraw_dropped(edit self, machines: [Text], now: Moment) {
       and (after.hold == before.hold or after.hold == after.confirmed)
   }
 
-  for name in machines {
-    sent = @account(name).hold
+  for name, sent in taken_back {
     if @standing(name).asked == sent { continue }
     @accounts.get_or_insert(name, Account()).withdraw()
     @log(:withdrawn(name, sent), now)
