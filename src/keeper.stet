@@ -140,10 +140,6 @@ pub fn Keeper.step(edit self, mine: Site, poll: Poll, instant: Moment) -> List<R
   @open_period(second)
   @watched_until = second
   @observe_wind(poll.wind, second)
-  prove if poll.wind is some(latest) and now - 2m <= latest.at <= now {
-    @winds.to_plan_for().has(latest.wind)
-  }
-
   @observe_fleet(poll.reports, second)
   taken_back = @check_machines(mine, poll.reports, instant)
   @listen_to_meters(mine, poll.readings, second)
