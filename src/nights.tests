@@ -301,7 +301,8 @@ fn DrawnMine.hold_after(self, line: Str, machine: Int, hold: Mode, now: Duration
 
   if line.contains("was released") {
     expect @rounds().any(at => at <= now and @call_at(machine, at)?.mode == mode)
-    expect [now - 5s, now - 1s, now].any(at => @request_at(machine, at).mode == mode)
+    last_round = @rounds().last_where(at => at < now and not @spell(at).is_keeper_dead) else now
+    expect [last_round, now - 1s, now].any(at => @request_at(machine, at).mode == mode)
     expect hold.is_quieter_than(mode)
     return mode
   }
