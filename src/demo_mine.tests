@@ -39,13 +39,17 @@ fn is_during(spells: Spells, at: Duration) -> Bool {
 pub data Taken { at: Duration, machine: Text, mode: Mode }
 
 // `taken` has each request that the fleet system took, even one that it had already.
-pub data DemoMine { script: Script = Script {}, taken: List<Taken> = [] }
+pub data DemoMine { script: Script = Script {}, taken: List<Taken> = [], refused: List<Taken> = [] }
 
 pub fn DemoMine.is_west(self, at: Duration) -> Bool { is_during(@script.west, at) }
 
 // Returns whether the fleet system took the request.
 pub fn DemoMine.request(edit self, machine: Str, mode: Mode, at: Duration) -> Bool {
-  if is_during(@script.no_requests, at) { return false }
+  if is_during(@script.no_requests, at) {
+    @refused.push(Taken { at, machine, mode })
+    return false
+  }
+
   @taken.push(Taken { at, machine, mode })
   true
 }

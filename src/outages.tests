@@ -14,7 +14,7 @@ with scenarios
 // This is 22:00 at the mine, where a scenario's clock begins.
 const start = Moment.from_seconds(1_803_891_600)
 
-// `polls` has the time of each report that was given.
+// `polls` has the time of each report of the site's machines.
 pub shared type Devices { pub mine: DemoMine = DemoMine {}, pub polls: List<Duration> = [] }
 
 pub Devices is Peers {
@@ -29,9 +29,9 @@ pub Devices is Peers {
       ["GET", "station", "wind"] => wind_response(request, @mine.is_west(now))
       ["GET", "machines"] => {
         var reports = @mine.reports(now) else Map()
+        if not reports.is_empty() { @polls.push(now) }
         if script.has_bus { reports["Bus"] = Report { mode: :full, asked: :full } }
         if reports.is_empty() { return FakeResponse { status: 503 } }
-        @polls.push(now)
         after(script.report_delay, reports_response(reports))
       }
       ["PUT", "machines", name, "request"] => {
@@ -345,6 +345,13 @@ test "one that comes back like that in a risen wind takes the mildest request th
   })
 }
 
+test "but a stop that may have arrived isn't eased, even if the wind has dropped" {
+  with_script(Script { west: [(0s, 230s)] }.with_outage_ending_mid_round(0s, 350s), () => {
+    expect events_until(6m).has("22:02:45 Dozer 1 was asked to stop, for Ridge Farm.")
+    expect taken() == ["22:05:50 Dozer 1 stopped"]
+  })
+}
+
 test "it isn't sent the release of a request that it never had" {
   with_script(Script { west: [(130s, 150s)] }.with_outage_ending_mid_round(2m, 6m), () => {
     _ = events_until(7m)
@@ -583,6 +590,14 @@ fn heading(mine: DemoMine, now: Duration, dozer: Mode, truck: Mode) -> F64 {
   10.0 * (total / 900.0).log10()
 }
 
+// Whether a stop has been sent since the last report. A milder request could lift it (rule 10).
+fn may_have_been_stopped(machine: Str, now: Duration) -> Bool {
+  since = Peers.polls.last_where(at => at <= now) else 0s
+  Peers.mine.refused.any(
+    call => call.machine == machine and call.mode is :stopped and since <= call.at < now
+  )
+}
+
 test "through any outages, the fleet system takes the requests that are needed, and no others" (
   spells: Spells,
   seconds_to_obey: InTime,
@@ -616,7 +631,8 @@ test "through any outages, the fleet system takes the requests that are needed, 
         before = mine.request_at(machine, now - 1s)
         if mode.is_quieter_than(before.mode) {
           // A milder request wouldn't have done.
-          milder: Mode = if mode is :stopped { :slow } else { :full }
+          could_slow = mode is :stopped and not may_have_been_stopped(machine, now)
+          milder = if could_slow { Mode.slow } else { before.mode }
           eased = if machine == "Dozer 1" { (milder, truck) } else { (dozer, milder) }
           expect heading(mine, now, eased.0, eased.1) > clearly_within
         } else if mode != before.mode {
