@@ -132,6 +132,8 @@ fn Keeper.check_machine(
   now = instant.round_down(1s)
   earlier = @standing(name)
   var machine = earlier
+
+  // What's taken back from the plan may never have been sent, so the record goes by the account.
   if report is some(latest) { _ = machine.take_back(latest, now) }
   change = machine.check(report, grace, instant)
   @standings[name] = machine

@@ -93,6 +93,8 @@ fn Worker.round(edit self, given: Setup) {
   @state.finish_periods(given.mine, given.local, now - late_allowance)
   if @state.keeper.accounts != saved_accounts or @state.unwritten.size != saved_entries { @store() }
 
+  // These dates are saved in the next round. After a kill, the first report dates a request
+  // instead.
   for index, request in requests {
     if taken_at[index] is some(at) { @state.keeper.acknowledge(request, at) }
   }
