@@ -1,11 +1,12 @@
 # Notes
 
 ## Open questions about the spec
-- **Should "Held at" and "Still held" list a machine that has left the site file?** They don't, even in the last run's entry. The ticket has it mentioned once, and the keeper wouldn't learn of its release by hand, so it would be listed for good.
-- **Is a meter with a new address the same meter?** It isn't taken to be, since pointing a household at another meter would alter a past verdict (rule 12). So if one has only moved, the end of the last run's quarter hour is estimated, though it could have been read.
+- **If a second is reported twice, and only one report has a usable `mine_db`, has it a reading of the mine alone?** Only if that's the level that's kept. So the record's count is of the seconds whose level came from a `db`.
+- **What are the last five readings when all of the last 30 seconds' are set aside?** The five before those. The meter isn't lost, so going by its forecast would let a passing train stop machines during an outage (rule 9). The forecast is used only if the open quarter hours have no reading that counts.
+- **Should a change of setting redo the estimates earlier in its quarter hour?** It doesn't: a second that's missing or set aside keeps the background from when it passed. So in the quarter hour in which a setting is added, an estimate can still have crickets or a car in it.
 
 ## Rules that must always hold
-1. My average is taken over sound energy, so a short loud spell isn't hidden by a long quiet one.
+1. My average is taken over sound energy, so a short loud spell isn't hidden by a long quiet one. Passing noise that's set aside is the one exception.
 2. A second that my meter missed is never counted as silence.
 3. Each reading counts once, in exactly one quarter hour.
 4. While I'm heading over my limit, the machines that I can hear are stood down, starting with the most relief per unit of lost production, and none is stood down for nothing.
@@ -17,15 +18,21 @@
 10. An outage never lifts a hold that the fleet system has, or delays a needed request past the first round in which it's back.
 11. The record never says that a machine was asked, or is held, unless that request was sent or the fleet system reported it.
 12. Once a quarter hour has ended, no change to the site file alters or removes my verdict for it.
+13. No second that my meter read counts as less than its level, unless it's one of at most 60 in its quarter hour that are set aside. Those never count as silence.
+14. If I have either setting, the record shows every second that was set aside, and the average of all that my meter heard.
+15. A site with neither `mine_only` nor `passing_db` gets the requests and the record that it would if they didn't exist, whatever `mine_db` its meters give.
 
 ## Other rules
 **Measuring**
 - The limits apply in every quarter hour for as long as the keeper runs.
-- All that a meter hears counts, and not just the mine.
+- A second's level is its `db`. With `mine_only` it's its `mine_db`, unless that's absent, unreadable, 0 or less, or above `db`. Every projection, request, release, status line and verdict goes by levels.
+- A second whose level is above `passing_db` is set aside. It's estimated as a missing one is, and is left out of the background and the last five readings. But it isn't asked for again, and it shows that the meter isn't lost.
+- Once a household has 61 such seconds in a quarter hour, none of them is set aside, from that round on.
+- `passing_db` has to be at least 5 dB above both `limit_db` and the most that the table allows there, and like any level, at most 140.
 - Quarter hours follow the clock, and include their first instant but not their last.
-- A second that's reported twice counts at the louder reading. One that's 0 dB or less, above 140 dB or unreadable is missing.
+- A second that's reported twice keeps the louder level and the louder `db`. One whose `db` is 0 or less, above 140 or unreadable is missing.
 - A missing second counts as the table's figure plus the background, or as the period's measured average if that's louder.
-- The background is what the meter heard beyond the table's figure, in the minute up to its latest reading, and never less than `background_db`. It stays as it is while the meter is lost.
+- The background is what the meter heard beyond the table's figure, in the minute up to its latest reading that isn't set aside, and never less than `background_db`. It stays as it is while the meter is lost, unless the household's settings change.
 - Missing seconds are asked for again until a minute after their period ends. A reading that comes later isn't counted.
 - A wind below 0.5 m/s is calm. Each machine counts at its loudest in the winds of the last two minutes, or in any wind if there were none.
 - A device has four seconds to answer. A meter with no reading for 30 seconds is lost.
@@ -46,9 +53,9 @@
 - If the fleet system once had such a request, the record says that it "no longer has" it, and it can lapse without a release's checks. The record says the same of a hold that's lost between two reports, if the machine has sped up. If it's then sent again, the machine "was asked" again.
 - In a round with no report of any machine in the site file, a new hold is sent only where a household is heading over at its meter's last five readings, or its meter is lost, and then the mildest that will do. It's never milder than one that may have arrived.
 - A request stands for at least two minutes, unless it's withdrawn.
-- A release has to fit half a decibel below the target, both in this period and in a whole period at the same rate. Nothing that a household hears is released while its meter is lost.
+- A release has to fit half a decibel below the target, both in this period and in a whole period at the same rate. Nothing that a household hears is released while its meter is lost, or its latest reading is set aside.
 - A released machine's room is kept for five minutes. After that, one that's parked counts as parked until it moves. Room is also kept for a release that no report has shown yet, and for a held machine whose hold the fleet system doesn't have.
-- A machine that's taken out of the site file while it's held stays held, and is sent nothing. The run that finds it gone says so once, in the output and the record.
+- A machine that's taken out of the site file while it's held stays held, and is sent nothing. The run that finds it gone says so once, in the output and the record. "Held at" and "Still held" don't list it, even in the last run's entry.
 
 **The record**
 - A night's file runs from noon to noon, and is named for the date on which it begins.
@@ -57,10 +64,11 @@
 - A release is recorded when a report shows it. If the machine isn't being reported, or the keeper is stopped first, it's enough that the fleet system answered that it took it.
 - "Held at" and "Still held" give each machine's last hold that was sent or reported, unless it has since been released, withdrawn or lost.
 - The first round with no report of any of the site's machines gets a line, and so does the next with one. A restart repeats neither.
-- A period with missing seconds is "estimated" to be within or over, unless its measured seconds alone are over. With no readings it's "NOT MEASURED".
+- A period with missing seconds is "estimated" to be within or over, unless its measured seconds alone are over. With no readings, or only ones that are set aside, it's "NOT MEASURED".
+- With either setting, a verdict is followed by the average of `db`, the number of seconds with no reading of the mine alone, and each run of seconds that's set aside when the entry is written. A line with nothing to tell is left out.
 - The period in which the keeper is stopped is recorded by its next run. Periods in which it never ran get one line that says so.
-- An entry goes by the households and limits of the last run that watched any of its quarter hour. A state.json from before those were saved takes the next run's.
-- A later run still asks for that quarter hour's missing seconds, unless the household is gone or its meter has another address. The rest are estimated from the household's last forecast before the stop, if it had one.
+- An entry goes by the households, limits and settings of the last run that watched any of its quarter hour, for all its seconds. A state.json from before households were saved takes the next run's, without their settings. Planning always goes by the present run's.
+- A later run still asks for that quarter hour's missing seconds, unless the household is gone or its meter has another address, which makes it another meter. The rest are estimated from the household's last forecast before the stop, if it had one.
 - If the clock is set back, a quarter hour that comes again is recorded again, with a line that says why.
 - While the disk fails, the keeper goes on protecting the households, and writes the waiting entries when it can. A night's file that can't be written holds up no other.
 - A file has five seconds to be written. After that the disk is left alone for a minute, so one that hangs delays one round a minute.
