@@ -1,7 +1,7 @@
 // The meters, the weather station and the fleet system, which all speak JSON over HTTP.
 import json { Json }
 import web
-import ./energy { Decibels }
+import ./energy { Decibels, Loudness }
 import ./keeper { Request }
 import ./ledger { Reading, Span }
 import ./standing { Report }
@@ -21,6 +21,9 @@ pub fn Meter.new(url: Url) -> Meter {
 data Levels is Json { readings: List<json.RawJson> }
 data Level is Json { at: Moment, db: Decibels }
 
+// This is read apart from the Level, so that a bad one doesn't spoil its `db`.
+data MinePart is Json { mine_db: Decibels }
+
 pub fn Meter.readings(self, span: Span) -> List<Reading> {
   levels = @api.get_json<Levels>("/levels?from={span.from}&to={span.to}")
   levels.readings.filter_map(item => read_level(item.text()))
@@ -30,7 +33,12 @@ pub fn Meter.readings(self, span: Span) -> List<Reading> {
 fn read_level(item: Str) -> Reading? {
   level = try json.try_decode<Level>(item)
   if level.db == 0.0 { return none }
-  Reading { at: level.at, loudness: energy.from_decibels(level.db) }
+  Reading { at: level.at, loudness: energy.from_decibels(level.db), mine: read_mine(item, level) }
+}
+
+fn read_mine(item: Str, whole: Level) -> Loudness? {
+  MinePart { mine_db } = try json.try_decode<MinePart>(item)
+  if 0.0 < mine_db <= whole.db { energy.from_decibels(mine_db) } else { none }
 }
 
 pub type Station { api: web.Client }

@@ -9,8 +9,8 @@ pub const period_length = 1s * period_seconds
 // A period stays open this long after it ends, for readings that come late.
 pub const late_allowance = 1m
 
-// A meter's level for the second that `at` is in.
-pub data Reading { at: Moment, loudness: Loudness }
+// All that a meter heard in the second that `at` is in, and the mine's part of it, if it says.
+pub data Reading { at: Moment, loudness: Loudness, mine: Loudness? = none }
 
 // This includes `from`, but not `to`.
 pub data Span { from: Moment, to: Moment }
@@ -58,7 +58,7 @@ fn Period.hear(edit self, household: Str, reading: Reading) {
   if reading.at < @start { return }
   edit tally = @tallies.get(household) else return
   offset = (reading.at - @start) / 1s
-  if offset < tally.seconds.size { tally.hear(offset, reading.loudness) }
+  if offset < tally.seconds.size { tally.hear(offset, reading.loudness, reading.mine) }
 }
 
 pub type Ledger { pub readonly periods: List<Period> = [] }

@@ -7,7 +7,24 @@ pub const period_seconds = 900
 // What a second should sound like: the table's figure for the machines, and everything else.
 pub data Forecast { machines: Energy, background: Loudness }
 
-pub data Second { forecast: Forecast, heard: Loudness? = none }
+// A second's level under `mine_only`. It isn't of the mine alone if it came from a reading's `db`.
+pub data MineLevel { level: Loudness, is_alone: Bool }
+
+// `heard` is all that the meter heard. `mine` is kept whatever the household's settings, since a
+// later run may change them.
+pub data Second { forecast: Forecast, heard: Loudness? = none, mine: MineLevel? = none }
+
+pub fn Second.mine_level(self) -> Loudness? { @mine?.level else @heard }
+
+fn Second.is_mine_alone(self) -> Bool { @mine?.is_alone == true }
+
+fn Second.hear(edit self, loudness: Loudness, mine: Loudness?) {
+  reported = mine else loudness
+  level = max(reported, @mine_level() else reported)
+  is_alone = mine == level or (@is_mine_alone() and @mine_level() == level)
+  if mine is not none or @mine is not none { @mine = MineLevel { level, is_alone } }
+  @heard = max(loudness, @heard else loudness)
+}
 
 // There's an entry for each second of the period that has passed.
 pub type Tally { pub readonly seconds: List<Second> = [] } where seconds.size <= period_seconds
@@ -28,15 +45,17 @@ pub fn Tally.advance(edit self, elapsed: Int, forecast: Forecast) {
   }
 }
 
-// A second that's reported twice counts once, at the louder of its two readings.
-pub fn Tally.hear(edit self, offset: Size, loudness: Loudness) {
+// A second that's reported twice counts once, and keeps the louder of each of its figures.
+pub fn Tally.hear(edit self, offset: Size, loudness: Loudness, mine: Loudness? = none) {
   require offset < @seconds.size
   claim @seconds.size == (old @seconds).size
   claim @seconds[offset].heard == max(loudness, (old @seconds)[offset].heard else loudness)
+  claim (@seconds[offset].mine_level() else 0)
+    == max(mine else loudness, (old @seconds)[offset].mine_level() else 0)
   claim @seconds[offset].forecast == (old @seconds)[offset].forecast
   claim every at, second in old @seconds { at == offset or @seconds[at] == second }
 
-  @seconds[offset].heard = max(loudness, @seconds[offset].heard else loudness)
+  @seconds[offset].hear(loudness, mine)
 }
 
 // Lets the period end, with this forecast for every second from `offset` on.

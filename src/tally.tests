@@ -29,6 +29,19 @@ test "a second that's reported again counts once, at its loudest" {
   expect tally.usage().total() == 300
 }
 
+test "it keeps the louder level and the louder db, whichever reports they come from" {
+  (reports, heard, mine): ([(Loudness, Loudness?); 2], Loudness, MineLevel) = each(
+    ([(900, 100), (500, 300)], 900, MineLevel { level: 300, is_alone: true }),
+    ([(900, 100), (500, none)], 900, MineLevel { level: 500, is_alone: false }),
+    ([(900, 500), (500, none)], 900, MineLevel { level: 500, is_alone: true }),
+    ([(400, 100), (500, none)], 500, MineLevel { level: 500, is_alone: false }),
+  )
+  var tally = tally_of(1, 0)
+  first = each(0, 1)
+  for (loudness, part) in [reports[first], reports[1 - first]] { tally.hear(0, loudness, part) }
+  expect tally.seconds[0].heard == heard and tally.seconds[0].mine == mine
+}
+
 test "a clock that steps back loses nothing" {
   var tally = tally_of(5, 0)
   tally.hear(4, 700)
