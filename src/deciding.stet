@@ -17,7 +17,7 @@ pub fn Keeper.outlook(self, mine: Site, index: Size, now: Moment) -> Outlook {
   household = mine.households[index]
   so_far = @ledger.current(now).tally(household.name)
   Outlook {
-    spent: so_far.usage().total(),
+    spent: so_far.usage(household.counting).total(),
     seconds_left: so_far.seconds_left(),
     background: @forecast(household).background,
     levels: mine.contributions.at(index, @winds.possible()),
@@ -175,16 +175,17 @@ fn Keeper.needed_unseen(self, mine: Site, now: Moment) -> List<Mode> {
 
 // A lost meter is taken to hear its forecast.
 fn Keeper.present_level(self, household: Household, now: Moment) -> Int {
-  claim result == @meter_level(household.name, now)
+  claim result == @meter_level(household, now)
 
-  measured = @ledger.measured_in(household.name, Span { from: now - meter_life, to: now })
+  lately = Span { from: now - meter_life, to: now }
+  measured = @ledger.measured_in(household.name, household.counting, lately)
   latest = measured.last_items(present_readings)
   if latest.is_empty() {
     Forecast { machines, background } = @forecast(household)
     return machines + background
   }
 
-  latest.sum(second => second.heard else 0).ceil_div(latest.size)
+  latest.sum(second => second.level else 0).ceil_div(latest.size)
 }
 
 fn Keeper.choose_releases(self, mine: Site, now: Moment) -> List<Mode> {
@@ -235,7 +236,7 @@ fn Keeper.cautious_outlook(self, mine: Site, index: Size, now: Moment) -> Outloo
 
   household = mine.households[index]
   Forecast { machines, background } = @forecast(household)
-  heard = @recent_average(household.name, now, second => second.heard else 0)
+  heard = @recent_average(household, now, second => second.level else 0)
   Outlook {
     ..@outlook(mine, index, now),
     background: if heard is some(level) { max(background, level - machines) } else { background },

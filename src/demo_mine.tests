@@ -9,6 +9,9 @@ pub const machines: List<Text> = ["Dozer 1", "Truck 7", "Crusher"]
 // Each includes its start, but not its end.
 pub type Spells = List<(Duration, Duration)>
 
+// What Ridge Farm's meter reads for a while. `mine_db` is JSON, so that it needn't be a number.
+pub data Sound { db: F64, mine_db: Text? = none, from: Duration = 0s, lasts: Duration = 1h }
+
 pub data Script {
   west: Spells = [],  // it's calm otherwise
   no_reports: Spells = [],
@@ -18,6 +21,7 @@ pub data Script {
   is_dozer_deaf: Bool = false,
   dozer_resumes_at: Duration? = none,  // when it goes back to full speed by itself
   ridge_db: F64? = none,               // what Ridge Farm's meter reads, whatever the machines do
+  sounds: List<Sound> = [],            // these come before that, and the last of them wins
   tick: Duration = 1s,                 // the devices round times down to this
   meter_delay: Duration = 0s,          // how long each takes to answer
   report_delay: Duration = 0s,
@@ -96,8 +100,14 @@ pub fn at_ridge(is_west: Bool, dozer: Mode, truck: Mode) -> F64 {
   }
 }
 
+pub fn DemoMine.sound(self, meter: Int, at: Duration) -> Sound? {
+  if meter != 0 { return none }
+  @script.sounds.last_where(sound => sound.from <= at < sound.from + sound.lasts)
+}
+
 // A meter hears just the table's figures and the background. Meter 0 is at Ridge Farm.
 pub fn DemoMine.decibels(self, meter: Int, at: Duration) -> F64 {
+  if @sound(meter, at) is some(sound) { return sound.db }
   if meter == 0 and @script.ridge_db is some(level) { return level }
   dozer = @running("Dozer 1", at)
   heard = if meter == 0 {

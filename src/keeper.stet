@@ -13,7 +13,7 @@ import ./standing {
   Report, Standing, has_acknowledged, has_requested, has_stood_down, has_taken_in, is_up_to_date,
   remembers,
 }
-import ./tally { Forecast, spent_in }
+import ./tally { Counted, Forecast, all_noise, spent_in }
 import ./watched { Watched }
 import ./wind { Observation, RecentWinds }
 

@@ -1,7 +1,7 @@
 // The quarter hours that haven't been recorded yet, and the readings that belong to each.
 import json { Json }
 import ./energy { Loudness }
-import ./tally { Forecast, Second, Tally, period_seconds }
+import ./tally { Counted, Counting, Forecast, Second, Tally, counted_in, period_seconds }
 import ./watched { Watched }
 
 pub const period_length = 1s * period_seconds
@@ -120,8 +120,11 @@ pub fn Ledger.open(edit self, now: Moment, households: [Watched]) {
 // Call this as a run for these households begins, with the forecasts that the last one left.
 pub fn Ledger.take_over(edit self, households: [Watched], forecasts: Map<Text, Forecast>) {
   for edit period in @periods {
-    // An older keeper didn't save them.
-    if period.households.is_empty() { period.households = households }
+    // An older keeper didn't save them, and counted all noise.
+    if period.households.is_empty() {
+      period.households = households.map(household => household.without_settings())
+    }
+
     for edit household in period.households {
       so_far = period.tallies.get(household.name) else not_begun
       household.leave_off(so_far, forecasts.get(household.name), households)
@@ -183,21 +186,21 @@ pub fn Ledger.gaps(self, household: Str, now: Moment) -> List<Span> {
   })
 }
 
-// Returns the seconds of this span that were measured, whichever periods they're in.
-pub fn Ledger.measured_in(self, household: Str, span: Span) -> List<Second> {
+// Returns the seconds of this span that count as measured, whichever periods they're in.
+pub fn Ledger.measured_in(self, household: Str, counting: Counting, span: Span) -> List<Counted> {
   claim result.is_empty()
-    == not has_reading_in(self, household, span.from.micros(), span.to.micros())
-  claim every second in result { second.heard is not none }
-  claim result == readings_in(@periods, household, span.from, span.to)
+    == not has_reading_in(self, household, counting, span.from.micros(), span.to.micros())
+  claim every second in result { second.level is not none }
+  claim result == readings_in(@periods, household, counting, span)
 
-  var measured = List<Second>()
+  var measured = List<Counted>()
   for index, period in @periods {
-    for offset, second in period.tally(household).seconds {
+    for offset, second in period.tally(household).counted(counting) {
       invariant measured
-        == readings_in(@periods[..index], household, span.from, span.to)
-          + readings_before(period, offset, household, span.from, span.to)
+        == readings_in(@periods[..index], household, counting, span)
+          + readings_before(period, offset, household, counting, span)
 
-      if second.heard is not none and span.from <= period.start + 1s * offset < span.to {
+      if second.level is not none and span.from <= period.start + 1s * offset < span.to {
         measured.push(second)
       }
     }
@@ -206,11 +209,12 @@ pub fn Ledger.measured_in(self, household: Str, span: Span) -> List<Second> {
   measured
 }
 
-// Returns the end of the latest second that has passed and was measured.
-pub fn Ledger.measured_until(self, household: Str, now: Moment) -> Moment? {
+// Returns the end of the latest second that has passed and counts as measured.
+pub fn Ledger.measured_until(self, household: Str, counting: Counting, now: Moment) -> Moment? {
   ends = @periods.filter_map(period => {
-    passed = period.tally(household).seconds.first_items(max((now - period.start) / 1s, 0))
-    offset = try passed.find_last_where(second => second.heard is not none)
+    seconds = period.tally(household).counted(counting)
+    passed = seconds.first_items(max((now - period.start) / 1s, 0))
+    offset = try passed.find_last_where(second => second.level is not none)
     period.start + 1s * (offset + 1)
   })
 
@@ -261,31 +265,48 @@ pub spec fn is_in_second(period: Period, offset: Int, at: Moment) -> Bool {
   start_of(period, offset) <= at.micros() < start_of(period, offset + 1)
 }
 
-pub spec fn has_reading_in(ledger: Ledger, household: Str, from: Int, to: Int) -> Bool {
+spec fn counted_of(period: Period, household: Str, counting: Counting) -> [Counted] {
+  counted_in(seconds_of(period, household), counting)
+}
+
+pub spec fn has_reading_in(
+  ledger: Ledger,
+  household: Str,
+  counting: Counting,
+  from: Int,
+  to: Int,
+) -> Bool {
   any period in ledger.periods {
-    any offset, second in seconds_of(period, household) {
-      second.heard is not none and from <= start_of(period, offset) < to
+    any offset, second in counted_of(period, household, counting) {
+      second.level is not none and from <= start_of(period, offset) < to
     }
   }
 }
 
-// The seconds between these times that were measured.
-pub spec fn readings_in(periods: [Period], household: Str, from: Moment, to: Moment) -> [Second] {
+// The seconds of this span that count as measured.
+pub spec fn readings_in(
+  periods: [Period],
+  household: Str,
+  counting: Counting,
+  span: Span,
+) -> [Counted] {
   last = periods.last() else return []
-  readings_in(periods[..periods.size - 1], household, from, to)
-    + readings_before(last, seconds_of(last, household).size, household, from, to)
+  readings_in(periods[..periods.size - 1], household, counting, span)
+    + readings_before(last, seconds_of(last, household).size, household, counting, span)
 }
 
 spec fn readings_before(
   period: Period,
   end: Int,
   household: Str,
-  from: Moment,
-  to: Moment,
-) -> [Second] {
-  second = seconds_of(period, household).get(end - 1) else return []
-  is_wanted = second.heard is not none and from.micros() <= start_of(period, end - 1) < to.micros()
-  readings_before(period, end - 1, household, from, to) + if is_wanted { [second] } else { [] }
+  counting: Counting,
+  span: Span,
+) -> [Counted] {
+  second = counted_of(period, household, counting).get(end - 1) else return []
+  is_wanted =
+    second.level is not none and span.from.micros() <= start_of(period, end - 1) < span.to.micros()
+  readings_before(period, end - 1, household, counting, span)
+    + if is_wanted { [second] } else { [] }
 }
 
 pub spec fn others_are_alike(before: Period, after: Period, household: Str) -> Bool {

@@ -1,3 +1,5 @@
+import ./tally { all_noise }
+
 const start = Moment.from_seconds(1_800_000_000)  // This is on a quarter hour.
 
 // Returns a ledger that has run from `start` until this long after, with no readings.
@@ -10,7 +12,7 @@ fn ledger_after(elapsed: Duration) -> Ledger {
 }
 
 fn Ledger.measured(self) -> List<Int> {
-  @periods.map(period => period.tally("Ridge").usage().measured)
+  @periods.map(period => period.tally("Ridge").usage(all_noise).measured)
 }
 
 test "a reading on the boundary belongs to the period that begins there" {
@@ -56,7 +58,8 @@ test "a meter is asked for each period from its first missing second" {
   expect ledger.gaps("Ridge", start + 905s) == [old_gap]
   expect ledger.gaps("Ridge", start + 910s)
     == [old_gap, Span { from: start + 905s, to: start + 910s }]
-  expect ledger.measured_in("Ridge", Span { from: start + 3s, to: start + 902s }).size == 3
+  expect ledger.measured_in("Ridge", all_noise, Span { from: start + 3s, to: start + 902s }).size
+    == 3
 }
 
 test "a period closes once it has ended, and only once" {

@@ -203,7 +203,7 @@ fn Keeper.listen(edit self, mine: Site, index: Size, readings: [Reading], now: M
   name = household.name
   machines = @machine_noise(mine, index)
   previous = @forecasts.get(name) else Forecast { machines, background: household.background }
-  was_measured_until = @ledger.measured_until(name, now)
+  was_measured_until = @ledger.measured_until(name, household.counting, now)
 
   // A machine may have changed at any time since the last poll, so the louder figure counts.
   @ledger.advance(name, now, Forecast { ..previous, machines: max(machines, previous.machines) })
@@ -226,21 +226,30 @@ fn Keeper.listen(edit self, mine: Site, index: Size, readings: [Reading], now: M
   }
 
   // This goes by the meter's own last minute, or its last few seconds would come to stand for all.
-  unexplained = if @ledger.measured_until(name, now) is some(end) and was_measured_until != end {
-    @recent_average(name, end, second => (second.heard else 0) - second.forecast.machines)
-  } else {
-    none
-  }
-
+  has_news = @ledger.measured_until(name, household.counting, now) != was_measured_until
+  unexplained = if has_news { @unexplained_lately(household, now) } else { none }
   background = max(unexplained else previous.background, household.background)
   @forecasts[name] = Forecast { machines, background }
   @check_meter(name, now)
 }
 
+// What the meter heard beyond the table's figure, in the minute up to its latest level that counts.
+fn Keeper.unexplained_lately(self, household: Household, now: Moment) -> Int? {
+  end = try @ledger.measured_until(household.name, household.counting, now)
+  @recent_average(household, end, second => (second.level else 0) - second.forecast.machines)
+}
+
+// Call this when a household's settings have changed, since its background went by the old ones.
+fn Keeper.redo_background(edit self, household: Household, now: Moment) {
+  unexplained = @unexplained_lately(household, now) else return
+  edit forecast = @forecasts.get(household.name) else return
+  forecast.background = max(unexplained, household.background)
+}
+
 fn Keeper.is_measured(self, household: Str, now: Moment) -> Bool {
   claim result == @has_working_meter(household, now)
 
-  not @ledger.measured_in(household, Span { from: now - meter_life, to: now }).is_empty()
+  not @ledger.measured_in(household, all_noise, Span { from: now - meter_life, to: now }).is_empty()
 }
 
 fn Keeper.check_meter(edit self, household: Str, now: Moment) {
@@ -273,11 +282,12 @@ fn Keeper.machine_noise(self, mine: Site, index: Size) -> Int {
 // Averages `energy` over the measured seconds of the minute before `end`, if there are any.
 fn Keeper.recent_average(
   self,
-  household: Str,
+  household: Household,
   end: Moment,
-  energy: fn(tally.Second) -> Int,
+  energy: fn(Counted) -> Int,
 ) -> Int? {
-  seconds = @ledger.measured_in(household, Span { from: end - background_window, to: end })
+  minute = Span { from: end - background_window, to: end }
+  seconds = @ledger.measured_in(household.name, household.counting, minute)
   if seconds.is_empty() {
     none
   } else {

@@ -451,7 +451,7 @@ Devices is Peers {
       ["GET", "meters", meter, "levels"] => {
         household = meter.to_int() else panic("meters are numbered")
         if spell.lost_meter == household { return FakeResponse { status: 503 } }
-        outages.levels_response(request, at => decibels(@mine.heard(household, at)))
+        outages.levels_response(request, at => (decibels(@mine.heard(household, at)), none))
       }
       ["GET", "station", "wind"] => outages.wind_response(request, spell.is_west)
       ["GET", "machines"] if spell.fleet.reports => outages.reports_response(@mine.reports(now))

@@ -24,7 +24,11 @@ pub Devices is Peers {
     match request.route {
       ["GET", "meters", meter, "levels"] => {
         household = meter.to_int() else panic("meters are numbered")
-        after(script.meter_delay, levels_response(request, at => @mine.decibels(household, at)))
+        levels = levels_response(request, at => {
+          (@mine.decibels(household, at), @mine.sound(household, at)?.mine_db)
+        })
+
+        after(script.meter_delay, levels)
       }
       ["GET", "station", "wind"] => wind_response(request, @mine.is_west(now))
       ["GET", "machines"] => {
@@ -50,11 +54,18 @@ fn after(delay: Duration, response: FakeResponse) -> FakeResponse {
 
 with Peers = Devices {}
 
-pub fn levels_response(request: PeerRequest, decibels_at: fn(Duration) -> F64) -> FakeResponse {
+// `figures_at` gives a second's `db`, and the JSON of its `mine_db`.
+pub fn levels_response(
+  request: PeerRequest,
+  figures_at: fn(Duration) -> (F64, Text?),
+) -> FakeResponse {
   var readings = List<Text>()
   for second in main.second_in(request, "from")..main.second_in(request, "to") {
     at = Moment.from_seconds(second)
-    readings.push(json.object().put("at", at).put("db", decibels_at(at - start)).finish())
+    (db, mine_db) = figures_at(at - start)
+    var reading = json.object().put("at", at).put("db", db)
+    if mine_db is some(text) { reading = reading.raw("mine_db", text) }
+    readings.push(reading.finish())
   }
 
   FakeResponse { body: json.object().raw_list("readings", readings).finish() }
@@ -103,7 +114,7 @@ fn clock(at: Duration) -> Text {
   "22:{(at / 1m).zero_pad(2)}:{(at.seconds() % 60).zero_pad(2)}"
 }
 
-fn taken() -> List<Text> {
+pub fn taken() -> List<Text> {
   Peers.mine.taken.map(each => "{clock(each.at)} {each.machine} {each.mode.name}")
 }
 

@@ -14,13 +14,13 @@ spec fn Keeper.background(self, household: Str) -> Int {
 }
 
 spec fn Keeper.has_working_meter(self, household: Str, now: Moment) -> Bool {
-  ledger.has_reading_in(@ledger, household, (now - 30s).micros(), now.micros())
+  ledger.has_reading_in(@ledger, household, all_noise, (now - 30s).micros(), now.micros())
 }
 
 spec fn Keeper.is_outlook(self, outlook: Outlook, mine: Site, index: Int, now: Moment) -> Bool {
   household = mine.households.get(index) else return false
   seconds = @ledger.seconds_so_far(household.name, now)
-  outlook.spent == spent_in(seconds)
+  outlook.spent == spent_in(seconds, household.counting)
     and outlook.seconds_left == 900 - seconds.size
     and every machine in 0..mine.machines.size {
       every mode: Mode {
@@ -42,14 +42,14 @@ spec fn table_rate(mine: Site, household: Int, winds: [wind.Wind], modes: [Mode]
 }
 
 // The energy of the whole quarter hour, if the rest of it is at this rate.
-spec fn Keeper.projection(self, household: Str, rate: Int, now: Moment) -> Int {
-  seconds = @ledger.seconds_so_far(household, now)
-  spent_in(seconds) + (900 - seconds.size) * rate
+spec fn Keeper.projection(self, household: Household, rate: Int, now: Moment) -> Int {
+  seconds = @ledger.seconds_so_far(household.name, now)
+  spent_in(seconds, household.counting) + (900 - seconds.size) * rate
 }
 
 spec fn Keeper.exceeds_target(self, mine: Site, index: Int, rate: Int, now: Moment) -> Bool {
   household = mine.households.get(index) else return false
-  @projection(household.name, rate, now) > household.target * 900
+  @projection(household, rate, now) > household.target * 900
 }
 
 // ## Listening
@@ -190,21 +190,23 @@ spec fn Keeper.is_needed(self, mine: Site, index: Int, earlier: Mode, now: Momen
 // ## A round with no reports
 
 // The average of a meter's last five readings, or the forecast if it's lost.
-spec fn Keeper.meter_level(self, household: Str, now: Moment) -> Int {
-  forecast = (@forecasts.get(household)?.machines else 0) + @background(household)
-  latest_average(ledger.readings_in(@ledger.periods, household, now - 30s, now)) else forecast
+spec fn Keeper.meter_level(self, household: Household, now: Moment) -> Int {
+  name = household.name
+  forecast = (@forecasts.get(name)?.machines else 0) + @background(name)
+  span = Span { from: now - 30s, to: now }
+  latest_average(ledger.readings_in(@ledger.periods, name, household.counting, span)) else forecast
 }
 
-spec fn latest_average(readings: [tally.Second]) -> Int? {
+spec fn latest_average(readings: [Counted]) -> Int? {
   opaque
   latest = readings[max(readings.size - 5, 0)..]
   if latest.size == 0 { return none }
-  latest.sum(second => second.heard else 0).ceil_div(latest.size)
+  latest.sum(second => second.level else 0).ceil_div(latest.size)
 }
 
 spec fn Keeper.is_over_at_meter(self, mine: Site, index: Int, now: Moment) -> Bool {
   household = mine.households.get(index) else return false
-  @exceeds_target(mine, index, @meter_level(household.name, now), now)
+  @exceeds_target(mine, index, @meter_level(household, now), now)
 }
 
 spec fn Keeper.is_heard_by_one_over_at_meter(self, mine: Site, machine: Int, now: Moment) -> Bool {
@@ -220,7 +222,7 @@ spec fn Keeper.obeying_modes(self, mine: Site, now: Moment) -> [Mode] {
 // What the meter hears beyond the figures for obedient machines.
 spec fn Keeper.unexplained(self, mine: Site, index: Int, now: Moment) -> Int {
   household = mine.households.get(index) else return 0
-  max(@meter_level(household.name, now) - @rate(mine, index, @obeying_modes(mine, now)), 0)
+  max(@meter_level(household, now) - @rate(mine, index, @obeying_modes(mine, now)), 0)
 }
 
 spec fn Keeper.unseen_rate(self, mine: Site, index: Int, modes: [Mode], now: Moment) -> Int {
@@ -307,7 +309,7 @@ spec fn Keeper.would_have_room(self, mine: Site, machine: Int, modes: [Mode], no
     if @level(mine, index, machine, :full) > 0 {
       @has_working_meter(household.name, now)
         and rate <= household.release_mark
-        and @projection(household.name, rate, now) <= household.release_mark * 900
+        and @projection(household, rate, now) <= household.release_mark * 900
     }
   }
 }

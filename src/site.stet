@@ -6,6 +6,7 @@ import system
 import ./contributions { Contributions }
 import ./energy { Decibels, Loudness }
 import ./mode { ByMode }
+import ./tally { Counting }
 
 // A name goes into the liaison's record as it is.
 type Name = Text where is_name(it), "must be one line of text, with no space at either end"
@@ -42,6 +43,7 @@ pub data HouseholdEntry {
   meter: system.Setting,
   limit_db: Decibels,
   background_db: Decibels,
+  mine_only: Bool = false,
 } where background_db < limit_db, "background_db has to be below limit_db"
 
 pub data MachineEntry { name: MachineName, production: Size, slow_production: Size = 0 }
@@ -56,6 +58,7 @@ pub type Household {
   pub readonly target: Loudness,
   pub readonly release_mark: Loudness,
   pub readonly background: Loudness,
+  pub readonly counting: Counting,
 }
   claim @release_mark <= @target <= @limit
 
@@ -97,5 +100,6 @@ fn household(entry: HouseholdEntry, margin: Decibels) -> Household {
     target,
     release_mark: energy.lowered(target, release_margin_db),
     background: energy.from_decibels(entry.background_db),
+    counting: Counting { is_mine_only: entry.mine_only },
   }
 }

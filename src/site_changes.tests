@@ -6,7 +6,7 @@ import ./outages { Devices, all_night, events_until, wait_until, with_demo_site 
 
 with scenarios, Peers = Devices {}
 
-fn change(file: Str, from: Str, to: Str) {
+pub fn change(file: Str, from: Str, to: Str) {
   text = read_file(file) else panic("the operator supplied it")
   expect text.contains(from)
   write_file(file, text.replace(from, to))
@@ -22,7 +22,7 @@ fn take_out(name: Str) {
 }
 
 // Returns the entry for the quarter hour that begins at this time.
-fn entry(begins: Str) -> Text {
+pub fn entry(begins: Str) -> Text {
   main.the_record().split_text("\n\n").first_where(text => text.starts_with("2027-03-01 {begins}"))
     else panic("it has been recorded")
 }

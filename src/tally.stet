@@ -26,6 +26,18 @@ fn Second.hear(edit self, loudness: Loudness, mine: Loudness?) {
   @heard = max(loudness, @heard else loudness)
 }
 
+// A household's settings for which noise counts.
+pub data Counting { is_mine_only: Bool = false }
+
+pub const all_noise = Counting {}
+
+fn Second.level(self, counting: Counting) -> Loudness? {
+  if counting.is_mine_only { @mine_level() } else { @heard }
+}
+
+// A second as it counts for a household. One with no level has to be estimated.
+pub data Counted { forecast: Forecast, level: Loudness? }
+
 // There's an entry for each second of the period that has passed.
 pub type Tally { pub readonly seconds: List<Second> = [] } where seconds.size <= period_seconds
 
@@ -66,6 +78,12 @@ pub fn Tally.forecast_rest(edit self, offset: Size, forecast: Forecast) {
 
 pub fn Tally.seconds_left(self) -> Size { period_seconds - @seconds.size }
 
+pub fn Tally.counted(self, counting: Counting) -> List<Counted> {
+  claim result == counted_in(@seconds, counting)
+
+  @seconds.map(second => Counted { forecast: second.forecast, level: second.level(counting) })
+}
+
 pub data Usage {
   measured_seconds: Size,
   missing_seconds: Size,
@@ -75,32 +93,38 @@ pub data Usage {
 
 pub fn Usage.total(self) -> Energy { @measured + @estimated }
 
+pub fn Tally.usage(self, counting: Counting) -> Usage {
+  claim result.measured + result.estimated == spent_in(@seconds, counting)
+
+  usage_of(@counted(counting))
+}
+
 // A missing second counts as the louder of its forecast and the average of the measured ones.
-pub fn Tally.usage(self) -> Usage {
-  claim result.measured == @seconds.sum(second => second.heard else 0)
-  claim result.missing_seconds == @seconds.count(second => second.heard is none)
-  claim result.measured_seconds + result.missing_seconds == @seconds.size
-  claim result.measured + result.estimated == spent_in(@seconds)
+fn usage_of(seconds: [Counted]) -> Usage {
+  claim result.measured == seconds.sum(second => second.level else 0)
+  claim result.missing_seconds == seconds.count(second => second.level is none)
+  claim result.measured_seconds + result.missing_seconds == seconds.size
+  claim result.measured + result.estimated == energy_in(seconds)
 
   // **Never silence.** The missing seconds have at least the energy that was forecast for them.
-  claim result.estimated >= @seconds.sum(second => forecast_if_missing(second))
+  claim result.estimated >= seconds.sum(second => forecast_if_missing(second))
   claim result.estimated >= result.missing_seconds
 
   // A gap never pulls the average below that of the seconds that were measured.
   claim result.estimated * result.measured_seconds >= result.measured * result.missing_seconds
 
-  measured = @seconds.sum(second => second.heard else 0)
-  missing_seconds = @seconds.count(second => second.heard is none)
-  measured_seconds = @seconds.size - missing_seconds
+  measured = seconds.sum(second => second.level else 0)
+  missing_seconds = seconds.count(second => second.level is none)
+  measured_seconds = seconds.size - missing_seconds
   average = if measured_seconds == 0 { 0 } else { measured.ceil_div(measured_seconds) }
-  prove average == measured_average(@seconds)
+  prove average == measured_average(seconds)
 
   var estimated = 0
-  for at, second in @seconds {
-    invariant estimated >= average * @seconds[..at].count(each => each.heard is none)
-    invariant estimated == estimate(@seconds[..at], average)
+  for at, second in seconds {
+    invariant estimated >= average * seconds[..at].count(each => each.level is none)
+    invariant estimated == estimate(seconds[..at], average)
 
-    if second.heard is none {
+    if second.level is none {
       estimated += max(second.forecast.machines + second.forecast.background, average)
     }
   }
@@ -114,25 +138,37 @@ proof fn gaps_keep_the_average(measured: Int, heard: Int, estimated: Int, missed
   claim estimated * heard >= measured * missed
 }
 
-spec fn forecast_if_missing(second: Second) -> Int {
-  if second.heard is none { second.forecast.machines + second.forecast.background } else { 0 }
+spec fn forecast_if_missing(second: Counted) -> Int {
+  if second.level is none { second.forecast.machines + second.forecast.background } else { 0 }
 }
 
-spec fn estimate_if_missing(second: Second, average: Int) -> Int {
-  if second.heard is none { max(forecast_if_missing(second), average) } else { 0 }
+spec fn estimate_if_missing(second: Counted, average: Int) -> Int {
+  if second.level is none { max(forecast_if_missing(second), average) } else { 0 }
 }
 
 // The energy of these seconds, with an estimate for each one that's missing.
-pub spec fn spent_in(seconds: [Second]) -> Int {
+pub spec fn spent_in(seconds: [Second], counting: Counting) -> Int {
   opaque
-  seconds.sum(second => second.heard else 0) + estimate(seconds, measured_average(seconds))
+  energy_in(counted_in(seconds, counting))
 }
 
-spec fn estimate(seconds: [Second], average: Int) -> Int {
+spec fn energy_in(seconds: [Counted]) -> Int {
+  seconds.sum(second => second.level else 0) + estimate(seconds, measured_average(seconds))
+}
+
+spec fn estimate(seconds: [Counted], average: Int) -> Int {
   seconds.sum(second => estimate_if_missing(second, average))
 }
 
-spec fn measured_average(seconds: [Second]) -> Int {
-  count = seconds.size - seconds.count(second => second.heard is none)
-  if count <= 0 { 0 } else { seconds.sum(second => second.heard else 0).ceil_div(count) }
+spec fn measured_average(seconds: [Counted]) -> Int {
+  count = seconds.size - seconds.count(second => second.level is none)
+  if count <= 0 { 0 } else { seconds.sum(second => second.level else 0).ceil_div(count) }
+}
+
+pub spec fn level_of(second: Second, counting: Counting) -> Loudness? {
+  if counting.is_mine_only and second.mine is some(mine) { mine.level } else { second.heard }
+}
+
+pub spec fn counted_in(seconds: [Second], counting: Counting) -> [Counted] {
+  seconds.map(second => Counted { forecast: second.forecast, level: level_of(second, counting) })
 }

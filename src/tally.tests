@@ -7,7 +7,7 @@ fn tally_of(elapsed: Int, machines: Energy) -> Tally {
 test "a missing second counts as its forecast" {
   var tally = tally_of(3, 500)
   tally.hear(1, 100)
-  expect tally.usage()
+  expect tally.usage(all_noise)
     == Usage { measured_seconds: 1, missing_seconds: 2, measured: 100, estimated: 1020 }
   expect tally.seconds_left() == 897
 }
@@ -16,17 +16,17 @@ test "a missing second counts as the measured average, if that's louder" {
   var tally = tally_of(3, 500)
   tally.hear(0, 1000)
   tally.hear(1, 3001)
-  expect tally.usage().estimated == 2001
+  expect tally.usage(all_noise).estimated == 2001
 }
 
 test "with no readings and no machines, there's still the background" {
-  expect tally_of(900, 0).usage().total() == 9000
+  expect tally_of(900, 0).usage(all_noise).total() == 9000
 }
 
 test "a second that's reported again counts once, at its loudest" {
   var tally = tally_of(1, 0)
   for loudness in [200, 300, 100, 300] { tally.hear(0, loudness) }
-  expect tally.usage().total() == 300
+  expect tally.usage(all_noise).total() == 300
 }
 
 test "it keeps the louder level and the louder db, whichever reports they come from" {
@@ -46,5 +46,5 @@ test "a clock that steps back loses nothing" {
   var tally = tally_of(5, 0)
   tally.hear(4, 700)
   tally.advance(2, Forecast { machines: 0, background: 1 })
-  expect tally.usage().measured == 700
+  expect tally.usage(all_noise).measured == 700
 }

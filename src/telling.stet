@@ -5,8 +5,12 @@ fn Keeper.account(self, machine: Str) -> Account { @accounts.get(machine) else A
 
 // Call this as a run begins.
 pub fn Keeper.start(edit self, mine: Site, now: Moment) {
-  @households = mine.households.map(household => Watched(household))
+  last_runs = replace(edit @households, mine.households.map(household => Watched(household)))
   @ledger.take_over(@households, @forecasts)
+  for household in mine.households {
+    before = last_runs.first_where(each => each.name == household.name)?.counting else all_noise
+    if household.counting != before { @redo_background(household, now) }
+  }
 
   // An older keeper's state has no accounts.
   for name, held in @standings { _ = @accounts.get_or_insert(name, held.to_account()) }

@@ -3,7 +3,7 @@
 import json { Json }
 import ./energy { Loudness }
 import ./site { Household }
-import ./tally { Forecast, Tally, Usage }
+import ./tally { Counting, Forecast, Tally, Usage, all_noise }
 
 // What the run that watched the period left to the next.
 type Remainder =
@@ -14,14 +14,22 @@ pub type Watched {
   pub readonly name: Text,
   pub readonly limit: Loudness,
   meter_id: Text,
+  pub readonly counting: Counting = all_noise,
   remainder: Remainder? = none,
 }
 
 pub Watched is Json
 
 pub fn Watched.new(household: Household) -> Watched {
-  Watched { name: household.name, limit: household.limit, meter_id: household.meter_id }
+  Watched {
+    name: household.name,
+    limit: household.limit,
+    meter_id: household.meter_id,
+    counting: household.counting,
+  }
 }
+
+pub fn Watched.without_settings(self) -> Watched { Watched { ..self, counting: all_noise } }
 
 // Call this when another run begins, for the households in `next`. There's no `last_forecast` if
 // the household has never had a round.
@@ -39,5 +47,5 @@ pub fn Watched.leave_off(edit self, so_far: Tally, last_forecast: Forecast?, nex
 pub fn Watched.usage(self, take heard: Tally) -> Usage {
   if @remainder is some(:settled(usage)) { return usage }
   if @remainder is some(:estimate(from, forecast)) { heard.forecast_rest(from, forecast) }
-  heard.usage()
+  heard.usage(@counting)
 }
