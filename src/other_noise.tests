@@ -35,6 +35,7 @@ fn ridge_lines(begins: Str = "22:00") -> List<Text> {
 const crickets = Sound { db: 38.2, mine_db: "32.2" }
 const quiet_verdict = "within the limit. Average 32.2 dB, limit 35.0 dB, 53% of the allowance."
 const crickets_verdict = "OVER the limit. Average 38.2 dB, limit 35.0 dB, 209% of the allowance."
+const all_crickets = "all noise averaged 38.2 dB, over 900 of 900 seconds."
 
 test "with mine_only, crickets stop nothing and are left out of the status and the verdict" {
   with_settings(mine_only, Script { sounds: [crickets] }, () => {
@@ -43,7 +44,7 @@ test "with mine_only, crickets stop nothing and are left out of the status and t
     main.stop(keeper)
     expect taken().is_empty()
     expect keeper.stdout().contains("Ridge Farm: 35% of the allowance used, heading for 32.2 dB")
-    expect ridge_lines() == [quiet_verdict]
+    expect ridge_lines() == [quiet_verdict, all_crickets]
   })
 }
 
@@ -65,8 +66,32 @@ test "a second with no reading of the mine alone counts at all that was heard" {
   with_settings(mine_only, Script { sounds: [crickets] + faults }, () => {
     run_until(16m)
     expect taken().is_empty()
-    expect ridge_lines()
-      == ["within the limit. Average 32.3 dB, limit 35.0 dB, 55% of the allowance."]
+    expect ridge_lines() == [
+      "within the limit. Average 32.3 dB, limit 35.0 dB, 55% of the allowance.",
+      all_crickets,
+      "10 of 900 seconds had no reading of the mine alone.",
+    ]
+  })
+}
+
+test "missing seconds are in neither of the lines that follow the verdict" {
+  with_settings(mine_only, Script { sounds: [Sound { db: 0.0, from: 100s }] }, () => {
+    run_until(31m)
+    expect ridge_lines()[1..] == [
+      "all noise averaged 32.2 dB, over 100 of 900 seconds.",
+      "100 of 900 seconds had no reading of the mine alone.",
+    ]
+    expect ridge_lines("22:15") == ["NOT MEASURED. The meter gave no readings."]
+  })
+}
+
+test "nor are another meter's readings, once the quarter hour has ended" {
+  with_settings(mine_only, Script { sounds: [crickets] }, () => {
+    run_until(1m)
+    change("site.json", "meters/0", "meters/1")
+    wait_until(20m)
+    run_until(20m)
+    expect ridge_lines()[1..] == ["all noise averaged 38.2 dB, over 60 of 900 seconds."]
   })
 }
 
@@ -75,7 +100,7 @@ test "mine_only applies to the whole of the quarter hour in which it's added" {
     run_until(10m)
     add_settings(mine_only)
     run_until(16m + 5s)
-    expect ridge_lines() == [quiet_verdict]
+    expect ridge_lines() == [quiet_verdict, all_crickets]
   })
 }
 

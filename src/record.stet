@@ -6,6 +6,7 @@ import ./disk
 import ./energy { Loudness }
 import ./events { Event }
 import ./ledger { Period }
+import ./other_noise { OtherNoise }
 import ./tally { Usage, period_seconds }
 import ./watched { Watched }
 
@@ -51,6 +52,20 @@ fn summary(household: Watched, usage: Usage) -> Text {
   "{headline} {average}, {share}, with {usage.missing_seconds} of 900 seconds estimated."
 }
 
+fn describe(noise: OtherNoise) -> List<Text> {
+  var lines = List<Text>()
+  if noise.heard_seconds > 0 {
+    average = decibels(noise.heard, noise.heard_seconds)
+    lines.push("all noise averaged {average}, over {noise.heard_seconds} of 900 seconds.")
+  }
+
+  if noise.mixed_seconds > 0 {
+    lines.push("{noise.mixed_seconds} of 900 seconds had no reading of the mine alone.")
+  }
+
+  lines
+}
+
 // All that's known of a period that has ended.
 pub data Finished {
   period: Period,
@@ -80,7 +95,11 @@ pub fn Entry.new(finished: Finished, local: Zone) -> Entry {
   }
 
   for household in period.households {
-    lines.push(summary(household, household.usage(period.tally(household.name))))
+    heard = period.tally(household.name)
+    lines.push(summary(household, household.usage(heard)))
+    if household.other_noise(heard) is some(noise) {
+      lines += describe(noise).map(line => "{household.name}: {line}")
+    }
   }
 
   for event in finished.events { lines.push(event.line(local)) }

@@ -16,7 +16,7 @@ pub data Second { forecast: Forecast, heard: Loudness? = none, mine: MineLevel? 
 
 pub fn Second.mine_level(self) -> Loudness? { @mine?.level else @heard }
 
-fn Second.is_mine_alone(self) -> Bool { @mine?.is_alone == true }
+pub fn Second.is_mine_alone(self) -> Bool { @mine?.is_alone == true }
 
 fn Second.hear(edit self, loudness: Loudness, mine: Loudness?) {
   reported = mine else loudness

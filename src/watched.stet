@@ -2,6 +2,7 @@
 // later run's site file and table can't change it.
 import json { Json }
 import ./energy { Loudness }
+import ./other_noise { OtherNoise }
 import ./site { Household }
 import ./tally { Counting, Forecast, Tally, Usage, all_noise }
 
@@ -16,6 +17,7 @@ pub type Watched {
   meter_id: Text,
   pub readonly counting: Counting = all_noise,
   remainder: Remainder? = none,
+  settled_noise: OtherNoise? = none,  // it's settled along with the usage
 }
 
 pub Watched is Json
@@ -40,6 +42,7 @@ pub fn Watched.leave_off(edit self, so_far: Tally, last_forecast: Forecast?, nex
 
   if not next.any(each => each.name == @name and each.meter_id == @meter_id) {
     @remainder = :settled(@usage(so_far))
+    @settled_noise = @other_noise(so_far)
   }
 }
 
@@ -48,4 +51,10 @@ pub fn Watched.usage(self, take heard: Tally) -> Usage {
   if @remainder is some(:settled(usage)) { return usage }
   if @remainder is some(:estimate(from, forecast)) { heard.forecast_rest(from, forecast) }
   heard.usage(@counting)
+}
+
+// There's none for a household with neither setting, since all its noise counts.
+pub fn Watched.other_noise(self, heard: Tally) -> OtherNoise? {
+  if @counting == all_noise { return none }
+  @settled_noise else OtherNoise(heard, @counting)
 }
