@@ -203,7 +203,7 @@ fn Keeper.listen(edit self, mine: Site, index: Size, readings: [Reading], now: M
   name = household.name
   machines = @machine_noise(mine, index)
   previous = @forecasts.get(name) else Forecast { machines, background: household.background }
-  was_measured_until = @ledger.measured_until(name, household.counting, now)
+  earlier_progress = @progress(household, now)
 
   // A machine may have changed at any time since the last poll, so the louder figure counts.
   @ledger.advance(name, now, Forecast { ..previous, machines: max(machines, previous.machines) })
@@ -226,11 +226,18 @@ fn Keeper.listen(edit self, mine: Site, index: Size, readings: [Reading], now: M
   }
 
   // This goes by the meter's own last minute, or its last few seconds would come to stand for all.
-  has_news = @ledger.measured_until(name, household.counting, now) != was_measured_until
+  has_news = @progress(household, now) != earlier_progress
   unexplained = if has_news { @unexplained_lately(household, now) } else { none }
   background = max(unexplained else previous.background, household.background)
   @forecasts[name] = Forecast { machines, background }
   @check_meter(name, now)
+}
+
+// This changes with a newer level that counts, or when seconds that were set aside come to count.
+fn Keeper.progress(self, household: Household, now: Moment) -> (Moment?, Int) {
+  (name, counting) = (household.name, household.counting)
+  lasting = @ledger.periods.count(period => period.tally(name).has_lasting_noise(counting))
+  (@ledger.measured_until(name, counting, now), lasting)
 }
 
 // What the meter heard beyond the table's figure, in the minute up to its latest level that counts.

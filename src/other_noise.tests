@@ -1,5 +1,7 @@
 // These run the real main at the demo's mine, with crickets and cars at Ridge Farm.
-import server/scenarios { Behavior, Peers, set_peer_behavior, start_command, write_file }
+import server/scenarios {
+  Behavior, Peers, checkpoint, run_command, set_peer_behavior, start_command, write_file,
+}
 import ./demo_mine { Script, Sound }
 import ./main
 import ./outages { Devices, events_until, taken, wait_until, with_demo_site }
@@ -51,7 +53,7 @@ test "with mine_only, crickets stop nothing and are left out of the status and t
 test "without it, the same readings stop the machines" {
   with_settings("", Script { sounds: [crickets] }, () => {
     run_until(16m)
-    expect taken() == ["22:00:05 Dozer 1 stopped", "22:00:05 Truck 7 stopped"]
+    expect taken().sorted() == ["22:00:05 Dozer 1 stopped", "22:00:05 Truck 7 stopped"]
     expect ridge_lines() == [crickets_verdict]
   })
 }
@@ -110,7 +112,7 @@ test "when mine_only is dropped, the crickets are projected at once, even with n
     change("site.json", mine_only, "")
     set_peer_behavior("devices", Behavior { path: "/meters", response: :status(503) })
     run_until(13s)
-    expect taken() == ["22:00:12 Dozer 1 stopped", "22:00:12 Truck 7 stopped"]
+    expect taken().sorted() == ["22:00:12 Dozer 1 stopped", "22:00:12 Truck 7 stopped"]
   })
 }
 
@@ -136,5 +138,128 @@ test "a quarter hour that an older keeper saved is judged on all noise" {
     )
     run_until(0s)
     expect ridge_lines("21:00") == [crickets_verdict]
+  })
+}
+
+// ## Passing noise
+
+const passing = `"passing_db": 43, `
+
+// The meter reads 32.2 dB at other times.
+fn loud(db: F64, from: Duration, lasts: Duration) -> Script {
+  Script { ridge_db: 32.2, sounds: [Sound { db, from, lasts }] }
+}
+
+fn estimated_verdict(seconds: Int) -> Text {
+  "estimated to be within the limit. Average 32.2 dB, limit 35.0 dB, 53% of the allowance, with {seconds} of 900 seconds estimated."
+}
+
+const car = loud(60.0, 200s, 10s)
+
+const car_lines: List<Text> = [
+  estimated_verdict(10),
+  "all noise averaged 41.1 dB, over 900 of 900 seconds.",
+]
+
+test "a car is set aside, and stops nothing" {
+  with_settings(passing, car, () => {
+    run_until(16m)
+    expect taken().is_empty() and ridge_lines() == car_lines
+  })
+}
+
+test "a second that's just at passing_db counts" {
+  with_settings(passing, loud(43.0, 200s, 10s), () => {
+    run_until(16m)
+    expect ridge_lines() == [
+      "within the limit. Average 32.7 dB, limit 35.0 dB, 59% of the allowance.",
+      "all noise averaged 32.7 dB, over 900 of 900 seconds.",
+    ]
+  })
+}
+
+test "with both settings, it's the mine's level that has to be above passing_db" {
+  sounds = ([Sound { db: 32.2 }] + car.sounds).map(sound => Sound { ..sound, mine_db: "32.2" })
+  with_settings(passing + mine_only, Script { sounds }, () => {
+    run_until(16m)
+    expect taken().is_empty() and ridge_lines() == [quiet_verdict, car_lines[1]]
+  })
+}
+
+test "sixty seconds may be set aside, and the meter isn't lost meanwhile" {
+  with_settings(passing, loud(45.0, 3m, 60s), () => {
+    run_until(16m)
+    expect taken().is_empty() and ridge_lines()[0] == estimated_verdict(60)
+    expect not entry("22:00").contains("stopped giving readings")
+  })
+}
+
+test "with a sixty-first, they all count from that round on" {
+  with_settings(passing, loud(45.0, 3m, 61s), () => {
+    run_until(16m)
+    expect taken().sorted()[..2] == ["22:04:05 Dozer 1 stopped", "22:04:05 Truck 7 stopped"]
+    expect ridge_lines() == [
+      "OVER the limit. Average 35.7 dB, limit 35.0 dB, 117% of the allowance.",
+      "all noise averaged 35.7 dB, over 900 of 900 seconds.",
+    ]
+  })
+}
+
+test "a sixty-first that comes late puts them in the background, even with no newer reading" {
+  var script = loud(45.0, 14m - 1s, 61s)
+  script.sounds += [Sound { db: 0.0, from: 15m + 5s }, Sound { db: 0.0, from: 14m, lasts: 1s }]
+  with_settings(passing, script, () => {
+    wait_until(13m)
+    keeper = start_command(main.arguments)
+    wait_until(15m + 12s)
+    _ = Peers.mine.script.sounds.pop()
+    wait_until(15m + 17s)
+    main.stop(keeper)
+    expect taken().sorted() == ["22:15:15 Dozer 1 stopped", "22:15:15 Truck 7 stopped"]
+  })
+}
+
+test "each quarter hour has its own sixty" {
+  all_heard = "all noise averaged 34.8 dB, over 900 of 900 seconds."
+  with_settings(passing, loud(45.0, 14m + 20s, 80s), () => {
+    run_until(31m)
+    expect taken().is_empty()
+    expect ridge_lines("22:00") == [estimated_verdict(40), all_heard]
+    expect ridge_lines("22:15") == [estimated_verdict(40), all_heard]
+  })
+}
+
+test "a quarter hour that has ended keeps its passing_db" {
+  with_settings(passing, car, () => {
+    run_until(14m + 55s)
+    change("site.json", passing, "")
+    wait_until(20m)
+    run_until(20m)
+    expect ridge_lines() == car_lines
+  })
+}
+
+test "one that a run with no passing_db goes on watching counts the car" {
+  with_settings(passing, car, () => {
+    run_until(10m)
+    change("site.json", passing, "")
+    wait_until(10m + 5s)
+    run_until(16m)
+    expect ridge_lines()
+      == ["OVER the limit. Average 41.1 dB, limit 35.0 dB, 404% of the allowance."]
+  })
+}
+
+test "a passing_db that's too near the table's most, or the limit, is refused before any call" {
+  name = each("Ridge Farm", "Creek House")
+  with_demo_site(() => {
+    change("site.json", name + `",`, name + `", "passing_db": 42.9,`)
+    since = checkpoint()
+    run = run_command(main.arguments)
+    expect run.exit_code == 2 and run.stderr.contains("site.json: passing_db at {name} has to be")
+    expect since.outgoing_calls("GET").is_empty()
+
+    change("site.json", "42.9", "43")
+    run_until(5s)
   })
 }

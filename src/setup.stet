@@ -28,8 +28,14 @@ pub data BadSetup { reason: Text }
 
 pub fn load(options: Options) -> Setup {
   file = settings.load(() => settings.read_json<SiteFile>(cli.given<Options>().site.path()))
-  mine = Site(file, io.read_text(options.contributions.path())) catch contributions.BadTable(e) {
-    fail BadSetup { reason: "{options.contributions}: {e.reason}" }
+  table_text = io.read_text(options.contributions.path())
+  mine = Site(file, table_text) catch e {
+    reason = match e {
+      contributions.BadTable(bad) => "{options.contributions}: {bad.reason}"
+      site.BadPassingLevel(bad) => "{options.site}: {bad.reason}"
+    }
+
+    fail BadSetup { reason }
   }
 
   Setup {

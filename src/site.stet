@@ -4,9 +4,10 @@ import json { Json }
 import sha256
 import system
 import ./contributions { Contributions }
-import ./energy { Decibels, Loudness }
+import ./energy { Decibels, Energy, Loudness }
 import ./mode { ByMode }
 import ./tally { Counting }
+import ./wind { Wind }
 
 // A name goes into the liaison's record as it is.
 type Name = Text where is_name(it), "must be one line of text, with no space at either end"
@@ -44,6 +45,7 @@ pub data HouseholdEntry {
   limit_db: Decibels,
   background_db: Decibels,
   mine_only: Bool = false,
+  passing_db: F64? = none,
 } where background_db < limit_db, "background_db has to be below limit_db"
 
 pub data MachineEntry { name: MachineName, production: Size, slow_production: Size = 0 }
@@ -76,7 +78,6 @@ pub type Site {
   claim @households.all_distinct(each => each.name) and @machines.all_distinct(each => each.name)
 
 pub fn Site.new(file: SiteFile, table_text: Str) -> Site {
-  households = file.households.map(entry => household(entry, file.margin_db))
   machines = file.machines.map(entry => Machine {
     name: entry.name,
     production: ByMode { full: entry.production, slow: entry.slow_production },
@@ -84,13 +85,19 @@ pub fn Site.new(file: SiteFile, table_text: Str) -> Site {
 
   levels = contributions.parse(
     table_text,
-    households.map(each => each.name),
+    file.households.map(each => each.name),
     machines.map(each => each.name),
   )
+  var households = List<Household>()
+  for index, entry in file.households {
+    machines_at_most = levels.at(index, Wind.all).sum(level => level.full)
+    households.push(household(entry, file.margin_db, machines_at_most))
+  }
+
   Site { households, machines, contributions: levels, grace: 1s * file.comply_seconds }
 }
 
-fn household(entry: HouseholdEntry, margin: Decibels) -> Household {
+fn household(entry: HouseholdEntry, margin: Decibels, machines_at_most: Energy) -> Household {
   limit = energy.from_decibels(entry.limit_db)
   target = energy.lowered(limit, margin)
   Household {
@@ -100,6 +107,31 @@ fn household(entry: HouseholdEntry, margin: Decibels) -> Household {
     target,
     release_mark: energy.lowered(target, release_margin_db),
     background: energy.from_decibels(entry.background_db),
-    counting: Counting { is_mine_only: entry.mine_only },
+    counting: Counting {
+      is_mine_only: entry.mine_only,
+      passing: passing_level(entry, machines_at_most),
+    },
   }
+}
+
+// This keeps the mine's own noise from being set aside, even if the table understates it a little.
+const passing_margin_db = 5.0
+
+// In floats, 35.3 less 30.3 is a hair under 5.
+const float_error = 1e-9
+
+pub data BadPassingLevel { reason: Text }
+
+fn passing_level(entry: HouseholdEntry, machines_at_most: Energy) -> Loudness? {
+  given = try entry.passing_db
+  subject = "passing_db at {entry.name}"
+  most = energy.average_decibels(machines_at_most + energy.from_decibels(entry.background_db), 1)
+  if given - max(entry.limit_db, most) < passing_margin_db - float_error {
+    fail BadPassingLevel {
+      reason: "{subject} has to be at least 5 dB above both limit_db and the {most.to_fixed(2)} dB that the table allows there",
+    }
+  }
+
+  level = Decibels.of(given) else fail BadPassingLevel { reason: "{subject} can't be above 140" }
+  energy.from_decibels(level)
 }

@@ -4,6 +4,9 @@ import ./energy { Energy, Loudness }
 
 pub const period_seconds = 900
 
+// Noise that takes up more of a period's seconds than this isn't just passing.
+const max_set_aside = 60
+
 // What a second should sound like: the table's figure for the machines, and everything else.
 pub data Forecast { machines: Energy, background: Loudness }
 
@@ -27,15 +30,19 @@ fn Second.hear(edit self, loudness: Loudness, mine: Loudness?) {
 }
 
 // A household's settings for which noise counts.
-pub data Counting { is_mine_only: Bool = false }
+pub data Counting { is_mine_only: Bool = false, passing: Loudness? = none }
 
 pub const all_noise = Counting {}
 
-fn Second.level(self, counting: Counting) -> Loudness? {
+pub fn Second.level(self, counting: Counting) -> Loudness? {
   if counting.is_mine_only { @mine_level() } else { @heard }
 }
 
-// A second as it counts for a household. One with no level has to be estimated.
+fn Second.is_passing(self, counting: Counting) -> Bool {
+  counting.passing is some(passing) and @level(counting) is some(level) and level > passing
+}
+
+// A second as it counts for a household. It has no level if it's missing or set aside.
 pub data Counted { forecast: Forecast, level: Loudness? }
 
 // There's an entry for each second of the period that has passed.
@@ -78,10 +85,22 @@ pub fn Tally.forecast_rest(edit self, offset: Size, forecast: Forecast) {
 
 pub fn Tally.seconds_left(self) -> Size { period_seconds - @seconds.size }
 
+// If so, none of it is set aside.
+pub fn Tally.has_lasting_noise(self, counting: Counting) -> Bool {
+  @seconds.count(second => second.is_passing(counting)) > max_set_aside
+}
+
 pub fn Tally.counted(self, counting: Counting) -> List<Counted> {
   claim result == counted_in(@seconds, counting)
 
-  @seconds.map(second => Counted { forecast: second.forecast, level: second.level(counting) })
+  is_lasting = @has_lasting_noise(counting)
+  @seconds.map(second => {
+    is_aside = second.is_passing(counting) and not is_lasting
+    Counted {
+      forecast: second.forecast,
+      level: if is_aside { none } else { second.level(counting) },
+    }
+  })
 }
 
 pub data Usage {
@@ -169,6 +188,19 @@ pub spec fn level_of(second: Second, counting: Counting) -> Loudness? {
   if counting.is_mine_only and second.mine is some(mine) { mine.level } else { second.heard }
 }
 
+spec fn is_above_passing(second: Second, counting: Counting) -> Bool {
+  counting.passing is some(passing) and (level_of(second, counting) else 0) > passing
+}
+
+// `seconds` is all of its period's.
+pub spec fn is_set_aside(second: Second, seconds: [Second], counting: Counting) -> Bool {
+  is_above_passing(second, counting)
+    and seconds.count(each => is_above_passing(each, counting)) <= 60
+}
+
 pub spec fn counted_in(seconds: [Second], counting: Counting) -> [Counted] {
-  seconds.map(second => Counted { forecast: second.forecast, level: level_of(second, counting) })
+  seconds.map(second => Counted {
+    forecast: second.forecast,
+    level: if is_set_aside(second, seconds, counting) { none } else { level_of(second, counting) },
+  })
 }
