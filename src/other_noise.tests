@@ -159,12 +159,25 @@ const car = loud(60.0, 200s, 10s)
 const car_lines: List<Text> = [
   estimated_verdict(10),
   "all noise averaged 41.1 dB, over 900 of 900 seconds.",
+  "passing noise was set aside from 22:03:20 to 22:03:30, at up to 60.0 dB.",
 ]
 
 test "a car is set aside, and stops nothing" {
   with_settings(passing, car, () => {
     run_until(16m)
     expect taken().is_empty() and ridge_lines() == car_lines
+  })
+}
+
+test "a missing second breaks a run, and each run has its own highest level" {
+  sounds = car.sounds
+    + [Sound { db: 0.0, from: 204s, lasts: 1s }, Sound { db: 65.0, from: 207s, lasts: 1s }]
+  with_settings(passing, Script { ..car, sounds }, () => {
+    run_until(16m)
+    expect ridge_lines()[2..] == [
+      "passing noise was set aside from 22:03:20 to 22:03:24, at up to 60.0 dB.",
+      "passing noise was set aside from 22:03:25 to 22:03:30, at up to 65.0 dB.",
+    ]
   })
 }
 
@@ -224,8 +237,16 @@ test "each quarter hour has its own sixty" {
   with_settings(passing, loud(45.0, 14m + 20s, 80s), () => {
     run_until(31m)
     expect taken().is_empty()
-    expect ridge_lines("22:00") == [estimated_verdict(40), all_heard]
-    expect ridge_lines("22:15") == [estimated_verdict(40), all_heard]
+    expect ridge_lines("22:00") == [
+      estimated_verdict(40),
+      all_heard,
+      "passing noise was set aside from 22:14:20 to 22:15:00, at up to 45.0 dB.",
+    ]
+    expect ridge_lines("22:15") == [
+      estimated_verdict(40),
+      all_heard,
+      "passing noise was set aside from 22:15:00 to 22:15:40, at up to 45.0 dB.",
+    ]
   })
 }
 

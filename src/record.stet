@@ -52,7 +52,7 @@ fn summary(household: Watched, usage: Usage) -> Text {
   "{headline} {average}, {share}, with {usage.missing_seconds} of 900 seconds estimated."
 }
 
-fn describe(noise: OtherNoise) -> List<Text> {
+fn describe(noise: OtherNoise, start: Moment, local: Zone) -> List<Text> {
   var lines = List<Text>()
   if noise.heard_seconds > 0 {
     average = decibels(noise.heard, noise.heard_seconds)
@@ -61,6 +61,13 @@ fn describe(noise: OtherNoise) -> List<Text> {
 
   if noise.mixed_seconds > 0 {
     lines.push("{noise.mixed_seconds} of 900 seconds had no reading of the mine alone.")
+  }
+
+  for run in noise.set_aside {
+    from = local.format("%H:%M:%S", start + 1s * run.from)
+    to = local.format("%H:%M:%S", start + 1s * run.to)
+    highest = decibels(run.highest, 1)
+    lines.push("passing noise was set aside from {from} to {to}, at up to {highest}.")
   }
 
   lines
@@ -98,7 +105,7 @@ pub fn Entry.new(finished: Finished, local: Zone) -> Entry {
     heard = period.tally(household.name)
     lines.push(summary(household, household.usage(heard)))
     if household.other_noise(heard) is some(noise) {
-      lines += describe(noise).map(line => "{household.name}: {line}")
+      lines += describe(noise, period.start, local).map(line => "{household.name}: {line}")
     }
   }
 
