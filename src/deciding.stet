@@ -177,8 +177,14 @@ fn Keeper.needed_unseen(self, mine: Site, now: Moment) -> List<Mode> {
 fn Keeper.present_level(self, household: Household, now: Moment) -> Int {
   claim result == @meter_level(household, now)
 
-  lately = Span { from: now - meter_life, to: now }
-  measured = @ledger.measured_in(household.name, household.counting, lately)
+  (name, counting) = (household.name, household.counting)
+  var measured = @ledger.measured_in(name, counting, Span { from: now - meter_life, to: now })
+
+  // Its readings have all been set aside lately, so it isn't lost, and earlier ones have to do.
+  if measured.is_empty() and @is_measured(name, now) {
+    measured = @ledger.measured_in(name, counting, Span { from: Moment.epoch(), to: now })
+  }
+
   latest = measured.last_items(present_readings)
   if latest.is_empty() {
     Forecast { machines, background } = @forecast(household)
@@ -201,7 +207,7 @@ fn Keeper.choose_releases(self, mine: Site, now: Moment) -> List<Mode> {
 
   households = List.filled_by(mine.households.size, index => release.Household {
     outlook: @cautious_outlook(mine, index, now),
-    is_measured: @is_measured(mine.households[index].name, now),
+    is_measured: @can_hear_the_mine(mine.households[index], now),
   })
 
   machines = mine.machines.map(machine => {
@@ -224,6 +230,12 @@ fn Keeper.choose_releases(self, mine: Site, now: Moment) -> List<Mode> {
   }
 
   planned
+}
+
+// Passing noise hides the mine from a meter, though it isn't lost.
+fn Keeper.can_hear_the_mine(self, household: Household, now: Moment) -> Bool {
+  @is_measured(household.name, now)
+    and not @ledger.is_latest_set_aside(household.name, household.counting, now)
 }
 
 // The outlook that a release has to fit. It's never quieter than the meter's last minute, so the

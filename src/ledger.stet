@@ -221,6 +221,11 @@ pub fn Ledger.measured_until(self, household: Str, counting: Counting, now: Mome
   ends.max()
 }
 
+pub fn Ledger.is_latest_set_aside(self, household: Str, counting: Counting, now: Moment) -> Bool {
+  read_until = @measured_until(household, Counting { ..counting, passing: none }, now)
+  @measured_until(household, counting, now) != read_until
+}
+
 // Removes and returns the earliest period that ended by this time.
 pub fn Ledger.close_earliest(edit self, ended_by: Moment) -> Period? {
   // **Handed over once.** A period leaves just as it was, only when it has ended, and the others

@@ -284,3 +284,23 @@ test "a passing_db that's too near the table's most, or the limit, is refused be
     run_until(5s)
   })
 }
+
+// ## While noise is passing
+
+test "a release waits until the latest reading isn't set aside" {
+  (lasts, released_at) = each((0s, "22:07:00"), (15s, "22:07:15"))
+  script = Script { west: [(0s, 5m)], sounds: [Sound { db: 60.0, from: 6m + 55s, lasts }] }
+  with_settings(passing, script, () => {
+    run_until(16m)
+    expect taken() == ["22:00:00 Dozer 1 slow", "{released_at} Dozer 1 full"]
+  })
+}
+
+// In a west wind the forecast is over the limit, though the meter isn't.
+test "with no reports, a minute's passing noise isn't taken for a lost meter" {
+  script = Script { ..loud(60.0, 3m, 60s), west: [(130s, 1h)], no_reports: [(2m, 1h)] }
+  with_settings(passing, script, () => {
+    run_until(5m)
+    expect taken().is_empty()
+  })
+}

@@ -189,12 +189,22 @@ spec fn Keeper.is_needed(self, mine: Site, index: Int, earlier: Mode, now: Momen
 
 // ## A round with no reports
 
-// The average of a meter's last five readings, or the forecast if it's lost.
+// The average of a meter's last five readings that count, or the forecast if it's lost or has none.
 spec fn Keeper.meter_level(self, household: Household, now: Moment) -> Int {
   name = household.name
   forecast = (@forecasts.get(name)?.machines else 0) + @background(name)
-  span = Span { from: now - 30s, to: now }
-  latest_average(ledger.readings_in(@ledger.periods, name, household.counting, span)) else forecast
+  earlier = if @has_working_meter(name, now) {
+    @latest_since(household, Moment.epoch(), now)
+  } else {
+    none
+  }
+
+  @latest_since(household, now - 30s, now) else earlier else forecast
+}
+
+spec fn Keeper.latest_since(self, household: Household, from: Moment, now: Moment) -> Int? {
+  span = Span { from, to: now }
+  latest_average(ledger.readings_in(@ledger.periods, household.name, household.counting, span))
 }
 
 spec fn latest_average(readings: [Counted]) -> Int? {

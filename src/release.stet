@@ -2,7 +2,7 @@
 import ./mode { ByMode, Mode, louder }
 import ./outlook { Outlook, exceeds, level_in, one_machine_changes, rate_of }
 
-// `is_measured` is whether the household's meter is working.
+// `is_measured` is whether the household's meter is working, and isn't drowned by passing noise.
 pub data Household { outlook: Outlook, is_measured: Bool }
 
 // `counted` is the loudest that the machine may be running. `has_rested` is whether its last
