@@ -1,7 +1,9 @@
 // The quarter hours that haven't been recorded yet, and the readings that belong to each.
 import json { Json }
 import ./energy { Loudness }
-import ./tally { Counted, Counting, Forecast, Second, Tally, counted_in, period_seconds }
+import ./tally {
+  Counted, Counting, Forecast, Second, Tally, counted_in, is_set_aside, period_seconds,
+}
 import ./watched { Watched }
 
 pub const period_length = 1s * period_seconds
@@ -211,6 +213,18 @@ pub fn Ledger.measured_in(self, household: Str, counting: Counting, span: Span) 
 
 // Returns the end of the latest second that has passed and counts as measured.
 pub fn Ledger.measured_until(self, household: Str, counting: Counting, now: Moment) -> Moment? {
+  claim every period in @periods {
+    every offset, second in counted_of(period, household, counting) {
+      if second.level is not none and start_of(period, offset + 1) <= now.micros() {
+        result is some(end) and start_of(period, offset + 1) <= end.micros()
+      }
+    }
+  }
+
+  claim if result is some(end) {
+    has_reading_in(self, household, counting, end.micros() - 1_000_000, now.micros() - 999_999)
+  }
+
   ends = @periods.filter_map(period => {
     seconds = period.tally(household).counted(counting)
     passed = seconds.first_items(max((now - period.start) / 1s, 0))
@@ -222,6 +236,8 @@ pub fn Ledger.measured_until(self, household: Str, counting: Counting, now: Mome
 }
 
 pub fn Ledger.is_latest_set_aside(self, household: Str, counting: Counting, now: Moment) -> Bool {
+  claim result or has_noise_passed(self, household, counting, now)
+
   read_until = @measured_until(household, Counting { ..counting, passing: none }, now)
   @measured_until(household, counting, now) != read_until
 }
@@ -288,6 +304,30 @@ pub spec fn has_reading_in(
   }
 }
 
+// Each second that's over and is set aside has been followed by one that counts.
+pub spec fn has_noise_passed(
+  ledger: Ledger,
+  household: Str,
+  counting: Counting,
+  now: Moment,
+) -> Bool {
+  opaque
+  every period in ledger.periods {
+    seconds = seconds_of(period, household)
+    every offset, second in seconds {
+      if is_set_aside(second, seconds, counting) and start_of(period, offset + 1) <= now.micros() {
+        has_reading_in(
+          ledger,
+          household,
+          counting,
+          start_of(period, offset),
+          now.micros() - 999_999,
+        )
+      }
+    }
+  }
+}
+
 // The seconds of this span that count as measured.
 pub spec fn readings_in(
   periods: [Period],
@@ -329,6 +369,8 @@ spec fn has_heard(before: Period, after: Period, household: Str, reading: Readin
       if is_in_second(before, offset, reading.at) {
         seconds[offset].forecast == was.forecast
           and seconds[offset].heard == max(reading.loudness, was.heard else reading.loudness)
+          and (seconds[offset].mine_level() else 0)
+            == max(reading.mine else reading.loudness, was.mine_level() else 0)
       } else {
         seconds[offset] == was
       }
@@ -336,7 +378,7 @@ spec fn has_heard(before: Period, after: Period, household: Str, reading: Readin
 }
 
 // Each second that has passed has the loudest of these readings that's in it, or what it had if
-// that's louder. With neither, it's missing.
+// that's louder. With neither, it's missing. That goes for all its noise, and for the mine's level.
 pub spec fn has_counted(
   earlier: [Second],
   after: Period,
@@ -348,7 +390,11 @@ pub spec fn has_counted(
   seconds.size == max(seconds_passed(after, now), earlier.size)
     and every offset, second in seconds {
       (second.heard else 0)
-        == max(earlier.get(offset)?.heard else 0, loudest_in(readings, start_of(after, offset)))
+          == max(earlier.get(offset)?.heard else 0, loudest_in(readings, start_of(after, offset)))
+        and (second.mine_level() else 0) == max(
+          earlier.get(offset)?.mine_level() else 0,
+          loudest_of_mine_in(readings, start_of(after, offset)),
+        )
     }
 }
 
@@ -356,6 +402,13 @@ spec fn loudest_in(readings: [Reading], second: Int) -> Int {
   last = readings.last() else return 0
   others = loudest_in(readings[..readings.size - 1], second)
   if second <= last.at.micros() < second + 1_000_000 { max(others, last.loudness) } else { others }
+}
+
+spec fn loudest_of_mine_in(readings: [Reading], second: Int) -> Int {
+  last = readings.last() else return 0
+  others = loudest_of_mine_in(readings[..readings.size - 1], second)
+  level = last.mine else last.loudness
+  if second <= last.at.micros() < second + 1_000_000 { max(others, level) } else { others }
 }
 
 spec fn seconds_passed(period: Period, now: Moment) -> Int {
@@ -374,10 +427,6 @@ spec fn has_advanced(
   others_are_alike(before, after, household)
     and seconds_of(after, household).size == max(seconds_passed(before, now), earlier.size)
     and every offset, second in seconds_of(after, household) {
-      if offset < earlier.size {
-        second == earlier[offset]
-      } else {
-        second.heard is none and second.forecast == forecast
-      }
+      if offset < earlier.size { second == earlier[offset] } else { second == Second { forecast } }
     }
 }

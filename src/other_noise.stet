@@ -1,7 +1,7 @@
 // What the record shows beside a verdict that may have left some noise out.
 import json { Json }
 import ./energy { Energy, Loudness }
-import ./tally { Counting, Tally }
+import ./tally { Counting, Tally, is_set_aside }
 
 // An unbroken run of a period's seconds that's set aside. It includes `from`, but not `to`.
 pub data PassingNoise { from: Size, to: Size, highest: Loudness }
@@ -16,6 +16,13 @@ pub data OtherNoise {
 pub OtherNoise is Json
 
 pub fn OtherNoise.new(so_far: Tally, counting: Counting) -> OtherNoise {
+  // **Nothing is hidden (rule 14).** The runs have every second that's set aside, and no other.
+  claim result.heard == so_far.seconds.sum(second => second.heard else 0)
+  claim result.heard_seconds == so_far.seconds.count(second => second.heard is not none)
+  claim every at, second in so_far.seconds {
+    is_in_a_run(at, result.set_aside) == is_set_aside(second, so_far.seconds, counting)
+  }
+
   measured = so_far.seconds.filter(second => second.heard is not none)
   OtherNoise {
     heard: so_far.seconds.sum(second => second.heard else 0),
@@ -29,6 +36,11 @@ fn set_aside_in(so_far: Tally, counting: Counting) -> List<PassingNoise> {
   counted = so_far.counted(counting)
   var runs = List<PassingNoise>()
   for at, second in so_far.seconds {
+    invariant every run in runs { run.from < run.to <= at }
+    invariant every earlier in 0..at {
+      is_in_a_run(earlier, runs) == is_set_aside(so_far.seconds[earlier], so_far.seconds, counting)
+    }
+
     level = second.level(counting) else continue
     if counted[at].level is not none { continue }
     if runs.last() is some(run) and run.to == at {
@@ -39,4 +51,8 @@ fn set_aside_in(so_far: Tally, counting: Counting) -> List<PassingNoise> {
   }
 
   runs
+}
+
+spec fn is_in_a_run(at: Int, runs: [PassingNoise]) -> Bool {
+  any run in runs { run.from <= at < run.to }
 }

@@ -311,13 +311,15 @@ spec fn is_release(before: Standing, after: Standing, poll: Poll, sent: Mode) ->
     and not (poll.reports.is_empty() and sent.rank <= before.strictest_possible().rank)
 }
 
-// Each household that hears this machine has a working meter, and is within its release mark, both
-// in this quarter hour and in a whole one at the same rate.
+// Each household that hears this machine has a working meter, whose latest reading isn't set
+// aside. It's within its release mark, both in this quarter hour and in a whole one at the same
+// rate.
 spec fn Keeper.would_have_room(self, mine: Site, machine: Int, modes: [Mode], now: Moment) -> Bool {
   every index, household in mine.households {
     rate = @rate(mine, index, modes)
     if @level(mine, index, machine, :full) > 0 {
       @has_working_meter(household.name, now)
+        and ledger.has_noise_passed(@ledger, household.name, household.counting, now)
         and rate <= household.release_mark
         and @projection(household, rate, now) <= household.release_mark * 900
     }

@@ -90,6 +90,9 @@ pub fn Site.new(file: SiteFile, table_text: Str) -> Site {
   )
   var households = List<Household>()
   for index, entry in file.households {
+    invariant households.size == index
+    invariant every at, each in households { each.name == file.households[at].name }
+
     machines_at_most = levels.at(index, Wind.all).sum(level => level.full)
     households.push(household(entry, file.margin_db, machines_at_most))
   }

@@ -93,6 +93,24 @@ pub fn Tally.has_lasting_noise(self, counting: Counting) -> Bool {
 pub fn Tally.counted(self, counting: Counting) -> List<Counted> {
   claim result == counted_in(@seconds, counting)
 
+  // **Never less than its level (rule 13).** A second that the meter read counts in full, unless
+  // it's one of at most 60 that are above the passing level.
+  claim every at, second in @seconds {
+    result[at].level == level_of(second, counting)
+      or (result[at].level is none
+        and counting.passing is some(passing)
+        and (level_of(second, counting) else 0) > passing)
+  }
+
+  claim result.count(second => second.level is none)
+    <= @seconds.count(second => second.heard is none) + 60
+
+  // With neither setting, all that was heard counts (rule 15).
+  claim if not counting.is_mine_only and counting.passing is none {
+    every at, second in @seconds { result[at].level == second.heard }
+  }
+
+  proof only_passing_is_left_out(@seconds, counted_in(@seconds, counting), counting)
   is_lasting = @has_lasting_noise(counting)
   @seconds.map(second => {
     is_aside = second.is_passing(counting) and not is_lasting
@@ -101,6 +119,22 @@ pub fn Tally.counted(self, counting: Counting) -> List<Counted> {
       level: if is_aside { none } else { second.level(counting) },
     }
   })
+}
+
+proof fn only_passing_is_left_out(seconds: [Second], counted: [Counted], counting: Counting) {
+  require counted.size == seconds.size
+  require every at, second in seconds {
+    counted[at].level is not none or second.heard is none or is_above_passing(second, counting)
+  }
+
+  claim counted.count(second => second.level is none)
+    <= seconds.count(second => second.heard is none)
+      + seconds.count(each => is_above_passing(each, counting))
+
+  last = seconds.size - 1
+  if last >= 0 {
+    only_passing_is_left_out(seconds[..last], counted[..last], counting)
+  }
 }
 
 pub data Usage {
@@ -112,26 +146,23 @@ pub data Usage {
 
 pub fn Usage.total(self) -> Energy { @measured + @estimated }
 
+// A second that's set aside is missing here, and a missing one counts as the louder of its forecast
+// and the average of the measured ones.
 pub fn Tally.usage(self, counting: Counting) -> Usage {
+  spec counted = counted_in(@seconds, counting)
+  claim result.measured == counted.sum(second => second.level else 0)
+  claim result.missing_seconds == counted.count(second => second.level is none)
+  claim result.measured_seconds + result.missing_seconds == @seconds.size
   claim result.measured + result.estimated == spent_in(@seconds, counting)
 
-  usage_of(@counted(counting))
-}
-
-// A missing second counts as the louder of its forecast and the average of the measured ones.
-fn usage_of(seconds: [Counted]) -> Usage {
-  claim result.measured == seconds.sum(second => second.level else 0)
-  claim result.missing_seconds == seconds.count(second => second.level is none)
-  claim result.measured_seconds + result.missing_seconds == seconds.size
-  claim result.measured + result.estimated == energy_in(seconds)
-
   // **Never silence.** The missing seconds have at least the energy that was forecast for them.
-  claim result.estimated >= seconds.sum(second => forecast_if_missing(second))
+  claim result.estimated >= counted.sum(second => forecast_if_missing(second))
   claim result.estimated >= result.missing_seconds
 
   // A gap never pulls the average below that of the seconds that were measured.
   claim result.estimated * result.measured_seconds >= result.measured * result.missing_seconds
 
+  seconds = @counted(counting)
   measured = seconds.sum(second => second.level else 0)
   missing_seconds = seconds.count(second => second.level is none)
   measured_seconds = seconds.size - missing_seconds
