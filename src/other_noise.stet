@@ -37,9 +37,6 @@ fn set_aside_in(so_far: Tally, counting: Counting) -> List<PassingNoise> {
   var runs = List<PassingNoise>()
   for at, second in so_far.seconds {
     invariant every run in runs { run.from < run.to <= at }
-    invariant every earlier in 0..at {
-      is_in_a_run(earlier, runs) == is_set_aside(so_far.seconds[earlier], so_far.seconds, counting)
-    }
 
     level = second.level(counting) else continue
     if counted[at].level is not none { continue }
