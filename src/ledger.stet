@@ -197,13 +197,16 @@ pub fn Ledger.measured_in(self, household: Str, counting: Counting, span: Span) 
 
   var measured = List<Counted>()
   for index, period in @periods {
-    for offset, second in period.tally(household).counted(counting) {
+    so_far = period.tally(household)
+    is_lasting = so_far.has_lasting_noise(counting)
+    for offset, second in so_far.seconds {
       invariant measured
         == readings_in(@periods[..index], household, counting, span)
           + readings_before(period, offset, household, counting, span)
 
-      if second.level is not none and span.from <= period.start + 1s * offset < span.to {
-        measured.push(second)
+      if span.from <= period.start + 1s * offset < span.to {
+        counted = second.counted(counting, is_lasting)
+        if counted.level is not none { measured.push(counted) }
       }
     }
   }
@@ -226,9 +229,8 @@ pub fn Ledger.measured_until(self, household: Str, counting: Counting, now: Mome
   }
 
   ends = @periods.filter_map(period => {
-    seconds = period.tally(household).counted(counting)
-    passed = seconds.first_items(max((now - period.start) / 1s, 0))
-    offset = try passed.find_last_where(second => second.level is not none)
+    passed = max((now - period.start) / 1s, 0)
+    offset = try period.tally(household).find_last_counted(counting, passed)
     period.start + 1s * (offset + 1)
   })
 

@@ -45,6 +45,12 @@ fn Second.is_passing(self, counting: Counting) -> Bool {
 // A second as it counts for a household. It has no level if it's missing or set aside.
 pub data Counted { forecast: Forecast, level: Loudness? }
 
+// `is_lasting` is whether its period has lasting noise.
+pub fn Second.counted(self, counting: Counting, is_lasting: Bool) -> Counted {
+  is_aside = @is_passing(counting) and not is_lasting
+  Counted { forecast: @forecast, level: if is_aside { none } else { @level(counting) } }
+}
+
 // There's an entry for each second of the period that has passed.
 pub type Tally { pub readonly seconds: List<Second> = [] } where seconds.size <= period_seconds
 
@@ -85,9 +91,10 @@ pub fn Tally.forecast_rest(edit self, offset: Size, forecast: Forecast) {
 
 pub fn Tally.seconds_left(self) -> Size { period_seconds - @seconds.size }
 
-// If so, none of it is set aside.
+// Whether so many seconds are above the passing level that none is set aside.
 pub fn Tally.has_lasting_noise(self, counting: Counting) -> Bool {
-  @seconds.count(second => second.is_passing(counting)) > max_set_aside
+  counting.passing is not none
+    and @seconds.count(second => second.is_passing(counting)) > max_set_aside
 }
 
 pub fn Tally.counted(self, counting: Counting) -> List<Counted> {
@@ -112,13 +119,7 @@ pub fn Tally.counted(self, counting: Counting) -> List<Counted> {
 
   proof only_passing_is_left_out(@seconds, counted_in(@seconds, counting), counting)
   is_lasting = @has_lasting_noise(counting)
-  @seconds.map(second => {
-    is_aside = second.is_passing(counting) and not is_lasting
-    Counted {
-      forecast: second.forecast,
-      level: if is_aside { none } else { second.level(counting) },
-    }
-  })
+  @seconds.map(second => second.counted(counting, is_lasting))
 }
 
 proof fn only_passing_is_left_out(seconds: [Second], counted: [Counted], counting: Counting) {
@@ -135,6 +136,22 @@ proof fn only_passing_is_left_out(seconds: [Second], counted: [Counted], countin
   if last >= 0 {
     only_passing_is_left_out(seconds[..last], counted[..last], counting)
   }
+}
+
+// Returns the offset of the latest second before `end` whose level counts.
+pub fn Tally.find_last_counted(self, counting: Counting, end: Size) -> Size? {
+  spec counted = counted_in(@seconds, counting)
+  claim if result is some(last) {
+    last < min(end, @seconds.size) and counted[last].level is not none
+  }
+
+  claim every at, second in counted {
+    if at < end and second.level is not none { result is some(last) and at <= last }
+  }
+
+  is_lasting = @has_lasting_noise(counting)
+  passed = @seconds.first_items(end)
+  passed.find_last_where(second => second.counted(counting, is_lasting).level is not none)
 }
 
 pub data Usage {
