@@ -52,10 +52,8 @@ class Mine(http.server.ThreadingHTTPServer):
 
     def readings(self, meter, seconds):
         levels = {wind: self.level(self.households[meter], wind) for wind in ("w", "calm")}
-        return [
-            {"at": timestamp(second), "db": self.history.setdefault((meter, second), levels[self.wind(second)])}
-            for second in seconds
-        ]
+        heard = {second: self.history.setdefault((meter, second), levels[self.wind(second)]) for second in seconds}
+        return [{"at": timestamp(second), "db": db, "mine_db": db} for second, db in heard.items()]
 
 
 class Devices(http.server.BaseHTTPRequestHandler):

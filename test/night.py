@@ -80,6 +80,8 @@ def large_site():
         {"name": f"House {n}", "meter": f"http://127.0.0.1:8350/meters/{n}", "limit_db": 35, "background_db": 24}
         for n in range(60)
     ]
+    for household in households[::2]:
+        household.update(mine_only=True, passing_db=60)
     machines = [{"name": f"Truck {n}", "production": 100 + n, "slow_production": 60} for n in range(300)]
     rows = ["machine,household,wind,full_db,slow_db"] + [
         f"Truck {m},House {h},{wind},{15 + (m * 7 + h * 3) % 11 + louder},{10 + louder}"
