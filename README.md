@@ -30,6 +30,8 @@ It exits with 0 when it's stopped, with 2 for a mistake in its options or files,
 |-|-|
 | `limit_db` | A household's promised average |
 | `background_db` | Its level on a quiet night with the mine idle |
+| `mine_only` | Whether only the mine's noise counts there, false by default. It needs a meter that gives `mine_db` |
+| `passing_db` | An optional level that the mine shouldn't be able to reach there. Louder seconds are set aside as passing noise |
 | `production`, `slow_production` | A machine's output at full speed and when slowed (0 by default), as whole numbers in any one unit |
 | `margin_db` | How far below the limits to aim, 0.5 by default |
 | `comply_seconds` | How long a machine has to respond once the fleet system has taken a request, 30 by default and at most 900 |
@@ -40,7 +42,7 @@ It exits with 0 when it's stopped, with 2 for a mistake in its options or files,
 
 | Device | Call | Answer |
 |-|-|-|
-| Meter | `GET /levels?from=…&to=…` | `{"readings": [{"at": …, "db": 33.4}]}`, with one for each second from `from` up to `to`. `at` is when the second began |
+| Meter | `GET /levels?from=…&to=…` | `{"readings": [{"at": …, "db": 33.4}]}`, with one for each second from `from` up to `to`. `at` is when the second began. A reading may also have `mine_db`, the level of the mine alone |
 | Weather station | `GET /wind` | `{"at": …, "from_degrees": 265, "meters_per_second": 3}` |
 | Fleet | `GET /machines` | `{"machines": [{"name": "Dozer 1", "mode": "full", "asked": "slow"}]}` |
 | Fleet | `PUT /machines/NAME/request` with `{"mode": "slow"}` | Any 2xx |
@@ -49,7 +51,21 @@ A mode is `full`, `slow` or `stopped`. `mode` is what the machine is doing, and 
 
 [NOTES.md](NOTES.md) has the finer rules.
 
+## Crickets and cars
+All that a meter hears counts, unless its household has one or both of these settings.
+
+With **`mine_only`**, a second's level is its `mine_db`. If that's absent, unreadable, 0 or less, or above `db`, it's `db`.
+
+With **`passing_db`**, a second whose level is above it is set aside, and estimated as a missing one is. Up to 60 may be set aside in a quarter hour. With a 61st, they all count in full. Nothing that the household hears is released while its latest reading is set aside. `passing_db` must be at least 5 dB above both `limit_db` and the most that the table allows there, which is the background and every machine at full speed, each in its loudest wind.
+
+With either setting, the verdict is followed by those of these lines that apply:
+
+    Ridge Farm: all noise averaged 41.1 dB, over 900 of 900 seconds.
+    Ridge Farm: 10 of 900 seconds had no reading of the mine alone.
+    Ridge Farm: passing noise was set aside from 22:03:20 to 22:03:30, at up to 60.0 dB.
+
 ## Limits
+- `passing_db` goes by loudness alone, so **a short bang from the mine will be set aside too.** It's left out of the verdict and stands nothing down, though the record shows when it was and how loud.
 - The keeper assumes that a request can't take effect after a report that doesn't show it. If a release does, its room may have gone to a second machine, and both run until the next report.
 - If the clock and the meters are set back within a quarter hour, the keeper doesn't ask again for the seconds that are repeated. It goes by their first readings until the clock catches up.
 
@@ -59,8 +75,9 @@ The claims about a whole round are on `Keeper.step` in [src/keeper.stet](src/kee
 **Proved**
 
 *Measuring*
-- A period's measured total is the sum of its seconds' energy. A missing second never counts as silence: it has at least the table's figure for the machines as they were seen when it was noted. A gap never lowers the average.
-- Each reading in a poll goes to its own second of its own period, if that period is open and the second has passed, and changes no other. A repeated second counts once, at the louder reading.
+- A period's measured total is the sum of the energy of its seconds that count. One that's missing or set aside never counts as silence: it has at least the table's figure for the machines as they were seen when it was noted. A gap never lowers the average.
+- Each reading in a poll goes to its own second of its own period, if that period is open and the second has passed, and changes no other. A repeated second counts once, and keeps the louder level and the louder `db`.
+- A second that the meter read counts at its level, unless it's one of at most 60 in its period that are above `passing_db`. With neither setting, each counts at its `db`.
 - A period is closed only when it has ended, and becomes one entry. That waits until it has been written, and the state is saved before it is. Unless the disk hangs, one night's file holds up no other.
 - The verdict "within the limit" needs all 900 seconds measured, and "OVER" is given whenever the measured seconds alone break the limit.
 
@@ -69,7 +86,7 @@ The claims about a whole round are on `Keeper.step` in [src/keeper.stet](src/kee
 - After a round, a household is heading over its target only if every machine that it hears is counted as stopped or has been asked to stop.
 - No new request could be dropped, or eased from a stop to a slow that hasn't been asked for already, without leaving a household that hears the difference over its target.
 - The planner's best step has the most relief per unit of lost production of all that could be asked of any machine.
-- A machine is released only if every household that hears it has a working meter, and is within its limit in this quarter hour and in a whole one at the same rate. That counts the round's other releases, and any earlier one until the machine's next report.
+- A machine is released only if every household that hears it has a working meter whose latest reading isn't set aside, and is within its limit in this quarter hour and in a whole one at the same rate. That counts the round's other releases, and any earlier one until the machine's next report.
 - With the figures that it's given, the planner keeps no machine waiting that meets the conditions for a release.
 
 *Compliance and outages*
@@ -78,14 +95,17 @@ The claims about a whole round are on `Keeper.step` in [src/keeper.stet](src/kee
 - A request is dated when the fleet system has answered that it took it, or by the first report that shows it. A call that fails dates nothing.
 - When a machine is reported after 15 seconds with no report, or has a request that was planned since its last one, the plan starts again from what the fleet system has.
 - Only a safe release eases the hold that a report shows, or with no report, one that the keeper still wants and that may have arrived. A hold that the fleet system doesn't show is sent in every round that has reports, unless the machine is released.
-- In a round with no reports, a new hold goes only to a machine that's heard by a household that's heading over at its meter's last five readings, or at its forecast if the meter is lost.
+- In a round with no reports, a new hold goes only to a machine that's heard by a household that's heading over at its meter's last five readings that count, or at its forecast if the meter is lost or has none.
 - The fleet system is sent nothing but what a round decided.
 
 *The record*
 - Planning a request never writes "was asked", and never makes a machine count as held in the record. A round notes a request as sent only after its call has been made, and as taken only if that call succeeded. A new hold that's noted as sent gets one line, and a repeat none.
+- The runs of passing noise that are worked out for an entry have every second that's set aside, and no other. The total for all noise has every second's `db`. Putting them into the entry is only tested.
 
 **Only tested**
 - The conversion from decibels, reading the table, naming the wind, and working out the background from a meter's last minute.
+- Reading `mine_db`, refusing a `passing_db` that's too low, and that a release goes ahead once the noise has passed.
+- That an entry goes by the last run's settings. Its lines after the verdict are compared with a plain version, on drawn crickets and cars with late and repeated readings. Making the noise that doesn't count louder changes no request or status line, and with neither setting, `mine_db` changes nothing.
 - That the plan takes the best step each time, and then drops the costliest needless request. It's compared with a plain version.
 - That a hold is lifted once the meters show room, and that in a round with no reports the mildest hold that will do is sent.
 - How the rounds join up, through the worker's clock, a report's age and a restart. Drawn nights at drawn mines mix outages with kills, lost meters, partial reports and lost answers, and cross a quarter hour. Each round's blame, requests and lines about machines and outages, and each entry with its list of holds, are judged by what really happened. They run on the keeper alone and on the real main. None has a request that takes effect after the next report.
@@ -98,4 +118,4 @@ The claims about a whole round are on `Keeper.step` in [src/keeper.stet](src/kee
 **Checked as it runs**
 - The site file, the table and `state.json` are checked as they're read. Nothing proves that the keeper can't panic: an overflow or a bad index would end it, and release nothing.
 
-Nothing can promise that a limit is met, since machines may refuse and other noise counts too. The record says when one wasn't.
+Nothing can promise that a limit is met, since machines may refuse and other noise may count too. The record says when one wasn't.

@@ -173,7 +173,7 @@ fn Keeper.needed_unseen(self, mine: Site, now: Moment) -> List<Mode> {
   modes
 }
 
-// A lost meter is taken to hear its forecast.
+// A meter that's lost, or has no level that counts, is taken to hear its forecast.
 fn Keeper.present_level(self, household: Household, now: Moment) -> Int {
   claim result == @meter_level(household, now)
 
