@@ -1,9 +1,8 @@
 # Notes
 
 ## Open questions about the spec
-- **If a second is reported twice, and only one report has a usable `mine_db`, has it a reading of the mine alone?** Only if that's the level that's kept. So the record's count is of the seconds whose level came from a `db`.
-- **What are the last five readings when all of the last 30 seconds' are set aside?** The five before those. The meter isn't lost, so going by its forecast would let a passing train stop machines during an outage (rule 9). The forecast is used only if the open quarter hours have no reading that counts.
-- **Should a change of setting redo the estimates earlier in its quarter hour?** It doesn't: a second that's missing or set aside keeps the background from when it passed. So in the quarter hour in which a setting is added, an estimate can still have crickets or a car in it.
+- **Should a release late in the day have to fit the night's limit too?** It doesn't: the "whole period at the same rate" goes by the present quarter hour's limit. So a machine can be released at 21:59:55, and stood down again at 22:00:00.
+- **Which is a quarter hour's one limit, if a restart changes the day's hours, `day_limit_db` or `TZ`?** That of the last run that watched any of it, as with `limit_db`. One that had ended keeps its limit (rule 12), though its entry's times are in the zone of the run that writes it.
 
 ## Rules that must always hold
 1. My average is taken over sound energy, so a short loud spell isn't hidden by a long quiet one. Passing noise that's set aside is the one exception.
@@ -21,17 +20,21 @@
 13. No second that my meter read counts as less than its level, unless it's one of at most 60 in its quarter hour that are set aside. Those never count as silence.
 14. If I have either setting, the record shows every second that was set aside, and the average of all that my meter heard.
 15. A site with neither `mine_only` nor `passing_db` gets the requests and the record that it would if they didn't exist, whatever `mine_db` its meters give.
+16. Each quarter hour has one limit for my household, and its entry gives that one, whenever it's written.
+17. A site with no `day_limit_db` gets the requests and the record that it would if there were no day's limits, whether or not it has the day's hours.
 
 ## Other rules
 **Measuring**
-- The limits apply in every quarter hour for as long as the keeper runs.
+- A limit applies in every quarter hour for as long as the keeper runs. It's `day_limit_db` in a quarter hour of the day, if the household has one, and otherwise `limit_db`. The allowance, the target, the status lines and the verdict go by it.
+- A quarter hour is in the day if it begins at or after `day_from` and before `day_to`, in local time.
+- `day_from` and `day_to` are HH:MM on a quarter hour, from 00:00 to 23:45. A site has both or neither, and `day_from` is the earlier. `day_limit_db` needs them, and is from `limit_db` up to 140.
 - A second's level is its `db`. With `mine_only` it's its `mine_db`, unless that's absent, unreadable, 0 or less, or above `db`. Every projection, request, release, status line and verdict goes by levels.
 - A second whose level is above `passing_db` is set aside. It's estimated as a missing one is, and is left out of the background and the last five readings. But it isn't asked for again, and it shows that the meter isn't lost.
 - Once a household has 61 such seconds in a quarter hour, none of them is set aside, from that round on.
-- `passing_db` has to be at least 5 dB above both `limit_db` and the most that the table allows there, and like any level, at most 140.
+- `passing_db` has to be at least 5 dB above both `limit_db` and the most that the table allows there, and like any level, at most 140. It isn't checked against `day_limit_db`.
 - Quarter hours follow the clock, and include their first instant but not their last.
-- A second that's reported twice keeps the louder level and the louder `db`. One whose `db` is 0 or less, above 140 or unreadable is missing.
-- A missing second counts as the table's figure plus the background, or as the period's measured average if that's louder.
+- A second that's reported twice keeps the louder level and the louder `db`, and has a reading of the mine alone only if that's the level that's kept. One whose `db` is 0 or less, above 140 or unreadable is missing.
+- A missing second counts as the table's figure plus the background, or as the period's measured average if that's louder. It keeps the background from when it passed, even if a setting is changed later in its quarter hour.
 - The background is what the meter heard beyond the table's figure, in the minute up to its latest reading that isn't set aside, and never less than `background_db`. It stays as it is while the meter is lost, unless the household's settings change.
 - Missing seconds are asked for again until a minute after their period ends. A reading that comes later isn't counted.
 - A wind below 0.5 m/s is calm. Each machine counts at its loudest in the winds of the last two minutes, or in any wind if there were none.
@@ -39,7 +42,8 @@
 
 **Standing down and releasing**
 - A projection is the energy so far, plus the table's figure and the background for the rest of the period. So a table that overstates the noise costs production, whatever the meter says. A short loud noise is projected too, as background.
-- Relief is the energy spared, added over the households that are above their targets (`limit_db` less `margin_db`).
+- Relief is the energy spared, added over the households that are above their targets (the limit less `margin_db`).
+- Requests and releases go by the present quarter hour's limit. No machine is stood down for one that hasn't begun, and the night's holds are released in the usual way once the day has.
 - "Fewest" means the best ratio first, and then each request that the others have made needless is dropped. There's no search for the smallest possible set.
 - Once a household's allowance is gone, all that it hears is stopped until the next period.
 - A machine's time to comply runs from when the fleet system takes the request, however late that is, and it's counted on for that time. That's from the fleet system's answer, or from the first report that shows the request if the answer was lost. A hold that's sent again after a release that may have arrived is a new request.
@@ -52,6 +56,7 @@
 - When it's reported again, a request that the fleet system doesn't have is decided afresh, as though it had never been made. So is one that was planned in a round with no report, however short the gap. If it was sent, and is then dropped or changed, the record says that it was withdrawn, and that isn't a release.
 - If the fleet system once had such a request, the record says that it "no longer has" it, and it can lapse without a release's checks. The record says the same of a hold that's lost between two reports, if the machine has sped up. If it's then sent again, the machine "was asked" again.
 - In a round with no report of any machine in the site file, a new hold is sent only where a household is heading over at its meter's last five readings, or its meter is lost, and then the mildest that will do. It's never milder than one that may have arrived.
+- If all of a meter's last 30 seconds are set aside, its last five readings are the five before those. Its forecast is used only if the open quarter hours have no reading that counts.
 - A request stands for at least two minutes, unless it's withdrawn.
 - A release has to fit half a decibel below the target, both in this period and in a whole period at the same rate. Nothing that a household hears is released while its meter is lost, or its latest reading is set aside.
 - A released machine's room is kept for five minutes. After that, one that's parked counts as parked until it moves. Room is also kept for a release that no report has shown yet, and for a held machine whose hold the fleet system doesn't have.
@@ -64,10 +69,10 @@
 - A release is recorded when a report shows it. If the machine isn't being reported, or the keeper is stopped first, it's enough that the fleet system answered that it took it.
 - "Held at" and "Still held" give each machine's last hold that was sent or reported, unless it has since been released, withdrawn or lost.
 - The first round with no report of any of the site's machines gets a line, and so does the next with one. A restart repeats neither.
-- A period with missing seconds is "estimated" to be within or over, unless its measured seconds alone are over. With no readings, or only ones that are set aside, it's "NOT MEASURED".
+- A period with missing seconds is "estimated" to be within or over, unless its measured seconds alone are over. With no readings it's "NOT MEASURED. The meter gave no readings.", and with only ones that are set aside, "NOT MEASURED. Every reading was set aside."
 - With either setting, a verdict is followed by the average of `db`, the number of seconds with no reading of the mine alone, and each run of seconds that's set aside when the entry is written. A line with nothing to tell is left out.
 - The period in which the keeper is stopped is recorded by its next run. Periods in which it never ran get one line that says so.
-- An entry goes by the households, limits and settings of the last run that watched any of its quarter hour, for all its seconds. A state.json from before households were saved takes the next run's, without their settings. Planning always goes by the present run's.
+- An entry goes by the households, limits and settings of the last run that watched any of its quarter hour, for all its seconds. A state.json from before households were saved takes the next run's, without their settings or their day's limits. Planning always goes by the present run's.
 - A later run still asks for that quarter hour's missing seconds, unless the household is gone or its meter has another address, which makes it another meter. The rest are estimated from the household's last forecast before the stop, if it had one.
 - If the clock is set back, a quarter hour that comes again is recorded again, with a line that says why.
 - While the disk fails, the keeper goes on protecting the households, and writes the waiting entries when it can. A night's file that can't be written holds up no other.
