@@ -181,6 +181,31 @@ test "a missing second breaks a run, and each run has its own highest level" {
   })
 }
 
+const no_readings = Sound { db: 0.0 }
+
+test "a verdict tells readings that were all set aside from none at all" {
+  with_settings(passing, Script { sounds: [no_readings] + car.sounds }, () => {
+    run_until(31m)
+    expect ridge_lines() == [
+      "NOT MEASURED. Every reading was set aside.",
+      "all noise averaged 60.0 dB, over 10 of 900 seconds.",
+      car_lines[2],
+    ]
+    expect ridge_lines("22:15") == ["NOT MEASURED. The meter gave no readings."]
+  })
+}
+
+test "a meter that gave none isn't credited with a car that its replacement heard" {
+  with_settings(passing, Script { sounds: [no_readings] }, () => {
+    run_until(5m)
+    change("site.json", "meters/0", "meters/00")
+    Peers.mine.script.sounds += car.sounds
+    wait_until(20m)
+    run_until(20m)
+    expect ridge_lines() == ["NOT MEASURED. The meter gave no readings."]
+  })
+}
+
 test "a second that's just at passing_db counts" {
   with_settings(passing, loud(43.0, 200s, 10s), () => {
     run_until(16m)

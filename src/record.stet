@@ -41,10 +41,16 @@ pub fn decibels(total: Int, seconds: Int = period_seconds) -> Text {
   "{energy.average_decibels(total, seconds).to_fixed(1)} dB"
 }
 
-fn summary(household: Watched, usage: Usage) -> Text {
+fn summary(household: Watched, usage: Usage, noise: OtherNoise?) -> Text {
   result = verdict(usage, household.limit)
   headline = "{household.name}: {result.words}."
-  if result is :not_measured { return "{headline} The meter gave no readings." }
+  if result is :not_measured {
+    if noise is some(other) and not other.set_aside.is_empty() {
+      return "{headline} Every reading was set aside."
+    }
+
+    return "{headline} The meter gave no readings."
+  }
 
   average = "Average {decibels(usage.total())}, limit {decibels(household.limit, 1)}"
   share = "{percent_used(usage.total(), household.limit)}% of the allowance"
@@ -103,9 +109,10 @@ pub fn Entry.new(finished: Finished, local: Zone) -> Entry {
 
   for household in period.households {
     heard = period.tally(household.name)
-    lines.push(summary(household, household.usage(heard)))
-    if household.other_noise(heard) is some(noise) {
-      lines += describe(noise, period.start, local).map(line => "{household.name}: {line}")
+    noise = household.other_noise(heard)
+    lines.push(summary(household, household.usage(heard), noise))
+    if noise is some(other) {
+      lines += describe(other, period.start, local).map(line => "{household.name}: {line}")
     }
   }
 
