@@ -4,6 +4,7 @@ import json { Json }
 import sha256
 import system
 import ./contributions { Contributions }
+import ./day { QuarterHour }
 import ./energy { Decibels, Energy, Loudness }
 import ./mode { ByMode }
 import ./tally { Counting }
@@ -31,11 +32,20 @@ pub data SiteFile {
   machines: List<MachineEntry>,
   margin_db: Decibels = 0.5,
   comply_seconds: GraceSeconds = 30,
+  day_from: QuarterHour? = none,
+  day_to: QuarterHour? = none,
 }
   where not households.is_empty(), "there has to be a household",
     Set.of(households.map(each => each.name)).size == households.size,
     "two households have the same name",
-    Set.of(machines.map(each => each.name)).size == machines.size, "two machines have the same name"
+    Set.of(machines.map(each => each.name)).size == machines.size,
+    "two machines have the same name",
+    day_from is none or day_to is not none, "day_to is missing",
+    day_to is none or day_from is not none, "day_from is missing",
+    not (day_from is some(from) and day_to is some(to) and from >= to),
+    "day_from has to be before day_to",
+    day_from is not none or households.all(each => each.day_limit_db is none),
+    "day_limit_db needs day_from and day_to"
 
 pub SiteFile is Json
 
@@ -43,10 +53,13 @@ pub data HouseholdEntry {
   name: Name,
   meter: system.Setting,
   limit_db: Decibels,
+  day_limit_db: Decibels? = none,
   background_db: Decibels,
   mine_only: Bool = false,
   passing_db: F64? = none,
-} where background_db < limit_db, "background_db has to be below limit_db"
+}
+  where background_db < limit_db, "background_db has to be below limit_db",
+    (day_limit_db else limit_db) >= limit_db, "day_limit_db can't be below limit_db"
 
 pub data MachineEntry { name: MachineName, production: Size, slow_production: Size = 0 }
   where slow_production <= production, "slow_production can't be above production"
