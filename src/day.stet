@@ -1,5 +1,7 @@
 // The hours in which a household may have a higher limit.
 import time { TimeOfDay }
+import zone { Zone }
+import ./tally { period_seconds }
 
 // As the site file gives it. These sort as the times do.
 pub type QuarterHour = Text
@@ -7,4 +9,20 @@ pub type QuarterHour = Text
 
 fn is_quarter_hour(text: Str) -> Bool {
   text.size == "HH:MM".size and TimeOfDay.parse(text) is some(at) and at.minute % 15 == 0
+}
+
+// This includes `from`, but not `to`.
+pub data Day { from: TimeOfDay, to: TimeOfDay, local: Zone }
+
+pub fn Day.new(from: QuarterHour, to: QuarterHour, local: Zone) -> Day {
+  Day { from: time_of(from), to: time_of(to), local }
+}
+
+fn time_of(text: QuarterHour) -> TimeOfDay {
+  TimeOfDay.parse(text) else panic("it was checked as it was read")
+}
+
+// Whether the quarter hour that `at` is in begins in the day.
+pub fn Day.has(self, at: Moment) -> Bool {
+  @from <= @local.to_local(at.round_down(1s * period_seconds)).time < @to
 }

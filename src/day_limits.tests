@@ -1,7 +1,9 @@
 // These run the real main at the demo's mine, where Ridge Farm has a higher limit by day.
-import server/scenarios { Peers, checkpoint, run_command }
+import server/scenarios { Peers, checkpoint, read_file, run_command, start_command, wait }
+import ./demo_mine { Script, Taken }
 import ./main
-import ./outages { Devices, events_until, with_demo_site }
+import ./mode { Mode }
+import ./outages { Devices, events_until, wait_until, with_demo_site }
 import ./site_changes { change }
 
 with scenarios, Peers = Devices {}
@@ -51,5 +53,85 @@ test "the day's limit may be the night's, above passing_db or left out" {
     add_day()
     change("site.json", day_limit, given)
     expect events_until(7s).is_empty() and Peers.polls.size == 2
+  })
+}
+
+// ## Day and night
+
+// The time on 2 March. Like a script's times, it's from 22:00 on the day before.
+fn at(hour: Int, minute: Int) -> Duration { 2h + 1h * hour + 1m * minute }
+
+const breeze = Script { west: [(0s, 1000h)], has_tenths: true }
+
+fn starting_at(time: Duration, scene: fn()) {
+  Peers.mine.script = breeze
+  with_demo_site(() => {
+    add_day()
+    wait(time)
+    scene()
+  })
+}
+
+// Runs the keeper until just after its round at this time, and returns its output.
+fn run_until(time: Duration) -> Text {
+  keeper = start_command(main.arguments)
+  wait_until(time + 2s)
+  main.stop(keeper)
+  keeper.stdout()
+}
+
+// Returns a household's verdicts in a night's file, each after the time that its entry begins.
+fn verdicts(night: Str, household: Str = "Ridge Farm") -> List<Text> {
+  text = read_file("records/night-of-{night}.txt") else panic("it has been recorded")
+  text.split_text("\n\n").filter_map(entry => {
+    rest = try entry.cut_text("\n  {household}: ").1
+    "{try entry.words().get(1)} {rest.cut('\n').0}"
+  })
+}
+
+fn dozer(mode: Mode, time: Duration) -> Taken { Taken { at: time, machine: "Dozer 1", mode } }
+
+const full_by_day = "within the limit. Average 38.0 dB, limit 40.0 dB, 64% of the allowance."
+const slow_by_night = "within the limit. Average 33.1 dB, limit 35.0 dB, 66% of the allowance."
+const released_by_day = "within the limit. Average 38.0 dB, limit 40.0 dB, 63% of the allowance."
+
+test "at noon a breeze holds nothing, and a household with no day's limit keeps its own" {
+  starting_at(at(12, 0), () => {
+    _ = run_until(at(12, 16))
+    expect Peers.mine.taken.is_empty()
+    expect verdicts("2027-03-02") == ["12:00 {full_by_day}"]
+    expect verdicts("2027-03-02", "Creek House")[0].contains("limit 38.0 dB")
+  })
+}
+
+test "a machine is stood down for the day's limit too" {
+  starting_at(at(12, 0), () => {
+    change("site.json", day_limit, `"day_limit_db": 37, `)
+    _ = run_until(at(12, 16))
+    expect Peers.mine.taken == [dozer(:slow, at(12, 0))]
+    expect verdicts("2027-03-02")
+      == ["12:00 within the limit. Average 33.1 dB, limit 37.0 dB, 42% of the allowance."]
+  })
+}
+
+test "nothing is stood down for the night until it has begun" {
+  starting_at(at(21, 45), () => {
+    output = run_until(at(22, 16))
+    expect Peers.mine.taken == [dozer(:slow, at(22, 0))]
+    for (time, limit) in [("21:59:00", "40.0"), ("22:00:00", "35.0")] {
+      expect output.lines().any(line => {
+        line.starts_with("{time} Ridge Farm: ") and line.ends_with("limit {limit} dB.")
+      })
+    }
+
+    expect verdicts("2027-03-02") == ["21:45 {full_by_day}", "22:00 {slow_by_night}"]
+  })
+}
+
+test "the night's hold is released as the day begins" {
+  starting_at(at(6, 45), () => {
+    _ = run_until(at(7, 16))
+    expect Peers.mine.taken == [dozer(:slow, at(6, 45)), dozer(:full, at(7, 0))]
+    expect verdicts("2027-03-01") == ["06:45 {slow_by_night}", "07:00 {released_by_day}"]
   })
 }

@@ -12,7 +12,7 @@ fn Keeper.forecast(self, household: Household) -> Forecast {
 pub fn Keeper.outlook(self, mine: Site, index: Size, now: Moment) -> Outlook {
   claim @is_outlook(result, mine, index, now)
   claim result.background == @background(mine.households[index].name)
-  claim result.ceiling == mine.households[index].target
+  claim result.ceiling == mine.limits(mine.households[index], now).target
 
   household = mine.households[index]
   so_far = @ledger.current(now).tally(household.name)
@@ -21,7 +21,7 @@ pub fn Keeper.outlook(self, mine: Site, index: Size, now: Moment) -> Outlook {
     seconds_left: so_far.seconds_left(),
     background: @forecast(household).background,
     levels: mine.contributions.at(index, @winds.possible()),
-    ceiling: household.target,
+    ceiling: mine.limits(household, now).target,
   }
 }
 
@@ -241,10 +241,10 @@ fn Keeper.can_hear_the_mine(self, household: Household, now: Moment) -> Bool {
 // The outlook that a release has to fit. It's never quieter than the meter's last minute, so the
 // table can't make room that the meter hasn't shown.
 fn Keeper.cautious_outlook(self, mine: Site, index: Size, now: Moment) -> Outlook {
-  claim result.ceiling <= mine.households[index].limit
+  claim result.ceiling <= mine.limits(mine.households[index], now).limit
   claim @is_outlook(result, mine, index, now)
   claim result.background >= @background(mine.households[index].name)
-  claim result.ceiling == mine.households[index].release_mark
+  claim result.ceiling == mine.limits(mine.households[index], now).release_mark
 
   household = mine.households[index]
   Forecast { machines, background } = @forecast(household)
@@ -252,7 +252,7 @@ fn Keeper.cautious_outlook(self, mine: Site, index: Size, now: Moment) -> Outloo
   Outlook {
     ..@outlook(mine, index, now),
     background: if heard is some(level) { max(background, level - machines) } else { background },
-    ceiling: household.release_mark,
+    ceiling: mine.limits(household, now).release_mark,
   }
 }
 

@@ -22,6 +22,7 @@ pub data Script {
   dozer_resumes_at: Duration? = none,  // when it goes back to full speed by itself
   ridge_db: F64? = none,               // what Ridge Farm's meter reads, whatever the machines do
   sounds: List<Sound> = [],            // these come before that, and the last of them wins
+  has_tenths: Bool = false,            // the meters round to a tenth of a decibel
   tick: Duration = 1s,                 // the devices round times down to this
   meter_delay: Duration = 0s,          // how long each takes to answer
   report_delay: Duration = 0s,
@@ -116,5 +117,6 @@ pub fn DemoMine.decibels(self, meter: Int, at: Duration) -> F64 {
     noise(dozer, 22.0, 16.0) + noise(@running("Crusher", at), 33.0, 33.0) + energy_of(24.0)
   }
 
-  10.0 * heard.log10()
+  level = 10.0 * heard.log10()
+  if @script.has_tenths { (level * 10.0).round() / 10.0 } else { level }
 }

@@ -4,6 +4,7 @@ import json
 import random { Rng }
 import ./demo_mine { energy_of }
 import ./mode { Mode }
+import ./samples
 import ./site { HouseholdEntry, MachineEntry, Site, SiteFile }
 import ./standing { Report }
 
@@ -116,7 +117,7 @@ pub fn DrawnMine.site(self) -> Site {
     }),
   }
 
-  Site(file, @table_text())
+  Site(file, @table_text(), samples.local())
 }
 
 pub fn DrawnMine.site_text(self, address: Str) -> Text {

@@ -1,7 +1,6 @@
 // These run the keeper alone through drawn crickets and cars, with drawn settings at Ridge.
 import json
 import random { Rng }
-import zone
 import ./keeper { Keeper, Poll }
 import ./ledger { Reading }
 import ./samples
@@ -20,7 +19,7 @@ fn Settings.site(self) -> Site {
   var file = samples.site_file()
   passing_db: F64? = if @has_passing { 43.0 } else { none }
   file.households[0] = HouseholdEntry { ..file.households[0], mine_only: @mine_only, passing_db }
-  Site(file, samples.table_text)
+  Site(file, samples.table_text, samples.local())
 }
 
 // The readings that come in each round up to 22:16. Some are late, repeated or never given.
@@ -54,7 +53,7 @@ data Outcome { said: List<Text>, entry: Text }
 
 // The keeper is restarted with the `last` settings at 22:07:30. The wind is west until 22:02.
 fn run(rounds: [List<Reading>], first: Settings, last: Settings) -> Outcome {
-  local = zone.parse_posix("NZDT-13") else panic("that's a zone")
+  local = samples.local()
   var saved = State { keeper: Keeper() }, mine = first.site(), said = List<Text>()
   var reports = Map.of(mine.machines, each => (each.name, Report { mode: :full, asked: :full }))
   saved.keeper.start(mine, start)

@@ -34,7 +34,7 @@ pub type Keeper {
   pub readonly events: List<Event> = [],
   pub readonly watched_until: Moment = Moment.epoch(),  // the time of the last step
   pub readonly accounts: Map<Text, Account> = Map(),
-  households: List<Watched> = [],  // this run's
+  households: List<Watched> = [],  // this run's, with the night's limits
   winds: RecentWinds = RecentWinds(),
   standings: Map<Text, Standing> = Map(),
   held_for: Map<Text, List<Text>> = Map(),  // the households that each machine's hold would help
@@ -50,7 +50,10 @@ pub Keeper is Json
 
 pub fn Keeper.new() -> Keeper { Keeper {} }
 
-pub fn Keeper.open_period(edit self, now: Moment) { @ledger.open(now, @households) }
+// The period keeps its limits, so its entry gives them whenever it's written.
+pub fn Keeper.open_period(edit self, mine: Site, now: Moment) {
+  @ledger.open(now, mine.households.map(each => Watched(each, mine.limits(each, now).limit)))
+}
 
 pub fn Keeper.standing(self, machine: Str) -> Standing { @standings.get(machine) else Standing() }
 
@@ -137,7 +140,7 @@ pub fn Keeper.step(edit self, mine: Site, poll: Poll, instant: Moment) -> List<R
   }
 
   second = instant.round_down(1s)
-  @open_period(second)
+  @open_period(mine, second)
   @watched_until = second
   @observe_wind(poll.wind, second)
   @observe_fleet(poll.reports, second)
@@ -205,8 +208,8 @@ pub fn Keeper.finish_period(edit self, mine: Site, ended_by: Moment) -> Finished
   }
 }
 
-fn Keeper.note(edit self, take what: Happening, now: Moment) {
-  @open_period(now)  // The event goes into that period's entry.
+fn Keeper.note(edit self, mine: Site, take what: Happening, now: Moment) {
+  @open_period(mine, now)  // The event goes into that period's entry.
   @log(what, now)
 }
 

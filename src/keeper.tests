@@ -65,8 +65,8 @@ fn Night.run(edit self, length: Duration) {
     _ = poll.reports.swap_remove(@left_out)
     for request in @keeper.step(@mine, poll, now) {
       @fleet[request.machine] = Report { ..@report(request.machine), asked: request.mode }
-      @keeper.note_sent(request, now)
-      @keeper.note_taken(request, now)
+      @keeper.note_sent(@mine, request, now)
+      @keeper.note_taken(@mine, request, now)
       @keeper.acknowledge(request, now)
     }
   }
@@ -208,8 +208,8 @@ test "a machine that's left out of the reports counts as at full speed after 15 
 
 test "with no reports, a hold is said to be for the household whose meter called for it" {
   // With no wind known, a stop is planned for Ridge, which gains nothing if the dozer slows.
-  mine =
-    Site(samples.site_file(), samples.table_text.replace("37,29", "37,") + "\ndozer,Creek,,30,")
+  table_text = samples.table_text.replace("37,29", "37,") + "\ndozer,Creek,,30,"
+  mine = Site(samples.site_file(), table_text, samples.local())
   var keeper = Keeper()
   for round, at_creek in [251, 10_000] {
     now = start + 5s * (round + 1)
@@ -219,7 +219,7 @@ test "with no reports, a hold is said to be for the household whose meter called
         List.filled_by(5, back => Reading { at: now - 1s * (back + 1), loudness })
     }
 
-    for request in keeper.step(mine, poll, now) { keeper.note_sent(request, now) }
+    for request in keeper.step(mine, poll, now) { keeper.note_sent(mine, request, now) }
     expect keeper.standing("dozer").asked is :stopped
   }
 
@@ -296,7 +296,7 @@ fn Keeper.quiet_step(edit self, elapsed: Duration, reports: Map<Text, Report>) -
   now = start + elapsed
   readings = List.filled_by(5, back => Reading { at: now - 1s * (back + 1), loudness: 251 })
   poll = Poll { readings: Map.of_pairs([("Ridge", readings)]), reports }
-  @step(Site(samples.site_file(), one_at_a_time), poll, now)
+  @step(Site(samples.site_file(), one_at_a_time, samples.local()), poll, now)
 }
 
 test "a released machine's room isn't given to another before a report shows it to be held" {

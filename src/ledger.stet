@@ -122,7 +122,7 @@ pub fn Ledger.open(edit self, now: Moment, households: [Watched]) {
 // Call this as a run for these households begins, with the forecasts that the last one left.
 pub fn Ledger.take_over(edit self, households: [Watched], forecasts: Map<Text, Forecast>) {
   for edit period in @periods {
-    // An older keeper didn't save them, and counted all noise.
+    // An older keeper didn't save them. It counted all noise, and had no day's limits.
     if period.households.is_empty() {
       period.households = households.map(household => household.without_settings())
     }

@@ -355,16 +355,16 @@ fn DrawnMine.run_keeper(edit self, forgets_at: [Duration] = []) -> (List<Text>, 
     if forgets_at.has(now) { @forget(now - 2s) }
     if @spell(now).is_keeper_dead { continue }
     if now == @begins or @spell(now - 5s).is_keeper_dead { saved.keeper.start(given, start + now) }
-    saved.keeper.open_period(start + now)
+    saved.keeper.open_period(given, start + now)
     earlier = saved.keeper.events.size
     requests = saved.keeper.step(given, @poll(saved.keeper, now), start + now)
     var taken = List<keeper.Request>()
     for request in requests {
       if @request(request.machine, request.mode, now) { taken.push(request) }
-      saved.keeper.note_sent(request, start + now)
+      saved.keeper.note_sent(given, request, start + now)
     }
 
-    for request in taken { saved.keeper.note_taken(request, start + now) }
+    for request in taken { saved.keeper.note_taken(given, request, start + now) }
     lines += saved.keeper.events[earlier..].map(event => event.line(local))
     saved.finish_periods(given, local, start + now - 1m)
 

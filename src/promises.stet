@@ -49,7 +49,7 @@ spec fn Keeper.projection(self, household: Household, rate: Int, now: Moment) ->
 
 spec fn Keeper.exceeds_target(self, mine: Site, index: Int, rate: Int, now: Moment) -> Bool {
   household = mine.households.get(index) else return false
-  @projection(household, rate, now) > household.target * 900
+  @projection(household, rate, now) > mine.limits(household, now).target * 900
 }
 
 // ## Listening
@@ -250,7 +250,7 @@ spec fn Keeper.is_unseen_outlook(
   @is_over_at_meter(mine, index, now)
     and @is_outlook(outlook, mine, index, now)
     and outlook.background == @background(household.name) + @unexplained(mine, index, now)
-    and outlook.ceiling == household.target
+    and outlook.ceiling == mine.limits(household, now).target
 }
 
 spec fn Keeper.would_be_over_unseen(
@@ -320,8 +320,8 @@ spec fn Keeper.would_have_room(self, mine: Site, machine: Int, modes: [Mode], no
     if @level(mine, index, machine, :full) > 0 {
       @has_working_meter(household.name, now)
         and ledger.has_noise_passed(@ledger, household.name, household.counting, now)
-        and rate <= household.release_mark
-        and @projection(household, rate, now) <= household.release_mark * 900
+        and rate <= mine.limits(household, now).release_mark
+        and @projection(household, rate, now) <= mine.limits(household, now).release_mark * 900
     }
   }
 }

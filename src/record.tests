@@ -26,7 +26,7 @@ const midnight = Moment.from_seconds(1_800_000_000) + 5h
 // Ridge's meter misses the last 100 seconds, and Creek's misses them all.
 fn entry_at(start: Moment, previous_end: Moment?) -> Entry {
   var open = Ledger()
-  open.open(start, samples.small_mine().households.map(household => Watched(household)))
+  open.open(start, samples.small_mine().households.map(each => Watched(each, each.by_night.limit)))
   for name in ["Ridge", "Creek"] {
     open.advance(name, start + 15m, Forecast { machines: 9_000, background: 1_000 })
   }

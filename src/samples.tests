@@ -1,4 +1,5 @@
 // A small mine that several modules' tests share.
+import zone { Zone }
 import ./site { HouseholdEntry, MachineEntry, Site, SiteFile }
 
 // With everything at full speed in calm air, Ridge hears 32.3 dB. In a west wind it hears 37.9, and
@@ -37,4 +38,6 @@ pub fn site_file() -> SiteFile {
   }
 }
 
-pub fn small_mine() -> Site { Site(site_file(), table_text) }
+pub fn local() -> Zone { zone.parse_posix("NZDT-13") else panic("that's a zone") }
+
+pub fn small_mine() -> Site { Site(site_file(), table_text, local()) }

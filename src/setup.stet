@@ -29,7 +29,8 @@ pub data BadSetup { reason: Text }
 pub fn load(options: Options) -> Setup {
   file = settings.load(() => settings.read_json<SiteFile>(cli.given<Options>().site.path()))
   table_text = io.read_text(options.contributions.path())
-  mine = Site(file, table_text) catch e {
+  local = zone.local(system.time_zone())
+  mine = Site(file, table_text, local) catch e {
     reason = match e {
       contributions.BadTable(bad) => "{options.contributions}: {bad.reason}"
       site.BadPassingLevel(bad) => "{options.site}: {bad.reason}"
@@ -43,7 +44,7 @@ pub fn load(options: Options) -> Setup {
     meters: file.households.map(entry => Meter(address(entry.meter, "the meter at {entry.name}"))),
     station: Station(address(file.weather_station, "weather_station")),
     fleet: connect_fleet(),
-    local: zone.local(system.time_zone()),
+    local,
   }
 }
 

@@ -3,8 +3,9 @@ import codec
 import json { Json }
 import sha256
 import system
+import zone { Zone }
 import ./contributions { Contributions }
-import ./day { QuarterHour }
+import ./day { Day, QuarterHour }
 import ./energy { Decibels, Energy, Loudness }
 import ./mode { ByMode }
 import ./tally { Counting }
@@ -66,18 +67,29 @@ pub data MachineEntry { name: MachineName, production: Size, slow_production: Si
 
 // Machines are stood down above `target`, and released only within `release_mark`. The first gap
 // leaves them time to respond, and the second keeps them from being released and held in turn.
-pub type Household {
-  pub readonly name: Text,
-  pub readonly meter_id: Text,  // a digest of its address, which may have a key in it
+pub type Limits {
   pub readonly limit: Loudness,
   pub readonly target: Loudness,
   pub readonly release_mark: Loudness,
-  pub readonly background: Loudness,
-  pub readonly counting: Counting,
 }
   claim @release_mark <= @target <= @limit
 
 const release_margin_db = 0.5
+
+fn Limits.new(limit_db: Decibels, margin: Decibels) -> Limits {
+  limit = energy.from_decibels(limit_db)
+  target = energy.lowered(limit, margin)
+  Limits { limit, target, release_mark: energy.lowered(target, release_margin_db) }
+}
+
+pub type Household {
+  pub readonly name: Text,
+  pub readonly meter_id: Text,  // a digest of its address, which may have a key in it
+  pub readonly by_night: Limits,
+  pub readonly by_day: Limits?,  // with none, the night's apply around the clock
+  pub readonly background: Loudness,
+  pub readonly counting: Counting,
+}
 
 pub data Machine { name: Text, production: ByMode }
 
@@ -86,11 +98,12 @@ pub type Site {
   pub readonly machines: List<Machine>,
   pub readonly contributions: Contributions,
   pub readonly grace: Duration,
+  pub readonly day: Day?,
 }
   // The keeper's state goes by name.
   claim @households.all_distinct(each => each.name) and @machines.all_distinct(each => each.name)
 
-pub fn Site.new(file: SiteFile, table_text: Str) -> Site {
+pub fn Site.new(file: SiteFile, table_text: Str, local: Zone) -> Site {
   machines = file.machines.map(entry => Machine {
     name: entry.name,
     production: ByMode { full: entry.production, slow: entry.slow_production },
@@ -110,18 +123,24 @@ pub fn Site.new(file: SiteFile, table_text: Str) -> Site {
     households.push(household(entry, file.margin_db, machines_at_most))
   }
 
-  Site { households, machines, contributions: levels, grace: 1s * file.comply_seconds }
+  grace = 1s * file.comply_seconds
+  Site { households, machines, contributions: levels, grace, day: file.day(local) }
+}
+
+fn SiteFile.day(self, local: Zone) -> Day? { Day(try @day_from, try @day_to, local) }
+
+// A household's limits in the quarter hour that `at` is in.
+pub fn Site.limits(self, household: Household, at: Moment) -> Limits {
+  if household.by_day is some(higher) and @day is some(hours) and hours.has(at) { return higher }
+  household.by_night
 }
 
 fn household(entry: HouseholdEntry, margin: Decibels, machines_at_most: Energy) -> Household {
-  limit = energy.from_decibels(entry.limit_db)
-  target = energy.lowered(limit, margin)
   Household {
     name: entry.name,
     meter_id: codec.hex(sha256.sha256(entry.meter)),
-    limit,
-    target,
-    release_mark: energy.lowered(target, release_margin_db),
+    by_night: Limits(entry.limit_db, margin),
+    by_day: entry.day_limit_db.map(limit_db => Limits(limit_db, margin)),
     background: energy.from_decibels(entry.background_db),
     counting: Counting {
       is_mine_only: entry.mine_only,

@@ -1,7 +1,7 @@
 import ./samples
 
 test "the target is half a decibel below the limit, and the release mark another half" {
-  ridge = samples.small_mine().households[0]
+  ridge = samples.small_mine().households[0].by_night
   expect (ridge.limit, ridge.target, ridge.release_mark) == (3162, 2818, 2512)
 }
 
@@ -12,6 +12,7 @@ fn may_have_passing(limit_db: F64, passing_db: F64) -> Bool {
   _ = Site(
     file,
     samples.table_text.replace("truck,Ridge,w", "truck,Ridge,e"),
+    samples.local(),
   ) catch BadPassingLevel(e) {
     expect e.reason.contains("Ridge")
     return false

@@ -10,9 +10,10 @@ pub fn lines(watch: Keeper, mine: Site, local: Zone, now: Moment) -> List<Text> 
   List.filled_by(mine.households.size, index => {
     household = mine.households[index]
     outlook = watch.outlook(mine, index, now)
-    used = "{percent_used(outlook.spent, household.limit)}% of the allowance used"
+    promised = mine.limits(household, now).limit
+    used = "{percent_used(outlook.spent, promised)}% of the allowance used"
     heading = "heading for {decibels(outlook.projection(outlook.rate(modes)))}"
-    limit = "limit {decibels(household.limit, 1)}"
+    limit = "limit {decibels(promised, 1)}"
     "{local.format("%H:%M:%S", now)} {household.name}: {used}, {heading}, {limit}."
   })
 }

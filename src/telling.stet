@@ -5,7 +5,8 @@ fn Keeper.account(self, machine: Str) -> Account { @accounts.get(machine) else A
 
 // Call this as a run begins.
 pub fn Keeper.start(edit self, mine: Site, now: Moment) {
-  last_runs = replace(edit @households, mine.households.map(household => Watched(household)))
+  this_runs = mine.households.map(household => Watched(household, household.by_night.limit))
+  last_runs = replace(edit @households, this_runs)
   @ledger.take_over(@households, @forecasts)
   for household in mine.households {
     before = last_runs.first_where(each => each.name == household.name)?.counting else all_noise
@@ -15,7 +16,7 @@ pub fn Keeper.start(edit self, mine: Site, now: Moment) {
   // An older keeper's state has no accounts.
   for name, held in @standings { _ = @accounts.get_or_insert(name, held.to_account()) }
 
-  @note(:started, now)
+  @note(mine, :started, now)
   @mention_gone_machines(mine, now)
 }
 
@@ -35,11 +36,11 @@ fn Keeper.mention_gone_machines(edit self, mine: Site, now: Moment) {
 pub fn Keeper.stop(edit self, mine: Site, now: Moment) {
   for machine in mine.machines { @miss_report(machine.name, now) }
 
-  @note(:stopped, now)
+  @note(mine, :stopped, now)
 }
 
 // Call this once a request has been sent, whatever came of it.
-pub fn Keeper.note_sent(edit self, request: Request, at: Moment) {
+pub fn Keeper.note_sent(edit self, mine: Site, request: Request, at: Moment) {
   claim @account(request.machine).hold
     == quieter((old self).account(request.machine).hold, request.mode)
 
@@ -56,13 +57,13 @@ pub fn Keeper.note_sent(edit self, request: Request, at: Moment) {
 
   Request { machine, mode } = request
   if @accounts.get_or_insert(machine, Account()).note_sent(mode) {
-    @note(:stood_down(machine, mode, @held_for.get(machine) else []), at)
+    @note(mine, :stood_down(machine, mode, @held_for.get(machine) else []), at)
   }
 }
 
 // Call this next, if the fleet system answered that it took it.
-pub fn Keeper.note_taken(edit self, request: Request, at: Moment) {
-  @open_period(at)
+pub fn Keeper.note_taken(edit self, mine: Site, request: Request, at: Moment) {
+  @open_period(mine, at)
   news = @accounts.get_or_insert(request.machine, Account()).note_taken(request.mode)
   @tell(request.machine, news, at)
 }

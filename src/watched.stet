@@ -22,10 +22,10 @@ pub type Watched {
 
 pub Watched is Json
 
-pub fn Watched.new(household: Household) -> Watched {
+pub fn Watched.new(household: Household, limit: Loudness) -> Watched {
   Watched {
     name: household.name,
-    limit: household.limit,
+    limit,
     meter_id: household.meter_id,
     counting: household.counting,
   }

@@ -154,7 +154,7 @@ data Answer<T> { value: T, problem: Text? = none }
 // Returns what the devices said, and the instant that the reports' ages are counted up to.
 fn Worker.poll(edit self, given: Setup) -> (Poll, Moment) {
   now = whole_second()
-  @state.keeper.open_period(now)
+  @state.keeper.open_period(given.mine, now)
   households = given.mine.households
   gaps = households.map(household => @state.keeper.ledger.gaps(household.name, now))
   began = Clock.monotonic()
@@ -233,10 +233,12 @@ fn Worker.send(edit self, given: Setup, requests: [Request]) -> List<Moment?> {
     tasks.map(requests, request => tell_fleet(given, request))
   })
 
-  for request in requests { @state.keeper.note_sent(request, began) }
+  for request in requests { @state.keeper.note_sent(given.mine, request, began) }
   for index, answer in answers {
     @troubles.note("the request to {requests[index].machine}", answer.problem)
-    if answer.value is not none { @state.keeper.note_taken(requests[index], whole_second()) }
+    if answer.value is not none {
+      @state.keeper.note_taken(given.mine, requests[index], whole_second())
+    }
   }
 
   answers.map(answer => answer.value)
