@@ -1,5 +1,8 @@
 // These run the real main at the demo's mine, where Ridge Farm has a higher limit by day.
-import server/scenarios { Peers, checkpoint, read_file, run_command, start_command, wait }
+import tzdata
+import server/scenarios {
+  Peers, checkpoint, read_file, run_command, start_command, wait, write_file,
+}
 import ./demo_mine { Script, Taken }
 import ./main
 import ./mode { Mode }
@@ -133,5 +136,64 @@ test "the night's hold is released as the day begins" {
     _ = run_until(at(7, 16))
     expect Peers.mine.taken == [dozer(:slow, at(6, 45)), dozer(:full, at(7, 0))]
     expect verdicts("2027-03-01") == ["06:45 {slow_by_night}", "07:00 {released_by_day}"]
+  })
+}
+
+test "the day goes by the clock on the morning that summer time ends" {
+  seven = at(10, 0) + 24h * 33  // This is 07:00 on 4 April in Sydney.
+  Peers.mine.script = breeze
+  with_demo_site("Australia/Sydney", () => {
+    rules = tzdata.tzif("Australia/Sydney") else panic("that's a zone")
+    write_file("/usr/share/zoneinfo/Australia/Sydney", rules)
+    add_day()
+    wait(seven - 15m)
+    _ = run_until(seven + 16m)
+    expect Peers.mine.taken == [dozer(:slow, seven - 15m), dozer(:full, seven)]
+    expect verdicts("2027-04-03") == ["06:45 {slow_by_night}", "07:00 {released_by_day}"]
+  })
+}
+
+// ## Entries that a later run writes
+
+test "a quarter hour of the day keeps its limit at night, whatever the site file then says" {
+  (from, to) = each((hours, hours), ("22:00", "21:00"), (day_limit, ""))
+  starting_at(at(21, 45), () => {
+    _ = run_until(at(21, 59))
+    change("site.json", from, to)
+    wait_until(at(22, 20))
+    _ = run_until(at(22, 20))
+    expect verdicts("2027-03-02") == ["21:45 {full_by_day}"]
+  })
+}
+
+test "nor is one of the night excused by day" {
+  starting_at(at(6, 45), () => {
+    _ = run_until(at(6, 59))
+    change("site.json", "07:00", each("07:00", "06:00"))
+    wait_until(at(7, 20))
+    _ = run_until(at(7, 20))
+    expect verdicts("2027-03-01") == ["06:45 {slow_by_night}"]
+  })
+}
+
+test "one that's opened only to say that the keeper stopped has its own limit" {
+  starting_at(at(21, 59) + 3s, () => {
+    _ = run_until(at(22, 0) - 1s)
+    wait_until(at(24 + 8, 0))
+    _ = run_until(at(24 + 8, 0))
+    expect verdicts("2027-03-02") == [
+      "21:45 {full_by_day}",
+      "22:00 OVER the limit. Average 38.0 dB, limit 35.0 dB, 200% of the allowance.",
+    ]
+  })
+}
+
+test "one that an older keeper saved with no households goes by limit_db" {
+  state = `{"keeper": {"ledger": {"periods": [{"start": "2027-03-01T22:00:00Z", "tallies": {}}]}}}`
+  starting_at(at(12, 0), () => {
+    write_file("records/state.json", state)
+    _ = run_until(at(12, 0))
+    expect verdicts("2027-03-01")
+      == ["11:00 OVER the limit. Average 38.0 dB, limit 35.0 dB, 200% of the allowance."]
   })
 }

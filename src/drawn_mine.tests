@@ -104,8 +104,14 @@ fn draw_level(edit rng: Rng) -> Level {
 
 // ## What the operator supplies
 
-pub fn DrawnMine.site(self) -> Site {
-  file = SiteFile {
+pub fn DrawnMine.site(self) -> Site { @site_from(@site_file()) }
+
+pub fn DrawnMine.site_from(self, file: SiteFile) -> Site {
+  Site(file, @table_text(), samples.local())
+}
+
+pub fn DrawnMine.site_file(self) -> SiteFile {
+  SiteFile {
     weather_station: "http://weather.example",
     households: @households.map(name => {
       HouseholdEntry { name, meter: "http://meter.example", limit_db: 35.0, background_db: 24.0 }
@@ -116,8 +122,6 @@ pub fn DrawnMine.site(self) -> Site {
       slow_production: each.slow_production,
     }),
   }
-
-  Site(file, @table_text(), samples.local())
 }
 
 pub fn DrawnMine.site_text(self, address: Str) -> Text {

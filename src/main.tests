@@ -118,11 +118,13 @@ fn site_json() -> Text {
     .replace("CREEK", peer_address("creek"))
 }
 
-pub fn with_site(site: [u8], table_text: [u8], scene: fn()) {
+pub const usual_zone = "NZDT-13"
+
+pub fn with_site(site: [u8], table_text: [u8], tz: Str = usual_zone, scene: fn()) {
   variables: [Str] = [
     "FLEET_URL={peer_address("fleet")}",
     "FLEET_TOKEN=placeholder-token",
-    "TZ=NZDT-13",
+    "TZ={tz}",
   ]
   files: [(Str, [u8])] = [("site.json", site), ("table.csv", table_text)]
   scenarios.run(main, autostart: false, settings: variables, files: files, scene)

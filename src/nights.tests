@@ -1,7 +1,6 @@
 // These run the keeper through drawn nights at drawn mines, and judge it by what really happened.
 import json
 import random
-import zone
 import server/scenarios {
   FakeResponse, HostProcess, PeerRequest, Peers, move_clock, peer_address, start_command, wait,
 }
@@ -11,6 +10,8 @@ import ./ledger { Reading }
 import ./main
 import ./mode { Mode, louder, quieter }
 import ./outages
+import ./samples
+import ./site { Site, SiteFile }
 import ./state { State }
 import ./wind { Observation }
 import ./energy
@@ -349,9 +350,18 @@ fn DrawnMine.poll(self, watch: Keeper, now: Duration) -> Poll {
 // Returns what the keeper printed, and its record. Holds are lost just before each of `forgets_at`.
 fn DrawnMine.run_keeper(edit self, forgets_at: [Duration] = []) -> (List<Text>, Text) {
   given = @site()
-  local = zone.parse_posix("NZDT-13") else panic("that's a zone")
+  @run_keeper_with(forgets_at, _ => given)
+}
+
+fn DrawnMine.run_keeper_with(
+  edit self,
+  forgets_at: [Duration] = [],
+  site_at: fn(Duration) -> Site,
+) -> (List<Text>, Text) {
+  local = samples.local()
   var saved = State { keeper: Keeper() }, lines = List<Text>()
   for now in @rounds() {
+    given = site_at(now)
     if forgets_at.has(now) { @forget(now - 2s) }
     if @spell(now).is_keeper_dead { continue }
     if now == @begins or @spell(now - 5s).is_keeper_dead { saved.keeper.start(given, start + now) }
@@ -384,6 +394,36 @@ test "the rules hold through any night at any mine" (seed: u32) {
   var mine = DrawnMine(seed, 1m * (seed % 15), if seed % 4 == 0 { 32m } else { 20m })
   (lines, record) = mine.run_keeper()
   judge(mine, lines, record)
+}
+
+type Rise = Int where 0 <= it <= 8
+
+// The day is one quarter hour, so the night crosses both of its ends.
+test "a day's limit does just what changing limit_db on the quarter hour would" (
+  seed: u32,
+  rise: Rise?,
+) {
+  set_time_limit(120s)
+  var mine = DrawnMine(seed, 12m, 35m), twin = DrawnMine(seed, 12m, 35m)
+  var with_day = SiteFile { ..mine.site_file(), day_from: "22:15", day_to: "22:30" }
+  var raised = mine.site_file()
+  if rise is some(db) {
+    with_day.households[0].day_limit_db = 35.0 + F64(db)
+    raised.households[0].limit_db = 35.0 + F64(db)
+  }
+
+  (given, by_day, by_night) = (mine.site_from(with_day), mine.site_from(raised), mine.site())
+  (lines, record) = mine.run_keeper_with(_ => given)
+  expect (lines, record)
+    == twin.run_keeper_with(now => if 15m <= now < 30m { by_day } else { by_night })
+  expect mine.calls == twin.calls
+
+  for entry in record.trim().split_text("\n\n") {
+    limit = if entry.starts_with("2027-03-01 22:15") { 35 + (rise else 0) } else { 35 }
+    verdict = entry.lines().first_where(line => line.starts_with("  {mine.households[0]}: "))
+    expect verdict is some(line)
+      and (line.contains("limit {limit}.0 dB") or line.contains("NOT MEASURED"))
+  }
 }
 
 // Whether the fleet system reported this request in this round.

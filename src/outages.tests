@@ -90,9 +90,9 @@ fn with_script(script: Script, scene: fn()) {
   with_demo_site(scene)
 }
 
-pub fn with_demo_site(scene: fn()) {
+pub fn with_demo_site(tz: Str = main.usual_zone, scene: fn()) {
   site = demo_mine.site_text.replace("http://127.0.0.1:8350", peer_address("devices"))
-  main.with_site(site, demo_mine.table_text, scene)
+  main.with_site(site, demo_mine.table_text, tz, scene)
 }
 
 fn start_keeper() -> HostProcess { start_command(main.arguments) }
