@@ -24,5 +24,17 @@ fn time_of(text: QuarterHour) -> TimeOfDay {
 
 // Whether the quarter hour that `at` is in begins in the day.
 pub fn Day.has(self, at: Moment) -> Bool {
+  claim result == @shows_day(quarter_hour_of(at))
+
   @from <= @local.to_local(at.round_down(1s * period_seconds)).time < @to
+}
+
+// ## Terms for claims
+
+pub spec fn quarter_hour_of(at: Moment) -> Moment { at.round_down(15m) }
+
+pub spec fn Day.shows_day(self, at: Moment) -> Bool {
+  opaque
+  clock = @local.to_local(at).time
+  not (clock < @from) and clock < @to
 }

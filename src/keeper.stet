@@ -69,6 +69,10 @@ pub fn Keeper.step(edit self, mine: Site, poll: Poll, instant: Moment) -> List<R
     has_listened(old self, self, household, poll.readings.get(household.name) else [], now)
   }
 
+  // **One limit (rules 12 and 16).** This quarter hour keeps the limits that the round goes by, for
+  // its entry, and no other's change.
+  claim has_kept_limits(old self, self, mine, now)
+
   // The plan allows for the wind that was just observed.
   claim if poll.wind is some(latest) and now - 2m <= latest.at <= now {
     @winds.to_plan_for().has(latest.wind)

@@ -357,7 +357,7 @@ spec fn readings_before(
 }
 
 pub spec fn others_are_alike(before: Period, after: Period, household: Str) -> Bool {
-  after.start == before.start and every other: Text {
+  after.start == before.start and after.households == before.households and every other: Text {
     other == household or after.tallies.get(other) == before.tallies.get(other)
   }
 }

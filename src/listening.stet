@@ -9,6 +9,9 @@ const meter_life = 30s
 
 fn Keeper.observe_wind(edit self, latest: Observation?, now: Moment) {
   claim adds_no_blame_or_request(old @events, @events)
+  claim if latest is some(seen) and now - 2m <= seen.at <= now {
+    @winds.to_plan_for().has(seen.wind)
+  }
 
   @winds.update(latest, now)
   is_lost = not @winds.is_known()
@@ -161,12 +164,14 @@ fn Keeper.check_machine(
 
 fn Keeper.listen_to_meters(edit self, mine: Site, readings: Map<Text, List<Reading>>, now: Moment) {
   claim adds_no_blame_or_request(old @events, @events)
+  claim keeps_households(old self, self)
   claim keeps_periods(old self, self)
   claim every household in mine.households {
     has_listened(old self, self, household, readings.get(household.name) else [], now)
   }
 
   for index, household in mine.households {
+    invariant keeps_households(old self, self)
     invariant keeps_periods(old self, self) and @ledger.periods.size == (old @ledger).periods.size
     invariant every at, each in mine.households {
       if at < index {
@@ -182,6 +187,7 @@ fn Keeper.listen_to_meters(edit self, mine: Site, readings: Map<Text, List<Readi
 
 fn Keeper.listen(edit self, mine: Site, index: Size, readings: [Reading], now: Moment) {
   claim adds_no_blame_or_request(old @events, @events)
+  claim keeps_households(old self, self)
   claim keeps_periods(old self, self) and @ledger.periods.size == (old @ledger).periods.size
   claim has_listened(old self, self, mine.households[index], readings, now)
   claim every other: Text {

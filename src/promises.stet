@@ -52,7 +52,30 @@ spec fn Keeper.exceeds_target(self, mine: Site, index: Int, rate: Int, now: Mome
   @projection(household, rate, now) > mine.limits(household, now).target * 900
 }
 
+spec fn has_kept_limits(before: Keeper, after: Keeper, mine: Site, now: Moment) -> Bool {
+  every at, period in after.ledger.periods {
+    if ledger.covers(period.start, now) {
+      are_limits_at(period.households, mine, now)
+    } else {
+      before.ledger.periods.get(at)?.households == period.households
+    }
+  }
+}
+
+spec fn are_limits_at(kept: [Watched], mine: Site, now: Moment) -> Bool {
+  opaque
+  kept.size == mine.households.size and every index, household in mine.households {
+    kept[index].name == household.name and kept[index].limit == mine.limits(household, now).limit
+  }
+}
+
 // ## Listening
+
+spec fn keeps_households(before: Keeper, after: Keeper) -> Bool {
+  every at, period in after.ledger.periods {
+    before.ledger.periods.get(at)?.households == period.households
+  }
+}
 
 spec fn keeps_periods(before: Keeper, after: Keeper) -> Bool {
   before.ledger.periods.size <= after.ledger.periods.size

@@ -5,7 +5,7 @@ import sha256
 import system
 import zone { Zone }
 import ./contributions { Contributions }
-import ./day { Day, QuarterHour }
+import ./day { Day, QuarterHour, quarter_hour_of }
 import ./energy { Decibels, Energy, Loudness }
 import ./mode { ByMode }
 import ./tally { Counting }
@@ -131,8 +131,24 @@ fn SiteFile.day(self, local: Zone) -> Day? { Day(try @day_from, try @day_to, loc
 
 // A household's limits in the quarter hour that `at` is in.
 pub fn Site.limits(self, household: Household, at: Moment) -> Limits {
+  claim if @day is some(hours) and hours.shows_day(quarter_hour_of(at)) {
+    result == (household.by_day else household.by_night)
+  }
+
+  // **Never the day's limit at night,** nor for a household that wasn't promised one (rule 17).
+  claim if result != household.by_night {
+    result == household.by_day and @day is some(hours) and hours.shows_day(quarter_hour_of(at))
+  }
+
   if household.by_day is some(higher) and @day is some(hours) and hours.has(at) { return higher }
   household.by_night
+}
+
+// **One limit for each quarter hour (rule 16).**
+pub proof fn Site.has_one_limit(self, household: Household, start: Moment, at: Moment) {
+  require start.micros() >= 0, start.micros() % 900_000_000 == 0
+  require start.micros() <= at.micros() < start.micros() + 900_000_000
+  claim @limits(household, at) == @limits(household, start)
 }
 
 fn household(entry: HouseholdEntry, margin: Decibels, machines_at_most: Energy) -> Household {
