@@ -29,10 +29,12 @@ It exits with 0 when it's stopped, with 2 for a mistake in its options or files,
 | Field | Meaning |
 |-|-|
 | `limit_db` | A household's promised average |
+| `day_limit_db` | An optional limit that takes its place by day, from `limit_db` up to 140. It needs the day's hours |
 | `background_db` | Its level on a quiet night with the mine idle |
 | `mine_only` | Whether only the mine's noise counts there, false by default. It needs a meter that gives `mine_db` |
 | `passing_db` | An optional level that the mine shouldn't be able to reach there. Louder seconds are set aside as passing noise |
 | `production`, `slow_production` | A machine's output at full speed and when slowed (0 by default), as whole numbers in any one unit |
+| `day_from`, `day_to` | The day's hours for the whole site, such as `"07:00"` and `"22:00"`. Give both or neither, each on a quarter hour from 00:00 to 23:45, with `day_from` the earlier |
 | `margin_db` | How far below the limits to aim, 0.5 by default |
 | `comply_seconds` | How long a machine has to respond once the fleet system has taken a request, 30 by default and at most 900 |
 
@@ -50,6 +52,11 @@ It exits with 0 when it's stopped, with 2 for a mistake in its options or files,
 A mode is `full`, `slow` or `stopped`. `mode` is what the machine is doing, and `asked` is the last request that the fleet system took from the keeper. It mustn't show a hold that was made for another reason, or the keeper would release it. If `FLEET_TOKEN` is set, it's sent as a bearer token, and the fleet's address has to be https or on this machine.
 
 [NOTES.md](NOTES.md) has the finer rules.
+
+## Day and night
+A quarter hour is in the day if it begins at or after `day_from` and before `day_to`, in local time. A household with a `day_limit_db` then has that for its limit, with the same margin, and its status lines and verdict give it. Otherwise its limit is `limit_db`.
+
+The keeper goes by the present quarter hour alone. With the hours above, nothing is stood down for the night before 22:00, and the night's holds are released in the usual way from 07:00. `passing_db` isn't checked against the day's limit, so it may be below it.
 
 ## Crickets and cars
 All that a meter hears counts, unless its household has one or both of these settings.
@@ -81,6 +88,10 @@ The claims about a whole round are on `Keeper.step` in [src/keeper.stet](src/kee
 - A period is closed only when it has ended, and becomes one entry. That waits until it has been written, and the state is saved before it is. Unless the disk hangs, one night's file holds up no other.
 - The verdict "within the limit" needs all 900 seconds measured, and "OVER" is given whenever the measured seconds alone break the limit.
 
+*Day and night*
+- A household has one limit throughout a quarter hour. It's the day's just when the household has one and the quarter hour begins in the day's hours. The targets and limits below are those of the round's own quarter hour.
+- A round's decision keeps those limits with its quarter hour, and changes no other's. That the entry gives them, even after a restart, is only tested.
+
 *Standing down and releasing*
 - A projection is the energy so far, plus the background and the table's figures in the worst of the recent winds. The background is never less than `background_db`.
 - After a round, a household is heading over its target only if every machine that it hears is counted as stopped or has been asked to stop.
@@ -105,6 +116,7 @@ The claims about a whole round are on `Keeper.step` in [src/keeper.stet](src/kee
 **Only tested**
 - The conversion from decibels, reading the table, naming the wind, and working out the background from a meter's last minute.
 - Reading `mine_db`, refusing a `passing_db` that's too low, and that a release goes ahead once the noise has passed.
+- Reading and checking the day's hours and `day_limit_db`, and local time as summer time ends. On drawn nights with outages and kills, a day's limit gives the requests and the record that changing `limit_db` on the quarter hour would, and the hours alone change nothing.
 - That an entry goes by the last run's settings. Its lines after the verdict are compared with a plain version, on drawn crickets and cars with late and repeated readings. Making the noise that doesn't count louder changes no request or status line, and with neither setting, `mine_db` changes nothing.
 - That the plan takes the best step each time, and then drops the costliest needless request. It's compared with a plain version.
 - That a hold is lifted once the meters show room, and that in a round with no reports the mildest hold that will do is sent.
