@@ -139,6 +139,20 @@ test "the night's hold is released as the day begins" {
   })
 }
 
+test "a release in the day's last round doesn't cost the night its limit" {
+  // It's held again in the first round that shows it to have sped up.
+  (time_to_obey, held_at) = each((3s, at(22, 0)), (25s, at(22, 0) + 20s))
+  starting_at(at(21, 45), () => {
+    Peers.mine.script.west = [(0s, at(21, 57) + 55s)]
+    Peers.mine.script.time_to_obey = time_to_obey
+    change("site.json", day_limit + `"limit_db": 35`, `"day_limit_db": 37, "limit_db": 31`)
+    _ = run_until(at(22, 16))
+    expect Peers.mine.taken
+      == [dozer(:slow, at(21, 45)), dozer(:full, at(22, 0) - 5s), dozer(:slow, held_at)]
+    expect verdicts("2027-03-02")[1].starts_with("22:00 within the limit.")
+  })
+}
+
 test "the day goes by the clock on the morning that summer time ends" {
   seven = at(10, 0) + 24h * 33  // This is 07:00 on 4 April in Sydney.
   Peers.mine.script = breeze
