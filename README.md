@@ -79,31 +79,36 @@ With either setting, the verdict is followed by those of these lines that apply:
 ## How sure it is
 The claims about a whole round are on `Keeper.step` in [src/keeper.stet](src/keeper.stet). They hold from any state and for any poll, and go by the readings, the table and the fleet system's reports. They don't say that those are true.
 
+Each rule is proved for one round, or one calculation. It's only tested that the keeper runs its rounds on time, sends all that they decide, and puts the right figures into the record, including after a restart. [REVIEWS.md](REVIEWS.md) has the known bugs.
+
+A household's *target* is its limit less `margin_db`. The *plan* is what the keeper wants of each machine, which in an outage can be more than it sends.
+
 **Proved**
 
 *Measuring*
-- A period's measured total is the sum of the energy of its seconds that count. One that's missing or set aside never counts as silence: it has at least the table's figure for the machines as they were seen when it was noted. A gap never lowers the average.
+- A period's measured total is the sum of the energy of its seconds that count.
+- A second that's missing or set aside never counts as silence. Its estimate is at least the average of the measured seconds, and at least the table's figure for the machines as the keeper then saw them. The real noise may have been louder.
 - Each reading in a poll goes to its own second of its own period, if that period is open and the second has passed, and changes no other. A repeated second counts once, and keeps the louder level and the louder `db`.
 - A second that the meter read counts at its level, unless it's one of at most 60 in its period that are above `passing_db`. With neither setting, each counts at its `db`.
-- A period is closed only when it has ended, and becomes one entry. That waits until it has been written, and the state is saved before it is. Unless the disk hangs, one night's file holds up no other.
+- A period is closed only when it has ended, and becomes one entry. The entry is saved in `state.json` first, and is kept until it's in the record. Unless the disk hangs, one night's file holds up no other.
 - The verdict "within the limit" needs all 900 seconds measured, and "OVER" is given whenever the measured seconds alone break the limit.
 
 *Day and night*
-- A household has one limit throughout a quarter hour. It's the day's just when the household has one and the quarter hour begins in the day's hours. The targets and limits below are those of the round's own quarter hour.
-- A round's decision keeps those limits with its quarter hour, and changes no other's. That the entry gives them, even after a restart, is only tested.
+- A household has one limit throughout a quarter hour, unless a restart changes the site file or `TZ` during it. It's the day's just when the household has one and the quarter hour begins in the day's hours. The targets and limits below are those of the round's own quarter hour.
+- A round keeps those limits with its quarter hour for the entry, and changes no other quarter hour's.
 
 *Standing down and releasing*
 - A projection is the energy so far, plus the background and the table's figures in the worst of the recent winds. The background is never less than `background_db`.
-- After a round, a household is heading over its target only if every machine that it hears is counted as stopped or has been asked to stop.
-- No new request could be dropped, or eased from a stop to a slow that hasn't been asked for already, without leaving a household that hears the difference over its target.
+- After a round, a household is heading over its target only if every machine that it hears is counted as stopped, or the plan is to stop it.
+- The keeper plans a new hold only if a household that hears the machine would be over its target without it. It's a stop only if slowing isn't enough, or is in the plan already. This doesn't cover a hold that's sent again, so a machine that was released while it wasn't being reported can be stopped again for nothing.
 - The planner's best step has the most relief per unit of lost production of all that could be asked of any machine.
-- A machine is released only if every household that hears it has a working meter whose latest reading isn't set aside, and is within its limit in this quarter hour and in a whole one at the same rate. That counts the round's other releases, and any earlier one until the machine's next report.
+- A machine is released only if every household that hears it has a working meter whose latest reading isn't set aside, and is projected to stay within its present limit, both in this quarter hour and in a whole one at the same rate. That allows for the round's other releases, and for any earlier one until that machine's next report.
 - With the figures that it's given, the planner keeps no machine waiting that meets the conditions for a release.
 
 *Compliance and outages*
-- A machine is counted on to obey while its reports are from within its time to comply, unless it has obeyed already or the clock was set back. After that it counts as it was last seen, and at full speed once that was 15 seconds ago.
-- A round says "NOT complied" only on a report from a whole time to comply after the request's date, to the microsecond. It does say so when a report shows that of the keeper's request, unless that's the machine's standing already.
-- A request is dated when the fleet system has answered that it took it, or by the first report that shows it. A call that fails dates nothing.
+- A machine is counted on to obey during its time to comply, unless it has obeyed already or the clock was set back. It may be counted on for as long again before that, while the fleet system hasn't taken the request. Otherwise it counts as it was last seen, and at full speed once that was 15 seconds ago.
+- The time to comply starts when the fleet system answers that it took a new hold, or at the first report that shows it. A call that fails doesn't start it. Repeating a hold doesn't start it again, so a machine can be blamed early if the fleet system lost its hold and no report showed that.
+- A round says "NOT complied" only if a report that was asked for after all of that time shows the machine not obeying. It does say so on such a report of the hold in the plan, unless the machine is blamed already.
 - When a machine is reported after 15 seconds with no report, or has a request that was planned since its last one, the plan starts again from what the fleet system has.
 - Only a safe release eases the hold that a report shows, or with no report, one that the keeper still wants and that may have arrived. A hold that the fleet system doesn't show is sent in every round that has reports, unless the machine is released.
 - In a round with no reports, a new hold goes only to a machine that's heard by a household that's heading over at its meter's last five readings that count, or at its forecast if the meter is lost or has none.
@@ -111,7 +116,7 @@ The claims about a whole round are on `Keeper.step` in [src/keeper.stet](src/kee
 
 *The record*
 - Planning a request never writes "was asked", and never makes a machine count as held in the record. A round notes a request as sent only after its call has been made, and as taken only if that call succeeded. A new hold that's noted as sent gets one line, and a repeat none.
-- The runs of passing noise that are worked out for an entry have every second that's set aside, and no other. The total for all noise has every second's `db`. Putting them into the entry is only tested.
+- The runs of passing noise that are worked out for an entry have every second that's set aside, and no other. The total for all noise has every second's `db`.
 
 **Only tested**
 - The conversion from decibels, reading the table, naming the wind, and working out the background from a meter's last minute.
