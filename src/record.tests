@@ -1,5 +1,6 @@
 import ./ledger { Ledger, Reading }
 import ./samples
+import ./site { Site }
 import ./tally { Forecast }
 
 fn usage_of(measured_seconds: Size, measured: Size, estimated: Size) -> Usage {
@@ -65,4 +66,25 @@ test "an entry says what was measured, what was estimated and what was done" {
 test "a night runs from noon to noon" {
   expect entry_at(midnight + each(-12h, 0h, 12h - 15m), none).night == "2027-01-15"
   expect entry_at(midnight + 12h, none).night == "2027-01-16"
+}
+
+test "passing noise that lasts until the clocks change ends when its quarter hour does" {
+  (summer, winter) =
+    (zone.Offset { seconds: 39_600, name: "AEDT" }, zone.Offset { seconds: 36_000, name: "AEST" })
+  local = Zone.from_changes(summer, [(midnight + 15m, winter)])
+  var file = samples.site_file(), open = Ledger()
+  file.households[0].passing_db = 43.0
+  ridge = Site(file, samples.table_text, local).households[0]
+  open.open(midnight, [Watched(ridge, ridge.by_night.limit)])
+  open.advance("Ridge", midnight + 15m, Forecast { machines: 0, background: 1 })
+  open.hear("Ridge", Reading { at: midnight + 899s, loudness: 1_000_000 })
+  finished = Finished {
+    period: open.periods[0],
+    events: [],
+    held: [],
+    held_at: midnight,
+    previous_end: none,
+  }
+
+  expect Entry(finished, local).text.contains("set aside from 00:14:59 to 00:15:00")
 }
