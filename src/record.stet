@@ -1,7 +1,7 @@
 // The community liaison's record, which has a file for each night and an entry for each period.
 import io
 import json { Json }
-import zone { Zone }
+import zone { Offset, Zone }
 import ./disk
 import ./energy { Loudness }
 import ./events { Event }
@@ -58,7 +58,7 @@ fn summary(household: Watched, usage: Usage, noise: OtherNoise?) -> Text {
   "{headline} {average}, {share}, with {usage.missing_seconds} of 900 seconds estimated."
 }
 
-fn describe(noise: OtherNoise, start: Moment, local: Zone) -> List<Text> {
+fn describe(noise: OtherNoise, start: Moment, offset: Offset) -> List<Text> {
   var lines = List<Text>()
   if noise.heard_seconds > 0 {
     average = decibels(noise.heard, noise.heard_seconds)
@@ -70,8 +70,8 @@ fn describe(noise: OtherNoise, start: Moment, local: Zone) -> List<Text> {
   }
 
   for run in noise.set_aside {
-    from = local.format("%H:%M:%S", start + 1s * run.from)
-    to = local.format("%H:%M:%S", start + 1s * run.to)
+    from = offset.format("%H:%M:%S", start + 1s * run.from)
+    to = offset.format("%H:%M:%S", start + 1s * run.to)
     highest = decibels(run.highest, 1)
     lines.push("passing noise was set aside from {from} to {to}, at up to {highest}.")
   }
@@ -93,8 +93,11 @@ pub data Entry is Json { night: Text, text: Text }
 
 pub fn Entry.new(finished: Finished, local: Zone) -> Entry {
   period = finished.period
+
+  // The clocks may change just as the period ends.
+  offset = local.offset_at(period.start)
   var lines: List<Text> = [
-    "{local.format("%Y-%m-%d %H:%M", period.start)} to {local.format("%H:%M (UTC%z)", period.end())}",
+    "{offset.format("%Y-%m-%d %H:%M", period.start)} to {offset.format("%H:%M (UTC%z)", period.end())}",
   ]
   if finished.previous_end is some(end) and end != period.start {
     since = local.format("%Y-%m-%d %H:%M", end)
@@ -112,7 +115,7 @@ pub fn Entry.new(finished: Finished, local: Zone) -> Entry {
     noise = household.other_noise(heard)
     lines.push(summary(household, household.usage(heard), noise))
     if noise is some(other) {
-      lines += describe(other, period.start, local).map(line => "{household.name}: {line}")
+      lines += describe(other, period.start, offset).map(line => "{household.name}: {line}")
     }
   }
 
