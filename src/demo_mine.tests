@@ -16,6 +16,7 @@ pub data Script {
   west: Spells = [],  // it's calm otherwise
   no_reports: Spells = [],
   no_requests: Spells = [],
+  meter_out: Spells = [],  // Ridge Farm's, which has all its readings when it's back
   has_bus: Bool = false,  // one that isn't in the site file, and is reported even when no other is
   time_to_obey: Duration = 3s,
   is_dozer_deaf: Bool = false,
@@ -47,6 +48,10 @@ pub data Taken { at: Duration, machine: Text, mode: Mode }
 pub data DemoMine { script: Script = Script {}, taken: List<Taken> = [], refused: List<Taken> = [] }
 
 pub fn DemoMine.is_west(self, at: Duration) -> Bool { is_during(@script.west, at) }
+
+pub fn DemoMine.is_out(self, meter: Int, at: Duration) -> Bool {
+  meter == 0 and is_during(@script.meter_out, at)
+}
 
 // Returns whether the fleet system took the request.
 pub fn DemoMine.request(edit self, machine: Str, mode: Mode, at: Duration) -> Bool {

@@ -24,6 +24,7 @@ pub Devices is Peers {
     match request.route {
       ["GET", "meters", meter, "levels"] => {
         household = meter.to_int() else panic("meters are numbered")
+        if @mine.is_out(household, now) { return FakeResponse { status: 503 } }
         levels = levels_response(request, at => {
           (@mine.decibels(household, at), @mine.sound(household, at)?.mine_db)
         })
