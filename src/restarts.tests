@@ -1,5 +1,5 @@
 // These run the real main at the demo's mine, and restart it while seconds are missing.
-import server/scenarios { Peers }
+import server/scenarios { Peers, start_command }
 import ./demo_mine { Script, Sound }
 import ./main
 import ./outages { Devices, events_until, wait_until, with_demo_site }
@@ -41,5 +41,33 @@ test "one with none missing is written at the stop" {
     // The noise was heard in time to stop the machines, so the last minute is quieter.
     expect verdict("22:00")
       == "OVER the limit. Average 36.4 dB, limit 35.0 dB, 140% of the allowance."
+  })
+}
+
+type Rounds = Int where 1 <= it <= 12
+data Run { rounds: Rounds, is_killed: Bool, pause: Rounds }
+type Runs = List<Run> where 1 <= it.size <= 3
+
+test "however runs end, an entry has every reading that came by its deadline" (
+  runs: Runs,
+  out_before: Rounds,
+  back_after: Rounds,
+) {
+  set_time_limit(120s)
+  meter_out: demo_mine.Spells = [(15m - 5s * out_before, 15m + 5s * back_after)]
+  Peers.mine.script = Script { ridge_db: 36.0, meter_out }
+  with_demo_site(() => {
+    var now = 14m + 50s
+    for run in runs {
+      wait_until(now)
+      keeper = start_command(main.arguments)
+      wait_until(now + 5s * run.rounds + 0.5s)
+      if run.is_killed { keeper.signal(:kill) } else { main.stop(keeper) }
+      now += 5s * (run.rounds + run.pause)
+    }
+
+    run_between(now, max(now, 16m))
+    expect verdict("22:00")
+      == "OVER the limit. Average 36.0 dB, limit 35.0 dB, 126% of the allowance."
   })
 }
