@@ -22,6 +22,7 @@
 15. A site with neither `mine_only` nor `passing_db` gets the requests and the record that it would if they didn't exist, whatever `mine_db` its meters give.
 16. Each quarter hour has one limit for my household, and its entry gives that one, whenever it's written.
 17. A site with no `day_limit_db` gets the requests and the record that it would if there were no day's limits, whether or not it has the day's hours.
+18. Stopping the keeper loses no reading that killing it would have kept.
 
 ## Other rules
 **Measuring**
@@ -71,7 +72,7 @@
 - The first round with no report of any of the site's machines gets a line, and so does the next with one. A restart repeats neither.
 - A period with missing seconds is "estimated" to be within or over, unless its measured seconds alone are over. With no readings it's "NOT MEASURED. The meter gave no readings.", and with only ones that are set aside, "NOT MEASURED. Every reading was set aside."
 - With either setting, a verdict is followed by the average of `db`, the number of seconds with no reading of the mine alone, and each run of seconds that's set aside when the entry is written. A line with nothing to tell is left out.
-- The period in which the keeper is stopped is recorded by its next run. Periods in which it never ran get one line that says so.
+- The period in which the keeper is stopped is recorded by its next run. So is one whose missing seconds it was still asking for, while one with none missing is written at the stop. Periods in which it never ran get one line that says so.
 - An entry goes by the households, limits and settings of the last run that watched any of its quarter hour, for all its seconds. A state.json from before households were saved takes the next run's, without their settings or their day's limits. Planning always goes by the present run's.
 - A later run still asks for that quarter hour's missing seconds, unless the household is gone or its meter has another address, which makes it another meter. The rest are estimated from the household's last forecast before the stop, if it had one.
 - If the clock is set back, a quarter hour that comes again is recorded again, with a line that says why.

@@ -17,7 +17,7 @@ pub data Script {
   no_reports: Spells = [],
   no_requests: Spells = [],
   meter_out: Spells = [],  // Ridge Farm's, which has all its readings when it's back
-  has_bus: Bool = false,  // one that isn't in the site file, and is reported even when no other is
+  has_bus: Bool = false,   // one that isn't in the site file, and is reported even when no other is
   time_to_obey: Duration = 3s,
   is_dozer_deaf: Bool = false,
   dozer_resumes_at: Duration? = none,  // when it goes back to full speed by itself

@@ -38,6 +38,16 @@ const not_begun = Tally()
 
 pub fn Period.tally(self, household: Str) -> read Tally { @tallies.get(household) else not_begun }
 
+fn Period.awaits_readings(self) -> Bool {
+  claim result == not has_every_reading(self)
+
+  @households.any(household => {
+    seconds = @tally(household.name).seconds
+    has_gap = seconds.size < period_seconds or seconds.any(second => second.heard is none)
+    has_gap and not household.is_settled()
+  })
+}
+
 fn Period.hear(edit self, household: Str, reading: Reading) {
   claim @start == old @start
   claim has_heard(old self, self, household, reading)
@@ -244,6 +254,17 @@ pub fn Ledger.is_latest_set_aside(self, household: Str, counting: Counting, now:
   @measured_until(household, counting, now) != read_until
 }
 
+// Returns `now`, or the start of the first period that more readings could change, if that's
+// earlier.
+pub fn Ledger.complete_until(self, now: Moment) -> Moment {
+  claim result <= now
+  claim every period in @periods { has_every_reading(period) or result <= period.start }
+
+  waiting =
+    @periods.filter_map(period => if period.awaits_readings() { period.start } else { none })
+  min(now, waiting.min() else now)
+}
+
 // Removes and returns the earliest period that ended by this time.
 pub fn Ledger.close_earliest(edit self, ended_by: Moment) -> Period? {
   // **Handed over once.** A period leaves just as it was, only when it has ended, and the others
@@ -271,6 +292,15 @@ pub spec fn covers(start: Moment, at: Moment) -> Bool {
 
 pub spec fn seconds_of(period: Period, household: Str) -> [Second] {
   if period.tallies.get(household) is some(tally) { tally.seconds } else { [] }
+}
+
+// Each meter that's still in the site file has given all 900 seconds.
+pub spec fn has_every_reading(period: Period) -> Bool {
+  every household in period.households {
+    seconds = seconds_of(period, household.name)
+    household.is_settled()
+      or (seconds.size == 900 and every second in seconds { second.heard is not none })
+  }
 }
 
 // A household's seconds in the period that `now` is in.

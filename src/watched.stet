@@ -33,6 +33,8 @@ pub fn Watched.new(household: Household, limit: Loudness) -> Watched {
 
 pub fn Watched.without_settings(self) -> Watched { Watched { ..self, counting: all_noise } }
 
+pub fn Watched.is_settled(self) -> Bool { @remainder is some(:settled(_)) }
+
 // Call this when another run begins, for the households in `next`. There's no `last_forecast` if
 // the household has never had a round.
 pub fn Watched.leave_off(edit self, so_far: Tally, last_forecast: Forecast?, next: [Watched]) {

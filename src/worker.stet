@@ -136,13 +136,21 @@ fn Worker.problem_storing(edit self) -> Text? {
   none
 }
 
-// A period that has ended isn't left waiting for late readings, since the next run may be hours
-// off.
+// The next run may be hours off, so a period that has ended is left to it only if it has seconds to
+// ask for.
 fn Worker.shut_down(edit self, given: Setup) {
+  // **A stop loses no reading (rule 18).**
+  claim before State.finish_periods(saved, _, _, ended_by) {
+    every period in saved.keeper.ledger.periods {
+      ended_by <= period.start or ledger.has_every_reading(period)
+    }
+  }
+
   earlier_events = @state.keeper.events.size
   @state.keeper.stop(given.mine, whole_second())
   @print(@lines_since(earlier_events, given))
-  @state.finish_periods(given.mine, given.local, @state.keeper.watched_until)
+  complete_until = @state.keeper.ledger.complete_until(@state.keeper.watched_until)
+  @state.finish_periods(given.mine, given.local, complete_until)
   held = @state.keeper.held(given.mine)
   if not held.is_empty() { @print(["Still held: {held.join(", ")}."]) }
   @state.store(@folder)
