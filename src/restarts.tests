@@ -1,9 +1,9 @@
 // These run the real main at the demo's mine, and restart it while seconds are missing.
-import server/scenarios { Peers, start_command }
+import server/scenarios { Peers, read_file, start_command }
 import ./demo_mine { Script, Sound }
 import ./main
 import ./outages { Devices, events_until, wait_until, with_demo_site }
-import ./site_changes { entry }
+import ./site_changes { change }
 
 with scenarios, Peers = Devices {}
 
@@ -15,8 +15,9 @@ fn run_between(from: Duration, until: Duration) {
 
 // Returns Ridge Farm's verdict in the one entry for this quarter hour.
 fn verdict(begins: Str) -> Text {
-  expect main.the_record().count("{begins} to ") == 1
-  (entry(begins).cut_text("Ridge Farm: ").1 else panic("it has a line")).cut('\n').0
+  record = read_file("records/night-of-{begins.cut(' ').0}.txt") else ""
+  [_, entry] = record.split_text("{begins} to ") else panic("it's recorded once")
+  (entry.cut_text("Ridge Farm: ").1 else panic("it has a line")).cut('\n').0
 }
 
 // ## A stop while late readings may still come
@@ -28,7 +29,7 @@ test "an entry whose seconds are still being asked for is left to the next run" 
   with_demo_site(() => {
     run_between(0s, 15m + 5s)
     run_between(each(15m + 10s, 20m), 20m)
-    expect verdict("22:00")
+    expect verdict("2027-03-01 22:00")
       == "OVER the limit. Average 36.5 dB, limit 35.0 dB, 143% of the allowance."
   })
 }
@@ -39,7 +40,7 @@ test "one with none missing is written at the stop" {
     run_between(0s, 15m + 5s)
 
     // The noise was heard in time to stop the machines, so the last minute is quieter.
-    expect verdict("22:00")
+    expect verdict("2027-03-01 22:00")
       == "OVER the limit. Average 36.4 dB, limit 35.0 dB, 140% of the allowance."
   })
 }
@@ -67,7 +68,73 @@ test "however runs end, an entry has every reading that came by its deadline" (
     }
 
     run_between(now, max(now, 16m))
-    expect verdict("22:00")
+    expect verdict("2027-03-01 22:00")
       == "OVER the limit. Average 36.0 dB, limit 35.0 dB, 126% of the allowance."
+  })
+}
+
+// ## An earlier run's background
+
+// The birds are within the day's limit.
+fn with_birds(script: Script, scene: fn()) {
+  Peers.mine.script = Script { ..script, has_tenths: true }
+  with_demo_site(() => {
+    change("site.json", `"households"`, `"day_from": "07:00", "day_to": "22:00", "households"`)
+    change("site.json", `"limit_db": 35`, `"day_limit_db": 55, "limit_db": 35`)
+    if script.sounds.any(sound => sound.db > 56.0) {
+      change("site.json", `"limit_db": 35`, `"passing_db": 56, "limit_db": 35`)
+    }
+
+    scene()
+  })
+}
+
+// This is 22:00 on the next day.
+const night = 24h
+
+fn estimated(seconds: Int) -> Text {
+  "estimated to be within the limit. Average 32.2 dB, limit 35.0 dB, 53% of the allowance, with {seconds} of 900 seconds estimated."
+}
+
+test "birds that an earlier run heard stop nothing, and aren't in the night's estimates" {
+  (birds_from, birds_last, run_from, db) = each(
+    (night - 15h, 1h, night - 15h, 0.0),
+    (night - 15h, 1h, night - 15h, 60.0),
+    (night - 15m, 11m, night - 10m, 0.0),
+  )
+  birds = Sound { db: 52.0, from: birds_from, lasts: birds_last }
+  with_birds(Script { sounds: [birds, Sound { db, from: night + 1m, lasts: 20s }] }, () => {
+    run_between(run_from, run_from + 5m)
+    run_between(night + 3m, night + 16m)
+    expect Peers.mine.taken.is_empty() and verdict("2027-03-02 22:00") == estimated(20)
+  })
+}
+
+test "nor do they stop anything as the night begins, before it has any readings" {
+  with_birds(Script { sounds: [Sound { db: 52.0, from: night - 15h }] }, () => {
+    run_between(night - 15h, night - 15h + 5m)
+    run_between(night, night + 10s)
+    expect Peers.mine.taken.is_empty()
+  })
+}
+
+test "the earlier run's own quarter hour is still estimated from them" {
+  sounds: List<Sound> = [
+    Sound { db: 52.0, from: night - 11m, lasts: 1m },
+    Sound { db: 0.0, from: night - 10m, lasts: 2m },
+  ]
+  with_birds(Script { sounds }, () => {
+    run_between(night - 11m, night - 10m)
+    run_between(night + each(-5m, 3m, 6m), night + 6m)
+    expect verdict("2027-03-02 21:45").contains("Average 45.2 dB")
+  })
+}
+
+test "while the meter is out, the last background protects a household after a break under 15 minutes" {
+  (pause, requests) = each((15m - 1s, 2), (15m, 0))
+  with_birds(Script { ridge_db: 52.0, meter_out: [(night - 4m, night + 1h)] }, () => {
+    run_between(night - 6m, night - 5m)
+    run_between(night - 5m + pause, night - 5m + pause)
+    expect Peers.mine.taken.size == requests
   })
 }
