@@ -138,3 +138,43 @@ test "while the meter is out, the last background protects a household after a b
     expect Peers.mine.taken.size == requests
   })
 }
+
+type Minutes = Int where 2 <= it <= 40
+type Second = Int where 0 <= it <= 840
+type Gap = Int where 1 <= it <= 60
+type Outage = Int where 0 <= it <= 60
+
+// The fleet system refuses every request, so the night is at 32.2 dB whatever the keeper makes of
+// it.
+test "whatever an earlier run heard, a later quarter hour is estimated from its own time" (
+  ends_before: Minutes,
+  resumes: Second,
+  gap_from: Second,
+  gap: Gap,
+  is_set_aside: Bool,
+  outage: Outage,
+  restarts_after: Gap,
+) {
+  set_time_limit(120s)
+  (ended, resumed) = (night - 1m * ends_before, night + 1s * resumes)
+  script = Script {
+    sounds: [
+      Sound { db: 52.0, from: ended - 1m, lasts: min(1m * ends_before, 20m) },
+      Sound {
+        db: if is_set_aside { 60.0 } else { 0.0 },
+        from: night + 1s * gap_from,
+        lasts: 1s * gap,
+      },
+    ],
+    meter_out: [(resumed, resumed + 1s * outage)],
+    no_requests: [(night, night + 1h)],
+  }
+
+  with_birds(script, () => {
+    run_between(ended - 5s, ended)
+    run_between(resumed, resumed + 1s * restarts_after)
+    run_between(resumed + 1s * (restarts_after + 1), night + 16m + 5s)
+    expect verdict("2027-03-02 22:00") == estimated(gap)
+    if outage == 0 or resumed - ended >= 15m { expect Peers.mine.refused.is_empty() }
+  })
+}
