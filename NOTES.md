@@ -37,6 +37,7 @@
 - A second that's reported twice keeps the louder level and the louder `db`, and has a reading of the mine alone only if that's the level that's kept. One whose `db` is 0 or less, above 140 or unreadable is missing.
 - A missing second counts as the table's figure plus the background, or as the period's measured average if that's louder. It keeps the background from when it passed, even if a setting is changed later in its quarter hour.
 - The background is what the meter heard beyond the table's figure, in the minute up to its latest reading that isn't set aside, and never less than `background_db`. It stays as it is while the meter is lost, unless the household's settings change.
+- In a quarter hour that an earlier run didn't watch, that run's background stands in only until the meter gives a newer reading that counts. The seconds that had it then get the new background. After a break of 15 minutes or more, or a run without the household, it isn't used there at all. Nor does a reading that comes 15 minutes late set the background.
 - Missing seconds are asked for again until a minute after their period ends. A reading that comes later isn't counted.
 - A wind below 0.5 m/s is calm. Each machine counts at its loudest in the winds of the last two minutes, or in any wind if there were none.
 - A device has four seconds to answer. A meter with no reading for 30 seconds is lost.

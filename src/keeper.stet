@@ -2,7 +2,7 @@
 import json { Json }
 import ./account { Account, is_borne_out }
 import ./events { Event, Happening }
-import ./ledger { Ledger, Reading, Span, has_counted, others_are_alike, seconds_of }
+import ./ledger { Ledger, Reading, Span, has_counted, others_are_alike, period_length, seconds_of }
 import ./mode { Mode, louder, quieter }
 import ./outlook { Outlook, level_in, rate_of }
 import ./record { Finished }
@@ -39,6 +39,7 @@ pub type Keeper {
   standings: Map<Text, Standing> = Map(),
   held_for: Map<Text, List<Text>> = Map(),  // the households that each machine's hold would help
   forecasts: Map<Text, Forecast> = Map(),
+  inherited_from: Map<Text, Moment> = Map(),  // where an earlier run's background is standing in
   lost_meters: Set<Text> = Set(),
   gone_machines: Set<Text> = Set(),  // those that this run found to be missing from the site file
   is_wind_lost: Bool = false,

@@ -2,7 +2,8 @@
 import json { Json }
 import ./energy { Loudness }
 import ./tally {
-  Counted, Counting, Forecast, Second, Tally, counted_in, is_set_aside, period_seconds,
+  Counted, Counting, Forecast, Second, Tally, counted_in, differ_only_in_background, is_set_aside,
+  period_seconds,
 }
 import ./watched { Watched }
 
@@ -46,6 +47,12 @@ fn Period.awaits_readings(self) -> Bool {
     has_gap = seconds.size < period_seconds or seconds.any(second => second.heard is none)
     has_gap and not household.is_settled()
   })
+}
+
+fn Period.set_background(edit self, household: Str, background: Loudness) {
+  claim has_same_readings(old self, self, household)
+
+  if edit @tallies.get(household) is some(tally) { tally.set_background(background) }
 }
 
 fn Period.hear(edit self, household: Str, reading: Reading) {
@@ -164,6 +171,16 @@ pub fn Ledger.advance(edit self, household: Str, now: Moment, forecast: Forecast
     if now < period.start { continue }  // The clock has been set back.
     elapsed = min((now - period.start) / 1s, period_seconds)
     period.tallies.get_or_insert(household, Tally()).advance(elapsed, forecast)
+  }
+}
+
+// Gives this background to each second of the periods that begin in this span.
+pub fn Ledger.set_background(edit self, household: Str, span: Span, background: Loudness) {
+  claim @periods.size == (old @periods).size
+  claim every i, period in @periods { has_same_readings((old @periods)[i], period, household) }
+
+  for edit period in @periods {
+    if span.from <= period.start < span.to { period.set_background(household, background) }
   }
 }
 
@@ -390,6 +407,11 @@ pub spec fn others_are_alike(before: Period, after: Period, household: Str) -> B
   after.start == before.start and after.households == before.households and every other: Text {
     other == household or after.tallies.get(other) == before.tallies.get(other)
   }
+}
+
+spec fn has_same_readings(before: Period, after: Period, household: Str) -> Bool {
+  others_are_alike(before, after, household)
+    and differ_only_in_background(seconds_of(before, household), seconds_of(after, household))
 }
 
 // The second that the reading is in has the louder of it and what it had. No other has changed.

@@ -4,6 +4,9 @@ part of keeper
 // The noise that the table doesn't explain is averaged over this long.
 const background_window = 1m
 
+// Neither an earlier run nor a reading says anything of the background once it's this old.
+const background_life = 15m
+
 // A meter is lost when it has no reading this recent.
 const meter_life = 30s
 
@@ -236,6 +239,10 @@ fn Keeper.listen(edit self, mine: Site, index: Size, readings: [Reading], now: M
   unexplained = if has_news { @unexplained_lately(household, now) } else { none }
   background = max(unexplained else previous.background, household.background)
   @forecasts[name] = Forecast { machines, background }
+  if unexplained is not none and @inherited_from.swap_remove(name) is some(from) {
+    @ledger.set_background(name, Span { from, to: now }, background)
+  }
+
   @check_meter(name, now)
 }
 
@@ -249,7 +256,24 @@ fn Keeper.progress(self, household: Household, now: Moment) -> (Moment?, Int) {
 // What the meter heard beyond the table's figure, in the minute up to its latest level that counts.
 fn Keeper.unexplained_lately(self, household: Household, now: Moment) -> Int? {
   end = try @ledger.measured_until(household.name, household.counting, now)
+  if now - end >= background_life { return none }
   @recent_average(household, end, second => (second.level else 0) - second.forecast.machines)
+}
+
+// Call this as a run begins. In the quarter hours that the last one didn't watch, its backgrounds
+// only stand in until the meters give newer readings.
+fn Keeper.inherit_forecasts(edit self, mine: Site, now: Moment) {
+  if now - @watched_until >= background_life { @forecasts.clear() }
+
+  // One that was kept for a household that's gone could be any age when it's put back.
+  @forecasts.retain((name, _) => mine.households.any(household => household.name == name))
+
+  begun = now.round_down(period_length)
+  is_watched = @watched_until.round_down(period_length) == begun
+  @inherited_from = Map.of(@forecasts.keys(), name => {
+    was_standing_in = @inherited_from.get(name) is some(from) and from <= begun
+    (name, if is_watched and not was_standing_in { begun + period_length } else { begun })
+  })
 }
 
 // Call this when a household's settings have changed, since its background went by the old ones.

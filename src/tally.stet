@@ -89,6 +89,12 @@ pub fn Tally.forecast_rest(edit self, offset: Size, forecast: Forecast) {
   for at in offset..period_seconds { @seconds[at].forecast = forecast }
 }
 
+pub fn Tally.set_background(edit self, background: Loudness) {
+  claim differ_only_in_background(old @seconds, @seconds)
+
+  for edit second in @seconds { second.forecast.background = background }
+}
+
 pub fn Tally.seconds_left(self) -> Size { period_seconds - @seconds.size }
 
 // Whether so many seconds are above the passing level that none is set aside.
@@ -203,6 +209,13 @@ pub fn Tally.usage(self, counting: Counting) -> Usage {
 proof fn gaps_keep_the_average(measured: Int, heard: Int, estimated: Int, missed: Int, level: Int) {
   require heard >= 0, missed >= 0, level * heard >= measured, estimated >= level * missed
   claim estimated * heard >= measured * missed
+}
+
+pub spec fn differ_only_in_background(before: [Second], after: [Second]) -> Bool {
+  after.size == before.size and every at, second in after {
+    (second.heard, second.mine, second.forecast.machines)
+      == (before[at].heard, before[at].mine, before[at].forecast.machines)
+  }
 }
 
 spec fn forecast_if_missing(second: Counted) -> Int {

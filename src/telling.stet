@@ -13,6 +13,8 @@ pub fn Keeper.start(edit self, mine: Site, now: Moment) {
     if household.counting != before { @redo_background(household, now) }
   }
 
+  @inherit_forecasts(mine, now)
+
   // An older keeper's state has no accounts.
   for name, held in @standings { _ = @accounts.get_or_insert(name, held.to_account()) }
 
