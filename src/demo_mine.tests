@@ -26,6 +26,8 @@ pub data Script {
   has_tenths: Bool = false,            // the meters round to a tenth of a decibel
   tick: Duration = 1s,                 // the devices round times down to this
   meter_delay: Duration = 0s,          // how long each takes to answer
+  reading_delay: Duration = 0s,        // and how much longer for each reading that it's asked for
+  has_queues: Bool = false,            // each answers one call at a time, even if it has been dropped
   report_delay: Duration = 0s,
   request_delay: Duration = 0s,
 }

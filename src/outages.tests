@@ -15,7 +15,7 @@ with scenarios
 const start = Moment.from_seconds(1_803_891_600)
 
 // `polls` has the time of each report of the site's machines.
-pub shared type Devices { pub mine: DemoMine = DemoMine {}, pub polls: List<Duration> = [] }
+pub shared type Devices { pub mine: DemoMine = DemoMine {}, pub polls: List<Duration> = [], pub busy_until: [Duration; 2] = [0s; 2] }
 
 pub Devices is Peers {
   fn respond(edit self, request: PeerRequest) -> FakeResponse {
@@ -29,7 +29,11 @@ pub Devices is Peers {
           (@mine.decibels(household, at), @mine.sound(household, at)?.mine_db)
         })
 
-        after(script.meter_delay, levels)
+        asked_for = main.second_in(request, "to") - main.second_in(request, "from")
+        arrived = request.at - start
+        begins = if script.has_queues { max(arrived, @busy_until[household]) } else { arrived }
+        @busy_until[household] = begins + script.reading_delay * asked_for
+        after(@busy_until[household] - arrived + script.meter_delay, levels)
       }
       ["GET", "station", "wind"] => wind_response(request, @mine.is_west(now))
       ["GET", "machines"] => {
@@ -69,7 +73,9 @@ pub fn levels_response(
     readings.push(reading.finish())
   }
 
-  FakeResponse { body: json.object().raw_list("readings", readings).finish() }
+  // A NaN is written as Python does, though that isn't JSON.
+  body = json.object().raw_list("readings", readings).finish()
+  FakeResponse { body: body.replace(`"db":null`, `"db":NaN`) }
 }
 
 pub fn wind_response(request: PeerRequest, is_west: Bool) -> FakeResponse {
