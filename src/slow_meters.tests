@@ -1,5 +1,6 @@
 // These run the real main at the demo's mine, with meters that are slow or have holes in their
 // readings.
+import random
 import server/scenarios { Peers }
 import ./demo_mine { Script, Sound }
 import ./outages { Devices, events_until, taken, wait_until, with_demo_site }
@@ -7,6 +8,7 @@ import ./site_changes { entry }
 
 with scenarios, Peers = Devices {}
 
+const nan = F64(-1).sqrt()
 const noise = Sound { db: 42.0, from: 10m, lasts: 3m }
 const over = "Ridge Farm: OVER the limit. Average 36.3 dB, limit 35.0 dB, 137% of the allowance"
 
@@ -21,7 +23,7 @@ fn entry_after_noise(script: Script, begins: Duration) -> Text {
 }
 
 test "one second that's 0 on a slow link, or NaN on a fast one, costs no others" {
-  (db, reading_delay) = each((0.0, 10ms), (F64(-1).sqrt(), 0s))
+  (db, reading_delay) = each((0.0, 10ms), (nan, 0s))
   with_demo_site(() => {
     script = Script { sounds: [Sound { db, from: 30s, lasts: 1s }], reading_delay }
     expect entry_after_noise(script, 0s).contains("{over}, with 1 of 900 seconds estimated.")
@@ -43,5 +45,54 @@ test "so does a run that begins after that quarter hour's deadline" {
     wait_until(29m)
     _ = events_until(30m)
     expect entry("22:00").contains("Ridge Farm: within the limit.")
+  })
+}
+
+type ShortDelay = Int where 0 <= it <= 10  // These are in milliseconds.
+type LongDelay = Int where 0 <= it <= 50
+type Lag = Int where 0 <= it <= 3900
+type Link = queued(ShortDelay) | per_reading(LongDelay) | per_call(Lag)
+
+fn Link.script(self) -> Script {
+  match self {
+    :queued(ms) => Script { reading_delay: 1ms * ms, has_queues: true }
+    :per_reading(ms) => Script { reading_delay: 1ms * ms }
+    :per_call(ms) => Script { meter_delay: 1ms * ms }
+  }
+}
+
+// The bang takes the whole allowance, and ends as a round begins.
+test "whatever is missing before them, new readings count at once, and older ones by the deadline" (
+  link: Link,
+  seed: u32,
+) {
+  set_time_limit(120s)
+  var rng = random.new(seed), script = link.script()
+  holes = Set.of(List.filled_by(rng.below(60), _ => rng.below(840)))
+  for second in holes {
+    script.sounds.push(Sound {
+      db: if rng.chance(0.1) { nan } else { 0.0 },
+      from: 1s * second,
+      lasts: 1s,
+    })
+  }
+
+  begins = 14m - 5s * rng.below(12)
+  script.meter_out = [(begins + 5s * rng.below(6), 14m)]
+  bang_ends = 14m + 5s * rng.between(1, 6)
+  script.sounds.push(Sound { db: 70.0, from: bang_ends - 1s, lasts: 1s })
+  Peers.mine.script = script
+  with_demo_site(() => {
+    wait_until(begins)
+    _ = events_until(16m + 4.5s)
+    expect Peers.mine.request_at("Dozer 1", bang_ends + 4s).mode is :stopped
+
+    ending = if holes.is_empty() {
+      "allowance."
+    } else {
+      "with {holes.size} of 900 seconds estimated."
+    }
+
+    expect entry("22:00").lines()[1].ends_with(ending)
   })
 }
