@@ -23,6 +23,7 @@
 16. Each quarter hour has one limit for my household, and its entry gives that one, whenever it's written.
 17. A site with no `day_limit_db` gets the requests and the record that it would if there were no day's limits, whether or not it has the day's hours.
 18. Stopping the keeper loses no reading that killing it would have kept.
+19. A gap in my meter's earlier readings never hides its new ones.
 
 ## Other rules
 **Measuring**
@@ -38,7 +39,9 @@
 - A missing second counts as the table's figure plus the background, or as the period's measured average if that's louder. It keeps the background from when it passed, even if a setting is changed later in its quarter hour.
 - The background is what the meter heard beyond the table's figure, in the minute up to its latest reading that isn't set aside, and never less than `background_db`. It stays as it is while the meter is lost, unless the household's settings change.
 - In a quarter hour that an earlier run didn't watch, that run's background stands in only until the meter gives a newer reading that counts. The seconds that had it then get the new background. After a break of 15 minutes or more, or a run without the household, it isn't used there at all. Nor does a reading that comes 15 minutes late set the background.
-- Missing seconds are asked for again until a minute after their period ends. A reading that comes later isn't counted.
+- Missing seconds are asked for again until a minute after their period ends. A reading that comes later isn't counted. But if a meter then gives some of them and fails other calls, as a slow one does after a restart, the entry waits another round.
+- A round's five new seconds are asked for first, in a call of their own. Older ones are asked for a minute to a call, with up to six calls to a meter at once. Those that it hasn't time for take turns in later rounds.
+- A bare `NaN` or `Infinity` is unreadable, and costs only its own figure.
 - A wind below 0.5 m/s is calm. Each machine counts at its loudest in the winds of the last two minutes, or in any wind if there were none.
 - A device has four seconds to answer. A meter with no reading for 30 seconds is lost.
 

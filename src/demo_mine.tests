@@ -21,13 +21,13 @@ pub data Script {
   time_to_obey: Duration = 3s,
   is_dozer_deaf: Bool = false,
   dozer_resumes_at: Duration? = none,  // when it goes back to full speed by itself
-  ridge_db: F64? = none,               // what Ridge Farm's meter reads, whatever the machines do
-  sounds: List<Sound> = [],            // these come before that, and the last of them wins
-  has_tenths: Bool = false,            // the meters round to a tenth of a decibel
-  tick: Duration = 1s,                 // the devices round times down to this
-  meter_delay: Duration = 0s,          // how long each takes to answer
-  reading_delay: Duration = 0s,        // and how much longer for each reading that it's asked for
-  has_queues: Bool = false,            // each answers one call at a time, even if it has been dropped
+  ridge_db: F64? = none,  // what Ridge Farm's meter reads, whatever the machines do
+  sounds: List<Sound> = [],  // these come before that, and the last of them wins
+  has_tenths: Bool = false,  // the meters round to a tenth of a decibel
+  tick: Duration = 1s,  // the devices round times down to this
+  meter_delay: Duration = 0s,  // how long each takes to answer
+  reading_delay: Duration = 0s,  // and how much longer for each reading that it's asked for
+  has_queues: Bool = false,  // each answers one call at a time, even if it has been dropped
   report_delay: Duration = 0s,
   request_delay: Duration = 0s,
 }

@@ -9,7 +9,7 @@ import ./mode { Mode }
 import ./wind { Degrees, MetersPerSecond, Observation }
 
 // Nothing is retried, since the next round asks again.
-const time_limit = 4s
+pub const time_limit = 4s
 
 pub type Meter { api: web.Client }
 
@@ -25,7 +25,15 @@ data Level is Json { at: Moment, db: Decibels }
 data MinePart is Json { mine_db: Decibels }
 
 pub fn Meter.readings(self, span: Span) -> List<Reading> {
-  levels = @api.get_json<Levels>("/levels?from={span.from}&to={span.to}")
+  var response =
+    @api.request("/levels?from={span.from}&to={span.to}", web.Request { decompress: true })
+
+  // These aren't JSON, but Python writes them, and one would make the whole answer unreadable.
+  for word in ["NaN", "-Infinity", "Infinity"] {
+    response.body = response.body.replace(word, "null")
+  }
+
+  levels = response.parse_json<Levels>()
   levels.readings.filter_map(item => read_level(item.text()))
 }
 

@@ -1,7 +1,7 @@
 import web
 
 test "a reading that's null, zero, out of range or malformed is missing, and the rest count" {
-  bad = each("null", "0", "-999", "141", `"loud"`)
+  bad = each("null", "0", "-999", "141", `"loud"`, "NaN", `"NaN"`, "Infinity", "-Infinity")
   body = `
     {"readings": [
       {"at": "2027-01-15T08:00:00Z", "db": BAD},
@@ -35,7 +35,7 @@ test "the mine's level may be anything up to db, but is no use without it" {
 }
 
 test "a mine's level that's unreadable, 0 or less, or above db leaves just db" {
-  bad = each("null", `"low"`, `"20"`, "[20]", "0", "-3", "30.0001", "141", "1e999")
+  bad = each("null", `"low"`, `"20"`, "[20]", "0", "-3", "30.0001", "141", "1e999", "NaN")
   expect figures_of(`"db": 30, "mine_db": ` + bad) == [(1000, none)]
 }
 

@@ -12,6 +12,9 @@ pub const period_length = 1s * period_seconds
 // A period stays open this long after it ends, for readings that come late.
 pub const late_allowance = 1m
 
+// Each round has this many seconds that have never been asked for.
+const new_seconds = 5
+
 // All that a meter heard in the second that `at` is in, and the mine's part of it, if it says.
 pub data Reading { at: Moment, loudness: Loudness, mine: Loudness? = none }
 
@@ -47,6 +50,45 @@ fn Period.awaits_readings(self) -> Bool {
     has_gap = seconds.size < period_seconds or seconds.any(second => second.heard is none)
     has_gap and not household.is_settled()
   })
+}
+
+// The new seconds have a call to themselves, and each minute's older ones share another.
+fn Period.gaps(self, household: Str, now: Moment) -> List<Span> {
+  claim asks_for_missing(result, self, household, now)
+  claim every span in result { is_light_call(span.from.micros(), span.to.micros(), now) }
+
+  seconds = @tally(household).seconds
+  passed = (now - @start) / 1s
+  first_new = passed - new_seconds
+  var spans = List<Span>(), call_ends = 0
+  for offset in 0..min(passed, period_seconds) {
+    invariant every earlier in 0..offset {
+      seconds.get(earlier)?.heard is not none or asks_for(spans, start_of(self, earlier))
+    }
+
+    invariant every span in spans { is_light_call(span.from.micros(), span.to.micros(), now) }
+    invariant if offset < call_ends {
+      spans.last() is some(last)
+        and last.from < last.to
+        and last.to.micros() <= start_of(self, offset)
+        and is_light_call(last.from.micros(), start_of(self, call_ends), now)
+    }
+
+    if seconds.get(offset)?.heard is not none { continue }
+    second = Span { from: @start + 1s * offset, to: @start + 1s * (offset + 1) }
+    if offset < call_ends {
+      spans[spans.size - 1].to = second.to
+    } else {
+      spans.push(second)
+      call_ends = if offset < first_new {
+        min(offset - offset % 60 + 60, first_new)
+      } else {
+        passed
+      }
+    }
+  }
+
+  spans
 }
 
 fn Period.set_background(edit self, household: Str, background: Loudness) {
@@ -193,26 +235,22 @@ pub fn Ledger.hear(edit self, household: Str, reading: Reading) {
   for edit period in @periods { period.hear(household, reading) }
 }
 
-// Returns what to ask a household's meter for: each period from its first missing second on.
+// Returns the calls to make to a household's meter.
 pub fn Ledger.gaps(self, household: Str, now: Moment) -> List<Span> {
   // Each second that has passed with no reading is asked for.
-  claim every period in @periods {
-    every offset in 0..900 {
-      if start_of(period, offset + 1) <= now.micros()
-          and seconds_of(period, household).get(offset)?.heard is none {
-        any span in result {
-          span.from.micros() <= start_of(period, offset) < span.to.micros()
-        }
-      }
-    }
-  }
+  claim every period in @periods { asks_for_missing(result, period, household, now) }
 
-  @periods.filter_map(period => {
-    seconds = period.tally(household).seconds
-    first_missing = seconds.find_where(second => second.heard is none) else seconds.size
-    span = Span { from: period.start + 1s * first_missing, to: min(now, period.end()) }
-    if span.from < span.to { span } else { none }
-  })
+  // **A gap hides nothing new (rule 19).**
+  claim every span in result { is_light_call(span.from.micros(), span.to.micros(), now) }
+
+  @periods.flat_map(period => period.gaps(household, now))
+}
+
+// Whether this second is missing from a period that's due to be recorded.
+pub fn Ledger.is_overdue(self, household: Str, at: Moment, now: Moment) -> Bool {
+  period = @periods.first_where(each => each.has(at)) else return false
+  second = period.tally(household).seconds.get((at - period.start) / 1s)
+  period.end() <= now - late_allowance and second?.heard is none
 }
 
 // Returns the seconds of this span that count as measured, whichever periods they're in.
@@ -333,6 +371,24 @@ pub spec fn start_of(period: Period, offset: Int) -> Int {
 
 pub spec fn is_in_second(period: Period, offset: Int, at: Moment) -> Bool {
   start_of(period, offset) <= at.micros() < start_of(period, offset + 1)
+}
+
+spec fn asks_for(spans: [Span], at: Int) -> Bool {
+  any span in spans { span.from.micros() <= at < span.to.micros() }
+}
+
+spec fn asks_for_missing(spans: [Span], period: Period, household: Str, now: Moment) -> Bool {
+  every offset in 0..900 {
+    if start_of(period, offset + 1) <= now.micros()
+        and seconds_of(period, household).get(offset)?.heard is none {
+      asks_for(spans, start_of(period, offset))
+    }
+  }
+}
+
+// It's for a minute at most, and doesn't mix any of the last five whole seconds with older ones.
+spec fn is_light_call(from: Int, to: Int, now: Moment) -> Bool {
+  to - from <= 60_000_000 and (to <= now.micros() - 5_000_000 or from > now.micros() - 6_000_000)
 }
 
 spec fn counted_of(period: Period, household: Str, counting: Counting) -> [Counted] {

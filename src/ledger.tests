@@ -48,16 +48,23 @@ test "readings in any order, with repeats, count once each" (
   expect ledger.measured() == expected
 }
 
-test "a meter is asked for each period from its first missing second" {
+test "a meter is asked for its new seconds, and apart from them, for each minute's missing ones" {
   var ledger = ledger_after(905s)
   for second in [0, 1, 3, 900, 901, 902, 903, 904] {
     ledger.hear("Ridge", Reading { at: start + 1s * second, loudness: 5 })
   }
 
-  old_gap = Span { from: start + 2s, to: start + 900s }
-  expect ledger.gaps("Ridge", start + 905s) == [old_gap]
-  expect ledger.gaps("Ridge", start + 910s)
-    == [old_gap, Span { from: start + 905s, to: start + 910s }]
+  old_gaps = List.filled_by(15, minute => Span {
+    from: start + max(1m * minute, 2s),
+    to: start + 1m * (minute + 1),
+  })
+
+  expect ledger.gaps("Ridge", start + 905s) == old_gaps
+  expect ledger.gaps("Ridge", start + 912s)
+    == old_gaps + [
+      Span { from: start + 905s, to: start + 907s },
+      Span { from: start + 907s, to: start + 912s },
+    ]
   expect ledger.measured_in("Ridge", all_noise, Span { from: start + 3s, to: start + 902s }).size
     == 3
 }

@@ -15,7 +15,11 @@ with scenarios
 const start = Moment.from_seconds(1_803_891_600)
 
 // `polls` has the time of each report of the site's machines.
-pub shared type Devices { pub mine: DemoMine = DemoMine {}, pub polls: List<Duration> = [], pub busy_until: [Duration; 2] = [0s; 2] }
+pub shared type Devices {
+  pub mine: DemoMine = DemoMine {},
+  pub polls: List<Duration> = [],
+  pub busy_until: [Duration; 2] = [0s; 2],
+}
 
 pub Devices is Peers {
   fn respond(edit self, request: PeerRequest) -> FakeResponse {

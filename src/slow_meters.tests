@@ -17,7 +17,8 @@ fn entry_after_noise(script: Script, begins: Duration) -> Text {
   Peers.mine.script = Script { ..script, sounds: script.sounds + [noise], has_tenths: true }
   wait_until(begins)
   _ = events_until(16m + 4s)
-  expect taken().first_items(2).sorted() == ["22:10:20 Dozer 1 stopped", "22:10:20 Truck 7 stopped"]
+  expect taken().first_items(3).sorted()
+    == ["22:10:15 Dozer 1 slow", "22:10:20 Dozer 1 stopped", "22:10:20 Truck 7 stopped"]
   expect not entry("22:00").contains("has stopped giving readings")
   entry("22:00")
 }

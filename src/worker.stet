@@ -19,6 +19,10 @@ const round_length = 5s
 // thread.
 const disk_pause = 1m
 
+// A meter may answer one call at a time, and go on with those that have timed out. With more than
+// this, it could still be busy with them when the next round's new readings are due.
+const max_meter_calls = 6
+
 type Worker {
   state: State,
   folder: Path,
@@ -26,6 +30,7 @@ type Worker {
   status_minute: Moment? = none,  // when the status was last printed
   last_step: (Moment, MonotonicTime)? = none,
   disk_hung_at: MonotonicTime? = none,
+  is_catching_up: Bool = false,  // a meter gave some overdue seconds, but hadn't time for them all
 }
 
 // Works until the task is canceled, and fails only if the state can't be saved then. No machine is
@@ -89,8 +94,11 @@ fn Worker.round(edit self, given: Setup) {
     lines += status.lines(@state.keeper, given.mine, given.local, now)
   }
 
+  if not @is_catching_up {
+    @state.finish_periods(given.mine, given.local, now - late_allowance)
+  }
+
   // What's new for the record is saved at once, so that a kill between rounds loses none of it.
-  @state.finish_periods(given.mine, given.local, now - late_allowance)
   if @state.keeper.accounts != saved_accounts or @state.unwritten.size != saved_entries { @store() }
 
   // These dates are saved in the next round. After a kill, the first report dates a request
@@ -167,7 +175,10 @@ fn Worker.poll(edit self, given: Setup) -> (Poll, Moment) {
   gaps = households.map(household => @state.keeper.ledger.gaps(household.name, now))
   began = Clock.monotonic()
   (levels, weather, fleet) = tasks.all(
-    () => tasks.map_index(households.size, index => ask_meter(given.meters[index], gaps[index])),
+    () => tasks.map_index(
+      households.size,
+      index => ask_meter(given.meters[index], gaps[index], now),
+    ),
     () => ask_station(given),
     () => ask_fleet(given),
   )
@@ -179,19 +190,38 @@ fn Worker.poll(edit self, given: Setup) -> (Poll, Moment) {
 
   @troubles.note("the weather station", weather.problem)
   @troubles.note("the fleet system", fleet.problem)
+  @is_catching_up = false
   for index, answer in levels {
-    poll.readings[households[index].name] = answer.value
-    @troubles.note("the meter at {households[index].name}", answer.problem)
+    name = households[index].name
+    poll.readings[name] = answer.value
+    @troubles.note("the meter at {name}", answer.problem)
+    if answer.problem is not none
+        and answer.value.any(
+          reading => @state.keeper.ledger.is_overdue(name, reading.at, instant)
+        ) {
+      @is_catching_up = true
+    }
   }
 
   (poll, instant)
 }
 
-fn ask_meter(meter: Meter, gaps: [Span]) -> Answer<List<Reading>> {
-  answers = tasks.map(gaps, gap => {
-    Answer { value: meter.readings(gap) } catch e {
-      Answer { value: List<Reading>(), problem: e.operator_message() }
-    }
+// A slow meter may not have time for every call. So the last minute's come first, newest first, and
+// then the earliest period's. Its minutes take turns, since some gaps will never be filled.
+fn place_in_line(gap: Span, now: Moment) -> (Int, Int, Int) {
+  if gap.to > now - 1m { return (0, -gap.from.seconds(), 0) }
+  (minute, round) = (gap.from.seconds() / 60, now.seconds() / round_length.seconds())
+  (1, minute / 15, (minute + round) % 15)
+}
+
+fn ask_meter(meter: Meter, gaps: [Span], now: Moment) -> Answer<List<Reading>> {
+  in_order = gaps.sorted_by(gap => place_in_line(gap, now))
+  answers = tasks.limit_waits(devices.time_limit, () => {
+    tasks.map(in_order, max_tasks: max_meter_calls, gap => {
+      Answer { value: meter.readings(gap) } catch e {
+        Answer { value: List<Reading>(), problem: e.operator_message() }
+      }
+    })
   })
 
   Answer {
