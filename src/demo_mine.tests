@@ -15,6 +15,7 @@ pub data Sound { db: F64, mine_db: Text? = none, from: Duration = 0s, lasts: Dur
 pub data Script {
   west: Spells = [],  // it's calm otherwise
   no_reports: Spells = [],
+  no_dozer_reports: Spells = [],
   no_requests: Spells = [],
   meter_out: Spells = [],  // Ridge Farm's, which has all its readings when it's back
   has_bus: Bool = false,   // one that isn't in the site file, and is reported even when no other is
@@ -84,7 +85,8 @@ pub fn DemoMine.running(self, machine: Str, at: Duration) -> Mode {
 
 pub fn DemoMine.reports(self, at: Duration) -> Map<Text, Report>? {
   if is_during(@script.no_reports, at) { return none }
-  Map.of(machines, name => {
+  listed = machines.filter(name => name != "Dozer 1" or not is_during(@script.no_dozer_reports, at))
+  Map.of(listed, name => {
     (name, Report { mode: @running(name, at), asked: @request_at(name, at).mode })
   })
 }
