@@ -4,7 +4,7 @@ import random
 import server/scenarios {
   FakeResponse, HostProcess, PeerRequest, Peers, move_clock, peer_address, start_command, wait,
 }
-import ./drawn_mine { DrawnMine, decibels }
+import ./drawn_mine { DrawnMine, Spell, decibels }
 import ./keeper { Keeper, Poll }
 import ./ledger { Reading }
 import ./main
@@ -31,7 +31,12 @@ data Night {
   patience: Duration,
 }
 
-fn judge(mine: DrawnMine, take lines: List<Text>, take record: Text, patience: Duration = 30s) {
+fn Night.new(
+  mine: DrawnMine,
+  take lines: List<Text>,
+  take record: Text,
+  patience: Duration = 30s,
+) -> Night {
   rounds = mine.rounds()
   totals = List.filled_by(mine.households.size, household => {
     var sums: List<F64> = [0.0]
@@ -42,7 +47,12 @@ fn judge(mine: DrawnMine, take lines: List<Text>, take record: Text, patience: D
     sums
   })
 
-  night = Night { mine, lines, record, totals, patience }
+  Night { mine, lines, record, totals, patience }
+}
+
+fn judge(mine: DrawnMine, take lines: List<Text>, take record: Text, patience: Duration = 30s) {
+  rounds = mine.rounds()
+  night = Night(mine, lines, record, patience)
   for now in rounds {
     for machine in 0..mine.machines.size {
       night.check_blame(machine, now)
@@ -394,6 +404,44 @@ test "the rules hold through any night at any mine" (seed: u32) {
   var mine = DrawnMine(seed, 1m * (seed % 15), if seed % 4 == 0 { 32m } else { 20m })
   (lines, record) = mine.run_keeper()
   judge(mine, lines, record)
+}
+
+// The wind is west until 22:02, and the same machines are left out of the reports from 22:01.
+// Meters are often lost, once that wind has been forgotten.
+fn night_with_machines_left_out(seed: u32) -> DrawnMine {
+  var mine = DrawnMine(seed, 0s, 14m), rng = random.new(seed)
+  left_out = List.filled_by(mine.machines.size, machine => machine).filter(_ => rng.chance(0.6))
+  later = mine.spells.filter(spell => spell.until > 4m).map(spell => Spell {
+    ..spell,
+    is_west: false,
+    left_out,
+    lost_meter: if rng.chance(0.4) { rng.below(mine.households.size) } else { none },
+  })
+
+  mine.spells = [
+    Spell { until: 1m, is_west: true },
+    Spell { until: 2m, is_west: true, left_out },
+    Spell { until: 4m, is_west: false, left_out },
+  ]
+  mine.spells += later
+  mine
+}
+
+test "a machine that has been released is held again only if someone needs it" (seed: u32) {
+  set_time_limit(120s)
+  var mine = night_with_machines_left_out(seed)
+  (lines, record) = mine.run_keeper()
+  mine.check_story(lines, record)
+  night = Night(mine, lines, record)
+  for machine, calls in mine.calls {
+    release = calls.first_where(call => call.is_taken and call.mode is :full) else continue
+    for hold in calls.filter(call => call.at > release.at and call.mode is not :full) {
+      expect List.filled_by(mine.households.size, household => household).any(household => {
+        loudest = mine.rate(household, night.was_west_lately(hold.at), _ => :full)
+        night.hears(household, machine) and night.heading(household, hold.at, loudest) > 34.49
+      })
+    }
+  }
 }
 
 type Rise = Int where 0 <= it <= 8
