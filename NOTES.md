@@ -8,7 +8,7 @@
 1. My average is taken over sound energy, so a short loud spell isn't hidden by a long quiet one. Passing noise that's set aside is the one exception.
 2. A second that my meter missed is never counted as silence.
 3. Each reading counts once, in exactly one quarter hour.
-4. While I'm heading over my limit, the machines that I can hear are stood down, starting with the most relief per unit of lost production, and none is stood down for nothing.
+4. While I'm heading over my limit, the machines that I can hear are stood down, starting with the most relief per unit of lost production, and none is stood down for nothing, whether or not it's reported.
 5. A machine is released only when every household that hears it stays within its limit.
 6. A machine that doesn't do as it's asked isn't counted on, and the record says so.
 7. The liaison's record has each quarter hour that the keeper watched exactly once, even after a crash.
@@ -57,7 +57,8 @@
 - A machine that complies and then starts again is no longer counted on from that moment, and the record says so. So is one whose time is running when the clock is set back. Neither has "NOT complied" until it has had its time.
 - Setting the clock forward doesn't use up a machine's time to comply, unless the keeper is restarted meanwhile. All other times go by the clock.
 - A machine that ignores a request to slow may be asked to stop, and others make up for one that ignores that.
-- A machine that the fleet system hasn't reported for 15 seconds counts as at full speed. Reports that leave out just some machines are no outage, so what's planned for those is sent.
+- A machine that the fleet system hasn't reported for 15 seconds counts as at full speed. Reports that leave out just some machines are no outage, so what's planned for those is sent. But a hold that the fleet system isn't known to have goes to one of them only while a household that hears it would be heading over without it.
+- A release that the fleet system says it took ends the hold, if the next round doesn't report the machine. Any later hold is a new one.
 - When it's reported again, a request that the fleet system doesn't have is decided afresh, as though it had never been made. So is one that was planned in a round with no report, however short the gap. If it was sent, and is then dropped or changed, the record says that it was withdrawn, and that isn't a release.
 - If the fleet system once had such a request, the record says that it "no longer has" it, and it can lapse without a release's checks. The record says the same of a hold that's lost between two reports, if the machine has sped up. If it's then sent again, the machine "was asked" again.
 - In a round with no report of any machine in the site file, a new hold is sent only where a household is heading over at its meter's last five readings, or its meter is lost, and then the mildest that will do. It's never milder than one that may have arrived.

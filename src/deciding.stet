@@ -173,6 +173,62 @@ fn Keeper.needed_unseen(self, mine: Site, now: Moment) -> List<Mode> {
   modes
 }
 
+// A machine that the reports leave out may have a hold in the plan that the fleet system doesn't:
+// one that was planned in an outage, or whose release went unanswered. This gives `:full` for each
+// such machine that nobody needs held, and none for the rest.
+fn Keeper.needed_if_left_out(
+  self,
+  mine: Site,
+  reports: Map<Text, Report>,
+  planned: [Mode],
+  now: Moment,
+) -> List<Mode?> {
+  require planned.size == mine.machines.size
+  claim result.size == mine.machines.size
+  claim every index, machine in mine.machines {
+    held = @standing(machine.name)
+    if planned[index] == held.asked and @would_be_held_for_nothing(mine, index, reports, now) {
+      result[index] == Mode.full
+    } else {
+      result[index] is none
+    }
+  }
+
+  outlooks = List.filled_by(mine.households.size, index => @outlook(mine, index, now))
+  counted = mine.machines.map(machine => @standing(machine.name).counted())
+  rates = outlooks.map(outlook => outlook.rate(counted))
+  prove every at, outlook in outlooks { rates[at] == @rate(mine, at, counted) } by {
+    @rate_is_the_tables(outlook, mine, at, counted, now)
+  }
+
+  List.filled_by(mine.machines.size, index => {
+    name = mine.machines[index].name
+    held = @standing(name)
+    unheld = louder(held.sure_hold(), held.running())
+    is_needless = not reports.has(name)
+      and planned[index] == held.asked
+      and held.asked.is_quieter_than(held.sure_hold())
+      and troubles_nobody(outlooks, rates, index, counted[index], unheld)
+    if is_needless { some(Mode.full) } else { none }
+  })
+}
+
+// Whether each household that hears the machine would be within its ceiling after this change.
+fn troubles_nobody(outlooks: [Outlook], rates: [Int], machine: Size, from: Mode, to: Mode) -> Bool {
+  require rates.size == outlooks.size
+  claim result == every at, outlook in outlooks {
+    rise = level_in(outlook, machine, to) - level_in(outlook, machine, from)
+    level_in(outlook, machine, :full) == 0 or not exceeds(outlook, rates[at] + rise)
+  }
+
+  for at, outlook in outlooks {
+    rate = rates[at] + outlook.change(machine, from, to)
+    if outlook.levels[machine].full > 0 and outlook.is_over(rate) { return false }
+  }
+
+  true
+}
+
 // A meter that's lost, or has no level that counts, is taken to hear its forecast.
 fn Keeper.present_level(self, household: Household, now: Moment) -> Int {
   claim result == @meter_level(household, now)
@@ -261,7 +317,7 @@ fn Keeper.make_requests(
   mine: Site,
   reports: Map<Text, Report>,
   planned: [Mode],
-  needed: List<Mode>?,
+  needed: [Mode?],
 ) -> List<Request> {
   claim has_one_each_at_most(result, mine)
   claim every index in 0..mine.machines.size {
@@ -286,8 +342,7 @@ fn Keeper.make_requests(
     }
 
     edit held = @standings.get_or_insert(machine.name, Standing())
-    called_for = needed.map(modes => modes[index])
-    mode = held.request(planned[index], reports.get(machine.name), called_for) else continue
+    mode = held.request(planned[index], reports.get(machine.name), needed[index]) else continue
     @accounts.get_or_insert(machine.name, Account()).prepare(mode)
     requests.push(Request { machine: machine.name, mode })
   }

@@ -4,7 +4,7 @@ import ./account { Account, is_borne_out }
 import ./events { Event, Happening }
 import ./ledger { Ledger, Reading, Span, has_counted, others_are_alike, period_length, seconds_of }
 import ./mode { Mode, louder, quieter }
-import ./outlook { Outlook, level_in, rate_of }
+import ./outlook { Outlook, exceeds, level_in, rate_of }
 import ./record { Finished }
 import ./release
 import ./site { Household, Site }
@@ -100,7 +100,8 @@ pub fn Keeper.step(edit self, mine: Site, poll: Poll, instant: Moment) -> List<R
   }
 
   // **No hold is lifted or delayed (rule 10).** Whatever eases the hold that the fleet system has,
-  // or may have, is such a release. A hold that it doesn't show goes in any round with reports.
+  // or may have, is such a release. A hold that it doesn't show goes in any round with reports,
+  // unless they leave the machine out, and nobody needs it held.
   claim every index, machine in mine.machines {
     (was, held) = ((old self).standing(machine.name), @standing(machine.name))
     report = poll.reports.get(machine.name)
@@ -108,7 +109,18 @@ pub fn Keeper.step(edit self, mine: Site, poll: Poll, instant: Moment) -> List<R
       hold = report?.asked else louder(was.asked, was.strictest_possible())
       mode.rank >= held.asked.rank and (mode.rank <= hold.rank or @has_room_for(mine, index, now))
     } else {
-      poll.reports.is_empty() or held.asked is :full or report?.asked == held.asked
+      poll.reports.is_empty()
+        or held.asked is :full
+        or report?.asked == held.asked
+        or @would_be_held_for_nothing(mine, index, poll.reports, now)
+    }
+  }
+
+  // **Not held again for nothing (rule 4),** though the reports leave the machine out.
+  claim every index, machine in mine.machines {
+    if not poll.reports.is_empty()
+        and sent_to(result, machine.name) == @standing(machine.name).asked {
+      not @would_be_held_for_nothing(mine, index, poll.reports, now)
     }
   }
 
@@ -157,7 +169,12 @@ pub fn Keeper.step(edit self, mine: Site, poll: Poll, instant: Moment) -> List<R
   if poll.reports.is_empty() { @name_households_unseen(mine, second) }
 
   releases = @choose_releases(mine, second)
-  needed: List<Mode>? = if poll.reports.is_empty() { @needed_unseen(mine, second) } else { none }
+  needed: List<Mode?> = if poll.reports.is_empty() {
+    @needed_unseen(mine, second).map(mode => some(mode))
+  } else {
+    @needed_if_left_out(mine, poll.reports, releases, second)
+  }
+
   spec loudest = @loudest_after(mine, releases, second)
   requests = @make_requests(mine, poll.reports, releases, needed)
 

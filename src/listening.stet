@@ -140,7 +140,12 @@ fn Keeper.check_machine(
   var machine = earlier
 
   // What's taken back from the plan may never have been sent, so the record goes by the account.
-  if report is some(latest) { _ = machine.take_back(latest, now) }
+  if report is some(latest) {
+    _ = machine.take_back(latest, now)
+  } else {
+    machine.miss_report(instant)
+  }
+
   change = machine.check(report, grace, instant)
   @standings[name] = machine
 

@@ -231,6 +231,13 @@ fn Night.may_have_sped_up_unseen(self, now: Duration) -> Bool {
   })
 }
 
+// The last round up to `now` in which the household's meter answered.
+fn DrawnMine.last_heard(self, household: Int, now: Duration) -> Duration {
+  @rounds().last_where(at => {
+    at <= now and @spell(at).lost_meter != household and not @spell(at).is_keeper_dead
+  }) else 0s
+}
+
 // Rules 1, 2, 3 and 7.
 fn Night.check_entry(self, from: Duration) {
   heading = "2027-03-01 {clock(from).first_bytes(5)} to "
@@ -241,11 +248,7 @@ fn Night.check_entry(self, from: Duration) {
   for index, household in @mine.households {
     line =
       lines.first_where(each => each.starts_with("  {household}: ")) else panic("it has a line")
-    last_heard = @mine.rounds().last_where(at => {
-      at <= closed and @mine.spell(at).lost_meter != index and not @mine.spell(at).is_keeper_dead
-    })
-
-    if (last_heard else 0s) < from + 15m {
+    if @mine.last_heard(index, closed) < from + 15m {
       expect not line.contains(": within")
       continue
     }
@@ -429,16 +432,28 @@ fn night_with_machines_left_out(seed: u32) -> DrawnMine {
 
 test "a machine that has been released is held again only if someone needs it" (seed: u32) {
   set_time_limit(120s)
+  check_holds_after_releases(seed)
+}
+
+test "a hold that was planned in an outage isn't sent for nothing to a machine that's left out" {
+  check_holds_after_releases(4)
+}
+
+// The keeper has to count every machine as at full speed, even for the seconds that a lost meter
+// hasn't given.
+fn check_holds_after_releases(seed: u32) {
   var mine = night_with_machines_left_out(seed)
   (lines, record) = mine.run_keeper()
   mine.check_story(lines, record)
   night = Night(mine, lines, record)
   for machine, calls in mine.calls {
     release = calls.first_where(call => call.is_taken and call.mode is :full) else continue
-    for hold in calls.filter(call => call.at > release.at and call.mode is not :full) {
+    for hold in calls.filter(call => call.at > release.at) {
+      if not hold.mode.is_quieter_than(mine.request_at(machine, hold.at - 1s).mode) { continue }
       expect List.filled_by(mine.households.size, household => household).any(household => {
         loudest = mine.rate(household, night.was_west_lately(hold.at), _ => :full)
-        night.hears(household, machine) and night.heading(household, hold.at, loudest) > 34.49
+        heard_until = mine.last_heard(household, hold.at)
+        night.hears(household, machine) and night.heading(household, heard_until, loudest) > 34.49
       })
     }
   }

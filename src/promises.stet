@@ -130,13 +130,13 @@ spec fn has_made_request(
   mine: Site,
   reports: Map<Text, Report>,
   planned: [Mode],
-  needed: List<Mode>?,
+  needed: [Mode?],
   requests: [Request],
   index: Int,
 ) -> Bool {
   machine = mine.machines.get(index) else return false
   mode = planned.get(index) else return false
-  called_for = if needed is some(modes) { modes.get(index) } else { none }
+  called_for = needed.get(index) else return false
   name = machine.name
   has_requested(
     before.standing(name),
@@ -207,6 +207,25 @@ spec fn Keeper.is_needed(self, mine: Site, index: Int, earlier: Mode, now: Momen
     if milder == running or held.asked.rank < milder.rank < min(earlier.rank, running.rank) {
       @is_too_mild(mine, index, held.asked, milder, now)
     }
+  }
+}
+
+// The machine isn't reported, and the fleet system may not have its hold. Without that, nobody who
+// hears it is heading over.
+spec fn Keeper.would_be_held_for_nothing(
+  self,
+  mine: Site,
+  index: Int,
+  reports: Map<Text, Report>,
+  now: Moment,
+) -> Bool {
+  machine = mine.machines.get(index) else return false
+  held = @standing(machine.name)
+  if reports.has(machine.name) or held.asked.rank >= held.sure_hold().rank { return false }
+  every household, _ in mine.households {
+    rise = @level(mine, household, index, louder(held.sure_hold(), held.running()))
+      - @level(mine, household, index, held.counted())
+    @level(mine, household, index, :full) == 0 or not @is_over(mine, household, rise, now)
   }
 }
 

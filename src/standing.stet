@@ -42,7 +42,8 @@ pub type Standing {
   pub readonly asked: Mode = :full,
   pub readonly compliance: Compliance = :complied,
   pub readonly seen: Report? = none,
-  offered: Mode? = none,  // a release that the fleet system hasn't confirmed
+  offered: Mode? = none,         // a release that no report has shown
+  is_offer_taken: Bool = false,  // it answered that it took it, in the last round
   taken: Taken = Taken {},
   strictest: Mode = :stopped,  // the most that the fleet system may have, if every call arrived
   asked_at: Moment = Moment.epoch(),
@@ -75,9 +76,20 @@ pub fn Standing.stand_down(edit self, to: Mode, now: Moment) {
   (@asked, @asked_at, @compliance) = (to, now, :waiting)
 }
 
-// The machine is still held until a report shows the release. So a release that was lost is decided
-// afresh, and is never sent again on an old projection.
+// The machine is still held until the fleet system confirms the release. So one that was lost is
+// decided afresh, and is never sent again on an old projection.
 fn Standing.offer_release(edit self, to: Mode) { @offered = to }
+
+// The fleet system has answered that it took this request, which may be the release.
+pub fn Standing.note_taken(edit self, mode: Mode) { @is_offer_taken = @offered == mode }
+
+// Call this in a round with no report, before `check`. The answer to a release then has to do.
+pub fn Standing.miss_report(edit self, instant: Moment) {
+  if replace(edit @is_offer_taken, false) and @offered.take() is some(to) {
+    (@asked, @asked_at) = (to, instant.round_down(1s))
+    (@taken, @strictest) = (Taken { mode: to, at: instant }, to)
+  }
+}
 
 // The request that the fleet system has, if any release that was offered has arrived.
 pub fn Standing.sure_hold(self) -> Mode {
@@ -218,6 +230,7 @@ pub fn Standing.check(edit self, report: Report?, grace: Duration, instant: Mome
   now = instant.round_down(1s)
   if report is some(latest) {
     (@seen, @seen_at, @strictest) = (latest, instant, latest.asked)
+    @is_offer_taken = false
     if @offered.take() == latest.asked { (@asked, @asked_at) = (latest.asked, now) }
 
     // The fleet system has a hold that the keeper has lost track of, as after a crash.
@@ -301,9 +314,14 @@ pub fn Standing.has_rested(self, now: Moment) -> Bool {
 
 // ## Terms for claims
 
+// The release that the fleet system said it took, if there's no report to go by instead.
+spec fn Standing.taken_release(self, report: Report?) -> Mode? {
+  if report is none and @is_offer_taken { @offered } else { none }
+}
+
 // The request that a round's planning starts from. After a gap it's whatever the fleet system has.
 pub spec fn Standing.carried_over(self, report: Report?, now: Moment) -> Mode {
-  latest = report else return @asked
+  latest = report else return @taken_release(report) else @asked
   is_stale = @asked_at > @seen_at or not (now - 15s < @seen_at.round_down(1s) <= now)
   if is_stale or @offered == latest.asked or latest.asked.rank < @asked.rank {
     latest.asked
@@ -313,9 +331,10 @@ pub spec fn Standing.carried_over(self, report: Report?, now: Moment) -> Mode {
 }
 
 // The most that the fleet system may have.
-pub spec fn Standing.strictest_possible(self) -> Mode { @strictest }
+pub spec fn Standing.strictest_possible(self) -> Mode { @taken_release(none) else @strictest }
 
-// What `take_back` and then `check` make of a round's report, or of its having none.
+// What `take_back` or `miss_report`, and then `check`, make of a round's report, or of its having
+// none.
 pub spec fn has_taken_in(
   before: Standing,
   after: Standing,
@@ -325,13 +344,14 @@ pub spec fn has_taken_in(
 ) -> Bool {
   is_up_to_date(before, after, report, grace, instant)
     and after.asked == before.carried_over(report, instant.round_down(1s))
-    and after.strictest == (report?.asked else before.strictest)
-    and after.offered == if report is none { before.offered } else { none }
+    and after.strictest == (report?.asked else before.strictest_possible())
+    and after.offered
+      == if report is none and not before.is_offer_taken { before.offered } else { none }
 }
 
 // A machine goes by its latest report for under 15 seconds. It's waited for only if it was within
 // its time when the round's report was asked for. A request keeps its date unless the clock is set
-// back, and one that a report is first to show is dated now.
+// back, and one that a report is first to show is dated now. So is an unreported release.
 pub spec fn is_up_to_date(
   before: Standing,
   after: Standing,
@@ -341,11 +361,12 @@ pub spec fn is_up_to_date(
 ) -> Bool {
   now = instant.round_down(1s)
   is_fresh = now - 15s < before.seen_at.round_down(1s) <= now
-  is_news =
-    report is some(latest) and (latest.asked != before.taken.mode or before.taken.may_be_newer)
+  release = before.taken_release(report)
+  is_news = release is not none
+    or (report is some(latest) and (latest.asked != before.taken.mode or before.taken.may_be_newer))
   after.seen == (if report is none and is_fresh { before.seen } else { report })
     and after.seen_at == (if report is none { before.seen_at } else { instant })
-    and after.taken.mode == (report?.asked else before.taken.mode)
+    and after.taken.mode == (report?.asked else release else before.taken.mode)
     and after.taken.at == (if is_news { instant } else { min(before.taken.at, instant) })
     and if after.compliance is :waiting {
       after.asked_at == now or after.is_within_time(report, grace, instant)
@@ -376,9 +397,9 @@ pub spec fn Standing.is_at_fault(self, request: Mode, grace: Duration) -> Bool {
 // What was sent is never forgotten before a report: neither a hold that may have arrived, nor a
 // release.
 pub spec fn remembers(before: Standing, after: Standing, report: Report?, sent: Mode?) -> Bool {
-  may_have = quieter(report?.asked else before.strictest, sent else :full)
+  may_have = quieter(report?.asked else before.strictest_possible(), sent else :full)
   after.strictest == may_have
-    and if report is none and before.offered is some(release) {
+    and if report is none and not before.is_offer_taken and before.offered is some(release) {
       (after.offered?.rank else 0) >= release.rank
     }
     and if after.offered is some(release) and (sent?.rank else 2) < release.rank {

@@ -66,6 +66,7 @@ pub fn Keeper.note_sent(edit self, mine: Site, request: Request, at: Moment) {
 // Call this next, if the fleet system answered that it took it.
 pub fn Keeper.note_taken(edit self, mine: Site, request: Request, at: Moment) {
   @open_period(mine, at)
+  @standings.get_or_insert(request.machine, Standing()).note_taken(request.mode)
   news = @accounts.get_or_insert(request.machine, Account()).note_taken(request.mode)
   @tell(request.machine, news, at)
 }
