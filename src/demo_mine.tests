@@ -14,6 +14,8 @@ pub data Sound { db: F64, mine_db: Text? = none, from: Duration = 0s, lasts: Dur
 
 pub data Script {
   west: Spells = [],  // it's calm otherwise
+  frogs: Spells = [],  // they make Ridge Farm's background `frogs_db`
+  frogs_db: F64 = 33.8,
   no_reports: Spells = [],
   no_dozer_reports: Spells = [],
   no_requests: Spells = [],
@@ -102,11 +104,11 @@ fn noise(mode: Mode, full: F64, slow: F64) -> F64 {
 }
 
 // The energy of one second at Ridge Farm.
-pub fn at_ridge(is_west: Bool, dozer: Mode, truck: Mode) -> F64 {
+pub fn at_ridge(is_west: Bool, dozer: Mode, truck: Mode, background: F64 = 24.0) -> F64 {
   if is_west {
-    noise(dozer, 37.0, 29.0) + noise(truck, 30.0, 27.0) + energy_of(24.0)
+    noise(dozer, 37.0, 29.0) + noise(truck, 30.0, 27.0) + energy_of(background)
   } else {
-    noise(dozer, 30.0, 22.0) + noise(truck, 26.0, 23.0) + energy_of(24.0)
+    noise(dozer, 30.0, 22.0) + noise(truck, 26.0, 23.0) + energy_of(background)
   }
 }
 
@@ -121,7 +123,8 @@ pub fn DemoMine.decibels(self, meter: Int, at: Duration) -> F64 {
   if meter == 0 and @script.ridge_db is some(level) { return level }
   dozer = @running("Dozer 1", at)
   heard = if meter == 0 {
-    at_ridge(@is_west(at), dozer, @running("Truck 7", at))
+    background = if is_during(@script.frogs, at) { @script.frogs_db } else { 24.0 }
+    at_ridge(@is_west(at), dozer, @running("Truck 7", at), background)
   } else {
     noise(dozer, 22.0, 16.0) + noise(@running("Crusher", at), 33.0, 33.0) + energy_of(24.0)
   }

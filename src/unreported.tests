@@ -2,7 +2,7 @@
 import server/scenarios { Peers }
 import ./demo_mine { Script, Sound }
 import ./outages { Devices, events_until, taken, with_demo_site }
-import ./site_changes { change }
+import ./site_changes { change, entry }
 
 with scenarios, Peers = Devices {}
 
@@ -15,6 +15,48 @@ fn taken_from(time: Str) -> List<Text> { taken().filter(line => line > time) }
 
 fn are_both_asked(mode: Str, at: Duration) -> Bool {
   ["Dozer 1", "Truck 7"].all(machine => Peers.mine.request_at(machine, at).mode.name == mode)
+}
+
+// ## The room for a release
+
+const frogs = Script { frogs: [(0s, 1h)], west: [(0s, 1m)] }
+
+test "with no room beside the frogs, a stopped machine isn't released, reported or not" {
+  script = each(
+    frogs,
+    Script { ..frogs, no_reports: [(2m, 1h)] },
+    Script { ..frogs, no_dozer_reports: [(2m, 1h)] },
+    Script { ..frogs, no_reports: [(2m, 6m + 5s)], no_requests: [(2m, 6m)] },
+  )
+  with_script(script, () => {
+    _ = events_until(16m + 2s)
+    expect are_both_asked("stopped", 65s)
+    expect taken_from("22:01:05").all(line => line.ends_with("stopped"))
+    expect entry("22:00").contains(
+      "Ridge Farm: within the limit. Average 33.9 dB, limit 35.0 dB, 79% of the allowance."
+    )
+  })
+}
+
+test "once the frogs end, both are released with no reports" {
+  with_script(Script { ..frogs, frogs: [(0s, 8m)], no_reports: [(2m, 1h)] }, () => {
+    _ = events_until(15m + 2s)
+    expect taken_from("22:01:05").all(line => line.ends_with("stopped") or line > "22:08:00")
+    expect are_both_asked("full", 9m) and are_both_asked("full", 15m)
+  })
+}
+
+test "if they leave room for just one, just one is released, even as the reports come back" {
+  with_script(Script { ..frogs, no_reports: [(2m, each(1h, 9m + 5s, 9m + 20s))] }, () => {
+    _ = events_until(5m)
+
+    // The wind keeps both waiting until 22:09.
+    (Peers.mine.script.frogs_db, Peers.mine.script.west) = (31.0, [(5m, 7m)])
+    _ = events_until(17m)
+    at_full =
+      ["Dozer 1", "Truck 7"].count(machine => taken().any(line => line.ends_with("{machine} full")))
+    expect at_full == 1
+  })
 }
 
 // ## After a release
