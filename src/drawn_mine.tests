@@ -46,6 +46,7 @@ pub data DrawnMine {
   begins: Duration,
   spells: List<Spell>,
   calls: List<List<Call>>,  // by machine
+  background_db: F64 = 24.0,  // the real one, though the site file always gives 24
 }
 
 pub fn DrawnMine.new(seed: u32, begins: Duration, ends: Duration) -> DrawnMine {
@@ -213,7 +214,7 @@ pub fn DrawnMine.reports(self, at: Duration) -> Map<Text, Report> {
 
 // The energy of one second at a household, with each machine in the mode that's given for it.
 pub fn DrawnMine.rate(self, household: Int, is_west: Bool, mode_of: fn(Int) -> Mode) -> F64 {
-  var total = energy_of(24.0)
+  var total = energy_of(@background_db)
   for index, machine in @machines {
     level = machine.levels[household] else continue
     full = level.calm_db + if is_west { level.west_adds } else { 0 }

@@ -430,6 +430,22 @@ fn night_with_machines_left_out(seed: u32) -> DrawnMine {
   mine
 }
 
+test "however loud the background, a release leaves everyone room" (seed: u32, has_long_gap: Bool) {
+  set_time_limit(120s)
+  var mine = if has_long_gap {
+    night_with_machines_left_out(seed)
+  } else {
+    DrawnMine(seed, 0s, 20m)
+  }
+
+  mine.background_db = 26.0 + F64(seed % 17) / 2.0
+  (lines, record) = mine.run_keeper()
+  night = Night(mine, lines, record)
+  for now in mine.rounds() {
+    for machine in 0..mine.machines.size { night.check_release(machine, now) }
+  }
+}
+
 test "a machine that has been released is held again only if someone needs it" (seed: u32) {
   set_time_limit(120s)
   check_holds_after_releases(seed)
