@@ -9,7 +9,7 @@
 2. A second that my meter missed is never counted as silence.
 3. Each reading counts once, in exactly one quarter hour.
 4. While I'm heading over my limit, the machines that I can hear are stood down, starting with the most relief per unit of lost production, and none is stood down for nothing, whether or not it's reported.
-5. A machine is released only when every household that hears it stays within its limit.
+5. A machine is released only when every household that hears it stays within its limit, whether or not it's reported.
 6. A machine that doesn't do as it's asked isn't counted on, and the record says so.
 7. The liaison's record has each quarter hour that the keeper watched exactly once, even after a crash.
 8. The record never says that a machine has NOT complied before the fleet system has had the request for the whole time to comply.
@@ -65,6 +65,7 @@
 - If all of a meter's last 30 seconds are set aside, its last five readings are the five before those. Its forecast is used only if the open quarter hours have no reading that counts.
 - A request stands for at least two minutes, unless it's withdrawn.
 - A release has to fit half a decibel below the target, both in this period and in a whole period at the same rate. Nothing that a household hears is released while its meter is lost, or its latest reading is set aside.
+- A release has to fit both if the unreported machines are at full speed, and if they've obeyed every hold that was sent, so that what the meter hears is background. One that's released unseen may take five minutes to start, so until then, or a minute after it's reported, its noise may be counted twice.
 - A released machine's room is kept for five minutes. After that, one that's parked counts as parked until it moves. Room is also kept for a release that no report has shown yet, and for a held machine whose hold the fleet system doesn't have.
 - A machine that's taken out of the site file while it's held stays held, and is sent nothing. The run that finds it gone says so once, in the output and the record. "Held at" and "Still held" don't list it, even in the last run's entry.
 

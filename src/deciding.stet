@@ -243,7 +243,7 @@ fn Keeper.present_level(self, household: Household, now: Moment) -> Int {
 
   latest = measured.last_items(present_readings)
   if latest.is_empty() {
-    Forecast { machines, background } = @forecast(household)
+    Forecast { machines, background, .. } = @forecast(household)
     return machines + background
   }
 
@@ -261,9 +261,15 @@ fn Keeper.choose_releases(self, mine: Site, now: Moment) -> List<Mode> {
         and @would_have_room(mine, index, @loudest_after(mine, result, now), now))
   }
 
-  households = List.filled_by(mine.households.size, index => release.Household {
+  as_counted = List.filled_by(mine.households.size, index => release.Household {
     outlook: @cautious_outlook(mine, index, now),
     is_measured: @can_hear_the_mine(mine.households[index], now),
+  })
+
+  if_obeyed = List.filled_by(mine.households.size, index => release.Household {
+    outlook: @outlook_if_obeyed(mine, index, as_counted[index].outlook, now),
+    is_measured: as_counted[index].is_measured,
+    supposes_obedience: true,
   })
 
   machines = mine.machines.map(machine => {
@@ -271,14 +277,16 @@ fn Keeper.choose_releases(self, mine: Site, now: Moment) -> List<Mode> {
     release.Machine {
       asked: held.asked,
       counted: held.loudest(now),
+      if_obeying: held.loudest_as_sent(now),
       has_rested: held.has_rested(now),
       production: machine.production,
     }
   })
 
-  planned = release.choose_requests(households, machines)
+  spec households = as_counted
+  planned = release.choose_requests(as_counted + if_obeyed, machines)
   spec modes = @loudest_after(mine, planned, now)
-  prove modes == release.running(machines, planned)
+  prove modes == release.running(machines, planned, false)
   prove every index, each in households {
     rate_of(each.outlook, modes) >= @rate(mine, index, modes)
   } by {
@@ -303,13 +311,33 @@ fn Keeper.cautious_outlook(self, mine: Site, index: Size, now: Moment) -> Outloo
   claim result.ceiling == mine.limits(mine.households[index], now).release_mark
 
   household = mine.households[index]
-  Forecast { machines, background } = @forecast(household)
+  Forecast { machines, background, .. } = @forecast(household)
   heard = @recent_average(household, now, second => second.level else 0)
   Outlook {
     ..@outlook(mine, index, now),
     background: if heard is some(level) { max(background, level - machines) } else { background },
     ceiling: mine.limits(household, now).release_mark,
   }
+}
+
+// A release has to fit this outlook too. If the unreported machines have obeyed, less of what the
+// meter heard was theirs, and more is background. Nor has it heard all of one that has just sped
+// up.
+fn Keeper.outlook_if_obeyed(
+  self,
+  mine: Site,
+  index: Size,
+  cautious: Outlook,
+  now: Moment,
+) -> Outlook {
+  household = mine.households[index]
+  least = @forecast(household).machines_at_least
+  heard = @recent_average(household, now, second => {
+    (second.level else 0) + least - second.forecast.machines_at_least
+  }) else return cautious
+
+  background = max(heard - @least_noise(mine, cautious.levels), cautious.background)
+  Outlook { ..cautious, background }
 }
 
 fn Keeper.make_requests(

@@ -13,7 +13,7 @@ pub type Spells = List<(Duration, Duration)>
 pub data Sound { db: F64, mine_db: Text? = none, from: Duration = 0s, lasts: Duration = 1h }
 
 pub data Script {
-  west: Spells = [],  // it's calm otherwise
+  west: Spells = [],   // it's calm otherwise
   frogs: Spells = [],  // they make Ridge Farm's background `frogs_db`
   frogs_db: F64 = 33.8,
   no_reports: Spells = [],

@@ -45,7 +45,7 @@ pub data DrawnMine {
   machines: List<Machine>,
   begins: Duration,
   spells: List<Spell>,
-  calls: List<List<Call>>,  // by machine
+  calls: List<List<Call>>,    // by machine
   background_db: F64 = 24.0,  // the real one, though the site file always gives 24
 }
 

@@ -216,11 +216,17 @@ fn Keeper.listen(edit self, mine: Site, index: Size, readings: [Reading], now: M
   household = mine.households[index]
   name = household.name
   machines = @machine_noise(mine, index)
+  machines_at_least = @least_noise(mine, mine.contributions.at(index, [@winds.latest() else :calm]))
   previous = @forecasts.get(name) else Forecast { machines, background: household.background }
   earlier_progress = @progress(household, now)
 
   // A machine may have changed at any time since the last poll, so the louder figure counts.
-  @ledger.advance(name, now, Forecast { ..previous, machines: max(machines, previous.machines) })
+  @ledger.advance(name, now, Forecast {
+    ..previous,
+    machines: max(machines, previous.machines),
+    machines_at_least: max(machines_at_least, previous.machines_at_least),
+  })
+
   for count, reading in readings {
     invariant @ledger.periods.size == (old @ledger).periods.size
     invariant every at, period in @ledger.periods {
@@ -243,7 +249,7 @@ fn Keeper.listen(edit self, mine: Site, index: Size, readings: [Reading], now: M
   has_news = @progress(household, now) != earlier_progress
   unexplained = if has_news { @unexplained_lately(household, now) } else { none }
   background = max(unexplained else previous.background, household.background)
-  @forecasts[name] = Forecast { machines, background }
+  @forecasts[name] = Forecast { machines, background, machines_at_least }
   if unexplained is not none and @inherited_from.swap_remove(name) is some(from) {
     @ledger.set_background(name, Span { from, to: now }, background)
   }
@@ -316,6 +322,16 @@ fn Keeper.machine_noise(self, mine: Site, index: Size) -> Int {
 
     noise += levels[at].at(@standing(machine.name).running())
     proof table_rate_adds_up(mine, index, @winds.to_plan_for(), modes, at)
+  }
+
+  noise
+}
+
+// The total of these levels, with each machine as quiet as it may be.
+fn Keeper.least_noise(self, mine: Site, levels: [ByMode]) -> Int {
+  var noise = 0
+  for at, machine in mine.machines {
+    noise += levels[at].at(@standing(machine.name).running_at_least())
   }
 
   noise

@@ -3,11 +3,19 @@ import ./mode { ByMode, Mode, louder }
 import ./outlook { Outlook, exceeds, level_in, one_machine_changes, rate_of }
 
 // `is_measured` is whether the household's meter is working, and isn't drowned by passing noise.
-pub data Household { outlook: Outlook, is_measured: Bool }
+// What it heard is more or less background, depending on what the unreported machines have done. So
+// a household may be given twice, with and without `supposes_obedience`.
+pub data Household { outlook: Outlook, is_measured: Bool, supposes_obedience: Bool = false }
 
-// `counted` is the loudest that the machine may be running. `has_rested` is whether its last
-// request is old enough to be changed.
-pub data Machine { asked: Mode, counted: Mode, has_rested: Bool, production: ByMode }
+// `counted` is the loudest that the machine may be running, and `if_obeying` the loudest if it has
+// obeyed its holds. `has_rested` is whether its last request is old enough to be changed.
+pub data Machine {
+  asked: Mode,
+  counted: Mode,
+  if_obeying: Mode,
+  has_rested: Bool,
+  production: ByMode,
+} where if_obeying.rank <= counted.rank
 
 // Returns what to ask of each machine. A mode that differs from `asked` is a release.
 pub fn choose_requests(households: [Household], machines: [Machine]) -> List<Mode> {
@@ -18,7 +26,10 @@ pub fn choose_requests(households: [Household], machines: [Machine]) -> List<Mod
   // is within its ceiling, in this period and in a whole period at the same rate.
   claim every household in households {
     if hears_a_release(household, machines, result) {
-      has_room(household, rate_of(household.outlook, running(machines, result)))
+      has_room(
+        household,
+        rate_of(household.outlook, running(machines, result, household.supposes_obedience)),
+      )
     }
   }
 
@@ -27,14 +38,22 @@ pub fn choose_requests(households: [Household], machines: [Machine]) -> List<Mod
 
   var requests = machines.map(machine => machine.asked)
   while best_release(households, machines, requests) is some(next) {
-    spec before = running(machines, requests)
+    spec before = requests
     requests[next.machine] = next.to
     prove every household in households {
       if hears_a_release(household, machines, requests) {
-        has_room(household, rate_of(household.outlook, running(machines, requests)))
+        has_room(
+          household,
+          rate_of(household.outlook, running(machines, requests, household.supposes_obedience)),
+        )
       }
     } by {
-      one_machine_changes(household.outlook, before, running(machines, requests), next.machine)
+      one_machine_changes(
+        household.outlook,
+        running(machines, before, household.supposes_obedience),
+        running(machines, requests, household.supposes_obedience),
+        next.machine,
+      )
     }
   }
 
@@ -53,9 +72,12 @@ fn best_release(households: [Household], machines: [Machine], requests: [Mode]) 
     none_can_go(households, machines, requests)
   }
 
-  modes = List.filled_by(machines.size, i => machines[i].loudest_given(requests[i]))
-  prove modes == running(machines, requests)
-  rates = households.map(household => household.outlook.rate(modes))
+  modes = List.filled_by(machines.size, i => machines[i].loudest_given(requests[i], false))
+  obeying = List.filled_by(machines.size, i => machines[i].loudest_given(requests[i], true))
+  prove modes == running(machines, requests, false)
+  prove obeying == running(machines, requests, true)
+  rates =
+    households.map(each => each.outlook.rate(if each.supposes_obedience { obeying } else { modes }))
   var best: Release? = none
   for index, machine in machines {
     invariant if best is some(next) {
@@ -67,16 +89,18 @@ fn best_release(households: [Household], machines: [Machine], requests: [Mode]) 
       }
     }
 
-    (asked, from) = (requests[index], modes[index])
-    to: Mode = if machine.may_rise(asked, :full) and fits(households, rates, index, from, :full) {
+    asked = requests[index]
+    to: Mode = if machine.may_rise(asked, :full)
+        and machine.fits(households, rates, index, asked, :full) {
       :full
-    } else if machine.may_rise(asked, :slow) and fits(households, rates, index, from, :slow) {
+    } else if machine.may_rise(asked, :slow)
+        and machine.fits(households, rates, index, asked, :slow) {
       :slow
     } else {
       continue
     }
 
-    worth = worth_of(households, machine.production, index, from, to)
+    worth = worth_of(households, machine.production, index, obeying[index], to)
     if best is some(other) and other.worth >= worth { continue }
     best = Release { machine: index, to, worth }
   }
@@ -85,8 +109,9 @@ fn best_release(households: [Household], machines: [Machine], requests: [Mode]) 
 }
 
 // One that isn't being released counts as it is, so a parked machine takes up no room.
-fn Machine.loudest_given(self, request: Mode) -> Mode {
-  if request == @asked { @counted } else { louder(request, @counted) }
+fn Machine.loudest_given(self, request: Mode, is_obeying: Bool) -> Mode {
+  as_it_is = if is_obeying { @if_obeying } else { @counted }
+  if request == @asked { as_it_is } else { louder(request, as_it_is) }
 }
 
 // A machine that ignored a stop isn't "released" to a mode that it would have to slow down for.
@@ -94,16 +119,30 @@ fn Machine.may_rise(self, asked: Mode, to: Mode) -> Bool {
   @has_rested and asked.is_quieter_than(to) and not to.is_quieter_than(@counted)
 }
 
-fn fits(households: [Household], rates: [Int], machine: Size, from: Mode, to: Mode) -> Bool {
+fn Machine.fits(
+  self,
+  households: [Household],
+  rates: [Int],
+  index: Size,
+  asked: Mode,
+  to: Mode,
+) -> Bool {
   require rates.size == households.size
-  claim result
-    == every at, household in households { leaves_room(household, rates[at], machine, from, to) }
+  claim result == every at, household in households {
+    leaves_room(
+      household,
+      rates[at],
+      index,
+      mode_under(self, asked, household.supposes_obedience),
+      to,
+    )
+  }
 
-  for at, Household { outlook, is_measured } in households {
-    if outlook.levels[machine].full == 0 { continue }
+  for at, Household { outlook, is_measured, supposes_obedience } in households {
+    if outlook.levels[index].full == 0 { continue }
 
     // Near the end of a period almost anything fits in it, so the rate has to be one that can last.
-    rate = rates[at] + outlook.change(machine, from, to)
+    rate = rates[at] + outlook.change(index, @loudest_given(asked, supposes_obedience), to)
     if not is_measured or outlook.is_over(rate) or rate > outlook.ceiling { return false }
   }
 
@@ -124,15 +163,14 @@ fn worth_of(
 
 // ## Terms for claims
 
-pub spec fn running(machines: [Machine], requests: [Mode]) -> [Mode] {
-  range_list(0, min(machines.size, requests.size)).map(i => {
-    is_released = requests[i] != machines[i].asked
-    if is_released and requests[i].rank > machines[i].counted.rank {
-      requests[i]
-    } else {
-      machines[i].counted
-    }
-  })
+pub spec fn running(machines: [Machine], requests: [Mode], are_obeying: Bool) -> [Mode] {
+  range_list(0, min(machines.size, requests.size))
+    .map(i => mode_under(machines[i], requests[i], are_obeying))
+}
+
+spec fn mode_under(machine: Machine, request: Mode, is_obeying: Bool) -> Mode {
+  mode = if is_obeying { machine.if_obeying } else { machine.counted }
+  if request != machine.asked and request.rank > mode.rank { request } else { mode }
 }
 
 spec fn only_releases(machines: [Machine], requests: [Mode]) -> Bool {
@@ -168,12 +206,12 @@ spec fn can_go(
   i: Int,
   to: Mode,
 ) -> Bool {
-  modes = running(machines, requests)
   0 <= i < min(machines.size, requests.size)
     and machines[i].has_rested
     and requests[i].rank < to.rank
     and machines[i].counted.rank <= to.rank
     and every household in households {
+      modes = running(machines, requests, household.supposes_obedience)
       leaves_room(household, rate_of(household.outlook, modes), i, modes[i], to)
     }
 }

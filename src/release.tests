@@ -15,6 +15,7 @@ fn stopped(production: Size = 10) -> Machine {
   Machine {
     asked: :stopped,
     counted: :stopped,
+    if_obeying: :stopped,
     has_rested: true,
     production: ByMode { full: production, slow: production / 2 },
   }
@@ -50,4 +51,16 @@ test "a machine that ignored its request uses up the room" {
   refusing = Machine { ..stopped(), counted: :full }
   expect choose_requests([hearing([(101, 10), (5, 5)])], [refusing, stopped()])
     == [:stopped, :stopped]
+}
+
+test "an unreported machine has to fit whether or not it has obeyed" {
+  (background, request) = each<(Size, Mode)>((40, :full), (41, :stopped))
+  if_not = hearing([(60, 60)])
+  if_so = Household {
+    ..if_not,
+    outlook: Outlook { ..if_not.outlook, background },
+    supposes_obedience: true,
+  }
+
+  expect choose_requests([if_not, if_so], [Machine { ..stopped(), counted: :full }]) == [request]
 }

@@ -46,6 +46,7 @@ pub type Standing {
   is_offer_taken: Bool = false,  // it answered that it took it, in the last round
   taken: Taken = Taken {},
   strictest: Mode = :stopped,  // the most that the fleet system may have, if every call arrived
+  quietest: Mode = :full,      // the least that it may be doing
   asked_at: Moment = Moment.epoch(),
   seen_at: Moment = Moment.epoch(),
 }
@@ -228,6 +229,7 @@ pub fn Standing.check(edit self, report: Report?, grace: Duration, instant: Mome
   claim if report is not none and (old @taken).may_be_newer { @taken.at == instant }
 
   now = instant.round_down(1s)
+  @quietest = @quietest_since_last_round(report, now)
   if report is some(latest) {
     (@seen, @seen_at, @strictest) = (latest, instant, latest.asked)
     @is_offer_taken = false
@@ -250,6 +252,14 @@ pub fn Standing.check(edit self, report: Report?, grace: Duration, instant: Mome
   if @compliance is :complied and @taken.mode == @asked { @taken.has_grace = false }
 
   if @compliance == before { none } else { @compliance }
+}
+
+// Unseen, a machine may obey any hold that's sent, and stay so until it has had time to start up.
+fn Standing.quietest_since_last_round(self, report: Report?, now: Moment) -> Mode {
+  if report is some(latest) and @has_fresh_report(now) { return latest.mode }
+  has_started = @asked_at <= now - start_up and (@asked is :full or @taken.at > @seen_at)
+  unseen = if has_started { @strictest } else { quieter(@quietest, @strictest) }
+  quieter(unseen, report?.mode else :full)
 }
 
 // `age` is that of this round's report, which can't show what has happened since it was asked for.
@@ -304,6 +314,19 @@ pub fn Standing.loudest(self, now: Moment) -> Mode {
 
   // Setting the clock back mustn't give the room away early.
   if now - start_up < @asked_at { louder(@asked, @running()) } else { @running() }
+}
+
+// No more than this mode's noise is sure to have reached the meters.
+pub fn Standing.running_at_least(self) -> Mode { quieter(@quietest, @running()) }
+
+// The same as `loudest`, but an unreported machine is taken to have obeyed each call that was made.
+pub fn Standing.loudest_as_sent(self, now: Moment) -> Mode {
+  claim result.rank <= @loudest(now).rank
+
+  if @seen is not none { return @loudest(now) }
+  allowed = louder(@strictest, @offered else @strictest)
+  may_speed_up = @asked.is_quieter_than(allowed) or now - start_up < @asked_at
+  if may_speed_up { louder(allowed, @quietest) } else { @quietest }
 }
 
 pub fn Standing.has_rested(self, now: Moment) -> Bool {

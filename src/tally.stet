@@ -8,7 +8,8 @@ pub const period_seconds = 900
 const max_set_aside = 60
 
 // What a second should sound like: the table's figure for the machines, and everything else.
-pub data Forecast { machines: Energy, background: Loudness }
+// `machines` is the most that they may be making, and `machines_at_least` the least.
+pub data Forecast { machines: Energy, background: Loudness, machines_at_least: Energy = 0 }
 
 // A second's level under `mine_only`. It isn't of the mine alone if it came from a reading's `db`.
 pub data MineLevel { level: Loudness, is_alone: Bool }

@@ -45,6 +45,8 @@ pub fn RecentWinds.update(edit self, latest: Observation?, now: Moment) {
 
 pub fn RecentWinds.is_known(self) -> Bool { not @observations.is_empty() }
 
+pub fn RecentWinds.latest(self) -> Wind? { @observations.max_by(each => each.at)?.wind }
+
 // Returns the winds to plan for. With no recent observation, it could be any of them.
 pub fn RecentWinds.possible(self) -> List<Wind> {
   claim result == @to_plan_for()
