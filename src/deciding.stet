@@ -185,41 +185,50 @@ fn Keeper.needed_if_left_out(
 ) -> List<Mode?> {
   require planned.size == mine.machines.size
   claim result.size == mine.machines.size
-  claim every index, machine in mine.machines {
-    held = @standing(machine.name)
-    if planned[index] == held.asked and @would_be_held_for_nothing(mine, index, reports, now) {
-      result[index] == Mode.full
-    } else {
-      result[index] is none
-    }
+  claim every index, mode in planned {
+    result[index] == @need_if_left_out(mine, index, reports, mode, now)
   }
 
   outlooks = List.filled_by(mine.households.size, index => @outlook(mine, index, now))
+  prove every at in 0..mine.households.size {
+    @is_outlook(outlooks[at], mine, at, now)
+      and outlooks[at].ceiling == mine.limits(mine.households[at], now).target
+  }
+
   counted = mine.machines.map(machine => @standing(machine.name).counted())
   rates = outlooks.map(outlook => outlook.rate(counted))
   prove every at, outlook in outlooks { rates[at] == @rate(mine, at, counted) } by {
     @rate_is_the_tables(outlook, mine, at, counted, now)
   }
 
-  List.filled_by(mine.machines.size, index => {
-    name = mine.machines[index].name
-    held = @standing(name)
+  var needed = List<Mode?>()
+  for index, machine in mine.machines {
+    invariant needed.size == index
+    invariant every at in 0..index {
+      needed[at] == @need_if_left_out(mine, at, reports, planned[at], now)
+    }
+
+    held = @standing(machine.name)
+    if reports.has(machine.name)
+        or planned[index] != held.asked
+        or not held.asked.is_quieter_than(held.sure_hold()) {
+      needed.push(none)
+      continue
+    }
+
     unheld = louder(held.sure_hold(), held.running())
-    is_needless = not reports.has(name)
-      and planned[index] == held.asked
-      and held.asked.is_quieter_than(held.sure_hold())
-      and troubles_nobody(outlooks, rates, index, counted[index], unheld)
-    if is_needless { some(Mode.full) } else { none }
-  })
+    is_needless = troubles_nobody(outlooks, rates, index, counted[index], unheld)
+    proof @outlooks_show_who_is_over(outlooks, rates, mine, counted, index, unheld, now)
+    needed.push(if is_needless { some(Mode.full) } else { none })
+  }
+
+  needed
 }
 
 // Whether each household that hears the machine would be within its ceiling after this change.
 fn troubles_nobody(outlooks: [Outlook], rates: [Int], machine: Size, from: Mode, to: Mode) -> Bool {
   require rates.size == outlooks.size
-  claim result == every at, outlook in outlooks {
-    rise = level_in(outlook, machine, to) - level_in(outlook, machine, from)
-    level_in(outlook, machine, :full) == 0 or not exceeds(outlook, rates[at] + rise)
-  }
+  claim result == exceeds_no_ceiling(outlooks, rates, machine, from, to)
 
   for at, outlook in outlooks {
     rate = rates[at] + outlook.change(machine, from, to)
@@ -261,17 +270,14 @@ fn Keeper.choose_releases(self, mine: Site, now: Moment) -> List<Mode> {
         and @would_have_room(mine, index, @loudest_after(mine, result, now), now))
   }
 
-  as_counted = List.filled_by(mine.households.size, index => release.Household {
-    outlook: @cautious_outlook(mine, index, now),
-    is_measured: @can_hear_the_mine(mine.households[index], now),
-  })
+  // **Room either way (rule 5).** This goes by the meter, and not by the forecast's background.
+  claim every index, machine in mine.machines {
+    result[index] == @standing(machine.name).asked
+      or @would_have_room_if_obeyed(mine, index, @loudest_as_sent_after(mine, result, now), now)
+  }
 
-  if_obeyed = List.filled_by(mine.households.size, index => release.Household {
-    outlook: @outlook_if_obeyed(mine, index, as_counted[index].outlook, now),
-    is_measured: as_counted[index].is_measured,
-    supposes_obedience: true,
-  })
-
+  spec count = mine.households.size
+  households = @households_for_release(mine, now)
   machines = mine.machines.map(machine => {
     held = @standing(machine.name)
     release.Machine {
@@ -283,17 +289,61 @@ fn Keeper.choose_releases(self, mine: Site, now: Moment) -> List<Mode> {
     }
   })
 
-  spec households = as_counted
-  planned = release.choose_requests(as_counted + if_obeyed, machines)
+  planned = release.choose_requests(households, machines)
   spec modes = @loudest_after(mine, planned, now)
   prove modes == release.running(machines, planned, false)
-  prove every index, each in households {
-    rate_of(each.outlook, modes) >= @rate(mine, index, modes)
+  spec obeying = @loudest_as_sent_after(mine, planned, now)
+  prove obeying == release.running(machines, planned, true)
+  prove every index in 0..mine.households.size {
+    rate_of(households[index].outlook, modes) >= @rate(mine, index, modes)
   } by {
-    @rate_is_the_tables(each.outlook, mine, index, modes, now)
+    @rate_is_the_tables(households[index].outlook, mine, index, modes, now)
+  }
+
+  prove every index in 0..mine.households.size {
+    rate_of(households[count + index].outlook, obeying)
+      >= @rate_if_obeyed(mine, index, obeying, now)
+  } by {
+    @rate_is_the_tables(households[count + index].outlook, mine, index, obeying, now)
+  }
+
+  prove every at, machine in machines {
+    every index, household in mine.households {
+      if planned[at] != machine.asked and @level(mine, index, at, :full) > 0 {
+        @is_within_mark(mine, household, @rate_if_obeyed(mine, index, obeying, now), now)
+      }
+    }
+  } by {
+    prove level_in(households[count + index].outlook, at, :full) > 0
+    prove @is_within_mark(mine, household, rate_of(households[count + index].outlook, obeying), now)
   }
 
   planned
+}
+
+// Returns each household as the machines are counted, and then each as though they had all obeyed.
+fn Keeper.households_for_release(self, mine: Site, now: Moment) -> List<release.Household> {
+  spec count = mine.households.size
+  claim result.size == 2 * count
+  claim every index in 0..count { @is_for_release(result[index], false, mine, index, now) }
+  claim every index in 0..count {
+    @is_for_release(result[count + index], true, mine, index, now)
+  }
+
+  var as_counted = List<release.Household>(), if_obeyed = List<release.Household>()
+  for index, household in mine.households {
+    invariant as_counted.size == index and if_obeyed.size == index
+    invariant every at, each in as_counted { @is_for_release(each, false, mine, at, now) }
+    invariant every at, each in if_obeyed { @is_for_release(each, true, mine, at, now) }
+
+    (outlook, is_measured) =
+      (@cautious_outlook(mine, index, now), @can_hear_the_mine(household, now))
+    obeyed = @outlook_if_obeyed(mine, index, outlook, now)
+    as_counted.push(release.Household { outlook, is_measured })
+    if_obeyed.push(release.Household { outlook: obeyed, is_measured, supposes_obedience: true })
+  }
+
+  as_counted + if_obeyed
 }
 
 // Passing noise hides the mine from a meter, though it isn't lost.
@@ -330,14 +380,22 @@ fn Keeper.outlook_if_obeyed(
   cautious: Outlook,
   now: Moment,
 ) -> Outlook {
+  proved require @is_outlook(cautious, mine, index, now)
+  claim result == Outlook { ..cautious, background: result.background }
+  claim result.background >= @background_if_obeyed(mine, index, now)
+
   household = mine.households[index]
   least = @forecast(household).machines_at_least
-  heard = @recent_average(household, now, second => {
-    (second.level else 0) + least - second.forecast.machines_at_least
-  }) else return cautious
+  minute = Span { from: now - background_window, to: now }
+  seconds = @ledger.measured_in(household.name, household.counting, minute)
+  if seconds.is_empty() { return cautious }
 
-  background = max(heard - @least_noise(mine, cautious.levels), cautious.background)
-  Outlook { ..cautious, background }
+  heard = seconds
+    .sum(second => (second.level else 0) + least - second.forecast.machines_at_least)
+    .ceil_div(seconds.size)
+  proof @rate_is_the_tables(cautious, mine, index, @least_modes(mine), now)
+  unexplained = max(heard - cautious.rate(@least_modes(mine)), 0)
+  Outlook { ..cautious, background: cautious.background + unexplained }
 }
 
 fn Keeper.make_requests(

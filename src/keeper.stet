@@ -129,7 +129,7 @@ pub fn Keeper.step(edit self, mine: Site, poll: Poll, instant: Moment) -> List<R
   claim every index, machine in mine.machines {
     if poll.reports.is_empty()
         and sent_to(result, machine.name) is some(mode)
-        and mode.rank < (old self).standing(machine.name).sure_hold().rank {
+        and mode.rank < (old self).standing(machine.name).known_hold().rank {
       @is_heard_by_one_over_at_meter(mine, index, now)
     }
   }
@@ -176,9 +176,11 @@ pub fn Keeper.step(edit self, mine: Site, poll: Poll, instant: Moment) -> List<R
   }
 
   spec loudest = @loudest_after(mine, releases, second)
+  spec decided = self
   requests = @make_requests(mine, poll.reports, releases, needed)
 
   prove counted == @counted_modes(mine)
+  proof needs_outlast_requests(decided, self, mine, poll.reports, second)
   prove loudest == mine.machines.map(each => @standing(each.name).loudest(second))
   requests
 }

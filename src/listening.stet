@@ -216,7 +216,7 @@ fn Keeper.listen(edit self, mine: Site, index: Size, readings: [Reading], now: M
   household = mine.households[index]
   name = household.name
   machines = @machine_noise(mine, index)
-  machines_at_least = @least_noise(mine, mine.contributions.at(index, [@winds.latest() else :calm]))
+  machines_at_least = @least_machine_noise(mine, index)
   previous = @forecasts.get(name) else Forecast { machines, background: household.background }
   earlier_progress = @progress(household, now)
 
@@ -327,12 +327,15 @@ fn Keeper.machine_noise(self, mine: Site, index: Size) -> Int {
   noise
 }
 
-// The total of these levels, with each machine as quiet as it may be.
-fn Keeper.least_noise(self, mine: Site, levels: [ByMode]) -> Int {
+fn Keeper.least_modes(self, mine: Site) -> List<Mode> {
+  mine.machines.map(machine => @standing(machine.name).running_at_least())
+}
+
+// The table's figure in the latest wind, with each machine as quiet as it may be.
+fn Keeper.least_machine_noise(self, mine: Site, index: Size) -> Int {
+  levels = mine.contributions.at(index, [@winds.latest() else :calm])
   var noise = 0
-  for at, machine in mine.machines {
-    noise += levels[at].at(@standing(machine.name).running_at_least())
-  }
+  for at, mode in @least_modes(mine) { noise += levels[at].at(mode) }
 
   noise
 }

@@ -219,13 +219,56 @@ spec fn Keeper.would_be_held_for_nothing(
   reports: Map<Text, Report>,
   now: Moment,
 ) -> Bool {
+  opaque
   machine = mine.machines.get(index) else return false
   held = @standing(machine.name)
   if reports.has(machine.name) or held.asked.rank >= held.sure_hold().rank { return false }
+  unheld = louder(held.sure_hold(), held.running())
+  @leaves_nobody_over(mine, @counted_modes(mine), index, held.counted(), unheld, now)
+}
+
+spec fn Keeper.need_if_left_out(
+  self,
+  mine: Site,
+  index: Int,
+  reports: Map<Text, Report>,
+  planned: Mode,
+  now: Moment,
+) -> Mode? {
+  is_held = planned == @standing(mine.machines.get(index)?.name else "").asked
+  if is_held and @would_be_held_for_nothing(mine, index, reports, now) {
+    some(Mode.full)
+  } else {
+    none
+  }
+}
+
+spec fn exceeds_no_ceiling(
+  outlooks: [Outlook],
+  rates: [Int],
+  machine: Int,
+  from: Mode,
+  to: Mode,
+) -> Bool {
+  every at, outlook in outlooks {
+    rise = level_in(outlook, machine, to) - level_in(outlook, machine, from)
+    level_in(outlook, machine, :full) == 0 or not exceeds(outlook, (rates.get(at) else 0) + rise)
+  }
+}
+
+spec fn Keeper.leaves_nobody_over(
+  self,
+  mine: Site,
+  modes: [Mode],
+  machine: Int,
+  from: Mode,
+  to: Mode,
+  now: Moment,
+) -> Bool {
   every household, _ in mine.households {
-    rise = @level(mine, household, index, louder(held.sure_hold(), held.running()))
-      - @level(mine, household, index, held.counted())
-    @level(mine, household, index, :full) == 0 or not @is_over(mine, household, rise, now)
+    rise = @level(mine, household, machine, to) - @level(mine, household, machine, from)
+    @level(mine, household, machine, :full) == 0
+      or not @exceeds_target(mine, household, @rate(mine, household, modes) + rise, now)
   }
 }
 
@@ -380,6 +423,79 @@ spec fn Keeper.loudest_after(self, mine: Site, planned: [Mode], now: Moment) -> 
   })
 }
 
+spec fn Keeper.loudest_as_sent_after(self, mine: Site, planned: [Mode], now: Moment) -> [Mode] {
+  range_list(0, mine.machines.size).map(i => {
+    held = @standing(mine.machines.get(i)?.name else "")
+    mode = planned.get(i) else held.asked
+    if mode == held.asked { held.loudest_as_sent(now) } else { mode }
+  })
+}
+
+// The meter's last minute, brought up to date by the table, less the least that the machines make.
+spec fn Keeper.background_if_obeyed(self, mine: Site, index: Int, now: Moment) -> Int {
+  opaque
+  household = mine.households.get(index) else return 0
+  minute = Span { from: now - 1m, to: now }
+  seconds = ledger.readings_in(@ledger.periods, household.name, household.counting, minute)
+  if seconds.size == 0 { return 0 }
+  least = @forecasts.get(household.name)?.machines_at_least else 0
+  heard = seconds.sum(second => (second.level else 0) + least - second.forecast.machines_at_least)
+  heard.ceil_div(seconds.size) - table_rate(mine, index, @winds.to_plan_for(), @least_modes(mine))
+}
+
+spec fn Keeper.is_for_release(
+  self,
+  given: release.Household,
+  if_obeyed: Bool,
+  mine: Site,
+  index: Int,
+  now: Moment,
+) -> Bool {
+  household = mine.households.get(index) else return false
+  background = if if_obeyed {
+    @background_if_obeyed(mine, index, now)
+  } else {
+    @background(household.name)
+  }
+
+  @is_outlook(given.outlook, mine, index, now)
+    and given.supposes_obedience == if_obeyed
+    and given.outlook.background >= background
+    and given.outlook.ceiling == mine.limits(household, now).release_mark
+    and if given.is_measured {
+      @has_working_meter(household.name, now)
+        and ledger.has_noise_passed(@ledger, household.name, household.counting, now)
+    }
+}
+
+spec fn Keeper.rate_if_obeyed(self, mine: Site, index: Int, modes: [Mode], now: Moment) -> Int {
+  @background_if_obeyed(mine, index, now) + table_rate(mine, index, @winds.to_plan_for(), modes)
+}
+
+spec fn Keeper.would_have_room_if_obeyed(
+  self,
+  mine: Site,
+  machine: Int,
+  modes: [Mode],
+  now: Moment,
+) -> Bool {
+  every index, household in mine.households {
+    @level(mine, index, machine, :full) == 0
+      or @is_within_mark(mine, household, @rate_if_obeyed(mine, index, modes, now), now)
+  }
+}
+
+spec fn Keeper.is_within_mark(
+  self,
+  mine: Site,
+  household: Household,
+  rate: Int,
+  now: Moment,
+) -> Bool {
+  mark = mine.limits(household, now).release_mark
+  rate <= mark and @projection(household, rate, now) <= mark * 900
+}
+
 // ## The record
 
 spec fn adds_no_hold(before: Keeper, after: Keeper, machine: Str, report: Report?) -> Bool {
@@ -452,4 +568,46 @@ proof fn table_rate_adds_up(
   claim table_rate(mine, household, winds, modes[..at + 1])
     == table_rate(mine, household, winds, modes[..at])
       + mine.contributions.worst(household, at, winds, modes[at])
+}
+
+proof fn Keeper.outlooks_show_who_is_over(
+  self,
+  outlooks: [Outlook],
+  rates: [Int],
+  mine: Site,
+  modes: [Mode],
+  machine: Int,
+  to: Mode,
+  now: Moment,
+) {
+  require outlooks.size == mine.households.size, rates.size == outlooks.size
+  require 0 <= machine < modes.size, modes.size == mine.machines.size
+  require every at in 0..mine.households.size {
+    @is_outlook(outlooks[at], mine, at, now)
+      and outlooks[at].ceiling == mine.limits(mine.households[at], now).target
+      and rates[at] == @rate(mine, at, modes)
+  }
+
+  claim exceeds_no_ceiling(outlooks, rates, machine, modes[machine], to)
+    == @leaves_nobody_over(mine, modes, machine, modes[machine], to, now)
+}
+
+proof fn needs_outlast_requests(
+  before: Keeper,
+  after: Keeper,
+  mine: Site,
+  reports: Map<Text, Report>,
+  now: Moment,
+) {
+  require identical(before.ledger, after.ledger), identical(before.winds, after.winds)
+  require identical(before.forecasts, after.forecasts)
+  require before.counted_modes(mine) == after.counted_modes(mine)
+  claim every index, machine in mine.machines {
+    (was, held) = (before.standing(machine.name), after.standing(machine.name))
+    if (was.asked, was.sure_hold(), was.running(), was.counted())
+        == (held.asked, held.sure_hold(), held.running(), held.counted()) {
+      before.would_be_held_for_nothing(mine, index, reports, now)
+        == after.would_be_held_for_nothing(mine, index, reports, now)
+    }
+  }
 }

@@ -353,6 +353,9 @@ pub spec fn Standing.carried_over(self, report: Report?, now: Moment) -> Mode {
   }
 }
 
+// The least that the fleet system is known to have.
+pub spec fn Standing.known_hold(self) -> Mode { @taken_release(none) else @sure_hold() }
+
 // The most that the fleet system may have.
 pub spec fn Standing.strictest_possible(self) -> Mode { @taken_release(none) else @strictest }
 
