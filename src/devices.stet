@@ -25,8 +25,8 @@ data Level is Json { at: Moment, db: Decibels }
 data MinePart is Json { mine_db: Decibels }
 
 pub fn Meter.readings(self, span: Span) -> List<Reading> {
-  var response =
-    @api.request("/levels?from={span.from}&to={span.to}", web.Request { decompress: true })
+  call = web.Request { headers: [("accept", "application/json")], decompress: true }
+  var response = @api.request("/levels?from={span.from}&to={span.to}", call)
 
   // These aren't JSON, but Python writes them, and one would make the whole answer unreadable.
   for word in ["NaN", "-Infinity", "Infinity"] {

@@ -44,7 +44,7 @@ test "so does a run that begins after that quarter hour's deadline" {
   with_demo_site(() => {
     _ = events_until(14s)
     wait_until(29m)
-    _ = events_until(30m)
+    _ = events_until(29m + 25s)
     expect entry("22:00").contains("Ridge Farm: within the limit.")
   })
 }

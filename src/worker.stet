@@ -218,6 +218,14 @@ fn ask_meter(meter: Meter, gaps: [Span], now: Moment) -> Answer<List<Reading>> {
   in_order = gaps.sorted_by(gap => place_in_line(gap, now))
   answers = tasks.limit_waits(devices.time_limit, () => {
     tasks.map(in_order, max_tasks: max_meter_calls, gap => {
+      // A call that's begun late would time out, and keep the meter busy into the next round.
+      if tasks.deadline_left() < devices.time_limit / 2 {
+        return Answer {
+          value: List<Reading>(),
+          problem: "it's too slow to give every reading at once",
+        }
+      }
+
       Answer { value: meter.readings(gap) } catch e {
         Answer { value: List<Reading>(), problem: e.operator_message() }
       }
