@@ -1,8 +1,7 @@
 # Notes
 
 ## Open questions about the spec
-- **Should a release late in the day have to fit the night's limit too?** It doesn't: the "whole period at the same rate" goes by the present quarter hour's limit. So a machine can be released at 21:59:55, and stood down again at 22:00:00.
-- **Which is a quarter hour's one limit, if a restart changes the day's hours, `day_limit_db` or `TZ`?** That of the last run that watched any of it, as with `limit_db`. One that had ended keeps its limit (rule 12), though its entry's times are in the zone of the run that writes it.
+- **Should "Held at" go by its entry's offset too?** It doesn't, since that time can be long after the quarter hour. So as summer time ends, the entry for "02:45 to 03:00" says "Held at … 02:01", as the clocks then did.
 
 ## Rules that must always hold
 1. My average is taken over sound energy, so a short loud spell isn't hidden by a long quiet one. Passing noise that's set aside is the one exception.
@@ -40,7 +39,7 @@
 - The background is what the meter heard beyond the table's figure, in the minute up to its latest reading that isn't set aside, and never less than `background_db`. It stays as it is while the meter is lost, unless the household's settings change.
 - In a quarter hour that an earlier run didn't watch, that run's background stands in only until the meter gives a newer reading that counts. The seconds that had it then get the new background. After a break of 15 minutes or more, or a run without the household, it isn't used there at all. Nor does a reading that comes 15 minutes late set the background.
 - Missing seconds are asked for again until a minute after their period ends. A reading that comes later isn't counted. But if a meter then gives some of them and fails other calls, as a slow one does after a restart, the entry waits another round.
-- A round's five new seconds are asked for first, in a call of their own. Older ones are asked for a minute to a call, with up to six calls to a meter at once. Those that it hasn't time for take turns in later rounds.
+- A round's five new seconds are asked for first, in a call of their own. Older ones are asked for a minute to a call, with up to six calls to a meter at once. None begins after two seconds, and those that it hasn't time for take turns in later rounds.
 - A bare `NaN` or `Infinity` is unreadable, and costs only its own figure.
 - A wind below 0.5 m/s is calm. Each machine counts at its loudest in the winds of the last two minutes, or in any wind if there were none.
 - A device has four seconds to answer. A meter with no reading for 30 seconds is lost.
@@ -71,6 +70,7 @@
 
 **The record**
 - A night's file runs from noon to noon, and is named for the date on which it begins.
+- An entry's heading, and the times of its passing noise, go by the offset at which its quarter hour begins, in the zone of the run that writes it.
 - A machine "was asked" when the request is first sent, whether or not that call succeeds. A request that's never sent gets no line. If the keeper is killed during the call, the record has it only once it's reported or sent again.
 - With no reports, a request is said to be for the households that are heading over at their own meters.
 - A release is recorded when a report shows it. If the machine isn't being reported, or the keeper is stopped first, it's enough that the fleet system answered that it took it.

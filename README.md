@@ -19,7 +19,7 @@ The keeper prints each event, and each household's allowance once a minute. A mi
 
 If the fleet system drops out, the keeper goes on planning as though the machines were at full speed. When it's back, each request that it doesn't have is decided afresh. The record gives the outage and what was sent, and which of those requests were withdrawn or lost. It says nothing of what was only planned.
 
-Times are local, and `TZ` chooses the zone. The folder also has `state.json`, from which a restart carries on. **Stopping the keeper releases nothing.** It lists the machines that are still held. If you take one of those out of the site file, the next run says so once, and it must be released by hand.
+Times are local, and `TZ` chooses the zone. The folder also has `state.json`, from which a restart carries on. **Stopping the keeper releases nothing.** It lists the machines that are still held. An entry whose missing seconds it was still asking for is left to the next run. If you take one of those out of the site file, the next run says so once, and it must be released by hand.
 
 It exits with 0 when it's stopped, with 2 for a mistake in its options or files, and with 1 if it can't use the folder.
 
@@ -72,6 +72,8 @@ With either setting, the verdict is followed by those of these lines that apply:
     Ridge Farm: passing noise was set aside from 22:03:20 to 22:03:30, at up to 60.0 dB.
 
 ## Limits
+- **The night's first quarter hour can be OVER though every machine obeys.** Nothing is stood down for it until it begins, and a release in the day's last seconds has only to fit the day's limit. A loud machine can use the whole allowance in its time to comply.
+- **A restart can change a running quarter hour's limit.** Its entry goes by the site file and `TZ` of the last run that watched any of it, and doesn't say that the limit changed.
 - `passing_db` goes by loudness alone, so **a short bang from the mine will be set aside too.** It's left out of the verdict and stands nothing down, though the record shows when it was and how loud.
 - The keeper assumes that a request can't take effect after a report that doesn't show it. If a release does, its room may have gone to a second machine, and both run until the next report.
 - If the clock and the meters are set back within a quarter hour, the keeper doesn't ask again for the seconds that are repeated. It goes by their first readings until the clock catches up.
@@ -90,6 +92,8 @@ A household's *target* is its limit less `margin_db`. The *plan* is what the kee
 - A second that's missing or set aside never counts as silence. Its estimate is at least the average of the measured seconds, and at least the table's figure for the machines as the keeper then saw them. The real noise may have been louder.
 - Each reading in a poll goes to its own second of its own period, if that period is open and the second has passed, and changes no other. A repeated second counts once, and keeps the louder level and the louder `db`.
 - A second that the meter read counts at its level, unless it's one of at most 60 in its period that are above `passing_db`. With neither setting, each counts at its `db`.
+- The calls that are worked out for a meter cover every missing second. None is for more than a minute, or mixes the last five seconds with older ones.
+- A stop closes no period that lacks a reading from a meter that's still in the site file.
 - A period is closed only when it has ended, and becomes one entry. The entry is saved in `state.json` first, and is kept until it's in the record. Unless the disk hangs, one night's file holds up no other.
 - The verdict "within the limit" needs all 900 seconds measured, and "OVER" is given whenever the measured seconds alone break the limit.
 
@@ -100,9 +104,11 @@ A household's *target* is its limit less `margin_db`. The *plan* is what the kee
 *Standing down and releasing*
 - A projection is the energy so far, plus the background and the table's figures in the worst of the recent winds. The background is never less than `background_db`.
 - After a round, a household is heading over its target only if every machine that it hears is counted as stopped, or the plan is to stop it.
-- The keeper plans a new hold only if a household that hears the machine would be over its target without it. It's a stop only if slowing isn't enough, or is in the plan already. This doesn't cover a hold that's sent again, so a machine that was released while it wasn't being reported can be stopped again for nothing.
+- The keeper plans a new hold only if a household that hears the machine would be over its target without it. It's a stop only if slowing isn't enough, or is in the plan already.
+- A release that's noted as taken ends the hold in the plan, if the next round doesn't report the machine. One that the reports leave out is sent a hold that the fleet system may not have only if a household that hears it would be over its target without it.
 - The planner's best step has the most relief per unit of lost production of all that could be asked of any machine.
 - A machine is released only if every household that hears it has a working meter whose latest reading isn't set aside, and is projected to stay within its present limit, both in this quarter hour and in a whole one at the same rate. That allows for the round's other releases, and for any earlier one until that machine's next report.
+- The releases that a round chooses also fit the meter's last minute, with the unreported machines as quiet as the keeper reckons they may have been. That reckoning is only tested.
 - With the figures that it's given, the planner keeps no machine waiting that meets the conditions for a release.
 
 *Compliance and outages*
@@ -110,7 +116,7 @@ A household's *target* is its limit less `margin_db`. The *plan* is what the kee
 - The time to comply starts when the fleet system answers that it took a new hold, or at the first report that shows it. A call that fails doesn't start it. Repeating a hold doesn't start it again, so a machine can be blamed early if the fleet system lost its hold and no report showed that.
 - A round says "NOT complied" only if a report that was asked for after all of that time shows the machine not obeying. It does say so on such a report of the hold in the plan, unless the machine is blamed already.
 - When a machine is reported after 15 seconds with no report, or has a request that was planned since its last one, the plan starts again from what the fleet system has.
-- Only a safe release eases the hold that a report shows, or with no report, one that the keeper still wants and that may have arrived. A hold that the fleet system doesn't show is sent in every round that has reports, unless the machine is released.
+- Only a safe release eases the hold that a report shows, or with no report, one that the keeper still wants and that may have arrived. A hold that the fleet system doesn't show is sent in every round that has reports, unless the machine is released, or is left out of them and nobody needs it held.
 - In a round with no reports, a new hold goes only to a machine that's heard by a household that's heading over at its meter's last five readings that count, or at its forecast if the meter is lost or has none.
 - The fleet system is sent nothing but what a round decided.
 
@@ -121,11 +127,14 @@ A household's *target* is its limit less `margin_db`. The *plan* is what the kee
 **Only tested**
 - The conversion from decibels, reading the table, naming the wind, and working out the background from a meter's last minute.
 - Reading `mine_db`, refusing a `passing_db` that's too low, and that a release goes ahead once the noise has passed.
-- Reading and checking the day's hours and `day_limit_db`, and local time as summer time ends. On drawn nights with outages and kills, a day's limit gives the requests and the record that changing `limit_db` on the quarter hour would, and the hours alone change nothing.
+- Reading and checking the day's hours and `day_limit_db`, and local time and the headings as the clocks change. On drawn nights with outages and kills, a day's limit gives the requests and the record that changing `limit_db` on the quarter hour would, and the hours alone change nothing.
 - That an entry goes by the last run's settings. Its lines after the verdict are compared with a plain version, on drawn crickets and cars with late and repeated readings. Making the noise that doesn't count louder changes no request or status line, and with neither setting, `mine_db` changes nothing.
 - That the plan takes the best step each time, and then drops the costliest needless request. It's compared with a plain version.
 - That a hold is lifted once the meters show room, and that in a round with no reports the mildest hold that will do is sent.
 - How the rounds join up, through the worker's clock, a report's age and a restart. Drawn nights at drawn mines mix outages with kills, lost meters, partial reports and lost answers, and cross a quarter hour. Each round's blame, requests and lines about machines and outages, and each entry with its list of holds, are judged by what really happened. They run on the keeper alone and on the real main. None has a request that takes effect after the next report.
+- That releases keep the real noise within the target on drawn nights with a loud background, and that a released machine isn't held again for nothing, through kills and lost answers.
+- That on a slow link with holes, `NaN`s and outages, new readings count in their own round, and older ones by the deadline.
+- That an earlier run's background gives way to newer readings, and that a later run gets the seconds that a stop left to it.
 - That neither slow devices nor setting the clock get a machine blamed early, and that the record tells a request that never arrived from one that the fleet system has lost.
 - That a quarter hour's verdicts outlast changes to the site file and the table, and that a held machine that's taken out is mentioned once.
 - The calls to the devices, the record's wording and its other lines, and that it has each period once through kills, power cuts and a failing disk.

@@ -1,4 +1,5 @@
 # Reviews
+Two of the bugs below are still open: the first review's bug 2, and the second's bug 5. The rest have been fixed.
 
 ## 2027-01-07, at f515377
 I ran the real main in simulated time, through partial reports, outages, lost and late meters, passing noise, the end of the day, stops, kills, changes to the site file and a clock that's set back. That found four bugs.
