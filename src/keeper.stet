@@ -3,7 +3,7 @@ import json { Json }
 import ./account { Account, is_borne_out }
 import ./events { Event, Happening }
 import ./ledger { Ledger, Reading, Span, has_counted, others_are_alike, period_length, seconds_of }
-import ./mode { ByMode, Mode, louder, quieter }
+import ./mode { Mode, louder, quieter }
 import ./outlook { Outlook, exceeds, level_in, rate_of }
 import ./record { Finished }
 import ./release

@@ -43,7 +43,7 @@ pub type Standing {
   pub readonly compliance: Compliance = :complied,
   pub readonly seen: Report? = none,
   offered: Mode? = none,         // a release that no report has shown
-  is_offer_taken: Bool = false,  // it answered that it took it, in the last round
+  is_offer_taken: Bool = false,  // the fleet system has just answered that it took that
   taken: Taken = Taken {},
   strictest: Mode = :stopped,  // the most that the fleet system may have, if every call arrived
   quietest: Mode = :full,      // the least that it may be doing
@@ -105,7 +105,8 @@ pub fn Standing.loudest_if_obeying(self, grace: Duration, at: Moment) -> Mode {
 }
 
 // Returns what to send in this round. `planned` is the machine's request, or a release from it.
-// `needed` is what the meters call for, in a round with no reports at all.
+// `needed` is what the meters call for, in a round with no reports at all. It's also `:full` for a
+// machine that the reports leave out, if nobody needs its hold.
 pub fn Standing.request(edit self, planned: Mode, report: Report?, needed: Mode?) -> Mode? {
   require not planned.is_quieter_than(@asked)
   claim has_requested(old self, self, planned, report, needed, result)
