@@ -314,7 +314,6 @@ fn Keeper.choose_releases(self, mine: Site, now: Moment) -> List<Mode> {
       }
     }
   } by {
-    prove level_in(households[count + index].outlook, at, :full) > 0
     prove @is_within_mark(mine, household, rate_of(households[count + index].outlook, obeying), now)
   }
 
@@ -333,7 +332,6 @@ fn Keeper.households_for_release(self, mine: Site, now: Moment) -> List<release.
   var as_counted = List<release.Household>(), if_obeyed = List<release.Household>()
   for index, household in mine.households {
     invariant as_counted.size == index and if_obeyed.size == index
-    invariant every at, each in as_counted { @is_for_release(each, false, mine, at, now) }
     invariant every at, each in if_obeyed { @is_for_release(each, true, mine, at, now) }
 
     (outlook, is_measured) =

@@ -62,11 +62,6 @@ fn Period.gaps(self, household: Str, now: Moment) -> List<Span> {
   first_new = passed - new_seconds
   var spans = List<Span>(), call_ends = 0
   for offset in 0..min(passed, period_seconds) {
-    invariant every earlier in 0..offset {
-      seconds.get(earlier)?.heard is not none or asks_for(spans, start_of(self, earlier))
-    }
-
-    invariant every span in spans { is_light_call(span.from.micros(), span.to.micros(), now) }
     invariant if offset < call_ends {
       spans.last() is some(last)
         and last.from < last.to
