@@ -1,38 +1,27 @@
 # Notes
 
-## Open questions about the spec
-- **Should "Held at" go by its entry's offset too?** It doesn't, since that time can be long after the quarter hour. So as summer time ends, the entry for "02:45 to 03:00" says "Held at … 02:01", as the clocks then did.
-
 ## Rules that must always hold
+They're in a neighbor's words, and comments in the code refer to them by number.
+
 1. My average is taken over sound energy, so a short loud spell isn't hidden by a long quiet one. Passing noise that's set aside is the one exception.
-2. A second that my meter missed is never counted as silence.
+2. No second counts as silence, even if my meter missed it. One that my meter read counts at no less than its level, unless it's one of at most 60 in its quarter hour that are set aside.
 3. Each reading counts once, in exactly one quarter hour.
-4. While I'm heading over my limit, the machines that I can hear are stood down, starting with the most relief per unit of lost production, and none is stood down for nothing, whether or not it's reported.
+4. While I'm heading over my limit, the machines that I can hear are stood down, starting with the most relief per unit of lost production. None is stood down for nothing, whether or not it's reported, so a request that was planned in an outage isn't sent if the reports that follow show it to be needless. But if the fleet system takes requests and doesn't report, protecting me comes first while my own meter shows me heading over, or is lost.
 5. A machine is released only when every household that hears it stays within its limit, whether or not it's reported.
-6. A machine that doesn't do as it's asked isn't counted on, and the record says so.
+6. A machine that doesn't do as it's asked isn't counted on, and the record says so. But it never says that a machine has NOT complied before the fleet system has had the request for the whole time to comply.
 7. The liaison's record has each quarter hour that the keeper watched exactly once, even after a crash.
-8. The record never says that a machine has NOT complied before the fleet system has had the request for the whole time to comply.
-9. No machine is sent a request that was planned during an outage, if the reports that follow show it to be needless. But if the fleet system takes requests and doesn't report, rule 4 wins while my own meter shows me heading over, or is lost.
-10. An outage never lifts a hold that the fleet system has, or delays a needed request past the first round in which it's back.
-11. The record never says that a machine was asked, or is held, unless that request was sent or the fleet system reported it.
-12. Once a quarter hour has ended, no change to the site file alters or removes my verdict for it.
-13. No second that my meter read counts as less than its level, unless it's one of at most 60 in its quarter hour that are set aside. Those never count as silence.
-14. If I have either setting, the record shows every second that was set aside, and the average of all that my meter heard.
-15. A site with neither `mine_only` nor `passing_db` gets the requests and the record that it would if they didn't exist, whatever `mine_db` its meters give.
-16. Each quarter hour has one limit for my household, and its entry gives that one, whenever it's written.
-17. A site with no `day_limit_db` gets the requests and the record that it would if there were no day's limits, whether or not it has the day's hours.
-18. Stopping the keeper loses no reading that killing it would have kept.
-19. A gap in my meter's earlier readings never hides its new ones.
+8. An outage never lifts a hold that the fleet system has, or delays a needed request past the first round in which it's back.
+9. The record never says that a machine was asked, or is held, unless that request was sent or the fleet system reported it.
+10. Each quarter hour has one limit for my household, and its entry gives that one, whenever it's written. Once it has ended, no change to the site file alters or removes my verdict for it.
+11. If I have `mine_only` or `passing_db`, the record shows every second that was set aside, and the average of all that my meter heard.
+12. Stopping the keeper loses no reading that killing it would have kept.
+13. A gap in my meter's earlier readings never hides its new ones.
 
 ## Other rules
 **Measuring**
-- A limit applies in every quarter hour for as long as the keeper runs. It's `day_limit_db` in a quarter hour of the day, if the household has one, and otherwise `limit_db`. The allowance, the target, the status lines and the verdict go by it.
-- A quarter hour is in the day if it begins at or after `day_from` and before `day_to`, in local time.
-- `day_from` and `day_to` are HH:MM on a quarter hour, from 00:00 to 23:45. A site has both or neither, and `day_from` is the earlier. `day_limit_db` needs them, and is from `limit_db` up to 140.
-- A second's level is its `db`. With `mine_only` it's its `mine_db`, unless that's absent, unreadable, 0 or less, or above `db`. Every projection, request, release, status line and verdict goes by levels.
-- A second whose level is above `passing_db` is set aside. It's estimated as a missing one is, and is left out of the background and the last five readings. But it isn't asked for again, and it shows that the meter isn't lost.
-- Once a household has 61 such seconds in a quarter hour, none of them is set aside, from that round on.
-- `passing_db` has to be at least 5 dB above both `limit_db` and the most that the table allows there, and like any level, at most 140. It isn't checked against `day_limit_db`.
+- With `mine_only`, every projection, request, release, status line and verdict goes by the mine's level.
+- A second that's set aside is left out of the background and the last five readings. But it isn't asked for again, and it shows that the meter isn't lost.
+- Like any level, `passing_db` is at most 140.
 - Quarter hours follow the clock, and include their first instant but not their last.
 - A second that's reported twice keeps the louder level and the louder `db`, and has a reading of the mine alone only if that's the level that's kept. One whose `db` is 0 or less, above 140 or unreadable is missing.
 - A missing second counts as the table's figure plus the background, or as the period's measured average if that's louder. It keeps the background from when it passed, even if a setting is changed later in its quarter hour.
@@ -46,8 +35,7 @@
 
 **Standing down and releasing**
 - A projection is the energy so far, plus the table's figure and the background for the rest of the period. So a table that overstates the noise costs production, whatever the meter says. A short loud noise is projected too, as background.
-- Relief is the energy spared, added over the households that are above their targets (the limit less `margin_db`).
-- Requests and releases go by the present quarter hour's limit. No machine is stood down for one that hasn't begun, and the night's holds are released in the usual way once the day has.
+- Relief is the energy spared, added over the households that are above their targets.
 - "Fewest" means the best ratio first, and then each request that the others have made needless is dropped. There's no search for the smallest possible set.
 - Once a household's allowance is gone, all that it hears is stopped until the next period.
 - A machine's time to comply runs from when the fleet system takes the request, however late that is, and it's counted on for that time. That's from the fleet system's answer, or from the first report that shows the request if the answer was lost. A hold that's sent again after a release that may have arrived is a new request.
@@ -66,19 +54,18 @@
 - A release has to fit half a decibel below the target, both in this period and in a whole period at the same rate. Nothing that a household hears is released while its meter is lost, or its latest reading is set aside.
 - A release has to fit both if the unreported machines are at full speed, and if they've obeyed every hold that was sent, so that what the meter hears is background. One that's released unseen may take five minutes to start, so until then, or a minute after it's reported, its noise may be counted twice.
 - A released machine's room is kept for five minutes. After that, one that's parked counts as parked until it moves. Room is also kept for a release that no report has shown yet, and for a held machine whose hold the fleet system doesn't have.
-- A machine that's taken out of the site file while it's held stays held, and is sent nothing. The run that finds it gone says so once, in the output and the record. "Held at" and "Still held" don't list it, even in the last run's entry.
+- A machine that's taken out of the site file while it's held is sent nothing. The run that finds it gone says so in both the output and the record. "Held at" and "Still held" don't list it, even in the last run's entry.
 
 **The record**
 - A night's file runs from noon to noon, and is named for the date on which it begins.
-- An entry's heading, and the times of its passing noise, go by the offset at which its quarter hour begins, in the zone of the run that writes it.
-- A machine "was asked" when the request is first sent, whether or not that call succeeds. A request that's never sent gets no line. If the keeper is killed during the call, the record has it only once it's reported or sent again.
+- An entry's heading, and the times of its passing noise, go by the offset at which its quarter hour begins, in the zone of the run that writes it. "Held at" goes by the local clock, so as summer time ends, the entry for "02:45 to 03:00" says "Held at … 02:01".
+- A machine "was asked" when the request is first sent, whether or not that call succeeds. If the keeper is killed during the call, the record has it only once it's reported or sent again.
 - With no reports, a request is said to be for the households that are heading over at their own meters.
 - A release is recorded when a report shows it. If the machine isn't being reported, or the keeper is stopped first, it's enough that the fleet system answered that it took it.
 - "Held at" and "Still held" give each machine's last hold that was sent or reported, unless it has since been released, withdrawn or lost.
 - The first round with no report of any of the site's machines gets a line, and so does the next with one. A restart repeats neither.
 - A period with missing seconds is "estimated" to be within or over, unless its measured seconds alone are over. With no readings it's "NOT MEASURED. The meter gave no readings.", and with only ones that are set aside, "NOT MEASURED. Every reading was set aside."
-- With either setting, a verdict is followed by the average of `db`, the number of seconds with no reading of the mine alone, and each run of seconds that's set aside when the entry is written. A line with nothing to tell is left out.
-- The period in which the keeper is stopped is recorded by its next run. So is one whose missing seconds it was still asking for, while one with none missing is written at the stop. Periods in which it never ran get one line that says so.
+- The period in which the keeper is stopped is recorded by its next run. One that has ended with no seconds missing is written at the stop. Periods in which it never ran get one line that says so.
 - An entry goes by the households, limits and settings of the last run that watched any of its quarter hour, for all its seconds. A state.json from before households were saved takes the next run's, without their settings or their day's limits. Planning always goes by the present run's.
 - A later run still asks for that quarter hour's missing seconds, unless the household is gone or its meter has another address, which makes it another meter. The rest are estimated from the household's last forecast before the stop, if it had one.
 - If the clock is set back, a quarter hour that comes again is recorded again, with a line that says why.

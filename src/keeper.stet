@@ -70,7 +70,7 @@ pub fn Keeper.step(edit self, mine: Site, poll: Poll, instant: Moment) -> List<R
     has_listened(old self, self, household, poll.readings.get(household.name) else [], now)
   }
 
-  // **One limit (rules 12 and 16).** This quarter hour keeps the limits that the round goes by, for
+  // **One limit (rule 10).** This quarter hour keeps the limits that the round goes by, for
   // its entry, and no other's change.
   claim has_kept_limits(old self, self, mine, now)
 
@@ -83,7 +83,7 @@ pub fn Keeper.step(edit self, mine: Site, poll: Poll, instant: Moment) -> List<R
   // help.
   claim every index in 0..mine.households.size { @is_protected(mine, index, now) }
 
-  // **Nothing needless or stale (rules 4 and 9).** After a gap, the plan starts from what the fleet
+  // **Nothing needless or stale (rule 4).** After a gap, the plan starts from what the fleet
   // system has, and any request beyond where it starts is one that this round's figures call for.
   claim every index, machine in mine.machines {
     carried = (old self).standing(machine.name).carried_over(poll.reports.get(machine.name), now)
@@ -99,7 +99,7 @@ pub fn Keeper.step(edit self, mine: Site, poll: Poll, instant: Moment) -> List<R
     }
   }
 
-  // **No hold is lifted or delayed (rule 10).** Whatever eases the hold that the fleet system has,
+  // **No hold is lifted or delayed (rule 8).** Whatever eases the hold that the fleet system has,
   // or may have, is such a release. A hold that it doesn't show goes in any round with reports,
   // unless they leave the machine out, and nobody needs it held.
   claim every index, machine in mine.machines {
@@ -124,7 +124,7 @@ pub fn Keeper.step(edit self, mine: Site, poll: Poll, instant: Moment) -> List<R
     }
   }
 
-  // **With no reports (rule 9),** a new hold goes only for a household that hears the machine, and
+  // **With no reports (rule 4),** a new hold goes only for a household that hears the machine, and
   // is heading over by its own meter.
   claim every index, machine in mine.machines {
     if poll.reports.is_empty()
@@ -143,14 +143,14 @@ pub fn Keeper.step(edit self, mine: Site, poll: Poll, instant: Moment) -> List<R
       and remembers(was, held, report, sent_to(result, machine.name))
   }
 
-  // **No hold that's only planned (rule 11).** The record's holds come from reports and earlier
+  // **No hold that's only planned (rule 9).** The record's holds come from reports and earlier
   // calls.
   claim every machine in mine.machines {
     adds_no_hold(old self, self, machine.name, poll.reports.get(machine.name))
   }
 
-  // **Fair blame (rules 6 and 8).** The record blames a machine when it's at fault, and only then.
-  // And a step never says that one was asked (rule 11), since nothing has been sent yet.
+  // **Fair blame (rule 6).** The record blames a machine when it's at fault, and only then.
+  // And a step never says that one was asked (rule 9), since nothing has been sent yet.
   claim adds_fair_events(old self, self, mine)
   claim every machine in mine.machines {
     reports_fault(old self, self, machine.name, poll.reports.get(machine.name), mine.grace, instant)

@@ -157,7 +157,7 @@ pub fn Ledger.open(edit self, now: Moment, households: [Watched]) {
     }
   }
 
-  // **The past keeps its households (rule 12).**
+  // **The past keeps its households (rule 10).**
   claim every i, period in @periods {
     if covers(period.start, now) {
       period.households == households
@@ -235,7 +235,7 @@ pub fn Ledger.gaps(self, household: Str, now: Moment) -> List<Span> {
   // Each second that has passed with no reading is asked for.
   claim every period in @periods { asks_for_missing(result, period, household, now) }
 
-  // **A gap hides nothing new (rule 19).**
+  // **A gap hides nothing new (rule 13).**
   claim every span in result { is_light_call(span.from.micros(), span.to.micros(), now) }
 
   @periods.flat_map(period => period.gaps(household, now))

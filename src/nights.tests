@@ -110,7 +110,7 @@ fn Night.is_plainly_disobeying(self, machine: Int, now: Duration) -> Bool {
     and not @mine.calls[machine].any(call => now - @patience <= call.at < now)
 }
 
-// Rules 6 and 8.
+// Rule 6.
 fn Night.check_blame(self, machine: Int, now: Duration) {
   request = @mine.request_at(machine, now - 1s)
   blame = "{@mine.machines[machine].name} has NOT complied with the request to "
@@ -123,7 +123,7 @@ fn Night.check_blame(self, machine: Int, now: Duration) {
   }
 }
 
-// Rules 5 and 10: whatever eases a hold that the fleet system has leaves everyone room.
+// Rules 5 and 8: whatever eases a hold that the fleet system has leaves everyone room.
 fn Night.check_release(self, machine: Int, now: Duration, mark_db: F64 = 34.0) {
   if @wanted(machine, now).rank <= @mine.request_at(machine, now - 1s).mode.rank { return }
   for household in 0..@mine.households.size {
@@ -143,7 +143,7 @@ fn Night.check_release(self, machine: Int, now: Duration, mark_db: F64 = 34.0) {
   }
 }
 
-// Rules 4, 6 and 10. The target is 34.5 dB, and the keeper's rounding is worth up to 0.01.
+// Rules 4, 6 and 8. The target is 34.5 dB, and the keeper's rounding is worth up to 0.01.
 fn Night.check_protection(self, household: Int, now: Duration) {
   rate = @mine.rate(household, @mine.spell(now).is_west, machine => {
     (wanted, running) = (@wanted(machine, now), @mine.running(machine, now))
@@ -171,7 +171,7 @@ fn Night.has_new_hold(self, machine: Int, now: Duration) -> Bool {
     })
 }
 
-// Rules 4 and 9: with a milder request, someone who hears the difference would be heading over.
+// Rule 4: with a milder request, someone who hears the difference would be heading over.
 fn Night.check_need(self, machine: Int, now: Duration) {
   if not @has_new_hold(machine, now) or @may_have_sped_up_unseen(now) { return }
   running = @mine.running(machine, now)
@@ -287,7 +287,7 @@ fn Night.check_entry(self, from: Duration) {
   }
 }
 
-// Rule 11. This follows the lines as a neighbor would, and compares them with the calls.
+// Rule 9. This follows the lines as a neighbor would, and compares them with the calls.
 fn DrawnMine.check_story(self, lines: [Text], record: Str) {
   var holds = @machines.map(_ => Mode.full), was_out = false
   var recorded_at = @begins.round_down(15m) + 16m

@@ -16,7 +16,7 @@ pub data OtherNoise {
 pub OtherNoise is Json
 
 pub fn OtherNoise.new(so_far: Tally, counting: Counting) -> OtherNoise {
-  // **Nothing is hidden (rule 14).** The runs have every second that's set aside, and no other.
+  // **Nothing is hidden (rule 11).** The runs have every second that's set aside, and no other.
   claim result.heard == so_far.seconds.sum(second => second.heard else 0)
   claim result.heard_seconds == so_far.seconds.count(second => second.heard is not none)
   claim every at, second in so_far.seconds {

@@ -612,7 +612,7 @@ fn heading(mine: DemoMine, now: Duration, dozer: Mode, truck: Mode) -> F64 {
   10.0 * (total / 900.0).log10()
 }
 
-// Whether a stop has been sent since the last report. A milder request could lift it (rule 10).
+// Whether a stop has been sent since the last report. A milder request could lift it (rule 8).
 fn may_have_been_stopped(machine: Str, now: Duration) -> Bool {
   since = Peers.polls.last_where(at => at <= now) else 0s
   Peers.mine.refused.any(

@@ -135,7 +135,7 @@ pub fn Site.limits(self, household: Household, at: Moment) -> Limits {
     result == (household.by_day else household.by_night)
   }
 
-  // **Never the day's limit at night,** nor for a household that wasn't promised one (rule 17).
+  // **Never the day's limit at night,** nor for a household that wasn't promised one.
   claim if result != household.by_night {
     result == household.by_day and @day is some(hours) and hours.shows_day(quarter_hour_of(at))
   }
@@ -144,7 +144,7 @@ pub fn Site.limits(self, household: Household, at: Moment) -> Limits {
   household.by_night
 }
 
-// **One limit for each quarter hour (rule 16).**
+// **One limit for each quarter hour (rule 10).**
 pub proof fn Site.has_one_limit(self, household: Household, start: Moment, at: Moment) {
   require start.micros() >= 0, start.micros() % 900_000_000 == 0
   require start.micros() <= at.micros() < start.micros() + 900_000_000

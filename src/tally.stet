@@ -107,7 +107,7 @@ pub fn Tally.has_lasting_noise(self, counting: Counting) -> Bool {
 pub fn Tally.counted(self, counting: Counting) -> List<Counted> {
   claim result == counted_in(@seconds, counting)
 
-  // **Never less than its level (rule 13).** A second that the meter read counts in full, unless
+  // **Never less than its level (rule 2).** A second that the meter read counts in full, unless
   // it's one of at most 60 that are above the passing level.
   claim every at, second in @seconds {
     result[at].level == level_of(second, counting)
@@ -119,7 +119,7 @@ pub fn Tally.counted(self, counting: Counting) -> List<Counted> {
   claim result.count(second => second.level is none)
     <= @seconds.count(second => second.heard is none) + 60
 
-  // With neither setting, all that was heard counts (rule 15).
+  // With neither setting, all that was heard counts.
   claim if not counting.is_mine_only and counting.passing is none {
     every at, second in @seconds { result[at].level == second.heard }
   }

@@ -147,7 +147,7 @@ fn Worker.problem_storing(edit self) -> Text? {
 // The next run may be hours off, so a period that has ended is left to it only if it has seconds to
 // ask for.
 fn Worker.shut_down(edit self, given: Setup) {
-  // **A stop loses no reading (rule 18).**
+  // **A stop loses no reading (rule 12).**
   claim before State.finish_periods(saved, _, _, ended_by) {
     every period in saved.keeper.ledger.periods {
       ended_by <= period.start or ledger.has_every_reading(period)
@@ -268,7 +268,7 @@ fn Worker.send(edit self, given: Setup, requests: [Request]) -> List<Moment?> {
     if result.get(index) is some(some(_)) { devices.Fleet.send(request: request) returned _ }
   }
 
-  // **Only what was sent (rule 11).**
+  // **Only what was sent (rule 9).**
   claim before keeper.Keeper.note_sent(request: sent) { devices.Fleet.send(request: sent) called }
   claim before keeper.Keeper.note_taken(request: taken) {
     devices.Fleet.send(request: taken) returned _
