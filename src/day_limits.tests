@@ -1,13 +1,10 @@
 // These run the real main at the demo's mine, where Ridge Farm has a higher limit by day.
 import tzdata
-import server/scenarios {
-  Peers, checkpoint, read_file, run_command, start_command, wait, write_file,
-}
-import ./demo_mine { Script, Taken }
-import ./main
+import server/scenarios { Peers, checkpoint, read_file, run_command, wait, write_file }
 import ./mode { Mode }
-import ./outages { Devices, events_until, wait_until, with_demo_site }
-import ./site_changes { change }
+import ./testing/demo_devices { Devices, with_demo_site }
+import ./testing/demo_mine { Script, Taken }
+import ./testing/operator { arguments, change, events_until, start_keeper, stop_keeper, wait_until }
 
 with scenarios, Peers = Devices {}
 
@@ -39,7 +36,7 @@ test "a mistake in the day's fields is refused by name, before any call" {
     add_day()
     change("site.json", right, wrong)
     since = checkpoint()
-    run = run_command(main.arguments)
+    run = run_command(arguments)
     expect run.exit_code == 2 and run.stderr.contains(message)
     expect since.outgoing_calls("GET").is_empty()
   })
@@ -77,9 +74,9 @@ fn starting_at(time: Duration, scene: fn()) {
 
 // Runs the keeper until just after its round at this time, and returns its output.
 fn run_until(time: Duration) -> Text {
-  keeper = start_command(main.arguments)
+  keeper = start_keeper()
   wait_until(time + 2s)
-  main.stop(keeper)
+  stop_keeper(keeper)
   keeper.stdout()
 }
 

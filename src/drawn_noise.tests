@@ -1,16 +1,16 @@
 // These run the keeper alone through drawn crickets and cars, with drawn settings at Ridge.
 import json
-import random { Rng }
+import random
 import ./keeper { Keeper, Poll }
 import ./ledger { Reading }
-import ./samples
 import ./site { HouseholdEntry, Site }
 import ./standing { Report }
 import ./state { State }
 import ./status
 import ./wind { Observation }
+import ./testing/samples
+import ./testing/times { clock, start }
 
-const start = Moment.from_seconds(1_803_891_600)  // This is 22:00 at the mine.
 const at_43_db = 19_953
 
 data Settings { mine_only: Bool, has_passing: Bool }
@@ -19,7 +19,7 @@ fn Settings.site(self) -> Site {
   var file = samples.site_file()
   passing_db: F64? = if @has_passing { 43.0 } else { none }
   file.households[0] = HouseholdEntry { ..file.households[0], mine_only: @mine_only, passing_db }
-  Site(file, samples.table_text, samples.local())
+  Site(file, samples.table_text, times.local())
 }
 
 // The readings that come in each round up to 22:16. Some are late, repeated or never given.
@@ -53,7 +53,7 @@ data Outcome { said: List<Text>, entry: Text }
 
 // The keeper is restarted with the `last` settings at 22:07:30. The wind is west until 22:02.
 fn run(rounds: [List<Reading>], first: Settings, last: Settings) -> Outcome {
-  local = samples.local()
+  local = times.local()
   var saved = State { keeper: Keeper() }, mine = first.site(), said = List<Text>()
   var reports = Map.of(mine.machines, each => (each.name, Report { mode: :full, asked: :full }))
   saved.keeper.start(mine, start)
@@ -101,8 +101,6 @@ fn in_db(energy: Int, seconds: Int = 1) -> Text {
   (10.0 * (F64(energy) / F64(seconds)).log10()).to_fixed(1)
 }
 
-fn clock(second: Int) -> Text { "22:{(second / 60).zero_pad(2)}:{(second % 60).zero_pad(2)}" }
-
 fn lines_after_verdict(heard: [Heard], aside: [Heard], settings: Settings) -> List<Text> {
   if not (settings.mine_only or settings.has_passing) { return [] }
   average = in_db(heard.sum(each => each.db), heard.size)
@@ -118,7 +116,7 @@ fn lines_after_verdict(heard: [Heard], aside: [Heard], settings: Settings) -> Li
     levels = aside.filter(each => from <= each.second < ends[index]).map(each => each.level)
     highest = in_db(levels.max() else panic("a run has a second"))
     lines.push(
-      "passing noise was set aside from {clock(from)} to {clock(ends[index])}, at up to {highest} dB."
+      "passing noise was set aside from {clock(1s * from)} to {clock(1s * ends[index])}, at up to {highest} dB."
     )
   }
 

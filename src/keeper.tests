@@ -1,9 +1,8 @@
 // These run the keeper against a simulated mine, a second at a time, and judge it by what the
 // households really heard.
-import ./samples
+import ./testing/samples
+import ./testing/times { start }
 import ./wind { Wind }
-
-const start = Moment.from_seconds(1_800_000_000)  // This is on a quarter hour.
 
 type Night {
   mine: Site = samples.small_mine(),
@@ -209,7 +208,7 @@ test "a machine that's left out of the reports counts as at full speed after 15 
 test "with no reports, a hold is said to be for the household whose meter called for it" {
   // With no wind known, a stop is planned for Ridge, which gains nothing if the dozer slows.
   table_text = samples.table_text.replace("37,29", "37,") + "\ndozer,Creek,,30,"
-  mine = Site(samples.site_file(), table_text, samples.local())
+  mine = Site(samples.site_file(), table_text, times.local())
   var keeper = Keeper()
   for round, at_creek in [251, 10_000] {
     now = start + 5s * (round + 1)
@@ -296,7 +295,7 @@ fn Keeper.quiet_step(edit self, elapsed: Duration, reports: Map<Text, Report>) -
   now = start + elapsed
   readings = List.filled_by(5, back => Reading { at: now - 1s * (back + 1), loudness: 251 })
   poll = Poll { readings: Map.of_pairs([("Ridge", readings)]), reports }
-  @step(Site(samples.site_file(), one_at_a_time, samples.local()), poll, now)
+  @step(Site(samples.site_file(), one_at_a_time, times.local()), poll, now)
 }
 
 test "a released machine's room isn't given to another before a report shows it to be held" {

@@ -2,13 +2,15 @@
 // begins on 2027-03-01 just after 09:00 UTC, which is 22:00 at the mine.
 import json
 import tasks
-import time
 import server/scenarios {
-  Behavior, FakeResponse, HostProcess, PeerRequest, Peers, becomes_true, checkpoint, main_host,
-  move_clock, peer_address, power_loss, read_file, run_command, set_disk_fault, set_peer,
-  set_peer_behavior, start_command, wait, write_file,
+  Behavior, FakeResponse, PeerRequest, Peers, becomes_true, checkpoint, main_host, move_clock,
+  peer_address, power_loss, read_file, run_command, set_disk_fault, set_peer, set_peer_behavior,
+  wait, write_file,
 }
-import ./samples
+import ./testing/liaison { the_record }
+import ./testing/operator { arguments, start_keeper, stop_keeper, with_site }
+import ./testing/responses { second_in }
+import ./testing/samples
 
 with scenarios
 
@@ -88,14 +90,7 @@ fn Mine.levels(edit self, request: PeerRequest) -> Text {
   json.object().raw_list("readings", readings).finish()
 }
 
-pub fn second_in(request: PeerRequest, name: Str) -> Int {
-  moment = time.parse(request.query.get(name) else "") else panic("the query has both times")
-  moment.seconds()
-}
-
 // ## Running the keeper
-
-pub const arguments = "--site site.json --table table.csv --out records"
 
 fn site_json() -> Text {
   template = `
@@ -118,28 +113,9 @@ fn site_json() -> Text {
     .replace("CREEK", peer_address("creek"))
 }
 
-pub const usual_zone = "NZDT-13"
-
-pub fn with_site(site: [u8], table_text: [u8], tz: Str = usual_zone, scene: fn()) {
-  variables: [Str] = [
-    "FLEET_URL={peer_address("fleet")}",
-    "FLEET_TOKEN=placeholder-token",
-    "TZ={tz}",
-  ]
-  files: [(Str, [u8])] = [("site.json", site), ("table.csv", table_text)]
-  scenarios.run(main, autostart: false, settings: variables, files: files, scene)
-}
-
 fn with_mine(scene: fn()) { with_site(site_json(), samples.table_text, scene) }
 
-pub fn stop(keeper: HostProcess) {
-  keeper.signal(:term)
-  expect keeper.wait_for_exit(10s) == 0
-}
-
 fn dozer_is(mode: Str) -> Bool { (Peers.asked.get("dozer") else "full") == mode }
-
-pub fn the_record() -> Text { read_file("records/night-of-2027-03-01.txt") else "" }
 
 // A longer wait would move the clock in jumps, and skip rounds.
 fn wait_minutes(count: Int) {
@@ -151,7 +127,7 @@ fn wait_minutes(count: Int) {
 test "the dozer is slowed in a west wind, and released when it drops" {
   with_mine(() => {
     since = checkpoint()
-    keeper = start_command(arguments)
+    keeper = start_keeper()
     expect becomes_true(2s, () => dozer_is("slow"))
 
     wait(10s)
@@ -159,7 +135,7 @@ test "the dozer is slowed in a west wind, and released when it drops" {
     expect becomes_true(3m, () => dozer_is("full"))
 
     wait(10s)
-    stop(keeper)
+    stop_keeper(keeper)
     expect keeper.stdout().lines() == [
       "22:00:00 The keeper started.",
       "22:00:00 dozer was asked to run slowly, for Ridge.",
@@ -181,13 +157,13 @@ test "the dozer is slowed in a west wind, and released when it drops" {
 test "devices that hang are waited for together, and logged once" {
   with_mine(() => {
     for peer in ["ridge", "creek", "station"] { set_peer(peer, :stall) }
-    keeper = start_command(arguments)
+    keeper = start_keeper()
     expect becomes_true(5s, () => dozer_is("slow"))
 
     wait(30s)
     set_peer("ridge", :ok)
     wait(15s)
-    stop(keeper)
+    stop_keeper(keeper)
     expect keeper.stderr().count("trouble with the meter at Creek") == 1
     expect keeper.stderr().count("no more trouble with the meter at Ridge") == 1
   })
@@ -196,19 +172,19 @@ test "devices that hang are waited for together, and logged once" {
 test "a request that the fleet system refuses is reported, and sent until it's taken" {
   with_mine(() => {
     set_peer_behavior("fleet", Behavior { path: "/machines/dozer", response: :status(500) })
-    keeper = start_command(arguments)
+    keeper = start_keeper()
     wait(40s)
     expect keeper.stdout().contains("The fleet system has NOT taken the request to run slowly.")
 
     set_peer("fleet", :ok)
     expect becomes_true(6s, () => dozer_is("stopped"))
-    stop(keeper)
+    stop_keeper(keeper)
   })
 }
 
 test "a release that failed isn't sent again once the wind is back" {
   with_mine(() => {
-    keeper = start_command(arguments)
+    keeper = start_keeper()
     wait(10s)
     Peers.is_windy = false
     set_peer_behavior("fleet", Behavior { path: "/machines/dozer", response: :status(429) })
@@ -218,7 +194,7 @@ test "a release that failed isn't sent again once the wind is back" {
     wait(6s)
     set_peer("fleet", :ok)
     wait(30s)
-    stop(keeper)
+    stop_keeper(keeper)
     expect dozer_is("slow") and not keeper.stdout().contains("released")
   })
 }
@@ -249,7 +225,7 @@ test "a household with no row in the table is refused before anything is called"
     with_hill = site_json().replace(`"households": [`, `"households": [` + hill)
     write_file("site.json", with_hill.replace("HILL", peer_address("hill")))
     since = checkpoint()
-    keeper = start_command(arguments)
+    keeper = start_keeper()
     wait(1s)
     expect keeper.exit_code() == 2 and keeper.stderr().contains("Hill Cottage has no row")
     expect since.outgoing_calls("GET").is_empty()
@@ -258,7 +234,7 @@ test "a household with no row in the table is refused before anything is called"
 
 test "a quarter hour is recorded a minute after it ends, with the readings that came late" {
   with_mine(() => {
-    keeper = start_command(arguments)
+    keeper = start_keeper()
     wait_minutes(14)
     set_peer("creek", :down)
     wait(110s)
@@ -266,7 +242,7 @@ test "a quarter hour is recorded a minute after it ends, with the readings that 
 
     set_peer("creek", :ok)
     wait(15s)
-    stop(keeper)
+    stop_keeper(keeper)
     expect the_record() == """
       2027-03-01 22:00 to 22:15 (UTC+1300)
         Ridge: within the limit. Average 33.1 dB, limit 35.0 dB, 65% of the allowance.
@@ -286,15 +262,15 @@ test "a restart forgets neither the allowance that's gone nor the holds" {
   with_mine(() => {
     Peers.is_windy = false
     Peers.ridge[Clock.now().seconds()] = 70.0
-    first = start_command(arguments)
+    first = start_keeper()
     expect becomes_true(10s, () => dozer_is("stopped"))
     wait(3m)
     power_loss()
 
     Peers.ridge.clear()  // The meter has forgotten it too.
-    second = start_command(arguments)
+    second = start_keeper()
     wait(3m)
-    stop(second)
+    stop_keeper(second)
     expect first.stdout().contains("dozer was asked to stop")
     expect dozer_is("stopped")
     expect second.stdout().ends_with("Still held: dozer (asked to stop), truck (asked to stop).\n")
@@ -303,19 +279,19 @@ test "a restart forgets neither the allowance that's gone nor the holds" {
 
 test "the period that a run ends in is recorded by the next run, which owns up to the gap" {
   with_mine(() => {
-    first = start_command(arguments)
+    first = start_keeper()
     wait(10s)
-    stop(first)
+    stop_keeper(first)
 
     move_clock(1h)
-    second = start_command(arguments)
+    second = start_keeper()
     wait(10s)
     expect the_record().starts_with("2027-03-01 22:00 to 22:15")
     expect the_record().contains("The keeper was stopped.")
 
     move_clock(15m)
     wait(10s)
-    stop(second)
+    stop_keeper(second)
     expect the_record().contains("""
       2027-03-01 23:00 to 23:15 (UTC+1300)
         Nothing was watched between 2027-03-01 22:15 and this quarter hour.
@@ -325,7 +301,7 @@ test "the period that a run ends in is recorded by the next run, which owns up t
 
 // Runs the keeper for a few seconds, whatever becomes of it.
 fn run_briefly() {
-  keeper = start_command(arguments)
+  keeper = start_keeper()
   wait(6s)
   if keeper.exit_code() is none { keeper.signal(:term) }
   _ = keeper.wait_for_exit(1m)
@@ -350,7 +326,7 @@ test "whatever fails as a period is recorded, the record has it once" {
 
 test "with a full disk the households are still protected, and the record catches up" {
   with_mine(() => {
-    keeper = start_command(arguments)
+    keeper = start_keeper()
     Peers.is_windy = false
     wait(10s)
     set_disk_fault(:full)
@@ -376,7 +352,7 @@ test "last night's file being locked away doesn't keep tonight's from being writ
     run_briefly()
     main_host().edit_disk(disk => disk.denied.push("records/night-of-2027-03-01.txt"))
     move_clock(24h)
-    keeper = start_command(arguments)
+    keeper = start_keeper()
     wait(10s)
     move_clock(16m)
     wait(10s)
@@ -385,14 +361,14 @@ test "last night's file being locked away doesn't keep tonight's from being writ
 
     main_host().edit_disk(disk => disk.denied.clear())
     wait(10s)
-    stop(keeper)
+    stop_keeper(keeper)
     expect the_record().count("22:00 to 22:15") == 1
   })
 }
 
 test "with a disk that hangs the households are still protected, and the record catches up" {
   with_mine(() => {
-    keeper = start_command(arguments)
+    keeper = start_keeper()
     Peers.is_windy = false
     wait(12s)
     set_disk_fault(:stalled("records"))
@@ -405,29 +381,29 @@ test "with a disk that hangs the households are still protected, and the record 
 
     set_disk_fault(:ok)
     expect becomes_true(70s, () => the_record().contains("dozer was asked to run slowly"))
-    stop(keeper)
+    stop_keeper(keeper)
   })
 }
 
 test "a stop that has to wait for the fleet system still saves the state" {
   with_mine(() => {
     set_peer_behavior("fleet", Behavior { path: "/machines/dozer", response: :stall })
-    keeper = start_command(arguments)
+    keeper = start_keeper()
     wait(100ms)
     set_disk_fault(:slow(1500ms))
-    stop(keeper)
+    stop_keeper(keeper)
     expect (read_file("records/state.json") else "").contains(`"what":"stopped"`)
   })
 }
 
 test "of two keepers that start together, one runs" {
   with_mine(() => {
-    keepers = tasks.map_index(2, _ => start_command(arguments))
+    keepers = tasks.map_index(2, _ => start_keeper())
     wait(2s)
     [refused] = keepers.filter(keeper => keeper.exit_code() == 1) else panic("one is refused")
     expect refused.stderr().contains("another keeper is using")
     for keeper in keepers {
-      if keeper.exit_code() is none { stop(keeper) }
+      if keeper.exit_code() is none { stop_keeper(keeper) }
     }
   })
 }
@@ -444,19 +420,19 @@ test "a damaged state is refused, and left as it is" {
 test "the keeper carries on when nobody reads its output" {
   with_mine(() => {
     Peers.is_windy = false
-    keeper = start_command(arguments)
+    keeper = start_keeper()
     keeper.close_output()
     wait(10s)
     Peers.is_windy = true
     expect becomes_true(6s, () => dozer_is("slow"))
-    stop(keeper)
+    stop_keeper(keeper)
     expect keeper.stderr().count("trouble with the output") == 1
   })
 }
 
 test "while the fleet system hangs, no machine is counted on, and the dozer stays slow when it's back" {
   with_mine(() => {
-    keeper = start_command(arguments)
+    keeper = start_keeper()
     wait(12s)
     set_peer("fleet", :stall)
     wait(90s)
@@ -465,20 +441,20 @@ test "while the fleet system hangs, no machine is counted on, and the dozer stay
     set_peer("fleet", :ok)
     expect not becomes_true(3m, () => not dozer_is("slow") or Peers.asked.has("truck"))
     expect not keeper.stdout().contains("to stop")
-    stop(keeper)
+    stop_keeper(keeper)
   })
 }
 
 test "when the clock is set back, the quarter hours that come again are still recorded" {
   with_mine(() => {
-    keeper = start_command(arguments)
+    keeper = start_keeper()
     for jump in [16m, -15m, 15m] {
       wait(10s)
       move_clock(jump)
     }
 
     wait(10s)
-    stop(keeper)
+    stop_keeper(keeper)
     expect the_record().count("22:00 to 22:15") == 2
     expect the_record().count("The clock was set back") == 1
     expect dozer_is("slow")

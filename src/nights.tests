@@ -2,22 +2,20 @@
 import json
 import random
 import server/scenarios {
-  FakeResponse, HostProcess, PeerRequest, Peers, move_clock, peer_address, start_command, wait,
+  FakeResponse, HostProcess, PeerRequest, Peers, move_clock, peer_address, wait,
 }
-import ./drawn_mine { DrawnMine, Spell, decibels }
+import ./energy
 import ./keeper { Keeper, Poll }
 import ./ledger { Reading }
-import ./main
 import ./mode { Mode, louder, quieter }
-import ./outages
-import ./samples
 import ./site { Site, SiteFile }
 import ./state { State }
 import ./wind { Observation }
-import ./energy
-
-// This is 22:00 at the mine, where a scenario's clock begins.
-const start = Moment.from_seconds(1_803_891_600)
+import ./testing/drawn_mine { DrawnMine, Spell, decibels }
+import ./testing/liaison { the_record }
+import ./testing/operator { start_keeper, with_site }
+import ./testing/responses { levels_response, reports_response, wind_response }
+import ./testing/times { clock, start }
 
 // ## The judge
 
@@ -74,10 +72,6 @@ fn judge(mine: DrawnMine, take lines: List<Text>, take record: Text, patience: D
 
   for period in 0..(rounds[rounds.size - 1] - 1m) / 15m { night.check_entry(15m * period) }
   mine.check_story(night.lines, night.record)
-}
-
-fn clock(at: Duration) -> Text {
-  "22:{(at / 1m).zero_pad(2)}:{(at.seconds() % 60).zero_pad(2)}"
 }
 
 // The quarter hour's average, if the rest of it is at this rate.
@@ -396,7 +390,7 @@ fn DrawnMine.run_keeper_with(
   forgets_at: [Duration] = [],
   site_at: fn(Duration) -> Site,
 ) -> (List<Text>, Text) {
-  local = samples.local()
+  local = times.local()
   var saved = State { keeper: Keeper() }, lines = List<Text>()
   for now in @rounds() {
     given = site_at(now)
@@ -605,10 +599,10 @@ Devices is Peers {
       ["GET", "meters", meter, "levels"] => {
         household = meter.to_int() else panic("meters are numbered")
         if spell.lost_meter == household { return FakeResponse { status: 503 } }
-        outages.levels_response(request, at => (decibels(@mine.heard(household, at)), none))
+        levels_response(request, at => (decibels(@mine.heard(household, at)), none))
       }
-      ["GET", "station", "wind"] => outages.wind_response(request, spell.is_west)
-      ["GET", "machines"] if spell.fleet.reports => outages.reports_response(@mine.reports(now))
+      ["GET", "station", "wind"] => wind_response(request, spell.is_west)
+      ["GET", "machines"] if spell.fleet.reports => reports_response(@mine.reports(now))
       ["PUT", "machines", name, "request"] => {
         mode = Mode.from_name(request.text_at("mode")) else panic("the keeper sends a mode")
         FakeResponse { status: if @mine.request(name, mode, now) { 204 } else { 503 } }
@@ -623,14 +617,14 @@ test "the real main keeps the rules through any night at any mine" (seed: u32)
   set_time_limit(120s)
   mine = DrawnMine(seed, 12m, 17m)
   Peers.mine = mine
-  main.with_site(mine.site_text(peer_address("devices")), mine.table_text(), () => {
+  with_site(mine.site_text(peer_address("devices")), mine.table_text(), () => {
     move_clock(mine.begins)
     var runs = List<HostProcess>(), running: HostProcess? = none
     for spell in mine.spells {
       if spell.is_keeper_dead {
         if running.take() is some(process) { process.signal(:kill) }
       } else if running is none {
-        process = start_command(main.arguments)
+        process = start_keeper()
         runs.push(process)
         running = process
       }
@@ -641,6 +635,6 @@ test "the real main keeps the rules through any night at any mine" (seed: u32)
     }
 
     lines = runs.flat_map(process => process.stdout().lines().map(line => copy line))
-    judge(Peers.mine, lines, main.the_record(), patience: 35s)  // Real calls take a little time.
+    judge(Peers.mine, lines, the_record(), patience: 35s)  // Real calls take a little time.
   })
 }

@@ -1,11 +1,9 @@
 // These run the real main at the demo's mine, with crickets and cars at Ridge Farm.
-import server/scenarios {
-  Behavior, Peers, checkpoint, run_command, set_peer_behavior, start_command, write_file,
-}
-import ./demo_mine { Script, Sound }
-import ./main
-import ./outages { Devices, events_until, taken, wait_until, with_demo_site }
-import ./site_changes { change, entry }
+import server/scenarios { Behavior, Peers, checkpoint, run_command, set_peer_behavior, write_file }
+import ./testing/demo_devices { Devices, taken, with_demo_site }
+import ./testing/demo_mine { Script, Sound }
+import ./testing/liaison { entry }
+import ./testing/operator { arguments, change, events_until, start_keeper, stop_keeper, wait_until }
 
 with scenarios, Peers = Devices {}
 
@@ -41,9 +39,9 @@ const all_crickets = "all noise averaged 38.2 dB, over 900 of 900 seconds."
 
 test "with mine_only, crickets stop nothing and are left out of the status and the verdict" {
   with_settings(mine_only, Script { sounds: [crickets] }, () => {
-    keeper = start_command(main.arguments)
+    keeper = start_keeper()
     wait_until(16m + 2s)
-    main.stop(keeper)
+    stop_keeper(keeper)
     expect taken().is_empty()
     expect keeper.stdout().contains("Ridge Farm: 35% of the allowance used, heading for 32.2 dB")
     expect ridge_lines() == [quiet_verdict, all_crickets]
@@ -248,11 +246,11 @@ test "a sixty-first that comes late puts them in the background, even with no ne
   script.sounds += [Sound { db: 0.0, from: 15m + 5s }, Sound { db: 0.0, from: 14m, lasts: 1s }]
   with_settings(passing, script, () => {
     wait_until(13m)
-    keeper = start_command(main.arguments)
+    keeper = start_keeper()
     wait_until(15m + 12s)
     _ = Peers.mine.script.sounds.pop()
     wait_until(15m + 17s)
-    main.stop(keeper)
+    stop_keeper(keeper)
     expect taken().sorted() == ["22:15:15 Dozer 1 stopped", "22:15:15 Truck 7 stopped"]
   })
 }
@@ -301,7 +299,7 @@ test "a passing_db that's too near the table's most, or the limit, is refused be
   with_demo_site(() => {
     change("site.json", name + `",`, name + `", "passing_db": 42.9,`)
     since = checkpoint()
-    run = run_command(main.arguments)
+    run = run_command(arguments)
     expect run.exit_code == 2 and run.stderr.contains("site.json: passing_db at {name} has to be")
     expect since.outgoing_calls("GET").is_empty()
 

@@ -1,135 +1,20 @@
 // These run the real main at the demo's mine, while its fleet system fails in various ways.
-import json
 import server/scenarios {
-  Behavior, FakeResponse, HostProcess, PeerRequest, Peers, move_clock, peer_address, read_file,
-  set_disk_fault, set_peer_behavior, start_command, wait,
+  Behavior, Peers, move_clock, read_file, set_disk_fault, set_peer_behavior, wait,
 }
-import ./demo_mine { DemoMine, Script, energy_of }
-import ./main
 import ./mode { Mode, quieter }
-import ./standing { Report }
+import ./testing/demo_devices { Devices, taken, with_demo_site }
+import ./testing/demo_mine { DemoMine, Script, all_night, energy_of }
+import ./testing/liaison { the_record }
+import ./testing/operator { events_until, start_keeper, stop_keeper, wait_until }
+import ./testing/times { clock }
 
-with scenarios
-
-// This is 22:00 at the mine, where a scenario's clock begins.
-const start = Moment.from_seconds(1_803_891_600)
-
-// `polls` has the time of each report of the site's machines.
-pub shared type Devices {
-  pub mine: DemoMine = DemoMine {},
-  pub polls: List<Duration> = [],
-  pub busy_until: [Duration; 2] = [0s; 2],
-}
-
-pub Devices is Peers {
-  fn respond(edit self, request: PeerRequest) -> FakeResponse {
-    script = @mine.script
-    now = request.at.round_down(script.tick) - start
-    match request.route {
-      ["GET", "meters", meter, "levels"] => {
-        household = meter.to_int() else panic("meters are numbered")
-        if @mine.is_out(household, now) { return FakeResponse { status: 503 } }
-        levels = levels_response(request, at => {
-          (@mine.decibels(household, at), @mine.sound(household, at)?.mine_db)
-        })
-
-        asked_for = main.second_in(request, "to") - main.second_in(request, "from")
-        arrived = request.at - start
-        begins = if script.has_queues { max(arrived, @busy_until[household]) } else { arrived }
-        @busy_until[household] = begins + script.reading_delay * asked_for
-        after(@busy_until[household] - arrived + script.meter_delay, levels)
-      }
-      ["GET", "station", "wind"] => wind_response(request, @mine.is_west(now))
-      ["GET", "machines"] => {
-        var reports = @mine.reports(now) else Map()
-        if not reports.is_empty() { @polls.push(now) }
-        if script.has_bus { reports["Bus"] = Report { mode: :full, asked: :full } }
-        if reports.is_empty() { return FakeResponse { status: 503 } }
-        after(script.report_delay, reports_response(reports))
-      }
-      ["PUT", "machines", name, "request"] => {
-        mode = Mode.from_name(request.text_at("mode")) else panic("the keeper sends a mode")
-        status = if @mine.request(name, mode, now) { 204 } else { 503 }
-        after(script.request_delay, FakeResponse { status })
-      }
-      else => FakeResponse { status: 404 }
-    }
-  }
-}
-
-fn after(delay: Duration, response: FakeResponse) -> FakeResponse {
-  FakeResponse { ..response, delay_ms: delay.ms() }
-}
-
-with Peers = Devices {}
-
-// `figures_at` gives a second's `db`, and the JSON of its `mine_db`.
-pub fn levels_response(
-  request: PeerRequest,
-  figures_at: fn(Duration) -> (F64, Text?),
-) -> FakeResponse {
-  var readings = List<Text>()
-  for second in main.second_in(request, "from")..main.second_in(request, "to") {
-    at = Moment.from_seconds(second)
-    (db, mine_db) = figures_at(at - start)
-    var reading = json.object().put("at", at).put("db", db)
-    if mine_db is some(text) { reading = reading.raw("mine_db", text) }
-    readings.push(reading.finish())
-  }
-
-  // A NaN is written as Python does, though that isn't JSON.
-  body = json.object().raw_list("readings", readings).finish()
-  FakeResponse { body: body.replace(`"db":null`, `"db":NaN`) }
-}
-
-pub fn wind_response(request: PeerRequest, is_west: Bool) -> FakeResponse {
-  body = json.object().put("at", request.at).put("from_degrees", 270)
-  FakeResponse { body: body.put("meters_per_second", if is_west { 3 } else { 0 }).finish() }
-}
-
-pub fn reports_response(reports: Map<Text, Report>) -> FakeResponse {
-  statuses = reports.map((name, report) => {
-    status = json.object().put("name", name).put("mode", report.mode.name)
-    status.put("asked", report.asked.name).finish()
-  })
-
-  FakeResponse { body: json.object().raw_list("machines", statuses).finish() }
-}
+with scenarios, Peers = Devices {}
 
 fn with_script(script: Script, scene: fn()) {
-  Peers.mine = DemoMine { script }
+  Peers.mine.script = script
   with_demo_site(scene)
 }
-
-pub fn with_demo_site(tz: Str = main.usual_zone, scene: fn()) {
-  site = demo_mine.site_text.replace("http://127.0.0.1:8350", peer_address("devices"))
-  main.with_site(site, demo_mine.table_text, tz, scene)
-}
-
-fn start_keeper() -> HostProcess { start_command(main.arguments) }
-
-pub fn wait_until(time: Duration) {
-  while Clock.now() < start + time { wait(min(start + time - Clock.now(), 1m)) }
-}
-
-// Runs the keeper from now until this time, and returns what it printed about the machines.
-pub fn events_until(time: Duration) -> List<Text> {
-  keeper = start_keeper()
-  wait_until(time)
-  main.stop(keeper)
-  lines = keeper.stdout().lines().map(line => copy line)
-  lines.filter(line => line.contains("Dozer") or line.contains("Truck"))
-}
-
-fn clock(at: Duration) -> Text {
-  "22:{(at / 1m).zero_pad(2)}:{(at.seconds() % 60).zero_pad(2)}"
-}
-
-pub fn taken() -> List<Text> {
-  Peers.mine.taken.map(each => "{clock(each.at)} {each.machine} {each.mode.name}")
-}
-
-pub const all_night: demo_mine.Spells = [(0s, 1h)]
 
 // The wind rises while the fleet system is out.
 fn rising_wind() -> Script { Script { west: [(130s, 1h)] }.with_outage(2m, 3m) }
@@ -185,7 +70,7 @@ test "setting the clock forward doesn't use up a machine's time to comply" {
 
     wait(7s)
     expect keeper.stdout().contains("Dozer 1 has NOT complied with the request to run slowly.")
-    main.stop(keeper)
+    stop_keeper(keeper)
   })
 }
 
@@ -250,8 +135,8 @@ test "a stop that was planned in an outage is dropped when the dozer is seen to 
   with_script(steady_wind(), () => {
     _ = events_until(16m + 5s)
     expect taken() == ["22:00:00 Dozer 1 slow"]
-    expect not main.the_record().contains("withdrawn")
-    expect not main.the_record().contains("released")
+    expect not the_record().contains("withdrawn")
+    expect not the_record().contains("released")
   })
 }
 
@@ -279,10 +164,9 @@ test "requests for a wind that came and went during an outage are neither taken 
   with_script(Script { west: [(130s, 150s)] }.with_outage(2m, 6m), () => {
     _ = events_until(16m + 5s)
     expect taken().is_empty()
-    expect main.the_record()
-      .contains("22:06:00 The request to Dozer 1 to run slowly was withdrawn.")
-    expect main.the_record().count("was withdrawn") == 1
-    expect not main.the_record().contains("released") and not main.the_record().contains("Held")
+    expect the_record().contains("22:06:00 The request to Dozer 1 to run slowly was withdrawn.")
+    expect the_record().count("was withdrawn") == 1
+    expect not the_record().contains("released") and not the_record().contains("Held")
   })
 }
 
@@ -316,7 +200,7 @@ test "nor is one that the fleet system loses between two reports said not to hav
     wait_until(61s)
     expect Peers.mine.request("Dozer 1", :full, 61s)
     wait_until(2m)
-    main.stop(keeper)
+    stop_keeper(keeper)
     expect not keeper.stdout().contains("NOT taken")
     expect keeper.stdout()
       .contains("22:01:05 The fleet system no longer has the request to Dozer 1 to run slowly.")
@@ -389,7 +273,7 @@ test "a fleet system that takes requests and never reports still protects the ho
       if Peers.mine.script.is_dozer_deaf {
         expect Peers.mine.running("Truck 7", 4m) == :stopped
       } else {
-        expect main.the_record().contains("Ridge Farm: within the limit.")
+        expect the_record().contains("Ridge Farm: within the limit.")
       }
     },
   )
@@ -407,7 +291,7 @@ test "a report of only a machine that isn't in the site file is no report" {
 // Runs the keeper until the first entry is written, and returns its lines after the keeper's start.
 fn first_entry() -> List<Text> {
   _ = events_until(16m + 2s)
-  main.the_record().trim().lines()[4..].map(line => copy line.trim())
+  the_record().trim().lines()[4..].map(line => copy line.trim())
 }
 
 test "the record gives an outage, and nothing of a stop that was only planned in it" {
@@ -465,7 +349,7 @@ test "a request that a kill kept from being sent gets no line" {
     set_disk_fault(:ok)
     wait_until(5m)
     _ = events_until(16m + 2s)
-    expect taken().is_empty() and not main.the_record().contains("Dozer")
+    expect taken().is_empty() and not the_record().contains("Dozer")
   })
 }
 
@@ -581,7 +465,7 @@ test "however the clock is set, a machine is blamed only after its time has real
       }
     }
 
-    main.stop(keeper)
+    stop_keeper(keeper)
     expect first_seen.any((line, _) => line.contains("Dozer 1 has NOT complied"))
     for verb in ["run slowly", "stop"] {
       asked = first_seen.filter_map((line, second) => {

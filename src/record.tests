@@ -1,5 +1,5 @@
 import ./ledger { Ledger, Reading }
-import ./samples
+import ./testing/samples
 import ./site { Site }
 import ./tally { Forecast }
 

@@ -1,9 +1,8 @@
 // These run the real main at the demo's mine, and restart it while seconds are missing.
-import server/scenarios { Peers, read_file, start_command }
-import ./demo_mine { Script, Sound }
-import ./main
-import ./outages { Devices, events_until, wait_until, with_demo_site }
-import ./site_changes { change }
+import server/scenarios { Peers, read_file }
+import ./testing/demo_devices { Devices, with_demo_site }
+import ./testing/demo_mine { Script, Sound }
+import ./testing/operator { change, events_until, start_keeper, stop_keeper, wait_until }
 
 with scenarios, Peers = Devices {}
 
@@ -61,9 +60,9 @@ test "however runs end, an entry has every reading that came by its deadline" (
     var now = 14m + 50s
     for run in runs {
       wait_until(now)
-      keeper = start_command(main.arguments)
+      keeper = start_keeper()
       wait_until(now + 5s * run.rounds + 0.5s)
-      if run.is_killed { keeper.signal(:kill) } else { main.stop(keeper) }
+      if run.is_killed { keeper.signal(:kill) } else { stop_keeper(keeper) }
       now += 5s * (run.rounds + run.pause)
     }
 

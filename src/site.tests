@@ -1,4 +1,5 @@
-import ./samples
+import ./testing/samples
+import ./testing/times
 
 test "the target is half a decibel below the limit, and the release mark another half" {
   ridge = samples.small_mine().households[0].by_night
@@ -12,7 +13,7 @@ fn may_have_passing(limit_db: F64, passing_db: F64) -> Bool {
   _ = Site(
     file,
     samples.table_text.replace("truck,Ridge,w", "truck,Ridge,e"),
-    samples.local(),
+    times.local(),
   ) catch BadPassingLevel(e) {
     expect e.reason.contains("Ridge")
     return false

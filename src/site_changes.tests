@@ -1,31 +1,11 @@
 // These run the real main at the demo's mine, and change its site file between two runs.
-import server/scenarios { Behavior, Peers, read_file, set_peer_behavior, start_command, write_file }
-import ./demo_mine { Script }
-import ./main
-import ./outages { Devices, all_night, events_until, wait_until, with_demo_site }
+import server/scenarios { Behavior, Peers, read_file, set_peer_behavior, write_file }
+import ./testing/demo_devices { Devices, with_demo_site }
+import ./testing/demo_mine { Script, all_night }
+import ./testing/liaison { entry }
+import ./testing/operator { change, events_until, start_keeper, stop_keeper, take_out, wait_until }
 
 with scenarios, Peers = Devices {}
-
-pub fn change(file: Str, from: Str, to: Str) {
-  text = read_file(file) else panic("the operator supplied it")
-  expect text.contains(from)
-  write_file(file, text.replace(from, to))
-}
-
-// Takes a household or a machine out of both files.
-fn take_out(name: Str) {
-  for file in ["site.json", "table.csv"] {
-    text = read_file(file) else panic("the operator supplied it")
-    rest = text.lines().filter(line => not line.contains(name)).join("\n")
-    write_file(file, rest.replace("},\n  ]", "}\n  ]"))
-  }
-}
-
-// Returns the entry for the quarter hour that begins at this time.
-pub fn entry(begins: Str) -> Text {
-  main.the_record().split_text("\n\n").first_where(text => text.starts_with("2027-03-01 {begins}"))
-    else panic("it has been recorded")
-}
 
 // The keeper is stopped just after its round at 22:14:55, and then it's 22:20.
 fn first_run(script: Script) {
@@ -80,7 +60,7 @@ test "one that's taken out isn't mentioned if its hold was only planned, or just
   )
   with_demo_site(() => {
     Peers.mine.script = script
-    first = start_command(main.arguments)
+    first = start_keeper()
     wait_until(127s)
     first.signal(:kill)
     take_out(name)
@@ -153,9 +133,9 @@ test "no change to the site alters the households' figures for a quarter hour th
   set_time_limit(120s)
   with_demo_site(() => {
     wait_until(13m)
-    first = start_command(main.arguments)
+    first = start_keeper()
     wait_until(15m + 10.5s - 1s * ends_before)
-    if is_killed { first.signal(:kill) } else { main.stop(first) }
+    if is_killed { first.signal(:kill) } else { stop_keeper(first) }
 
     for each_change in changes { each_change.make() }
     if are_meters_lost {

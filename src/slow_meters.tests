@@ -2,9 +2,10 @@
 // readings.
 import random
 import server/scenarios { Peers }
-import ./demo_mine { Script, Sound }
-import ./outages { Devices, events_until, taken, wait_until, with_demo_site }
-import ./site_changes { entry }
+import ./testing/demo_devices { Devices, taken, with_demo_site }
+import ./testing/demo_mine { Script, Sound }
+import ./testing/liaison { entry }
+import ./testing/operator { events_until, wait_until }
 
 with scenarios, Peers = Devices {}
 

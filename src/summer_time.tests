@@ -2,12 +2,11 @@
 import time
 import tzdata
 import server/scenarios { Peers, read_file, wait, write_file }
-import ./outages { Devices, events_until, with_demo_site }
+import ./testing/demo_devices { Devices, with_demo_site }
+import ./testing/operator { events_until }
+import ./testing/times { start }
 
 with scenarios, Peers = Devices {}
-
-// A scenario's clock begins here.
-const start = Moment.from_seconds(1_803_891_600)
 
 test "a heading goes by the offset at which its quarter hour begins" {
   (night, first, second) = each(

@@ -1,8 +1,9 @@
 // These run the real main at the demo's mine, with machines that are held and aren't reported.
 import server/scenarios { Peers }
-import ./demo_mine { Script, Sound }
-import ./outages { Devices, events_until, taken, with_demo_site }
-import ./site_changes { change, entry }
+import ./testing/demo_devices { Devices, taken, with_demo_site }
+import ./testing/demo_mine { Script, Sound }
+import ./testing/liaison { entry }
+import ./testing/operator { change, events_until }
 
 with scenarios, Peers = Devices {}
 

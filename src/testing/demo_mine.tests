@@ -1,13 +1,15 @@
 // The demo's mine, on a night that follows a script. Times are from 22:00, when the keeper starts.
-import ./mode { Mode }
-import ./standing { Report }
+import ../mode { Mode }
+import ../standing { Report }
 
-pub const site_text: [u8] = embed "../demo/site.json"
-pub const table_text: [u8] = embed "../demo/table.csv"
+pub const site_text: [u8] = embed "../../demo/site.json"
+pub const table_text: [u8] = embed "../../demo/table.csv"
 pub const machines: List<Text> = ["Dozer 1", "Truck 7", "Crusher"]
 
 // Each includes its start, but not its end.
 pub type Spells = List<(Duration, Duration)>
+
+pub const all_night: Spells = [(0s, 1h)]
 
 // What Ridge Farm's meter reads for a while. `mine_db` is JSON, so that it needn't be a number.
 pub data Sound { db: F64, mine_db: Text? = none, from: Duration = 0s, lasts: Duration = 1h }

@@ -1,6 +1,6 @@
 // A small mine that several modules' tests share.
-import zone { Zone }
-import ./site { HouseholdEntry, MachineEntry, Site, SiteFile }
+import ../site { HouseholdEntry, MachineEntry, Site, SiteFile }
+import ./times
 
 // With everything at full speed in calm air, Ridge hears 32.3 dB. In a west wind it hears 37.9, and
 // slowing the dozer brings that to 33.2. Creek hears only the crusher, which never troubles it.
@@ -38,6 +38,4 @@ pub fn site_file() -> SiteFile {
   }
 }
 
-pub fn local() -> Zone { zone.parse_posix("NZDT-13") else panic("that's a zone") }
-
-pub fn small_mine() -> Site { Site(site_file(), table_text, local()) }
+pub fn small_mine() -> Site { Site(site_file(), table_text, times.local()) }

@@ -3,10 +3,10 @@
 import json
 import random { Rng }
 import ./demo_mine { energy_of }
-import ./mode { Mode }
-import ./samples
-import ./site { HouseholdEntry, MachineEntry, Site, SiteFile }
-import ./standing { Report }
+import ../mode { Mode }
+import ./times
+import ../site { HouseholdEntry, MachineEntry, Site, SiteFile }
+import ../standing { Report }
 
 // A machine at one household. A west wind makes it louder, and slowing makes it quieter.
 data Level { calm_db: Int, west_adds: Int, slowing_takes: Int }
@@ -108,7 +108,7 @@ fn draw_level(edit rng: Rng) -> Level {
 pub fn DrawnMine.site(self) -> Site { @site_from(@site_file()) }
 
 pub fn DrawnMine.site_from(self, file: SiteFile) -> Site {
-  Site(file, @table_text(), samples.local())
+  Site(file, @table_text(), times.local())
 }
 
 pub fn DrawnMine.site_file(self) -> SiteFile {

@@ -1,0 +1,55 @@
+// What an operator does with the real main, on a scenario's simulated machine.
+import server/scenarios { HostProcess, peer_address, read_file, start_command, wait, write_file }
+import ../main
+import ./times { start, usual_zone }
+
+// ## The files
+
+pub fn with_site(site: [u8], table_text: [u8], tz: Str = usual_zone, scene: fn()) {
+  variables: [Str] = [
+    "FLEET_URL={peer_address("fleet")}",
+    "FLEET_TOKEN=placeholder-token",
+    "TZ={tz}",
+  ]
+  files: [(Str, [u8])] = [("site.json", site), ("table.csv", table_text)]
+  scenarios.run(main.main, autostart: false, settings: variables, files: files, scene)
+}
+
+pub fn change(file: Str, from: Str, to: Str) {
+  text = read_file(file) else panic("the operator supplied it")
+  expect text.contains(from)
+  write_file(file, text.replace(from, to))
+}
+
+// Takes a household or a machine out of both files.
+pub fn take_out(name: Str) {
+  for file in ["site.json", "table.csv"] {
+    text = read_file(file) else panic("the operator supplied it")
+    rest = text.lines().filter(line => not line.contains(name)).join("\n")
+    write_file(file, rest.replace("},\n  ]", "}\n  ]"))
+  }
+}
+
+// ## Runs
+
+pub const arguments = "--site site.json --table table.csv --out records"
+
+pub fn start_keeper() -> HostProcess { start_command(arguments) }
+
+pub fn stop_keeper(keeper: HostProcess) {
+  keeper.signal(:term)
+  expect keeper.wait_for_exit(10s) == 0
+}
+
+pub fn wait_until(time: Duration) {
+  while Clock.now() < start + time { wait(min(start + time - Clock.now(), 1m)) }
+}
+
+// Runs the keeper from now until this time, and returns what it printed about the machines.
+pub fn events_until(time: Duration) -> List<Text> {
+  keeper = start_keeper()
+  wait_until(time)
+  stop_keeper(keeper)
+  lines = keeper.stdout().lines().map(line => copy line)
+  lines.filter(line => line.contains("Dozer") or line.contains("Truck"))
+}
