@@ -1,10 +1,11 @@
 // These run the real main at the demo's mine, where Ridge Farm has a higher limit by day.
-import tzdata
 import server/scenarios { Peers, checkpoint, read_file, run_command, wait, write_file }
 import ./mode { Mode }
-import ./testing/demo_devices { Devices, with_demo_site }
+import ./testing/demo_devices { Devices, with_script }
 import ./testing/demo_mine { Script, Taken }
-import ./testing/operator { arguments, change, events_until, start_keeper, stop_keeper, wait_until }
+import ./testing/operator {
+  arguments, change, events_until, install_zone, output_until, run_until, wait_until,
+}
 
 with scenarios, Peers = Devices {}
 
@@ -32,7 +33,7 @@ test "a mistake in the day's fields is refused by name, before any call" {
     (day_limit, `"day_limit_db": 34.9, `, "day_limit_db can't be below limit_db"),
     (day_limit, `"day_limit_db": 141, `, "day_limit_db"),
   )
-  with_demo_site(() => {
+  with_script(Script {}, () => {
     add_day()
     change("site.json", right, wrong)
     since = checkpoint()
@@ -49,7 +50,7 @@ test "the day's limit may be the night's, above passing_db or left out" {
     `"day_limit_db": 50, "passing_db": 43, `,
     "",
   )
-  with_demo_site(() => {
+  with_script(Script {}, () => {
     add_day()
     change("site.json", day_limit, given)
     expect events_until(7s).is_empty() and Peers.polls.size == 2
@@ -64,20 +65,11 @@ fn at(hour: Int, minute: Int) -> Duration { 2h + 1h * hour + 1m * minute }
 const breeze = Script { west: [(0s, 1000h)], has_tenths: true }
 
 fn starting_at(time: Duration, scene: fn()) {
-  Peers.mine.script = breeze
-  with_demo_site(() => {
+  with_script(breeze, () => {
     add_day()
     wait(time)
     scene()
   })
-}
-
-// Runs the keeper until just after its round at this time, and returns its output.
-fn run_until(time: Duration) -> Text {
-  keeper = start_keeper()
-  wait_until(time + 2s)
-  stop_keeper(keeper)
-  keeper.stdout()
 }
 
 // Returns a household's verdicts in a night's file, each after the time that its entry begins.
@@ -97,7 +89,7 @@ const released_by_day = "within the limit. Average 38.0 dB, limit 40.0 dB, 63% o
 
 test "at noon a breeze holds nothing, and a household with no day's limit keeps its own" {
   starting_at(at(12, 0), () => {
-    _ = run_until(at(12, 16))
+    run_until(at(12, 16) + 2s)
     expect Peers.mine.taken.is_empty()
     expect verdicts("2027-03-02") == ["12:00 {full_by_day}"]
     expect verdicts("2027-03-02", "Creek House")[0].contains("limit 38.0 dB")
@@ -107,7 +99,7 @@ test "at noon a breeze holds nothing, and a household with no day's limit keeps 
 test "a machine is stood down for the day's limit too" {
   starting_at(at(12, 0), () => {
     change("site.json", day_limit, `"day_limit_db": 37, `)
-    _ = run_until(at(12, 16))
+    run_until(at(12, 16) + 2s)
     expect Peers.mine.taken == [dozer(:slow, at(12, 0))]
     expect verdicts("2027-03-02")
       == ["12:00 within the limit. Average 33.1 dB, limit 37.0 dB, 42% of the allowance."]
@@ -116,7 +108,7 @@ test "a machine is stood down for the day's limit too" {
 
 test "nothing is stood down for the night until it has begun" {
   starting_at(at(21, 45), () => {
-    output = run_until(at(22, 16))
+    output = output_until(at(22, 16) + 2s)
     expect Peers.mine.taken == [dozer(:slow, at(22, 0))]
     for (time, limit) in [("21:59:00", "40.0"), ("22:00:00", "35.0")] {
       expect output.lines().any(line => {
@@ -130,7 +122,7 @@ test "nothing is stood down for the night until it has begun" {
 
 test "the night's hold is released as the day begins" {
   starting_at(at(6, 45), () => {
-    _ = run_until(at(7, 16))
+    run_until(at(7, 16) + 2s)
     expect Peers.mine.taken == [dozer(:slow, at(6, 45)), dozer(:full, at(7, 0))]
     expect verdicts("2027-03-01") == ["06:45 {slow_by_night}", "07:00 {released_by_day}"]
   })
@@ -143,7 +135,7 @@ test "a release in the day's last round doesn't cost the night its limit" {
     Peers.mine.script.west = [(0s, at(21, 57) + 55s)]
     Peers.mine.script.time_to_obey = time_to_obey
     change("site.json", day_limit + `"limit_db": 35`, `"day_limit_db": 37, "limit_db": 31`)
-    _ = run_until(at(22, 16))
+    run_until(at(22, 16) + 2s)
     expect Peers.mine.taken
       == [dozer(:slow, at(21, 45)), dozer(:full, at(22, 0) - 5s), dozer(:slow, held_at)]
     expect verdicts("2027-03-02")[1].starts_with("22:00 within the limit.")
@@ -152,13 +144,11 @@ test "a release in the day's last round doesn't cost the night its limit" {
 
 test "the day goes by the clock on the morning that summer time ends" {
   seven = at(10, 0) + 24h * 33  // This is 07:00 on 4 April in Sydney.
-  Peers.mine.script = breeze
-  with_demo_site("Australia/Sydney", () => {
-    rules = tzdata.tzif("Australia/Sydney") else panic("that's a zone")
-    write_file("/usr/share/zoneinfo/Australia/Sydney", rules)
+  with_script(breeze, "Australia/Sydney", () => {
+    install_zone("Australia/Sydney")
     add_day()
     wait(seven - 15m)
-    _ = run_until(seven + 16m)
+    run_until(seven + 16m + 2s)
     expect Peers.mine.taken == [dozer(:slow, seven - 15m), dozer(:full, seven)]
     expect verdicts("2027-04-03") == ["06:45 {slow_by_night}", "07:00 {released_by_day}"]
   })
@@ -169,29 +159,29 @@ test "the day goes by the clock on the morning that summer time ends" {
 test "a quarter hour of the day keeps its limit at night, whatever the site file then says" {
   (from, to) = each((hours, hours), ("22:00", "21:00"), (day_limit, ""))
   starting_at(at(21, 45), () => {
-    _ = run_until(at(21, 59))
+    run_until(at(21, 59) + 2s)
     change("site.json", from, to)
     wait_until(at(22, 20))
-    _ = run_until(at(22, 20))
+    run_until(at(22, 20) + 2s)
     expect verdicts("2027-03-02") == ["21:45 {full_by_day}"]
   })
 }
 
 test "nor is one of the night excused by day" {
   starting_at(at(6, 45), () => {
-    _ = run_until(at(6, 59))
+    run_until(at(6, 59) + 2s)
     change("site.json", "07:00", each("07:00", "06:00"))
     wait_until(at(7, 20))
-    _ = run_until(at(7, 20))
+    run_until(at(7, 20) + 2s)
     expect verdicts("2027-03-01") == ["06:45 {slow_by_night}"]
   })
 }
 
 test "one that's opened only to say that the keeper stopped has its own limit" {
   starting_at(at(21, 59) + 3s, () => {
-    _ = run_until(at(22, 0) - 1s)
+    run_until(at(22, 0) + 1s)
     wait_until(at(24 + 8, 0))
-    _ = run_until(at(24 + 8, 0))
+    run_until(at(24 + 8, 0) + 2s)
     expect verdicts("2027-03-02") == [
       "21:45 {full_by_day}",
       "22:00 OVER the limit. Average 38.0 dB, limit 35.0 dB, 200% of the allowance.",
@@ -203,7 +193,7 @@ test "one that an older keeper saved with no households goes by limit_db" {
   state = `{"keeper": {"ledger": {"periods": [{"start": "2027-03-01T22:00:00Z", "tallies": {}}]}}}`
   starting_at(at(12, 0), () => {
     write_file("records/state.json", state)
-    _ = run_until(at(12, 0))
+    run_until(at(12, 0) + 2s)
     expect verdicts("2027-03-01")
       == ["11:00 OVER the limit. Average 38.0 dB, limit 35.0 dB, 200% of the allowance."]
   })

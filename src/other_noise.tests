@@ -1,9 +1,11 @@
 // These run the real main at the demo's mine, with crickets and cars at Ridge Farm.
 import server/scenarios { Behavior, Peers, checkpoint, run_command, set_peer_behavior, write_file }
-import ./testing/demo_devices { Devices, taken, with_demo_site }
+import ./testing/demo_devices { Devices, taken, with_script }
 import ./testing/demo_mine { Script, Sound }
 import ./testing/liaison { entry }
-import ./testing/operator { arguments, change, events_until, start_keeper, stop_keeper, wait_until }
+import ./testing/operator {
+  arguments, change, output_until, run_until, start_keeper, stop_keeper, wait_until,
+}
 
 with scenarios, Peers = Devices {}
 
@@ -14,14 +16,11 @@ fn add_settings(settings: Str) {
 }
 
 fn with_settings(settings: Str, script: Script, scene: fn()) {
-  Peers.mine.script = script
-  with_demo_site(() => {
+  with_script(script, () => {
     add_settings(settings)
     scene()
   })
 }
-
-fn run_until(time: Duration) { _ = events_until(time + 2s) }
 
 // Returns Ridge Farm's lines in an entry, without its name.
 fn ridge_lines(begins: Str = "22:00") -> List<Text> {
@@ -39,18 +38,16 @@ const all_crickets = "all noise averaged 38.2 dB, over 900 of 900 seconds."
 
 test "with mine_only, crickets stop nothing and are left out of the status and the verdict" {
   with_settings(mine_only, Script { sounds: [crickets] }, () => {
-    keeper = start_keeper()
-    wait_until(16m + 2s)
-    stop_keeper(keeper)
+    output = output_until(16m + 2s)
     expect taken().is_empty()
-    expect keeper.stdout().contains("Ridge Farm: 35% of the allowance used, heading for 32.2 dB")
+    expect output.contains("Ridge Farm: 35% of the allowance used, heading for 32.2 dB")
     expect ridge_lines() == [quiet_verdict, all_crickets]
   })
 }
 
 test "without it, the same readings stop the machines" {
   with_settings("", Script { sounds: [crickets] }, () => {
-    run_until(16m)
+    run_until(16m + 2s)
     expect taken().sorted() == ["22:00:05 Dozer 1 stopped", "22:00:05 Truck 7 stopped"]
     expect ridge_lines() == [crickets_verdict]
   })
@@ -64,7 +61,7 @@ test "a second with no reading of the mine alone counts at all that was heard" {
     Sound { db: 38.2, mine_db: "39.0", from: 308s, lasts: 2s },
   ]
   with_settings(mine_only, Script { sounds: [crickets] + faults }, () => {
-    run_until(16m)
+    run_until(16m + 2s)
     expect taken().is_empty()
     expect ridge_lines() == [
       "within the limit. Average 32.3 dB, limit 35.0 dB, 55% of the allowance.",
@@ -76,7 +73,7 @@ test "a second with no reading of the mine alone counts at all that was heard" {
 
 test "missing seconds are in neither of the lines that follow the verdict" {
   with_settings(mine_only, Script { sounds: [Sound { db: 0.0, from: 100s }] }, () => {
-    run_until(31m)
+    run_until(31m + 2s)
     expect ridge_lines()[1..] == [
       "all noise averaged 32.2 dB, over 100 of 900 seconds.",
       "100 of 900 seconds had no reading of the mine alone.",
@@ -87,29 +84,29 @@ test "missing seconds are in neither of the lines that follow the verdict" {
 
 test "nor are another meter's readings, once the quarter hour has ended" {
   with_settings(mine_only, Script { sounds: [crickets] }, () => {
-    run_until(1m)
+    run_until(1m + 2s)
     change("site.json", "meters/0", "meters/1")
     wait_until(20m)
-    run_until(20m)
+    run_until(20m + 2s)
     expect ridge_lines()[1..] == ["all noise averaged 38.2 dB, over 60 of 900 seconds."]
   })
 }
 
 test "mine_only applies to the whole of the quarter hour in which it's added" {
   with_settings("", Script { sounds: [crickets] }, () => {
-    run_until(10m)
+    run_until(10m + 2s)
     add_settings(mine_only)
-    run_until(16m + 5s)
+    run_until(16m + 7s)
     expect ridge_lines() == [quiet_verdict, all_crickets]
   })
 }
 
 test "when mine_only is dropped, the crickets are projected at once, even with no new reading" {
   with_settings(mine_only, Script { sounds: [crickets] }, () => {
-    run_until(10s)
+    run_until(12s)
     change("site.json", mine_only, "")
     set_peer_behavior("devices", Behavior { path: "/meters", response: :status(503) })
-    run_until(13s)
+    run_until(15s)
     expect taken().sorted() == ["22:00:12 Dozer 1 stopped", "22:00:12 Truck 7 stopped"]
   })
 }
@@ -134,7 +131,7 @@ test "a quarter hour that an older keeper saved is judged on all noise" {
       "records/state.json",
       state.replace("HOUSEHOLDS", households).replace("SECONDS", seconds),
     )
-    run_until(0s)
+    run_until(2s)
     expect ridge_lines("21:00") == [crickets_verdict]
   })
 }
@@ -162,7 +159,7 @@ const car_lines: List<Text> = [
 
 test "a car is set aside, and stops nothing" {
   with_settings(passing, car, () => {
-    run_until(16m)
+    run_until(16m + 2s)
     expect taken().is_empty() and ridge_lines() == car_lines
   })
 }
@@ -171,7 +168,7 @@ test "a missing second breaks a run, and each run has its own highest level" {
   sounds = car.sounds
     + [Sound { db: 0.0, from: 204s, lasts: 1s }, Sound { db: 65.0, from: 207s, lasts: 1s }]
   with_settings(passing, Script { ..car, sounds }, () => {
-    run_until(16m)
+    run_until(16m + 2s)
     expect ridge_lines()[2..] == [
       "passing noise was set aside from 22:03:20 to 22:03:24, at up to 60.0 dB.",
       "passing noise was set aside from 22:03:25 to 22:03:30, at up to 65.0 dB.",
@@ -183,7 +180,7 @@ const no_readings = Sound { db: 0.0 }
 
 test "a verdict tells readings that were all set aside from none at all" {
   with_settings(passing, Script { sounds: [no_readings] + car.sounds }, () => {
-    run_until(31m)
+    run_until(31m + 2s)
     expect ridge_lines() == [
       "NOT MEASURED. Every reading was set aside.",
       "all noise averaged 60.0 dB, over 10 of 900 seconds.",
@@ -195,18 +192,18 @@ test "a verdict tells readings that were all set aside from none at all" {
 
 test "a meter that gave none isn't credited with a car that its replacement heard" {
   with_settings(passing, Script { sounds: [no_readings] }, () => {
-    run_until(5m)
+    run_until(5m + 2s)
     change("site.json", "meters/0", "meters/00")
     Peers.mine.script.sounds += car.sounds
     wait_until(20m)
-    run_until(20m)
+    run_until(20m + 2s)
     expect ridge_lines() == ["NOT MEASURED. The meter gave no readings."]
   })
 }
 
 test "a second that's just at passing_db counts" {
   with_settings(passing, loud(43.0, 200s, 10s), () => {
-    run_until(16m)
+    run_until(16m + 2s)
     expect ridge_lines() == [
       "within the limit. Average 32.7 dB, limit 35.0 dB, 59% of the allowance.",
       "all noise averaged 32.7 dB, over 900 of 900 seconds.",
@@ -217,14 +214,14 @@ test "a second that's just at passing_db counts" {
 test "with both settings, it's the mine's level that has to be above passing_db" {
   sounds = ([Sound { db: 32.2 }] + car.sounds).map(sound => Sound { ..sound, mine_db: "32.2" })
   with_settings(passing + mine_only, Script { sounds }, () => {
-    run_until(16m)
+    run_until(16m + 2s)
     expect taken().is_empty() and ridge_lines() == [quiet_verdict, car_lines[1]]
   })
 }
 
 test "sixty seconds may be set aside, and the meter isn't lost meanwhile" {
   with_settings(passing, loud(45.0, 3m, 60s), () => {
-    run_until(16m)
+    run_until(16m + 2s)
     expect taken().is_empty() and ridge_lines()[0] == estimated_verdict(60)
     expect not entry("22:00").contains("stopped giving readings")
   })
@@ -232,7 +229,7 @@ test "sixty seconds may be set aside, and the meter isn't lost meanwhile" {
 
 test "with a sixty-first, they all count from that round on" {
   with_settings(passing, loud(45.0, 3m, 61s), () => {
-    run_until(16m)
+    run_until(16m + 2s)
     expect taken().sorted()[..2] == ["22:04:05 Dozer 1 stopped", "22:04:05 Truck 7 stopped"]
     expect ridge_lines() == [
       "OVER the limit. Average 35.7 dB, limit 35.0 dB, 117% of the allowance.",
@@ -258,7 +255,7 @@ test "a sixty-first that comes late puts them in the background, even with no ne
 test "each quarter hour has its own sixty" {
   all_heard = "all noise averaged 34.8 dB, over 900 of 900 seconds."
   with_settings(passing, loud(45.0, 14m + 20s, 80s), () => {
-    run_until(31m)
+    run_until(31m + 2s)
     expect taken().is_empty()
     expect ridge_lines("22:00") == [
       estimated_verdict(40),
@@ -275,20 +272,20 @@ test "each quarter hour has its own sixty" {
 
 test "a quarter hour that has ended keeps its passing_db" {
   with_settings(passing, car, () => {
-    run_until(14m + 55s)
+    run_until(14m + 57s)
     change("site.json", passing, "")
     wait_until(20m)
-    run_until(20m)
+    run_until(20m + 2s)
     expect ridge_lines() == car_lines
   })
 }
 
 test "one that a run with no passing_db goes on watching counts the car" {
   with_settings(passing, car, () => {
-    run_until(10m)
+    run_until(10m + 2s)
     change("site.json", passing, "")
     wait_until(10m + 5s)
-    run_until(16m)
+    run_until(16m + 2s)
     expect ridge_lines()
       == ["OVER the limit. Average 41.1 dB, limit 35.0 dB, 404% of the allowance."]
   })
@@ -296,7 +293,7 @@ test "one that a run with no passing_db goes on watching counts the car" {
 
 test "a passing_db that's too near the table's most, or the limit, is refused before any call" {
   name = each("Ridge Farm", "Creek House")
-  with_demo_site(() => {
+  with_script(Script {}, () => {
     change("site.json", name + `",`, name + `", "passing_db": 42.9,`)
     since = checkpoint()
     run = run_command(arguments)
@@ -304,7 +301,7 @@ test "a passing_db that's too near the table's most, or the limit, is refused be
     expect since.outgoing_calls("GET").is_empty()
 
     change("site.json", "42.9", "43")
-    run_until(5s)
+    run_until(7s)
   })
 }
 
@@ -314,7 +311,7 @@ test "a release waits until the latest reading isn't set aside" {
   (lasts, released_at) = each((0s, "22:07:00"), (15s, "22:07:15"))
   script = Script { west: [(0s, 5m)], sounds: [Sound { db: 60.0, from: 6m + 55s, lasts }] }
   with_settings(passing, script, () => {
-    run_until(16m)
+    run_until(16m + 2s)
     expect taken() == ["22:00:00 Dozer 1 slow", "{released_at} Dozer 1 full"]
   })
 }
@@ -323,7 +320,7 @@ test "a release waits until the latest reading isn't set aside" {
 test "with no reports, a minute's passing noise isn't taken for a lost meter" {
   script = Script { ..loud(60.0, 3m, 60s), west: [(130s, 1h)], no_reports: [(2m, 1h)] }
   with_settings(passing, script, () => {
-    run_until(5m)
+    run_until(5m + 2s)
     expect taken().is_empty()
   })
 }

@@ -3,18 +3,13 @@ import server/scenarios {
   Behavior, Peers, move_clock, read_file, set_disk_fault, set_peer_behavior, wait,
 }
 import ./mode { Mode, quieter }
-import ./testing/demo_devices { Devices, taken, with_demo_site }
+import ./testing/demo_devices { Devices, taken, with_script }
 import ./testing/demo_mine { DemoMine, Script, all_night, energy_of }
 import ./testing/liaison { the_record }
-import ./testing/operator { events_until, start_keeper, stop_keeper, wait_until }
+import ./testing/operator { events_until, run_until, start_keeper, stop_keeper, wait_until }
 import ./testing/times { clock }
 
 with scenarios, Peers = Devices {}
-
-fn with_script(script: Script, scene: fn()) {
-  Peers.mine.script = script
-  with_demo_site(scene)
-}
 
 // The wind rises while the fleet system is out.
 fn rising_wind() -> Script { Script { west: [(130s, 1h)] }.with_outage(2m, 3m) }
@@ -109,7 +104,7 @@ test "while a meter hangs, a machine that obeys in time isn't blamed on an early
 test "nor is it stopped on one" {
   with_script(Script { west: [(1m, 1h)], time_to_obey: each(27s, 30s) }, () => {
     hang_creek_meter()
-    _ = events_until(150s)
+    run_until(150s)
     expect taken() == ["22:01:04 Dozer 1 slow"]
   })
 }
@@ -133,7 +128,7 @@ fn steady_wind() -> Script { Script { west: all_night }.with_outage(5m, 325s) }
 
 test "a stop that was planned in an outage is dropped when the dozer is seen to be slow" {
   with_script(steady_wind(), () => {
-    _ = events_until(16m + 5s)
+    run_until(16m + 5s)
     expect taken() == ["22:00:00 Dozer 1 slow"]
     expect not the_record().contains("withdrawn")
     expect not the_record().contains("released")
@@ -162,7 +157,7 @@ test "a stop that's still called for is sent in the first round after the outage
 
 test "requests for a wind that came and went during an outage are neither taken nor released" {
   with_script(Script { west: [(130s, 150s)] }.with_outage(2m, 6m), () => {
-    _ = events_until(16m + 5s)
+    run_until(16m + 5s)
     expect taken().is_empty()
     expect the_record().contains("22:06:00 The request to Dozer 1 to run slowly was withdrawn.")
     expect the_record().count("was withdrawn") == 1
@@ -186,7 +181,7 @@ test "a release that arrived as an outage began is recorded, and so is the reque
 
 test "a hold that was lifted by hand between two runs isn't said never to have arrived" {
   with_script(Script { west: [(0s, 1m)] }, () => {
-    _ = events_until(1m)
+    run_until(1m)
     expect Peers.mine.request("Dozer 1", :full, 2m)
     wait_until(5m)
     expect events_until(6m)
@@ -239,14 +234,14 @@ fn Script.with_outage_ending_mid_round(self, from: Duration, until: Duration) ->
 
 test "a needless stop isn't taken by a fleet system that comes back in the middle of a round" {
   with_script(Script { west: all_night }.with_outage_ending_mid_round(5m, 320s), () => {
-    _ = events_until(6m)
+    run_until(6m)
     expect taken() == ["22:00:00 Dozer 1 slow"]
   })
 }
 
 test "one that comes back like that in a risen wind takes the mildest request that will do" {
   with_script(Script { west: [(130s, 1h)] }.with_outage_ending_mid_round(2m, 3m), () => {
-    _ = events_until(5m)
+    run_until(5m)
     expect taken() == ["22:03:00 Dozer 1 slow"]
   })
 }
@@ -260,7 +255,7 @@ test "but a stop that may have arrived isn't eased, even if the wind has dropped
 
 test "it isn't sent the release of a request that it never had" {
   with_script(Script { west: [(130s, 150s)] }.with_outage_ending_mid_round(2m, 6m), () => {
-    _ = events_until(7m)
+    run_until(7m)
     expect taken().is_empty()
   })
 }
@@ -269,7 +264,7 @@ test "a fleet system that takes requests and never reports still protects the ho
   with_script(
     Script { west: [(130s, 1h)], no_reports: all_night, is_dozer_deaf: each(false, true) },
     () => {
-      _ = events_until(16m + 5s)
+      run_until(16m + 5s)
       if Peers.mine.script.is_dozer_deaf {
         expect Peers.mine.running("Truck 7", 4m) == :stopped
       } else {
@@ -281,7 +276,7 @@ test "a fleet system that takes requests and never reports still protects the ho
 
 test "a report of only a machine that isn't in the site file is no report" {
   with_script(Script { west: all_night, no_reports: [(5m, 6m)], has_bus: true }, () => {
-    _ = events_until(7m)
+    run_until(7m)
     expect taken().all(request => request.ends_with("Dozer 1 slow"))
   })
 }
@@ -290,7 +285,7 @@ test "a report of only a machine that isn't in the site file is no report" {
 
 // Runs the keeper until the first entry is written, and returns its lines after the keeper's start.
 fn first_entry() -> List<Text> {
-  _ = events_until(16m + 2s)
+  run_until(16m + 2s)
   the_record().trim().lines()[4..].map(line => copy line.trim())
 }
 
@@ -348,7 +343,7 @@ test "a request that a kill kept from being sent gets no line" {
     first.signal(:kill)
     set_disk_fault(:ok)
     wait_until(5m)
-    _ = events_until(16m + 2s)
+    run_until(16m + 2s)
     expect taken().is_empty() and not the_record().contains("Dozer")
   })
 }

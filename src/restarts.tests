@@ -1,16 +1,10 @@
 // These run the real main at the demo's mine, and restart it while seconds are missing.
 import server/scenarios { Peers, read_file }
-import ./testing/demo_devices { Devices, with_demo_site }
+import ./testing/demo_devices { Devices, with_script }
 import ./testing/demo_mine { Script, Sound }
-import ./testing/operator { change, events_until, start_keeper, stop_keeper, wait_until }
+import ./testing/operator { change, run_rounds, start_keeper, stop_keeper, wait_until }
 
 with scenarios, Peers = Devices {}
-
-// The keeper is stopped just after its round at `until`.
-fn run_between(from: Duration, until: Duration) {
-  wait_until(from)
-  _ = events_until(until + 0.5s)
-}
 
 // Returns Ridge Farm's verdict in the one entry for this quarter hour.
 fn verdict(begins: Str) -> Text {
@@ -24,19 +18,17 @@ fn verdict(begins: Str) -> Text {
 const late_noise = Script { sounds: [Sound { db: 42.0, from: 11m, lasts: 3m }], has_tenths: true }
 
 test "an entry whose seconds are still being asked for is left to the next run" {
-  Peers.mine.script = Script { ..late_noise, meter_out: [(10m, 15m + 20s)] }
-  with_demo_site(() => {
-    run_between(0s, 15m + 5s)
-    run_between(each(15m + 10s, 20m), 20m)
+  with_script(Script { ..late_noise, meter_out: [(10m, 15m + 20s)] }, () => {
+    run_rounds(0s, 15m + 5s)
+    run_rounds(each(15m + 10s, 20m), 20m)
     expect verdict("2027-03-01 22:00")
       == "OVER the limit. Average 36.5 dB, limit 35.0 dB, 143% of the allowance."
   })
 }
 
 test "one with none missing is written at the stop" {
-  Peers.mine.script = late_noise
-  with_demo_site(() => {
-    run_between(0s, 15m + 5s)
+  with_script(late_noise, () => {
+    run_rounds(0s, 15m + 5s)
 
     // The noise was heard in time to stop the machines, so the last minute is quieter.
     expect verdict("2027-03-01 22:00")
@@ -55,8 +47,7 @@ test "however runs end, an entry has every reading that came by its deadline" (
 ) {
   set_time_limit(120s)
   meter_out: demo_mine.Spells = [(15m - 5s * out_before, 15m + 5s * back_after)]
-  Peers.mine.script = Script { ridge_db: 36.0, meter_out }
-  with_demo_site(() => {
+  with_script(Script { ridge_db: 36.0, meter_out }, () => {
     var now = 14m + 50s
     for run in runs {
       wait_until(now)
@@ -66,7 +57,7 @@ test "however runs end, an entry has every reading that came by its deadline" (
       now += 5s * (run.rounds + run.pause)
     }
 
-    run_between(now, max(now, 16m))
+    run_rounds(now, max(now, 16m))
     expect verdict("2027-03-01 22:00")
       == "OVER the limit. Average 36.0 dB, limit 35.0 dB, 126% of the allowance."
   })
@@ -76,8 +67,7 @@ test "however runs end, an entry has every reading that came by its deadline" (
 
 // The birds are within the day's limit.
 fn with_birds(script: Script, scene: fn()) {
-  Peers.mine.script = Script { ..script, has_tenths: true }
-  with_demo_site(() => {
+  with_script(Script { ..script, has_tenths: true }, () => {
     change("site.json", `"households"`, `"day_from": "07:00", "day_to": "22:00", "households"`)
     change("site.json", `"limit_db": 35`, `"day_limit_db": 55, "limit_db": 35`)
     if script.sounds.any(sound => sound.db > 56.0) {
@@ -103,16 +93,16 @@ test "birds that an earlier run heard stop nothing, and aren't in the night's es
   )
   birds = Sound { db: 52.0, from: birds_from, lasts: birds_last }
   with_birds(Script { sounds: [birds, Sound { db, from: night + 1m, lasts: 20s }] }, () => {
-    run_between(run_from, run_from + 5m)
-    run_between(night + 3m, night + 16m)
+    run_rounds(run_from, run_from + 5m)
+    run_rounds(night + 3m, night + 16m)
     expect Peers.mine.taken.is_empty() and verdict("2027-03-02 22:00") == estimated(20)
   })
 }
 
 test "nor do they stop anything as the night begins, before it has any readings" {
   with_birds(Script { sounds: [Sound { db: 52.0, from: night - 15h }] }, () => {
-    run_between(night - 15h, night - 15h + 5m)
-    run_between(night, night + 10s)
+    run_rounds(night - 15h, night - 15h + 5m)
+    run_rounds(night, night + 10s)
     expect Peers.mine.taken.is_empty()
   })
 }
@@ -123,8 +113,8 @@ test "the earlier run's own quarter hour is still estimated from them" {
     Sound { db: 0.0, from: night - 10m, lasts: 2m },
   ]
   with_birds(Script { sounds }, () => {
-    run_between(night - 11m, night - 10m)
-    run_between(night + each(-5m, 3m, 6m), night + 6m)
+    run_rounds(night - 11m, night - 10m)
+    run_rounds(night + each(-5m, 3m, 6m), night + 6m)
     expect verdict("2027-03-02 21:45").contains("Average 45.2 dB")
   })
 }
@@ -132,8 +122,8 @@ test "the earlier run's own quarter hour is still estimated from them" {
 test "while the meter is out, the last background protects a household after a break under 15 minutes" {
   (pause, requests) = each((15m - 1s, 2), (15m, 0))
   with_birds(Script { ridge_db: 52.0, meter_out: [(night - 4m, night + 1h)] }, () => {
-    run_between(night - 6m, night - 5m)
-    run_between(night - 5m + pause, night - 5m + pause)
+    run_rounds(night - 6m, night - 5m)
+    run_rounds(night - 5m + pause, night - 5m + pause)
     expect Peers.mine.taken.size == requests
   })
 }
@@ -170,9 +160,9 @@ test "whatever an earlier run heard, a later quarter hour is estimated from its 
   }
 
   with_birds(script, () => {
-    run_between(ended - 5s, ended)
-    run_between(resumed, resumed + 1s * restarts_after)
-    run_between(resumed + 1s * (restarts_after + 1), night + 16m + 5s)
+    run_rounds(ended - 5s, ended)
+    run_rounds(resumed, resumed + 1s * restarts_after)
+    run_rounds(resumed + 1s * (restarts_after + 1), night + 16m + 5s)
     expect verdict("2027-03-02 22:00") == estimated(gap)
     if outage == 0 or resumed - ended >= 15m { expect Peers.mine.refused.is_empty() }
   })

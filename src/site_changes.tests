@@ -1,24 +1,25 @@
 // These run the real main at the demo's mine, and change its site file between two runs.
 import server/scenarios { Behavior, Peers, read_file, set_peer_behavior, write_file }
-import ./testing/demo_devices { Devices, with_demo_site }
+import ./testing/demo_devices { Devices, with_script }
 import ./testing/demo_mine { Script, all_night }
 import ./testing/liaison { entry }
-import ./testing/operator { change, events_until, start_keeper, stop_keeper, take_out, wait_until }
+import ./testing/operator {
+  change, events_until, run_until, start_keeper, stop_keeper, take_out, wait_until,
+}
 
 with scenarios, Peers = Devices {}
 
 // The keeper is stopped just after its round at 22:14:55, and then it's 22:20.
-fn first_run(script: Script) {
-  Peers.mine.script = script
-  _ = events_until(895.5s)
+fn first_run() {
+  run_until(895.5s)
   wait_until(20m)
 }
 
 test "a limit that's raised between runs doesn't excuse the quarter hour before" {
-  with_demo_site(() => {
-    first_run(Script { ridge_db: 36.0 })
+  with_script(Script { ridge_db: 36.0 }, () => {
+    first_run()
     change("site.json", `"limit_db": 35`, `"limit_db": 40`)
-    _ = events_until(31m + 2s)
+    run_until(31m + 2s)
     expect entry("22:00").contains(
       "Ridge Farm: OVER the limit. Average 36.0 dB, limit 35.0 dB, 126% of the allowance."
     )
@@ -27,12 +28,12 @@ test "a limit that's raised between runs doesn't excuse the quarter hour before"
 }
 
 test "nor does a lower limit condemn it, or a household that's taken out lose its line" {
-  with_demo_site(() => {
-    first_run(Script {})
+  with_script(Script {}, () => {
+    first_run()
     change("site.json", `"limit_db": 35`, `"limit_db": 30`)
     take_out("Creek House")
     take_out("Crusher")
-    _ = events_until(31m + 2s)
+    run_until(31m + 2s)
     expect entry("22:00").lines()[1..3] == [
       "  Ridge Farm: within the limit. Average 32.2 dB, limit 35.0 dB, 53% of the allowance.",
       "  Creek House: estimated to be within the limit. Average 33.8 dB, limit 38.0 dB, 39% of the allowance, with 5 of 900 seconds estimated.",
@@ -43,8 +44,8 @@ test "nor does a lower limit condemn it, or a household that's taken out lose it
 
 test "a held machine that's taken out is mentioned once, and sent nothing" {
   line = "22:20:00 Dozer 1 is no longer in the site file. It's still held (asked to run slowly), and must be released by hand."
-  with_demo_site(() => {
-    first_run(Script { west: all_night })
+  with_script(Script { west: all_night }, () => {
+    first_run()
     take_out("Dozer 1")
     expect events_until(21m) == [line]
     expect events_until(31m + 2s).is_empty()
@@ -58,8 +59,7 @@ test "one that's taken out isn't mentioned if its hold was only planned, or just
     (Script { west: all_night }.with_outage(10s, 1h), "Truck 7"),
     (Script { west: [(0s, 5s)] }, "Dozer 1"),
   )
-  with_demo_site(() => {
-    Peers.mine.script = script
+  with_script(script, () => {
     first = start_keeper()
     wait_until(127s)
     first.signal(:kill)
@@ -69,8 +69,7 @@ test "one that's taken out isn't mentioned if its hold was only planned, or just
 }
 
 test "one that's put back is still held, and is mentioned if it's taken out again" {
-  with_demo_site(() => {
-    Peers.mine.script = Script { west: all_night }
+  with_script(Script { west: all_night }, () => {
     files = ["site.json", "table.csv"].map(file => (file, read_file(file) else panic("it's there")))
     for turn in 1..=2 {
       expect events_until(1m * turn).last() == "Still held: Dozer 1 (asked to run slowly)."
@@ -92,8 +91,7 @@ test "a state with no accounts and no saved households still gives its entry and
       }}
     }}
     `
-  with_demo_site(() => {
-    Peers.mine.script = Script {}.with_outage(0s, 1h)
+  with_script(Script {}.with_outage(0s, 1h), () => {
     write_file("records/state.json", state)
     expect events_until(12s) == ["Still held: Dozer 1 (asked to run slowly)."]
     expect entry("21:00").contains("Ridge Farm: within the limit. Average 32.2 dB, limit 35.0 dB")
@@ -131,7 +129,7 @@ test "no change to the site alters the households' figures for a quarter hour th
   are_meters_lost: Bool,
 ) {
   set_time_limit(120s)
-  with_demo_site(() => {
+  with_script(Script {}, () => {
     wait_until(13m)
     first = start_keeper()
     wait_until(15m + 10.5s - 1s * ends_before)
@@ -143,7 +141,7 @@ test "no change to the site alters the households' figures for a quarter hour th
     }
 
     wait_until(15m + 11s + 1s * resumes_after)
-    _ = events_until(17m)
+    run_until(17m)
     verdicts =
       entry("22:00").lines().filter(line => line.contains("Average") or line.contains("MEASURED"))
     expect verdicts.map(line => line.cut('%').0.replace("estimated to be ", "")) == [

@@ -2,10 +2,10 @@
 // readings.
 import random
 import server/scenarios { Peers }
-import ./testing/demo_devices { Devices, taken, with_demo_site }
+import ./testing/demo_devices { Devices, taken, with_script }
 import ./testing/demo_mine { Script, Sound }
 import ./testing/liaison { entry }
-import ./testing/operator { events_until, wait_until }
+import ./testing/operator { run_until, wait_until }
 
 with scenarios, Peers = Devices {}
 
@@ -13,11 +13,14 @@ const nan = F64(-1).sqrt()
 const noise = Sound { db: 42.0, from: 10m, lasts: 3m }
 const over = "Ridge Farm: OVER the limit. Average 36.3 dB, limit 35.0 dB, 137% of the allowance"
 
+fn with_noise(script: Script, scene: fn()) {
+  with_script(Script { ..script, sounds: script.sounds + [noise], has_tenths: true }, scene)
+}
+
 // Checks that the noise stops the machines in time, and returns the entry.
-fn entry_after_noise(script: Script, begins: Duration) -> Text {
-  Peers.mine.script = Script { ..script, sounds: script.sounds + [noise], has_tenths: true }
+fn entry_after_noise(begins: Duration) -> Text {
   wait_until(begins)
-  _ = events_until(16m + 4s)
+  run_until(16m + 4s)
   expect taken().first_items(3).sorted()
     == ["22:10:15 Dozer 1 slow", "22:10:20 Dozer 1 stopped", "22:10:20 Truck 7 stopped"]
   expect not entry("22:00").contains("has stopped giving readings")
@@ -26,26 +29,23 @@ fn entry_after_noise(script: Script, begins: Duration) -> Text {
 
 test "one second that's 0 on a slow link, or NaN on a fast one, costs no others" {
   (db, reading_delay) = each((0.0, 10ms), (nan, 0s))
-  with_demo_site(() => {
-    script = Script { sounds: [Sound { db, from: 30s, lasts: 1s }], reading_delay }
-    expect entry_after_noise(script, 0s).contains("{over}, with 1 of 900 seconds estimated.")
+  with_noise(Script { sounds: [Sound { db, from: 30s, lasts: 1s }], reading_delay }, () => {
+    expect entry_after_noise(0s).contains("{over}, with 1 of 900 seconds estimated.")
   })
 }
 
 test "a late start on a slow link measures the whole quarter hour" {
-  with_demo_site(() => {
-    script = Script { reading_delay: 10ms, has_queues: each(false, true) }
-    expect entry_after_noise(script, 8m).contains("{over}.")
+  with_noise(Script { reading_delay: 10ms, has_queues: each(false, true) }, () => {
+    expect entry_after_noise(8m).contains("{over}.")
   })
 }
 
 test "so does a run that begins after that quarter hour's deadline" {
-  Peers.mine.script =
-    each(Script { meter_delay: 3s }, Script { reading_delay: 10ms, has_queues: true })
-  with_demo_site(() => {
-    _ = events_until(14s)
+  script = each(Script { meter_delay: 3s }, Script { reading_delay: 10ms, has_queues: true })
+  with_script(script, () => {
+    run_until(14s)
     wait_until(29m)
-    _ = events_until(29m + 25s)
+    run_until(29m + 25s)
     expect entry("22:00").contains("Ridge Farm: within the limit.")
   })
 }
@@ -83,10 +83,9 @@ test "whatever is missing before them, new readings count at once, and older one
   script.meter_out = [(begins + 5s * rng.below(6), 14m)]
   bang_ends = 14m + 5s * rng.between(1, 6)
   script.sounds.push(Sound { db: 70.0, from: bang_ends - 1s, lasts: 1s })
-  Peers.mine.script = script
-  with_demo_site(() => {
+  with_script(script, () => {
     wait_until(begins)
-    _ = events_until(16m + 4.5s)
+    run_until(16m + 4.5s)
     expect Peers.mine.request_at("Dozer 1", bang_ends + 4s).mode is :stopped
 
     ending = if holes.is_empty() {

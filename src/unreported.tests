@@ -1,16 +1,11 @@
 // These run the real main at the demo's mine, with machines that are held and aren't reported.
 import server/scenarios { Peers }
-import ./testing/demo_devices { Devices, taken, with_demo_site }
+import ./testing/demo_devices { Devices, taken, with_script }
 import ./testing/demo_mine { Script, Sound }
 import ./testing/liaison { entry }
-import ./testing/operator { change, events_until }
+import ./testing/operator { change, run_until }
 
 with scenarios, Peers = Devices {}
-
-fn with_script(script: Script, scene: fn()) {
-  Peers.mine.script = Script { ..script, has_tenths: true }
-  with_demo_site(scene)
-}
 
 fn taken_from(time: Str) -> List<Text> { taken().filter(line => line > time) }
 
@@ -20,7 +15,7 @@ fn are_both_asked(mode: Str, at: Duration) -> Bool {
 
 // ## The room for a release
 
-const frogs = Script { frogs: [(0s, 1h)], west: [(0s, 1m)] }
+const frogs = Script { frogs: [(0s, 1h)], west: [(0s, 1m)], has_tenths: true }
 
 test "with no room beside the frogs, a stopped machine isn't released, reported or not" {
   script = each(
@@ -30,7 +25,7 @@ test "with no room beside the frogs, a stopped machine isn't released, reported 
     Script { ..frogs, no_reports: [(2m, 6m + 5s)], no_requests: [(2m, 6m)] },
   )
   with_script(script, () => {
-    _ = events_until(16m + 2s)
+    run_until(16m + 2s)
     expect are_both_asked("stopped", 65s)
     expect taken_from("22:01:05").all(line => line.ends_with("stopped"))
     expect entry("22:00").contains(
@@ -41,7 +36,7 @@ test "with no room beside the frogs, a stopped machine isn't released, reported 
 
 test "once the frogs end, both are released with no reports" {
   with_script(Script { ..frogs, frogs: [(0s, 8m)], no_reports: [(2m, 1h)] }, () => {
-    _ = events_until(15m + 2s)
+    run_until(15m + 2s)
     expect taken_from("22:01:05").all(line => line.ends_with("stopped") or line > "22:08:00")
     expect are_both_asked("full", 9m) and are_both_asked("full", 15m)
   })
@@ -49,11 +44,11 @@ test "once the frogs end, both are released with no reports" {
 
 test "if they leave room for just one, just one is released, even as the reports come back" {
   with_script(Script { ..frogs, no_reports: [(2m, each(1h, 9m + 5s, 9m + 20s))] }, () => {
-    _ = events_until(5m)
+    run_until(5m)
 
     // The wind keeps both waiting until 22:09.
     (Peers.mine.script.frogs_db, Peers.mine.script.west) = (31.0, [(5m, 7m)])
-    _ = events_until(17m)
+    run_until(17m)
     at_full =
       ["Dozer 1", "Truck 7"].count(machine => taken().any(line => line.ends_with("{machine} full")))
     expect at_full == 1
@@ -62,7 +57,7 @@ test "if they leave room for just one, just one is released, even as the reports
 
 // ## After a release
 
-const passing_breeze = Script { west: [(0s, 3m)], no_dozer_reports: [(1m, 1h)] }
+const passing_breeze = Script { west: [(0s, 3m)], no_dozer_reports: [(1m, 1h)], has_tenths: true }
 
 test "cars that are set aside don't stop a released machine again" {
   sounds: List<Sound> = [
@@ -71,7 +66,7 @@ test "cars that are set aside don't stop a released machine again" {
   ]
   with_script(Script { ..passing_breeze, sounds }, () => {
     change("site.json", `"limit_db": 35`, `"passing_db": 43, "limit_db": 35`)
-    _ = events_until(16m)
+    run_until(16m)
     expect are_both_asked("stopped", 4m) and are_both_asked("full", 7m)
     expect taken_from("22:07:00").all(line => line.ends_with("full"))
   })
@@ -79,7 +74,7 @@ test "cars that are set aside don't stop a released machine again" {
 
 test "nor does a lost meter" {
   with_script(Script { ..passing_breeze, meter_out: [(8m, 13m)] }, () => {
-    _ = events_until(16m)
+    run_until(16m)
     expect are_both_asked("stopped", 4m) and are_both_asked("full", 7m)
     expect taken_from("22:07:00").all(line => line.ends_with("full"))
   })
@@ -87,7 +82,7 @@ test "nor does a lost meter" {
 
 test "but a west wind holds it at once, as mildly as will do" {
   with_script(Script { ..passing_breeze, west: [(0s, 3m), (8m, 1h)] }, () => {
-    _ = events_until(8m + 2s)
+    run_until(8m + 2s)
     expect taken_from("22:08:00") == ["22:08:00 Dozer 1 slow"]
   })
 }

@@ -2,7 +2,7 @@
 import server/scenarios { FakeResponse, PeerRequest, Peers, peer_address }
 import ../mode { Mode }
 import ../standing { Report }
-import ./demo_mine { DemoMine }
+import ./demo_mine { DemoMine, Script }
 import ./operator { with_site }
 import ./responses { levels_response, reports_response, second_in, wind_response }
 import ./times { clock, start, usual_zone }
@@ -56,7 +56,9 @@ fn after(delay: Duration, response: FakeResponse) -> FakeResponse {
 
 with Peers = Devices {}
 
-pub fn with_demo_site(tz: Str = usual_zone, scene: fn()) {
+// Plays the scene with the demo's site and table, at a mine that follows this script.
+pub fn with_script(script: Script, tz: Str = usual_zone, scene: fn()) {
+  Peers.mine = DemoMine { script }
   site = demo_mine.site_text.replace("http://127.0.0.1:8350", peer_address("devices"))
   with_site(site, demo_mine.table_text, tz, scene)
 }

@@ -1,4 +1,5 @@
 // What an operator does with the real main, on a scenario's simulated machine.
+import tzdata
 import server/scenarios { HostProcess, peer_address, read_file, start_command, wait, write_file }
 import ../main
 import ./times { start, usual_zone }
@@ -30,6 +31,10 @@ pub fn take_out(name: Str) {
   }
 }
 
+pub fn install_zone(name: Str) {
+  write_file("/usr/share/zoneinfo/{name}", tzdata.tzif(name) else panic("that's a zone"))
+}
+
 // ## Runs
 
 pub const arguments = "--site site.json --table table.csv --out records"
@@ -45,11 +50,25 @@ pub fn wait_until(time: Duration) {
   while Clock.now() < start + time { wait(min(start + time - Clock.now(), 1m)) }
 }
 
-// Runs the keeper from now until this time, and returns what it printed about the machines.
-pub fn events_until(time: Duration) -> List<Text> {
+// Runs the keeper from now until this time.
+pub fn run_until(time: Duration) { _ = output_until(time) }
+
+// Starts the keeper at `first`, and stops it just after its round at `last`.
+pub fn run_rounds(first: Duration, last: Duration) {
+  wait_until(first)
+  run_until(last + 0.5s)
+}
+
+// Like `run_until`, but returns all that the keeper printed.
+pub fn output_until(time: Duration) -> Text {
   keeper = start_keeper()
   wait_until(time)
   stop_keeper(keeper)
-  lines = keeper.stdout().lines().map(line => copy line)
+  keeper.stdout()
+}
+
+// Like `run_until`, but returns what the keeper printed about the demo's dozer and truck.
+pub fn events_until(time: Duration) -> List<Text> {
+  lines = output_until(time).lines().map(line => copy line)
   lines.filter(line => line.contains("Dozer") or line.contains("Truck"))
 }
