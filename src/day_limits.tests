@@ -1,8 +1,9 @@
 // These run the real main at the demo's mine, where Ridge Farm has a higher limit by day.
-import server/scenarios { Peers, checkpoint, read_file, run_command, wait, write_file }
+import server/scenarios { Peers, checkpoint, run_command, wait, write_file }
 import ./mode { Mode }
 import ./testing/demo_devices { Devices, with_script }
 import ./testing/demo_mine { Script, Taken }
+import ./testing/liaison { verdicts }
 import ./testing/operator {
   arguments, change, events_until, install_zone, output_until, run_until, wait_until,
 }
@@ -69,15 +70,6 @@ fn starting_at(time: Duration, scene: fn()) {
     add_day()
     wait(time)
     scene()
-  })
-}
-
-// Returns a household's verdicts in a night's file, each after the time that its entry begins.
-fn verdicts(night: Str, household: Str = "Ridge Farm") -> List<Text> {
-  text = read_file("records/night-of-{night}.txt") else panic("it has been recorded")
-  text.split_text("\n\n").filter_map(entry => {
-    rest = try entry.cut_text("\n  {household}: ").1
-    "{try entry.words().get(1)} {rest.cut('\n').0}"
   })
 }
 

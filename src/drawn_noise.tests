@@ -8,6 +8,7 @@ import ./standing { Report }
 import ./state { State }
 import ./status
 import ./wind { Observation }
+import ./testing/liaison { lines_for }
 import ./testing/samples
 import ./testing/times { clock, start }
 
@@ -134,8 +135,7 @@ test "an entry accounts for every second, by the last run's settings" (
   var aside = heard.filter(each => last.has_passing and each.level > at_43_db)
   if aside.size >= 61 { aside.clear() }
 
-  entry = run(rounds, first, last).entry
-  lines = entry.lines().filter_map(line => line.strip_prefix("  Ridge: ").map(rest => copy rest))
+  lines = lines_for("Ridge", run(rounds, first, last).entry)
   expect lines[1..] == lines_after_verdict(heard, aside, last)
 
   counted = heard.size - aside.size

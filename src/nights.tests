@@ -12,7 +12,7 @@ import ./site { Site, SiteFile }
 import ./state { State }
 import ./wind { Observation }
 import ./testing/drawn_mine { DrawnMine, Spell, decibels }
-import ./testing/liaison { the_record }
+import ./testing/liaison { entries_in, entry_in, lines_for, the_record }
 import ./testing/operator { start_keeper, with_site }
 import ./testing/responses { levels_response, reports_response, wind_response }
 import ./testing/times { clock, start }
@@ -259,16 +259,15 @@ fn DrawnMine.last_heard(self, household: Int, now: Duration) -> Duration {
 
 // Rules 1, 2, 3 and 7.
 fn Night.check_entry(self, from: Duration) {
-  heading = "2027-03-01 {clock(from).first_bytes(5)} to "
-  expect @record.count(heading) == 1
-  lines = (@record.cut_text(heading).1 else "").lines()
+  begins = clock(from).first_bytes(5)
+  entry = entry_in(@record, begins)
+  expect entry.starts_with("2027-03-01 {begins} to ")
   closed = @mine.rounds().first_where(at => at >= from + 16m and not @mine.spell(at).is_keeper_dead)
     else panic("the night goes on until then")
   for index, household in @mine.households {
-    line =
-      lines.first_where(each => each.starts_with("  {household}: ")) else panic("it has a line")
+    line = lines_for(household, entry)[0]
     if @mine.last_heard(index, closed) < from + 15m {
-      expect not line.contains(": within")
+      expect not line.starts_with("within")
       continue
     }
 
@@ -277,7 +276,7 @@ fn Night.check_entry(self, from: Duration) {
     recorded =
       (line.cut_text("Average ").1 else "").first_bytes(4).to_float() else panic("it's a level")
     expect (recorded - average).abs() < 0.06 and not line.contains("estimated")
-    if (average - 35.0).abs() > 0.01 { expect line.contains(": within") == (average < 35.0) }
+    if (average - 35.0).abs() > 0.01 { expect line.starts_with("within") == (average < 35.0) }
   }
 }
 
@@ -526,11 +525,10 @@ test "a day's limit does just what changing limit_db on the quarter hour would" 
     == twin.run_keeper_with(now => if 15m <= now < 30m { by_day } else { by_night })
   expect mine.calls == twin.calls
 
-  for entry in record.trim().split_text("\n\n") {
+  for entry in entries_in(record) {
     limit = if entry.starts_with("2027-03-01 22:15") { 35 + (rise else 0) } else { 35 }
-    verdict = entry.lines().first_where(line => line.starts_with("  {mine.households[0]}: "))
-    expect verdict is some(line)
-      and (line.contains("limit {limit}.0 dB") or line.contains("NOT MEASURED"))
+    verdict = lines_for(mine.households[0], entry)[0]
+    expect verdict.contains("limit {limit}.0 dB") or verdict.contains("NOT MEASURED")
   }
 }
 

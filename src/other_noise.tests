@@ -2,7 +2,7 @@
 import server/scenarios { Behavior, Peers, checkpoint, run_command, set_peer_behavior, write_file }
 import ./testing/demo_devices { Devices, taken, with_script }
 import ./testing/demo_mine { Script, Sound }
-import ./testing/liaison { entry }
+import ./testing/liaison { entry, ridge_lines }
 import ./testing/operator {
   arguments, change, output_until, run_until, start_keeper, stop_keeper, wait_until,
 }
@@ -20,13 +20,6 @@ fn with_settings(settings: Str, script: Script, scene: fn()) {
     add_settings(settings)
     scene()
   })
-}
-
-// Returns Ridge Farm's lines in an entry, without its name.
-fn ridge_lines(begins: Str = "22:00") -> List<Text> {
-  text = entry(begins)
-  expect text.count("Creek House: ") == 1
-  text.lines().filter_map(line => line.strip_prefix("  Ridge Farm: ").map(rest => copy rest))
 }
 
 // ## The mine alone

@@ -1,17 +1,11 @@
 // These run the real main at the demo's mine, and restart it while seconds are missing.
-import server/scenarios { Peers, read_file }
+import server/scenarios { Peers }
 import ./testing/demo_devices { Devices, with_script }
 import ./testing/demo_mine { Script, Sound }
+import ./testing/liaison { ridge_verdict }
 import ./testing/operator { change, run_rounds, start_keeper, stop_keeper, wait_until }
 
 with scenarios, Peers = Devices {}
-
-// Returns Ridge Farm's verdict in the one entry for this quarter hour.
-fn verdict(begins: Str) -> Text {
-  record = read_file("records/night-of-{begins.cut(' ').0}.txt") else ""
-  [_, entry] = record.split_text("{begins} to ") else panic("it's recorded once")
-  (entry.cut_text("Ridge Farm: ").1 else panic("it has a line")).cut('\n').0
-}
 
 // ## A stop while late readings may still come
 
@@ -21,7 +15,7 @@ test "an entry whose seconds are still being asked for is left to the next run" 
   with_script(Script { ..late_noise, meter_out: [(10m, 15m + 20s)] }, () => {
     run_rounds(0s, 15m + 5s)
     run_rounds(each(15m + 10s, 20m), 20m)
-    expect verdict("2027-03-01 22:00")
+    expect ridge_verdict("22:00")
       == "OVER the limit. Average 36.5 dB, limit 35.0 dB, 143% of the allowance."
   })
 }
@@ -31,7 +25,7 @@ test "one with none missing is written at the stop" {
     run_rounds(0s, 15m + 5s)
 
     // The noise was heard in time to stop the machines, so the last minute is quieter.
-    expect verdict("2027-03-01 22:00")
+    expect ridge_verdict("22:00")
       == "OVER the limit. Average 36.4 dB, limit 35.0 dB, 140% of the allowance."
   })
 }
@@ -58,7 +52,7 @@ test "however runs end, an entry has every reading that came by its deadline" (
     }
 
     run_rounds(now, max(now, 16m))
-    expect verdict("2027-03-01 22:00")
+    expect ridge_verdict("22:00")
       == "OVER the limit. Average 36.0 dB, limit 35.0 dB, 126% of the allowance."
   })
 }
@@ -95,7 +89,7 @@ test "birds that an earlier run heard stop nothing, and aren't in the night's es
   with_birds(Script { sounds: [birds, Sound { db, from: night + 1m, lasts: 20s }] }, () => {
     run_rounds(run_from, run_from + 5m)
     run_rounds(night + 3m, night + 16m)
-    expect Peers.mine.taken.is_empty() and verdict("2027-03-02 22:00") == estimated(20)
+    expect Peers.mine.taken.is_empty() and ridge_verdict("22:00", "2027-03-02") == estimated(20)
   })
 }
 
@@ -115,7 +109,7 @@ test "the earlier run's own quarter hour is still estimated from them" {
   with_birds(Script { sounds }, () => {
     run_rounds(night - 11m, night - 10m)
     run_rounds(night + each(-5m, 3m, 6m), night + 6m)
-    expect verdict("2027-03-02 21:45").contains("Average 45.2 dB")
+    expect ridge_verdict("21:45", "2027-03-02").contains("Average 45.2 dB")
   })
 }
 
@@ -163,7 +157,7 @@ test "whatever an earlier run heard, a later quarter hour is estimated from its 
     run_rounds(ended - 5s, ended)
     run_rounds(resumed, resumed + 1s * restarts_after)
     run_rounds(resumed + 1s * (restarts_after + 1), night + 16m + 5s)
-    expect verdict("2027-03-02 22:00") == estimated(gap)
+    expect ridge_verdict("22:00", "2027-03-02") == estimated(gap)
     if outage == 0 or resumed - ended >= 15m { expect Peers.mine.refused.is_empty() }
   })
 }

@@ -1,8 +1,9 @@
 // These run the real main in Sydney, as its clocks change.
 import time
-import server/scenarios { Peers, read_file, wait }
+import server/scenarios { Peers, wait }
 import ./testing/demo_devices { Devices, with_script }
 import ./testing/demo_mine { Script }
+import ./testing/liaison { the_record }
 import ./testing/operator { install_zone, run_until }
 import ./testing/times { start }
 
@@ -18,7 +19,7 @@ test "a heading goes by the offset at which its quarter hour begins" {
     begins = (time.parse("{night}T15:45:00Z") else panic("that's a time")) - start
     wait(begins)
     run_until(begins + 31m + 2s)
-    record = read_file("records/night-of-{night}.txt") else panic("it has been recorded")
+    record = the_record(night)
     expect record.lines().filter(line => line.starts_with("2027")) == [first, second]
     expect not record.contains("set back")
   })
