@@ -1,8 +1,9 @@
 // These run the keeper against a simulated mine, a second at a time, and judge it by what the
 // households really heard.
+import ./wind { Wind }
+import ./testing/demo_mine { energy_of, machines_at_ridge }
 import ./testing/samples
 import ./testing/times { start }
-import ./wind { Wind }
 
 type Night {
   mine: Site = samples.small_mine(),
@@ -18,27 +19,14 @@ type Night {
   at_ridge: List<F64> = [],  // the true energy of each second
 }
 
-fn energy_of(decibels: F64) -> F64 { F64(10).pow(decibels / 10.0) }
-
 fn Night.report(self, machine: Str) -> Report {
   @fleet.get(machine) else Report { mode: :full, asked: :full }
 }
 
-fn Night.noise_of(self, machine: Str, full: F64, slow: F64) -> F64 {
-  match @report(machine).mode {
-    :full => energy_of(full + @table_error)
-    :slow => energy_of(slow + @table_error)
-    :stopped => 0.0
-  }
-}
-
 fn Night.run(edit self, length: Duration) {
   for _ in 0..length / 5s {
-    machines = if @wind is :w {
-      @noise_of("dozer", 37.0, 29.0) + @noise_of("truck", 30.0, 27.0)
-    } else {
-      @noise_of("dozer", 30.0, 22.0) + @noise_of("truck", 26.0, 23.0)
-    }
+    by_table = machines_at_ridge(@wind is :w, @report("dozer").mode, @report("truck").mode)
+    machines = by_table * energy_of(@table_error)
 
     var poll = Poll {}
     for _ in 0..5 {
@@ -270,7 +258,9 @@ test "the background is the average of a meter's last minute, however long ago t
   }
 
   var total = 0.0
-  for level in night.at_ridge.last_items(60) { total += level - energy_of(30.0) - energy_of(26.0) }
+  for level in night.at_ridge.last_items(60) {
+    total += level - machines_at_ridge(false, :full, :full)
+  }
 
   night.is_meter_up = false
   for _ in 0..30 {

@@ -1,25 +1,29 @@
 // These tests run the real main against a fake mine, on a simulated network, disk and clock. Each
 // begins on 2027-03-01 just after 09:00 UTC, which is 22:00 at the mine.
-import json
 import tasks
 import server/scenarios {
   Behavior, FakeResponse, PeerRequest, Peers, becomes_true, checkpoint, main_host, move_clock,
   peer_address, power_loss, read_file, run_command, set_disk_fault, set_peer, set_peer_behavior,
   wait, write_file,
 }
+import ./mode { Mode }
+import ./standing { Report }
+import ./testing/demo_mine { at_ridge, decibels }
 import ./testing/liaison { the_record }
 import ./testing/operator { arguments, start_keeper, stop_keeper, with_site }
-import ./testing/responses { second_in }
+import ./testing/responses { levels_response, mode_in, reports_response, wind_response }
 import ./testing/samples
 
 with scenarios
 
 // ## The fake mine
 
+const machines: List<Text> = ["dozer", "truck", "crusher"]
+
 // The machines do as they're asked at once. `ridge` has that meter's level for each second.
 shared type Mine {
   is_windy: Bool = true,
-  asked: Map<Text, Text> = Map(),
+  asked: Map<Text, Mode> = Map(),
   ridge: Map<Int, F64> = Map(),
 }
 
@@ -30,26 +34,15 @@ Mine is Peers {
     }
 
     match request.route {
-      ["GET", "levels"] => FakeResponse { body: @levels(request) }
-      ["GET", "wind"] => {
-        speed = if @is_windy { 3 } else { 0 }
-        body = json.object().put("at", request.at).put("from_degrees", 270)
-        FakeResponse { body: body.put("meters_per_second", speed).finish() }
-      }
+      ["GET", "levels"] => levels_response(request, at => (@level(request.peer, at), none))
+      ["GET", "wind"] => wind_response(request, @is_windy)
       ["GET", "machines"] => {
-        statuses = ["dozer", "truck", "crusher"].map(name => {
-          json.object()
-            .put("name", name)
-            .put("mode", @mode(name))
-            .put("asked", @mode(name))
-            .finish()
-        })
-
-        FakeResponse { body: json.object().raw_list("machines", statuses).finish() }
+        reports = Map.of(machines, name => (name, Report { mode: @mode(name), asked: @mode(name) }))
+        reports_response(reports)
       }
       ["PUT", "machines", name, "request"] => {
         expect name != "crusher"  // Nobody is troubled by it.
-        @asked[name] = request.text_at("mode")
+        @asked[name] = mode_in(request)
         FakeResponse { status: 204 }
       }
       else => FakeResponse { status: 404 }
@@ -59,35 +52,12 @@ Mine is Peers {
 
 with Peers = Mine {}
 
-fn Mine.mode(self, machine: Str) -> Text { @asked.get(machine) else "full" }
+fn Mine.mode(self, machine: Str) -> Mode { @asked.get(machine) else :full }
 
-fn Mine.energy_of(self, machine: Str, full: F64, slow: F64) -> F64 {
-  match @mode(machine) {
-    "full" => F64(10).pow(full / 10.0)
-    "slow" => F64(10).pow(slow / 10.0)
-    else => 0.0
-  }
-}
-
-fn Mine.levels(edit self, request: PeerRequest) -> Text {
-  machines = if @is_windy {
-    @energy_of("dozer", 37.0, 29.0) + @energy_of("truck", 30.0, 27.0)
-  } else {
-    @energy_of("dozer", 30.0, 22.0) + @energy_of("truck", 26.0, 23.0)
-  }
-
-  var readings = List<Text>()
-  for second in second_in(request, "from")..second_in(request, "to") {
-    level: F64 = if request.peer == "ridge" {
-      @ridge.get_or_insert(second, 10.0 * (machines + 251.0).log10())
-    } else {
-      33.5
-    }
-
-    readings.push(json.object().put("at", Moment.from_seconds(second)).put("db", level).finish())
-  }
-
-  json.object().raw_list("readings", readings).finish()
+fn Mine.level(edit self, meter: Str, at: Duration) -> F64 {
+  if meter != "ridge" { return 33.5 }
+  level = decibels(at_ridge(@is_windy, @mode("dozer"), @mode("truck")))
+  @ridge.get_or_insert(at.seconds(), level)
 }
 
 // ## Running the keeper
@@ -115,7 +85,7 @@ fn site_json() -> Text {
 
 fn with_mine(scene: fn()) { with_site(site_json(), samples.table_text, scene) }
 
-fn dozer_is(mode: Str) -> Bool { (Peers.asked.get("dozer") else "full") == mode }
+fn dozer_is(mode: Mode) -> Bool { Peers.mode("dozer") == mode }
 
 // A longer wait would move the clock in jumps, and skip rounds.
 fn wait_minutes(count: Int) {
@@ -128,11 +98,11 @@ test "the dozer is slowed in a west wind, and released when it drops" {
   with_mine(() => {
     since = checkpoint()
     keeper = start_keeper()
-    expect becomes_true(2s, () => dozer_is("slow"))
+    expect becomes_true(2s, () => dozer_is(:slow))
 
     wait(10s)
     Peers.is_windy = false
-    expect becomes_true(3m, () => dozer_is("full"))
+    expect becomes_true(3m, () => dozer_is(:full))
 
     wait(10s)
     stop_keeper(keeper)
@@ -158,7 +128,7 @@ test "devices that hang are waited for together, and logged once" {
   with_mine(() => {
     for peer in ["ridge", "creek", "station"] { set_peer(peer, :stall) }
     keeper = start_keeper()
-    expect becomes_true(5s, () => dozer_is("slow"))
+    expect becomes_true(5s, () => dozer_is(:slow))
 
     wait(30s)
     set_peer("ridge", :ok)
@@ -177,7 +147,7 @@ test "a request that the fleet system refuses is reported, and sent until it's t
     expect keeper.stdout().contains("The fleet system has NOT taken the request to run slowly.")
 
     set_peer("fleet", :ok)
-    expect becomes_true(6s, () => dozer_is("stopped"))
+    expect becomes_true(6s, () => dozer_is(:stopped))
     stop_keeper(keeper)
   })
 }
@@ -195,7 +165,7 @@ test "a release that failed isn't sent again once the wind is back" {
     set_peer("fleet", :ok)
     wait(30s)
     stop_keeper(keeper)
-    expect dozer_is("slow") and not keeper.stdout().contains("released")
+    expect dozer_is(:slow) and not keeper.stdout().contains("released")
   })
 }
 
@@ -261,9 +231,9 @@ test "a quarter hour is recorded a minute after it ends, with the readings that 
 test "a restart forgets neither the allowance that's gone nor the holds" {
   with_mine(() => {
     Peers.is_windy = false
-    Peers.ridge[Clock.now().seconds()] = 70.0
+    Peers.ridge[0] = 70.0
     first = start_keeper()
-    expect becomes_true(10s, () => dozer_is("stopped"))
+    expect becomes_true(10s, () => dozer_is(:stopped))
     wait(3m)
     power_loss()
 
@@ -272,7 +242,7 @@ test "a restart forgets neither the allowance that's gone nor the holds" {
     wait(3m)
     stop_keeper(second)
     expect first.stdout().contains("dozer was asked to stop")
-    expect dozer_is("stopped")
+    expect dozer_is(:stopped)
     expect second.stdout().ends_with("Still held: dozer (asked to stop), truck (asked to stop).\n")
   })
 }
@@ -331,7 +301,7 @@ test "with a full disk the households are still protected, and the record catche
     wait(10s)
     set_disk_fault(:full)
     Peers.is_windy = true
-    expect becomes_true(6s, () => dozer_is("slow"))
+    expect becomes_true(6s, () => dozer_is(:slow))
 
     move_clock(16m)
     wait(10s)
@@ -373,7 +343,7 @@ test "with a disk that hangs the households are still protected, and the record 
     wait(12s)
     set_disk_fault(:stalled("records"))
     Peers.is_windy = true
-    expect becomes_true(9s, () => dozer_is("slow"))
+    expect becomes_true(9s, () => dozer_is(:slow))
 
     move_clock(16m)
     wait_minutes(2)
@@ -424,7 +394,7 @@ test "the keeper carries on when nobody reads its output" {
     keeper.close_output()
     wait(10s)
     Peers.is_windy = true
-    expect becomes_true(6s, () => dozer_is("slow"))
+    expect becomes_true(6s, () => dozer_is(:slow))
     stop_keeper(keeper)
     expect keeper.stderr().count("trouble with the output") == 1
   })
@@ -439,7 +409,7 @@ test "while the fleet system hangs, no machine is counted on, and the dozer stay
     expect keeper.stdout().contains("dozer could NOT be checked")
 
     set_peer("fleet", :ok)
-    expect not becomes_true(3m, () => not dozer_is("slow") or Peers.asked.has("truck"))
+    expect not becomes_true(3m, () => not dozer_is(:slow) or Peers.asked.has("truck"))
     expect not keeper.stdout().contains("to stop")
     stop_keeper(keeper)
   })
@@ -457,6 +427,6 @@ test "when the clock is set back, the quarter hours that come again are still re
     stop_keeper(keeper)
     expect the_record().count("22:00 to 22:15") == 2
     expect the_record().count("The clock was set back") == 1
-    expect dozer_is("slow")
+    expect dozer_is(:slow)
   })
 }

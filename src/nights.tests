@@ -11,10 +11,11 @@ import ./mode { Mode, louder, quieter }
 import ./site { Site, SiteFile }
 import ./state { State }
 import ./wind { Observation }
-import ./testing/drawn_mine { DrawnMine, Spell, decibels }
+import ./testing/demo_mine { decibels }
+import ./testing/drawn_mine { DrawnMine, Spell }
 import ./testing/liaison { entries_in, entry_in, lines_for, the_record }
 import ./testing/operator { start_keeper, with_site }
-import ./testing/responses { levels_response, reports_response, wind_response }
+import ./testing/responses { levels_response, mode_in, reports_response, wind_response }
 import ./testing/times { clock, start }
 
 // ## The judge
@@ -602,8 +603,7 @@ Devices is Peers {
       ["GET", "station", "wind"] => wind_response(request, spell.is_west)
       ["GET", "machines"] if spell.fleet.reports => reports_response(@mine.reports(now))
       ["PUT", "machines", name, "request"] => {
-        mode = Mode.from_name(request.text_at("mode")) else panic("the keeper sends a mode")
-        FakeResponse { status: if @mine.request(name, mode, now) { 204 } else { 503 } }
+        FakeResponse { status: if @mine.request(name, mode_in(request), now) { 204 } else { 503 } }
       }
       else => FakeResponse { status: 503 }
     }

@@ -1,10 +1,9 @@
 // The demo's meters, weather station and fleet system, on a scenario's network.
 import server/scenarios { FakeResponse, PeerRequest, Peers, peer_address }
-import ../mode { Mode }
 import ../standing { Report }
 import ./demo_mine { DemoMine, Script }
 import ./operator { with_site }
-import ./responses { levels_response, reports_response, second_in, wind_response }
+import ./responses { levels_response, mode_in, reports_response, second_in, wind_response }
 import ./times { clock, start, usual_zone }
 
 // `polls` has the time of each report of the site's machines.
@@ -41,8 +40,7 @@ pub Devices is Peers {
         after(script.report_delay, reports_response(reports))
       }
       ["PUT", "machines", name, "request"] => {
-        mode = Mode.from_name(request.text_at("mode")) else panic("the keeper sends a mode")
-        status = if @mine.request(name, mode, now) { 204 } else { 503 }
+        status = if @mine.request(name, mode_in(request), now) { 204 } else { 503 }
         after(script.request_delay, FakeResponse { status })
       }
       else => FakeResponse { status: 404 }

@@ -95,7 +95,9 @@ pub fn DemoMine.reports(self, at: Duration) -> Map<Text, Report>? {
   })
 }
 
-pub fn energy_of(decibels: F64) -> F64 { F64(10).pow(decibels / 10.0) }
+pub fn energy_of(level: F64) -> F64 { F64(10).pow(level / 10.0) }
+
+pub fn decibels(energy: F64) -> F64 { 10.0 * energy.log10() }
 
 fn noise(mode: Mode, full: F64, slow: F64) -> F64 {
   match mode {
@@ -105,13 +107,19 @@ fn noise(mode: Mode, full: F64, slow: F64) -> F64 {
   }
 }
 
-// The energy of one second at Ridge Farm.
-pub fn at_ridge(is_west: Bool, dozer: Mode, truck: Mode, background: F64 = 24.0) -> F64 {
+// The energy that the machines make in one second at Ridge Farm, by the table. The samples' table
+// has the same figures for Ridge.
+pub fn machines_at_ridge(is_west: Bool, dozer: Mode, truck: Mode) -> F64 {
   if is_west {
-    noise(dozer, 37.0, 29.0) + noise(truck, 30.0, 27.0) + energy_of(background)
+    noise(dozer, 37.0, 29.0) + noise(truck, 30.0, 27.0)
   } else {
-    noise(dozer, 30.0, 22.0) + noise(truck, 26.0, 23.0) + energy_of(background)
+    noise(dozer, 30.0, 22.0) + noise(truck, 26.0, 23.0)
   }
+}
+
+// The same, with the background.
+pub fn at_ridge(is_west: Bool, dozer: Mode, truck: Mode, background: F64 = 24.0) -> F64 {
+  machines_at_ridge(is_west, dozer, truck) + energy_of(background)
 }
 
 pub fn DemoMine.sound(self, meter: Int, at: Duration) -> Sound? {
@@ -131,6 +139,6 @@ pub fn DemoMine.decibels(self, meter: Int, at: Duration) -> F64 {
     noise(dozer, 22.0, 16.0) + noise(@running("Crusher", at), 33.0, 33.0) + energy_of(24.0)
   }
 
-  level = 10.0 * heard.log10()
+  level = decibels(heard)
   if @script.has_tenths { (level * 10.0).round() / 10.0 } else { level }
 }

@@ -231,5 +231,3 @@ pub fn DrawnMine.rate(self, household: Int, is_west: Bool, mode_of: fn(Int) -> M
 pub fn DrawnMine.heard(self, household: Int, at: Duration) -> F64 {
   @rate(household, @spell(at).is_west, machine => @running(machine, at))
 }
-
-pub fn decibels(energy: F64) -> F64 { 10.0 * energy.log10() }

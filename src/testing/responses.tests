@@ -2,12 +2,17 @@
 import json
 import time
 import server/scenarios { FakeResponse, PeerRequest }
+import ../mode { Mode }
 import ../standing { Report }
 import ./times { start }
 
 pub fn second_in(request: PeerRequest, name: Str) -> Int {
   moment = time.parse(request.query.get(name) else "") else panic("the query has both times")
   moment.seconds()
+}
+
+pub fn mode_in(request: PeerRequest) -> Mode {
+  Mode.from_name(request.text_at("mode")) else panic("the keeper sends a mode")
 }
 
 // `figures_at` gives a second's `db`, and the JSON of its `mine_db`.
