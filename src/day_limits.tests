@@ -159,7 +159,7 @@ test "a quarter hour of the day keeps its limit at night, whatever the site file
   })
 }
 
-test "nor is one of the night excused by day" {
+test "a quarter hour of the night keeps its limit when it's recorded by day" {
   starting_at(at(6, 45), () => {
     run_until(at(6, 59) + 2s)
     change("site.json", "07:00", each("07:00", "06:00"))
@@ -169,7 +169,7 @@ test "nor is one of the night excused by day" {
   })
 }
 
-test "one that's opened only to say that the keeper stopped has its own limit" {
+test "a quarter hour that's opened only to say that the keeper stopped has its own limit" {
   starting_at(at(21, 59) + 3s, () => {
     run_until(at(22, 0) + 1s)
     wait_until(at(24 + 8, 0))
@@ -181,7 +181,7 @@ test "one that's opened only to say that the keeper stopped has its own limit" {
   })
 }
 
-test "one that an older keeper saved with no households goes by limit_db" {
+test "a quarter hour that an older keeper saved with no households goes by limit_db" {
   state = `{"keeper": {"ledger": {"periods": [{"start": "2027-03-01T22:00:00Z", "tallies": {}}]}}}`
   starting_at(at(12, 0), () => {
     write_file("records/state.json", state)

@@ -38,7 +38,7 @@ test "with mine_only, crickets stop nothing and are left out of the status and t
   })
 }
 
-test "without it, the same readings stop the machines" {
+test "without mine_only, crickets stop the machines" {
   with_settings("", Script { sounds: [crickets] }, () => {
     run_until(16m + 2s)
     expect taken().sorted() == ["22:00:05 Dozer 1 stopped", "22:00:05 Truck 7 stopped"]
@@ -75,7 +75,7 @@ test "missing seconds are in neither of the lines that follow the verdict" {
   })
 }
 
-test "nor are another meter's readings, once the quarter hour has ended" {
+test "a new meter's readings aren't in the average of all noise for a quarter hour that has ended" {
   with_settings(mine_only, Script { sounds: [crickets] }, () => {
     run_until(1m + 2s)
     change("site.json", "meters/0", "meters/1")
@@ -183,7 +183,7 @@ test "a verdict tells readings that were all set aside from none at all" {
   })
 }
 
-test "a meter that gave none isn't credited with a car that its replacement heard" {
+test "a meter that gave no readings isn't credited with a car that its replacement heard" {
   with_settings(passing, Script { sounds: [no_readings] }, () => {
     run_until(5m + 2s)
     change("site.json", "meters/0", "meters/00")
@@ -220,7 +220,7 @@ test "sixty seconds may be set aside, and the meter isn't lost meanwhile" {
   })
 }
 
-test "with a sixty-first, they all count from that round on" {
+test "with a sixty-first second above passing_db, they all count from that round on" {
   with_settings(passing, loud(45.0, 3m, 61s), () => {
     run_until(16m + 2s)
     expect taken().sorted()[..2] == ["22:04:05 Dozer 1 stopped", "22:04:05 Truck 7 stopped"]
@@ -231,7 +231,7 @@ test "with a sixty-first, they all count from that round on" {
   })
 }
 
-test "a sixty-first that comes late puts them in the background, even with no newer reading" {
+test "a sixty-first loud second that's late puts all in the background, even with no newer reading" {
   var script = loud(45.0, 14m - 1s, 61s)
   script.sounds += [Sound { db: 0.0, from: 15m + 5s }, Sound { db: 0.0, from: 14m, lasts: 1s }]
   with_settings(passing, script, () => {
@@ -245,7 +245,7 @@ test "a sixty-first that comes late puts them in the background, even with no ne
   })
 }
 
-test "each quarter hour has its own sixty" {
+test "each quarter hour may set aside sixty seconds of its own" {
   all_heard = "all noise averaged 34.8 dB, over 900 of 900 seconds."
   with_settings(passing, loud(45.0, 14m + 20s, 80s), () => {
     run_until(31m + 2s)
@@ -273,7 +273,7 @@ test "a quarter hour that has ended keeps its passing_db" {
   })
 }
 
-test "one that a run with no passing_db goes on watching counts the car" {
+test "a car counts if a run with no passing_db goes on watching its quarter hour" {
   with_settings(passing, car, () => {
     run_until(10m + 2s)
     change("site.json", passing, "")

@@ -79,7 +79,7 @@ test "with slow meters, a machine that obeys just in time is neither blamed nor 
   })
 }
 
-test "with slow meters, one that ignores its request is blamed and stopped within a round" {
+test "with slow meters, a machine that ignores its request is blamed and stopped within a round" {
   with_script(Script { ..slow_meters(), is_dozer_deaf: true }, () => {
     wait_until(each(0s, 1m))
     events = events_until(2m)
@@ -101,7 +101,7 @@ test "while a meter hangs, a machine that obeys in time isn't blamed on an early
   })
 }
 
-test "nor is it stopped on one" {
+test "while a meter hangs, a machine that slows in time isn't stopped on an early report" {
   with_script(Script { west: [(1m, 1h)], time_to_obey: each(27s, 30s) }, () => {
     hang_creek_meter()
     run_until(150s)
@@ -135,7 +135,7 @@ test "a stop that was planned in an outage is dropped when the dozer is seen to 
   })
 }
 
-test "it's dropped even if the keeper was killed during the outage" {
+test "a needless stop that was planned in an outage is dropped, even after a kill" {
   with_script(steady_wind(), () => {
     first = start_keeper()
     wait_until(315s)
@@ -189,7 +189,7 @@ test "a hold that was lifted by hand between two runs isn't said never to have a
   })
 }
 
-test "nor is one that the fleet system loses between two reports said not to have been taken" {
+test "a hold that's lost between two reports isn't said not to have been taken" {
   with_script(Script { west: all_night }, () => {
     keeper = start_keeper()
     wait_until(61s)
@@ -202,7 +202,7 @@ test "nor is one that the fleet system loses between two reports said not to hav
   })
 }
 
-test "nor is a stop that was released in an outage, and then replaced by a request to slow" {
+test "a stop that's released in an outage, and followed by a milder hold, isn't said to be lost" {
   with_script(Script { west: [(0s, 5s), (4m, 1h)], no_reports: [(1m, 5m)] }, () => {
     expect Peers.mine.request("Dozer 1", :stopped, 0s)
     events = events_until(305s)
@@ -239,21 +239,21 @@ test "a needless stop isn't taken by a fleet system that comes back in the middl
   })
 }
 
-test "one that comes back like that in a risen wind takes the mildest request that will do" {
+test "a fleet system that's back in mid-round in a risen wind takes the mildest hold that will do" {
   with_script(Script { west: [(130s, 1h)] }.with_outage_ending_mid_round(2m, 3m), () => {
     run_until(5m)
     expect taken() == ["22:03:00 Dozer 1 slow"]
   })
 }
 
-test "but a stop that may have arrived isn't eased, even if the wind has dropped" {
+test "a stop that may have arrived in an outage isn't eased, even if the wind has dropped" {
   with_script(Script { west: [(0s, 230s)] }.with_outage_ending_mid_round(0s, 350s), () => {
     expect events_until(6m).has("22:02:45 Dozer 1 was asked to stop, for Ridge Farm.")
     expect taken() == ["22:05:50 Dozer 1 stopped"]
   })
 }
 
-test "it isn't sent the release of a request that it never had" {
+test "a fleet system that's back in mid-round isn't sent the release of a hold that it never had" {
   with_script(Script { west: [(130s, 150s)] }.with_outage_ending_mid_round(2m, 6m), () => {
     run_until(7m)
     expect taken().is_empty()

@@ -20,7 +20,7 @@ test "an entry whose seconds are still being asked for is left to the next run" 
   })
 }
 
-test "one with none missing is written at the stop" {
+test "an entry with no seconds missing is written at the stop" {
   with_script(late_noise, () => {
     run_rounds(0s, 15m + 5s)
 
@@ -93,7 +93,7 @@ test "birds that an earlier run heard stop nothing, and aren't in the night's es
   })
 }
 
-test "nor do they stop anything as the night begins, before it has any readings" {
+test "an earlier run's birds stop nothing as the night begins, before it has any readings" {
   with_birds(Script { sounds: [Sound { db: 52.0, from: night - 15h }] }, () => {
     run_rounds(night - 15h, night - 15h + 5m)
     run_rounds(night, night + 10s)
@@ -101,7 +101,7 @@ test "nor do they stop anything as the night begins, before it has any readings"
   })
 }
 
-test "the earlier run's own quarter hour is still estimated from them" {
+test "an earlier run's own quarter hour is still estimated from the birds that it heard" {
   sounds: List<Sound> = [
     Sound { db: 52.0, from: night - 11m, lasts: 1m },
     Sound { db: 0.0, from: night - 10m, lasts: 2m },

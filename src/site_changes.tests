@@ -27,7 +27,7 @@ test "a limit that's raised between runs doesn't excuse the quarter hour before"
   })
 }
 
-test "nor does a lower limit condemn it, or a household that's taken out lose its line" {
+test "a quarter hour keeps its verdicts if a limit is then lowered, or a household taken out" {
   with_script(Script {}, () => {
     first_run()
     change("site.json", `"limit_db": 35`, `"limit_db": 30`)
@@ -54,7 +54,7 @@ test "a held machine that's taken out is mentioned once, and sent nothing" {
   })
 }
 
-test "one that's taken out isn't mentioned if its hold was only planned, or just released" {
+test "a machine that's taken out isn't mentioned if its hold was only planned, or just released" {
   (script, name) = each(
     (Script { west: all_night }.with_outage(10s, 1h), "Truck 7"),
     (Script { west: [(0s, 5s)] }, "Dozer 1"),
@@ -68,7 +68,7 @@ test "one that's taken out isn't mentioned if its hold was only planned, or just
   })
 }
 
-test "one that's put back is still held, and is mentioned if it's taken out again" {
+test "a machine that's put back is still held, and is mentioned if it's taken out again" {
   with_script(Script { west: all_night }, () => {
     files = ["site.json", "table.csv"].map(file => (file, read_file(file) else panic("it's there")))
     for turn in 1..=2 {

@@ -40,7 +40,7 @@ test "a late start on a slow link measures the whole quarter hour" {
   })
 }
 
-test "so does a run that begins after that quarter hour's deadline" {
+test "on a slow link, a run that begins after a quarter hour's deadline still measures all of it" {
   script = each(Script { meter_delay: 3s }, Script { reading_delay: 10ms, has_queues: true })
   with_script(script, () => {
     run_until(14s)

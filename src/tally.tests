@@ -29,7 +29,7 @@ test "a second that's reported again counts once, at its loudest" {
   expect tally.usage(all_noise).total() == 300
 }
 
-test "it keeps the louder level and the louder db, whichever reports they come from" {
+test "a repeated second keeps the louder level and the louder db, whichever reports they come from" {
   (reports, heard, mine): ([(Loudness, Loudness?); 2], Loudness, MineLevel) = each(
     ([(900, 100), (500, 300)], 900, MineLevel { level: 300, is_alone: true }),
     ([(900, 100), (500, none)], 900, MineLevel { level: 500, is_alone: false }),

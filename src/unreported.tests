@@ -34,7 +34,7 @@ test "with no room beside the frogs, a stopped machine isn't released, reported 
   })
 }
 
-test "once the frogs end, both are released with no reports" {
+test "once the frogs end, both stopped machines are released with no reports" {
   with_script(Script { ..frogs, frogs: [(0s, 8m)], no_reports: [(2m, 1h)] }, () => {
     run_until(15m + 2s)
     expect taken_from("22:01:05").all(line => line.ends_with("stopped") or line > "22:08:00")
@@ -42,7 +42,7 @@ test "once the frogs end, both are released with no reports" {
   })
 }
 
-test "if they leave room for just one, just one is released, even as the reports come back" {
+test "if the frogs leave room for one machine, just one is released, even as the reports come back" {
   with_script(Script { ..frogs, no_reports: [(2m, each(1h, 9m + 5s, 9m + 20s))] }, () => {
     run_until(5m)
 
@@ -72,7 +72,7 @@ test "cars that are set aside don't stop a released machine again" {
   })
 }
 
-test "nor does a lost meter" {
+test "a lost meter doesn't stop a released machine again" {
   with_script(Script { ..passing_breeze, meter_out: [(8m, 13m)] }, () => {
     run_until(16m)
     expect are_both_asked("stopped", 4m) and are_both_asked("full", 7m)
@@ -80,7 +80,7 @@ test "nor does a lost meter" {
   })
 }
 
-test "but a west wind holds it at once, as mildly as will do" {
+test "a west wind holds a released machine again at once, as mildly as will do" {
   with_script(Script { ..passing_breeze, west: [(0s, 3m), (8m, 1h)] }, () => {
     run_until(8m + 2s)
     expect taken_from("22:08:00") == ["22:08:00 Dozer 1 slow"]
