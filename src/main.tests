@@ -10,7 +10,9 @@ import ./mode { Mode }
 import ./standing { Report }
 import ./testing/demo_mine { at_ridge, decibels }
 import ./testing/liaison { the_record }
-import ./testing/operator { arguments, start_keeper, stop_keeper, with_site }
+import ./testing/operator {
+  arguments, start_keeper, stop_keeper, with_site, with_site_and_variables,
+}
 import ./testing/responses { levels_response, mode_in, reports_response, wind_response }
 import ./testing/samples
 
@@ -199,6 +201,34 @@ test "a household with no row in the table is refused before anything is called"
     wait(1s)
     expect keeper.exit_code() == 2 and keeper.stderr().contains("Hill Cottage has no row")
     expect since.outgoing_calls("GET").is_empty()
+  })
+}
+
+test "with no FLEET_URL, the keeper exits with 2 before anything is called" {
+  with_site_and_variables(site_json(), samples.table_text, [], () => {
+    since = checkpoint()
+    run = run_command(arguments)
+    expect run.exit_code == 2 and run.stderr.contains("FLEET_URL isn't set")
+    expect since.outgoing_calls("GET").is_empty() and since.outgoing_calls("PUT").is_empty()
+  })
+}
+
+test "a token for plain http to another machine is refused by name, and isn't shown" {
+  with_mine(() => {
+    since = checkpoint()
+    run = run_command("FLEET_URL=http://fleet.example {arguments}")
+    expect run.exit_code == 2 and run.stderr.contains("FLEET_TOKEN")
+    expect not (run.stdout + run.stderr).contains("placeholder-token")
+    expect since.outgoing_calls("GET").is_empty() and since.outgoing_calls("PUT").is_empty()
+  })
+}
+
+test "if --out is a plain file, the keeper exits with 1 and leaves it as it was" {
+  with_mine(() => {
+    write_file("records", "some notes")
+    since = checkpoint()
+    expect run_command(arguments).exit_code == 1 and read_file("records") == "some notes"
+    expect since.outgoing_calls("GET").is_empty() and since.outgoing_calls("PUT").is_empty()
   })
 }
 

@@ -1,9 +1,11 @@
 // These run the real main at the demo's mine, and restart it while seconds are missing.
 import server/scenarios { Peers }
 import ./testing/demo_devices { Devices, with_script }
-import ./testing/demo_mine { Script, Sound }
+import ./testing/demo_mine { Script, Sound, Taken }
 import ./testing/liaison { ridge_verdict }
-import ./testing/operator { change, run_rounds, start_keeper, stop_keeper, wait_until }
+import ./testing/operator {
+  change, run_rounds, start_keeper, stop_keeper, wait_until, while_taken_out,
+}
 
 with scenarios, Peers = Devices {}
 
@@ -119,6 +121,22 @@ test "while the meter is out, the last background protects a household after a b
     run_rounds(night - 6m, night - 5m)
     run_rounds(night - 5m + pause, night - 5m + pause)
     expect Peers.mine.taken.size == requests
+  })
+}
+
+test "a background outlasts a short break, but not a run without its household" {
+  is_taken_out = each(false, true)
+  birds = Sound { db: 52.0, from: night - 15m }
+  with_birds(Script { sounds: [birds], meter_out: [(night - 5m + 1s, night + 1h)] }, () => {
+    run_rounds(night - 10m, night - 5m)
+    if is_taken_out {
+      while_taken_out(["Ridge Farm", "Truck 7"], () => run_rounds(night - 4m, night - 3m))
+    }
+
+    run_rounds(night + 3m, night + 5m)
+    stops = ["Dozer 1", "Truck 7"].map(machine => Taken { at: night + 3m, machine, mode: :stopped })
+    expect Peers.mine.taken.sorted_by(request => request.machine)
+      == if is_taken_out { [] } else { stops }
   })
 }
 

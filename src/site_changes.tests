@@ -1,10 +1,10 @@
 // These run the real main at the demo's mine, and change its site file between two runs.
-import server/scenarios { Behavior, Peers, read_file, set_peer_behavior, write_file }
+import server/scenarios { Behavior, Peers, set_peer_behavior, write_file }
 import ./testing/demo_devices { Devices, with_script }
 import ./testing/demo_mine { Script, all_night }
 import ./testing/liaison { entry }
 import ./testing/operator {
-  change, events_until, run_until, start_keeper, stop_keeper, take_out, wait_until,
+  change, events_until, run_until, start_keeper, stop_keeper, take_out, wait_until, while_taken_out,
 }
 
 with scenarios, Peers = Devices {}
@@ -70,12 +70,11 @@ test "a machine that's taken out isn't mentioned if its hold was only planned, o
 
 test "a machine that's put back is still held, and is mentioned if it's taken out again" {
   with_script(Script { west: all_night }, () => {
-    files = ["site.json", "table.csv"].map(file => (file, read_file(file) else panic("it's there")))
     for turn in 1..=2 {
       expect events_until(1m * turn).last() == "Still held: Dozer 1 (asked to run slowly)."
-      take_out("Dozer 1")
-      expect events_until(1m * turn + 30s).count(line => line.contains("site file")) == 1
-      for (file, text) in files { write_file(file, text) }
+      while_taken_out(["Dozer 1"], () => {
+        expect events_until(1m * turn + 30s).count(line => line.contains("site file")) == 1
+      })
     }
   })
 }

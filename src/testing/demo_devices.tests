@@ -31,6 +31,7 @@ pub Devices is Peers {
         @busy_until[household] = begins + script.reading_delay * asked_for
         after(@busy_until[household] - arrived + script.meter_delay, levels)
       }
+      ["GET", "station", "wind"] if @mine.is_station_out(now) => FakeResponse { status: 503 }
       ["GET", "station", "wind"] => wind_response(request, @mine.is_west(now))
       ["GET", "machines"] => {
         var reports = @mine.reports(now) else Map()

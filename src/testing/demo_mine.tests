@@ -21,6 +21,7 @@ pub data Script {
   no_reports: Spells = [],
   no_dozer_reports: Spells = [],
   no_requests: Spells = [],
+  station_out: Spells = [],
   meter_out: Spells = [],  // Ridge Farm's, which has all its readings when it's back
   has_bus: Bool = false,   // one that isn't in the site file, and is reported even when no other is
   time_to_obey: Duration = 3s,
@@ -59,6 +60,8 @@ pub fn DemoMine.is_west(self, at: Duration) -> Bool { is_during(@script.west, at
 pub fn DemoMine.is_out(self, meter: Int, at: Duration) -> Bool {
   meter == 0 and is_during(@script.meter_out, at)
 }
+
+pub fn DemoMine.is_station_out(self, at: Duration) -> Bool { is_during(@script.station_out, at) }
 
 // Returns whether the fleet system took the request.
 pub fn DemoMine.request(edit self, machine: Str, mode: Mode, at: Duration) -> Bool {

@@ -12,6 +12,10 @@ pub fn with_site(site: [u8], table_text: [u8], tz: Str = usual_zone, scene: fn()
     "FLEET_TOKEN=placeholder-token",
     "TZ={tz}",
   ]
+  with_site_and_variables(site, table_text, variables, scene)
+}
+
+pub fn with_site_and_variables(site: [u8], table_text: [u8], variables: [Str], scene: fn()) {
   files: [(Str, [u8])] = [("site.json", site), ("table.csv", table_text)]
   scenarios.run(main.main, autostart: false, settings: variables, files: files, scene)
 }
@@ -29,6 +33,14 @@ pub fn take_out(name: Str) {
     rest = text.lines().filter(line => not line.contains(name)).join("\n")
     write_file(file, rest.replace("},\n  ]", "}\n  ]"))
   }
+}
+
+// Takes these out for the scene, and then puts them back.
+pub fn while_taken_out(names: [Str], scene: fn()) {
+  files = ["site.json", "table.csv"].map(file => (file, read_file(file) else panic("it's there")))
+  for name in names { take_out(name) }
+  scene()
+  for (file, text) in files { write_file(file, text) }
 }
 
 pub fn install_zone(name: Str) {
