@@ -21,6 +21,7 @@ pub type Happening =
   | fleet_lost
   | fleet_back
   | left_held(machine: Text, asked: Mode)
+  | hold_found(machine: Text, asked: Mode)
 
 pub Event is Json
 
@@ -36,11 +37,12 @@ pub fn Happening.describe(self) -> Text {
     :released(machine, to) => "{machine} was released, and may {to.verb}."
     :withdrawn(machine, asked) =>
       "The request to {machine} to {asked.verb} was withdrawn. It never reached the fleet system."
+    :hold_found(machine, asked) => describe_found(machine, asked)
     :hold_lost(machine, asked) =>
       "The fleet system no longer has the request to {machine} to {asked.verb}."
     :left_held(machine, asked) => "{machine} is no longer in the site file. It's still held (asked to {asked.verb}), and must be released by hand."
     :checked(machine, asked, running, compliance) => match compliance {
-      :waiting => "{machine} already had a request to {asked.verb}."
+      :waiting => describe_found(machine, asked)  // An older keeper saved `hold_found` like this.
       :complied => "{machine} complied, and is {running.words}."
       :ignored =>
         "{machine} has NOT complied with the request to {asked.verb}. It's {running.words}."
@@ -58,4 +60,8 @@ pub fn Happening.describe(self) -> Text {
     :started => "The keeper started."
     :stopped => "The keeper was stopped."
   }
+}
+
+fn describe_found(machine: Str, asked: Mode) -> Text {
+  "{machine} already had a request to {asked.verb}."
 }

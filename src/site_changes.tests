@@ -97,6 +97,22 @@ test "a state with no accounts and no saved households still gives its entry and
   })
 }
 
+test "a found hold that an older keeper saved as a compliance still gets its line" {
+  state = `
+    {"keeper": {
+      "ledger": {"periods": [{"start": "2027-03-01T08:00:00Z", "tallies": {}}]},
+      "events": [
+        {"at": "2027-03-01T08:00:05Z", "what": {"checked": ["Dozer 1", "slow", "full", "waiting"]}}
+      ]
+    }}
+    `
+  with_script(Script {}, () => {
+    write_file("records/state.json", state)
+    run_until(2s)
+    expect entry("21:00").contains("21:00:05 Dozer 1 already had a request to run slowly.")
+  })
+}
+
 type Change =
   | lower_limit
   | raise_background

@@ -87,7 +87,7 @@ fn Keeper.miss_report(edit self, machine: Text, now: Moment) {
 fn Keeper.tell(edit self, machine: Text, news: account.News?, now: Moment) {
   what: Happening = match news {
     none => return
-    some(:found(mode)) => :checked(machine, mode, @standing(machine).running(), :waiting)
+    some(:found(mode)) => :hold_found(machine, mode)
     some(:released(to)) => :released(machine, to)
     some(:lost(mode)) => :hold_lost(machine, mode)
   }
