@@ -55,6 +55,17 @@ test "a machine that obeys during an outage isn't blamed on the report from befo
   })
 }
 
+test "a restart keeps the date of a new hold, unless a kill came before the next round" {
+  (is_killed, blamed_at) = each((false, "22:00:35"), (true, "22:00:55"))
+  with_script(Script { west: all_night, is_dozer_deaf: true }, () => {
+    first = start_keeper()
+    wait_until(2s)
+    if is_killed { first.signal(:kill) } else { stop_keeper(first) }
+    wait_until(20s)
+    expect events_until(1m)[0].starts_with("{blamed_at} Dozer 1 has NOT complied")
+  })
+}
+
 test "setting the clock forward doesn't use up a machine's time to comply" {
   with_script(Script { west: all_night, is_dozer_deaf: true }, () => {
     keeper = start_keeper()

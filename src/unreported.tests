@@ -1,9 +1,9 @@
 // These run the real main at the demo's mine, with machines that are held and aren't reported.
-import server/scenarios { Peers }
+import server/scenarios { Peers, read_file, write_file }
 import ./testing/demo_devices { Devices, taken, with_script }
-import ./testing/demo_mine { Script, Sound }
+import ./testing/demo_mine { Script, Sound, all_night }
 import ./testing/liaison { entry }
-import ./testing/operator { change, run_until }
+import ./testing/operator { change, events_until, run_until, wait_until }
 
 with scenarios, Peers = Devices {}
 
@@ -69,6 +69,27 @@ test "cars that are set aside don't stop a released machine again" {
     run_until(16m)
     expect are_both_asked("stopped", 4m) and are_both_asked("full", 7m)
     expect taken_from("22:07:00").all(line => line.ends_with("full"))
+  })
+}
+
+test "a taken release that an older keeper saved for the record alone leaves the plan's hold" {
+  state = `
+    {"keeper": {
+      "accounts": {"Dozer 1": {
+        "hold": "stopped", "confirmed": "stopped", "release": {"to": "full", "is_taken": true}
+      }},
+      "standings": {"Dozer 1": {
+        "asked": "stopped", "offered": "full", "strictest": "stopped",
+        "taken": {"mode": "stopped", "at": "2027-03-01T08:00:00Z"}
+      }}
+    }}
+    `
+  with_script(Script { no_dozer_reports: all_night }, () => {
+    write_file("records/state.json", state)
+    wait_until(1m)
+    expect events_until(1m + 2s) == ["22:01:00 Dozer 1 was released, and may run at full speed."]
+    expect taken().is_empty()
+    expect (read_file("records/state.json") else "").contains(`"asked":"stopped"`)
   })
 }
 
