@@ -1,10 +1,13 @@
 // What the record says of a machine. This goes by the calls and the reports, where a `Standing` has
-// the plan. They differ in an outage, when much that's planned is never sent.
+// the plan. requests.stet says how they differ.
 import json { Json }
 import ./mode { Mode }
 
-// A release that isn't in the record yet.
-pub data Release { to: Mode, is_taken: Bool = false }
+// A release that isn't in the record yet. It's due a line once the fleet system has answered that
+// it took it, unless the next report denies that.
+pub data Release { to: Mode, is_due: Bool = false }
+
+pub Release is Json { is_due as "is_taken" }
 
 // What the record has to be told.
 pub type News =
@@ -75,8 +78,8 @@ pub fn Account.see(edit self, shown: Mode, is_pursued: Bool) -> News? {
 }
 
 // There's no report to wait for, so the fleet system's answer to a release has to do.
-pub fn Account.miss_report(edit self) -> News? {
-  claim if old @release is some(Release { to, is_taken: true }) {
+pub fn Account.stop_waiting(edit self) -> News? {
+  claim if old @release is some(Release { to, is_due: true }) {
     result == :released(to) and @hold == to
   } else {
     result is none and @hold == old @hold
@@ -84,7 +87,7 @@ pub fn Account.miss_report(edit self) -> News? {
 
   @is_reported = false
   release = try @release
-  if not release.is_taken { return none }
+  if not release.is_due { return none }
   (@hold, @confirmed, @release) = (release.to, release.to, none)
   :released(release.to)
 }
@@ -116,8 +119,8 @@ pub fn Account.note_taken(edit self, mode: Mode) -> News? {
     return none
   }
 
-  @release = Release { to: mode, is_taken: true }
-  if @is_reported { none } else { @miss_report() }
+  @release = Release { to: mode, is_due: true }
+  if @is_reported { none } else { @stop_waiting() }
 }
 
 // ## Terms for claims
@@ -129,5 +132,5 @@ pub spec fn is_borne_out(before: Account, after: Account, shown: Mode?) -> Bool 
 }
 
 spec fn Account.knows_of(self, mode: Mode) -> Bool {
-  mode == @hold or mode == @confirmed or @release == Release { to: mode, is_taken: true }
+  mode == @hold or mode == @confirmed or @release == Release { to: mode, is_due: true }
 }

@@ -10,14 +10,14 @@ import ./release
 import ./site { Household, Site }
 import ./stand_down
 import ./standing {
-  Report, Standing, has_acknowledged, has_requested, has_stood_down, has_taken_in, is_up_to_date,
-  remembers,
+  Finding, Report, Standing, has_acknowledged, has_requested, has_stood_down, has_taken_in,
+  is_up_to_date, remembers,
 }
 import ./tally { Counted, Forecast, all_noise, spent_in }
 import ./watched { Watched }
 import ./wind { Observation, RecentWinds }
 
-part listening, deciding, telling, promises
+part requests, listening, deciding, telling, promises
 
 // What the devices said. One that didn't answer is simply missing.
 pub data Poll {
@@ -161,11 +161,11 @@ pub fn Keeper.step(edit self, mine: Site, poll: Poll, instant: Moment) -> List<R
   @watched_until = second
   @observe_wind(poll.wind, second)
   @observe_fleet(poll.reports, second)
-  taken_back = @check_machines(mine, poll.reports, instant)
+  unarrived = @check_machines(mine, poll.reports, instant)
   @listen_to_meters(mine, poll.readings, second)
   @stand_machines_down(mine, second)
   spec counted = @counted_modes(mine)
-  @withdraw_dropped(taken_back, second)
+  @withdraw_dropped(unarrived, second)
   if poll.reports.is_empty() { @name_households_unseen(mine, second) }
 
   releases = @choose_releases(mine, second)

@@ -34,142 +34,6 @@ fn Keeper.observe_fleet(edit self, reports: Map<Text, Report>, now: Moment) {
   }
 }
 
-// Returns the requests that were sent but never arrived, and are to be decided afresh, by machine.
-fn Keeper.check_machines(
-  edit self,
-  mine: Site,
-  reports: Map<Text, Report>,
-  instant: Moment,
-) -> Map<Text, Mode> {
-  claim every machine in mine.machines {
-    has_taken_in(
-      (old self).standing(machine.name),
-      @standing(machine.name),
-      reports.get(machine.name),
-      mine.grace,
-      instant,
-    )
-  }
-
-  claim every machine in mine.machines {
-    adds_no_hold(old self, self, machine.name, reports.get(machine.name))
-  }
-
-  claim adds_fair_events(old self, self, mine)
-  claim every machine in mine.machines {
-    reports_fault(old self, self, machine.name, reports.get(machine.name), mine.grace, instant)
-  }
-
-  var taken_back = Map<Text, Mode>()
-  for index, machine in mine.machines {
-    invariant (old @events).is_prefix_of(@events)
-    invariant every event in @events[(old @events).size..] {
-      if event.what is :checked(name, asked, _, :ignored) {
-        @standing(name).is_at_fault(asked, mine.grace)
-          and any at in 0..index { mine.machines[at].name == name }
-      } else {
-        event.what is not :stood_down(_, _, _)
-      }
-    }
-
-    invariant every at, each in mine.machines {
-      at >= index
-        or reports_fault(old self, self, each.name, reports.get(each.name), mine.grace, instant)
-    }
-
-    invariant every at, each in mine.machines {
-      if at < index {
-        has_taken_in(
-          (old self).standing(each.name),
-          @standing(each.name),
-          reports.get(each.name),
-          mine.grace,
-          instant,
-        )
-      } else {
-        @standing(each.name) == (old self).standing(each.name)
-      }
-    }
-
-    invariant every at, each in mine.machines {
-      if at < index {
-        adds_no_hold(old self, self, each.name, reports.get(each.name))
-      } else {
-        @account(each.name) == (old self).account(each.name)
-      }
-    }
-
-    undone =
-      @check_machine(machine.name, reports.get(machine.name), mine.grace, instant) else continue
-    taken_back[machine.name] = undone
-  }
-
-  taken_back
-}
-
-// Returns the machine's request if that was sent but never arrived, and was taken back.
-fn Keeper.check_machine(
-  edit self,
-  name: Text,
-  report: Report?,
-  grace: Duration,
-  instant: Moment,
-) -> Mode? {
-  claim has_taken_in((old self).standing(name), @standing(name), report, grace, instant)
-  claim every other: Text {
-    other == name or @standing(other) == (old self).standing(other)
-  }
-
-  claim adds_no_hold(old self, self, name, report)
-  claim every other: Text {
-    other == name or @account(other) == (old self).account(other)
-  }
-
-  claim reports_fault(old self, self, name, report, grace, instant)
-  claim (old @events).is_prefix_of(@events)
-  claim every event in @events[(old @events).size..] {
-    if event.what is :checked(blamed, asked, _, :ignored) {
-      blamed == name and @standing(name).is_at_fault(asked, grace)
-    } else {
-      event.what is not :stood_down(_, _, _)
-    }
-  }
-
-  now = instant.round_down(1s)
-  earlier = @standing(name)
-  var machine = earlier
-
-  // What's taken back from the plan may never have been sent, so the record goes by the account.
-  if report is some(latest) {
-    _ = machine.take_back(latest, now)
-  } else {
-    machine.miss_report(instant)
-  }
-
-  change = machine.check(report, grace, instant)
-  @standings[name] = machine
-
-  unarrived = if report is some(latest) { @account(name).unarrived(latest.asked) } else { none }
-  if report is some(latest) {
-    // A hold that's lost between two reports is just sent again, unless the machine has sped up.
-    has_lapsed = change == :undelivered and earlier.seen?.asked == machine.asked
-    is_pursued = not (has_lapsed or @account(name).hold.is_quieter_than(machine.asked))
-    news = @accounts.get_or_insert(name, Account()).see(latest.asked, is_pursued)
-    @tell(name, news, now)
-  } else {
-    @miss_report(name, now)
-  }
-
-  // A request that's taken late is waited for again, which isn't news.
-  if change is some(compliance)
-      and compliance is not :waiting
-      and @account(name).has(machine.asked) {
-    @log(:checked(name, machine.asked, machine.running(), compliance), now)
-  }
-
-  if unarrived is some(sent) and sent.is_quieter_than(machine.asked) { sent } else { none }
-}
-
 fn Keeper.listen_to_meters(edit self, mine: Site, readings: Map<Text, List<Reading>>, now: Moment) {
   claim adds_no_blame_or_request(old @events, @events)
   claim keeps_households(old self, self)

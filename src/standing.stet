@@ -1,4 +1,5 @@
-// What a machine has been asked to do, and whether it's doing it.
+// The plan for one machine: what the keeper wants of it, and whether it's doing that. requests.stet
+// says how this differs from its `Account`.
 //
 // A machine's time to comply is exact, and so are the `instant`s that it's worked out from. Every
 // other time is counted in whole seconds, so that a round's jitter doesn't put it off by a round.
@@ -60,7 +61,7 @@ pub fn Standing.new() -> Standing { Standing { strictest: :full } }
 pub fn Standing.to_account(self) -> Account {
   hold = quieter(@taken.mode, louder(@asked, @strictest))
   if @offered is some(to) and @taken.mode.is_quieter_than(to) {
-    return Account(hold, @taken.mode, Release { to, is_taken: @strictest == to })
+    return Account(hold, @taken.mode, Release { to, is_due: @strictest == to })
   }
 
   Account(hold, @taken.mode)
@@ -83,14 +84,6 @@ fn Standing.offer_release(edit self, to: Mode) { @offered = to }
 
 // The fleet system has answered that it took this request, which may be the release.
 pub fn Standing.note_taken(edit self, mode: Mode) { @is_offer_taken = @offered == mode }
-
-// Call this in a round with no report, before `check`. The answer to a release then has to do.
-pub fn Standing.miss_report(edit self, instant: Moment) {
-  if replace(edit @is_offer_taken, false) and @offered.take() is some(to) {
-    (@asked, @asked_at) = (to, instant.round_down(1s))
-    (@taken, @strictest) = (Taken { mode: to, at: instant }, to)
-  }
-}
 
 // The request that the fleet system has, if any release that was offered has arrived.
 pub fn Standing.sure_hold(self) -> Mode {
@@ -170,9 +163,38 @@ pub fn Standing.allow_for_skip(edit self, skipped: Duration, instant: Moment) {
   @taken.at = min(@taken.at + skipped, instant)
 }
 
-// Call this with each report, before `check`. If the machine has gone unreported, and the fleet
-// system doesn't have its request, this undoes the request and returns it, to be decided afresh.
-pub fn Standing.take_back(edit self, report: Report, now: Moment) -> Mode? {
+// What a round's report, or its having none, has shown.
+pub data Finding {
+  change: Compliance?,  // the machine's compliance, if that has changed
+  has_lapsed: Bool,     // the last report showed its hold, but that's gone and it has sped up
+}
+
+// Brings the plan up to date. Call this once in each round.
+pub fn Standing.take_in(edit self, report: Report?, grace: Duration, instant: Moment) -> Finding {
+  claim has_taken_in(old self, self, report, grace, instant)
+
+  last_shown = @seen?.asked
+  if report is some(latest) {
+    @take_back(latest, instant.round_down(1s))
+  } else {
+    @release_if_offer_taken(instant)
+  }
+
+  change = @check(report, grace, instant)
+  Finding { change, has_lapsed: change == :undelivered and last_shown == @asked }
+}
+
+// With no report to show a release, the fleet system's answer to it has to do.
+fn Standing.release_if_offer_taken(edit self, instant: Moment) {
+  if replace(edit @is_offer_taken, false) and @offered.take() is some(to) {
+    (@asked, @asked_at) = (to, instant.round_down(1s))
+    (@taken, @strictest) = (Taken { mode: to, at: instant }, to)
+  }
+}
+
+// If the machine has gone unreported, and the fleet system doesn't have its request, this undoes
+// the request, so that it's decided afresh.
+fn Standing.take_back(edit self, report: Report, now: Moment) {
   // **Nothing stale.** A request that was planned with no report, or that has outlived the last
   // one, is kept only if the fleet system has it, or shows the keeper's release of it.
   claim if (old @asked_at) > (old @seen_at) or now - (old @seen_at) >= 15s {
@@ -180,24 +202,21 @@ pub fn Standing.take_back(edit self, report: Report, now: Moment) -> Mode? {
   }
 
   // **No hold is lifted.** What the fleet system has is never taken back.
-  claim if result is some(undone) {
-    undone == old @asked and undone.rank < report.asked.rank and @asked.rank <= report.asked.rank
-  } else {
-    identical(self, old self)
-  }
+  claim identical(self, old self)
+    or ((old @asked).rank < report.asked.rank and @asked.rank <= report.asked.rank)
 
   was_unreported = @asked_at > @seen_at or not @has_fresh_report(now)
-  if not (was_unreported and @asked.is_quieter_than(report.asked)) { return none }
+  if not (was_unreported and @asked.is_quieter_than(report.asked)) { return }
 
   // A release that arrived is left for `check`, along with the hold that it eased.
   earlier = if @offered == report.asked { quieter(@taken.mode, report.asked) } else { report.asked }
-  if earlier == @asked { return none }
+  if earlier == @asked { return }
   @asked_at = if @taken.mode == earlier { @taken.at.round_down(1s) } else { now }
-  replace(edit @asked, earlier)
+  @asked = earlier
 }
 
-// Takes in one poll's report, and returns the machine's compliance if that has changed.
-pub fn Standing.check(edit self, report: Report?, grace: Duration, instant: Moment) -> Compliance? {
+// Judges the machine by its latest report, and returns its compliance if that has changed.
+fn Standing.check(edit self, report: Report?, grace: Duration, instant: Moment) -> Compliance? {
   // A machine has complied only if it was seen to, and only the keeper can ease a request.
   claim if @compliance is :complied { (@seen?.mode else :full).rank <= @asked.rank }
   claim if @compliance is :waiting { @is_within_time(report, grace, instant) }
@@ -360,8 +379,7 @@ pub spec fn Standing.known_hold(self) -> Mode { @taken_release(none) else @sure_
 // The most that the fleet system may have.
 pub spec fn Standing.strictest_possible(self) -> Mode { @taken_release(none) else @strictest }
 
-// What `take_back` or `miss_report`, and then `check`, make of a round's report, or of its having
-// none.
+// What `take_in` makes of a round's report, or of its having none.
 pub spec fn has_taken_in(
   before: Standing,
   after: Standing,

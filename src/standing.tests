@@ -110,24 +110,26 @@ fn stopped_unseen() -> Standing {
 
 test "taking a request back leaves the hold before it as old as it was" {
   var standing = stopped_unseen()
-  expect standing.take_back(Report { mode: :slow, asked: :slow }, start + 1m) == :stopped
+  standing.take_back(Report { mode: :slow, asked: :slow }, start + 1m)
   expect standing.asked == :slow
   expect not standing.has_rested(start + 119s) and standing.has_rested(start + 2m)
 }
 
 test "a request that arrived in an outage isn't taken back, even if its answer was lost" {
   var standing = stopped_unseen()
-  expect standing.take_back(Report { mode: :slow, asked: :stopped }, start + 1m) is none
+  standing.take_back(Report { mode: :slow, asked: :stopped }, start + 1m)
+  expect standing.asked == :stopped
   expect standing.see(:slow, 1m) is none and standing.counted() == :stopped
 }
 
 test "one lost poll takes back a request that was planned in it, but not one that was refused" {
-  (planned, undone) = each<(Duration, Mode?)>((0s, none), (10s, :stopped))
+  (planned, left) = each<(Duration, Mode)>((0s, :stopped), (10s, :full))
   report = Report { mode: :full, asked: :full }
   var standing = Standing()
   _ = standing.check(report, 30s, start + 5s)
   standing.stand_down(:stopped, start + planned)
-  expect standing.take_back(report, start + 15s) == undone
+  standing.take_back(report, start + 15s)
+  expect standing.asked == left
 }
 
 test "with no reports, a milder request is sent only if the stop can't have arrived" {
@@ -149,7 +151,8 @@ test "a standing that was saved before requests were dated keeps its hold" {
   expect standing.request_unseen(:stopped, :slow) == :stopped
 
   report = Report { mode: :stopped, asked: :stopped }
-  expect standing.take_back(report, start) is none and standing.check(report, 30s, start) is none
+  standing.take_back(report, start)
+  expect standing.asked == :stopped and standing.check(report, 30s, start) is none
   expect standing.asked == :stopped and standing.has_rested(start)
 }
 
@@ -162,7 +165,7 @@ test "an older keeper's standing gives an account of what was sent, and not of t
 
   standing.offer_release(:full)
   standing.acknowledge(:full, start + 3m)
-  expect standing.to_account() == Account(:slow, :slow, Release { to: :full, is_taken: true })
+  expect standing.to_account() == Account(:slow, :slow, Release { to: :full, is_due: true })
 }
 
 test "a held machine's room is kept while the fleet system doesn't have its hold" {
@@ -182,7 +185,8 @@ test "a hold that's sent again after its release has its whole time, even if the
   _ = standing.check(none, 30s, start + 3m)
 
   standing.note_sending(:stopped)
-  expect standing.take_back(Report { mode: :full, asked: :stopped }, start + 185s) is none
+  standing.take_back(Report { mode: :full, asked: :stopped }, start + 185s)
+  expect standing.asked == :stopped
   expect standing.see(:full, 185s) == :waiting and standing.counted() == :stopped
   expect standing.see(:full, 214s) is none
   expect standing.see(:full, 215s) == :ignored

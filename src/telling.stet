@@ -28,7 +28,7 @@ fn Keeper.mention_gone_machines(edit self, mine: Site, now: Moment) {
   already_gone = replace(edit @gone_machines, Set.of(gone))
   for name in gone {
     if already_gone.has(name) { continue }
-    @miss_report(name, now)
+    @tell_without_report(name, now)
     hold = @account(name).hold
     if hold is not :full { @log(:left_held(name, hold), now) }
   }
@@ -36,7 +36,7 @@ fn Keeper.mention_gone_machines(edit self, mine: Site, now: Moment) {
 
 // Call this as a run ends.
 pub fn Keeper.stop(edit self, mine: Site, now: Moment) {
-  for machine in mine.machines { @miss_report(machine.name, now) }
+  for machine in mine.machines { @tell_without_report(machine.name, now) }
 
   @note(mine, :stopped, now)
 }
@@ -79,8 +79,39 @@ pub fn Keeper.held(self, mine: Site) -> List<Text> {
   })
 }
 
-fn Keeper.miss_report(edit self, machine: Text, now: Moment) {
-  news = @accounts.get_or_insert(machine, Account()).miss_report()
+// Brings the record up to date, once the plan has taken in the round's report. Returns the
+// machine's request if that was sent but never arrived, and the plan no longer has it.
+fn Keeper.tell_of_report(
+  edit self,
+  name: Text,
+  report: Report?,
+  finding: Finding,
+  now: Moment,
+) -> Mode? {
+  planned = @standing(name).asked
+  unarrived = if report is some(latest) { @account(name).unarrived(latest.asked) } else { none }
+  if report is some(latest) {
+    // A hold that's lost between two reports is just sent again, unless the machine has sped up.
+    is_pursued = not (finding.has_lapsed or @account(name).hold.is_quieter_than(planned))
+    news = @accounts.get_or_insert(name, Account()).see(latest.asked, is_pursued)
+    @tell(name, news, now)
+  } else {
+    @tell_without_report(name, now)
+  }
+
+  // A request that's taken late is waited for again, which isn't news.
+  if finding.change is some(compliance)
+      and compliance is not :waiting
+      and @account(name).has(planned) {
+    @log(:checked(name, planned, @standing(name).running(), compliance), now)
+  }
+
+  if unarrived is some(sent) and sent.is_quieter_than(planned) { sent } else { none }
+}
+
+// Records a release that the fleet system took, if that was waiting for the machine's next report.
+fn Keeper.tell_without_report(edit self, machine: Text, now: Moment) {
+  news = @accounts.get_or_insert(machine, Account()).stop_waiting()
   @tell(machine, news, now)
 }
 
@@ -96,7 +127,7 @@ fn Keeper.tell(edit self, machine: Text, news: account.News?, now: Moment) {
 }
 
 // Of the requests that were decided afresh, withdraws those that were dropped or changed.
-fn Keeper.withdraw_dropped(edit self, taken_back: Map<Text, Mode>, now: Moment) {
+fn Keeper.withdraw_dropped(edit self, unarrived: Map<Text, Mode>, now: Moment) {
   claim adds_no_blame_or_request(old @events, @events)
   claim every name: Text {
     (before, after) = ((old self).account(name), @account(name))
@@ -104,7 +135,7 @@ fn Keeper.withdraw_dropped(edit self, taken_back: Map<Text, Mode>, now: Moment) 
       and (after.hold == before.hold or after.hold == after.confirmed)
   }
 
-  for name, sent in taken_back {
+  for name, sent in unarrived {
     if @standing(name).asked == sent { continue }
     @accounts.get_or_insert(name, Account()).withdraw()
     @log(:withdrawn(name, sent), now)
