@@ -111,7 +111,7 @@ pub fn Account.note_sent(edit self, mode: Mode) -> Bool {
 }
 
 // The fleet system has answered that it took this request.
-pub fn Account.note_taken(edit self, mode: Mode) -> News? {
+pub fn Account.confirm(edit self, mode: Mode) -> News? {
   claim @hold == old @hold or (@hold == mode and result == :released(mode))
 
   if not @hold.is_quieter_than(mode) {

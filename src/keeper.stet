@@ -10,8 +10,8 @@ import ./release
 import ./site { Household, Site }
 import ./stand_down
 import ./standing {
-  Finding, Report, Standing, has_acknowledged, has_requested, has_stood_down, has_taken_in,
-  is_up_to_date, remembers,
+  Finding, Report, Standing, has_dated, has_requested, has_stood_down, has_taken_in, is_up_to_date,
+  remembers,
 }
 import ./tally { Counted, Forecast, all_noise, spent_in }
 import ./watched { Watched }
@@ -183,21 +183,6 @@ pub fn Keeper.step(edit self, mine: Site, poll: Poll, instant: Moment) -> List<R
   proof needs_outlast_requests(decided, self, mine, poll.reports, second)
   prove loudest == mine.machines.map(each => @standing(each.name).loudest(second))
   requests
-}
-
-// Call this when the fleet system answers that it has taken a request.
-pub fn Keeper.acknowledge(edit self, request: Request, at: Moment) {
-  claim has_acknowledged(
-    (old self).standing(request.machine),
-    @standing(request.machine),
-    request.mode,
-    at,
-  )
-  claim every other: Text {
-    other == request.machine or @standing(other) == (old self).standing(other)
-  }
-
-  @standings.get_or_insert(request.machine, Standing()).acknowledge(request.mode, at)
 }
 
 // Call this before a step, if the clock has been set forward since the last one.

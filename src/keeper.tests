@@ -53,8 +53,8 @@ fn Night.run(edit self, length: Duration) {
     for request in @keeper.step(@mine, poll, now) {
       @fleet[request.machine] = Report { ..@report(request.machine), asked: request.mode }
       @keeper.note_sent(@mine, request, now)
-      @keeper.note_taken(@mine, request, now)
-      @keeper.acknowledge(request, now)
+      receipt = @keeper.note_taken(@mine, request, now, now)
+      @keeper.date_request(receipt)
     }
   }
 }

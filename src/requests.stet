@@ -12,6 +12,63 @@
 // - Only the plan has dates, for the time to comply.
 part of keeper
 
+// ## Calls and answers
+
+// Call this once a request has been sent, whatever came of it.
+pub fn Keeper.note_sent(edit self, mine: Site, request: Request, at: Moment) {
+  claim @account(request.machine).hold
+    == quieter((old self).account(request.machine).hold, request.mode)
+
+  // A new request gets one line, and a repeat or a release none.
+  claim (old @events).is_prefix_of(@events)
+  claim if request.mode.rank < (old self).account(request.machine).hold.rank {
+    @events.size == (old @events).size + 1
+      and @events.last()?.what is some(:stood_down(name, to, _))
+      and name == request.machine
+      and to == request.mode
+  } else {
+    @events.size == (old @events).size
+  }
+
+  Request { machine, mode } = request
+  if @accounts.get_or_insert(machine, Account()).note_sent(mode) {
+    @note(mine, :stood_down(machine, mode, @held_for.get(machine) else []), at)
+  }
+}
+
+// The fleet system had this request by `at`. Only `note_taken` makes one.
+pub type Receipt { pub readonly request: Request, at: Moment }
+
+// Call this next, if the fleet system answered at `taken_at` that it took the request.
+pub fn Keeper.note_taken(
+  edit self,
+  mine: Site,
+  request: Request,
+  taken_at: Moment,
+  now: Moment,
+) -> Receipt {
+  claim result == Receipt { request, at: taken_at }
+
+  @open_period(mine, now)
+  @standings.get_or_insert(request.machine, Standing()).note_taken(request.mode)
+  news = @accounts.get_or_insert(request.machine, Account()).confirm(request.mode)
+  @tell(request.machine, news, now)
+  Receipt { request, at: taken_at }
+}
+
+// Starts a new hold's time to comply. Call this after the round's last save, so that the date is
+// always saved with the next round. After a kill, the first report dates the request instead.
+pub fn Keeper.date_request(edit self, receipt: Receipt) {
+  spec name = receipt.request.machine
+  claim has_dated((old self).standing(name), @standing(name), receipt.request.mode, receipt.at)
+  claim every other: Text {
+    other == name or @standing(other) == (old self).standing(other)
+  }
+
+  Request { machine, mode } = receipt.request
+  @standings.get_or_insert(machine, Standing()).date_request(mode, receipt.at)
+}
+
 // ## Reports
 
 // Returns the requests that were sent but never arrived, and are to be decided afresh, by machine.

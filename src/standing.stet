@@ -82,7 +82,8 @@ pub fn Standing.stand_down(edit self, to: Mode, now: Moment) {
 // decided afresh, and is never sent again on an old projection.
 fn Standing.offer_release(edit self, to: Mode) { @offered = to }
 
-// The fleet system has answered that it took this request, which may be the release.
+// The fleet system has answered that it took this request. If that's the release, it's remembered
+// for the next `take_in`.
 pub fn Standing.note_taken(edit self, mode: Mode) { @is_offer_taken = @offered == mode }
 
 // The request that the fleet system has, if any release that was offered has arrived.
@@ -145,10 +146,10 @@ fn Standing.note_sending(edit self, mode: Mode) {
   if @offered is some(release) and mode.is_quieter_than(release) { @taken.may_be_newer = true }
 }
 
-// The fleet system has answered that it took this request. That dates a new hold, which the next
-// report may still deny.
-pub fn Standing.acknowledge(edit self, mode: Mode, at: Moment) {
-  claim has_acknowledged(old self, self, mode, at)
+// The fleet system had taken this request by `at`. That dates a new hold, which the next report may
+// still deny.
+pub fn Standing.date_request(edit self, mode: Mode, at: Moment) {
+  claim has_dated(old self, self, mode, at)
 
   @strictest = mode
   if not mode.is_quieter_than(@sure_hold()) { return }
@@ -494,7 +495,7 @@ pub spec fn has_requested(
 }
 
 // An answer dates a new hold, and only a new one. It's no report, so it changes no judgment.
-pub spec fn has_acknowledged(before: Standing, after: Standing, mode: Mode, at: Moment) -> Bool {
+pub spec fn has_dated(before: Standing, after: Standing, mode: Mode, at: Moment) -> Bool {
   (after.asked, after.compliance, after.seen, after.seen_at)
       == (before.asked, before.compliance, before.seen, before.seen_at)
     and after.strictest == mode

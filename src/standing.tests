@@ -3,7 +3,7 @@ const start = Moment.from_seconds(1_800_000_000)
 fn asked_to_stop() -> Standing {
   var standing = Standing()
   standing.stand_down(:stopped, start)
-  standing.acknowledge(:stopped, start)
+  standing.date_request(:stopped, start)
   standing
 }
 
@@ -34,7 +34,7 @@ test "a grace period runs from the fleet system's answer, or else from the repor
   (answered, time_up) = each<(Duration?, Duration)>((3s, 33s), (none, 35s))
   var standing = Standing()
   standing.stand_down(:stopped, start)
-  if answered is some(delay) { standing.acknowledge(:stopped, start + delay) }
+  if answered is some(delay) { standing.date_request(:stopped, start + delay) }
   expect standing.see(:full, 5s) is none and standing.see(:full, time_up - 1s) is none
   expect standing.see(:full, time_up) == :ignored
 }
@@ -43,7 +43,7 @@ test "a grace period is exact, and goes by when the report was asked for" {
   report = Report { mode: :full, asked: :stopped, age: 0.5s }
   var standing = Standing()
   standing.stand_down(:stopped, start)
-  if each(false, true) { standing.acknowledge(:stopped, start + 0.9s) }
+  if each(false, true) { standing.date_request(:stopped, start + 0.9s) }
   expect standing.check(report, 30s, start + 0.9s) is none
   expect standing.check(report, 30s, start + 31.4s - 1us) is none
   expect standing.check(report, 30s, start + 31.4s) == :ignored
@@ -54,7 +54,7 @@ test "a fleet system that says yes to a request, and never shows it, is reported
   for round in 1..=12 {
     change = standing.check(Report { mode: :full, asked: :full }, 30s, start + 5s * round)
     expect change == if round == 6 { :undelivered } else { none }
-    standing.acknowledge(:stopped, start + 5s * round)
+    standing.date_request(:stopped, start + 5s * round)
   }
 }
 
@@ -101,7 +101,7 @@ test "a release that didn't arrive leaves the machine held, even if it arrives l
 fn stopped_unseen() -> Standing {
   var standing = Standing()
   standing.stand_down(:slow, start)
-  standing.acknowledge(:slow, start)
+  standing.date_request(:slow, start)
   _ = standing.see(:slow, 5s)
   _ = standing.check(none, 30s, start + 25s)
   standing.stand_down(:stopped, start + 25s)
@@ -164,7 +164,7 @@ test "an older keeper's standing gives an account of what was sent, and not of t
   expect standing.to_account() == Account(:stopped, :slow)
 
   standing.offer_release(:full)
-  standing.acknowledge(:full, start + 3m)
+  standing.date_request(:full, start + 3m)
   expect standing.to_account() == Account(:slow, :slow, Release { to: :full, is_due: true })
 }
 

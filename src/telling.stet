@@ -41,36 +41,6 @@ pub fn Keeper.stop(edit self, mine: Site, now: Moment) {
   @note(mine, :stopped, now)
 }
 
-// Call this once a request has been sent, whatever came of it.
-pub fn Keeper.note_sent(edit self, mine: Site, request: Request, at: Moment) {
-  claim @account(request.machine).hold
-    == quieter((old self).account(request.machine).hold, request.mode)
-
-  // A new request gets one line, and a repeat or a release none.
-  claim (old @events).is_prefix_of(@events)
-  claim if request.mode.rank < (old self).account(request.machine).hold.rank {
-    @events.size == (old @events).size + 1
-      and @events.last()?.what is some(:stood_down(name, to, _))
-      and name == request.machine
-      and to == request.mode
-  } else {
-    @events.size == (old @events).size
-  }
-
-  Request { machine, mode } = request
-  if @accounts.get_or_insert(machine, Account()).note_sent(mode) {
-    @note(mine, :stood_down(machine, mode, @held_for.get(machine) else []), at)
-  }
-}
-
-// Call this next, if the fleet system answered that it took it.
-pub fn Keeper.note_taken(edit self, mine: Site, request: Request, at: Moment) {
-  @open_period(mine, at)
-  @standings.get_or_insert(request.machine, Standing()).note_taken(request.mode)
-  news = @accounts.get_or_insert(request.machine, Account()).note_taken(request.mode)
-  @tell(request.machine, news, at)
-}
-
 // Describes each machine that has been asked to slow or stop.
 pub fn Keeper.held(self, mine: Site) -> List<Text> {
   mine.machines.filter_map(machine => {

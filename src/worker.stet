@@ -4,7 +4,7 @@ import cores
 import io
 import tasks
 import ./devices { Meter }
-import ./keeper { Poll, Request }
+import ./keeper { Poll, Receipt, Request }
 import ./ledger { Reading, Span, late_allowance }
 import ./setup { Setup }
 import ./state { State }
@@ -70,8 +70,8 @@ fn Worker.round(edit self, given: Setup) {
     any keeper.Keeper.step returned requests { requests.has(request) }
   }
 
-  claim before keeper.Keeper.acknowledge(_, taken, _) {
-    devices.Fleet.send(request: taken) returned _
+  claim before keeper.Keeper.date_request(_, receipt) {
+    devices.Fleet.send(request: receipt.request) returned _
   }
 
   (poll, instant) = @poll(given)
@@ -85,7 +85,7 @@ fn Worker.round(edit self, given: Setup) {
   // The households are still protected while the disk is failing.
   @store()
   (saved_accounts, saved_entries) = (@state.keeper.accounts, @state.unwritten.size)
-  taken_at = @send(given, requests)
+  receipts = @send(given, requests)
 
   now = instant.round_down(1s)
   var lines = @lines_since(earlier_events, given)
@@ -101,11 +101,7 @@ fn Worker.round(edit self, given: Setup) {
   // What's new for the record is saved at once, so that a kill between rounds loses none of it.
   if @state.keeper.accounts != saved_accounts or @state.unwritten.size != saved_entries { @store() }
 
-  // These dates are saved in the next round. After a kill, the first report dates a request
-  // instead.
-  for index, request in requests {
-    if taken_at[index] is some(at) { @state.keeper.acknowledge(request, at) }
-  }
+  for receipt in receipts { @state.keeper.date_request(receipt) }
 
   if not lines.is_empty() { @print(lines) }
 }
@@ -259,14 +255,12 @@ fn ask_fleet(given: Setup) -> Answer<Map<Text, standing.Report>> {
   Answer { value: reports, problem: "it has no clear report of {unlisted.join(", ")}" }
 }
 
-// Returns when the fleet system said that it took each request. The next poll shows whether the
-// others arrived, so a failure is only logged. A shutdown waits for these calls, so that the record
-// can say what came of them.
-fn Worker.send(edit self, given: Setup, requests: [Request]) -> List<Moment?> {
+// Returns a receipt for each request that the fleet system said it took. The next poll shows
+// whether the others arrived, so a failure is only logged. A shutdown waits for these calls, so
+// that the record can say what came of them.
+fn Worker.send(edit self, given: Setup, requests: [Request]) -> List<Receipt> {
   claim every due in requests { devices.Fleet.send(request: due) called }
-  claim every index, request in requests {
-    if result.get(index) is some(some(_)) { devices.Fleet.send(request: request) returned _ }
-  }
+  claim every receipt in result { devices.Fleet.send(request: receipt.request) returned _ }
 
   // **Only what was sent (rule 9).**
   claim before keeper.Keeper.note_sent(request: sent) { devices.Fleet.send(request: sent) called }
@@ -280,14 +274,18 @@ fn Worker.send(edit self, given: Setup, requests: [Request]) -> List<Moment?> {
   })
 
   for request in requests { @state.keeper.note_sent(given.mine, request, began) }
+
+  var receipts = List<Receipt>()
   for index, answer in answers {
+    invariant every receipt in receipts { devices.Fleet.send(request: receipt.request) returned _ }
+
     @troubles.note("the request to {requests[index].machine}", answer.problem)
-    if answer.value is not none {
-      @state.keeper.note_taken(given.mine, requests[index], whole_second())
+    if answer.value is some(taken_at) {
+      receipts.push(@state.keeper.note_taken(given.mine, requests[index], taken_at, whole_second()))
     }
   }
 
-  answers.map(answer => answer.value)
+  receipts
 }
 
 // The answer's value is when the fleet system said that it took the request.

@@ -57,7 +57,7 @@ pub fn run_keeper_with(
       saved.keeper.note_sent(given, request, start + now)
     }
 
-    for request in taken { saved.keeper.note_taken(given, request, start + now) }
+    receipts = taken.map(each => saved.keeper.note_taken(given, each, start + now, start + now))
     lines += saved.keeper.events[earlier..].map(event => event.line(local))
     saved.finish_periods(given, local, start + now - 1m)
 
@@ -65,7 +65,7 @@ pub fn run_keeper_with(
     if mine.spell(now + 5s).is_keeper_dead {
       saved = json.decode_saved<State>(json.encode(saved))
     } else {
-      for request in taken { saved.keeper.acknowledge(request, start + now) }
+      for receipt in receipts { saved.keeper.date_request(receipt) }
     }
   }
 
