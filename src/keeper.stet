@@ -17,7 +17,7 @@ import ./tally { Counted, Forecast, all_noise, spent_in }
 import ./watched { Watched }
 import ./wind { Observation, RecentWinds }
 
-part requests, listening, deciding, telling, promises
+part requests, listening, deciding, room, telling, promises
 
 // What the devices said. One that didn't answer is simply missing.
 pub data Poll {

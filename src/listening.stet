@@ -80,7 +80,7 @@ fn Keeper.listen(edit self, mine: Site, index: Size, readings: [Reading], now: M
   household = mine.households[index]
   name = household.name
   machines = @machine_noise(mine, index)
-  machines_at_least = @least_machine_noise(mine, index)
+  quietest_machines = @quietest_machine_noise(mine, index)
   previous = @forecasts.get(name) else Forecast { machines, background: household.background }
   earlier_progress = @progress(household, now)
 
@@ -88,7 +88,7 @@ fn Keeper.listen(edit self, mine: Site, index: Size, readings: [Reading], now: M
   @ledger.advance(name, now, Forecast {
     ..previous,
     machines: max(machines, previous.machines),
-    machines_at_least: max(machines_at_least, previous.machines_at_least),
+    quietest_machines: max(quietest_machines, previous.quietest_machines),
   })
 
   for count, reading in readings {
@@ -113,7 +113,7 @@ fn Keeper.listen(edit self, mine: Site, index: Size, readings: [Reading], now: M
   has_news = @progress(household, now) != earlier_progress
   unexplained = if has_news { @unexplained_lately(household, now) } else { none }
   background = max(unexplained else previous.background, household.background)
-  @forecasts[name] = Forecast { machines, background, machines_at_least }
+  @forecasts[name] = Forecast { machines, background, quietest_machines }
   if unexplained is not none and @inherited_from.swap_remove(name) is some(from) {
     @ledger.set_background(name, Span { from, to: now }, background)
   }
@@ -191,21 +191,9 @@ fn Keeper.machine_noise(self, mine: Site, index: Size) -> Int {
   noise
 }
 
-fn Keeper.least_modes(self, mine: Site) -> List<Mode> {
-  mine.machines.map(machine => @standing(machine.name).running_at_least())
-}
-
-// The table's figure in the latest wind, with each machine as quiet as it may be.
-fn Keeper.least_machine_noise(self, mine: Site, index: Size) -> Int {
-  levels = mine.contributions.at(index, [@winds.latest() else :calm])
-  var noise = 0
-  for at, mode in @least_modes(mine) { noise += levels[at].at(mode) }
-
-  noise
-}
-
-// Averages `energy` over the measured seconds of the minute before `end`, if there are any.
-fn Keeper.recent_average(
+// Averages `energy` over the measured seconds of the minute before `end`, if there are any. It's
+// inline so that a caller's proof can see its own `energy`.
+inline fn Keeper.recent_average(
   self,
   household: Household,
   end: Moment,

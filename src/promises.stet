@@ -311,7 +311,7 @@ spec fn Keeper.is_heard_by_one_over_at_meter(self, mine: Site, machine: Int, now
 }
 
 spec fn Keeper.obeying_modes(self, mine: Site, now: Moment) -> [Mode] {
-  mine.machines.map(machine => @standing(machine.name).loudest_if_obeying(mine.grace, now - 5s))
+  mine.machines.map(machine => @standing(machine.name).hold_in_force(mine.grace, now - 5s))
 }
 
 // What the meter hears beyond the figures for obedient machines.
@@ -423,11 +423,11 @@ spec fn Keeper.loudest_after(self, mine: Site, planned: [Mode], now: Moment) -> 
   })
 }
 
-spec fn Keeper.loudest_as_sent_after(self, mine: Site, planned: [Mode], now: Moment) -> [Mode] {
+spec fn Keeper.loudest_if_obeyed_after(self, mine: Site, planned: [Mode], now: Moment) -> [Mode] {
   range_list(0, mine.machines.size).map(i => {
     held = @standing(mine.machines.get(i)?.name else "")
     mode = planned.get(i) else held.asked
-    if mode == held.asked { held.loudest_as_sent(now) } else { mode }
+    if mode == held.asked { held.loudest_if_obeyed(now) } else { mode }
   })
 }
 
@@ -438,9 +438,10 @@ spec fn Keeper.background_if_obeyed(self, mine: Site, index: Int, now: Moment) -
   minute = Span { from: now - 1m, to: now }
   seconds = ledger.readings_in(@ledger.periods, household.name, household.counting, minute)
   if seconds.size == 0 { return 0 }
-  least = @forecasts.get(household.name)?.machines_at_least else 0
-  heard = seconds.sum(second => (second.level else 0) + least - second.forecast.machines_at_least)
-  heard.ceil_div(seconds.size) - table_rate(mine, index, @winds.to_plan_for(), @least_modes(mine))
+  least = @forecasts.get(household.name)?.quietest_machines else 0
+  heard = seconds.sum(second => (second.level else 0) + least - second.forecast.quietest_machines)
+  heard.ceil_div(seconds.size)
+    - table_rate(mine, index, @winds.to_plan_for(), @quietest_modes(mine))
 }
 
 spec fn Keeper.is_for_release(

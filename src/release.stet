@@ -7,15 +7,15 @@ import ./outlook { Outlook, exceeds, level_in, one_machine_changes, rate_of }
 // a household may be given twice, with and without `supposes_obedience`.
 pub data Household { outlook: Outlook, is_measured: Bool, supposes_obedience: Bool = false }
 
-// `counted` is the loudest that the machine may be running, and `if_obeying` the loudest if it has
-// obeyed its holds. `has_rested` is whether its last request is old enough to be changed.
+// `counted` is the loudest that the machine may be running, and `loudest_if_obeyed` the loudest if
+// it has obeyed its holds. `has_rested` is whether its last request is old enough to be changed.
 pub data Machine {
   asked: Mode,
   counted: Mode,
-  if_obeying: Mode,
+  loudest_if_obeyed: Mode,
   has_rested: Bool,
   production: ByMode,
-} where if_obeying.rank <= counted.rank
+} where loudest_if_obeyed.rank <= counted.rank
 
 // Returns what to ask of each machine. A mode that differs from `asked` is a release.
 pub fn choose_requests(households: [Household], machines: [Machine]) -> List<Mode> {
@@ -110,7 +110,7 @@ fn best_release(households: [Household], machines: [Machine], requests: [Mode]) 
 
 // One that isn't being released counts as it is, so a parked machine takes up no room.
 fn Machine.loudest_given(self, request: Mode, is_obeying: Bool) -> Mode {
-  as_it_is = if is_obeying { @if_obeying } else { @counted }
+  as_it_is = if is_obeying { @loudest_if_obeyed } else { @counted }
   if request == @asked { as_it_is } else { louder(request, as_it_is) }
 }
 
@@ -169,7 +169,7 @@ pub spec fn running(machines: [Machine], requests: [Mode], are_obeying: Bool) ->
 }
 
 spec fn mode_under(machine: Machine, request: Mode, is_obeying: Bool) -> Mode {
-  mode = if is_obeying { machine.if_obeying } else { machine.counted }
+  mode = if is_obeying { machine.loudest_if_obeyed } else { machine.counted }
   if request != machine.asked and request.rank > mode.rank { request } else { mode }
 }
 

@@ -15,7 +15,7 @@ fn stopped(production: Size = 10) -> Machine {
   Machine {
     asked: :stopped,
     counted: :stopped,
-    if_obeying: :stopped,
+    loudest_if_obeyed: :stopped,
     has_rested: true,
     production: ByMode { full: production, slow: production / 2 },
   }

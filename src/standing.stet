@@ -46,13 +46,16 @@ pub type Standing {
   offered: Mode? = none,         // a release that no report has shown
   is_offer_taken: Bool = false,  // the fleet system has just answered that it took that
   taken: Taken = Taken {},
-  strictest: Mode = :stopped,  // the most that the fleet system may have, if every call arrived
-  quietest: Mode = :full,      // the least that it may be doing
+  strictest: Mode = :stopped,     // the most that the fleet system may have, if every call arrived
+  quietest_lately: Mode = :full,  // the least that it may have done since the last round
   asked_at: Moment = Moment.epoch(),
   seen_at: Moment = Moment.epoch(),
 }
 
-pub Standing is Json { removed = ["has_arrived"] }
+pub Standing is Json {
+  removed = ["has_arrived"]
+  quietest_lately as "quietest"
+}
 
 // `strictest` has its cautious default only for a saved state that doesn't give it.
 pub fn Standing.new() -> Standing { Standing { strictest: :full } }
@@ -93,8 +96,8 @@ pub fn Standing.sure_hold(self) -> Mode {
   louder(@taken.mode, @offered else @taken.mode)
 }
 
-// The loudest that an obedient machine can have run at this time.
-pub fn Standing.loudest_if_obeying(self, grace: Duration, at: Moment) -> Mode {
+// The hold that the machine had had its whole time to obey by `at`.
+pub fn Standing.hold_in_force(self, grace: Duration, at: Moment) -> Mode {
   if at < @taken.at + grace { :full } else { @sure_hold() }
 }
 
@@ -250,7 +253,7 @@ fn Standing.check(edit self, report: Report?, grace: Duration, instant: Moment) 
   claim if report is not none and (old @taken).may_be_newer { @taken.at == instant }
 
   now = instant.round_down(1s)
-  @quietest = @quietest_since_last_round(report, now)
+  @quietest_lately = @quietest_since_last_round(report, now)
   if report is some(latest) {
     (@seen, @seen_at, @strictest) = (latest, instant, latest.asked)
     @is_offer_taken = false
@@ -279,7 +282,7 @@ fn Standing.check(edit self, report: Report?, grace: Duration, instant: Moment) 
 fn Standing.quietest_since_last_round(self, report: Report?, now: Moment) -> Mode {
   if report is some(latest) and @has_fresh_report(now) { return latest.mode }
   has_started = @asked_at <= now - start_up and (@asked is :full or @taken.at > @seen_at)
-  unseen = if has_started { @strictest } else { quieter(@quietest, @strictest) }
+  unseen = if has_started { @strictest } else { quieter(@quietest_lately, @strictest) }
   quieter(unseen, report?.mode else :full)
 }
 
@@ -337,17 +340,17 @@ pub fn Standing.loudest(self, now: Moment) -> Mode {
   if now - start_up < @asked_at { louder(@asked, @running()) } else { @running() }
 }
 
-// No more than this mode's noise is sure to have reached the meters.
-pub fn Standing.running_at_least(self) -> Mode { quieter(@quietest, @running()) }
+// The least that the machine may be doing. No more than that is sure to have reached the meters.
+pub fn Standing.quietest(self) -> Mode { quieter(@quietest_lately, @running()) }
 
 // The same as `loudest`, but an unreported machine is taken to have obeyed each call that was made.
-pub fn Standing.loudest_as_sent(self, now: Moment) -> Mode {
+pub fn Standing.loudest_if_obeyed(self, now: Moment) -> Mode {
   claim result.rank <= @loudest(now).rank
 
   if @seen is not none { return @loudest(now) }
   allowed = louder(@strictest, @offered else @strictest)
   may_speed_up = @asked.is_quieter_than(allowed) or now - start_up < @asked_at
-  if may_speed_up { louder(allowed, @quietest) } else { @quietest }
+  if may_speed_up { louder(allowed, @quietest_lately) } else { @quietest_lately }
 }
 
 pub fn Standing.has_rested(self, now: Moment) -> Bool {

@@ -8,8 +8,10 @@ pub const period_seconds = 900
 const max_set_aside = 60
 
 // What a second should sound like: the table's figure for the machines, and everything else.
-// `machines` is the most that they may be making, and `machines_at_least` the least.
-pub data Forecast { machines: Energy, background: Loudness, machines_at_least: Energy = 0 }
+// `machines` is the most that they may be making, and `quietest_machines` the least (room.stet).
+pub data Forecast { machines: Energy, background: Loudness, quietest_machines: Energy = 0 }
+
+pub Forecast is Json { quietest_machines as "machines_at_least" }
 
 // A second's level under `mine_only`. It isn't of the mine alone if it came from a reading's `db`.
 pub data MineLevel { level: Loudness, is_alone: Bool }
