@@ -447,22 +447,17 @@ spec fn Keeper.background_if_obeyed(self, mine: Site, index: Int, now: Moment) -
 spec fn Keeper.is_for_release(
   self,
   given: release.Household,
-  if_obeyed: Bool,
   mine: Site,
   index: Int,
   now: Moment,
 ) -> Bool {
   household = mine.households.get(index) else return false
-  background = if if_obeyed {
-    @background_if_obeyed(mine, index, now)
-  } else {
-    @background(household.name)
-  }
-
-  @is_outlook(given.outlook, mine, index, now)
-    and given.supposes_obedience == if_obeyed
-    and given.outlook.background >= background
-    and given.outlook.ceiling == mine.limits(household, now).release_mark
+  @is_outlook(given.if_ignored, mine, index, now)
+    and given.if_ignored.background >= @background(household.name)
+    and given.if_ignored.ceiling == mine.limits(household, now).release_mark
+    and @is_outlook(given.if_obeyed, mine, index, now)
+    and given.if_obeyed.background >= @background_if_obeyed(mine, index, now)
+    and given.if_obeyed.ceiling == mine.limits(household, now).release_mark
     and if given.is_measured {
       @has_working_meter(household.name, now)
         and ledger.has_noise_passed(@ledger, household.name, household.counting, now)

@@ -8,13 +8,13 @@ fn hearing(levels: [(Int, Int)], spent: Size = 0, seconds_left: Size = 900) -> H
     ceiling: 100,
   }
 
-  Household { outlook, is_measured: true }
+  Household { if_ignored: outlook, if_obeyed: outlook, is_measured: true }
 }
 
 fn stopped(production: Size = 10) -> Machine {
   Machine {
     asked: :stopped,
-    counted: :stopped,
+    loudest_if_ignored: :stopped,
     loudest_if_obeyed: :stopped,
     has_rested: true,
     production: ByMode { full: production, slow: production / 2 },
@@ -48,19 +48,15 @@ test "nothing is released past a dead meter, or before it has rested" {
 }
 
 test "a machine that ignored its request uses up the room" {
-  refusing = Machine { ..stopped(), counted: :full }
+  refusing = Machine { ..stopped(), loudest_if_ignored: :full }
   expect choose_requests([hearing([(101, 10), (5, 5)])], [refusing, stopped()])
     == [:stopped, :stopped]
 }
 
 test "an unreported machine has to fit whether or not it has obeyed" {
   (background, request) = each<(Size, Mode)>((40, :full), (41, :stopped))
-  if_not = hearing([(60, 60)])
-  if_so = Household {
-    ..if_not,
-    outlook: Outlook { ..if_not.outlook, background },
-    supposes_obedience: true,
-  }
-
-  expect choose_requests([if_not, if_so], [Machine { ..stopped(), counted: :full }]) == [request]
+  var household = hearing([(60, 60)])
+  household.if_obeyed.background = background
+  expect choose_requests([household], [Machine { ..stopped(), loudest_if_ignored: :full }])
+    == [request]
 }

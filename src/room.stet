@@ -29,13 +29,13 @@ fn Keeper.choose_releases(self, mine: Site, now: Moment) -> List<Mode> {
       or @would_have_room_if_obeyed(mine, index, @loudest_if_obeyed_after(mine, result, now), now)
   }
 
-  spec count = mine.households.size
-  households = @households_for_release(mine, now)
+  households =
+    List.filled_by(mine.households.size, index => @household_for_release(mine, index, now))
   machines = mine.machines.map(machine => {
     held = @standing(machine.name)
     release.Machine {
       asked: held.asked,
-      counted: held.loudest(now),
+      loudest_if_ignored: held.loudest(now),
       loudest_if_obeyed: held.loudest_if_obeyed(now),
       has_rested: held.has_rested(now),
       production: machine.production,
@@ -44,57 +44,51 @@ fn Keeper.choose_releases(self, mine: Site, now: Moment) -> List<Mode> {
 
   planned = release.choose_requests(households, machines)
   spec modes = @loudest_after(mine, planned, now)
-  prove modes == release.running(machines, planned, false)
+  prove modes == release.running(machines, planned, :ignored)
   spec obeying = @loudest_if_obeyed_after(mine, planned, now)
-  prove obeying == release.running(machines, planned, true)
+  prove obeying == release.running(machines, planned, :obeyed)
   prove every index in 0..mine.households.size {
-    rate_of(households[index].outlook, modes) >= @rate(mine, index, modes)
+    rate_of(households[index].if_ignored, modes) >= @rate(mine, index, modes)
   } by {
-    @rate_is_the_tables(households[index].outlook, mine, index, modes, now)
+    @rate_is_the_tables(households[index].if_ignored, mine, index, modes, now)
   }
 
   prove every index in 0..mine.households.size {
-    rate_of(households[count + index].outlook, obeying)
-      >= @rate_if_obeyed(mine, index, obeying, now)
+    rate_of(households[index].if_obeyed, obeying) >= @rate_if_obeyed(mine, index, obeying, now)
   } by {
-    @rate_is_the_tables(households[count + index].outlook, mine, index, obeying, now)
+    @rate_is_the_tables(households[index].if_obeyed, mine, index, obeying, now)
   }
 
   prove every at, machine in machines {
     every index, household in mine.households {
       if planned[at] != machine.asked and @level(mine, index, at, :full) > 0 {
-        @is_within_mark(mine, household, @rate_if_obeyed(mine, index, obeying, now), now)
+        households[index].is_measured
+          and @is_within_mark(mine, household, @rate(mine, index, modes), now)
+          and @is_within_mark(mine, household, @rate_if_obeyed(mine, index, obeying, now), now)
       }
     }
   } by {
-    prove @is_within_mark(mine, household, rate_of(households[count + index].outlook, obeying), now)
+    prove level_in(households[index].if_ignored, at, :full) > 0
+    prove level_in(households[index].if_obeyed, at, :full) > 0
+    prove households[index].is_measured
+    prove @is_within_mark(mine, household, rate_of(households[index].if_ignored, modes), now)
+    prove @is_within_mark(mine, household, rate_of(households[index].if_obeyed, obeying), now)
+  }
+
+  prove every at, machine in machines {
+    planned[at] == machine.asked or @would_have_room(mine, at, modes, now)
   }
 
   planned
 }
 
-// Returns each household as the machines are counted, and then each as though they had all obeyed.
-fn Keeper.households_for_release(self, mine: Site, now: Moment) -> List<release.Household> {
-  spec count = mine.households.size
-  claim result.size == 2 * count
-  claim every index in 0..count { @is_for_release(result[index], false, mine, index, now) }
-  claim every index in 0..count {
-    @is_for_release(result[count + index], true, mine, index, now)
-  }
+fn Keeper.household_for_release(self, mine: Site, index: Size, now: Moment) -> release.Household {
+  claim @is_for_release(result, mine, index, now)
 
-  var as_counted = List<release.Household>(), if_obeyed = List<release.Household>()
-  for index, household in mine.households {
-    invariant as_counted.size == index and if_obeyed.size == index
-    invariant every at, each in if_obeyed { @is_for_release(each, true, mine, at, now) }
-
-    (outlook, is_measured) =
-      (@cautious_outlook(mine, index, now), @can_hear_the_mine(household, now))
-    obeyed = @outlook_if_obeyed(mine, index, outlook, now)
-    as_counted.push(release.Household { outlook, is_measured })
-    if_obeyed.push(release.Household { outlook: obeyed, is_measured, supposes_obedience: true })
-  }
-
-  as_counted + if_obeyed
+  if_ignored = @outlook_if_ignored(mine, index, now)
+  if_obeyed = @outlook_if_obeyed(mine, index, if_ignored, now)
+  is_measured = @can_hear_the_mine(mine.households[index], now)
+  release.Household { if_ignored, if_obeyed, is_measured }
 }
 
 // Passing noise hides the mine from a meter, though it isn't lost.
@@ -103,9 +97,9 @@ fn Keeper.can_hear_the_mine(self, household: Household, now: Moment) -> Bool {
     and not @ledger.is_latest_set_aside(household.name, household.counting, now)
 }
 
-// The outlook that a release has to fit. It's never quieter than the meter's last minute, so the
-// table can't make room that the meter hasn't shown.
-fn Keeper.cautious_outlook(self, mine: Site, index: Size, now: Moment) -> Outlook {
+// This has the unreported machines at full speed. It's never quieter than the meter's last minute,
+// so the table can't make room that the meter hasn't shown.
+fn Keeper.outlook_if_ignored(self, mine: Site, index: Size, now: Moment) -> Outlook {
   claim result.ceiling <= mine.limits(mine.households[index], now).limit
   claim @is_outlook(result, mine, index, now)
   claim result.background >= @background(mine.households[index].name)
@@ -121,18 +115,17 @@ fn Keeper.cautious_outlook(self, mine: Site, index: Size, now: Moment) -> Outloo
   }
 }
 
-// A release has to fit this outlook too. If the unreported machines have obeyed, less of what the
-// meter heard was theirs, and more is background. Nor has it heard all of one that has just sped
-// up.
+// If the unreported machines have obeyed, less of what the meter heard was theirs, and more is
+// background. Nor has it heard all of one that has just sped up.
 fn Keeper.outlook_if_obeyed(
   self,
   mine: Site,
   index: Size,
-  cautious: Outlook,
+  if_ignored: Outlook,
   now: Moment,
 ) -> Outlook {
-  proved require @is_outlook(cautious, mine, index, now)
-  claim result == Outlook { ..cautious, background: result.background }
+  proved require @is_outlook(if_ignored, mine, index, now)
+  claim result == Outlook { ..if_ignored, background: result.background }
   claim result.background >= @background_if_obeyed(mine, index, now)
 
   household = mine.households[index]
@@ -141,11 +134,11 @@ fn Keeper.outlook_if_obeyed(
   // The table brings each second up to date with the machines that have changed since.
   heard = @recent_average(household, now, second => {
     (second.level else 0) + quietest - second.forecast.quietest_machines
-  }) else return cautious
+  }) else return if_ignored
 
-  proof @rate_is_the_tables(cautious, mine, index, @quietest_modes(mine), now)
-  unexplained = max(heard - cautious.rate(@quietest_modes(mine)), 0)
-  Outlook { ..cautious, background: cautious.background + unexplained }
+  proof @rate_is_the_tables(if_ignored, mine, index, @quietest_modes(mine), now)
+  unexplained = max(heard - if_ignored.rate(@quietest_modes(mine)), 0)
+  Outlook { ..if_ignored, background: if_ignored.background + unexplained }
 }
 
 fn Keeper.quietest_modes(self, mine: Site) -> List<Mode> {
