@@ -52,7 +52,7 @@ They're in a neighbor's words, and comments in the code refer to them by number.
 - If all of a meter's last 30 seconds are set aside, its last five readings are the five before those. Its forecast is used only if the open quarter hours have no reading that counts.
 - A request stands for at least two minutes, unless it's withdrawn.
 - A release has to fit half a decibel below the target, both in this period and in a whole period at the same rate. Nothing that a household hears is released while its meter is lost, or its latest reading is set aside.
-- A release has to fit both if the unreported machines are at full speed, and if they've obeyed every hold that was sent, so that what the meter hears is background. One that's released unseen may take five minutes to start, so until then, or a minute after it's reported, its noise may be counted twice.
+- A release has to fit both if the unreported machines are at full speed, and if they've obeyed every hold that was sent, so that what the meter hears is background. One that's released while it's unreported may take five minutes to start, so until then, or a minute after it's reported, its noise may be counted twice.
 - A released machine's room is kept for five minutes. After that, one that's parked counts as parked until it moves. Room is also kept for a release that no report has shown yet, and for a held machine whose hold the fleet system doesn't have.
 - A machine that's taken out of the site file while it's held is sent nothing. The run that finds it gone says so in both the output and the record. "Held at" and "Still held" don't list it, even in the last run's entry.
 

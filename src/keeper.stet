@@ -4,7 +4,7 @@ import ./account { Account, is_borne_out }
 import ./events { Event, Happening }
 import ./ledger { Ledger, Reading, Span, has_counted, others_are_alike, period_length, seconds_of }
 import ./mode { Mode, louder, quieter }
-import ./outlook { Outlook, exceeds, level_in, rate_of }
+import ./outlook { Outlook, exceeds_no_ceiling, level_in, rate_of, suits_all_who_hear_it }
 import ./record { Finished }
 import ./release
 import ./site { Household, Site }
@@ -17,7 +17,7 @@ import ./tally { Counted, Forecast, all_noise, spent_in }
 import ./watched { Watched }
 import ./wind { Observation, RecentWinds }
 
-part requests, listening, deciding, room, telling, promises
+part requests, listening, deciding, room, outage, left_out, telling, promises
 
 // What the devices said. One that didn't answer is simply missing.
 pub data Poll {
@@ -166,11 +166,11 @@ pub fn Keeper.step(edit self, mine: Site, poll: Poll, instant: Moment) -> List<R
   @stand_machines_down(mine, second)
   spec counted = @counted_modes(mine)
   @withdraw_dropped(unarrived, second)
-  if poll.reports.is_empty() { @name_households_unseen(mine, second) }
+  if poll.reports.is_empty() { @name_households_in_outage(mine, second) }
 
   releases = @choose_releases(mine, second)
   needed: List<Mode?> = if poll.reports.is_empty() {
-    @needed_unseen(mine, second).map(mode => some(mode))
+    @needed_in_outage(mine, second).map(mode => some(mode))
   } else {
     @needed_if_left_out(mine, poll.reports, releases, second)
   }

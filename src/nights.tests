@@ -44,7 +44,7 @@ test "however loud the background, a release leaves everyone room" (seed: u32, h
   check_loud_night(seed, has_long_gap)
 }
 
-test "a machine that started up unseen takes up room in the first round that reports it" {
+test "a machine that started up unreported takes up room in the first round that reports it" {
   check_loud_night(1609664613, false)
 }
 

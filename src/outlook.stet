@@ -33,6 +33,49 @@ pub fn Outlook.change(self, machine: Size, from: Mode, to: Mode) -> Int {
   @levels[machine].at(to) - @levels[machine].at(from)
 }
 
+// Whether each household that this change makes louder would be within its ceiling. One that's over
+// anyway has no say, if it hears no difference.
+pub fn suits_all_who_hear_more(
+  outlooks: [Outlook],
+  rates: [Int],
+  machine: Size,
+  from: Mode,
+  to: Mode,
+) -> Bool {
+  require rates.size == outlooks.size
+  claim result == every household, outlook in outlooks {
+    rise = level_in(outlook, machine, to) - level_in(outlook, machine, from)
+    rise <= 0 or not exceeds(outlook, rates[household] + rise)
+  }
+
+  for household, outlook in outlooks {
+    rise = outlook.change(machine, from, to)
+    if rise > 0 and outlook.is_over(rates[household] + rise) { return false }
+  }
+
+  true
+}
+
+// This is stricter. Each household that hears the machine at all has a say, even if the change
+// makes no difference to it.
+pub fn suits_all_who_hear_it(
+  outlooks: [Outlook],
+  rates: [Int],
+  machine: Size,
+  from: Mode,
+  to: Mode,
+) -> Bool {
+  require rates.size == outlooks.size
+  claim result == exceeds_no_ceiling(outlooks, rates, machine, from, to)
+
+  for at, outlook in outlooks {
+    rate = rates[at] + outlook.change(machine, from, to)
+    if outlook.levels[machine].full > 0 and outlook.is_over(rate) { return false }
+  }
+
+  true
+}
+
 // ## Terms for claims
 
 // What the household hears of a machine in a mode.
@@ -59,4 +102,17 @@ pub proof fn one_machine_changes(outlook: Outlook, before: [Mode], after: [Mode]
   require every i in 0..before.size { i == machine or before[i] == after[i] }
   claim rate_of(outlook, after) - rate_of(outlook, before)
     == level_of(outlook, machine, after) - level_of(outlook, machine, before)
+}
+
+pub spec fn exceeds_no_ceiling(
+  outlooks: [Outlook],
+  rates: [Int],
+  machine: Int,
+  from: Mode,
+  to: Mode,
+) -> Bool {
+  every at, outlook in outlooks {
+    rise = level_in(outlook, machine, to) - level_in(outlook, machine, from)
+    level_in(outlook, machine, :full) == 0 or not exceeds(outlook, (rates.get(at) else 0) + rise)
+  }
 }

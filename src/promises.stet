@@ -210,6 +210,8 @@ spec fn Keeper.is_needed(self, mine: Site, index: Int, earlier: Mode, now: Momen
   }
 }
 
+// ## A machine that's left out
+
 // The machine isn't reported, and the fleet system may not have its hold. Without that, nobody who
 // hears it is heading over.
 spec fn Keeper.would_be_held_for_nothing(
@@ -243,19 +245,6 @@ spec fn Keeper.need_if_left_out(
   }
 }
 
-spec fn exceeds_no_ceiling(
-  outlooks: [Outlook],
-  rates: [Int],
-  machine: Int,
-  from: Mode,
-  to: Mode,
-) -> Bool {
-  every at, outlook in outlooks {
-    rise = level_in(outlook, machine, to) - level_in(outlook, machine, from)
-    level_in(outlook, machine, :full) == 0 or not exceeds(outlook, (rates.get(at) else 0) + rise)
-  }
-}
-
 spec fn Keeper.leaves_nobody_over(
   self,
   mine: Site,
@@ -272,7 +261,7 @@ spec fn Keeper.leaves_nobody_over(
   }
 }
 
-// ## A round with no reports
+// ## An outage
 
 // The average of a meter's last five readings that count, or the forecast if it's lost or has none.
 spec fn Keeper.meter_level(self, household: Household, now: Moment) -> Int {
@@ -320,11 +309,11 @@ spec fn Keeper.unexplained(self, mine: Site, index: Int, now: Moment) -> Int {
   max(@meter_level(household, now) - @rate(mine, index, @obeying_modes(mine, now)), 0)
 }
 
-spec fn Keeper.unseen_rate(self, mine: Site, index: Int, modes: [Mode], now: Moment) -> Int {
+spec fn Keeper.outage_rate(self, mine: Site, index: Int, modes: [Mode], now: Moment) -> Int {
   @rate(mine, index, modes) + @unexplained(mine, index, now)
 }
 
-spec fn Keeper.is_unseen_outlook(
+spec fn Keeper.is_outage_outlook(
   self,
   outlook: Outlook,
   mine: Site,
@@ -338,7 +327,7 @@ spec fn Keeper.is_unseen_outlook(
     and outlook.ceiling == mine.limits(household, now).target
 }
 
-spec fn Keeper.would_be_over_unseen(
+spec fn Keeper.would_be_over_in_outage(
   self,
   mine: Site,
   household: Int,
@@ -351,10 +340,10 @@ spec fn Keeper.would_be_over_unseen(
     - @level(mine, household, machine, modes.get(machine) else to)
   @is_over_at_meter(mine, household, now)
     and rise > 0
-    and @exceeds_target(mine, household, @unseen_rate(mine, household, modes, now) + rise, now)
+    and @exceeds_target(mine, household, @outage_rate(mine, household, modes, now) + rise, now)
 }
 
-spec fn Keeper.is_too_mild_unseen(
+spec fn Keeper.is_too_mild_in_outage(
   self,
   mine: Site,
   modes: [Mode],
@@ -363,7 +352,7 @@ spec fn Keeper.is_too_mild_unseen(
   now: Moment,
 ) -> Bool {
   any household, _ in mine.households {
-    @would_be_over_unseen(mine, household, modes, machine, to, now)
+    @would_be_over_in_outage(mine, household, modes, machine, to, now)
   }
 }
 
@@ -373,7 +362,7 @@ spec fn Keeper.is_what_meters_need(self, mine: Site, modes: [Mode], now: Moment)
   modes.size == mine.machines.size
     and (every household in 0..mine.households.size {
       if @is_over_at_meter(mine, household, now)
-          and @exceeds_target(mine, household, @unseen_rate(mine, household, modes, now), now) {
+          and @exceeds_target(mine, household, @outage_rate(mine, household, modes, now), now) {
         every index, mode in modes { @level(mine, household, index, mode) == 0 }
       }
     })
@@ -381,7 +370,7 @@ spec fn Keeper.is_what_meters_need(self, mine: Site, modes: [Mode], now: Moment)
       hold = @standing(machine.name).sure_hold()
       modes[index].rank <= hold.rank and every milder: Mode {
         if modes[index].rank < milder.rank <= hold.rank {
-          @is_too_mild_unseen(mine, modes, index, milder, now)
+          @is_too_mild_in_outage(mine, modes, index, milder, now)
         }
       }
     }

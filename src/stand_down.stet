@@ -1,6 +1,8 @@
 // Chooses which machines to slow or stop.
 import ./mode { ByMode, Mode }
-import ./outlook { Outlook, exceeds, level_in, level_of, one_machine_changes, rate_of }
+import ./outlook {
+  Outlook, exceeds, level_in, level_of, one_machine_changes, rate_of, suits_all_who_hear_more,
+}
 
 // `counted` is the mode that the projections assume, which isn't `asked` if the machine is parked
 // or hasn't complied.
@@ -185,9 +187,10 @@ fn costliest_needless(outlooks: [Outlook], machines: [Machine], modes: [Mode]) -
 
     from = modes[index]
     to: Mode = if machine.can_ease(from, :full)
-        and harms_nobody(outlooks, rates, index, from, :full) {
+        and suits_all_who_hear_more(outlooks, rates, index, from, :full) {
       :full
-    } else if machine.can_ease(from, :slow) and harms_nobody(outlooks, rates, index, from, :slow) {
+    } else if machine.can_ease(from, :slow)
+        and suits_all_who_hear_more(outlooks, rates, index, from, :slow) {
       :slow
     } else {
       continue
@@ -203,21 +206,6 @@ fn costliest_needless(outlooks: [Outlook], machines: [Machine], modes: [Mode]) -
 
 fn Machine.can_ease(self, from: Mode, to: Mode) -> Bool {
   from.is_quieter_than(to) and (to == @counted or @can_be_asked(to))
-}
-
-fn harms_nobody(outlooks: [Outlook], rates: [Int], machine: Size, from: Mode, to: Mode) -> Bool {
-  require rates.size == outlooks.size
-  claim result == every household, outlook in outlooks {
-    rise = level_in(outlook, machine, to) - level_in(outlook, machine, from)
-    rise <= 0 or not exceeds(outlook, rates[household] + rise)
-  }
-
-  for household, outlook in outlooks {
-    rise = outlook.change(machine, from, to)
-    if rise > 0 and outlook.is_over(rates[household] + rise) { return false }
-  }
-
-  true
 }
 
 // ## Terms for claims

@@ -114,14 +114,19 @@ pub fn Standing.request(edit self, planned: Mode, report: Report?, needed: Mode?
     return none  // A hold is sent in every round until the fleet system shows that it has it.
   }
 
-  mode = if needed is some(called_for) { try @request_unseen(planned, called_for) } else { planned }
+  mode = if needed is some(called_for) {
+    try @request_in_outage(planned, called_for)
+  } else {
+    planned
+  }
+
   @note_sending(mode)
   mode
 }
 
 // Returns what to send in place of `planned` in a round with no reports, where the meters call for
 // `needed`.
-fn Standing.request_unseen(self, planned: Mode, needed: Mode) -> Mode? {
+fn Standing.request_in_outage(self, planned: Mode, needed: Mode) -> Mode? {
   require not planned.is_quieter_than(@asked)
 
   // A new hold goes only if the meters call for one, and never eases one that may have arrived.
@@ -158,7 +163,7 @@ pub fn Standing.date_request(edit self, mode: Mode, at: Moment) {
   if not mode.is_quieter_than(@sure_hold()) { return }
   (@taken, @offered) = (Taken { mode, at }, none)
 
-  // A hold that was planned unseen may have been kept back, so it stands from now.
+  // A hold that was planned with no report may have been kept back, so it stands from now.
   if @asked_at > @seen_at { @asked_at = at.round_down(1s) }
 }
 
@@ -278,12 +283,12 @@ fn Standing.check(edit self, report: Report?, grace: Duration, instant: Moment) 
   if @compliance == before { none } else { @compliance }
 }
 
-// Unseen, a machine may obey any hold that's sent, and stay so until it has had time to start up.
+// An unreported machine may obey any hold that's sent, and stay so until it has had time to start.
 fn Standing.quietest_since_last_round(self, report: Report?, now: Moment) -> Mode {
   if report is some(latest) and @has_fresh_report(now) { return latest.mode }
   has_started = @asked_at <= now - start_up and (@asked is :full or @taken.at > @seen_at)
-  unseen = if has_started { @strictest } else { quieter(@quietest_lately, @strictest) }
-  quieter(unseen, report?.mode else :full)
+  unreported = if has_started { @strictest } else { quieter(@quietest_lately, @strictest) }
+  quieter(unreported, report?.mode else :full)
 }
 
 // `age` is that of this round's report, which can't show what has happened since it was asked for.

@@ -98,7 +98,7 @@ test "a release that didn't arrive leaves the machine held, even if it arrives l
 }
 
 // A machine that was seen to slow, and was asked to stop after 20 seconds with no report.
-fn stopped_unseen() -> Standing {
+fn stopped_unreported() -> Standing {
   var standing = Standing()
   standing.stand_down(:slow, start)
   standing.date_request(:slow, start)
@@ -109,14 +109,14 @@ fn stopped_unseen() -> Standing {
 }
 
 test "taking a request back leaves the hold before it as old as it was" {
-  var standing = stopped_unseen()
+  var standing = stopped_unreported()
   standing.take_back(Report { mode: :slow, asked: :slow }, start + 1m)
   expect standing.asked == :slow
   expect not standing.has_rested(start + 119s) and standing.has_rested(start + 2m)
 }
 
 test "a request that arrived in an outage isn't taken back, even if its answer was lost" {
-  var standing = stopped_unseen()
+  var standing = stopped_unreported()
   standing.take_back(Report { mode: :slow, asked: :stopped }, start + 1m)
   expect standing.asked == :stopped
   expect standing.see(:slow, 1m) is none and standing.counted() == :stopped
@@ -135,20 +135,20 @@ test "one lost poll takes back a request that was planned in it, but not one tha
 test "with no reports, a milder request is sent only if the stop can't have arrived" {
   var standing = Standing()
   standing.stand_down(:stopped, start)
-  expect standing.request_unseen(:stopped, :full) is none
-  expect standing.request_unseen(:stopped, :slow) == :slow
+  expect standing.request_in_outage(:stopped, :full) is none
+  expect standing.request_in_outage(:stopped, :slow) == :slow
 
   standing.note_sending(:stopped)
-  expect standing.request_unseen(:stopped, :slow) == :stopped
+  expect standing.request_in_outage(:stopped, :slow) == :stopped
 }
 
 test "with no reports, a hold that the fleet system took is still repeated" {
-  expect asked_to_stop().request_unseen(:stopped, :stopped) == :stopped
+  expect asked_to_stop().request_in_outage(:stopped, :stopped) == :stopped
 }
 
 test "a standing that was saved before requests were dated keeps its hold" {
   var standing = json.decode<Standing>(`{"asked":"stopped","compliance":"complied"}`)
-  expect standing.request_unseen(:stopped, :slow) == :stopped
+  expect standing.request_in_outage(:stopped, :slow) == :stopped
 
   report = Report { mode: :stopped, asked: :stopped }
   standing.take_back(report, start)
@@ -157,7 +157,7 @@ test "a standing that was saved before requests were dated keeps its hold" {
 }
 
 test "an older keeper's standing gives an account of what was sent, and not of the plan" {
-  var standing = stopped_unseen()
+  var standing = stopped_unreported()
   expect standing.to_account() == Account(:slow, :slow)
 
   standing.note_sending(:stopped)

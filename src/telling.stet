@@ -114,7 +114,7 @@ fn Keeper.withdraw_dropped(edit self, unarrived: Map<Text, Mode>, now: Moment) {
 
 // With no reports, a hold is sent for the households that are heading over at their own meters,
 // whoever it was planned for.
-fn Keeper.name_households_unseen(edit self, mine: Site, now: Moment) {
+fn Keeper.name_households_in_outage(edit self, mine: Site, now: Moment) {
   var over = Map<Text, List<Text>>()
   for index, household in mine.households {
     outlook = @outlook(mine, index, now)

@@ -216,7 +216,7 @@ fn Night.has_new_hold(self, machine: Int, now: Duration) -> Bool {
 
 // Rule 4: with a milder request, someone who hears the difference would be heading over.
 fn Night.check_need(self, machine: Int, now: Duration) {
-  if not @has_new_hold(machine, now) or @may_have_sped_up_unseen(now) { return }
+  if not @has_new_hold(machine, now) or @may_have_sped_up_unreported(now) { return }
   running = @mine.running(machine, now)
   could_slow =
     @wanted(machine, now) is :stopped and @mine.request_at(machine, now - 1s).mode is :full
@@ -235,7 +235,7 @@ fn Night.check_need(self, machine: Int, now: Duration) {
 
 // Rule 4: a hold that has stood for two minutes is lifted once there's plainly room.
 fn Night.check_waiting(self, machine: Int, now: Duration) {
-  if @wanted(machine, now) is :full or @may_have_sped_up_unseen(now) { return }
+  if @wanted(machine, now) is :full or @may_have_sped_up_unreported(now) { return }
   has_stood = List.filled_by(26, round => now - 5s * round).all(at => {
     @mine.is_reported(machine, at) and not @mine.calls[machine].any(call => call.at == at)
   })
@@ -253,7 +253,7 @@ fn Night.check_waiting(self, machine: Int, now: Duration) {
     last_minute =
       (@totals[household][now.seconds()] - @totals[household][now.seconds() - 60]) / 60.0
     present = @mine.rate(household, is_west, other => @mine.running(other, now))
-    unsure = present - @mine.rate(household, is_west, other => @least_unseen(other, now))
+    unsure = present - @mine.rate(household, is_west, other => @least_unreported(other, now))
     rate = released + max(last_minute - present, 0.0) + unsure
     @hears(household, machine) and max(decibels(rate), @heading(household, now, rate)) > 33.99
   })
@@ -262,13 +262,14 @@ fn Night.check_waiting(self, machine: Int, now: Duration) {
 // If a machine went unreported in the last minute, its noise may have been background. That's so if
 // it had or was sent a hold in the five minutes before, or its release hadn't been answered by
 // then.
-fn Night.least_unseen(self, machine: Int, now: Duration) -> Mode {
+fn Night.least_unreported(self, machine: Int, now: Duration) -> Mode {
   var least = @mine.running(machine, now)
   minute = List.filled_by(14, round => now - 5s * round)
-  unseen_at = minute.last_where(at => not @mine.is_reported(machine, at)) else return least
+  unreported_at = minute.last_where(at => not @mine.is_reported(machine, at)) else return least
   known_at = @mine.rounds().last_where(at => {
     is_answered = @mine.spell(at).fleet.answers and @mine.call_at(machine, at) is not none
-    (at < unseen_at and @mine.is_reported(machine, at)) or (at < unseen_at - 5m and is_answered)
+    (at < unreported_at and @mine.is_reported(machine, at))
+      or (at < unreported_at - 5m and is_answered)
   }) else 0s
 
   least = quieter(least, @mine.request_at(machine, known_at).mode)
@@ -290,7 +291,7 @@ fn Night.was_west_lately(self, now: Duration) -> Bool {
 
 // The noise of a machine that speeds up while it isn't reported is taken for background for a
 // minute.
-fn Night.may_have_sped_up_unseen(self, now: Duration) -> Bool {
+fn Night.may_have_sped_up_unreported(self, now: Duration) -> Bool {
   List.filled_by(13, round => now - 5s * round).any(at => {
     List.filled_by(@mine.machines.size, machine => machine).any(machine => {
       not @mine.is_reported(machine, at)
