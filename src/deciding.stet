@@ -105,11 +105,11 @@ fn Keeper.make_requests(
   mine: Site,
   reports: Map<Text, Report>,
   planned: [Mode],
-  needed: [Mode?],
+  sending: [Sending],
 ) -> List<Request> {
   claim has_one_each_at_most(result, mine)
   claim every index in 0..mine.machines.size {
-    has_made_request(old self, self, mine, reports, planned, needed, result, index)
+    has_made_request(old self, self, mine, reports, planned, sending, result, index)
   }
 
   claim every name: Text {
@@ -122,7 +122,7 @@ fn Keeper.make_requests(
     invariant has_one_each_at_most(requests, mine)
     invariant every at, each in mine.machines {
       if at < index {
-        has_made_request(old self, self, mine, reports, planned, needed, requests, at)
+        has_made_request(old self, self, mine, reports, planned, sending, requests, at)
       } else {
         @standing(each.name) == (old self).standing(each.name)
           and sent_to(requests, each.name) is none
@@ -130,7 +130,7 @@ fn Keeper.make_requests(
     }
 
     edit held = @standings.get_or_insert(machine.name, Standing())
-    mode = held.request(planned[index], reports.get(machine.name), needed[index]) else continue
+    mode = held.request(planned[index], reports.get(machine.name), sending[index]) else continue
     @accounts.get_or_insert(machine.name, Account()).prepare(mode)
     requests.push(Request { machine: machine.name, mode })
   }

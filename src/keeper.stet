@@ -10,8 +10,8 @@ import ./release
 import ./site { Household, Site }
 import ./stand_down
 import ./standing {
-  Finding, Report, Standing, has_dated, has_requested, has_stood_down, has_taken_in, is_up_to_date,
-  remembers,
+  Finding, Report, Sending, Standing, has_dated, has_requested, has_stood_down, has_taken_in,
+  is_up_to_date, remembers,
 }
 import ./tally { Counted, Forecast, all_noise, spent_in }
 import ./watched { Watched }
@@ -169,15 +169,15 @@ pub fn Keeper.step(edit self, mine: Site, poll: Poll, instant: Moment) -> List<R
   if poll.reports.is_empty() { @name_households_in_outage(mine, second) }
 
   releases = @choose_releases(mine, second)
-  needed: List<Mode?> = if poll.reports.is_empty() {
-    @needed_in_outage(mine, second).map(mode => some(mode))
+  sending = if poll.reports.is_empty() {
+    @needed_in_outage(mine, second).map(mode => Sending.in_outage(mode))
   } else {
-    @needed_if_left_out(mine, poll.reports, releases, second)
+    @withhold_needless(mine, poll.reports, releases, second)
   }
 
   spec loudest = @loudest_after(mine, releases, second)
   spec decided = self
-  requests = @make_requests(mine, poll.reports, releases, needed)
+  requests = @make_requests(mine, poll.reports, releases, sending)
 
   prove counted == @counted_modes(mine)
   proof needs_outlast_requests(decided, self, mine, poll.reports, second)

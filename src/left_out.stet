@@ -2,19 +2,19 @@
 part of keeper
 
 // A machine that the reports leave out may have a hold in the plan that the fleet system doesn't:
-// one that was planned in an outage, or whose release went unanswered. This gives `:full` for each
-// such machine that nobody needs held, and none for the rest.
-fn Keeper.needed_if_left_out(
+// one that was planned in an outage, or whose release went unanswered. Such a hold is withheld if
+// nobody needs it, and all else goes as planned.
+fn Keeper.withhold_needless(
   self,
   mine: Site,
   reports: Map<Text, Report>,
   planned: [Mode],
   now: Moment,
-) -> List<Mode?> {
+) -> List<Sending> {
   require planned.size == mine.machines.size
   claim result.size == mine.machines.size
   claim every index, mode in planned {
-    result[index] == @need_if_left_out(mine, index, reports, mode, now)
+    result[index] == @sending_with_reports(mine, index, reports, mode, now)
   }
 
   outlooks = List.filled_by(mine.households.size, index => @outlook(mine, index, now))
@@ -29,26 +29,26 @@ fn Keeper.needed_if_left_out(
     @rate_is_the_tables(outlook, mine, at, counted, now)
   }
 
-  var needed = List<Mode?>()
+  var sending = List<Sending>()
   for index, machine in mine.machines {
-    invariant needed.size == index
+    invariant sending.size == index
     invariant every at in 0..index {
-      needed[at] == @need_if_left_out(mine, at, reports, planned[at], now)
+      sending[at] == @sending_with_reports(mine, at, reports, planned[at], now)
     }
 
     held = @standing(machine.name)
     if reports.has(machine.name)
         or planned[index] != held.asked
         or not held.asked.is_quieter_than(held.sure_hold()) {
-      needed.push(none)
+      sending.push(:as_planned)
       continue
     }
 
     unheld = louder(held.sure_hold(), held.running())
     is_needless = suits_all_who_hear_it(outlooks, rates, index, counted[index], unheld)
     proof @outlooks_show_who_is_over(outlooks, rates, mine, counted, index, unheld, now)
-    needed.push(if is_needless { some(Mode.full) } else { none })
+    sending.push(if is_needless { :withheld } else { :as_planned })
   }
 
-  needed
+  sending
 }

@@ -130,20 +130,20 @@ spec fn has_made_request(
   mine: Site,
   reports: Map<Text, Report>,
   planned: [Mode],
-  needed: [Mode?],
+  sending: [Sending],
   requests: [Request],
   index: Int,
 ) -> Bool {
   machine = mine.machines.get(index) else return false
   mode = planned.get(index) else return false
-  called_for = needed.get(index) else return false
+  how = sending.get(index) else return false
   name = machine.name
   has_requested(
     before.standing(name),
     after.standing(name),
     mode,
     reports.get(name),
-    called_for,
+    how,
     sent_to(requests, name),
   )
 }
@@ -229,19 +229,19 @@ spec fn Keeper.would_be_held_for_nothing(
   @leaves_nobody_over(mine, @counted_modes(mine), index, held.counted(), unheld, now)
 }
 
-spec fn Keeper.need_if_left_out(
+spec fn Keeper.sending_with_reports(
   self,
   mine: Site,
   index: Int,
   reports: Map<Text, Report>,
   planned: Mode,
   now: Moment,
-) -> Mode? {
+) -> Sending {
   is_held = planned == @standing(mine.machines.get(index)?.name else "").asked
   if is_held and @would_be_held_for_nothing(mine, index, reports, now) {
-    some(Mode.full)
+    :withheld
   } else {
-    none
+    :as_planned
   }
 }
 

@@ -101,12 +101,16 @@ pub fn Standing.hold_in_force(self, grace: Duration, at: Moment) -> Mode {
   if at < @taken.at + grace { :full } else { @sure_hold() }
 }
 
+// How much of a machine's plan goes to the fleet system in this round.
+pub type Sending =
+  | as_planned
+  | withheld                 // the reports leave the machine out, and nobody needs its hold
+  | in_outage(needed: Mode)  // there are no reports, and this is what the meters call for
+
 // Returns what to send in this round. `planned` is the machine's request, or a release from it.
-// `needed` is what the meters call for, in a round with no reports at all. It's also `:full` for a
-// machine that the reports leave out, if nobody needs its hold.
-pub fn Standing.request(edit self, planned: Mode, report: Report?, needed: Mode?) -> Mode? {
+pub fn Standing.request(edit self, planned: Mode, report: Report?, sending: Sending) -> Mode? {
   require not planned.is_quieter_than(@asked)
-  claim has_requested(old self, self, planned, report, needed, result)
+  claim has_requested(old self, self, planned, report, sending, result)
 
   if planned != @asked {
     @offer_release(planned)
@@ -114,18 +118,17 @@ pub fn Standing.request(edit self, planned: Mode, report: Report?, needed: Mode?
     return none  // A hold is sent in every round until the fleet system shows that it has it.
   }
 
-  mode = if needed is some(called_for) {
-    try @request_in_outage(planned, called_for)
-  } else {
-    planned
+  mode = match sending {
+    :as_planned => planned
+    :withheld => return none
+    :in_outage(needed) => try @request_in_outage(planned, needed)
   }
 
   @note_sending(mode)
   mode
 }
 
-// Returns what to send in place of `planned` in a round with no reports, where the meters call for
-// `needed`.
+// Returns what to send in place of `planned` in an outage, when the meters call for `needed`.
 fn Standing.request_in_outage(self, planned: Mode, needed: Mode) -> Mode? {
   require not planned.is_quieter_than(@asked)
 
@@ -472,7 +475,7 @@ pub spec fn has_requested(
   after: Standing,
   planned: Mode,
   report: Report?,
-  needed: Mode?,
+  sending: Sending,
   sent: Mode?,
 ) -> Bool {
   is_release = planned != before.asked
@@ -484,7 +487,7 @@ pub spec fn has_requested(
     strictest: quieter(before.strictest, sent else :full),
     taken: Taken { ..before.taken, may_be_newer: before.taken.may_be_newer or is_after_release },
   }
-    and if needed is some(called_for) {
+    and if sending is :in_outage(called_for) {
       if sent is some(mode) {
         is_due
           and if is_release or planned == before.sure_hold() {
@@ -498,7 +501,7 @@ pub spec fn has_requested(
         not is_due or is_release or max(planned.rank, called_for.rank) >= before.sure_hold().rank
       }
     } else {
-      sent == if is_due { planned } else { none }
+      sent == if is_due and sending is :as_planned { planned } else { none }
     }
 }
 
