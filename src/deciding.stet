@@ -1,10 +1,6 @@
 // Stands machines down for the households that are heading over, and makes the round's requests.
 part of keeper
 
-fn Keeper.forecast(self, household: Household) -> Forecast {
-  @forecasts.get(household.name) else panic("every household has been listened to")
-}
-
 // Call this only after a step at `now`.
 pub fn Keeper.outlook(self, mine: Site, index: Size, now: Moment) -> Outlook {
   claim @is_outlook(result, mine, index, now)

@@ -1,6 +1,7 @@
 // Everything that the keeper knows, and what it makes of each poll. Nothing here uses a port.
 import json { Json }
 import ./account { Account, is_borne_out }
+import ./energy { Loudness }
 import ./events { Event, Happening }
 import ./ledger { Ledger, Reading, Span, has_counted, others_are_alike, period_length, seconds_of }
 import ./mode { Mode, louder, quieter }
@@ -17,7 +18,7 @@ import ./tally { Counted, Forecast, all_noise, spent_in }
 import ./watched { Watched }
 import ./wind { Observation, RecentWinds }
 
-part requests, listening, deciding, room, outage, left_out, telling, promises
+part requests, listening, background, deciding, room, outage, left_out, telling, promises
 
 // What the devices said. One that didn't answer is simply missing.
 pub data Poll {
@@ -39,7 +40,7 @@ pub type Keeper {
   standings: Map<Text, Standing> = Map(),
   held_for: Map<Text, List<Text>> = Map(),  // the households that each machine's hold would help
   forecasts: Map<Text, Forecast> = Map(),
-  inherited_from: Map<Text, Moment> = Map(),  // where an earlier run's background is standing in
+  inherited_from: Map<Text, Moment> = Map(),  // an earlier run's background stands in from then on
   lost_meters: Set<Text> = Set(),
   gone_machines: Set<Text> = Set(),  // those that this run found to be missing from the site file
   is_wind_lost: Bool = false,

@@ -460,7 +460,7 @@ pub spec fn others_are_alike(before: Period, after: Period, household: Str) -> B
   }
 }
 
-spec fn has_same_readings(before: Period, after: Period, household: Str) -> Bool {
+pub spec fn has_same_readings(before: Period, after: Period, household: Str) -> Bool {
   others_are_alike(before, after, household)
     and differ_only_in_background(seconds_of(before, household), seconds_of(after, household))
 }
@@ -534,4 +534,17 @@ spec fn has_advanced(
     and every offset, second in seconds_of(after, household) {
       if offset < earlier.size { second == earlier[offset] } else { second == Second { forecast } }
     }
+}
+
+pub proof fn counts_outlast_background(
+  earlier: [Second],
+  before: Period,
+  after: Period,
+  household: Str,
+  readings: [Reading],
+  now: Moment,
+) {
+  require has_counted(earlier, before, household, readings, now)
+  require has_same_readings(before, after, household)
+  claim has_counted(earlier, after, household, readings, now)
 }

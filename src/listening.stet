@@ -1,11 +1,5 @@
-// The first half of a step, which takes in the wind, the reports and the readings.
+// Takes in the wind and the readings, and notes when a device is lost or comes back.
 part of keeper
-
-// The noise that the table doesn't explain is averaged over this long.
-const background_window = 1m
-
-// Neither an earlier run nor a reading says anything of the background once it's this old.
-const background_life = 15m
 
 // A meter is lost when it has no reading this recent.
 const meter_life = 30s
@@ -78,19 +72,90 @@ fn Keeper.listen(edit self, mine: Site, index: Size, readings: [Reading], now: M
   }
 
   household = mine.households[index]
-  name = household.name
+  earlier_progress = @progress(household, now)
+  since_last_round = @renew_forecast(mine, index)
+  @count_readings(household.name, readings, since_last_round, now)
+  spec counted = @ledger.periods
+  @update_background(household, earlier_progress, now)
+  prove every at, period in @ledger.periods {
+    has_counted((old self).seconds_in(at, household.name), period, household.name, readings, now)
+  } by {
+    ledger.counts_outlast_background(
+      (old self).seconds_in(at, household.name),
+      counted[at],
+      period,
+      household.name,
+      readings,
+      now,
+    )
+  }
+
+  prove every at, period in @ledger.periods {
+    every offset, second in seconds_of(period, household.name) {
+      offset < seconds_of((old @ledger).periods[at], household.name).size
+        or second.forecast.machines >= since_last_round.machines
+    }
+  }
+
+  @check_meter(household.name, now)
+}
+
+fn Keeper.forecast(self, household: Household) -> Forecast {
+  @forecasts.get(household.name) else panic("every household has been listened to")
+}
+
+// Gives the household's forecast the table's present figures, and returns the forecast for the
+// seconds since the last round.
+fn Keeper.renew_forecast(edit self, mine: Site, index: Size) -> Forecast {
+  claim result.machines
+    >= table_rate(mine, index, @winds.to_plan_for(), (old self).running_modes(mine))
+  claim every other: Text {
+    other == mine.households[index].name or @background(other) == (old self).background(other)
+  }
+
+  household = mine.households[index]
   machines = @machine_noise(mine, index)
   quietest_machines = @quietest_machine_noise(mine, index)
-  previous = @forecasts.get(name) else Forecast { machines, background: household.background }
-  earlier_progress = @progress(household, now)
+  previous = @forecasts.get(household.name)
+    else Forecast { machines, background: household.background }
+  @forecasts[household.name] = Forecast { ..previous, machines, quietest_machines }
 
-  // A machine may have changed at any time since the last poll, so the louder figure counts.
-  @ledger.advance(name, now, Forecast {
+  // A machine may have changed at any time since the last round, so the louder figure counts.
+  //
+  // That goes for the quietest figure too, though the lower one would be the true bound. With that,
+  // some of a reported machine's noise would pass for background whenever it changed, and could
+  // delay a release. The price is that up to one round of that change is missing from the
+  // background of the minute, in `outlook_if_obeyed`.
+  Forecast {
     ..previous,
     machines: max(machines, previous.machines),
     quietest_machines: max(quietest_machines, previous.quietest_machines),
-  })
+  }
+}
 
+// Gives `forecast` to the seconds that have just passed, and puts each reading in its own second.
+fn Keeper.count_readings(
+  edit self,
+  name: Str,
+  readings: [Reading],
+  forecast: Forecast,
+  now: Moment,
+) {
+  claim @ledger.periods.size == (old @ledger).periods.size
+  claim every at, period in @ledger.periods {
+    was = (old @ledger).periods[at]
+    others_are_alike(was, period, name)
+      and has_counted(seconds_of(was, name), period, name, readings, now)
+  }
+
+  claim every at, period in @ledger.periods {
+    every offset, second in seconds_of(period, name) {
+      offset < seconds_of((old @ledger).periods[at], name).size
+        or second.forecast.machines >= forecast.machines
+    }
+  }
+
+  @ledger.advance(name, now, forecast)
   for count, reading in readings {
     invariant @ledger.periods.size == (old @ledger).periods.size
     invariant every at, period in @ledger.periods {
@@ -102,60 +167,12 @@ fn Keeper.listen(edit self, mine: Site, index: Size, readings: [Reading], now: M
     invariant every at, period in @ledger.periods {
       every offset, second in seconds_of(period, name) {
         offset < seconds_of((old @ledger).periods[at], name).size
-          or second.forecast.machines >= machines
+          or second.forecast.machines >= forecast.machines
       }
     }
 
     @ledger.hear(name, reading)
   }
-
-  // This goes by the meter's own last minute, or its last few seconds would come to stand for all.
-  has_news = @progress(household, now) != earlier_progress
-  unexplained = if has_news { @unexplained_lately(household, now) } else { none }
-  background = max(unexplained else previous.background, household.background)
-  @forecasts[name] = Forecast { machines, background, quietest_machines }
-  if unexplained is not none and @inherited_from.swap_remove(name) is some(from) {
-    @ledger.set_background(name, Span { from, to: now }, background)
-  }
-
-  @check_meter(name, now)
-}
-
-// This changes with a newer level that counts, or when seconds that were set aside come to count.
-fn Keeper.progress(self, household: Household, now: Moment) -> (Moment?, Int) {
-  (name, counting) = (household.name, household.counting)
-  lasting = @ledger.periods.count(period => period.tally(name).has_lasting_noise(counting))
-  (@ledger.measured_until(name, counting, now), lasting)
-}
-
-// What the meter heard beyond the table's figure, in the minute up to its latest level that counts.
-fn Keeper.unexplained_lately(self, household: Household, now: Moment) -> Int? {
-  end = try @ledger.measured_until(household.name, household.counting, now)
-  if now - end >= background_life { return none }
-  @recent_average(household, end, second => (second.level else 0) - second.forecast.machines)
-}
-
-// Call this as a run begins. In the quarter hours that the last one didn't watch, its backgrounds
-// only stand in until the meters give newer readings.
-fn Keeper.inherit_forecasts(edit self, mine: Site, now: Moment) {
-  if now - @watched_until >= background_life { @forecasts.clear() }
-
-  // One that was kept for a household that's gone could be any age when it's put back.
-  @forecasts.retain((name, _) => mine.households.any(household => household.name == name))
-
-  begun = now.round_down(period_length)
-  is_watched = @watched_until.round_down(period_length) == begun
-  @inherited_from = Map.of(@forecasts.keys(), name => {
-    was_standing_in = @inherited_from.get(name) is some(from) and from <= begun
-    (name, if is_watched and not was_standing_in { begun + period_length } else { begun })
-  })
-}
-
-// Call this when a household's settings have changed, since its background went by the old ones.
-fn Keeper.redo_background(edit self, household: Household, now: Moment) {
-  unexplained = @unexplained_lately(household, now) else return
-  edit forecast = @forecasts.get(household.name) else return
-  forecast.background = max(unexplained, household.background)
 }
 
 fn Keeper.is_measured(self, household: Str, now: Moment) -> Bool {
@@ -189,21 +206,4 @@ fn Keeper.machine_noise(self, mine: Site, index: Size) -> Int {
   }
 
   noise
-}
-
-// Averages `energy` over the measured seconds of the minute before `end`, if there are any. It's
-// inline so that a caller's proof can see its own `energy`.
-inline fn Keeper.recent_average(
-  self,
-  household: Household,
-  end: Moment,
-  energy: fn(Counted) -> Int,
-) -> Int? {
-  minute = Span { from: end - background_window, to: end }
-  seconds = @ledger.measured_in(household.name, household.counting, minute)
-  if seconds.is_empty() {
-    none
-  } else {
-    seconds.sum(second => energy(second)).ceil_div(seconds.size)
-  }
 }
