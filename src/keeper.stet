@@ -18,7 +18,7 @@ import ./tally { Counted, Forecast, all_noise, spent_in }
 import ./watched { Watched }
 import ./wind { Observation, RecentWinds }
 
-part requests, listening, background, deciding, room, outage, left_out, telling, promises
+part runs, requests, listening, background, deciding, room, outage, left_out, telling, promises
 
 // What the devices said. One that didn't answer is simply missing.
 pub data Poll {

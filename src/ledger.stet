@@ -173,14 +173,19 @@ pub fn Ledger.open(edit self, now: Moment, households: [Watched]) {
   }
 }
 
-// Call this as a run for these households begins, with the forecasts that the last one left.
-pub fn Ledger.take_over(edit self, households: [Watched], forecasts: Map<Text, Forecast>) {
+// Gives these households to each period that an older keeper saved without any. That keeper counted
+// all noise, and had no day's limits.
+pub fn Ledger.fill_in_households(edit self, households: [Watched]) {
   for edit period in @periods {
-    // An older keeper didn't save them. It counted all noise, and had no day's limits.
     if period.households.is_empty() {
       period.households = households.map(household => household.without_settings())
     }
+  }
+}
 
+// Call this as a run for these households begins, with the forecasts that the last one left.
+pub fn Ledger.take_over(edit self, households: [Watched], forecasts: Map<Text, Forecast>) {
+  for edit period in @periods {
     for edit household in period.households {
       so_far = period.tallies.get(household.name) else not_begun
       household.leave_off(so_far, forecasts.get(household.name), households)

@@ -3,25 +3,6 @@ part of keeper
 
 fn Keeper.account(self, machine: Str) -> Account { @accounts.get(machine) else Account() }
 
-// Call this as a run begins.
-pub fn Keeper.start(edit self, mine: Site, now: Moment) {
-  this_runs = mine.households.map(household => Watched(household, household.by_night.limit))
-  last_runs = replace(edit @households, this_runs)
-  @ledger.take_over(@households, @forecasts)
-  for household in mine.households {
-    before = last_runs.first_where(each => each.name == household.name)?.counting else all_noise
-    if household.counting != before { @redo_background(household, now) }
-  }
-
-  @inherit_forecasts(mine, now)
-
-  // An older keeper's state has no accounts.
-  for name, held in @standings { _ = @accounts.get_or_insert(name, held.to_account()) }
-
-  @note(mine, :started, now)
-  @mention_gone_machines(mine, now)
-}
-
 // Their standings and accounts are kept, in case they're put back.
 fn Keeper.mention_gone_machines(edit self, mine: Site, now: Moment) {
   gone = @accounts.keys().filter(name => not mine.machines.any(machine => machine.name == name))
@@ -32,13 +13,6 @@ fn Keeper.mention_gone_machines(edit self, mine: Site, now: Moment) {
     hold = @account(name).hold
     if hold is not :full { @log(:left_held(name, hold), now) }
   }
-}
-
-// Call this as a run ends.
-pub fn Keeper.stop(edit self, mine: Site, now: Moment) {
-  for machine in mine.machines { @tell_without_report(machine.name, now) }
-
-  @note(mine, :stopped, now)
 }
 
 // Describes each machine that has been asked to slow or stop.
