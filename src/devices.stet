@@ -11,6 +11,9 @@ import ./wind { Degrees, MetersPerSecond, Observation }
 // Nothing is retried, since the next round asks again.
 pub const time_limit = 4s
 
+// What a call gave, and why it failed if it did.
+pub data Answer<T> { value: T, problem: Text? = none }
+
 pub type Meter { api: web.Client }
 
 pub fn Meter.new(url: Url) -> Meter {

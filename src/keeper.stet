@@ -8,6 +8,7 @@ import ./mode { Mode, louder, quieter }
 import ./outlook { Outlook, exceeds_no_ceiling, level_in, rate_of, suits_all_who_hear_it }
 import ./record { Finished }
 import ./release
+import ./rounds { round_length, round_seconds }
 import ./site { Household, Site }
 import ./stand_down
 import ./standing {

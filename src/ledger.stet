@@ -1,6 +1,7 @@
 // The quarter hours that haven't been recorded yet, and the readings that belong to each.
 import json { Json }
 import ./energy { Loudness }
+import ./rounds { round_seconds }
 import ./tally {
   Counted, Counting, Forecast, Second, Tally, counted_in, differ_only_in_background, is_set_aside,
   period_seconds,
@@ -11,9 +12,6 @@ pub const period_length = 1s * period_seconds
 
 // A period stays open this long after it ends, for readings that come late.
 pub const late_allowance = 1m
-
-// Each round has this many seconds that have never been asked for.
-const new_seconds = 5
 
 // All that a meter heard in the second that `at` is in, and the mine's part of it, if it says.
 pub data Reading { at: Moment, loudness: Loudness, mine: Loudness? = none }
@@ -52,14 +50,14 @@ fn Period.awaits_readings(self) -> Bool {
   })
 }
 
-// The new seconds have a call to themselves, and each minute's older ones share another.
+// A round's new seconds have a call to themselves, and each minute's older ones share another.
 fn Period.gaps(self, household: Str, now: Moment) -> List<Span> {
   claim asks_for_missing(result, self, household, now)
   claim every span in result { is_light_call(span.from.micros(), span.to.micros(), now) }
 
   seconds = @tally(household).seconds
   passed = (now - @start) / 1s
-  first_new = passed - new_seconds
+  first_new = passed - round_seconds
   var spans = List<Span>(), call_ends = 0
   for offset in 0..min(passed, period_seconds) {
     invariant if offset < call_ends {

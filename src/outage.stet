@@ -3,9 +3,6 @@
 // either case.
 part of keeper
 
-// A meter's present level is the average of this many of its latest readings, which is one round's.
-const present_readings = 5
-
 // With no reports, the plan has every machine at full speed, and a fleet system that came back in
 // mid-round would take all of it. But it may also be taking requests without reporting. So this
 // finds what the meters call for, beyond the holds that it's known to have.
@@ -16,7 +13,7 @@ fn Keeper.needed_in_outage(self, mine: Site, now: Moment) -> List<Mode> {
       or @is_heard_by_one_over_at_meter(mine, index, now)
   }
 
-  since = now - 1s * present_readings
+  since = now - round_length
   obeying = mine.machines.map(machine => @standing(machine.name).hold_in_force(mine.grace, since))
   var outlooks = List<Outlook>()
   spec var sources: [Int] = []  // the household that each outlook is for
@@ -75,7 +72,8 @@ fn Keeper.needed_in_outage(self, mine: Site, now: Moment) -> List<Mode> {
   modes
 }
 
-// A meter that's lost, or has no level that counts, is taken to hear its forecast.
+// The average of a round's worth of the meter's latest readings. A meter that's lost, or has no
+// level that counts, is taken to hear its forecast.
 fn Keeper.present_level(self, household: Household, now: Moment) -> Int {
   claim result == @meter_level(household, now)
 
@@ -87,7 +85,7 @@ fn Keeper.present_level(self, household: Household, now: Moment) -> Int {
     measured = @ledger.measured_in(name, counting, Span { from: Moment.epoch(), to: now })
   }
 
-  latest = measured.last_items(present_readings)
+  latest = measured.last_items(round_seconds)
   if latest.is_empty() {
     Forecast { machines, background, .. } = @forecast(household)
     return machines + background

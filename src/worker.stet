@@ -3,9 +3,11 @@
 import cores
 import io
 import tasks
-import ./devices { Meter }
+import ./devices { Answer }
 import ./keeper { Poll, Receipt, Request }
-import ./ledger { Reading, Span, late_allowance }
+import ./ledger { late_allowance }
+import ./meter_calls
+import ./rounds { round_length }
 import ./setup { Setup }
 import ./state { State }
 import ./status
@@ -13,15 +15,9 @@ import ./troubles { Troubles }
 import ./wind
 import ./standing
 
-const round_length = 5s
-
 // A disk that hangs is left alone for this long, since each try holds up a round and ties up a
 // thread.
 const disk_pause = 1m
-
-// A meter may answer one call at a time, and go on with those that have timed out. With more than
-// this, it could still be busy with them when the next round's new readings are due.
-const max_meter_calls = 6
 
 type Worker {
   state: State,
@@ -30,7 +26,6 @@ type Worker {
   status_minute: Moment? = none,  // when the status was last printed
   last_step: (Moment, MonotonicTime)? = none,
   disk_hung_at: MonotonicTime? = none,
-  is_catching_up: Bool = false,  // a meter gave some overdue seconds, but hadn't time for them all
 }
 
 // Works until the task is canceled, and fails only if the state can't be saved then. No machine is
@@ -74,7 +69,7 @@ fn Worker.round(edit self, given: Setup) {
     devices.Fleet.send(request: receipt.request) returned _
   }
 
-  (poll, instant) = @poll(given)
+  Polled { poll, instant, is_catching_up } = @poll(given)
 
   // A poll that was cut short would look like an outage.
   if tasks.is_canceled() { return }
@@ -94,7 +89,8 @@ fn Worker.round(edit self, given: Setup) {
     lines += status.lines(@state.keeper, given.mine, given.local, now)
   }
 
-  if not @is_catching_up {
+  // An entry that's due waits for a slow meter that's still giving its seconds.
+  if not is_catching_up {
     @state.finish_periods(given.mine, given.local, now - late_allowance)
   }
 
@@ -160,11 +156,13 @@ fn Worker.shut_down(edit self, given: Setup) {
   @state.store(@folder)
 }
 
-// What a call gave, and why it failed if it did.
-data Answer<T> { value: T, problem: Text? = none }
+data Polled {
+  poll: Poll,
+  instant: Moment,       // the reports' ages are counted up to this
+  is_catching_up: Bool,  // a meter gave some overdue seconds, but hadn't time for them all
+}
 
-// Returns what the devices said, and the instant that the reports' ages are counted up to.
-fn Worker.poll(edit self, given: Setup) -> (Poll, Moment) {
+fn Worker.poll(edit self, given: Setup) -> Polled {
   now = whole_second()
   @state.keeper.open_period(given.mine, now)
   households = given.mine.households
@@ -173,7 +171,7 @@ fn Worker.poll(edit self, given: Setup) -> (Poll, Moment) {
   (levels, weather, fleet) = tasks.all(
     () => tasks.map_index(
       households.size,
-      index => ask_meter(given.meters[index], gaps[index], now),
+      index => meter_calls.ask(given.meters[index], gaps[index], now),
     ),
     () => ask_station(given),
     () => ask_fleet(given),
@@ -186,52 +184,17 @@ fn Worker.poll(edit self, given: Setup) -> (Poll, Moment) {
 
   @troubles.note("the weather station", weather.problem)
   @troubles.note("the fleet system", fleet.problem)
-  @is_catching_up = false
+  var is_catching_up = false
   for index, answer in levels {
     name = households[index].name
     poll.readings[name] = answer.value
     @troubles.note("the meter at {name}", answer.problem)
-    if answer.problem is not none
-        and answer.value.any(
-          reading => @state.keeper.ledger.is_overdue(name, reading.at, instant)
-        ) {
-      @is_catching_up = true
+    if meter_calls.is_catching_up(answer, @state.keeper.ledger, name, instant) {
+      is_catching_up = true
     }
   }
 
-  (poll, instant)
-}
-
-// A slow meter may not have time for every call. So the last minute's come first, newest first, and
-// then the earliest period's. Its minutes take turns, since some gaps will never be filled.
-fn place_in_line(gap: Span, now: Moment) -> (Int, Int, Int) {
-  if gap.to > now - 1m { return (0, -gap.from.seconds(), 0) }
-  (minute, round) = (gap.from.seconds() / 60, now.seconds() / round_length.seconds())
-  (1, minute / 15, (minute + round) % 15)
-}
-
-fn ask_meter(meter: Meter, gaps: [Span], now: Moment) -> Answer<List<Reading>> {
-  in_order = gaps.sorted_by(gap => place_in_line(gap, now))
-  answers = tasks.limit_waits(devices.time_limit, () => {
-    tasks.map(in_order, max_tasks: max_meter_calls, gap => {
-      // A call that's begun late would time out, and keep the meter busy into the next round.
-      if tasks.deadline_left() < devices.time_limit / 2 {
-        return Answer {
-          value: List<Reading>(),
-          problem: "it's too slow to give every reading at once",
-        }
-      }
-
-      Answer { value: meter.readings(gap) } catch e {
-        Answer { value: List<Reading>(), problem: e.operator_message() }
-      }
-    })
-  })
-
-  Answer {
-    value: answers.flat_map(answer => answer.value),
-    problem: answers.filter_map(answer => answer.problem).first(),
-  }
+  Polled { poll, instant, is_catching_up }
 }
 
 fn ask_station(given: Setup) -> Answer<wind.Observation?> {
