@@ -72,16 +72,37 @@ With either setting, the verdict is followed by those of these lines that apply:
     Ridge Farm: passing noise was set aside from 22:03:20 to 22:03:30, at up to 60.0 dB.
 
 ## Limits
+### Known bugs
+- **A machine can be blamed early after a lost hold.** Repeating a hold doesn't start its time to comply again. So if the fleet system loses a hold in an outage, and takes it again before any report shows the loss, the record can say "NOT complied" five seconds later.
+- **A repeated quarter hour may get no second entry.** After the clock is set back, a quarter hour that comes again isn't recorded again if its entry would read just the same.
+
+### What can cost a household
 - **The night's first quarter hour can be OVER though every machine obeys.** Nothing is stood down for it until it begins, and a release in the day's last seconds has only to fit the day's limit. A loud machine can use the whole allowance in its time to comply.
 - **A restart can change a running quarter hour's limit.** Its entry goes by the site file and `TZ` of the last run that watched any of it, and doesn't say that the limit changed.
-- `passing_db` goes by loudness alone, so **a short bang from the mine will be set aside too.** It's left out of the verdict and stands nothing down, though the record shows when it was and how loud.
+- `passing_db` goes by loudness alone, so **up to a minute of the mine's own noise can be set aside too.** It's left out of the verdict and stands nothing down, though the record shows when it was and how loud.
 - The keeper assumes that a request can't take effect after a report that doesn't show it. If a release does, its room may have gone to a second machine, and both run until the next report.
-- If the clock and the meters are set back within a quarter hour, the keeper doesn't ask again for the seconds that are repeated. It goes by their first readings until the clock catches up.
+- If the clock and the meters are set back within a quarter hour, the keeper doesn't ask again for the seconds that are repeated. It goes by their first readings until the clock catches up, and can miss new noise for that long.
+- A parked machine isn't held until it sets off, even if there's no room for it.
+- If a meter's address is corrected partway through a quarter hour, the wrong meter's readings still count in it.
+- If a run starts after the last run's entry was due, and a meter fails in its first round, that entry is written at once with the missing seconds estimated.
+- A machine that goes on ignoring a stop is blamed in one entry only. Later entries just list it as held.
+- If the `--out` folder is moved away, nothing is recorded until it's made again. If the keeper is stopped first, the waiting entries are lost.
+
+### What can cost the mine
+Each of the first four can keep machines stopped all night.
+- **While a meter is dead, nothing that its household hears is released.** If it dies just after a noise, even one that the day's limit allowed, the keeper goes on planning for that noise until the meter is back.
+- **A meter whose readings all come over 30 seconds late counts as dead,** though its verdicts have every second.
+- **With `mine_only`, a `mine_db` of 0 counts as no reading of the mine.** If a meter gives that once the mine is silent, the crickets count in full, and the verdict can be OVER with nothing running.
+- **A `background_db` within 1 dB of `limit_db` leaves no room for any release,** at the usual `margin_db`. The keeper accepts it all the same.
+- By day, seconds that are above `passing_db` but within the day's limit use up the 60 that may be set aside, so a later car can count in full.
+- After a restart that raises a machine's level in the table, its noise is briefly counted twice, which can stop it for two minutes.
+- A request that the fleet system refuses while it goes on reporting isn't decided afresh, so it may be more than is needed by the time it's taken.
+- A stop in a quarter hour's last seconds still stands for two minutes.
 
 ## How sure it is
 The claims about a whole round are on `Keeper.step` in [src/keeper.stet](src/keeper.stet). They hold from any state and for any poll, and go by the readings, the table and the fleet system's reports. They don't say that those are true.
 
-Each rule is proved for one round, or one calculation. It's only tested that the keeper runs its rounds on time, sends all that they decide, and puts the right figures into the record, including after a restart. [REVIEWS.md](REVIEWS.md) has the known bugs.
+Each rule is proved for one round, or one calculation. It's only tested that the keeper runs its rounds on time, sends all that they decide, and puts the right figures into the record, including after a restart.
 
 A household's *target* is its limit less `margin_db`. The *plan* is what the keeper wants of each machine, which in an outage can be more than it sends.
 
