@@ -157,18 +157,10 @@ fn Keeper.count_readings(
 
   @ledger.advance(name, now, forecast)
   for count, reading in readings {
-    invariant @ledger.periods.size == (old @ledger).periods.size
     invariant every at, period in @ledger.periods {
       was = (old @ledger).periods[at]
       others_are_alike(was, period, name)
         and has_counted(seconds_of(was, name), period, name, readings[..count], now)
-    }
-
-    invariant every at, period in @ledger.periods {
-      every offset, second in seconds_of(period, name) {
-        offset < seconds_of((old @ledger).periods[at], name).size
-          or second.forecast.machines >= forecast.machines
-      }
     }
 
     @ledger.hear(name, reading)

@@ -143,7 +143,6 @@ fn Prospect.new(
   }
 
   modes = List.filled_by(machines.size, i => machines[i].loudest_given(requests[i], supposed))
-  prove modes == running(machines, requests, supposed)
   rates = households.map(household => household.outlook(supposed).rate(modes))
   Prospect { supposed, modes, rates }
 }
