@@ -23,35 +23,34 @@ They're in a neighbor's words, and comments in the code refer to them by number.
 - A second that's set aside is left out of the background and the last five readings. But it isn't asked for again, and it shows that the meter isn't lost.
 - Like any level, `passing_db` is at most 140.
 - Quarter hours follow the clock, and include their first instant but not their last.
-- A second that's reported twice keeps the louder level and the louder `db`, and has a reading of the mine alone only if that's the level that's kept. One whose `db` is 0 or less, above 140 or unreadable is missing.
+- A second that's reported twice keeps the louder `db` as well as the louder level. It has a reading of the mine alone only if that's the level that's kept. One whose `db` is 0 or less, above 140 or unreadable is missing.
 - A missing second counts as the table's figure plus the background, or as the period's measured average if that's louder. It keeps the background from when it passed, even if a setting is changed later in its quarter hour.
 - The background is what the meter heard beyond the table's figure, in the minute up to its latest reading that isn't set aside, and never less than `background_db`. It stays as it is while the meter is lost, unless the household's settings change.
 - In a quarter hour that an earlier run didn't watch, that run's background stands in only until the meter gives a newer reading that counts. The seconds that had it then get the new background. After a break of 15 minutes or more, or a run without the household, it isn't used there at all. Nor does a reading that comes 15 minutes late set the background.
 - Missing seconds are asked for again until a minute after their period ends. A reading that comes later isn't counted. But if a meter then gives some of them and fails other calls, as a slow one does after a restart, the entry waits another round.
-- A round's five new seconds are asked for first, in a call of their own. Older ones are asked for a minute to a call, with up to six calls to a meter at once. None begins after two seconds, and those that it hasn't time for take turns in later rounds.
+- A round's five new seconds are asked for first, with up to six calls to a meter at once. None begins after two seconds, and those that it hasn't time for take turns in later rounds.
 - A bare `NaN` or `Infinity` is unreadable, and costs only its own figure.
 - A wind below 0.5 m/s is calm. Each machine counts at its loudest in the winds of the last two minutes, or in any wind if there were none.
 - A device has four seconds to answer. A meter with no reading for 30 seconds is lost.
 
 **Standing down and releasing**
-- A projection is the energy so far, plus the table's figure and the background for the rest of the period. So a table that overstates the noise costs production, whatever the meter says. A short loud noise is projected too, as background.
+- A table that overstates the noise costs production, whatever the meter says. A short loud noise is projected too, as background.
 - Relief is the energy spared, added over the households that are above their targets.
 - "Fewest" means the best ratio first, and then each request that the others have made needless is dropped. There's no search for the smallest possible set.
 - Once a household's allowance is gone, all that it hears is stopped until the next period.
-- A machine's time to comply runs from when the fleet system takes the request, however late that is, and it's counted on for that time. That's from the fleet system's answer, or from the first report that shows the request if the answer was lost. A hold that's sent again after a release that may have arrived is a new request.
+- A machine has its whole time to comply, however late the fleet system takes the request. A hold that's sent again after a release that may have arrived is a new request.
 - If the fleet system goes on reporting for the time to comply without taking a request, the record says that it was NOT taken, and others make up for it. That wait is counted in whole seconds.
 - The time to comply is exact. A machine is blamed, and made up for, on the first report that's asked for once all of it has passed, so with 30 seconds that's usually after 35. With no report, it "could NOT be checked".
 - A machine that complies and then starts again is no longer counted on from that moment, and the record says so. So is one whose time is running when the clock is set back. Neither has "NOT complied" until it has had its time.
 - Setting the clock forward doesn't use up a machine's time to comply, unless the keeper is restarted meanwhile. All other times go by the clock.
 - A machine that ignores a request to slow may be asked to stop, and others make up for one that ignores that.
-- A machine that the fleet system hasn't reported for 15 seconds counts as at full speed. Reports that leave out just some machines are no outage, so what's planned for those is sent. But a hold that the fleet system isn't known to have goes to one of them only while a household that hears it would be heading over without it.
-- A release that the fleet system says it took ends the hold, if the next round doesn't report the machine. Any later hold is a new one.
-- When it's reported again, a request that the fleet system doesn't have is decided afresh, as though it had never been made. So is one that was planned in a round with no report, however short the gap. If it was sent, and is then dropped or changed, the record says that it was withdrawn, and that isn't a release.
+- Once an unreported machine's release has been taken, any later hold is a new one.
+- A request that's decided afresh after a gap in the reports is treated as though it had never been made. If it was sent, and is then dropped or changed, the record says that it was withdrawn, and that isn't a release.
 - If the fleet system once had such a request, the record says that it "no longer has" it, and it can lapse without a release's checks. The record says the same of a hold that's lost between two reports, if the machine has sped up. If it's then sent again, the machine "was asked" again.
-- In a round with no report of any machine in the site file, a new hold is sent only where a household is heading over at its meter's last five readings, or its meter is lost, and then the mildest that will do. It's never milder than one that may have arrived.
+- A round whose reports have no machine in the site file is an outage. A hold that's sent in an outage is never milder than one that may have arrived.
 - If all of a meter's last 30 seconds are set aside, its last five readings are the five before those. Its forecast is used only if the open quarter hours have no reading that counts.
 - A request stands for at least two minutes, unless it's withdrawn.
-- A release has to fit half a decibel below the target, both in this period and in a whole period at the same rate. Nothing that a household hears is released while its meter is lost, or its latest reading is set aside.
+- A release has to fit half a decibel below the target.
 - A release has to fit both if the unreported machines are at full speed, and if they've obeyed every hold that was sent, so that what the meter hears is background. One that's released while it's unreported may take five minutes to start, so until then, or a minute after it's reported, its noise may be counted twice.
 - A released machine's room is kept for five minutes. After that, one that's parked counts as parked until it moves. Room is also kept for a release that no report has shown yet, and for a held machine whose hold the fleet system doesn't have.
 - A machine that's taken out of the site file while it's held is sent nothing. The run that finds it gone says so in both the output and the record. "Held at" and "Still held" don't list it, even in the last run's entry.
@@ -68,8 +67,8 @@ They're in a neighbor's words, and comments in the code refer to them by number.
 - The period in which the keeper is stopped is recorded by its next run. One that has ended with no seconds missing is written at the stop. Periods in which it never ran get one line that says so.
 - An entry goes by the households, limits and settings of the last run that watched any of its quarter hour, for all its seconds. A state.json from before households were saved takes the next run's, without their settings or their day's limits. Planning always goes by the present run's.
 - A later run still asks for that quarter hour's missing seconds, unless the household is gone or its meter has another address, which makes it another meter. The rest are estimated from the household's last forecast before the stop, if it had one.
-- If the clock is set back, a quarter hour that comes again is recorded again, with a line that says why.
-- While the disk fails, the keeper goes on protecting the households, and writes the waiting entries when it can. A night's file that can't be written holds up no other.
+- If the clock is set back, a quarter hour that comes again is recorded again, with a line that says why. README.md has a known bug in that.
+- While the disk fails, the keeper goes on protecting the households, and writes the waiting entries when it can.
 - A file has five seconds to be written. After that the disk is left alone for a minute, so one that hangs delays one round a minute.
 - Output and log lines that nobody reads are dropped.
 - A damaged state.json stops the keeper from starting. Without that file it starts afresh, and takes over the fleet system's holds.

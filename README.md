@@ -1,27 +1,58 @@
 # Night Noise Budget Keeper
-A mine has promised its neighbors a limit on their average noise in each quarter hour. Every five seconds, this worker polls the sound meters, the wind and the fleet at once, and projects each household's quarter hour. It asks machines to slow or stop, starting with the most relief per unit of lost production. It checks that they did, releases them when there's room, and writes a record for the community liaison.
+A mine has promised its neighbors a limit on their average noise in each quarter hour. The keeper is a program that runs through the night and holds the mine to that promise, while losing little production.
+
+Every five seconds it reads each household's sound meter, the weather station, and the fleet system, which reports on the machines and passes requests to them. From those and a table of how loud each machine is, it works out where each household's quarter hour is heading. If one is heading over its limit, the keeper asks machines to slow or stop, starting with those that give the most relief for the least lost production. It checks that they obey, releases them when there's room, and writes a record for the community liaison.
 
 ## Try it
-Build it with `stet build`. Then start the pretend mine, and run the keeper until you press Ctrl-C:
+You need Stet and Python 3.10 or later. These commands build the keeper, start a pretend mine that lasts half an hour, and run the keeper until you press Ctrl-C:
 
+    stet build
     python3 demo/mine.py &
+    sleep 1
     FLEET_URL=http://127.0.0.1:8350/fleet tmp/main --site demo/site.json --table demo/table.csv --out tmp/records
 
-The pretend wind has been blowing for a while, so late in a quarter hour Ridge Farm's allowance is already gone, and its machines wait for the next one.
+The keeper prints each event, and once a minute, how much of its allowance each household has used. A run that was started at 01:01:45 began like this:
 
-The keeper prints each event, and each household's allowance once a minute. A minute after each quarter hour, it adds an entry to `night-of-DATE.txt` in the `--out` folder:
+    01:01:45 The keeper started.
+    01:01:45 Dozer 1 was asked to run slowly, for Ridge Farm.
+    01:01:45 Ridge Farm: 24% of the allowance used, heading for 34.1 dB, limit 35.0 dB.
+    01:01:45 Creek House: 5% of the allowance used, heading for 33.6 dB, limit 38.0 dB.
+    01:01:50 Dozer 1 complied, and is running slowly.
 
-    2027-03-01 22:00 to 22:15 (UTC+1300)
-      Ridge: within the limit. Average 33.1 dB, limit 35.0 dB, 65% of the allowance.
-      22:00:00 dozer was asked to run slowly, for Ridge.
-      22:00:05 dozer complied, and is running slowly.
-      Held at 2027-03-01 22:16: dozer (asked to run slowly).
+A minute after each quarter hour ends, the keeper adds an entry to `night-of-DATE.txt` in the `--out` folder. That run wrote this one:
 
-If the fleet system drops out, the keeper goes on planning as though the machines were at full speed. When it's back, each request that it doesn't have is decided afresh. The record gives the outage and what was sent, and which of those requests were withdrawn or lost. It says nothing of what was only planned.
+    2027-01-08 01:00 to 01:15 (UTC+0000)
+      Ridge Farm: within the limit. Average 33.3 dB, limit 35.0 dB, 67% of the allowance.
+      Creek House: within the limit. Average 33.8 dB, limit 38.0 dB, 38% of the allowance.
+      01:01:45 The keeper started.
+      01:01:45 Dozer 1 was asked to run slowly, for Ridge Farm.
+      01:01:50 Dozer 1 complied, and is running slowly.
+      01:04:51 Dozer 1 was released, and may run at full speed.
 
-Times are local, and `TZ` chooses the zone. The folder also has `state.json`, from which a restart carries on. **Stopping the keeper releases nothing.** It lists the machines that are still held. An entry whose missing seconds it was still asking for is left to the next run. If you take one of those out of the site file, the next run says so once, and it must be released by hand.
+Your times and figures will depend on when you start. The pretend wind has been carrying the noise to Ridge Farm for a while, and drops after a minute. So if you start later in a quarter hour, more of the allowance is gone, and Dozer 1 and Truck 7 may be stopped until the next one.
 
-It exits with 0 when it's stopped, with 2 for a mistake in its options or files, and with 1 if it can't use the folder.
+## Words used here
+| Word | Meaning |
+|-|-|
+| Allowance | The sound energy that a household's limit allows in one quarter hour |
+| Target | The level that the keeper aims to stay within, which is the limit less `margin_db` |
+| Background | Whatever a meter hears beyond the table's figures for the machines |
+| Round | One turn of reading the devices, deciding and sending requests |
+| Hold | A request to slow or stop, which stands until the machine is released |
+| Plan | What the keeper wants of each machine, which can be more than it has sent |
+| Report | What the fleet system says that a machine is doing, and was last asked to do |
+| Outage | A time when the fleet system reports none of the machines |
+
+## Running it
+Give the keeper the site file with `--site`, the table with `--table`, and a folder for its record with `--out`. Set `FLEET_URL` to the fleet system's address. Times are local, and `TZ` chooses the zone.
+
+SIGINT, SIGTERM or SIGHUP stops it. **Stopping the keeper releases nothing,** so it lists the machines that are still held. If you then take one of them out of the site file, the next run says so once, and it must be released by hand.
+
+The folder also has `state.json`, from which a restart carries on. If the keeper is stopped while it's still asking for an entry's missing seconds, the next run writes that entry.
+
+In an outage, the keeper goes on planning as though the machines were at full speed. When the fleet system is back, each request that it doesn't have is decided afresh. The record gives the outage, what was sent, and which of those requests were withdrawn or lost. It says nothing of what was only planned.
+
+The keeper exits with 0 when it's stopped, with 2 for a mistake in its options, variables or files, and with 1 if it can't use the folder.
 
 ## What you supply
 **The site file** is like [demo/site.json](demo/site.json).
@@ -54,7 +85,7 @@ A mode is `full`, `slow` or `stopped`. `mode` is what the machine is doing, and 
 [NOTES.md](NOTES.md) has the finer rules.
 
 ## Day and night
-A quarter hour is in the day if it begins at or after `day_from` and before `day_to`, in local time. A household with a `day_limit_db` then has that for its limit, with the same margin, and its status lines and verdict give it. Otherwise its limit is `limit_db`.
+A quarter hour is in the day if it begins at or after `day_from` and before `day_to`, in local time. A household with a `day_limit_db` then has that for its limit, with the same margin, and its status lines and verdict give it. Otherwise its limit is `limit_db`, at whatever hour the keeper runs.
 
 The keeper goes by the present quarter hour alone. With the hours above, nothing is stood down for the night before 22:00, and the night's holds are released in the usual way from 07:00. `passing_db` isn't checked against the day's limit, so it may be below it.
 
@@ -63,7 +94,7 @@ All that a meter hears counts, unless its household has one or both of these set
 
 With **`mine_only`**, a second's level is its `mine_db`. If that's absent, unreadable, 0 or less, or above `db`, it's `db`.
 
-With **`passing_db`**, a second whose level is above it is set aside, and estimated as a missing one is. Up to 60 may be set aside in a quarter hour. With a 61st, they all count in full. Nothing that the household hears is released while its latest reading is set aside. `passing_db` must be at least 5 dB above both `limit_db` and the most that the table allows there, which is the background and every machine at full speed, each in its loudest wind.
+With **`passing_db`**, a second whose level is above it is set aside, and estimated as a missing one is. Up to 60 may be set aside in a quarter hour. With a 61st, they all count in full from that round on. Nothing that the household hears is released while its latest reading is set aside. `passing_db` must be at least 5 dB above both `limit_db` and the most that the table allows there, which is the background and every machine at full speed, each in its loudest wind.
 
 With either setting, the verdict is followed by those of these lines that apply:
 
@@ -100,69 +131,74 @@ Each of the first four can keep machines stopped all night.
 - A stop in a quarter hour's last seconds still stands for two minutes.
 
 ## How sure it is
-The claims about a whole round are on `Keeper.step` in [src/keeper.stet](src/keeper.stet). They hold from any state and for any poll, and go by the readings, the table and the fleet system's reports. They don't say that those are true.
+Some rules are proved, which means that Stet has checked them for every possible input. The rest are only tested, on chosen and on random nights. `stet prove --thorough` checks the proofs, and `stet test --thorough --scripts` runs the tests.
 
-Each rule is proved for one round, or one calculation. It's only tested that the keeper runs its rounds on time, sends all that they decide, and puts the right figures into the record, including after a restart.
+Each proof is about one round or one calculation, and trusts the meters, the table and the reports. How the rounds add up to a night is only tested. Nothing can promise that a limit is met, since machines may refuse and other noise may count too. The record says when one wasn't.
 
-A household's *target* is its limit less `margin_db`. The *plan* is what the keeper wants of each machine, which in an outage can be more than it sends.
+### What's proved
+**Measuring**
+- A quarter hour's noise is added up as sound energy.
+- Each reading counts in its own second of its own quarter hour, so long as that second has passed and the entry hasn't been made yet. A second that's reported twice counts once, at the louder level.
+- A second that the meter read counts in full, unless it's one of at most 60 in its quarter hour that are above `passing_db`. With neither `mine_only` nor `passing_db`, all that the meter heard counts.
+- A second that's missing or set aside never counts as silence. It's estimated at no less than the average of the measured seconds, and no less than the table gives for the machines as they were last seen. The real noise may have been louder.
+- The calls that the keeper works out for a meter cover every missing second. No call is for more than a minute, and the newest five seconds never share one with older seconds.
 
-**Proved**
+**Day and night**
+- A household has one limit throughout a quarter hour, unless a restart changes the site file or `TZ` during it. That's the day's limit exactly when the household has one and the quarter hour begins in the day.
+- A round saves those limits with its own quarter hour, and never changes another's.
 
-*Measuring*
-- A period's measured total is the sum of the energy of its seconds that count.
-- A second that's missing or set aside never counts as silence. Its estimate is at least the average of the measured seconds, and at least the table's figure for the machines as the keeper then saw them. The real noise may have been louder.
-- Each reading in a poll goes to its own second of its own period, if that period is open and the second has passed, and changes no other. A repeated second counts once, and keeps the louder level and the louder `db`.
-- A second that the meter read counts at its level, unless it's one of at most 60 in its period that are above `passing_db`. With neither setting, each counts at its `db`.
-- The calls that are worked out for a meter cover every missing second. None is for more than a minute, or mixes the last five seconds with older ones.
-- A stop closes no period that lacks a reading from a meter that's still in the site file.
-- A period is closed only when it has ended, and becomes one entry. The entry is saved in `state.json` first, and is kept until it's in the record. Unless the disk hangs, one night's file holds up no other.
-- The verdict "within the limit" needs all 900 seconds measured, and "OVER" is given whenever the measured seconds alone break the limit.
+**Slowing and stopping machines**
+- The keeper predicts a quarter hour from the noise so far, the background, and the table's figures in the worst of the recent winds. It never takes the background to be less than `background_db`.
+- If a household is still heading over its target after a round, every machine that it hears is counted as stopped, or the plan is to stop it.
+- A new hold is planned only if a household that hears the machine would be over its target without it. It's a stop only if slowing isn't enough, or is in the plan already.
+- When the keeper picks its next request, no other would give more relief for the production that's lost.
 
-*Day and night*
-- A household has one limit throughout a quarter hour, unless a restart changes the site file or `TZ` during it. It's the day's just when the household has one and the quarter hour begins in the day's hours. The targets and limits below are those of the round's own quarter hour.
-- A round keeps those limits with its quarter hour for the entry, and changes no other quarter hour's.
+**Releasing machines**
+- A machine is released only if every household that hears it is predicted to stay within its limit, both in this quarter hour and in a whole one at the same level. That allows for the round's other releases, and for earlier ones that no report has shown yet.
+- Each of those households must also have a working meter, whose latest reading isn't set aside.
+- A release still fits if the unreported machines have been as quiet as the keeper thinks possible, so that more of what the meter heard is background. How it works out their quietest is only tested.
+- Given the keeper's predictions, no machine that meets the conditions for a release is kept waiting.
 
-*Standing down and releasing*
-- A projection is the energy so far, plus the background and the table's figures in the worst of the recent winds. The background is never less than `background_db`.
-- After a round, a household is heading over its target only if every machine that it hears is counted as stopped, or the plan is to stop it.
-- The keeper plans a new hold only if a household that hears the machine would be over its target without it. It's a stop only if slowing isn't enough, or is in the plan already.
-- A release that's noted as taken ends the hold in the plan, if the next round doesn't report the machine. One that the reports leave out is sent a hold that the fleet system may not have only if a household that hears it would be over its target without it.
-- The planner's best step has the most relief per unit of lost production of all that could be asked of any machine.
-- A machine is released only if every household that hears it has a working meter whose latest reading isn't set aside, and is projected to stay within its present limit, both in this quarter hour and in a whole one at the same rate. That allows for the round's other releases, and for any earlier one until that machine's next report.
-- The releases that a round chooses also fit the meter's last minute, with the unreported machines as quiet as the keeper reckons they may have been. That reckoning is only tested.
-- With the figures that it's given, the planner keeps no machine waiting that meets the conditions for a release.
+**Checking that machines obey**
+- The keeper counts on a machine to obey during its time to comply, unless it has already obeyed or the clock was set back. The fleet system may have as long again to take the request. After that the machine counts as it was last seen, or as at full speed once that was 15 seconds ago.
+- The time to comply starts when the fleet system answers that it took a new hold, or at the first report that shows it. A call that fails doesn't start it.
+- A machine has "NOT complied" only if a report that was asked for after all of that time shows it not obeying. If such a report shows the planned hold, the keeper does say so, unless it has already.
 
-*Compliance and outages*
-- A machine is counted on to obey during its time to comply, unless it has obeyed already or the clock was set back. It may be counted on for as long again before that, while the fleet system hasn't taken the request. Otherwise it counts as it was last seen, and at full speed once that was 15 seconds ago.
-- The time to comply starts when the fleet system answers that it took a new hold, or at the first report that shows it. A call that fails doesn't start it. Repeating a hold doesn't start it again, so a machine can be blamed early if the fleet system lost its hold and no report showed that.
-- A round says "NOT complied" only if a report that was asked for after all of that time shows the machine not obeying. It does say so on such a report of the hold in the plan, unless the machine is blamed already.
-- When a machine is reported after 15 seconds with no report, or has a request that was planned since its last one, the plan starts again from what the fleet system has.
-- Only a safe release eases the hold that a report shows, or with no report, one that the keeper still wants and that may have arrived. A hold that the fleet system doesn't show is sent in every round that has reports, unless the machine is released, or is left out of them and nobody needs it held.
-- In a round with no reports, a new hold goes only to a machine that's heard by a household that's heading over at its meter's last five readings that count, or at its forecast if the meter is lost or has none.
+**When reports are missing**
+- When a machine is reported again after 15 seconds or more, or has a request that was planned since its last report, its plan starts again from what the fleet system has.
+- Only a safe release can ease a hold that a report shows. With no report, the same goes for a hold that the keeper still wants and that may have arrived.
+- Outside an outage, a hold that the fleet system doesn't show is sent again in every round, unless the machine is released. The exception is a machine that the reports leave out. A hold that may never have arrived goes to that one only while a household that hears it would be over its target without it.
+- In an outage, a new hold is sent only for a household that's heading over at its meter's last five readings that count. If the meter is lost or has none, the prediction stands in for them.
+- If the fleet system has said that it took a release, and the next round doesn't report the machine, the plan no longer has that hold.
 - The fleet system is sent nothing but what a round decided.
 
-*The record*
-- Planning a request never writes "was asked", and never makes a machine count as held in the record. A round notes a request as sent only after its call has been made, and as taken only if that call succeeded. A new hold that's noted as sent gets one line, and a repeat none.
-- The runs of passing noise that are worked out for an entry have every second that's set aside, and no other. The total for all noise has every second's `db`.
+**The record**
+- An entry's verdict is "within the limit" only if all 900 seconds were measured. It's "OVER" whenever the measured seconds alone break the limit.
+- A quarter hour is closed only after it has ended, and becomes one entry. That's saved in `state.json` first, and kept until it's in the record. Unless the disk hangs, a night's file that can't be written holds up no other.
+- Stopping the keeper never closes a quarter hour that lacks a reading from a meter that's still in the site file.
+- A request that's only planned is never recorded as asked or held. It's noted as sent only after its call was made, and as taken only if that call succeeded. A new hold that's sent gets one line, and a repeat gets none.
+- The passing noise that's worked out for an entry has every second that was set aside, and no other. Its total for all noise has everything that the meter heard.
 
-**Only tested**
-- The conversion from decibels, reading the table, naming the wind, and working out the background from a meter's last minute.
-- Reading `mine_db`, refusing a `passing_db` that's too low, and that a release goes ahead once the noise has passed.
-- Reading and checking the day's hours and `day_limit_db`, and local time and the headings as the clocks change. On drawn nights with outages and kills, a day's limit gives the requests and the record that changing `limit_db` on the quarter hour would, and the hours alone change nothing.
-- That an entry goes by the last run's settings. Its lines after the verdict are compared with a plain version, on drawn crickets and cars with late and repeated readings. Making the noise that doesn't count louder changes no request or status line, and with neither setting, `mine_db` changes nothing.
-- That the plan takes the best step each time, and then drops the costliest needless request. It's compared with a plain version.
-- That a hold is lifted once the meters show room, and that in a round with no reports the mildest hold that will do is sent.
-- How the rounds join up, through the worker's clock, a report's age and a restart. Drawn nights at drawn mines mix outages with kills, lost meters, partial reports and lost answers, and cross a quarter hour. Each round's blame, requests and lines about machines and outages, and each entry with its list of holds, are judged by what really happened. They run on the keeper alone and on the real main. None has a request that takes effect after the next report.
-- That releases keep the real noise within the target on drawn nights with a loud background, and that a released machine isn't held again for nothing, through kills and lost answers.
-- That on a slow link with holes, `NaN`s and outages, new readings count in their own round, and older ones by the deadline.
-- That an earlier run's background gives way to newer readings, and that a later run gets the seconds that a stop left to it.
-- That neither slow devices nor setting the clock get a machine blamed early, and that the record tells a request that never arrived from one that the fleet system has lost.
-- That a quarter hour's verdicts outlast changes to the site file and the table, and that a held machine that's taken out is mentioned once.
-- The calls to the devices, the record's wording and its other lines, and that it has each period once through kills, power cuts and a failing disk.
-- That the keeper carries on when the disk hangs, or nobody reads its output. A disk that hangs just as a file is renamed can still hold it up.
-- The built program is run against the pretend mine, with up to 300 machines and 60 households.
+### What's only tested
+- The keeper runs its rounds on time, sends all that they decide, and puts the right figures and words into the record.
+- It reads the site file, the table and the devices' answers correctly, and refuses mistakes in the files.
+- It converts decibels, names the wind, works out the background, and keeps to local time as the clocks change.
+- It takes the best request each time, and then drops the costliest needless one. The tests compare that with a simpler version.
+- It lifts a hold once the meters show room and any passing noise is over. In an outage, it sends the mildest hold that will do.
+- The rules hold through whole nights. The tests make up mines and nights with outages, kills, lost meters, partial reports and lost answers, and judge each request, blame and entry by what really happened. No such night has a request that takes effect after the next report.
+- Releases keep the real noise within the target when the background is loud, and a released machine isn't held again for nothing.
+- Neither slow devices nor setting the clock get a machine blamed early. The record tells a request that never arrived from one that the fleet system has lost.
+- Noise that doesn't count changes no request or status line, however loud it is. With neither `mine_only` nor `passing_db`, `mine_db` changes nothing.
+- A day's limit does just what changing `limit_db` on the quarter hour would, and the day's hours alone change nothing.
+- With a slow meter that has holes in its readings, new readings count at once, and older ones in time for the entry.
+- After a restart, the keeper fetches the seconds that were left to it, and newer readings replace the last run's background.
+- An entry goes by the settings of the last run that watched it, whatever the files say later. A held machine that's taken out of them is mentioned once.
+- The record has each quarter hour once, through kills, power cuts and a failing disk.
+- The keeper carries on when the disk hangs, or nobody reads its output. A disk that hangs just as a file is renamed can still hold it up.
+- The built program works against the pretend mine, with up to 300 machines and 60 households.
 
-**Checked as it runs**
-- The site file, the table and `state.json` are checked as they're read. Nothing proves that the keeper can't panic: an overflow or a bad index would end it, and release nothing.
+### What's checked as it runs
+The site file, the table and `state.json` are checked as they're read. Nothing proves that the keeper can't crash. An overflow or a bad index would end it, and release nothing.
 
-Nothing can promise that a limit is met, since machines may refuse and other noise may count too. The record says when one wasn't.
+## Finding your way in the code
+Start with `Worker.round` in [src/worker.stet](src/worker.stet), which calls the devices, and `Keeper.step` in [src/keeper.stet](src/keeper.stet), which decides a round and has the claims about it. Each file begins by saying what it's for. The tests are the `.tests` files in src/, and their shared helpers are in [src/testing/](src/testing).
